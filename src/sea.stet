@@ -1,0 +1,88 @@
+// The sea that's searched, as an analyst's JSON file gives it: currents, land, wind and the place
+// where the raft was last seen.
+import json { Json }
+import ./geometry { Point, Rectangle, cm_per_meter }
+
+// These ranges are beyond anything on Earth. They keep the arithmetic of a step from overflowing.
+pub type Speed = Int where -100_000 <= it <= 100_000  // in centimeters a second
+pub type Turbulence = Speed where it >= 0
+pub type Meters = Int where 0 <= it <= 100_000_000
+pub type CellMeters = Meters where it >= 1
+pub type StepSeconds = Int where 1 <= it <= 31_536_000
+pub type Hour = Int where 0 <= it <= 1_000_000_000
+
+// A speed toward the east, and one toward the north.
+pub type Velocity = (Speed, Speed)
+
+pub data Wind { from_hour: Hour, toward: Velocity }
+
+pub type Winds = List<Wind>
+  where every i in 1..it.size { it[i - 1].from_hour < it[i].from_hour },
+    "must be in order of from_hour, with no hour twice"
+
+// The rows run from north to south, as on a map. A cell with no current is land.
+pub type Currents = List<List<Velocity?>>
+  where it.size > 0 and it[0].size > 0, "must have at least one cell",
+    it.all(row => row.size == it[0].size), "must have rows of one length"
+
+pub data Sighting { east_m: Meters, north_m: Meters, radius_m: Meters }
+
+pub data Sea {
+  cell_m: CellMeters,
+  step_s: StepSeconds,
+  turbulence: Turbulence,
+  last_seen: Sighting,
+  winds: Winds = [],
+  currents: Currents,
+}
+
+pub Sea is Json
+
+pub data Cell { row: Int, column: Int }
+
+pub type Ground = water(Velocity) | land | outside
+
+pub table BadSighting | message: LogLine {
+  on_land             | "last_seen is on land"
+  outside             | "last_seen is outside the grid"
+}
+
+pub fn Sea.parse(source: [u8]) -> Sea {
+  sea = json.decode_strict<Sea>(source)
+  match sea.ground_at(sea.last_seen.center()) {
+    :water(_) => sea
+    :land => fail BadSighting.on_land
+    :outside => fail BadSighting.outside
+  }
+}
+
+pub fn Sighting.center(self) -> Point {
+  Point { x: @east_m * cm_per_meter, y: @north_m * cm_per_meter }
+}
+
+pub fn Sea.rows(self) -> Size { @currents.size }
+
+pub fn Sea.columns(self) -> Size { @currents[0].size }
+
+pub fn Sea.cell_cm(self) -> Int { @cell_m * cm_per_meter }
+
+pub fn Sea.area(self) -> Rectangle {
+  Rectangle { west: 0, south: 0, east: @columns() * @cell_cm(), north: @rows() * @cell_cm() }
+}
+
+pub fn Sea.cell_at(self, point: Point) -> Cell? {
+  if not @area().has(point) { return none }
+  Cell { row: @rows() - 1 - point.y / @cell_cm(), column: point.x / @cell_cm() }
+}
+
+pub fn Sea.ground_at(self, point: Point) -> Ground {
+  cell = @cell_at(point) else return :outside
+  :water(@currents[cell.row][cell.column] else return :land)
+}
+
+// The wind that blows as a step begins, given how many came before it. It's calm before the first.
+pub fn Sea.wind_after(self, steps: Int) -> Velocity {
+  hour = steps * @step_s / 3600
+  begun = @winds.partition_point(wind => wind.from_hour <= hour)
+  if begun == 0 { (0, 0) } else { @winds[begun - 1].toward }
+}
