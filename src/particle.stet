@@ -1,0 +1,94 @@
+// How one imaginary raft drifts. Its path depends only on the search and its own id, so it doesn't
+// matter which node works it out, in what order, or how many times.
+import random
+import ./geometry { Point, cm_per_meter }
+import ./sea { Sea, Sighting }
+
+pub type Count = Int where 1 <= it <= 1_000_000_000
+pub type Steps = Int where 0 <= it <= 1_000_000_000
+
+// All that decides the map. Every node is started with the same one.
+pub data Search { sea: Sea, particles: Count, steps: Steps, seed: Int }
+
+pub type Fate = afloat | beached | out_of_area
+
+// Only `release` and `drifted` make one of these, so no other code can put it off its path.
+pub type Particle {
+  pub readonly id: Int,
+  pub readonly age: Int,  // the steps that it has drifted
+  pub readonly at: Point,
+  pub readonly fate: Fate,
+  leeway: Leeway,
+}
+
+// How a raft sails, in thousandths of the wind's speed: along the wind, and to the left of it.
+data Leeway { downwind: Int, crosswind: Int }
+
+pub fn Particle.is_afloat(self) -> Bool { @fate == :afloat }
+
+// Puts a particle somewhere within the radius of the last sighting, with a leeway of its own.
+pub fn release(search: Search, id: Int) -> Particle {
+  var dice = dice_for(search, id, age: 0)
+  leeway = Leeway { downwind: dice.between(20, 40), crosswind: dice.between(-10, 10) }
+  offset = offset_within(search.sea.last_seen, edit dice)
+  (at, fate) = carry(search.sea, search.sea.last_seen.center(), offset)
+  Particle { id, age: 0, at, fate, leeway }
+}
+
+// The particle one step later, moved by its cell's current, the wind and a random eddy.
+pub fn Particle.drifted(self, search: Search) -> Particle {
+  if not @is_afloat() { return self }
+
+  sea = search.sea
+  :water(current) = sea.ground_at(@at) else panic("a particle that's afloat is on water")
+  push = @leeway.push(sea.wind_after(@age))
+  var dice = dice_for(search, @id, @age + 1)
+  east = current.0 + push.0 + dice.between(-sea.turbulence, sea.turbulence)
+  north = current.1 + push.1 + dice.between(-sea.turbulence, sea.turbulence)
+  (at, fate) = carry(sea, @at, Point { x: east * sea.step_s, y: north * sea.step_s })
+  Particle { ..self, age: @age + 1, at, fate }
+}
+
+// Each particle has a generator of its own for each step. A shared one would make its path depend
+// on which other particles its node holds.
+fn dice_for(search: Search, id: Int, age: Int) -> random.Rng {
+  random.stream(i128(search.seed) * (1 << 32) + age, id)
+}
+
+fn offset_within(sighting: Sighting, edit dice: random.Rng) -> Point {
+  radius = sighting.radius_m * cm_per_meter
+  loop {
+    x = dice.between(-radius, radius)
+    y = dice.between(-radius, radius)
+    if i128(x) * x + i128(y) * y <= i128(radius) * radius { return Point { x, y } }
+  }
+}
+
+fn Leeway.push(self, wind: (Int, Int)) -> (Int, Int) {
+  (east, north) = wind
+  ((east * @downwind - north * @crosswind) / 1000, (north * @downwind + east * @crosswind) / 1000)
+}
+
+// Moves by `offset`, or as far as the first land or the edge of the grid. It goes in hops of at
+// most a cell, each along x and then along y, so it can't jump a spit or slip between two corners.
+fn carry(sea: Sea, from: Point, offset: Point) -> (Point, Fate) {
+  to = Point { x: from.x + offset.x, y: from.y + offset.y }
+  hops = max(offset.x.abs(), offset.y.abs()).ceil_div(sea.cell_cm())
+  var at = from
+  for hops_left in reverse 1..=hops {
+    at.x += (to.x - at.x) / hops_left
+    if stopped_at(sea, at) is some(fate) { return (at, fate) }
+    at.y += (to.y - at.y) / hops_left
+    if stopped_at(sea, at) is some(fate) { return (at, fate) }
+  }
+
+  (at, :afloat)
+}
+
+fn stopped_at(sea: Sea, point: Point) -> Fate? {
+  match sea.ground_at(point) {
+    :water(_) => none
+    :land => :beached
+    :outside => :out_of_area
+  }
+}

@@ -1,0 +1,53 @@
+// Small seas for tests, and what one machine would make of them.
+import ./particle { Particle, Search, release }
+import ./sea { Sea, Sighting, Velocity }
+
+// A calm sea drawn as a chart, with cells of 100 m and steps of 100 s. An arrow is a current of a
+// cell a step, a dot is still water and # is land. The raft was seen in the middle of the
+// south-west cell.
+pub fn charted(chart: [Str]) -> Sea {
+  Sea {
+    cell_m: 100,
+    step_s: 100,
+    turbulence: 0,
+    last_seen: Sighting { east_m: 50, north_m: 50, radius_m: 0 },
+    currents: chart.map(row => row.bytes.map(symbol => current_for(symbol))),
+  }
+}
+
+table current_for(symbol: u8) -> Velocity? {
+  '>'  => (100, 0)
+  '<'  => (-100, 0)
+  '^'  => (0, 100)
+  'v'  => (0, -100)
+  '#'  => none
+  else => (0, 0)
+}
+
+// A cloud circles an island, and sheds particles onto land and over the edge as it goes.
+pub fn whirlpool() -> Sea {
+  Sea {
+    ..charted([
+      "#vvvvv<<#",
+      "#vv<<<<<.",
+      "#vv<<<^<.",
+      ".vv.#.^^.",
+      ".>v>>>^^.",
+      ".>>>>>^^.",
+      ".>>^^^^^#",
+    ]),
+    step_s: 60,
+    turbulence: 60,
+    last_seen: Sighting { east_m: 250, north_m: 200, radius_m: 80 },
+    winds: [sea.Wind { from_hour: 0, toward: (300, -100) }],
+  }
+}
+
+// Where each particle is after so many steps, when they're followed one at a time.
+pub fn on_one_machine(search: Search, steps: Int) -> List<Particle> {
+  List.filled_by(search.particles, id => {
+    var drifter = release(search, id)
+    for _ in 0..steps { drifter = drifter.drifted(search) }
+    drifter
+  })
+}
