@@ -1,0 +1,14 @@
+// How many particles have met each fate.
+import ./particle { Particle }
+
+pub data Tally { afloat: Size = 0, beached: Size = 0, out_of_area: Size = 0 }
+
+pub fn Tally.of(particles: [Particle]) -> Tally {
+  Tally {
+    afloat: particles.count(each => each.fate == :afloat),
+    beached: particles.count(each => each.fate == :beached),
+    out_of_area: particles.count(each => each.fate == :out_of_area),
+  }
+}
+
+pub fn Tally.total(self) -> Int { @afloat + @beached + @out_of_area }
