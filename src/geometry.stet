@@ -3,13 +3,40 @@
 
 pub const cm_per_meter = 100
 
+pub type Axis = x | y
+
 pub data Point { x: Int, y: Int }
+
+pub fn Point.along(self, axis: Axis) -> Int {
+  match axis {
+    :x => @x
+    :y => @y
+  }
+}
 
 // A rectangle includes its west and south edges but not the other two, so neighbors never overlap.
 pub data Rectangle { west: Int, south: Int, east: Int, north: Int }
 
 pub fn Rectangle.has(self, point: Point) -> Bool {
   @west <= point.x < @east and @south <= point.y < @north
+}
+
+// Where it starts and ends along an axis.
+pub fn Rectangle.span(self, axis: Axis) -> (Int, Int) {
+  match axis {
+    :x => (@west, @east)
+    :y => (@south, @north)
+  }
+}
+
+// The parts before and after a line across `axis`. One is empty if the line is on an edge.
+pub fn Rectangle.split(self, axis: Axis, at: Int) -> (Rectangle, Rectangle) {
+  require @span(axis).0 <= at <= @span(axis).1
+
+  match axis {
+    :x => (Rectangle { ..self, east: at }, Rectangle { ..self, west: at })
+    :y => (Rectangle { ..self, north: at }, Rectangle { ..self, south: at })
+  }
 }
 
 test "a rectangle has its west and south edges only" {
