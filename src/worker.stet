@@ -1,0 +1,91 @@
+// The rules by which every node looks after its own rectangle.
+import ./handoff
+import ./particle { Particle, Search, release }
+import ./protocol { Census, Envelope, Order, Report, leader_id }
+import ./tally { Tally }
+import ./territories { NodeId, Territories }
+
+pub type Worker {
+  id: NodeId,
+  pub readonly territories: Territories,
+  pub readonly particles: List<Particle> = [],
+  round: Int = 0,
+  task: Task = :idle,
+  outbox: Outbox? = none,
+}
+
+// How far it has got with this round's order.
+type Task = idle | gathering(awaited: List<NodeId>, arrived: Int) | reported(Report)
+
+// The leavers, and the round in which their new owners will fetch them.
+data Outbox { round: Int, leavers: List<Particle> }
+
+pub fn Worker.new(id: NodeId, take territories: Territories) -> Worker {
+  Worker { id, territories }
+}
+
+pub fn Worker.on_order(edit self, search: Search, round: Int, order: Order) -> List<Envelope> {
+  @round = round
+  @task = @carry_out(search, order)
+  @progress()
+}
+
+// A fetch can get here before this node's own order to gather, so it's matched with the outbox's
+// round and not the node's.
+pub fn Worker.on_fetch(self, fetch: Envelope) -> List<Envelope> {
+  outbox = @outbox else return []
+  if outbox.round != fetch.round { return [] }
+  [fetch.reply(:parcel(handoff.parcel_for(outbox.leavers, @territories.rectangles[fetch.from])))]
+}
+
+pub fn Worker.on_parcel(edit self, from: NodeId, round: Int, parcel: [Particle]) -> List<Envelope> {
+  :gathering(awaited, arrived) = @task else return []
+  if round != @round or not awaited.has(from) { return [] }
+
+  @particles.extend(parcel)
+  @task = @gather(awaited.filter(sender => sender != from), arrived + parcel.size)
+  if @task is :reported(_) { @progress() } else { [] }
+}
+
+fn Worker.carry_out(edit self, search: Search, order: Order) -> Task {
+  match order {
+    :release => {
+      for id in @id..search.particles by @territories.rectangles.size {
+        @particles.push(release(search, id))
+      }
+
+      @set_aside_leavers()
+    }
+    :advance => {
+      for edit each in @particles { each = each.drifted(search) }
+      @set_aside_leavers()
+    }
+    :gather(senders) => @gather(senders, arrived: 0)
+    :collect => :reported(:particles(@particles))
+  }
+}
+
+// The last outbox can go, since the leader only begins such a round after everyone has gathered.
+fn Worker.set_aside_leavers(edit self) -> Task {
+  leavers = handoff.take_leavers(edit @particles, @territories.rectangles[@id])
+  receivers = handoff.receivers(leavers, @territories)
+  @outbox = Outbox { round: @round + 1, leavers }
+  :reported(:set_aside(receivers))
+}
+
+fn Worker.gather(self, take awaited: List<NodeId>, arrived: Int) -> Task {
+  if not awaited.is_empty() { return :gathering(awaited, arrived) }
+  :reported(:gathered(Census { tally: Tally.of(@particles), arrived }))
+}
+
+// The messages that take this round forward.
+fn Worker.progress(self) -> List<Envelope> {
+  match @task {
+    :idle => []
+    :gathering(awaited, _) =>
+      awaited.map(to => Envelope { from: @id, to, round: @round, message: :fetch })
+    :reported(report) => [
+      Envelope { from: @id, to: leader_id, round: @round, message: :report(report) },
+    ]
+  }
+}

@@ -1,0 +1,61 @@
+import ./protocol { Message }
+import ./samples { charted }
+
+// Three particles start in node 0's half of a channel, and cross into node 1's in one step.
+fn channel() -> Search {
+  Search { sea: charted([">."]), particles: 3, steps: 1, seed: 1 }
+}
+
+fn joined(id: NodeId) -> Worker { Worker.new(id, Territories.cut(channel().sea.area(), 2, [])) }
+
+fn fetch_by(from: NodeId, round: Int) -> Envelope {
+  Envelope { from, to: 1 - from, round, message: :fetch }
+}
+
+fn messages(envelopes: [Envelope]) -> List<Message> { envelopes.map(each => each.message) }
+
+fn parcel_in(envelopes: [Envelope]) -> List<Particle> {
+  [:parcel(parcel)] = messages(envelopes) else panic("a parcel was sent")
+  parcel
+}
+
+test "a node releases its share, and the owner fetches it" {
+  var west = joined(0), east = joined(1)
+  expect messages(west.on_order(channel(), 1, :release)) == [:report(:set_aside([]))]
+  expect messages(east.on_order(channel(), 1, :release)) == [:report(:set_aside([0]))]
+  expect west.on_order(channel(), 2, :gather([1])) == [fetch_by(0, round: 2)]
+
+  parcel = parcel_in(east.on_fetch(fetch_by(0, round: 2)))
+  expect messages(west.on_parcel(1, 2, parcel))
+    == [:report(:gathered(Census { tally: Tally { afloat: 3 }, arrived: 1 }))]
+  expect west.particles.map(each => each.id) == [0, 2, 1]
+  expect east.particles.is_empty()
+}
+
+test "particles that cross the border are set aside for one round only" {
+  var west = joined(0)
+  _ = west.on_order(channel(), 1, :release)
+  expect messages(west.on_order(channel(), 2, :advance)) == [:report(:set_aside([1]))]
+  expect west.particles.is_empty()
+  expect parcel_in(west.on_fetch(fetch_by(1, round: 3))).map(each => each.id) == [0, 2]
+  expect west.on_fetch(fetch_by(1, round: each(2, 4))).is_empty()
+}
+
+test "particles that beach over the border stay" {
+  dead_end = Search { ..channel(), sea: charted([">#"]) }
+  var west = joined(0)
+  _ = west.on_order(dead_end, 1, :release)
+  expect messages(west.on_order(dead_end, 2, :advance)) == [:report(:set_aside([]))]
+  expect Tally.of(west.particles) == Tally { beached: 2 }
+}
+
+test "a parcel is taken once, in its own round, from a sender that's awaited" {
+  var west = joined(0)
+  parcel = [release(channel(), 1)]
+  _ = west.on_order(channel(), 1, :gather([1, 2]))
+  for (from, round) in [(1, 0), (1, 2), (3, 1)] { _ = west.on_parcel(from, round, parcel) }
+  expect west.particles.is_empty()
+
+  for _ in 0..2 { expect west.on_parcel(1, 1, parcel).is_empty() }
+  expect west.particles == parcel
+}
