@@ -37,7 +37,7 @@ pub fn whirlpool() -> Sea {
       ".>>^^^^^#",
     ]),
     step_s: 60,
-    turbulence: 60,
+    turbulence: 130,
     last_seen: Sighting { east_m: 250, north_m: 200, radius_m: 80 },
     winds: [sea.Wind { from_hour: 0, toward: (300, -100) }],
   }

@@ -1,0 +1,120 @@
+// The rules by which node 0 leads the others through the search, one round at a time.
+import ./history { Entry }
+import ./particle { Count, Particle, Search }
+import ./protocol { Census, Envelope, Order, Report, leader_id }
+import ./territories { NodeId }
+
+// How the work is shared. None of it changes the map.
+pub data Policy { nodes: Count }
+
+pub type Leader {
+  policy: Policy,
+  pub readonly history: List<Entry> = [],
+  pub readonly cloud: List<Particle>? = none,  // the result, in order of id
+  round: Int = 0,
+  phase: Phase = :moving,
+  reports: Map<NodeId, Report> = Map(),
+}
+
+// What the nodes are doing in this round.
+type Phase = moving | gathering | collecting
+
+pub fn Leader.new(policy: Policy) -> Leader { Leader { policy } }
+
+pub fn Leader.start(edit self, search: Search) -> List<Envelope> { @next_step(search) }
+
+pub fn Leader.on_report(
+  edit self,
+  search: Search,
+  from: NodeId,
+  round: Int,
+  take report: Report,
+) -> List<Envelope> {
+  if round != @round or @reports.has(from) { return [] }
+  @reports[from] = report
+  if @reports.size < @policy.nodes { return [] }
+
+  reports = List.filled_by(@policy.nodes, id => @reports.get(id) else panic("all have reported"))
+  @finish_round(search, reports)
+}
+
+fn Leader.finish_round(edit self, search: Search, reports: [Report]) -> List<Envelope> {
+  match @phase {
+    :moving => @begin(:gathering, gather_orders(reports))
+    :gathering => {
+      entry = Entry.of(censuses(reports))
+      if entry.tally.total() != search.particles { panic("a step lost or gained particles") }
+      @history.push(entry)
+      @next_step(search)
+    }
+    :collecting => {
+      @cloud = whole_cloud(search, reports)
+      []
+    }
+  }
+}
+
+fn Leader.next_step(edit self, search: Search) -> List<Envelope> {
+  if @history.size > search.steps { return @tell_all(:collecting, :collect) }
+  @tell_all(:moving, if @history.is_empty() { :release } else { :advance })
+}
+
+fn Leader.tell_all(edit self, phase: Phase, order: Order) -> List<Envelope> {
+  @begin(phase, List.filled(@policy.nodes, order))
+}
+
+// Begins a round, with an order for each node.
+fn Leader.begin(edit self, phase: Phase, orders: [Order]) -> List<Envelope> {
+  @round += 1
+  @phase = phase
+  @reports.clear()
+  List.filled_by(orders.size, to => {
+    Envelope { from: leader_id, to, round: @round, message: :order(orders[to]) }
+  })
+}
+
+// Turns each node's list of receivers into each node's list of senders.
+fn gather_orders(reports: [Report]) -> List<Order> {
+  var senders = List.filled(reports.size, List<NodeId>())
+  for sender, report in reports {
+    :set_aside(receivers) = report else panic("a move is answered with its receivers")
+    for receiver in receivers { senders[receiver].push(sender) }
+  }
+
+  senders.map(each => Order.gather(each))
+}
+
+fn censuses(reports: [Report]) -> List<Census> {
+  reports.map(report => {
+    :gathered(census) = report else panic("a gather is answered with a census")
+    census
+  })
+}
+
+// Since no code can put a particle off its path, a cloud that passes the test here is the one that
+// a single machine would have.
+fn whole_cloud(search: Search, reports: [Report]) -> List<Particle> {
+  var cloud = List<Particle>()
+  for report in reports {
+    :particles(particles) = report else panic("a collect is answered with particles")
+    cloud.extend(particles)
+  }
+
+  cloud.sort_by_int(each => each.id)
+  if not is_whole(search, cloud) { panic("a particle was lost, repeated or left behind") }
+  cloud
+}
+
+fn is_whole(search: Search, cloud: [Particle]) -> Bool {
+  for id, each in cloud {
+    is_up_to_date = if each.is_afloat() {
+      each.age == search.steps
+    } else {
+      each.age <= search.steps
+    }
+
+    if each.id != id or not is_up_to_date { return false }
+  }
+
+  cloud.size == search.particles
+}
