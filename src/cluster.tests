@@ -1,3 +1,4 @@
+import ./balance
 import ./samples { on_one_machine, whirlpool }
 import ./tally { Tally }
 
@@ -22,7 +23,33 @@ fn Cluster.expect_step(self, step: Int) {
     home = node.worker.territories.rectangles[id]
     afloat = node.worker.particles.filter(drifter => drifter.is_afloat())
     expect afloat.all(drifter => home.has(drifter.at))
-    expect entry.loads[id] == afloat.size
+    expect (entry.recut?.loads else entry.loads)[id] == afloat.size
+  }
+}
+
+// Works out the history from one machine's particles, given only the rectangles that were cut.
+fn expect_history(search: Search, policy: Policy, entries: [Entry]) {
+  var rectangles = history.territories_after([], search.sea.area(), policy.nodes).rectangles
+  for step, entry in entries {
+    afloat = on_one_machine(search, step).filter(drifter => drifter.is_afloat())
+    expect entry.loads == rectangles.map(home => afloat.count(drifter => home.has(drifter.at)))
+    if step > 0 {
+      earlier = on_one_machine(search, step - 1)
+      expect entry.passed == afloat.count(drifter => {
+        not rectangles.any(home => home.has(drifter.at) and home.has(earlier[drifter.id].at))
+      })
+    }
+
+    recut = entry.recut else continue
+    expect entry.loads.any(
+      load => 100 * load * policy.nodes > (100 + policy.threshold) * afloat.size
+    )
+    expect recut.loads.all(load => entry.loads.any(before => load < before))
+    expect entry.moved == afloat.count(drifter => {
+      not rectangles[recut.territories.owner(drifter.at)].has(drifter.at)
+    })
+
+    rectangles = recut.territories.rectangles
   }
 }
 
@@ -36,6 +63,7 @@ fn watched_run(search: Search, policy: Policy, seed: Int) -> Outcome {
     if cluster.outcome() is some(outcome) {
       expect outcome.cloud == on_one_machine(search, search.steps)
       expect outcome.history.size == search.steps + 1
+      expect_history(search, policy, outcome.history)
       return outcome
     }
   }
@@ -44,18 +72,34 @@ fn watched_run(search: Search, policy: Policy, seed: Int) -> Outcome {
 test "any number of nodes agree with one machine at every step" (
   nodes: Nodes,
   particles: Few,
+  threshold: u8,
   seed: Int,
 ) {
-  _ = watched_run(whirlpool_search(particles, seed), Policy { nodes }, seed)
+  _ = watched_run(whirlpool_search(particles, seed), Policy { nodes, threshold }, seed)
 }
 
 test "the sample search passes particles between nodes, and has all three fates" {
-  history = run(whirlpool_search(60, seed: 1), Policy { nodes: 4 }, seed: 1).history
+  history = run(whirlpool_search(60, seed: 1), Policy { nodes: 4, threshold: 20 }, seed: 1).history
   expect history[1..].sum(entry => entry.passed) > 60
   tally = history[14].tally
   expect tally.afloat > 0 and tally.beached > 0 and tally.out_of_area > 0
 }
 
 test "a search of no steps is just the release" {
-  _ = watched_run(Search { ..whirlpool_search(10, seed: 1), steps: 0 }, Policy { nodes: 3 }, 1)
+  _ = watched_run(
+    Search { ..whirlpool_search(10, seed: 1), steps: 0 },
+    Policy { nodes: 3, threshold: 20 },
+    1,
+  )
+}
+
+test "recuts follow the cloud, and a higher threshold means fewer" {
+  search = Search { ..whirlpool_search(1, seed: 1), particles: 400 }
+  histories = [10, 60, 300].map(threshold => run(search, Policy { nodes: 4, threshold }, 1).history)
+  for entry in histories[0] {
+    expect balance.imbalance(entry.recut?.loads else entry.loads) <= 10
+  }
+
+  recuts = histories.map(entries => entries.count(entry => entry.recut is not none))
+  expect recuts[0] > recuts[1] > recuts[2] == 0
 }

@@ -1,11 +1,17 @@
 // The history of workloads, which has an entry for each completed step. Step 0 is the release.
+import ./balance { Recut }
+import ./particle { Count }
+import ./geometry { Rectangle }
 import ./protocol { Census }
 import ./tally { Tally }
+import ./territories { Territories }
 
 pub data Entry {
   tally: Tally,
-  loads: List<Int>,  // how many particles are afloat on each node
-  passed: Int,       // how many changed nodes in this step
+  loads: List<Int>,      // how many particles are afloat on each node
+  passed: Int,           // how many changed nodes in this step
+  recut: Recut? = none,  // the new territories, if those loads led to any
+  moved: Int = 0,        // how many particles the recut gave to other nodes
 }
 
 pub fn Entry.of(censuses: [Census]) -> Entry {
@@ -20,4 +26,13 @@ pub fn Entry.of(censuses: [Census]) -> Entry {
     loads: censuses.map(each => Int(each.tally.afloat)),
     passed: censuses.sum(each => each.arrived),
   }
+}
+
+// The territories after these steps. Until the first recut, they're even shares of the area.
+pub fn territories_after(entries: [Entry], area: Rectangle, nodes: Count) -> Territories {
+  for entry in reverse entries {
+    if entry.recut is some(recut) { return recut.territories }
+  }
+
+  Territories.cut(area, nodes, [])
 }

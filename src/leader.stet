@@ -1,11 +1,13 @@
 // The rules by which node 0 leads the others through the search, one round at a time.
+import ./balance { Recut, Threshold }
+import ./geometry { Point }
 import ./history { Entry }
 import ./particle { Count, Particle, Search }
 import ./protocol { Census, Envelope, Order, Report, leader_id }
 import ./territories { NodeId }
 
 // How the work is shared. None of it changes the map.
-pub data Policy { nodes: Count }
+pub data Policy { nodes: Count, threshold: Threshold }
 
 pub type Leader {
   policy: Policy,
@@ -16,8 +18,14 @@ pub type Leader {
   reports: Map<NodeId, Report> = Map(),
 }
 
-// What the nodes are doing in this round.
-type Phase = moving | gathering | collecting
+// What the nodes are doing in this round. A step's entry joins the history once any recut is over.
+type Phase =
+  | moving
+  | gathering
+  | surveying(Entry)
+  | adopting(Entry)
+  | regathering(Entry)
+  | collecting
 
 pub fn Leader.new(policy: Policy) -> Leader { Leader { policy } }
 
@@ -43,9 +51,19 @@ fn Leader.finish_round(edit self, search: Search, reports: [Report]) -> List<Env
     :moving => @begin(:gathering, gather_orders(reports))
     :gathering => {
       entry = Entry.of(censuses(reports))
-      if entry.tally.total() != search.particles { panic("a step lost or gained particles") }
-      @history.push(entry)
-      @next_step(search)
+      if not balance.exceeds(entry.loads, @policy.threshold) { return @complete(search, entry) }
+      @tell_all(:surveying(entry), :survey)
+    }
+    :surveying(entry) => {
+      recut = Recut.plan(search.sea.area(), entry.loads, positions(reports), @policy.threshold)
+        else return @complete(search, entry)
+      @tell_all(:adopting(Entry { ..entry, recut }), :adopt(recut))
+    }
+    :adopting(entry) => @begin(:regathering(entry), gather_orders(reports))
+    :regathering(entry) => {
+      after = Entry.of(censuses(reports))
+      if after.tally != entry.tally { panic("a recut lost or gained particles") }
+      @complete(search, Entry { ..entry, moved: after.passed })
     }
     :collecting => {
       @cloud = whole_cloud(search, reports)
@@ -54,17 +72,23 @@ fn Leader.finish_round(edit self, search: Search, reports: [Report]) -> List<Env
   }
 }
 
+fn Leader.complete(edit self, search: Search, take entry: Entry) -> List<Envelope> {
+  if entry.tally.total() != search.particles { panic("a step lost or gained particles") }
+  @history.push(entry)
+  @next_step(search)
+}
+
 fn Leader.next_step(edit self, search: Search) -> List<Envelope> {
   if @history.size > search.steps { return @tell_all(:collecting, :collect) }
   @tell_all(:moving, if @history.is_empty() { :release } else { :advance })
 }
 
-fn Leader.tell_all(edit self, phase: Phase, order: Order) -> List<Envelope> {
+fn Leader.tell_all(edit self, take phase: Phase, order: Order) -> List<Envelope> {
   @begin(phase, List.filled(@policy.nodes, order))
 }
 
 // Begins a round, with an order for each node.
-fn Leader.begin(edit self, phase: Phase, orders: [Order]) -> List<Envelope> {
+fn Leader.begin(edit self, take phase: Phase, orders: [Order]) -> List<Envelope> {
   @round += 1
   @phase = phase
   @reports.clear()
@@ -88,6 +112,13 @@ fn censuses(reports: [Report]) -> List<Census> {
   reports.map(report => {
     :gathered(census) = report else panic("a gather is answered with a census")
     census
+  })
+}
+
+fn positions(reports: [Report]) -> List<Point> {
+  reports.flat_map(report => {
+    :positions(points) = report else panic("a survey is answered with positions")
+    points
   })
 }
 

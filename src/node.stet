@@ -1,16 +1,17 @@
 // One compute node. It knows nothing of the others but the messages that it's given, and returns
 // the ones that it sends.
+import ./history
 import ./leader { Leader, Policy }
 import ./particle { Search }
 import ./protocol { Envelope, leader_id }
-import ./territories { NodeId, Territories }
+import ./territories { NodeId }
 import ./worker { Worker }
 
 pub type Node { pub readonly worker: Worker, pub readonly leader: Leader? }
 
 // Returns the node, and what it sends as it starts.
 pub fn Node.boot(search: Search, policy: Policy, id: NodeId) -> (Node, List<Envelope>) {
-  worker = Worker.new(id, Territories.cut(search.sea.area(), policy.nodes, []))
+  worker = Worker.new(id, history.territories_after([], search.sea.area(), policy.nodes))
   if id != leader_id { return (Node { worker, leader: none }, []) }
 
   var leader = Leader.new(policy)

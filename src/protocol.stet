@@ -3,7 +3,10 @@
 // Node 0 leads, as well as doing its share. It runs the search in rounds: it gives every node an
 // order, and begins the next round once all have reported. A step takes two. In the first, nodes
 // move their particles and set aside those that have left. In the second, each fetches its
-// newcomers straight from the nodes that have them.
+// newcomers straight from the nodes that have them. If that leaves the loads too uneven, the
+// leader surveys the cloud, and the nodes adopt new territories and gather again.
+import ./balance { Recut }
+import ./geometry { Point }
 import ./particle { Particle }
 import ./tally { Tally }
 import ./territories { NodeId }
@@ -14,9 +17,15 @@ pub type Order =
   | release                        // make your share of the particles, and set aside the leavers
   | advance                        // move your particles a step, and set aside the leavers
   | gather(senders: List<NodeId>)  // fetch what these nodes set aside for you
+  | survey                         // say where your particles are afloat
+  | adopt(Recut)                   // take your new territory, and set aside the leavers
   | collect                        // send your particles for the map
 
-pub type Report = set_aside(receivers: List<NodeId>) | gathered(Census) | particles(List<Particle>)
+pub type Report =
+  | set_aside(receivers: List<NodeId>)
+  | gathered(Census)
+  | positions(List<Point>)
+  | particles(List<Particle>)
 
 // What a node holds after a gather, and how many of those had just arrived.
 pub data Census { tally: Tally, arrived: Int }

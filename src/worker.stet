@@ -61,6 +61,12 @@ fn Worker.carry_out(edit self, search: Search, order: Order) -> Task {
       @set_aside_leavers()
     }
     :gather(senders) => @gather(senders, arrived: 0)
+    :survey =>
+      :reported(:positions(@particles.filter(each => each.is_afloat()).map(each => each.at)))
+    :adopt(recut) => {
+      @territories = recut.territories
+      @set_aside_leavers()
+    }
     :collect => :reported(:particles(@particles))
   }
 }

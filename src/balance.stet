@@ -1,0 +1,33 @@
+// When territories are recut. A node's load is the number of particles afloat in its rectangle.
+import ./geometry { Point, Rectangle }
+import ./territories { Territories }
+
+// How far above an even share the busiest node may be, in percent.
+pub type Threshold = Int where 0 <= it <= 1_000_000_000
+
+// Nodes take new territories only from one of these, and only `Recut.plan` makes one.
+pub type Recut { pub readonly territories: Territories, pub readonly loads: List<Int> }
+
+// `loads` are the nodes' loads now, and `afloat` is where those particles are.
+// Returns none if the territories should stay as they are.
+pub fn Recut.plan(area: Rectangle, loads: [Int], afloat: [Point], threshold: Threshold) -> Recut? {
+  if not exceeds(loads, threshold) { return none }
+
+  territories = Territories.cut(area, loads.size, afloat)
+  planned = territories.loads(afloat)
+  if busiest(planned) >= busiest(loads) { return none }
+  Recut { territories, loads: planned }
+}
+
+pub fn exceeds(loads: [Int], threshold: Threshold) -> Bool {
+  i128(busiest(loads)) * loads.size * 100 > i128(loads.sum()) * (100 + threshold)
+}
+
+// In percent, rounded up, so that it's above a threshold exactly when `exceeds` says so.
+pub fn imbalance(loads: [Int]) -> Int {
+  total = loads.sum()
+  if total == 0 { return 0 }
+  Int((i128(busiest(loads)) * loads.size * 100 + total - 1) / total) - 100
+}
+
+pub fn busiest(loads: [Int]) -> Int { loads.max() else panic("there's at least one node") }
