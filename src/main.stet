@@ -2,17 +2,22 @@
 import cli
 import io
 import json
+import ./balance { Threshold }
+import ./cluster
 import ./density { Density }
-import ./particle { Count, Search, Steps, release }
+import ./leader { Policy }
+import ./particle { Count, Search, Steps }
+import ./printout
 import ./sea { BadSighting, Sea }
-import ./tally { Tally }
 
 // Maps where a raft may have drifted.
 data Options {
   sea: cli.File,
-  particles: Count = 5000,  // release N particles
-  steps: Steps = 144,       // follow them for N steps
-  seed: Int = 1,            // the seed of their paths
+  particles: Count = 5000,    // release N particles
+  steps: Steps = 144,         // follow them for N steps
+  seed: Int = 1,              // the seed of their paths
+  nodes: Count = 6,           // share them among N nodes
+  threshold: Threshold = 50,  // recut when the busiest node is over N% above an even share
 }
 
 Options is cli.Cli { sea as "SEA" }
@@ -31,12 +36,11 @@ fn main() -> u8 {
   }
 
   search = Search { sea, particles: options.particles, steps: options.steps, seed: options.seed }
-  var cloud = List.filled_by(search.particles, id => release(search, id))
-  for _ in 0..search.steps { cloud = cloud.map(each => each.drifted(search)) }
-
-  counts = Tally.of(cloud)
-  summary = "{counts.afloat} afloat, {counts.beached} beached, {counts.out_of_area} out of area\n"
-  io.write_stdout(Density.of(search.sea, cloud).chart() + summary) catch e {
+  policy = Policy { nodes: options.nodes, threshold: options.threshold }
+  outcome = cluster.run(search, policy, seed: 1)
+  io.write_stdout(
+    printout.results(outcome.history, Density.of(search.sea, outcome.cloud))
+  ) catch e {
     return io.report(lost_output, "drift: {e}")
   }
 

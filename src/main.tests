@@ -18,14 +18,22 @@ fn with_tool(scene: fn()) {
   )
 }
 
-test "it prints the map" with scenarios {
+test "it prints the workloads and the map" with scenarios {
   with_tool(() => {
-    expect run_command("creek.json --particles 7 --steps 2") == CommandResult {
+    expect run_command("creek.json --particles 7 --steps 4 --nodes 2") == CommandResult {
       stdout: """
-        .9.#
+        step  afloat  beached  out  passed  imbalance  loads
+           0       7        0    0       3       100%  7 0
+           1       7        0    0       0       100%  7 0
+           2       7        0    0       0       100%  7 0
+           3       7        0    0       7       100%  0 7
+           4       0        7    0       0         0%  0 0
+
+        ...x
         ...#
-        1-9 afloat, in ninths of the fullest cell's 7   x beached   # land
-        7 afloat, 0 beached, 0 out of area
+        1-9 afloat, in ninths of the fullest cell's 0   x beached   # land
+
+        After 4 steps and 0 recuts: 0 afloat, 7 beached, 0 out of area
 
         """,
     }
@@ -39,6 +47,8 @@ test "bad input exits with 2, and says what's wrong" with scenarios {
     ("empty.json", "cell_m"),
     ("creek.json --particles 0", "--particles"),
     ("creek.json --steps -1", "--steps"),
+    ("creek.json --nodes 0", "--nodes"),
+    ("creek.json --threshold -1", "--threshold"),
   )
 
   with_tool(() => {

@@ -3,5 +3,12 @@
 set -eu
 sea="$(dirname "$0")/../examples/strait.json"
 
-"$PROGRAM" "$sea" > map
-grep -q ' afloat, ' map
+map_of() { "$PROGRAM" "$sea" "$@" > printed; grep '^[.#x1-9]*$' printed; }
+
+map_of --nodes 1 > alone
+grep -q 9 alone
+for nodes in 2 7 64; do
+  map_of --nodes $nodes > shared
+  cmp alone shared
+  grep -q 'recut to' printed
+done

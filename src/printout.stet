@@ -1,0 +1,37 @@
+// The results as text for a terminal.
+import unicode
+import ./balance
+import ./density { Density }
+import ./history { Entry }
+
+// The map comes after the history, which may be long, so that it's still on the screen.
+pub fn results(entries: [Entry], density: Density) -> Text {
+  "{workloads(entries)}\n{density.chart()}\n{summary(entries)}\n"
+}
+
+pub fn summary(entries: [Entry]) -> Text {
+  tally = (entries.last() else panic("the release is always completed")).tally
+  steps = (entries.size - 1).with_noun("step", "steps")
+  recuts = Int(entries.count(entry => entry.recut is not none)).with_noun("recut", "recuts")
+  fates = "{tally.afloat} afloat, {tally.beached} beached, {tally.out_of_area} out of area"
+  "After {steps} and {recuts}: {fates}"
+}
+
+fn workloads(entries: [Entry]) -> Text {
+  var rows: List<List<Text>> = [
+    ["step", "afloat", "beached", "out", "passed", "imbalance", "loads"],
+  ]
+  for step, entry in entries {
+    tally = entry.tally
+    var row = [step, tally.afloat, tally.beached, tally.out_of_area, entry.passed].map(n => "{n}")
+    row.push("{balance.imbalance(entry.loads)}%")
+    row.push(entry.loads.map(load => "{load}").join(" "))
+    if entry.recut is some(recut) {
+      row.push("recut to {balance.imbalance(recut.loads)}%, moving {entry.moved}")
+    }
+
+    rows.push(row)
+  }
+
+  unicode.format_table(rows, [unicode.Align.right; 6])
+}
