@@ -1,8 +1,10 @@
 import ./balance
+import ./network { Percent }
 import ./samples { on_one_machine, whirlpool }
 import ./tally { Tally }
 
 type Nodes = Int where 1 <= it <= 9
+type Loss = Int where 0 <= it <= 60
 type Few = Int where 1 <= it <= 60
 
 fn whirlpool_search(particles: Few, seed: Int) -> Search {
@@ -54,8 +56,8 @@ fn expect_history(search: Search, policy: Policy, entries: [Entry]) {
 }
 
 // Runs a search, and checks it each time that a step is completed.
-fn watched_run(search: Search, policy: Policy, seed: Int) -> Outcome {
-  var cluster = Cluster.new(search, policy, seed)
+fn watched_run(search: Search, policy: Policy, faults: Faults = Faults {}) -> Outcome {
+  var cluster = Cluster.new(search, policy, faults)
   loop {
     before = cluster.completed()
     cluster.next_event()
@@ -75,11 +77,12 @@ test "any number of nodes agree with one machine at every step" (
   threshold: u8,
   seed: Int,
 ) {
-  _ = watched_run(whirlpool_search(particles, seed), Policy { nodes, threshold }, seed)
+  _ = watched_run(whirlpool_search(particles, seed), Policy { nodes, threshold }, Faults { seed })
 }
 
 test "the sample search passes particles between nodes, and has all three fates" {
-  history = run(whirlpool_search(60, seed: 1), Policy { nodes: 4, threshold: 20 }, seed: 1).history
+  history =
+    run(whirlpool_search(60, seed: 1), Policy { nodes: 4, threshold: 20 }, Faults {}).history
   expect history[1..].sum(entry => entry.passed) > 60
   tally = history[14].tally
   expect tally.afloat > 0 and tally.beached > 0 and tally.out_of_area > 0
@@ -89,17 +92,45 @@ test "a search of no steps is just the release" {
   _ = watched_run(
     Search { ..whirlpool_search(10, seed: 1), steps: 0 },
     Policy { nodes: 3, threshold: 20 },
-    1,
   )
 }
 
 test "recuts follow the cloud, and a higher threshold means fewer" {
   search = Search { ..whirlpool_search(1, seed: 1), particles: 400 }
-  histories = [10, 60, 300].map(threshold => run(search, Policy { nodes: 4, threshold }, 1).history)
+  histories =
+    [10, 60, 300].map(threshold => run(search, Policy { nodes: 4, threshold }, Faults {}).history)
   for entry in histories[0] {
     expect balance.imbalance(entry.recut?.loads else entry.loads) <= 10
   }
 
   recuts = histories.map(entries => entries.count(entry => entry.recut is not none))
   expect recuts[0] > recuts[1] > recuts[2] == 0
+}
+
+test "lost, repeated and late messages change neither the map nor the history" (
+  nodes: Nodes,
+  loss: Loss,
+  repeats: Percent,
+  late: Percent,
+  seed: Int,
+) {
+  search = whirlpool_search(25, seed)
+  policy = Policy { nodes, threshold: 40 }
+  outcome = watched_run(search, policy, Faults { flaws: Flaws { loss, repeats, late }, seed })
+  expect outcome.history == run(search, policy, Faults {}).history
+}
+
+test "a sound network carries each message once" {
+  search = Search { sea: samples.charted(["."]), particles: 1, steps: 200, seed: 1 }
+  effort = run(search, Policy { nodes: 2, threshold: 100 }, Faults {}).effort
+
+  // An order and a report in each round, and a fetch and a parcel for the one particle.
+  expect effort.traffic == Traffic { sent: 2 * (2 * 201 + 1) + 2, lost: 0 }
+}
+
+test "the leader gives up on a network that loses everything" {
+  dead = Faults { flaws: Flaws { loss: 100 } }
+  search = whirlpool_search(5, seed: 1)
+  expect run(search, Policy { nodes: 2, threshold: 20 }, dead) fails leader.GaveUp {}
+  _ = watched_run(search, Policy { nodes: 1, threshold: 20 }, dead)
 }

@@ -9,13 +9,23 @@ import ./territories { NodeId }
 // How the work is shared. None of it changes the map.
 pub data Policy { nodes: Count, threshold: Threshold }
 
+// How often the leader's timer fires. On a sound network, any round takes less than this.
+pub const tick = 100ms
+
+// An hour's worth.
+const ticks_before_giving_up = 36_000
+
+pub data GaveUp {}
+
 pub type Leader {
   policy: Policy,
   pub readonly history: List<Entry> = [],
   pub readonly cloud: List<Particle>? = none,  // the result, in order of id
   round: Int = 0,
   phase: Phase = :moving,
+  orders: List<Order> = [],
   reports: Map<NodeId, Report> = Map(),
+  ticks: Int = 0,  // since the round began
 }
 
 // What the nodes are doing in this round. A step's entry joins the history once any recut is over.
@@ -44,6 +54,14 @@ pub fn Leader.on_report(
 
   reports = List.filled_by(@policy.nodes, id => @reports.get(id) else panic("all have reported"))
   @finish_round(search, reports)
+}
+
+pub fn Leader.on_tick(edit self) -> List<Envelope> {
+  @ticks += 1
+  if @ticks > ticks_before_giving_up { fail GaveUp {} }
+
+  // The first tick may come just after the round began.
+  if @ticks == 1 { [] } else { @unanswered() }
 }
 
 fn Leader.finish_round(edit self, search: Search, reports: [Report]) -> List<Envelope> {
@@ -88,13 +106,23 @@ fn Leader.tell_all(edit self, take phase: Phase, order: Order) -> List<Envelope>
 }
 
 // Begins a round, with an order for each node.
-fn Leader.begin(edit self, take phase: Phase, orders: [Order]) -> List<Envelope> {
+fn Leader.begin(edit self, take phase: Phase, take orders: List<Order>) -> List<Envelope> {
   @round += 1
   @phase = phase
+  @orders = orders
   @reports.clear()
-  List.filled_by(orders.size, to => {
-    Envelope { from: leader_id, to, round: @round, message: :order(orders[to]) }
-  })
+  @ticks = 0
+  @unanswered()
+}
+
+fn Leader.unanswered(self) -> List<Envelope> {
+  var envelopes = List<Envelope>()
+  for to, order in @orders {
+    if @reports.has(to) { continue }
+    envelopes.push(Envelope { from: leader_id, to, round: @round, message: :order(order) })
+  }
+
+  envelopes
 }
 
 // Turns each node's list of receivers into each node's list of senders.

@@ -3,9 +3,10 @@ import cli
 import io
 import json
 import ./balance { Threshold }
-import ./cluster
+import ./cluster { Faults }
 import ./density { Density }
 import ./leader { Policy }
+import ./network { Flaws, Percent }
 import ./particle { Count, Search, Steps }
 import ./printout
 import ./sea { BadSighting, Sea }
@@ -18,10 +19,15 @@ data Options {
   seed: Int = 1,              // the seed of their paths
   nodes: Count = 6,           // share them among N nodes
   threshold: Threshold = 50,  // recut when the busiest node is over N% above an even share
+  loss: Percent = 0,          // lose N% of messages
+  repeats: Percent = 0,       // deliver N% of messages twice
+  late: Percent = 0,          // hold N% of messages up, for as long as 2 s
+  fault_seed: Int = 1,        // the seed of the faults and the network's delays
 }
 
 Options is cli.Cli { sea as "SEA" }
 
+const gave_up: u8 = 1
 const bad_input: u8 = 2
 const lost_output: u8 = 3
 
@@ -37,12 +43,20 @@ fn main() -> u8 {
 
   search = Search { sea, particles: options.particles, steps: options.steps, seed: options.seed }
   policy = Policy { nodes: options.nodes, threshold: options.threshold }
-  outcome = cluster.run(search, policy, seed: 1)
+  flaws = Flaws { loss: options.loss, repeats: options.repeats, late: options.late }
+  outcome = cluster.run(search, policy, Faults { flaws, seed: options.fault_seed }) catch _ {
+    return io.report(
+      gave_up,
+      "drift: gave up, after a simulated hour in which a node didn't answer",
+    )
+  }
+
   io.write_stdout(
     printout.results(outcome.history, Density.of(search.sea, outcome.cloud))
   ) catch e {
     return io.report(lost_output, "drift: {e}")
   }
 
+  io.print_error(printout.effort(outcome.effort))
   0
 }

@@ -36,6 +36,7 @@ test "it prints the workloads and the map" with scenarios {
         After 4 steps and 0 recuts: 0 afloat, 7 beached, 0 out of area
 
         """,
+      stderr: "Simulated 192ms: 34 messages, 0 lost\n",
     }
   })
 }
@@ -49,11 +50,21 @@ test "bad input exits with 2, and says what's wrong" with scenarios {
     ("creek.json --steps -1", "--steps"),
     ("creek.json --nodes 0", "--nodes"),
     ("creek.json --threshold -1", "--threshold"),
+    ("creek.json --loss 101", "--loss"),
   )
 
   with_tool(() => {
     result = run_command(arguments)
     expect (result.exit_code, result.stdout) == (2, "")
     expect result.stderr.contains(message)
+  })
+}
+
+test "a search that can't finish exits with 1, and prints no map" with scenarios {
+  with_tool(() => {
+    expect run_command("creek.json --particles 1 --nodes 2 --loss 100") == CommandResult {
+      exit_code: 1,
+      stderr: "drift: gave up, after a simulated hour in which a node didn't answer\n",
+    }
   })
 }

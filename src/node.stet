@@ -30,3 +30,8 @@ pub fn Node.receive(edit self, search: Search, envelope: Envelope) -> List<Envel
     }
   }
 }
+
+pub fn Node.tick(edit self) -> List<Envelope> {
+  edit leader = @leader else return []
+  leader.on_tick()
+}

@@ -1,6 +1,7 @@
 // The results as text for a terminal.
 import unicode
 import ./balance
+import ./cluster { Effort }
 import ./density { Density }
 import ./history { Entry }
 
@@ -15,6 +16,10 @@ pub fn summary(entries: [Entry]) -> Text {
   recuts = Int(entries.count(entry => entry.recut is not none)).with_noun("recut", "recuts")
   fates = "{tally.afloat} afloat, {tally.beached} beached, {tally.out_of_area} out of area"
   "After {steps} and {recuts}: {fates}"
+}
+
+pub fn effort(spent: Effort) -> Text {
+  "Simulated {spent.elapsed}: {spent.traffic.sent} messages, {spent.traffic.lost} lost"
 }
 
 fn workloads(entries: [Entry]) -> Text {

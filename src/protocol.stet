@@ -5,6 +5,9 @@
 // move their particles and set aside those that have left. In the second, each fetches its
 // newcomers straight from the nodes that have them. If that leaves the loads too uneven, the
 // leader surveys the cloud, and the nodes adopt new territories and gather again.
+//
+// Only the leader has a timer. It repeats an order until it has the report, and a node answers a
+// repeat by sending its own messages again, without doing the work again.
 import ./balance { Recut }
 import ./geometry { Point }
 import ./particle { Particle }

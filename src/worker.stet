@@ -25,8 +25,12 @@ pub fn Worker.new(id: NodeId, take territories: Territories) -> Worker {
 }
 
 pub fn Worker.on_order(edit self, search: Search, round: Int, order: Order) -> List<Envelope> {
-  @round = round
-  @task = @carry_out(search, order)
+  if round < @round { return [] }
+  if round > @round {
+    @round = round
+    @task = @carry_out(search, order)
+  }
+
   @progress()
 }
 

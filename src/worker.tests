@@ -59,3 +59,12 @@ test "a parcel is taken once, in its own round, from a sender that's awaited" {
   for _ in 0..2 { expect west.on_parcel(1, 1, parcel).is_empty() }
   expect west.particles == parcel
 }
+
+test "a repeated order is answered but not carried out again, and an old one is ignored" {
+  var west = joined(0)
+  first = west.on_order(channel(), 1, :release)
+  expect west.on_order(channel(), 1, :release) == first
+  _ = west.on_order(channel(), 2, :gather([]))
+  expect west.on_order(channel(), 1, :release).is_empty()
+  expect west.particles.size == 2
+}
