@@ -14,7 +14,7 @@ pub data Faults { flaws: Flaws = Flaws {}, seed: Int = 1 }
 pub data Outcome { cloud: List<Particle>, history: List<Entry>, effort: Effort }
 
 // What the run cost, which is all that faults can change.
-pub data Effort { elapsed: Duration, traffic: Traffic }
+pub data Effort { elapsed: Duration, traffic: Traffic, restores: Int }
 
 type Cluster { search: Search, nodes: List<Node> = [], network: Network, agenda: Agenda<Event> }
 
@@ -46,7 +46,7 @@ fn Cluster.next_event(edit self) {
   match @agenda.next() else panic("there's always another tick") {
     :arrival(envelope) => @send(@nodes[envelope.to].receive(@search, envelope))
     :tick => {
-      @send(@nodes[leader_id].tick())
+      @send(@nodes[leader_id].tick(@search))
       @agenda.add(leader.tick, :tick)
     }
   }
@@ -61,6 +61,11 @@ fn Cluster.send(edit self, envelopes: [Envelope]) {
 fn Cluster.outcome(self) -> Outcome? {
   head = try @nodes[leader_id].leader
   cloud = try head.cloud
-  effort = Effort { elapsed: @agenda.now, traffic: @network.traffic }
+  effort = Effort {
+    elapsed: @agenda.now,
+    traffic: @network.traffic,
+    restores: head.ledger.epoch - 1,
+  }
+
   Outcome { cloud, history: head.history, effort }
 }

@@ -5,6 +5,7 @@ import ./tally { Tally }
 
 type Nodes = Int where 1 <= it <= 9
 type Loss = Int where 0 <= it <= 60
+type Interval = Int where 1 <= it <= 20
 type Few = Int where 1 <= it <= 60
 
 fn whirlpool_search(particles: Few, seed: Int) -> Search {
@@ -16,14 +17,15 @@ fn Cluster.completed(self) -> Int { @nodes[leader_id].leader?.history.size else 
 // Looks inside the nodes, and compares what they hold with what one machine would.
 fn Cluster.expect_step(self, step: Int) {
   expected = on_one_machine(@search, step)
-  held = @nodes.flat_map(node => node.worker.particles)
+  workers = @nodes.map(node => node.worker else panic("every node has joined"))
+  held = workers.flat_map(worker => worker.particles)
   expect held.sorted_by(drifter => drifter.id) == expected
 
   entry = (@nodes[leader_id].leader else panic("node 0 leads")).history[step]
   expect entry.tally == Tally.of(expected)
-  for id, node in @nodes {
-    home = node.worker.territories.rectangles[id]
-    afloat = node.worker.particles.filter(drifter => drifter.is_afloat())
+  for id, worker in workers {
+    home = worker.territories.rectangles[id]
+    afloat = worker.particles.filter(drifter => drifter.is_afloat())
     expect afloat.all(drifter => home.has(drifter.at))
     expect (entry.recut?.loads else entry.loads)[id] == afloat.size
   }
@@ -112,10 +114,11 @@ test "lost, repeated and late messages change neither the map nor the history" (
   loss: Loss,
   repeats: Percent,
   late: Percent,
+  save_every: Interval,
   seed: Int,
 ) {
   search = whirlpool_search(25, seed)
-  policy = Policy { nodes, threshold: 40 }
+  policy = Policy { nodes, threshold: 40, save_every }
   outcome = watched_run(search, policy, Faults { flaws: Flaws { loss, repeats, late }, seed })
   expect outcome.history == run(search, policy, Faults {}).history
 }
@@ -124,8 +127,10 @@ test "a sound network carries each message once" {
   search = Search { sea: samples.charted(["."]), particles: 1, steps: 200, seed: 1 }
   effort = run(search, Policy { nodes: 2, threshold: 100 }, Faults {}).effort
 
-  // An order and a report in each round, and a fetch and a parcel for the one particle.
-  expect effort.traffic == Traffic { sent: 2 * (2 * 201 + 1) + 2, lost: 0 }
+  // Each step has two rounds, and there are 21 saves, a first restore and a collect. Each round
+  // has an order and a report, and the one particle takes a fetch and a parcel.
+  expect effort.traffic == Traffic { sent: 2 * (2 * 201 + 21 + 2) + 2, lost: 0 }
+  expect effort.restores == 0
 }
 
 test "the leader gives up on a network that loses everything" {
@@ -133,4 +138,10 @@ test "the leader gives up on a network that loses everything" {
   search = whirlpool_search(5, seed: 1)
   expect run(search, Policy { nodes: 2, threshold: 20 }, dead) fails leader.GaveUp {}
   _ = watched_run(search, Policy { nodes: 1, threshold: 20 }, dead)
+}
+
+test "heavy loss sends the nodes back to saved steps, and they still finish" {
+  faults = Faults { flaws: Flaws { loss: each(30, 85) } }
+  policy = Policy { nodes: 3, threshold: 20, save_every: 4 }
+  expect watched_run(whirlpool_search(25, seed: 1), policy, faults).effort.restores > 0
 }

@@ -3,11 +3,11 @@ import ./balance { Recut, Threshold }
 import ./geometry { Point }
 import ./history { Entry }
 import ./particle { Count, Particle, Search }
-import ./protocol { Census, Envelope, Order, Report, leader_id }
+import ./protocol { Census, Envelope, Order, Report, Round, leader_id }
 import ./territories { NodeId }
 
 // How the work is shared. None of it changes the map.
-pub data Policy { nodes: Count, threshold: Threshold }
+pub data Policy { nodes: Count, threshold: Threshold, save_every: Count = 10 }
 
 // How often the leader's timer fires. On a sound network, any round takes less than this.
 pub const tick = 100ms
@@ -15,37 +15,54 @@ pub const tick = 100ms
 // An hour's worth.
 const ticks_before_giving_up = 36_000
 
+// How many ticks it waits for a round at first, before it goes back to a saved step.
+const least_patience = 4
+
 pub data GaveUp {}
+
+// What the leader keeps on its disk. A save counts once its step is in this history.
+pub type Ledger { pub readonly epoch: Int = 0, history: List<Entry> = [] }
 
 pub type Leader {
   policy: Policy,
+  pub readonly ledger: Ledger = Ledger {},
   pub readonly history: List<Entry> = [],
   pub readonly cloud: List<Particle>? = none,  // the result, in order of id
-  round: Int = 0,
-  phase: Phase = :moving,
+  round: Round = Round { epoch: 0, number: 0 },
+  phase: Phase = :restoring,
   orders: List<Order> = [],
   reports: Map<NodeId, Report> = Map(),
   ticks: Int = 0,  // since the round began
+  patience: Int = least_patience,
 }
 
 // What the nodes are doing in this round. A step's entry joins the history once any recut is over.
 type Phase =
+  | restoring
   | moving
   | gathering
   | surveying(Entry)
   | adopting(Entry)
   | regathering(Entry)
+  | saving
   | collecting
 
 pub fn Leader.new(policy: Policy) -> Leader { Leader { policy } }
 
-pub fn Leader.start(edit self, search: Search) -> List<Envelope> { @next_step(search) }
+// Begins a new epoch from the last saved step, or from the start if there's none.
+pub fn Leader.restore(edit self, search: Search) -> List<Envelope> {
+  @ledger.epoch += 1
+  @round = Round { epoch: @ledger.epoch, number: 0 }
+  @history = @ledger.history
+  territories = history.territories_after(@history, search.sea.area(), @policy.nodes)
+  @tell_all(:restoring, :restore(completed: @history.size, territories))
+}
 
 pub fn Leader.on_report(
   edit self,
   search: Search,
   from: NodeId,
-  round: Int,
+  round: Round,
   take report: Report,
 ) -> List<Envelope> {
   if round != @round or @reports.has(from) { return [] }
@@ -56,9 +73,15 @@ pub fn Leader.on_report(
   @finish_round(search, reports)
 }
 
-pub fn Leader.on_tick(edit self) -> List<Envelope> {
+pub fn Leader.on_tick(edit self, search: Search) -> List<Envelope> {
   @ticks += 1
   if @ticks > ticks_before_giving_up { fail GaveUp {} }
+
+  // It waits longer each time, or a bad network could keep it from ever reaching the next save.
+  if @ticks > @patience and @phase is not :restoring {
+    @patience *= 2
+    return @restore(search)
+  }
 
   // The first tick may come just after the round began.
   if @ticks == 1 { [] } else { @unanswered() }
@@ -66,6 +89,7 @@ pub fn Leader.on_tick(edit self) -> List<Envelope> {
 
 fn Leader.finish_round(edit self, search: Search, reports: [Report]) -> List<Envelope> {
   match @phase {
+    :restoring => @next_step(search)
     :moving => @begin(:gathering, gather_orders(reports))
     :gathering => {
       entry = Entry.of(censuses(reports))
@@ -83,6 +107,11 @@ fn Leader.finish_round(edit self, search: Search, reports: [Report]) -> List<Env
       if after.tally != entry.tally { panic("a recut lost or gained particles") }
       @complete(search, Entry { ..entry, moved: after.passed })
     }
+    :saving => {
+      @ledger.history.extend(@history[@ledger.history.size..])
+      @patience = max(@patience / 2, least_patience)
+      @next_step(search)
+    }
     :collecting => {
       @cloud = whole_cloud(search, reports)
       []
@@ -92,8 +121,10 @@ fn Leader.finish_round(edit self, search: Search, reports: [Report]) -> List<Env
 
 fn Leader.complete(edit self, search: Search, take entry: Entry) -> List<Envelope> {
   if entry.tally.total() != search.particles { panic("a step lost or gained particles") }
+  step = @history.size
   @history.push(entry)
-  @next_step(search)
+  if step % @policy.save_every != 0 { return @next_step(search) }
+  @tell_all(:saving, :save(completed: @history.size, keep: @ledger.history.size))
 }
 
 fn Leader.next_step(edit self, search: Search) -> List<Envelope> {
@@ -107,7 +138,7 @@ fn Leader.tell_all(edit self, take phase: Phase, order: Order) -> List<Envelope>
 
 // Begins a round, with an order for each node.
 fn Leader.begin(edit self, take phase: Phase, take orders: List<Order>) -> List<Envelope> {
-  @round += 1
+  @round = @round.next()
   @phase = phase
   @orders = orders
   @reports.clear()

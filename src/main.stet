@@ -19,6 +19,7 @@ data Options {
   seed: Int = 1,              // the seed of their paths
   nodes: Count = 6,           // share them among N nodes
   threshold: Threshold = 50,  // recut when the busiest node is over N% above an even share
+  save_every: Count = 10,     // save every Nth step
   loss: Percent = 0,          // lose N% of messages
   repeats: Percent = 0,       // deliver N% of messages twice
   late: Percent = 0,          // hold N% of messages up, for as long as 2 s
@@ -42,7 +43,12 @@ fn main() -> u8 {
   }
 
   search = Search { sea, particles: options.particles, steps: options.steps, seed: options.seed }
-  policy = Policy { nodes: options.nodes, threshold: options.threshold }
+  policy = Policy {
+    nodes: options.nodes,
+    threshold: options.threshold,
+    save_every: options.save_every,
+  }
+
   flaws = Flaws { loss: options.loss, repeats: options.repeats, late: options.late }
   outcome = cluster.run(search, policy, Faults { flaws, seed: options.fault_seed }) catch _ {
     return io.report(

@@ -36,7 +36,7 @@ test "it prints the workloads and the map" with scenarios {
         After 4 steps and 0 recuts: 0 afloat, 7 beached, 0 out of area
 
         """,
-      stderr: "Simulated 192ms: 34 messages, 0 lost\n",
+      stderr: "Simulated 222ms: 38 messages, 0 lost, 0 restores\n",
     }
   })
 }
@@ -51,6 +51,7 @@ test "bad input exits with 2, and says what's wrong" with scenarios {
     ("creek.json --nodes 0", "--nodes"),
     ("creek.json --threshold -1", "--threshold"),
     ("creek.json --loss 101", "--loss"),
+    ("creek.json --save-every 0", "--save-every"),
   )
 
   with_tool(() => {

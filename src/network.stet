@@ -39,7 +39,12 @@ fn Network.happens(edit self, chance: Percent) -> Bool { @dice.below(100) < chan
 test "messages are lost, repeated and held up about as often as was asked" {
   var network = Network.new(Flaws { loss: 20, repeats: 50, late: 10 }, random.new(1))
   copies = List.filled_by(1000, _ => {
-    network.transmit(Envelope { from: 0, to: 1, round: 1, message: :fetch })
+    network.transmit(Envelope {
+      from: 0,
+      to: 1,
+      round: protocol.Round { epoch: 1, number: 1 },
+      message: :fetch,
+    })
   })
 
   expect network.traffic == Traffic { sent: 1000, lost: copies.count(delays => delays.is_empty()) }

@@ -1,29 +1,36 @@
 // One compute node. It knows nothing of the others but the messages that it's given, and returns
 // the ones that it sends.
-import ./history
 import ./leader { Leader, Policy }
 import ./particle { Search }
-import ./protocol { Envelope, leader_id }
+import ./protocol { Envelope, Order, leader_id }
+import ./shelf { Shelf }
 import ./territories { NodeId }
 import ./worker { Worker }
 
-pub type Node { pub readonly worker: Worker, pub readonly leader: Leader? }
+pub type Node {
+  id: NodeId,
+  shelf: Shelf,
+  pub readonly worker: Worker? = none,  // none until it's told which step to restore
+  pub readonly leader: Leader? = none,
+}
 
 // Returns the node, and what it sends as it starts.
 pub fn Node.boot(search: Search, policy: Policy, id: NodeId) -> (Node, List<Envelope>) {
-  worker = Worker.new(id, history.territories_after([], search.sea.area(), policy.nodes))
-  if id != leader_id { return (Node { worker, leader: none }, []) }
+  if id != leader_id { return (Node { id, shelf: Shelf.new() }, []) }
 
   var leader = Leader.new(policy)
-  orders = leader.start(search)
-  (Node { worker, leader }, orders)
+  orders = leader.restore(search)
+  (Node { id, shelf: Shelf.new(), leader }, orders)
 }
 
 pub fn Node.receive(edit self, search: Search, envelope: Envelope) -> List<Envelope> {
   match envelope.message {
-    :order(order) => @worker.on_order(search, envelope.round, order)
-    :fetch => @worker.on_fetch(envelope)
-    :parcel(parcel) => @worker.on_parcel(envelope.from, envelope.round, parcel)
+    :order(order) => @on_order(search, envelope, order)
+    :fetch => @worker?.on_fetch(envelope) else []
+    :parcel(parcel) => {
+      edit worker = @worker else return []
+      worker.on_parcel(envelope.from, envelope.round, parcel)
+    }
     :report(report) => {
       edit leader = @leader else panic("reports are sent to the leader")
       leader.on_report(search, envelope.from, envelope.round, report)
@@ -31,7 +38,16 @@ pub fn Node.receive(edit self, search: Search, envelope: Envelope) -> List<Envel
   }
 }
 
-pub fn Node.tick(edit self) -> List<Envelope> {
+pub fn Node.tick(edit self, search: Search) -> List<Envelope> {
   edit leader = @leader else return []
-  leader.on_tick()
+  leader.on_tick(search)
+}
+
+fn Node.on_order(edit self, search: Search, envelope: Envelope, order: Order) -> List<Envelope> {
+  if order is :restore(_, territories) and @shelf.join(envelope.round.epoch) {
+    @worker = Worker.new(@id, territories)
+  }
+
+  edit worker = @worker else panic("an epoch begins with a restore")
+  worker.on_order(search, edit @shelf, envelope.round, order)
 }

@@ -19,7 +19,8 @@ pub fn summary(entries: [Entry]) -> Text {
 }
 
 pub fn effort(spent: Effort) -> Text {
-  "Simulated {spent.elapsed}: {spent.traffic.sent} messages, {spent.traffic.lost} lost"
+  messages = "{spent.traffic.sent} messages, {spent.traffic.lost} lost"
+  "Simulated {spent.elapsed}: {messages}, {spent.restores.with_noun("restore", "restores")}"
 }
 
 fn workloads(entries: [Entry]) -> Text {

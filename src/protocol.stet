@@ -8,23 +8,35 @@
 //
 // Only the leader has a timer. It repeats an order until it has the report, and a node answers a
 // repeat by sending its own messages again, without doing the work again.
+//
+// Every so often all nodes save their particles. If a round can't be finished, the leader begins a
+// new epoch, in which they all restore the last step that they all saved.
 import ./balance { Recut }
 import ./geometry { Point }
 import ./particle { Particle }
 import ./tally { Tally }
-import ./territories { NodeId }
+import ./territories { NodeId, Territories }
 
 pub const leader_id: NodeId = 0
 
+pub data Round { epoch: Int, number: Int }
+
+pub Round is Ordered
+
+pub fn Round.next(self) -> Round { Round { ..self, number: @number + 1 } }
+
 pub type Order =
-  | release                        // make your share of the particles, and set aside the leavers
-  | advance                        // move your particles a step, and set aside the leavers
+  | restore(completed: Int, Territories)  // forget all else, and go back to this save
+  | save(completed: Int, keep: Int)  // save your particles, and drop all other saves but one
+  | release  // make your share of the particles, and set aside the leavers
+  | advance  // move your particles a step, and set aside the leavers
   | gather(senders: List<NodeId>)  // fetch what these nodes set aside for you
-  | survey                         // say where your particles are afloat
-  | adopt(Recut)                   // take your new territory, and set aside the leavers
-  | collect                        // send your particles for the map
+  | survey  // say where your particles are afloat
+  | adopt(Recut)  // take your new territory, and set aside the leavers
+  | collect  // send your particles for the map
 
 pub type Report =
+  | done
   | set_aside(receivers: List<NodeId>)
   | gathered(Census)
   | positions(List<Point>)
@@ -35,7 +47,7 @@ pub data Census { tally: Tally, arrived: Int }
 
 pub type Message = order(Order) | report(Report) | fetch | parcel(List<Particle>)
 
-pub data Envelope { from: NodeId, to: NodeId, round: Int, message: Message }
+pub data Envelope { from: NodeId, to: NodeId, round: Round, message: Message }
 
 pub fn Envelope.reply(self, take message: Message) -> Envelope {
   Envelope { from: @to, to: @from, round: @round, message }

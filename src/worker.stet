@@ -1,7 +1,8 @@
 // The rules by which every node looks after its own rectangle.
 import ./handoff
 import ./particle { Particle, Search, release }
-import ./protocol { Census, Envelope, Order, Report, leader_id }
+import ./protocol { Census, Envelope, Order, Report, Round, leader_id }
+import ./shelf { Shelf }
 import ./tally { Tally }
 import ./territories { NodeId, Territories }
 
@@ -9,7 +10,7 @@ pub type Worker {
   id: NodeId,
   pub readonly territories: Territories,
   pub readonly particles: List<Particle> = [],
-  round: Int = 0,
+  round: Round = Round { epoch: 0, number: 0 },
   task: Task = :idle,
   outbox: Outbox? = none,
 }
@@ -18,17 +19,23 @@ pub type Worker {
 type Task = idle | gathering(awaited: List<NodeId>, arrived: Int) | reported(Report)
 
 // The leavers, and the round in which their new owners will fetch them.
-data Outbox { round: Int, leavers: List<Particle> }
+data Outbox { round: Round, leavers: List<Particle> }
 
 pub fn Worker.new(id: NodeId, take territories: Territories) -> Worker {
   Worker { id, territories }
 }
 
-pub fn Worker.on_order(edit self, search: Search, round: Int, order: Order) -> List<Envelope> {
+pub fn Worker.on_order(
+  edit self,
+  search: Search,
+  edit shelf: Shelf,
+  round: Round,
+  order: Order,
+) -> List<Envelope> {
   if round < @round { return [] }
   if round > @round {
     @round = round
-    @task = @carry_out(search, order)
+    @task = @carry_out(search, edit shelf, order)
   }
 
   @progress()
@@ -42,7 +49,12 @@ pub fn Worker.on_fetch(self, fetch: Envelope) -> List<Envelope> {
   [fetch.reply(:parcel(handoff.parcel_for(outbox.leavers, @territories.rectangles[fetch.from])))]
 }
 
-pub fn Worker.on_parcel(edit self, from: NodeId, round: Int, parcel: [Particle]) -> List<Envelope> {
+pub fn Worker.on_parcel(
+  edit self,
+  from: NodeId,
+  round: Round,
+  parcel: [Particle],
+) -> List<Envelope> {
   :gathering(awaited, arrived) = @task else return []
   if round != @round or not awaited.has(from) { return [] }
 
@@ -51,8 +63,16 @@ pub fn Worker.on_parcel(edit self, from: NodeId, round: Int, parcel: [Particle])
   if @task is :reported(_) { @progress() } else { [] }
 }
 
-fn Worker.carry_out(edit self, search: Search, order: Order) -> Task {
+fn Worker.carry_out(edit self, search: Search, edit shelf: Shelf, order: Order) -> Task {
   match order {
+    :restore(completed, _) => {
+      @particles = shelf.load(completed)
+      :reported(:done)
+    }
+    :save(completed, keep) => {
+      shelf.save(completed, @particles, keep)
+      :reported(:done)
+    }
     :release => {
       for id in @id..search.particles by @territories.rectangles.size {
         @particles.push(release(search, id))
@@ -79,7 +99,7 @@ fn Worker.carry_out(edit self, search: Search, order: Order) -> Task {
 fn Worker.set_aside_leavers(edit self) -> Task {
   leavers = handoff.take_leavers(edit @particles, @territories.rectangles[@id])
   receivers = handoff.receivers(leavers, @territories)
-  @outbox = Outbox { round: @round + 1, leavers }
+  @outbox = Outbox { round: @round.next(), leavers }
   :reported(:set_aside(receivers))
 }
 

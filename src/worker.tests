@@ -8,8 +8,15 @@ fn channel() -> Search {
 
 fn joined(id: NodeId) -> Worker { Worker.new(id, Territories.cut(channel().sea.area(), 2, [])) }
 
+fn nth(number: Int) -> Round { Round { epoch: 1, number } }
+
+fn Worker.obey(edit self, search: Search, round: Int, order: Order) -> List<Envelope> {
+  var shelf = Shelf.new()
+  @on_order(search, edit shelf, nth(round), order)
+}
+
 fn fetch_by(from: NodeId, round: Int) -> Envelope {
-  Envelope { from, to: 1 - from, round, message: :fetch }
+  Envelope { from, to: 1 - from, round: nth(round), message: :fetch }
 }
 
 fn messages(envelopes: [Envelope]) -> List<Message> { envelopes.map(each => each.message) }
@@ -21,12 +28,12 @@ fn parcel_in(envelopes: [Envelope]) -> List<Particle> {
 
 test "a node releases its share, and the owner fetches it" {
   var west = joined(0), east = joined(1)
-  expect messages(west.on_order(channel(), 1, :release)) == [:report(:set_aside([]))]
-  expect messages(east.on_order(channel(), 1, :release)) == [:report(:set_aside([0]))]
-  expect west.on_order(channel(), 2, :gather([1])) == [fetch_by(0, round: 2)]
+  expect messages(west.obey(channel(), 1, :release)) == [:report(:set_aside([]))]
+  expect messages(east.obey(channel(), 1, :release)) == [:report(:set_aside([0]))]
+  expect west.obey(channel(), 2, :gather([1])) == [fetch_by(0, round: 2)]
 
   parcel = parcel_in(east.on_fetch(fetch_by(0, round: 2)))
-  expect messages(west.on_parcel(1, 2, parcel))
+  expect messages(west.on_parcel(1, nth(2), parcel))
     == [:report(:gathered(Census { tally: Tally { afloat: 3 }, arrived: 1 }))]
   expect west.particles.map(each => each.id) == [0, 2, 1]
   expect east.particles.is_empty()
@@ -34,8 +41,8 @@ test "a node releases its share, and the owner fetches it" {
 
 test "particles that cross the border are set aside for one round only" {
   var west = joined(0)
-  _ = west.on_order(channel(), 1, :release)
-  expect messages(west.on_order(channel(), 2, :advance)) == [:report(:set_aside([1]))]
+  _ = west.obey(channel(), 1, :release)
+  expect messages(west.obey(channel(), 2, :advance)) == [:report(:set_aside([1]))]
   expect west.particles.is_empty()
   expect parcel_in(west.on_fetch(fetch_by(1, round: 3))).map(each => each.id) == [0, 2]
   expect west.on_fetch(fetch_by(1, round: each(2, 4))).is_empty()
@@ -44,27 +51,39 @@ test "particles that cross the border are set aside for one round only" {
 test "particles that beach over the border stay" {
   dead_end = Search { ..channel(), sea: charted([">#"]) }
   var west = joined(0)
-  _ = west.on_order(dead_end, 1, :release)
-  expect messages(west.on_order(dead_end, 2, :advance)) == [:report(:set_aside([]))]
+  _ = west.obey(dead_end, 1, :release)
+  expect messages(west.obey(dead_end, 2, :advance)) == [:report(:set_aside([]))]
   expect Tally.of(west.particles) == Tally { beached: 2 }
 }
 
 test "a parcel is taken once, in its own round, from a sender that's awaited" {
   var west = joined(0)
   parcel = [release(channel(), 1)]
-  _ = west.on_order(channel(), 1, :gather([1, 2]))
-  for (from, round) in [(1, 0), (1, 2), (3, 1)] { _ = west.on_parcel(from, round, parcel) }
+  _ = west.obey(channel(), 1, :gather([1, 2]))
+  for (from, round) in [(1, 0), (1, 2), (3, 1)] { _ = west.on_parcel(from, nth(round), parcel) }
   expect west.particles.is_empty()
 
-  for _ in 0..2 { expect west.on_parcel(1, 1, parcel).is_empty() }
+  for _ in 0..2 { expect west.on_parcel(1, nth(1), parcel).is_empty() }
   expect west.particles == parcel
 }
 
 test "a repeated order is answered but not carried out again, and an old one is ignored" {
   var west = joined(0)
-  first = west.on_order(channel(), 1, :release)
-  expect west.on_order(channel(), 1, :release) == first
-  _ = west.on_order(channel(), 2, :gather([]))
-  expect west.on_order(channel(), 1, :release).is_empty()
+  first = west.obey(channel(), 1, :release)
+  expect west.obey(channel(), 1, :release) == first
+  _ = west.obey(channel(), 2, :gather([]))
+  expect west.obey(channel(), 1, :release).is_empty()
   expect west.particles.size == 2
+}
+
+test "a restore brings back the particles as they were saved" {
+  var west = joined(0), shelf = Shelf.new()
+  _ = west.on_order(channel(), edit shelf, nth(1), :release)
+  saved = west.particles
+  _ = west.on_order(channel(), edit shelf, nth(2), :save(completed: 1, keep: 0))
+  _ = west.on_order(channel(), edit shelf, nth(3), :advance)
+
+  var again = joined(0)
+  _ = again.on_order(channel(), edit shelf, nth(1), :restore(completed: 1, again.territories))
+  expect again.particles == saved and saved.size == 2
 }

@@ -1,0 +1,42 @@
+// What every node keeps on its disk: the last epoch that it joined, and its particles at the saved
+// steps. A save is named by how many steps were completed, counting the release, so 0 is the empty
+// start.
+import ./particle { Particle }
+
+pub type Shelf {
+  pub readonly epoch: Int = 0,
+  saves: Map<Int, List<Particle>> = Map.of_pairs([(0, List<Particle>())]),
+}
+
+pub fn Shelf.new() -> Shelf { Shelf {} }
+
+// Returns false if the node has been in this epoch or a later one. Were it to join an epoch again
+// after a crash, a late copy of an old order could make it save over a newer step.
+pub fn Shelf.join(edit self, epoch: Int) -> Bool {
+  if epoch <= @epoch { return false }
+  @epoch = epoch
+  true
+}
+
+// The save to `keep` is the last that every node finished. It's needed until they all finish this.
+pub fn Shelf.save(edit self, completed: Int, particles: [Particle], keep: Int) {
+  @saves.retain((each, _) => each == keep)
+  @saves[completed] = particles
+}
+
+pub fn Shelf.load(self, completed: Int) -> List<Particle> {
+  @saves.get(completed) else panic("the leader only restores a step that every node has saved")
+}
+
+test "an epoch is joined once, and never after a later one" {
+  var shelf = Shelf.new()
+  expect [1, 1, 3, 2, 3, 4].map(epoch => shelf.join(epoch))
+    == [true, false, true, false, false, true]
+}
+
+test "only the new save and the one to keep are left" {
+  var shelf = Shelf.new()
+  shelf.save(1, [], keep: 0)
+  shelf.save(11, [], keep: 1)
+  expect shelf.saves.keys() == [1, 11]
+}
