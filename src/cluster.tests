@@ -2,27 +2,32 @@ import ./balance
 import ./network { Percent }
 import ./samples { on_one_machine, whirlpool }
 import ./tally { Tally }
+import ./worker { Worker }
 
 type Nodes = Int where 1 <= it <= 9
 type Loss = Int where 0 <= it <= 60
 type Interval = Int where 1 <= it <= 20
+type Crashes = Int where 0 <= it <= 12
 type Few = Int where 1 <= it <= 60
 
 fn whirlpool_search(particles: Few, seed: Int) -> Search {
   Search { sea: whirlpool(), particles, steps: 14, seed }
 }
 
-fn Cluster.completed(self) -> Int { @nodes[leader_id].leader?.history.size else 0 }
-
 // Looks inside the nodes, and compares what they hold with what one machine would.
 fn Cluster.expect_step(self, step: Int) {
   expected = on_one_machine(@search, step)
-  workers = @nodes.map(node => node.worker else panic("every node has joined"))
-  held = workers.flat_map(worker => worker.particles)
-  expect held.sorted_by(drifter => drifter.id) == expected
-
-  entry = (@nodes[leader_id].leader else panic("node 0 leads")).history[step]
+  entry = (@leader() else panic("the leader has just completed a step")).history[step]
   expect entry.tally == Tally.of(expected)
+
+  // A node may have crashed since it reported, and then its memory is gone.
+  var workers = List<Worker>()
+  for machine in @machines {
+    :up(running) = machine else return
+    workers.push(running.worker else return)
+  }
+
+  expect workers.flat_map(worker => worker.particles).sorted_by(drifter => drifter.id) == expected
   for id, worker in workers {
     home = worker.territories.rectangles[id]
     afloat = worker.particles.filter(drifter => drifter.is_afloat())
@@ -109,17 +114,19 @@ test "recuts follow the cloud, and a higher threshold means fewer" {
   expect recuts[0] > recuts[1] > recuts[2] == 0
 }
 
-test "lost, repeated and late messages change neither the map nor the history" (
+test "crashes and a bad network change neither the map nor the history" (
   nodes: Nodes,
   loss: Loss,
   repeats: Percent,
   late: Percent,
+  random_crashes: Crashes,
   save_every: Interval,
   seed: Int,
 ) {
   search = whirlpool_search(25, seed)
   policy = Policy { nodes, threshold: 40, save_every }
-  outcome = watched_run(search, policy, Faults { flaws: Flaws { loss, repeats, late }, seed })
+  faults = Faults { flaws: Flaws { loss, repeats, late }, random_crashes, seed }
+  outcome = watched_run(search, policy, faults)
   expect outcome.history == run(search, policy, Faults {}).history
 }
 
@@ -144,4 +151,31 @@ test "heavy loss sends the nodes back to saved steps, and they still finish" {
   faults = Faults { flaws: Flaws { loss: each(30, 85) } }
   policy = Policy { nodes: 3, threshold: 20, save_every: 4 }
   expect watched_run(whirlpool_search(25, seed: 1), policy, faults).effort.restores > 0
+}
+
+test "any nodes may crash at any moment, briefly or for long" {
+  victims: List<NodeId> = each([0], [1], [2], [1, 2], [0, 1, 2])
+  downtime = each(1ms, 900ms)
+  search = Search { ..whirlpool_search(20, seed: 1), steps: 4 }
+  policy = Policy { nodes: 3, threshold: 10, save_every: 2 }
+  expected = watched_run(search, policy)
+  expect expected.history[1..].any(entry => entry.recut is not none)
+
+  var undisturbed = Cluster.new(search, policy, Faults {})
+  while undisturbed.outcome() is none {
+    var cluster = copy undisturbed
+    for id in victims { cluster.crash(id, downtime) }
+    while cluster.outcome() is none { cluster.next_event() }
+    outcome = cluster.outcome() else panic("it has finished")
+    expect outcome.cloud == expected.cloud and outcome.history == expected.history
+    undisturbed.next_event()
+  }
+}
+
+test "a crash costs only the steps since the last save" {
+  faults = Faults { crashes: [Crash { node: each(0, 1), step: 11 }] }
+  policy = Policy { nodes: 2, threshold: 20, save_every: 4 }
+  var cluster = Cluster.new(whirlpool_search(20, seed: 1), policy, faults)
+  while cluster.leader()?.ledger.epoch != 2 { cluster.next_event() }
+  expect cluster.completed() == 9  // the release, and steps 1 to 8
 }

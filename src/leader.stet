@@ -23,9 +23,11 @@ pub data GaveUp {}
 // What the leader keeps on its disk. A save counts once its step is in this history.
 pub type Ledger { pub readonly epoch: Int = 0, history: List<Entry> = [] }
 
+pub fn Ledger.new() -> Ledger { Ledger {} }
+
 pub type Leader {
   policy: Policy,
-  pub readonly ledger: Ledger = Ledger {},
+  pub readonly ledger: Ledger,
   pub readonly history: List<Entry> = [],
   pub readonly cloud: List<Particle>? = none,  // the result, in order of id
   round: Round = Round { epoch: 0, number: 0 },
@@ -47,7 +49,7 @@ type Phase =
   | saving
   | collecting
 
-pub fn Leader.new(policy: Policy) -> Leader { Leader { policy } }
+pub fn Leader.new(policy: Policy, take ledger: Ledger) -> Leader { Leader { policy, ledger } }
 
 // Begins a new epoch from the last saved step, or from the start if there's none.
 pub fn Leader.restore(edit self, search: Search) -> List<Envelope> {
@@ -66,6 +68,8 @@ pub fn Leader.on_report(
   take report: Report,
 ) -> List<Envelope> {
   if round != @round or @reports.has(from) { return [] }
+  if report is :crashed { return @restore(search) }
+
   @reports[from] = report
   if @reports.size < @policy.nodes { return [] }
 

@@ -4,6 +4,7 @@ import io
 import json
 import ./balance { Threshold }
 import ./cluster { Faults }
+import ./crashes { Crash, CrashCount }
 import ./density { Density }
 import ./leader { Policy }
 import ./network { Flaws, Percent }
@@ -23,10 +24,14 @@ data Options {
   loss: Percent = 0,          // lose N% of messages
   repeats: Percent = 0,       // deliver N% of messages twice
   late: Percent = 0,          // hold N% of messages up, for as long as 2 s
+  crash: List<Crash>,         // crash a node during a step
+  crashes: CrashCount = 0,    // crash N more times, at random
   fault_seed: Int = 1,        // the seed of the faults and the network's delays
 }
+  where crash.all(each => each.node < nodes), "--crash names no such node: they count from 0",
+    crash.all(each => each.step <= steps), "--crash names no such step"
 
-Options is cli.Cli { sea as "SEA" }
+Options is cli.Cli { sea as "SEA", crash as "--crash NODE@STEP" }
 
 const gave_up: u8 = 1
 const bad_input: u8 = 2
@@ -50,7 +55,14 @@ fn main() -> u8 {
   }
 
   flaws = Flaws { loss: options.loss, repeats: options.repeats, late: options.late }
-  outcome = cluster.run(search, policy, Faults { flaws, seed: options.fault_seed }) catch _ {
+  faults = Faults {
+    flaws,
+    crashes: options.crash,
+    random_crashes: options.crashes,
+    seed: options.fault_seed,
+  }
+
+  outcome = cluster.run(search, policy, faults) catch _ {
     return io.report(
       gave_up,
       "drift: gave up, after a simulated hour in which a node didn't answer",

@@ -1,11 +1,12 @@
 // These tests run the real main on a simulated machine.
 import json
 import server/scenarios { CommandResult, run_command }
-import ./samples { charted }
+import ./samples { charted, whirlpool }
 
 fn with_tool(scene: fn()) {
   files = [
     ("creek.json", json.encode(charted([">>>#", "^..#"]))),
+    ("whirlpool.json", json.encode(whirlpool())),
     ("dry.json", json.encode(charted(["#."]))),
     ("empty.json", "\{}"),
   ]
@@ -36,7 +37,7 @@ test "it prints the workloads and the map" with scenarios {
         After 4 steps and 0 recuts: 0 afloat, 7 beached, 0 out of area
 
         """,
-      stderr: "Simulated 222ms: 38 messages, 0 lost, 0 restores\n",
+      stderr: "Simulated 222ms: 38 messages, 0 lost, 0 crashes, 0 restores\n",
     }
   })
 }
@@ -51,6 +52,9 @@ test "bad input exits with 2, and says what's wrong" with scenarios {
     ("creek.json --nodes 0", "--nodes"),
     ("creek.json --threshold -1", "--threshold"),
     ("creek.json --loss 101", "--loss"),
+    ("creek.json --crash 1", "NODE@STEP"),
+    ("creek.json --nodes 2 --crash 2@0", "no such node"),
+    ("creek.json --steps 4 --crash 0@5", "no such step"),
     ("creek.json --save-every 0", "--save-every"),
   )
 
@@ -67,5 +71,15 @@ test "a search that can't finish exits with 1, and prints no map" with scenarios
       exit_code: 1,
       stderr: "drift: gave up, after a simulated hour in which a node didn't answer\n",
     }
+  })
+}
+
+test "faults change only what's said on standard error" with scenarios {
+  with_tool(() => {
+    command = "whirlpool.json --particles 50 --steps 12 --nodes 3"
+    troubled = run_command("{command} --loss 20 --repeats 9 --late 9 --crash 0@3 --crash 2@12")
+    expect troubled.stderr.contains(" 2 crashes")
+    expect CommandResult { ..troubled, stderr: "" }
+      == CommandResult { stdout: run_command(command).stdout }
   })
 }

@@ -1,6 +1,6 @@
 // One compute node. It knows nothing of the others but the messages that it's given, and returns
 // the ones that it sends.
-import ./leader { Leader, Policy }
+import ./leader { Leader, Ledger, Policy }
 import ./particle { Search }
 import ./protocol { Envelope, Order, leader_id }
 import ./shelf { Shelf }
@@ -14,14 +14,28 @@ pub type Node {
   pub readonly leader: Leader? = none,
 }
 
-// Returns the node, and what it sends as it starts.
-pub fn Node.boot(search: Search, policy: Policy, id: NodeId) -> (Node, List<Envelope>) {
-  if id != leader_id { return (Node { id, shelf: Shelf.new() }, []) }
+// All that outlasts a crash. What's written while a message is handled is there before any reply
+// is sent.
+pub type Disk { shelf: Shelf, ledger: Ledger? }
 
-  var leader = Leader.new(policy)
-  orders = leader.restore(search)
-  (Node { id, shelf: Shelf.new(), leader }, orders)
+pub fn Disk.new(id: NodeId) -> Disk {
+  Disk { shelf: Shelf.new(), ledger: if id == leader_id { Ledger.new() } else { none } }
 }
+
+// Returns the node, and what it sends as it starts.
+pub fn Node.boot(
+  search: Search,
+  policy: Policy,
+  id: NodeId,
+  take disk: Disk,
+) -> (Node, List<Envelope>) {
+  Disk { shelf, ledger } = take disk
+  var leader = Leader.new(policy, ledger else return (Node { id, shelf }, []))
+  orders = leader.restore(search)
+  (Node { id, shelf, leader }, orders)
+}
+
+pub fn Node.disk(self) -> Disk { Disk { shelf: @shelf, ledger: @leader?.ledger } }
 
 pub fn Node.receive(edit self, search: Search, envelope: Envelope) -> List<Envelope> {
   match envelope.message {
@@ -48,6 +62,6 @@ fn Node.on_order(edit self, search: Search, envelope: Envelope, order: Order) ->
     @worker = Worker.new(@id, territories)
   }
 
-  edit worker = @worker else panic("an epoch begins with a restore")
+  edit worker = @worker else return [envelope.reply(:report(:crashed))]
   worker.on_order(search, edit @shelf, envelope.round, order)
 }

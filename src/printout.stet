@@ -20,7 +20,9 @@ pub fn summary(entries: [Entry]) -> Text {
 
 pub fn effort(spent: Effort) -> Text {
   messages = "{spent.traffic.sent} messages, {spent.traffic.lost} lost"
-  "Simulated {spent.elapsed}: {messages}, {spent.restores.with_noun("restore", "restores")}"
+  crashes = spent.crashes.with_noun("crash", "crashes")
+  restores = spent.restores.with_noun("restore", "restores")
+  "Simulated {spent.elapsed}: {messages}, {crashes}, {restores}"
 }
 
 fn workloads(entries: [Entry]) -> Text {

@@ -9,8 +9,8 @@
 // Only the leader has a timer. It repeats an order until it has the report, and a node answers a
 // repeat by sending its own messages again, without doing the work again.
 //
-// Every so often all nodes save their particles. If a round can't be finished, the leader begins a
-// new epoch, in which they all restore the last step that they all saved.
+// Every so often all nodes save their particles. If a node crashes or a round can't be finished,
+// the leader begins a new epoch, in which they all restore the last step that they all saved.
 import ./balance { Recut }
 import ./geometry { Point }
 import ./particle { Particle }
@@ -41,6 +41,7 @@ pub type Report =
   | gathered(Census)
   | positions(List<Point>)
   | particles(List<Particle>)
+  | crashed  // from a node that has restarted since this epoch began
 
 // What a node holds after a gather, and how many of those had just arrived.
 pub data Census { tally: Tally, arrived: Int }

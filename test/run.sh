@@ -12,3 +12,9 @@ for nodes in 2 7 64; do
   cmp alone shared
   grep -q 'recut to' printed
 done
+
+# Faults change nothing that's printed, not even the workloads.
+"$PROGRAM" "$sea" > calm
+"$PROGRAM" "$sea" --loss 30 --repeats 10 --late 10 --crashes 20 --crash 0@50 > troubled 2> effort
+cmp calm troubled
+grep -q ' [1-9][0-9]* restores' effort
