@@ -3,7 +3,7 @@ import cli
 import io
 import json
 import ./balance { Threshold }
-import ./cluster { Faults }
+import ./cluster { Faults, Outcome }
 import ./crashes { Crash, CrashCount }
 import ./density { Density }
 import ./leader { Policy }
@@ -11,10 +11,12 @@ import ./network { Flaws, Percent }
 import ./particle { Count, Search, Steps }
 import ./printout
 import ./sea { BadSighting, Sea }
+import ./tables
 
 // Maps where a raft may have drifted.
 data Options {
   sea: cli.File,
+  out: cli.File?,             // also save the results in this folder
   particles: Count = 5000,    // release N particles
   steps: Steps = 144,         // follow them for N steps
   seed: Int = 1,              // the seed of their paths
@@ -31,11 +33,37 @@ data Options {
   where crash.all(each => each.node < nodes), "--crash names no such node: they count from 0",
     crash.all(each => each.step <= steps), "--crash names no such step"
 
-Options is cli.Cli { sea as "SEA", crash as "--crash NODE@STEP" }
+Options is cli.Cli {
+  sea as "SEA", out as "--out FOLDER", crash as "--crash NODE@STEP"
+}
 
 const gave_up: u8 = 1
 const bad_input: u8 = 2
 const lost_output: u8 = 3
+
+fn Options.search(self, take sea: Sea) -> Search {
+  Search { sea, particles: @particles, steps: @steps, seed: @seed }
+}
+
+fn Options.policy(self) -> Policy {
+  Policy { nodes: @nodes, threshold: @threshold, save_every: @save_every }
+}
+
+fn Options.faults(self) -> Faults {
+  flaws = Flaws { loss: @loss, repeats: @repeats, late: @late }
+  Faults { flaws, crashes: @crash, random_crashes: @crashes, seed: @fault_seed }
+}
+
+fn write_results(sea: Sea, outcome: Outcome, out: cli.File?) {
+  density = Density.of(sea, outcome.cloud)
+  if out is some(folder) {
+    io.make_folders(folder.path())
+    io.save("{folder.path()}/density.csv", tables.density_csv(sea, density))
+    io.save("{folder.path()}/workloads.csv", tables.workloads_csv(outcome.history))
+  }
+
+  io.write_stdout(printout.results(outcome.history, density))
+}
 
 fn main() -> u8 {
   options = cli.read<Options>("drift") catch e { return cli.report(e) }
@@ -47,34 +75,14 @@ fn main() -> u8 {
     }
   }
 
-  search = Search { sea, particles: options.particles, steps: options.steps, seed: options.seed }
-  policy = Policy {
-    nodes: options.nodes,
-    threshold: options.threshold,
-    save_every: options.save_every,
-  }
-
-  flaws = Flaws { loss: options.loss, repeats: options.repeats, late: options.late }
-  faults = Faults {
-    flaws,
-    crashes: options.crash,
-    random_crashes: options.crashes,
-    seed: options.fault_seed,
-  }
-
-  outcome = cluster.run(search, policy, faults) catch _ {
+  outcome = cluster.run(options.search(sea), options.policy(), options.faults()) catch _ {
     return io.report(
       gave_up,
       "drift: gave up, after a simulated hour in which a node didn't answer",
     )
   }
 
-  io.write_stdout(
-    printout.results(outcome.history, Density.of(search.sea, outcome.cloud))
-  ) catch e {
-    return io.report(lost_output, "drift: {e}")
-  }
-
+  write_results(sea, outcome, options.out) catch e { return io.report(lost_output, "drift: {e}") }
   io.print_error(printout.effort(outcome.effort))
   0
 }

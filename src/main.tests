@@ -1,6 +1,6 @@
 // These tests run the real main on a simulated machine.
 import json
-import server/scenarios { CommandResult, run_command }
+import server/scenarios { CommandResult, read_file, run_command }
 import ./samples { charted, whirlpool }
 
 fn with_tool(scene: fn()) {
@@ -81,5 +81,37 @@ test "faults change only what's said on standard error" with scenarios {
     expect troubled.stderr.contains(" 2 crashes")
     expect CommandResult { ..troubled, stderr: "" }
       == CommandResult { stdout: run_command(command).stdout }
+  })
+}
+
+test "--out saves the map and the workloads as CSV" with scenarios {
+  with_tool(() => {
+    expect run_command("creek.json --particles 7 --steps 1 --nodes 2 --out a/b").exit_code == 0
+    expect read_file("a/b/density.csv") == """
+      east_m,north_m,ground,particles
+      0,100,water,7
+      100,100,water,0
+      200,100,water,0
+      300,100,land,0
+      0,0,water,0
+      100,0,water,0
+      200,0,water,0
+      300,0,land,0
+
+      """
+    expect read_file("a/b/workloads.csv") == """
+      step,afloat,beached,out_of_area,passed,imbalance,recut,moved,node_0,node_1
+      0,7,0,0,3,100,0,0,7,0
+      1,7,0,0,0,100,0,0,7,0
+
+      """
+  })
+}
+
+test "results that can't be saved exit with 3" with scenarios {
+  with_tool(() => {
+    result = run_command("creek.json --particles 1 --steps 1 --out dry.json")
+    expect (result.exit_code, result.stdout) == (3, "")
+    expect result.stderr.contains("dry.json")
   })
 }
