@@ -44,11 +44,14 @@ pub fn Density.chart(self) -> Text {
   chart + "1-9 afloat, in ninths of the fullest cell's {peak}   x beached   # land\n"
 }
 
+// How full it is beside the fullest cell. It's rounded up, so that a lone particle shows.
+pub fn Patch.ninths(self, peak: Int) -> Int { (@particles * 9).ceil_div(peak) }
+
 fn Patch.symbol(self, peak: Int) -> Text {
   match (@is_land, @particles) {
     (true, 0) => "#"
     (true, _) => "x"
     (false, 0) => "."
-    (false, _) => "{(@particles * 9).ceil_div(peak)}"
+    (false, _) => "{@ninths(peak)}"
   }
 }

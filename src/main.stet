@@ -9,6 +9,7 @@ import ./density { Density }
 import ./leader { Policy }
 import ./network { Flaws, Percent }
 import ./particle { Count, Search, Steps }
+import ./picture
 import ./printout
 import ./sea { BadSighting, Sea }
 import ./tables
@@ -60,6 +61,7 @@ fn write_results(sea: Sea, outcome: Outcome, out: cli.File?) {
     io.make_folders(folder.path())
     io.save("{folder.path()}/density.csv", tables.density_csv(sea, density))
     io.save("{folder.path()}/workloads.csv", tables.workloads_csv(outcome.history))
+    io.save("{folder.path()}/search.svg", picture.svg(sea, density, outcome.history))
   }
 
   io.write_stdout(printout.results(outcome.history, density))

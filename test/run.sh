@@ -28,3 +28,4 @@ awk -F, 'NR > 1 {
   if ($7 && busiest * 6 * 100 <= sum * 130) bad = 1
   recuts += $7
 } END { exit bad || NR != 252 || !recuts }' saved/workloads.csv
+grep -q '</svg>' saved/search.svg

@@ -1,0 +1,176 @@
+// The results as an SVG picture: the search map with the last territories, above the workloads.
+import markup
+import ./balance
+import ./density { Density, Patch }
+import ./geometry { Point }
+import ./history { Entry }
+import ./printout
+import ./sea { Sea }
+import ./territories { NodeId, Territories }
+
+const margin = 50.0
+const width = 900.0
+const tallest_map = 600.0
+const chart_height = 170.0
+
+// From the emptiest ninth to the fullest.
+const heat: List<Text> = [
+  "#fff3b0", "#fee087", "#fec965", "#feab49", "#fd8d3c", "#fc5b2e", "#ed2e21", "#cc0a22", "#8f0026",
+]
+
+const node_colors: List<Text> = [
+  "#1f5fa8", "#0b8a6a", "#8a3fb0", "#a86400", "#c2256e", "#4a5560", "#0a97b8", "#64820f",
+]
+
+// Where the sea is drawn, at `scale` pixels to a centimeter.
+data Frame { scale: F64, height: F64 }
+
+fn Frame.x(self, cm: Int) -> F64 { F64(cm) * @scale }
+
+fn Frame.y(self, cm: Int) -> F64 { @height - F64(cm) * @scale }
+
+pub fn svg(sea: Sea, density: Density, entries: [Entry]) -> Text {
+  area = sea.area()
+  scale = min(width / F64(area.east), tallest_map / F64(area.north))
+  frame = Frame { scale, height: F64(area.north) * scale }
+  owned = history.territories_after(entries, area, entries[0].loads.size)
+  cells = density.rows.flat_map(row => row)
+  peak = density.peak()
+  side = frame.x(sea.cell_cm())
+  chart_top = frame.height + 85.0
+  (full_width, full_height) =
+    (px(width + 2.0 * margin), px(chart_top + chart_height + 2.0 * margin))
+  page: Html = """
+    <svg xmlns="http://www.w3.org/2000/svg" width="{full_width}" height="{full_height}" font-family="sans-serif" font-size="13" fill="#223">
+    <rect width="{full_width}" height="{full_height}" fill="white"/>
+    <g transform="translate({px(margin)} {px(margin)})">
+    <text y="-16" font-size="18">{printout.summary(entries)}</text>
+    <rect width="{px(frame.x(area.east))}" height="{px(frame.height)}" fill="#dcecf5"/>
+    <g shape-rendering="crispEdges">{cells.filter_map(patch => square(patch, side, peak))}</g>
+    <g stroke="#6f9bb8" stroke-width="0.8" fill="#6f9bb8">{currents(sea, side)}</g>
+    {borders(owned, frame)}
+    {sighting(sea, frame)}
+    <g transform="translate(0 {px(frame.height + 14.0)})">{key(peak, sea.cell_m)}</g>
+    <g transform="translate(0 {px(chart_top)})">{workloads(entries)}</g>
+    </g>
+    </svg>
+
+    """
+  page.xml()
+}
+
+fn px(pixels: F64) -> Text { pixels.to_fixed(1) }
+
+fn color_of(node: NodeId) -> Str { node_colors[node % node_colors.size] }
+
+// Empty water is left to the background.
+fn square(patch: Patch, side: F64, peak: Int) -> Html? {
+  color: Str = match (patch.is_land, patch.particles) {
+    (true, 0) => "#cfc9b4"
+    (true, _) => "#7a6248"
+    (false, 0) => return none
+    (false, _) => heat[patch.ninths(peak) - 1]
+  }
+
+  (x, y) = (px(F64(patch.cell.column) * side), px(F64(patch.cell.row) * side))
+  shape: Html = "<rect x='{x}' y='{y}' width='{px(side)}' height='{px(side)}' fill='{color}'/>"
+  shape
+}
+
+// Arrows with round heads, in cells that are about 25 pixels apart.
+fn currents(sea: Sea, side: F64) -> List<Html> {
+  spacing = (25.0 / side).ceil().to_int() else panic("a cell has some width")
+  fastest = sea.currents
+      .flat_map(row => row.filter_map(current => current.map(((x, y)) => max(x.abs(), y.abs()))))
+      .max()
+    else panic("the raft was seen on water")
+  stretch = 20.0 / F64(max(fastest, 1))
+  var arrows = List<Html>()
+  for row in 0..sea.rows() by spacing {
+    for column in 0..sea.columns() by spacing {
+      (east, north) = sea.currents[row][column] else continue
+      (x, y) = (px((F64(column) + 0.5) * side), px((F64(row) + 0.5) * side))
+      (tail_x, tail_y) = (px(F64(-east) * stretch), px(F64(north) * stretch))
+      arrows.push("<circle cx='{x}' cy='{y}' r='1.2'/><path d='M{x} {y} l{tail_x} {tail_y}'/>")
+    }
+  }
+
+  arrows
+}
+
+fn borders(owned: Territories, frame: Frame) -> List<Html> {
+  var shapes = List<Html>()
+  for node, home in owned.rectangles {
+    (x, y) = (frame.x(home.west), frame.y(home.north))
+    (across, down) = (frame.x(home.east - home.west), frame.x(home.north - home.south))
+    shapes.push("""
+      <rect x="{px(x)}" y="{px(y)}" width="{px(across)}" height="{px(down)}" fill="none" stroke="#223"/>
+      """)
+
+    // A label wouldn't fit in a smaller one.
+    if across < 24.0 or down < 20.0 { continue }
+    shapes.push("""
+      <rect x="{px(x + 2.0)}" y="{px(y + 2.0)}" width="20" height="16" rx="3" fill="{color_of(node)}"/>
+      <text x="{px(x + 12.0)}" y="{px(y + 14.0)}" text-anchor="middle" font-size="11" fill="white">{node}</text>
+      """)
+  }
+
+  shapes
+}
+
+fn sighting(sea: Sea, frame: Frame) -> Html {
+  Point { x, y } = sea.last_seen.center()
+  (cx, cy) = (px(frame.x(x)), px(frame.y(y)))
+  """
+    <circle cx="{cx}" cy="{cy}" r="4" fill="#cc0a22"/>
+    <text x="{px(frame.x(x) + 8.0)}" y="{px(frame.y(y) - 6.0)}">last seen</text>
+    """
+}
+
+fn key(peak: Int, cell_m: Int) -> Html {
+  swatches: List<Html> = List.filled_by(heat.size, i => {
+    swatch: Html = "<rect x='{i * 16}' width='16' height='14' fill='{heat[i]}'/>"
+    swatch
+  })
+
+  """
+    {swatches}<text x="152" y="12">up to {peak} afloat in a cell of {cell_m} m</text>
+    <rect x="440" width="16" height="14" fill="#7a6248"/><text x="464" y="12">beached</text>
+    <rect x="550" width="16" height="14" fill="#cfc9b4"/><text x="574" y="12">land</text>
+    """
+}
+
+// A line for each node's load, which jumps at each recut. The release's own loads are left out if
+// it was recut at once, since they would dwarf the rest.
+fn workloads(entries: [Entry]) -> Html {
+  var readings = List<(Int, List<Int>)>(), marks = List<Html>()
+  last_step = entries.size - 1
+  step_width = width / F64(max(last_step, 1))
+  for step, entry in entries {
+    if step > 0 or entry.recut is none { readings.push((step, entry.loads)) }
+    recut = entry.recut else continue
+    readings.push((step, recut.loads))
+    marks.push("<path d='M{px(F64(step) * step_width)} {px(chart_height)} v7' stroke='#cc0a22'/>")
+  }
+
+  top = max(readings.map(((_, loads)) => balance.busiest(loads)).max() else 0, 1)
+  var lines = List<Html>()
+  for node in 0..entries[0].loads.size {
+    points = readings.map(((step, loads)) => {
+      "{px(F64(step) * step_width)},{px(chart_height * (1.0 - F64(loads[node]) / F64(top)))}"
+    })
+
+    lines.push("<polyline points='{points.join(" ")}' fill='none' stroke='{color_of(node)}'/>")
+  }
+
+  bottom = px(chart_height + 22.0)
+  """
+    <text y="-14" font-size="15">Particles afloat on each node, with a red mark for each recut</text>
+    <path d="M0 0 V{px(chart_height)} H{px(width)}" fill="none" stroke="#889"/>
+    {lines}{marks}
+    <text x="-5" y="5" text-anchor="end" font-size="11">{top}</text>
+    <text x="-5" y="{px(chart_height)}" text-anchor="end" font-size="11">0</text>
+    <text y="{bottom}">release</text>
+    <text x="{px(width)}" y="{bottom}" text-anchor="end">step {last_step}</text>
+    """
+}
