@@ -11,6 +11,18 @@ pub type Recut { pub readonly territories: Territories, pub readonly loads: List
 // `loads` are the nodes' loads now, and `afloat` is where those particles are.
 // Returns none if the territories should stay as they are.
 pub fn Recut.plan(area: Rectangle, loads: [Int], afloat: [Point], threshold: Threshold) -> Recut? {
+  // There's a recut only if some node is more than the threshold above an even share.
+  claim if result is not none {
+    any load in loads { 100 * load * loads.size > (100 + threshold) * loads.sum() }
+  }
+
+  // After it, every node has less to do than the busiest had.
+  claim if result is some(recut) {
+    every home in recut.territories.rectangles {
+      any load in loads { afloat.count(point => home.has(point)) < load }
+    }
+  }
+
   if not exceeds(loads, threshold) { return none }
 
   territories = Territories.cut(area, loads.size, afloat)
@@ -20,6 +32,8 @@ pub fn Recut.plan(area: Rectangle, loads: [Int], afloat: [Point], threshold: Thr
 }
 
 pub fn exceeds(loads: [Int], threshold: Threshold) -> Bool {
+  claim result == any load in loads { 100 * load * loads.size > (100 + threshold) * loads.sum() }
+
   i128(busiest(loads)) * loads.size * 100 > i128(loads.sum()) * (100 + threshold)
 }
 

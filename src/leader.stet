@@ -188,6 +188,11 @@ fn positions(reports: [Report]) -> List<Point> {
 // Since no code can put a particle off its path, a cloud that passes the test here is the one that
 // a single machine would have.
 fn whole_cloud(search: Search, reports: [Report]) -> List<Particle> {
+  claim result.size == search.particles
+  claim every id, each in result {
+    each.id == id and (each.fate != :afloat or each.age == search.steps)
+  }
+
   var cloud = List<Particle>()
   for report in reports {
     :particles(particles) = report else panic("a collect is answered with particles")

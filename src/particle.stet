@@ -2,7 +2,7 @@
 // matter which node works it out, in what order, or how many times.
 import random
 import ./geometry { Point, cm_per_meter }
-import ./sea { Sea, Sighting }
+import ./sea { Ground, Sea, Sighting }
 
 pub type Count = Int where 1 <= it <= 1_000_000_000
 pub type Steps = Int where 0 <= it <= 1_000_000_000
@@ -28,6 +28,8 @@ pub fn Particle.is_afloat(self) -> Bool { @fate == :afloat }
 
 // Puts a particle somewhere within the radius of the last sighting, with a leeway of its own.
 pub fn release(search: Search, id: Int) -> Particle {
+  claim result.id == id and result.age == 0
+
   var dice = dice_for(search, id, age: 0)
   leeway = Leeway { downwind: dice.between(20, 40), crosswind: dice.between(-10, 10) }
   offset = offset_within(search.sea.last_seen, edit dice)
@@ -37,6 +39,10 @@ pub fn release(search: Search, id: Int) -> Particle {
 
 // The particle one step later, moved by its cell's current, the wind and a random eddy.
 pub fn Particle.drifted(self, search: Search) -> Particle {
+  claim result.id == @id
+  claim if @fate == :afloat { result.age == @age + 1 } else { result == self }
+  claim if @fate == :afloat { suits(result.fate, search.sea.ground_at(result.at)) }
+
   if not @is_afloat() { return self }
 
   sea = search.sea
@@ -83,6 +89,14 @@ fn carry(sea: Sea, from: Point, offset: Point) -> (Point, Fate) {
   }
 
   (at, :afloat)
+}
+
+spec fn suits(fate: Fate, ground: Ground) -> Bool {
+  match fate {
+    :afloat => ground is :water(_)
+    :beached => ground is :land
+    :out_of_area => ground is :outside
+  }
 }
 
 fn stopped_at(sea: Sea, point: Point) -> Fate? {

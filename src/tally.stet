@@ -4,6 +4,9 @@ import ./particle { Particle }
 pub data Tally { afloat: Size = 0, beached: Size = 0, out_of_area: Size = 0 }
 
 pub fn Tally.of(particles: [Particle]) -> Tally {
+  // Each particle is counted under exactly one fate.
+  claim result.afloat + result.beached + result.out_of_area == particles.size
+
   Tally {
     afloat: particles.count(each => each.fate == :afloat),
     beached: particles.count(each => each.fate == :beached),

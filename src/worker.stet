@@ -32,6 +32,9 @@ pub fn Worker.on_order(
   round: Round,
   order: Order,
 ) -> List<Envelope> {
+  // An order that's repeated or out of date changes nothing, in memory or on disk.
+  claim if round <= old @round { identical(self, old self) and identical(shelf, old shelf) }
+
   if round < @round { return [] }
   if round > @round {
     @round = round
@@ -55,6 +58,16 @@ pub fn Worker.on_parcel(
   round: Round,
   parcel: [Particle],
 ) -> List<Envelope> {
+  // A parcel that's awaited is added whole, and any other changes nothing. So a copy can't be
+  // added.
+  claim if (old self).awaits(from, round) {
+    @particles == old @particles + parcel
+  } else {
+    identical(self, old self)
+  }
+
+  claim not @awaits(from, round)
+
   :gathering(awaited, arrived) = @task else return []
   if round != @round or not awaited.has(from) { return [] }
 
@@ -63,7 +76,25 @@ pub fn Worker.on_parcel(
   if @task is :reported(_) { @progress() } else { [] }
 }
 
+spec fn Worker.awaits(self, sender: NodeId, round: Round) -> Bool {
+  round == @round and @task is :gathering(awaited, _) and awaited.has(sender)
+}
+
 fn Worker.carry_out(edit self, search: Search, edit shelf: Shelf, order: Order) -> Task {
+  // After a step, each particle has drifted once, and is either kept or in the outbox.
+  claim if order is :advance {
+    @outbox is some(outbox)
+      and is_permutation(
+        @particles + outbox.leavers,
+        (old @particles).map(each => each.drifted(search)),
+      )
+  }
+
+  // A recut moves no particle on the sea, and drops none.
+  claim if order is :adopt(_) {
+    @outbox is some(outbox) and is_permutation(@particles + outbox.leavers, old @particles)
+  }
+
   match order {
     :restore(completed, _) => {
       @particles = shelf.load(completed)
