@@ -64,8 +64,11 @@ fn Cluster.new(search: Search, policy: Policy, faults: Faults) -> Cluster {
 
 fn Cluster.next_event(edit self) {
   for id in @schedule.due(@completed()) { @crash(id, @schedule.downtime()) }
+  @handle(@agenda.next() else panic("there's always another tick"))
+}
 
-  match @agenda.next() else panic("there's always another tick") {
+fn Cluster.handle(edit self, event: Event) {
+  match event {
     :arrival(envelope) => if edit @machines[envelope.to] is :up(receiver) {
       @send(receiver.receive(@search, envelope))
     }

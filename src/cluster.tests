@@ -179,3 +179,33 @@ test "a crash costs only the steps since the last save" {
   while cluster.leader()?.ledger.epoch != 2 { cluster.next_event() }
   expect cluster.completed() == 9  // the release, and steps 1 to 8
 }
+
+// The network holds a message up for seconds at most. This one never forgets any, and is keenest to
+// replay them to a node that has just lost its memory.
+test "any old message may come again at any time, even just after a crash" (seed: Int) {
+  search = Search { ..whirlpool_search(12, seed), steps: 6 }
+  policy = Policy { nodes: 3, threshold: 20, save_every: 2 }
+  var cluster = Cluster.new(search, policy, Faults { seed })
+  var dice = random.new(seed), past = List<Envelope>(), crashes_left = 4
+  while cluster.outcome() is none {
+    event = cluster.agenda.next() else panic("there's always another tick")
+    cluster.handle(event)
+    match event {
+      :arrival(envelope) => past.push(envelope)
+      :boot(id) => for envelope in past {
+        if envelope.to == id { cluster.handle(:arrival(envelope)) }
+      }
+      :tick => {}
+    }
+
+    if dice.choice(past) is some(envelope) { cluster.handle(:arrival(envelope)) }
+    if crashes_left > 0 and dice.below(70) == 0 {
+      cluster.crash(dice.below(3), downtime: 1ms)
+      crashes_left -= 1
+    }
+  }
+
+  outcome = cluster.outcome() else panic("it has finished")
+  expect outcome.cloud == on_one_machine(search, search.steps)
+  expect outcome.history == run(search, policy, Faults {}).history
+}
