@@ -6,7 +6,7 @@ import ./territories { Territories }
 pub type Threshold = Int where 0 <= it <= 1_000_000_000
 
 // Nodes take new territories only from one of these, and only `Recut.plan` makes one.
-pub type Recut { pub readonly territories: Territories, pub readonly loads: List<Int> }
+pub type Recut { pub readonly territories: Territories, pub readonly loads: Frozen<List<Int>> }
 
 // `loads` are the nodes' loads now, and `afloat` is where those particles are.
 // Returns none if the territories should stay as they are.
@@ -28,7 +28,7 @@ pub fn Recut.plan(area: Rectangle, loads: [Int], afloat: [Point], threshold: Thr
   territories = Territories.cut(area, loads.size, afloat)
   planned = territories.loads(afloat)
   if busiest(planned) >= busiest(loads) { return none }
-  Recut { territories, loads: planned }
+  Recut { territories, loads: Frozen.of(planned) }
 }
 
 pub fn exceeds(loads: [Int], threshold: Threshold) -> Bool {

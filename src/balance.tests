@@ -5,7 +5,7 @@ fn halves() -> Territories {
 // The loads after a recut, if there is one, of particles at these places along a strip.
 fn recut_loads(xs: [Int], threshold: Threshold) -> List<Int>? {
   afloat = xs.map(x => Point { x, y: 0 })
-  Recut.plan(halves().area, halves().loads(afloat), afloat, threshold)?.loads
+  Recut.plan(halves().area, halves().loads(afloat), afloat, threshold)?.loads.value
 }
 
 test "imbalance is the busiest node's excess over an even share" {

@@ -32,7 +32,7 @@ fn Cluster.expect_step(self, step: Int) {
     home = worker.territories.rectangles[id]
     afloat = worker.particles.filter(drifter => drifter.is_afloat())
     expect afloat.all(drifter => home.has(drifter.at))
-    expect (entry.recut?.loads else entry.loads)[id] == afloat.size
+    expect (entry.recut?.loads.value else entry.loads)[id] == afloat.size
   }
 }
 
@@ -107,7 +107,7 @@ test "recuts follow the cloud, and a higher threshold means fewer" {
   histories =
     [10, 60, 300].map(threshold => run(search, Policy { nodes: 4, threshold }, Faults {}).history)
   for entry in histories[0] {
-    expect balance.imbalance(entry.recut?.loads else entry.loads) <= 10
+    expect balance.imbalance(entry.recut?.loads.value else entry.loads) <= 10
   }
 
   recuts = histories.map(entries => entries.count(entry => entry.recut is not none))

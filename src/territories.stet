@@ -5,7 +5,11 @@ import ./particle { Count }
 // Nodes are numbered from 0.
 pub type NodeId = Size
 
-pub type Territories { pub readonly area: Rectangle, pub readonly rectangles: List<Rectangle> }
+// Every node has a copy of these, so the list is shared to keep a large simulation's memory down.
+pub type Territories {
+  pub readonly area: Rectangle,
+  pub readonly rectangles: Frozen<List<Rectangle>>,
+}
   claim tile(@rectangles, @area)
 
 // Each point of the area is in exactly one of the rectangles, and no other point is in any.
@@ -21,7 +25,7 @@ pub fn Territories.cut(area: Rectangle, nodes: Count, take points: List<Point>) 
   require points.all(point => area.has(point))
   claim result.area == area and result.rectangles.size == nodes
 
-  Territories { area, rectangles: bisect(area, nodes, edit points) }
+  Territories { area, rectangles: Frozen.of(bisect(area, nodes, edit points)) }
 }
 
 pub fn Territories.owner(self, point: Point) -> NodeId {
