@@ -23,3 +23,21 @@
 5. Every spot in the search area belongs to exactly one node's rectangle, and that node holds the
    particles that are afloat there.
 6. No particle drifts across land, and one that has beached or left the area stays where it is.
+
+## Other rules that a user would notice
+
+- Step 0 is the release. Nodes start with even shares of the area, and its `passed` counts the
+  particles that were made on one node for another.
+- A particle is carried from the last sighting to where it's released, so it may beach or leave the
+  area in step 0. A sighting that's on land or off the grid is refused.
+- Beached and out-of-area particles stay with the node that moved them last. The map shows a beached
+  one in the land cell that it struck.
+- It's calm before the first wind, and a step uses the wind that blows as it begins.
+- Step 0 and every `--save-every`th step are saved, on simulated disks, which never fail.
+- Node 0 always leads. While it's down the others wait, and a crashed node is back within a
+  simulated second. A crash of a node that's already down does nothing, and isn't counted.
+- The leader repeats an order every 100 ms. It restores the last save if a node says that it has
+  crashed, or after about half a second of waiting. That wait doubles each time that it runs out,
+  and halves at each save. It gives up if one round takes a simulated hour, as with `--loss 97`.
+- What a node sends to itself is never lost, and isn't counted as a message.
+- `--out` replaces its three files one at a time, each of them whole.
