@@ -109,9 +109,13 @@ fn borders(owned: Territories, frame: Frame) -> List<Html> {
 
     // A label wouldn't fit in a smaller one.
     if across < 24.0 or down < 20.0 { continue }
+
+    // It goes at the edge of the area if it can, so as not to hide the middle of the cloud.
+    left = if home.east == owned.area.east { x + across - 22.0 } else { x + 2.0 }
+    top = if home.south == owned.area.south { y + down - 18.0 } else { y + 2.0 }
     shapes.push("""
-      <rect x="{px(x + 2.0)}" y="{px(y + 2.0)}" width="20" height="16" rx="3" fill="{color_of(node)}"/>
-      <text x="{px(x + 12.0)}" y="{px(y + 14.0)}" text-anchor="middle" font-size="11" fill="white">{node}</text>
+      <rect x="{px(left)}" y="{px(top)}" width="20" height="16" rx="3" fill="{color_of(node)}"/>
+      <text x="{px(left + 10.0)}" y="{px(top + 12.0)}" text-anchor="middle" font-size="11" fill="white">{node}</text>
       """)
   }
 
