@@ -1,7 +1,8 @@
 // These tests run the real main on a simulated machine.
 import json
 import server/scenarios { CommandResult, read_file, run_command }
-import ./samples { charted, whirlpool }
+import ./samples { charted, flowing, whirlpool }
+import ./sea { Sighting, Wind }
 
 fn with_tool(scene: fn()) {
   files = [
@@ -114,4 +115,201 @@ test "results that can't be saved exit with 3" with scenarios {
     expect (result.exit_code, result.stdout) == (3, "")
     expect result.stderr.contains("dry.json")
   })
+}
+
+// Runs the command on a sea, and returns what it prints.
+fn printed(sea: Sea, options: Str) -> Text {
+  var stdout = ""
+  scenarios.run(main, autostart: false, files: [("sea.json", json.encode(sea).bytes)], () => {
+    result = run_command("sea.json {options}")
+    expect result.exit_code == 0
+    stdout = result.stdout
+  })
+
+  stdout
+}
+
+test "a raft beaches on land that lies across its course" with scenarios {
+  sea = Sea {
+    ..flowing(["#.", ".."], current: (100, 100)),
+    step_s: 95,
+    last_seen: Sighting { east_m: 10, north_m: 60, radius_m: 0 },
+  }
+
+  expect printed(sea, "--particles 1 --steps 1 --nodes 1") == """
+    step  afloat  beached  out  passed  imbalance  loads
+       0       1        0    0       0         0%  1
+       1       0        1    0       0         0%  0
+
+    x.
+    ..
+    1-9 afloat, in ninths of the fullest cell's 0   x beached   # land
+
+    After 1 step and 0 recuts: 0 afloat, 1 beached, 0 out of area
+
+    """
+}
+
+test "a raft stays afloat when land lies beside its course" with scenarios {
+  sea = Sea {
+    ..flowing(["..", ".#"], current: (100, 100)),
+    step_s: 95,
+    last_seen: Sighting { east_m: 10, north_m: 60, radius_m: 0 },
+  }
+
+  expect printed(sea, "--particles 1 --steps 1 --nodes 1") == """
+    step  afloat  beached  out  passed  imbalance  loads
+       0       1        0    0       0         0%  1
+       1       1        0    0       0         0%  1
+
+    .9
+    .#
+    1-9 afloat, in ninths of the fullest cell's 1   x beached   # land
+
+    After 1 step and 0 recuts: 1 afloat, 0 beached, 0 out of area
+
+    """
+}
+
+test "a long course beaches on the first land that it enters" with scenarios {
+  sea = Sea {
+    ..flowing(["..#..", ".#...", "#.#.."], current: (-200, -100)),
+    step_s: 240,
+    last_seen: Sighting { east_m: 490, north_m: 280, radius_m: 0 },
+  }
+
+  expect printed(sea, "--particles 3 --steps 1 --nodes 2") == """
+    step  afloat  beached  out  passed  imbalance  loads
+       0       3        0    0       2       100%  0 3
+       1       0        3    0       0         0%  0 0
+
+    ..#..
+    .x...
+    #.#..
+    1-9 afloat, in ninths of the fullest cell's 0   x beached   # land
+
+    After 1 step and 0 recuts: 0 afloat, 3 beached, 0 out of area
+
+    """
+}
+
+test "a course isn't stopped by land that it touches only at corners" with scenarios {
+  sea = Sea {
+    ..flowing(["...", "#.#", "..."], current: (-100, 100)),
+    step_s: 200,
+    last_seen: Sighting { east_m: 250, north_m: 50, radius_m: 0 },
+  }
+
+  expect printed(sea, "--particles 1 --steps 1 --nodes 1") == """
+    step  afloat  beached  out  passed  imbalance  loads
+       0       1        0    0       0         0%  1
+       1       1        0    0       0         0%  1
+
+    9..
+    #.#
+    ...
+    1-9 afloat, in ninths of the fullest cell's 1   x beached   # land
+
+    After 1 step and 0 recuts: 1 afloat, 0 beached, 0 out of area
+
+    """
+}
+
+test "a course doesn't get between two land cells that meet at a corner" with scenarios {
+  sea = Sea {
+    ..flowing(["#.", ".#"], current: (-100, -100)),
+    last_seen: Sighting { east_m: 150, north_m: 150, radius_m: 0 },
+  }
+
+  expect printed(sea, "--particles 1 --steps 1 --nodes 1") == """
+    step  afloat  beached  out  passed  imbalance  loads
+       0       1        0    0       0         0%  1
+       1       0        1    0       0         0%  0
+
+    x.
+    .#
+    1-9 afloat, in ninths of the fullest cell's 0   x beached   # land
+
+    After 1 step and 0 recuts: 0 afloat, 1 beached, 0 out of area
+
+    """
+}
+
+test "a raft beaches on land that it meets before it leaves the grid" with scenarios {
+  sea = Sea {
+    ..flowing(["#", "."], current: (100, 100)),
+    step_s: 95,
+    last_seen: Sighting { east_m: 10, north_m: 60, radius_m: 0 },
+  }
+
+  expect printed(sea, "--particles 1 --steps 1 --nodes 1") == """
+    step  afloat  beached  out  passed  imbalance  loads
+       0       1        0    0       0         0%  1
+       1       0        1    0       0         0%  0
+
+    x
+    .
+    1-9 afloat, in ninths of the fullest cell's 0   x beached   # land
+
+    After 1 step and 0 recuts: 0 afloat, 1 beached, 0 out of area
+
+    """
+}
+
+test "particles are released along straight courses" with scenarios {
+  sea = Sea {
+    ..flowing([".....", "..#..", ".#...", "...#.", "....."], current: (0, 0)),
+    last_seen: Sighting { east_m: 240, north_m: 260, radius_m: 240 },
+  }
+
+  expect printed(sea, "--particles 400 --steps 0 --nodes 3") == """
+    step  afloat  beached  out  passed  imbalance  loads
+       0     150      250    0      95        78%  7 89 54  recut to 0%, moving 50
+
+    .....
+    ..x42
+    .x977
+    .39x1
+    .37..
+    1-9 afloat, in ninths of the fullest cell's 28   x beached   # land
+
+    After 0 steps and 1 recut: 150 afloat, 250 beached, 0 out of area
+
+    """
+}
+
+test "a troubled cluster follows straight courses too" with scenarios {
+  sea = Sea {
+    ..flowing(
+      ["......#.", "..#.....", ".....#..", "...#....", ".#....#.", "........"],
+      current: (45, 30),
+    ),
+    step_s: 200,
+    turbulence: 40,
+    last_seen: Sighting { east_m: 90, north_m: 60, radius_m: 80 },
+    winds: [Wind { from_hour: 0, toward: (-300, 400) }],
+  }
+
+  options = "--particles 300 --steps 6 --nodes 5"
+  expect printed(sea, "{options} --loss 20 --repeats 10 --crash 0@3 --crash 2@5") == """
+    step  afloat  beached  out  passed  imbalance  loads
+       0     263       18   19     213       400%  263 0 0 0 0   recut to 1%, moving 211
+       1     120      161   19      78       155%  0 21 6 32 61  recut to 0%, moving 80
+       2      68      213   19      39       180%  5 14 4 7 38   recut to 3%, moving 49
+       3      40      241   19      26       150%  1 4 2 20 13   recut to 0%, moving 26
+       4      18      260   22       7        67%  0 6 3 4 5     recut to 12%, moving 9
+       5      14      263   23       5        79%  0 4 1 4 5     recut to 8%, moving 12
+       6       9      266   25       4       123%  1 1 0 3 4     recut to 12%, moving 3
+
+    .5.955x.
+    .5x5....
+    .....x..
+    ...x.9..
+    .x....x.
+    ........
+    1-9 afloat, in ninths of the fullest cell's 2   x beached   # land
+
+    After 6 steps and 7 recuts: 9 afloat, 266 beached, 25 out of area
+
+    """
 }

@@ -24,6 +24,12 @@ table current_for(symbol: u8) -> Velocity? {
   else => (0, 0)
 }
 
+// The same, but with one current in all of the water.
+pub fn flowing(chart: [Str], current: Velocity) -> Sea {
+  sea = charted(chart)
+  Sea { ..sea, currents: sea.currents.map(row => row.map(cell => cell.map(_ => current))) }
+}
+
 // A cloud circles an island, and sheds particles onto land and over the edge as it goes.
 pub fn whirlpool() -> Sea {
   Sea {
