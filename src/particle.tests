@@ -1,4 +1,4 @@
-import ./samples { charted, on_one_machine, whirlpool }
+import ./samples { charted, flowing, on_one_machine, whirlpool }
 import ./sea { Wind }
 
 fn cloud(sea: Sea, steps: Steps, particles: Count = 1, seed: Int = 1) -> List<Particle> {
@@ -75,4 +75,137 @@ test "no sea that a file can describe overflows a step" (given: Sea, seed: Int) 
   for drifter in cloud(sea, steps: 3, particles: 5, seed) {
     expect drifter.is_afloat() == (sea.ground_at(drifter.at) is :water(_))
   }
+}
+
+// What should become of a particle that's carried from one spot to another. It's slow and plain: it
+// lists the cells that the whole line is in, and then looks for the first that isn't water.
+fn expect_carried(sea: Sea, from: Point, to: Point, drifter: Particle) {
+  cells = cells_along(from, to, sea.cell_cm())
+  for i in 1..cells.size {
+    (last, next) = (cells[i - 1], cells[i])
+
+    // One of these is `last`, which is water, unless the line goes through a corner.
+    beside = [(next.0, last.1), (last.0, next.1)]
+    is_pinched = beside.all(cell => ground_in(sea, cell) is :land)
+    (column, row) = if is_pinched { beside[0] } else { next }
+    ground = ground_in(sea, (column, row))
+    if ground is :water(_) { continue }
+
+    expect drifter.fate == if ground is :land { Fate.beached } else { Fate.out_of_area }
+    expect sea.cell_at(drifter.at) == sea.cell_at(corner_of(sea, (column, row)))
+    return
+  }
+
+  expect (drifter.fate, drifter.at) == (:afloat, to)
+}
+
+// The cell of each end of a line, and of a spot halfway between each two borders that it comes to.
+// Cells are counted east and north. Times are fractions of `whole`, so that they're exact.
+fn cells_along(from: Point, to: Point, size: Int) -> List<(Int, Int)> {
+  whole = 2 * i128(max((to.x - from.x).abs(), 1)) * max((to.y - from.y).abs(), 1)
+  var borders: List<i128> = [0, whole]
+  for (start, end) in [(from.x, to.x), (from.y, to.y)] {
+    for line in min(start, end).floor_div(size) + 1..=max(start, end).floor_div(size) {
+      borders.push(whole / (end - start) * (line * size - start))
+    }
+  }
+
+  borders.sort()
+  borders.dedup()
+  var times: List<i128> = [0]
+  for i in 1..borders.size { times.push((borders[i - 1] + borders[i]) / 2) }
+  times.push(whole)
+  times.map(
+    time => (cell_then(from.x, to.x, time, whole, size), cell_then(from.y, to.y, time, whole, size))
+  )
+}
+
+fn cell_then(start: Int, end: Int, time: i128, whole: i128, size: Int) -> Int {
+  (place, width) = (whole * start + time * (end - start), whole * size)
+  Int(place / width) - if place % width < 0 { 1 } else { 0 }
+}
+
+fn corner_of(sea: Sea, cell: (Int, Int)) -> Point {
+  Point { x: cell.0 * sea.cell_cm(), y: cell.1 * sea.cell_cm() }
+}
+
+fn ground_in(sea: Sea, cell: (Int, Int)) -> Ground { sea.ground_at(corner_of(sea, cell)) }
+
+// Courses go by half cells, so most of them start, end or run on a border, or meet a corner.
+test "every short course, among any land, ends as its straight line does" {
+  (east_m, north_m) = each((2, 2), (2, 3), (3, 2), (3, 3))
+  last_seen = Sighting { east_m, north_m, radius_m: 0 }
+  from = last_seen.center()
+  for land in 0..256 {
+    [a, b, c, d, e, f, g, h] =
+      List.filled_by(8, bit => if (land >> bit) % 2 == 1 { "#" } else { "." }) else panic("eight")
+    chart: List<Text> = ["{a}{b}{c}", "{d}.{e}", "{f}{g}{h}"]
+    var sea = Sea { ..charted(chart.map(row => row[..])), cell_m: 2, last_seen }
+    for east in -4..=4 {
+      for north in -4..=4 {
+        sea.currents[1][1] = (east, north)
+        to = Point { x: from.x + east * 100, y: from.y + north * 100 }
+        expect_carried(sea, from, to, cloud(sea, steps: 1)[0])
+      }
+    }
+  }
+}
+
+type Side = Int where 1 <= it <= 8
+type Scale = Int where 1 <= it <= 1_000_000
+
+// The same seed on a sea of one vast cell shows where each particle is being carried.
+test "at the release and in each step, a particle ends as its straight line does" (
+  rows: Side,
+  columns: Side,
+  scale: Scale,
+  seed: Int,
+) {
+  var dice = random.new(seed)
+  current = (dice.between(-100, 100), dice.between(-100, 100))
+  cell_m = 2 * scale
+  east_m = dice.below(columns * cell_m)
+  north_m = dice.below(rows * cell_m)
+  var sea = Sea {
+    cell_m,
+    step_s: 2 * scale,
+    turbulence: 200,
+    last_seen: Sighting { east_m, north_m, radius_m: dice.below(2 * cell_m) },
+    currents: List.filled_by(rows, _ => List.filled_by(columns, _ => {
+      if dice.below(4) == 0 { none } else { some(current) }
+    })),
+  }
+
+  sea.currents[rows - 1 - north_m / cell_m][east_m / cell_m] = current
+  margin_m = 40_000_000
+  open = Sea {
+    ..sea,
+    cell_m: 100_000_000,
+    last_seen: Sighting { ..sea.last_seen, east_m: east_m + margin_m, north_m: north_m + margin_m },
+    currents: [[current]],
+  }
+
+  var starts = List.filled(30, some(sea.last_seen.center()))
+  for steps in 0..=3 {
+    unstopped = cloud(open, steps, particles: starts.size, seed)
+    for id, drifter in cloud(sea, steps, particles: starts.size, seed) {
+      from = starts[id] else continue
+      far = unstopped[id].at
+      to = Point { x: far.x - margin_m * cm_per_meter, y: far.y - margin_m * cm_per_meter }
+      expect_carried(sea, from, to, drifter)
+      starts[id] = if drifter.is_afloat() { drifter.at } else { none }
+    }
+  }
+}
+
+test "a seed's particles end at the same spots from one version to the next" {
+  sea = Sea {
+    ..flowing(["....", "....", "....", "...."], current: (30, 40)),
+    turbulence: 20,
+    last_seen: Sighting { east_m: 90, north_m: 90, radius_m: 60 },
+    winds: [Wind { from_hour: 0, toward: (300, -100) }],
+  }
+
+  expect cloud(sea, steps: 4, particles: 3).map(p => (p.at.x, p.at.y))
+    == [(25_143, 29_160), (27_317, 22_519), (23_282, 28_483)]
 }
