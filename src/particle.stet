@@ -1,8 +1,9 @@
 // How one imaginary raft drifts. Its path depends only on the search and its own id, so it doesn't
 // matter which node works it out, in what order, or how many times.
 import random
+import ./course { Course }
 import ./geometry { Point, cm_per_meter }
-import ./sea { Ground, Sea, Sighting }
+import ./sea { Cell, Ground, Sea, Sighting }
 
 pub type Count = Int where 1 <= it <= 1_000_000_000
 pub type Steps = Int where 0 <= it <= 1_000_000_000
@@ -33,7 +34,7 @@ pub fn release(search: Search, id: Int) -> Particle {
   var dice = dice_for(search, id, age: 0)
   leeway = Leeway { downwind: dice.between(20, 40), crosswind: dice.between(-10, 10) }
   offset = offset_within(search.sea.last_seen, edit dice)
-  (at, fate) = carry(search.sea, search.sea.last_seen.center(), offset)
+  (at, fate) = carry(search.sea, Course { from: search.sea.last_seen.center(), offset })
   Particle { id, age: 0, at, fate, leeway }
 }
 
@@ -51,7 +52,8 @@ pub fn Particle.drifted(self, search: Search) -> Particle {
   var dice = dice_for(search, @id, @age + 1)
   east = current.0 + push.0 + dice.between(-sea.turbulence, sea.turbulence)
   north = current.1 + push.1 + dice.between(-sea.turbulence, sea.turbulence)
-  (at, fate) = carry(sea, @at, Point { x: east * sea.step_s, y: north * sea.step_s })
+  offset = Point { x: east * sea.step_s, y: north * sea.step_s }
+  (at, fate) = carry(sea, Course { from: @at, offset })
   Particle { ..self, age: @age + 1, at, fate }
 }
 
@@ -75,12 +77,30 @@ fn Leeway.push(self, wind: (Int, Int)) -> (Int, Int) {
   ((east * @downwind - north * @crosswind) / 1000, (north * @downwind + east * @crosswind) / 1000)
 }
 
-// Moves by `offset`, or as far as the first land or the edge of the grid. It goes in hops of at
+// Follows a course, or as far as the first land or the edge of the grid. It goes in hops of at
 // most a cell, each along x and then along y, so it can't jump a spit or slip between two corners.
-fn carry(sea: Sea, from: Point, offset: Point) -> (Point, Fate) {
-  to = Point { x: from.x + offset.x, y: from.y + offset.y }
-  hops = max(offset.x.abs(), offset.y.abs()).ceil_div(sea.cell_cm())
-  var at = from
+fn carry(sea: Sea, course: Course) -> (Point, Fate) {
+  spec starts_afloat = sea.ground_at(course.from) is :water(_)
+  claim if starts_afloat { suits(result.1, sea.ground_at(result.0)) }
+
+  // No course crosses land, and a particle beaches only on land that its course meets.
+  claim if starts_afloat {
+    if result.1 == :beached {
+      sea.cell_at(result.0) is some(shore)
+        and course.meets(sea, shore)
+        and course.is_clear_before(sea, shore)
+    } else {
+      every cell: Cell { not course.enters_land(sea, cell) }
+    }
+  }
+
+  // One that stays afloat goes all the way, and none leaves the area unless its course does.
+  claim if result.1 == :afloat { result.0 == course.end() }
+  claim if result.1 == :out_of_area { not sea.area().has(course.end()) }
+
+  to = course.end()
+  hops = max(course.offset.x.abs(), course.offset.y.abs()).ceil_div(sea.cell_cm())
+  var at = course.from
   for hops_left in reverse 1..=hops {
     at.x += (to.x - at.x) / hops_left
     if stopped_at(sea, at) is some(fate) { return (at, fate) }

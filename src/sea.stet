@@ -76,7 +76,11 @@ pub fn Sea.cell_at(self, point: Point) -> Cell? {
 }
 
 pub fn Sea.ground_at(self, point: Point) -> Ground {
-  cell = @cell_at(point) else return :outside
+  @ground_in(@cell_at(point) else return :outside)
+}
+
+pub fn Sea.ground_in(self, cell: Cell) -> Ground {
+  if not (0 <= cell.row < @rows() and 0 <= cell.column < @columns()) { return :outside }
   :water(@currents[cell.row][cell.column] else return :land)
 }
 

@@ -1,0 +1,70 @@
+// The straight line along which a particle is carried, and how it lies among the cells.
+import ./geometry { Point, cm_per_meter }
+import ./sea { Cell, Sea }
+
+pub data Course { from: Point, offset: Point }
+
+pub fn Course.end(self) -> Point { Point { x: @from.x + @offset.x, y: @from.y + @offset.y } }
+
+// Whether the course comes to a cell, if only at a corner.
+pub spec fn Course.meets(self, sea: Sea, cell: Cell) -> Bool {
+  square = borders(self, sea, cell)
+  overlaps(self, square) and rightmost(self, square) <= 0 <= leftmost(self, square)
+}
+
+// Whether it goes through a land cell, or along its west or south border. A corner doesn't count.
+pub spec fn Course.enters_land(self, sea: Sea, cell: Cell) -> Bool {
+  square = borders(self, sea, cell)
+  is_slanted = @offset.x != 0 and @offset.y != 0
+  sea.ground_in(cell) is :land
+    and overlaps(self, square)
+    and if is_slanted { rightmost(self, square) < 0 < leftmost(self, square) }
+}
+
+// Whether it enters no land before it comes to `stop`.
+pub spec fn Course.is_clear_before(self, sea: Sea, stop: Cell) -> Bool {
+  every cell: Cell {
+    if is_before(self, cell, stop) { not @enters_land(sea, cell) }
+  }
+}
+
+// Whether `cell` is short of `other`, along either axis that the course moves on.
+spec fn is_before(course: Course, cell: Cell, other: Cell) -> Bool {
+  (course.offset.x > 0 and cell.column < other.column)
+    or (course.offset.x < 0 and cell.column > other.column)
+    or (course.offset.y > 0 and cell.row > other.row)
+    or (course.offset.y < 0 and cell.row < other.row)
+}
+
+// A cell's borders, measured from the start of a course.
+spec data Borders { west: Int, south: Int, east: Int, north: Int }
+
+spec fn borders(course: Course, sea: Sea, cell: Cell) -> Borders {
+  side = sea.cell_m * cm_per_meter
+  west = cell.column * side - course.from.x
+  south = (sea.rows() - 1 - cell.row) * side - course.from.y
+  Borders { west, south, east: west + side, north: south + side }
+}
+
+// Whether the course comes to the square's column, and to its row.
+spec fn overlaps(course: Course, square: Borders) -> Bool {
+  max(course.offset.x, 0) >= square.west
+    and min(course.offset.x, 0) < square.east
+    and max(course.offset.y, 0) >= square.south
+    and min(course.offset.y, 0) < square.north
+}
+
+// How far to the left of the course's line a square's leftmost corner is, times the course's
+// length.
+spec fn leftmost(course: Course, square: Borders) -> Int {
+  x = if course.offset.y > 0 { square.west } else { square.east }
+  y = if course.offset.x > 0 { square.north } else { square.south }
+  course.offset.x * y - course.offset.y * x
+}
+
+// The same for its rightmost corner. The line cuts the square if the two are on opposite sides.
+spec fn rightmost(course: Course, square: Borders) -> Int {
+  x = if course.offset.y > 0 { square.east } else { square.west }
+  y = if course.offset.x > 0 { square.south } else { square.north }
+  course.offset.x * y - course.offset.y * x
+}
