@@ -2,13 +2,10 @@
 
 ## Open questions about the spec
 
-- **What is "imbalance"?** Here it's how far the busiest node is above an even share of the
-  particles that are afloat, in percent. Beached and out-of-area particles take no work, so they
-  don't count.
-- **Must a recut follow whenever the threshold is exceeded?** The spec says "only when". Here a
-  recut is skipped if it wouldn't lighten the busiest node, as with 3 particles on 4 nodes.
-- **Does every lost message restore a saved step?** Here it's first sent again, and the nodes go
-  back only if that keeps failing.
+- **Does a course that ends exactly on a corner pass through it?** Here it goes as far as the cell
+  that the corner belongs to, the one to its north-east, and beaches there if that's land. Only a
+  course that comes from the south-west has to get between two cells to do so, and two of land stop
+  it as usual.
 
 ## Rules that must always hold
 
@@ -22,10 +19,22 @@
    the busiest node with more to do.
 5. Every spot in the search area belongs to exactly one node's rectangle, and that node holds the
    particles that are afloat there.
-6. No particle drifts across land, and one that has beached or left the area stays where it is.
+6. No particle's straight course crosses land, and none beaches on land that its course doesn't
+   meet. One that has beached or left the area stays where it is.
 
 ## Other rules that a user would notice
 
+- At the release and in each step, a particle follows the straight line from where it is to where
+  it's carried. It beaches in the first land cell that the line enters, or is out of area if the line
+  leaves the grid first. If nothing stops it, it ends exactly where it was carried.
+- A spot on a border belongs to the cell to its east or north.
+- A line that passes exactly through a corner isn't stopped by a single land cell that it only
+  touches there. It never gets between two land cells that meet at that corner: it beaches in the
+  one to its east or west.
+- Imbalance is how far the busiest node is above an even share of the particles that are afloat, in
+  percent. Beached and out-of-area particles take no work, so they don't count.
+- A recut is skipped if it wouldn't lighten the busiest node, as with 3 particles on 4 nodes.
+- A lost message is first sent again, and the nodes restore a saved step only if that keeps failing.
 - Step 0 is the release. Nodes start with even shares of the area, and its `passed` counts the
   particles that were made on one node for another.
 - A particle is carried from the last sighting to where it's released, so it may beach or leave the

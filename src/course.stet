@@ -1,10 +1,26 @@
 // The straight line along which a particle is carried, and how it lies among the cells.
-import ./geometry { Point, cm_per_meter }
+import ./geometry { Point, Rectangle, cm_per_meter }
 import ./sea { Cell, Sea }
 
 pub data Course { from: Point, offset: Point }
 
 pub fn Course.end(self) -> Point { Point { x: @from.x + @offset.x, y: @from.y + @offset.y } }
+
+// Which way it leaves a square that it's in and doesn't end in, as -1, 0 or 1 toward the east and
+// the north. It goes both ways at once only if it passes exactly through a corner.
+pub fn Course.way_out(self, square: Rectangle) -> (Int, Int) {
+  end = @end()
+  east = if end.x >= square.east { 1 } else if end.x < square.west { -1 } else { 0 }
+  north = if end.y >= square.north { 1 } else if end.y < square.south { -1 } else { 0 }
+  if east == 0 or north == 0 { return (east, north) }
+
+  // The times at which it comes to the two borders, in a unit that makes both of them whole.
+  x_gap = if east > 0 { square.east - @from.x } else { @from.x - square.west }
+  y_gap = if north > 0 { square.north - @from.y } else { @from.y - square.south }
+  x_time = i128(x_gap) * @offset.y.abs()
+  y_time = i128(y_gap) * @offset.x.abs()
+  (if x_time <= y_time { east } else { 0 }, if y_time <= x_time { north } else { 0 })
+}
 
 // Whether the course comes to a cell, if only at a corner.
 pub spec fn Course.meets(self, sea: Sea, cell: Cell) -> Bool {

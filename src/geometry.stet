@@ -21,6 +21,10 @@ pub fn Rectangle.has(self, point: Point) -> Bool {
   @west <= point.x < @east and @south <= point.y < @north
 }
 
+pub fn Rectangle.middle(self) -> Point {
+  Point { x: (@west + @east) / 2, y: (@south + @north) / 2 }
+}
+
 // Where it starts and ends along an axis.
 pub fn Rectangle.span(self, axis: Axis) -> (Int, Int) {
   match axis {

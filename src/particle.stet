@@ -77,8 +77,8 @@ fn Leeway.push(self, wind: (Int, Int)) -> (Int, Int) {
   ((east * @downwind - north * @crosswind) / 1000, (north * @downwind + east * @crosswind) / 1000)
 }
 
-// Follows a course, or as far as the first land or the edge of the grid. It goes in hops of at
-// most a cell, each along x and then along y, so it can't jump a spit or slip between two corners.
+// Follows a course to its end, a cell at a time. A particle that's stopped on the way is put in the
+// middle of the cell that stopped it.
 fn carry(sea: Sea, course: Course) -> (Point, Fate) {
   spec starts_afloat = sea.ground_at(course.from) is :water(_)
   claim if starts_afloat { suits(result.1, sea.ground_at(result.0)) }
@@ -98,17 +98,20 @@ fn carry(sea: Sea, course: Course) -> (Point, Fate) {
   claim if result.1 == :afloat { result.0 == course.end() }
   claim if result.1 == :out_of_area { not sea.area().has(course.end()) }
 
-  to = course.end()
-  hops = max(course.offset.x.abs(), course.offset.y.abs()).ceil_div(sea.cell_cm())
-  var at = course.from
-  for hops_left in reverse 1..=hops {
-    at.x += (to.x - at.x) / hops_left
-    if stopped_at(sea, at) is some(fate) { return (at, fate) }
-    at.y += (to.y - at.y) / hops_left
-    if stopped_at(sea, at) is some(fate) { return (at, fate) }
+  var cell = sea.cell_at(course.from) else panic("a course starts in the grid")
+  while not sea.bounds(cell).has(course.end()) {
+    (east, north) = course.way_out(sea.bounds(cell))
+
+    // Two land cells that meet at a corner close it. It beaches in the one to its east or west.
+    is_pinched = east != 0
+      and north != 0
+      and sea.ground_in(cell.moved(east, 0)) is :land
+      and sea.ground_in(cell.moved(0, north)) is :land
+    cell = cell.moved(east, if is_pinched { 0 } else { north })
+    if stopped_in(sea, cell) is some(fate) { return (sea.bounds(cell).middle(), fate) }
   }
 
-  (at, :afloat)
+  (course.end(), :afloat)
 }
 
 spec fn suits(fate: Fate, ground: Ground) -> Bool {
@@ -119,8 +122,8 @@ spec fn suits(fate: Fate, ground: Ground) -> Bool {
   }
 }
 
-fn stopped_at(sea: Sea, point: Point) -> Fate? {
-  match sea.ground_at(point) {
+fn stopped_in(sea: Sea, cell: Cell) -> Fate? {
+  match sea.ground_in(cell) {
     :water(_) => none
     :land => :beached
     :outside => :out_of_area

@@ -209,3 +209,15 @@ test "a seed's particles end at the same spots from one version to the next" {
   expect cloud(sea, steps: 4, particles: 3).map(p => (p.at.x, p.at.y))
     == [(25_143, 29_160), (27_317, 22_519), (23_282, 28_483)]
 }
+
+// The two times that are compared at this corner are far too large for an Int.
+test "the longest course on the largest cells tells a corner from the shore beside it" {
+  (north, fate) = each((99_999, Fate.beached), (100_000, Fate.out_of_area))
+  sea = Sea {
+    ..flowing(["..", ".#"], current: (100_000, north)),
+    cell_m: 100_000_000,
+    step_s: 31_536_000,
+  }
+
+  expect cloud(sea, steps: 1)[0].fate == fate
+}

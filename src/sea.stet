@@ -40,6 +40,10 @@ pub Sea is Json
 
 pub data Cell { row: Int, column: Int }
 
+pub fn Cell.moved(self, east: Int, north: Int) -> Cell {
+  Cell { row: @row - north, column: @column + east }
+}
+
 pub type Ground = water(Velocity) | land | outside
 
 pub table BadSighting | message: LogLine {
@@ -73,6 +77,13 @@ pub fn Sea.area(self) -> Rectangle {
 pub fn Sea.cell_at(self, point: Point) -> Cell? {
   if not @area().has(point) { return none }
   Cell { row: @rows() - 1 - point.y / @cell_cm(), column: point.x / @cell_cm() }
+}
+
+// The spots that a cell covers, even if it's off the grid.
+pub fn Sea.bounds(self, cell: Cell) -> Rectangle {
+  west = cell.column * @cell_cm()
+  south = (@rows() - 1 - cell.row) * @cell_cm()
+  Rectangle { west, south, east: west + @cell_cm(), north: south + @cell_cm() }
 }
 
 pub fn Sea.ground_at(self, point: Point) -> Ground {
