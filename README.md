@@ -42,12 +42,14 @@ share, in percent.
 Numbers are whole. Speeds are in cm/s, as `[east, north]`. The rows of `currents` run from north to
 south, `null` is land, and `last_seen` is measured from the south-west corner. Each wind blows until
 the next. In each step a particle moves with its cell's current, its own 2 to 4% of the wind (and up
-to 1% across it), and a random eddy of up to `turbulence` along each axis.
+to 1% across it), and a random eddy of up to `turbulence` along each axis. It goes there in a
+straight line, and beaches in the first land cell that the line enters.
 
 ## The code
 
 src/protocol.stet describes the rounds. A node's rules are in node.stet, worker.stet and, for node
 0, leader.stet. cluster.stet runs them on the simulated network, with the crashes of crashes.stet.
+particle.stet moves one particle, along a straight line from course.stet.
 
 ## What's proved, and what isn't
 
@@ -64,6 +66,10 @@ Proved, for any input on which the code doesn't panic:
 - A tally counts each particle under one fate. After a step, a particle is afloat only on water,
   beached only on land and out of area only off the grid. Drifting never moves the last two again.
   Finding the cell under a point is only tested.
+- A particle that's carried from water along a straight course crosses no land. If it beaches, that's
+  in a land cell that the course meets, and it has entered no other before. It's out of area only if
+  the course ends off the grid, and if it stays afloat it goes all the way. What happens where a
+  course only touches land at a corner is only tested.
 
 Checked on every run, which panics sooner than print a wrong map:
 
@@ -75,4 +81,7 @@ Only tested:
 - That the cluster as a whole matches one machine, particle by particle at each step, and that faults
   change neither the map nor the history. The tests mix loss, repeats, delays and crashes at random,
   crash nodes before every event of a small run, and replay old messages.
-- How particles move, that they don't cross land, how even a cut is, and the input and output.
+- That a course gets past one land cell at a corner, and never between two. The tests compare every
+  short course, among every pattern of land, with a plain model of the line.
+- Which course the release, currents, wind and eddies give a particle, how even a cut is, and the
+  input and output.

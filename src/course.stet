@@ -1,4 +1,6 @@
 // The straight line along which a particle is carried, and how it lies among the cells.
+part proofs/course
+
 import ./geometry { Point, Rectangle, cm_per_meter }
 import ./sea { Cell, Sea }
 

@@ -1,7 +1,7 @@
 // How one imaginary raft drifts. Its path depends only on the search and its own id, so it doesn't
 // matter which node works it out, in what order, or how many times.
 import random
-import ./course { Course }
+import ./course { Course, lies_in }
 import ./geometry { Point, cm_per_meter }
 import ./sea { Cell, Ground, Sea, Sighting }
 
@@ -99,7 +99,14 @@ fn carry(sea: Sea, course: Course) -> (Point, Fate) {
   claim if result.1 == :out_of_area { not sea.area().has(course.end()) }
 
   var cell = sea.cell_at(course.from) else panic("a course starts in the grid")
+  proof course.starts_clear(sea, cell)
   while not sea.bounds(cell).has(course.end()) {
+    // The walk stays on the course, and has been over nothing but water.
+    invariant course.meets(sea, cell)
+    invariant if starts_afloat {
+      sea.ground_in(cell) is :water(_) and course.is_clear_before(sea, cell)
+    }
+
     (east, north) = course.way_out(sea.bounds(cell))
 
     // Two land cells that meet at a corner close it. It beaches in the one to its east or west.
@@ -107,10 +114,19 @@ fn carry(sea: Sea, course: Course) -> (Point, Fate) {
       and north != 0
       and sea.ground_in(cell.moved(east, 0)) is :land
       and sea.ground_in(cell.moved(0, north)) is :land
-    cell = cell.moved(east, if is_pinched { 0 } else { north })
-    if stopped_in(sea, cell) is some(fate) { return (sea.bounds(cell).middle(), fate) }
+    next = cell.moved(east, if is_pinched { 0 } else { north })
+    proof course.goes_on(sea, cell, east, north, next)
+    cell = next
+    if stopped_in(sea, cell) is some(fate) {
+      middle = sea.bounds(cell).middle()
+      proof lies_in(sea, cell, middle)
+      proof course.leaves_clear(sea, cell)
+      return (middle, fate)
+    }
   }
 
+  proof lies_in(sea, cell, course.end())
+  proof course.ends_clear(sea, cell)
   (course.end(), :afloat)
 }
 
