@@ -9,6 +9,16 @@ pub data Patch { cell: Cell, is_land: Bool, particles: Int }
 pub type Density { pub readonly rows: List<List<Patch>> }
 
 pub fn Density.of(sea: Sea, particles: [Particle]) -> Density {
+  // It has a patch for each cell, which counts just the particles that lie there.
+  claim result.rows.size == sea.rows()
+  claim every row, patches in result.rows {
+    patches.size == sea.columns() and every column, patch in patches {
+      patch.cell == Cell { row, column }
+        and patch.is_land == (sea.ground_in(patch.cell) is :land)
+        and patch.particles == particles.count(each => sea.covers(patch.cell, each.at))
+    }
+  }
+
   var rows = List.filled_by(sea.rows(), row => List.filled_by(sea.columns(), column => {
     Patch { cell: Cell { row, column }, is_land: sea.currents[row][column] is none, particles: 0 }
   }))

@@ -75,8 +75,23 @@ pub fn Sea.area(self) -> Rectangle {
 }
 
 pub fn Sea.cell_at(self, point: Point) -> Cell? {
+  // It's the one cell of the grid that covers the point, if any does.
+  claim every cell: Cell { (result == cell) == (@has(cell) and @covers(cell, point)) }
+
   if not @area().has(point) { return none }
   Cell { row: @rows() - 1 - point.y / @cell_cm(), column: point.x / @cell_cm() }
+}
+
+pub spec fn Sea.has(self, cell: Cell) -> Bool {
+  0 <= cell.row < @currents.size and 0 <= cell.column < @currents[0].size
+}
+
+// A spot on a border belongs to the cell to its east or north.
+pub spec fn Sea.covers(self, cell: Cell, point: Point) -> Bool {
+  side = @cell_m * cm_per_meter
+  rows_below = @currents.size - 1 - cell.row
+  cell.column * side <= point.x < (cell.column + 1) * side
+    and rows_below * side <= point.y < (rows_below + 1) * side
 }
 
 // The spots that a cell covers, even if it's off the grid.

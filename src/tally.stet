@@ -4,8 +4,10 @@ import ./particle { Particle }
 pub data Tally { afloat: Size = 0, beached: Size = 0, out_of_area: Size = 0 }
 
 pub fn Tally.of(particles: [Particle]) -> Tally {
-  // Each particle is counted under exactly one fate.
+  // Each particle is counted under exactly one fate, which is its own.
   claim result.afloat + result.beached + result.out_of_area == particles.size
+  claim result.afloat == particles.count(each => each.fate is :afloat)
+  claim result.beached == particles.count(each => each.fate is :beached)
 
   Tally {
     afloat: particles.count(each => each.fate == :afloat),
