@@ -30,20 +30,44 @@ pub spec fn Course.meets(self, sea: Sea, cell: Cell) -> Bool {
   overlaps(self, square) and rightmost(self, square) <= 0 <= leftmost(self, square)
 }
 
-// Whether it goes through a land cell, or along its west or south border. A corner doesn't count.
-pub spec fn Course.enters_land(self, sea: Sea, cell: Cell) -> Bool {
-  square = borders(self, sea, cell)
-  is_slanted = @offset.x != 0 and @offset.y != 0
-  sea.ground_in(cell) is :land
-    and overlaps(self, square)
-    and if is_slanted { rightmost(self, square) < 0 < leftmost(self, square) }
+// Whether it goes through a cell, or along its west or south border. A corner doesn't count.
+pub spec fn Course.enters(self, sea: Sea, cell: Cell) -> Bool {
+  cuts(self, borders(self, sea, cell))
 }
 
-// Whether it enters no land before it comes to `stop`.
-pub spec fn Course.is_clear_before(self, sea: Sea, stop: Cell) -> Bool {
+pub spec fn Course.enters_land(self, sea: Sea, cell: Cell) -> Bool {
+  sea.ground_in(cell) is :land and @enters(sea, cell)
+}
+
+// Whether it comes into a cell through a corner at which two land cells meet.
+pub spec fn Course.squeezes_into(self, sea: Sea, cell: Cell) -> Bool {
+  passes_near_corner(self, borders(self, sea, cell))
+    and sea.ground_in(Cell { ..cell, column: cell.column - @offset.x.sign() }) is :land
+    and sea.ground_in(Cell { ..cell, row: cell.row + @offset.y.sign() }) is :land
+}
+
+// Whether it enters no land and gets between none, all the way to its end.
+pub spec fn Course.is_clear(self, sea: Sea) -> Bool {
   every cell: Cell {
-    if is_before(self, cell, stop) { not @enters_land(sea, cell) }
+    not @enters_land(sea, cell) and not @squeezes_into(sea, cell)
   }
+}
+
+// The same, until it has come to `stop`.
+pub spec fn Course.is_clear_before(self, sea: Sea, stop: Cell) -> Bool {
+  not @squeezes_into(sea, stop) and every cell: Cell {
+    if is_before(self, cell, stop) {
+      not @enters_land(sea, cell) and not @squeezes_into(sea, cell)
+    }
+  }
+}
+
+// Whether a land cell stops a course that gets as far. One that it only touches at a corner does so
+// if the course ends on that corner, or if it's the east or west one of two that close the corner.
+pub spec fn Course.strikes(self, sea: Sea, shore: Cell) -> Bool {
+  @enters_land(sea, shore)
+    or sea.covers(shore, @end())
+    or @squeezes_into(sea, Cell { ..shore, row: shore.row - @offset.y.sign() })
 }
 
 // Whether `cell` is short of `other`, along either axis that the course moves on.
@@ -70,6 +94,22 @@ spec fn overlaps(course: Course, square: Borders) -> Bool {
     and min(course.offset.x, 0) < square.east
     and max(course.offset.y, 0) >= square.south
     and min(course.offset.y, 0) < square.north
+}
+
+spec fn cuts(course: Course, square: Borders) -> Bool {
+  is_slanted = course.offset.x != 0 and course.offset.y != 0
+  overlaps(course, square)
+    and if is_slanted { rightmost(course, square) < 0 < leftmost(course, square) }
+}
+
+// Whether the course comes into the square's column and its row at once, from outside both.
+spec fn passes_near_corner(course: Course, square: Borders) -> Bool {
+  Point { x, y } = course.offset
+  near_x = if x > 0 { square.west } else { square.east }
+  near_y = if y > 0 { square.south } else { square.north }
+  (0 < near_x <= x or x < near_x <= 0)
+    and (0 < near_y <= y or y < near_y <= 0)
+    and x * near_y == y * near_x
 }
 
 // How far to the left of the course's line a square's leftmost corner is, times the course's

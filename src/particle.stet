@@ -83,14 +83,15 @@ fn carry(sea: Sea, course: Course) -> (Point, Fate) {
   spec starts_afloat = sea.ground_at(course.from) is :water(_)
   claim if starts_afloat { suits(result.1, sea.ground_at(result.0)) }
 
-  // No course crosses land, and a particle beaches only on land that its course meets.
+  // No course crosses land, and a particle beaches only on the first land that its course strikes.
   claim if starts_afloat {
     if result.1 == :beached {
       sea.cell_at(result.0) is some(shore)
         and course.meets(sea, shore)
+        and course.strikes(sea, shore)
         and course.is_clear_before(sea, shore)
     } else {
-      every cell: Cell { not course.enters_land(sea, cell) }
+      course.is_clear(sea)
     }
   }
 
@@ -102,7 +103,7 @@ fn carry(sea: Sea, course: Course) -> (Point, Fate) {
   proof course.starts_clear(sea, cell)
   while not sea.bounds(cell).has(course.end()) {
     // The walk stays on the course, and has been over nothing but water.
-    invariant course.meets(sea, cell)
+    invariant course.meets(sea, cell) and course.is_in(sea, cell)
     invariant if starts_afloat {
       sea.ground_in(cell) is :water(_) and course.is_clear_before(sea, cell)
     }

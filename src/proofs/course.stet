@@ -7,26 +7,27 @@ pub proof fn lies_in(sea: Sea, cell: Cell, point: Point) {
   claim if sea.ground_in(cell) is not :outside { sea.cell_at(point) == cell }
 }
 
+// Whether some of a course is in a cell. One that it meets may only be touched in passing.
+pub spec fn Course.is_in(self, sea: Sea, cell: Cell) -> Bool {
+  sea.covers(cell, @from) or @enters(sea, cell) or sea.covers(cell, @end())
+}
+
 pub proof fn Course.starts_clear(self, sea: Sea, cell: Cell) {
   require sea.cell_at(@from) == cell
-  claim @meets(sea, cell) and @is_clear_before(sea, cell)
+  claim @meets(sea, cell) and @is_clear_before(sea, cell) and @is_in(sea, cell)
 }
 
 // No cell comes after the one that a course ends in.
 pub proof fn Course.ends_clear(self, sea: Sea, cell: Cell) {
   require sea.bounds(cell).has(@end())
-  claim if sea.ground_in(cell) is :water(_) and @is_clear_before(sea, cell) {
-    every other: Cell { not @enters_land(sea, other) }
-  }
+  claim if sea.ground_in(cell) is :water(_) and @is_clear_before(sea, cell) { @is_clear(sea) }
 }
 
 // A straight line that has left the grid doesn't come back.
 pub proof fn Course.leaves_clear(self, sea: Sea, cell: Cell) {
   require sea.area().has(@from), @meets(sea, cell)
   claim if sea.ground_in(cell) is :outside { not sea.area().has(@end()) }
-  claim if sea.ground_in(cell) is :outside and @is_clear_before(sea, cell) {
-    every other: Cell { not @enters_land(sea, other) }
-  }
+  claim if sea.ground_in(cell) is :outside and @is_clear_before(sea, cell) { @is_clear(sea) }
 }
 
 // How much sooner a course comes to the far border of a square's column than to that of its row.
@@ -90,31 +91,96 @@ proof fn skips_none(course: Course, a: Borders, b: Borders, east: Int, north: In
   }
 }
 
-// The next cell is on the course, and none was skipped. It may be the one beside a corner.
+// The next cell is on the course, and none was skipped. It's the one beside a corner if that's
+// closed.
 pub proof fn Course.goes_on(self, sea: Sea, cell: Cell, east: Int, north: Int, next: Cell) {
-  require @meets(sea, cell), @way_out(sea.bounds(cell)) == (east, north)
+  spec is_closed = east != 0
+    and north != 0
+    and sea.ground_in(cell.moved(east, 0)) is :land
+    and sea.ground_in(cell.moved(0, north)) is :land
+
+  require @meets(sea, cell), @is_in(sea, cell), not sea.bounds(cell).has(@end())
+  require @way_out(sea.bounds(cell)) == (east, north)
   require next.column == cell.column + east,
-    next.row == cell.row - north or (east != 0 and next.row == cell.row)
+    next.row == if is_closed { cell.row } else { cell.row - north }
+
   claim @meets(sea, next)
+  claim if sea.ground_in(next) is :land { @strikes(sea, next) } else { @is_in(sea, next) }
   claim if sea.ground_in(cell) is :water(_) and @is_clear_before(sea, cell) {
     @is_clear_before(sea, next)
   }
 
+  side = sea.cell_m * cm_per_meter
+  square = borders(self, sea, cell)
   finds_way_out(self, sea, cell, east, north)
-  meets_next(
-    self,
-    sea.cell_m * cm_per_meter,
-    borders(self, sea, cell),
-    borders(self, sea, next),
-    east,
-    north,
-  )
+  meets_next(self, side, square, borders(self, sea, next), east, north)
+  enters_next(self, side, square, borders(self, sea, next), east, north)
+  if is_closed {
+    enters_next(
+      self,
+      side,
+      square,
+      borders(self, sea, Cell { ..next, row: cell.row - north }),
+      east,
+      north,
+    )
+  }
+
+  prove not @squeezes_into(sea, next)
   prove every other: Cell {
-    if @enters_land(sea, other) and is_before(self, other, next) {
+    if (@enters_land(sea, other) or @squeezes_into(sea, other)) and is_before(self, other, next) {
       other == cell or is_before(self, other, cell)
     }
   } by {
-    skips_none(self, borders(self, sea, cell), borders(self, sea, other), east, north)
+    cuts_past_corner(self, borders(self, sea, other))
+    skips_none(self, square, borders(self, sea, other), east, north)
+  }
+}
+
+proof fn cuts_past_corner(course: Course, square: Borders) {
+  require square.west < square.east, square.south < square.north
+  claim if passes_near_corner(course, square) { cuts(course, square) }
+}
+
+spec fn has(square: Borders, x: Int, y: Int) -> Bool {
+  square.west <= x < square.east and square.south <= y < square.north
+}
+
+// It comes into the next square by a corner only if it leaves this one both ways at once. It goes
+// through that square or ends in it, unless it's turned aside at the corner.
+proof fn enters_next(course: Course, side: Int, a: Borders, b: Borders, east: Int, north: Int) {
+  spec x = course.offset.x
+  spec y = course.offset.y
+
+  require side > 0,
+    a.east == a.west + side,
+    a.north == a.south + side,
+    b.east == b.west + side,
+    b.north == b.south + side
+  require has(a, 0, 0) or cuts(course, a), not has(a, x, y), is_way_out(course, a, east, north)
+  require b.west == if east > 0 { a.east } else if east < 0 { a.west - side } else { a.west }
+  require (east != 0 and b.south == a.south)
+    or b.south == if north > 0 { a.north } else if north < 0 { a.south - side } else { a.south }
+
+  claim passes_near_corner(course, b) == (b.west != a.west and b.south != a.south)
+  claim if north == 0 or b.south != a.south { cuts(course, b) or has(b, x, y) }
+
+  scales(x, a.south, a.north)
+  scales(y, a.west, a.east)
+  scales(x, y, a.north)
+  scales(x, y, a.south)
+  scales(y, x, a.east)
+  scales(y, x, a.west)
+  prove if passes_near_corner(course, b) { b.west != a.west } by {
+    cases x > 0, y > 0, has(a, 0, 0)
+  }
+
+  prove if passes_near_corner(course, b) { b.south != a.south } by {
+    cases x > 0, y > 0, has(a, 0, 0)
+  }
+
+  prove if north == 0 or b.south != a.south { cuts(course, b) or has(b, x, y) } by {
+    cases x > 0, y > 0, east == 0, north == 0
   }
 }
 
