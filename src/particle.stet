@@ -3,13 +3,14 @@
 import random
 import ./course { Course, lies_in }
 import ./geometry { Point, cm_per_meter }
-import ./sea { Cell, Ground, Sea, Sighting }
+import ./sea { Cell, Sea, Sighting }
 
 pub type Count = Int where 1 <= it <= 1_000_000_000
 pub type Steps = Int where 0 <= it <= 1_000_000_000
 
 // All that decides the map. Every node is started with the same one.
 pub data Search { sea: Sea, particles: Count, steps: Steps, seed: Int }
+  where sea.ground_at(sea.last_seen.center()) is :water(_)
 
 pub type Fate = afloat | beached | out_of_area
 
@@ -30,21 +31,64 @@ pub fn Particle.is_afloat(self) -> Bool { @fate == :afloat }
 // Puts a particle somewhere within the radius of the last sighting, with a leeway of its own.
 pub fn release(search: Search, id: Int) -> Particle {
   claim result.id == id and result.age == 0
+  claim is_end_of(search.sea, launch(search, id).1, result.at, result.fate)
+
+  (leeway, course) = launch(search, id)
+  (at, fate) = carry(search.sea, course)
+  Particle { id, age: 0, at, fate, leeway }
+}
+
+// The particle one step later.
+pub fn Particle.drifted(self, search: Search) -> Particle {
+  claim result.id == @id and result.leeway == @leeway
+  claim if @fate == :afloat { result.age == @age + 1 } else { result == self }
+  claim if @fate == :afloat {
+    is_end_of(search.sea, @next_course(search), result.at, result.fate)
+  }
+
+  if not @is_afloat() { return self }
+
+  (at, fate) = carry(search.sea, @next_course(search))
+  Particle { ..self, age: @age + 1, at, fate }
+}
+
+// Whether a particle that's carried along a course should end at this spot, with this fate.
+spec fn is_end_of(sea: Sea, course: Course, at: Point, fate: Fate) -> Bool {
+  match fate {
+    :afloat => sea.ground_at(at) is :water(_) and course.is_clear(sea) and at == course.end()
+    :beached => sea.ground_at(at) is :land
+      and sea.cell_at(at) is some(shore)
+      and course.meets(sea, shore)
+      and course.strikes(sea, shore)
+      and course.is_clear_before(sea, shore)
+    :out_of_area =>
+      sea.ground_at(at) is :outside and course.is_clear(sea) and not sea.area().has(course.end())
+  }
+}
+
+// A new particle's leeway, and its course from the last sighting.
+fn launch(search: Search, id: Int) -> (Leeway, Course) {
+  spec radius = search.sea.last_seen.radius_m * 100
+  claim 20 <= result.0.downwind <= 40 and -10 <= result.0.crosswind <= 10
+  claim result.1.from == search.sea.last_seen.center()
+  claim result.1.offset.x * result.1.offset.x + result.1.offset.y * result.1.offset.y
+    <= radius * radius
 
   var dice = dice_for(search, id, age: 0)
   leeway = Leeway { downwind: dice.between(20, 40), crosswind: dice.between(-10, 10) }
   offset = offset_within(search.sea.last_seen, edit dice)
-  (at, fate) = carry(search.sea, Course { from: search.sea.last_seen.center(), offset })
-  Particle { id, age: 0, at, fate, leeway }
+  (leeway, Course { from: search.sea.last_seen.center(), offset })
 }
 
-// The particle one step later, moved by its cell's current, the wind and a random eddy.
-pub fn Particle.drifted(self, search: Search) -> Particle {
-  claim result.id == @id
-  claim if @fate == :afloat { result.age == @age + 1 } else { result == self }
-  claim if @fate == :afloat { suits(result.fate, search.sea.ground_at(result.at)) }
-
-  if not @is_afloat() { return self }
+// Where its cell's current, the wind and a random eddy carry it in a step.
+fn Particle.next_course(self, search: Search) -> Course {
+  spec by_wind = @leeway.push(search.sea.wind_after(@age))
+  spec step_s = search.sea.step_s
+  spec widest_eddy = search.sea.turbulence * step_s
+  claim result.from == @at
+  claim search.sea.ground_at(@at) is :water(flow)
+    and (result.offset.x - (flow.0 + by_wind.0) * step_s).abs() <= widest_eddy
+    and (result.offset.y - (flow.1 + by_wind.1) * step_s).abs() <= widest_eddy
 
   sea = search.sea
   :water(current) = sea.ground_at(@at) else panic("a particle that's afloat is on water")
@@ -52,9 +96,7 @@ pub fn Particle.drifted(self, search: Search) -> Particle {
   var dice = dice_for(search, @id, @age + 1)
   east = current.0 + push.0 + dice.between(-sea.turbulence, sea.turbulence)
   north = current.1 + push.1 + dice.between(-sea.turbulence, sea.turbulence)
-  offset = Point { x: east * sea.step_s, y: north * sea.step_s }
-  (at, fate) = carry(sea, Course { from: @at, offset })
-  Particle { ..self, age: @age + 1, at, fate }
+  Course { from: @at, offset: Point { x: east * sea.step_s, y: north * sea.step_s } }
 }
 
 // Each particle has a generator of its own for each step. A shared one would make its path depend
@@ -80,33 +122,15 @@ fn Leeway.push(self, wind: (Int, Int)) -> (Int, Int) {
 // Follows a course to its end, a cell at a time. A particle that's stopped on the way is put in the
 // middle of the cell that stopped it.
 fn carry(sea: Sea, course: Course) -> (Point, Fate) {
-  spec starts_afloat = sea.ground_at(course.from) is :water(_)
-  claim if starts_afloat { suits(result.1, sea.ground_at(result.0)) }
-
-  // No course crosses land, and a particle beaches only on the first land that its course strikes.
-  claim if starts_afloat {
-    if result.1 == :beached {
-      sea.cell_at(result.0) is some(shore)
-        and course.meets(sea, shore)
-        and course.strikes(sea, shore)
-        and course.is_clear_before(sea, shore)
-    } else {
-      course.is_clear(sea)
-    }
-  }
-
-  // One that stays afloat goes all the way, and none leaves the area unless its course does.
-  claim if result.1 == :afloat { result.0 == course.end() }
-  claim if result.1 == :out_of_area { not sea.area().has(course.end()) }
+  proved require sea.ground_at(course.from) is :water(_)
+  claim is_end_of(sea, course, result.0, result.1)
 
   var cell = sea.cell_at(course.from) else panic("a course starts in the grid")
   proof course.starts_clear(sea, cell)
   while not sea.bounds(cell).has(course.end()) {
     // The walk stays on the course, and has been over nothing but water.
     invariant course.meets(sea, cell) and course.is_in(sea, cell)
-    invariant if starts_afloat {
-      sea.ground_in(cell) is :water(_) and course.is_clear_before(sea, cell)
-    }
+    invariant sea.ground_in(cell) is :water(_) and course.is_clear_before(sea, cell)
 
     (east, north) = course.way_out(sea.bounds(cell))
 
@@ -129,14 +153,6 @@ fn carry(sea: Sea, course: Course) -> (Point, Fate) {
   proof lies_in(sea, cell, course.end())
   proof course.ends_clear(sea, cell)
   (course.end(), :afloat)
-}
-
-spec fn suits(fate: Fate, ground: Ground) -> Bool {
-  match fate {
-    :afloat => ground is :water(_)
-    :beached => ground is :land
-    :out_of_area => ground is :outside
-  }
 }
 
 fn stopped_in(sea: Sea, cell: Cell) -> Fate? {

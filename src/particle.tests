@@ -1,5 +1,5 @@
 import ./samples { charted, flowing, on_one_machine, whirlpool }
-import ./sea { Wind }
+import ./sea { Ground, Wind }
 
 fn cloud(sea: Sea, steps: Steps, particles: Count = 1, seed: Int = 1) -> List<Particle> {
   on_one_machine(Search { sea, particles, steps, seed }, steps)

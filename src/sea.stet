@@ -52,6 +52,8 @@ pub table BadSighting | message: LogLine {
 }
 
 pub fn Sea.parse(source: [u8]) -> Sea {
+  claim if succeeds { result.ground_at(result.last_seen.center()) is :water(_) }
+
   sea = json.decode_strict<Sea>(source)
   match sea.ground_at(sea.last_seen.center()) {
     :water(_) => sea
@@ -112,6 +114,17 @@ pub fn Sea.ground_in(self, cell: Cell) -> Ground {
 
 // The wind that blows as a step begins, given how many came before it. It's calm before the first.
 pub fn Sea.wind_after(self, steps: Int) -> Velocity {
+  // It's the last one that has begun.
+  spec now_s = steps * @step_s
+  claim if steps >= 0 and not @winds.any(wind => wind.from_hour * 3600 <= now_s) {
+    result == (0, 0)
+  }
+
+  claim every i, wind in @winds {
+    is_last = i + 1 == @winds.size or @winds[i + 1].from_hour * 3600 > now_s
+    if wind.from_hour * 3600 <= now_s and is_last { result == wind.toward }
+  }
+
   hour = steps * @step_s / 3600
   begun = @winds.partition_point(wind => wind.from_hour <= hour)
   if begun == 0 { (0, 0) } else { @winds[begun - 1].toward }
