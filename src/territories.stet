@@ -1,4 +1,6 @@
 // Divides the search area into a rectangle for each node, by recursive bisection.
+part proofs/territories
+
 import ./geometry { Axis, Point, Rectangle }
 import ./particle { Count }
 
@@ -24,8 +26,48 @@ pub spec fn tile(rectangles: [Rectangle], area: Rectangle) -> Bool {
 pub fn Territories.cut(area: Rectangle, nodes: Count, take points: List<Point>) -> Territories {
   require points.all(point => area.has(point))
   claim result.area == area and result.rectangles.size == nodes
+  claim result.rectangles == bisection(area, nodes, points)
 
   Territories { area, rectangles: Frozen.of(bisect(area, nodes, edit points)) }
+}
+
+// The same cut, worked out from nothing but the points' coordinates in order.
+pub spec fn bisection(area: Rectangle, nodes: Int, points: [Point]) -> [Rectangle] {
+  opaque
+
+  decreases nodes
+
+  if nodes <= 1 { return [area] }
+
+  axis = if extent(area, points, :x) >= extent(area, points, :y) { Axis.x } else { Axis.y }
+  (start, end) = area.span(axis)
+  at = line_among(coordinates(points, axis), start, end, nodes)
+  if not (start <= at <= end) { return [] }  // Some point is outside the area.
+
+  (low, high) = area.split(axis, at)
+  bisection(low, nodes / 2, points.filter(point => point.along(axis) < at))
+    + bisection(high, nodes - nodes / 2, points.filter(point => point.along(axis) >= at))
+}
+
+spec fn coordinates(points: [Point], axis: Axis) -> [Int] {
+  opaque
+
+  claim result.size == points.size
+
+  points.map(point => point.along(axis)).sorted()
+}
+
+spec fn extent(area: Rectangle, points: [Point], axis: Axis) -> Int {
+  if points.size == 0 { return area.span(axis).1 - area.span(axis).0 }
+  coordinates(points, axis)[points.size - 1] + 1 - coordinates(points, axis)[0]
+}
+
+spec fn line_among(places: [Int], start: Int, end: Int, nodes: Int) -> Int {
+  require nodes >= 2
+
+  if places.size == 0 { return start + (end - start) / nodes * (nodes / 2) }
+  before = places.size * (nodes / 2) / nodes
+  ((if before == 0 { start } else { places[before - 1] }) + places[before]).ceil_div(2)
 }
 
 pub fn Territories.owner(self, point: Point) -> NodeId {
@@ -39,15 +81,41 @@ pub fn Territories.loads(self, points: [Point]) -> List<Int> {
 
 fn bisect(area: Rectangle, nodes: Count, edit points: [Point]) -> List<Rectangle> {
   claim result.size == nodes and tile(result, area)
+  claim result == bisection(area, nodes, old points)
 
   if nodes == 1 { return [area] }
 
   low_nodes = nodes / 2
   axis = longer_axis(bounds(points) else area)
+  proof if points.size > 0 {
+    has_ends(points, :x)
+    has_ends(points, :y)
+  }
+
+  prove (axis == :x) == (extent(area, points, :x) >= extent(area, points, :y))
   points.sort_by_int(point => point.along(axis))
+  proof are_in_order(points, old points, axis)
   at = dividing_line(area, axis, points, low_nodes, nodes)
+  prove at == line_among(coordinates(old points, axis), area.span(axis).0, area.span(axis).1, nodes)
   (low, high) = area.split(axis, at)
   low_points = points.partition_point(point => point.along(axis) < at)
+  proof {
+    are_divided(points, old points, axis, at, low_points)
+    order_is_ignored(
+      low,
+      low_nodes,
+      points[..low_points],
+      (old points).filter(point => point.along(axis) < at),
+    )
+    order_is_ignored(
+      high,
+      nodes - low_nodes,
+      points[low_points..],
+      (old points).filter(point => point.along(axis) >= at),
+    )
+    unfold bisection(area, nodes, old points)
+  }
+
   bisect(low, low_nodes, edit points[..low_points])
     + bisect(high, nodes - low_nodes, edit points[low_points..])
 }
@@ -69,6 +137,15 @@ fn longer_axis(box: Rectangle) -> Axis {
 }
 
 fn bounds(points: [Point]) -> Rectangle? {
+  claim (result is none) == points.is_empty()
+  claim if result is some(box) {
+    (every point in points { box.has(point) })
+      and (any point in points { point.x == box.west })
+      and (any point in points { point.x == box.east - 1 })
+      and (any point in points { point.y == box.south })
+      and (any point in points { point.y == box.north - 1 })
+  }
+
   first = try points.first()
   var box = Rectangle { west: first.x, south: first.y, east: first.x + 1, north: first.y + 1 }
   for point in points {
