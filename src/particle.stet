@@ -52,6 +52,33 @@ pub fn Particle.drifted(self, search: Search) -> Particle {
   Particle { ..self, age: @age + 1, at, fate }
 }
 
+// Where a particle is after so many steps, when it's followed by itself. If that would panic,
+// there's no run to compare it with, so any answer will do.
+pub spec fn path(search: Search, id: Int, steps: Int) -> Particle {
+  decreases steps
+  claim if Int.min_value() <= id <= Int.max_value() { result.id == id }
+  claim if result.fate == :afloat { search.sea.area().has(result.at) }
+
+  if steps > 0 { return path(search, id, steps - 1).later(search) }
+  if release(search, id) returns _ { return release(search, id) }
+  Particle {
+    id,
+    age: 0,
+    at: Point { x: -1, y: -1 },
+    fate: :out_of_area,
+    leeway: Leeway { downwind: 0, crosswind: 0 },
+  }
+}
+
+pub spec fn Particle.later(self, search: Search) -> Particle {
+  opaque
+
+  claim result.id == @id
+  claim if result.fate == :afloat { result == self or search.sea.area().has(result.at) }
+
+  if @drifted(search) returns _ { @drifted(search) } else { self }
+}
+
 // Whether a particle that's carried along a course should end at this spot, with this fate.
 spec fn is_end_of(sea: Sea, course: Course, at: Point, fate: Fate) -> Bool {
   match fate {

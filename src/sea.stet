@@ -35,6 +35,8 @@ pub data Sea {
   winds: Winds = [],
   currents: Currents,
 }
+  where currents.size * (cell_m * cm_per_meter) <= Int.max_value(), "is too tall to measure",
+    currents[0].size * (cell_m * cm_per_meter) <= Int.max_value(), "is too wide to measure"
 
 pub Sea is Json
 

@@ -36,15 +36,14 @@ pub spec fn bisection(area: Rectangle, nodes: Int, points: [Point]) -> [Rectangl
   opaque
 
   decreases nodes
+  claim result.size == max(nodes, 1) and tile(result, area)
 
   if nodes <= 1 { return [area] }
 
   axis = if extent(area, points, :x) >= extent(area, points, :y) { Axis.x } else { Axis.y }
   (start, end) = area.span(axis)
-  at = line_among(coordinates(points, axis), start, end, nodes)
-  if not (start <= at <= end) { return [] }  // Some point is outside the area.
-
-  (low, high) = area.split(axis, at)
+  at = max(start, min(line_among(coordinates(points, axis), start, end, nodes), end))
+  (low, high) = if start <= end { area.split(axis, at) } else { (area, area) }
   bisection(low, nodes / 2, points.filter(point => point.along(axis) < at))
     + bisection(high, nodes - nodes / 2, points.filter(point => point.along(axis) >= at))
 }
@@ -54,7 +53,22 @@ spec fn coordinates(points: [Point], axis: Axis) -> [Int] {
 
   claim result.size == points.size
 
-  points.map(point => point.along(axis)).sorted()
+  in_order(points.map(point => point.along(axis)))
+}
+
+// `sorted` won't do, since a proof's lists have no limit on their size.
+spec fn in_order(places: [Int]) -> [Int] {
+  opaque
+
+  claim is_permutation(result, places) and result.size == places.size
+  claim every i in 0..result.size {
+    every j in i..result.size { result[i] <= result[j] }
+  }
+
+  last = places.last() else return []
+  others = in_order(places[..places.size - 1])
+  at = others.find_where(place => place > last) else others.size
+  others[..at] + [last] + others[at..]
 }
 
 spec fn extent(area: Rectangle, points: [Point], axis: Axis) -> Int {

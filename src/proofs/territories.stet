@@ -14,10 +14,8 @@ pub proof fn order_is_ignored(area: Rectangle, nodes: Int, a: [Point], b: [Point
   same_coordinates(a, b, :y)
   axis = if extent(area, a, :x) >= extent(area, a, :y) { Axis.x } else { Axis.y }
   (start, end) = area.span(axis)
-  at = line_among(coordinates(a, axis), start, end, nodes)
-  if not (start <= at <= end) { return }
-
-  (low, high) = area.split(axis, at)
+  at = max(start, min(line_among(coordinates(a, axis), start, end, nodes), end))
+  (low, high) = if start <= end { area.split(axis, at) } else { (area, area) }
   permutation_filter(a, b, point => point.along(axis) < at)
   permutation_filter(a, b, point => point.along(axis) >= at)
   order_is_ignored(
@@ -38,7 +36,10 @@ proof fn same_coordinates(a: [Point], b: [Point], axis: Axis) {
   require is_permutation(a, b)
   claim coordinates(a, axis) == coordinates(b, axis)
 
+  unfold coordinates(a, axis)
+  unfold coordinates(b, axis)
   permutation_map(a, b, point => point.along(axis))
+  permutation_sorted(coordinates(a, axis), coordinates(b, axis), (x, y) => x < y)
 }
 
 proof fn has_ends(points: [Point], axis: Axis) {
@@ -56,6 +57,12 @@ proof fn are_in_order(sorted: [Point], points: [Point], axis: Axis) {
   claim coordinates(points, axis) == sorted.map(point => point.along(axis))
 
   same_coordinates(sorted, points, axis)
+  unfold coordinates(sorted, axis)
+  permutation_sorted(
+    coordinates(sorted, axis),
+    sorted.map(point => point.along(axis)),
+    (x, y) => x < y,
+  )
 }
 
 proof fn are_divided(sorted: [Point], points: [Point], axis: Axis, at: Int, low_points: Int) {

@@ -1,0 +1,124 @@
+// What a search should come to, worked out with no messages, timers or disks. Only claims use it.
+part proofs/model
+
+import ./balance { is_lighter, is_uneven, loads_in }
+import ./geometry { Point, Rectangle }
+import ./history { Entry }
+import ./leader { Policy }
+import ./particle { Particle, Search, path }
+import ./tally { Tally }
+import ./territories { bisection, tile }
+
+// All that decides the map and the history. Faults are no part of it.
+pub spec data Job { search: Search, policy: Policy }
+
+// The territories, and every particle in order of id, after a step or a recut.
+pub spec data Layout { rectangles: List<Rectangle>, moves: List<Move> }
+
+// A particle, the node that had it, and the node that should have it now.
+pub spec data Move { particle: Particle, from: Int, to: Int }
+
+// One that's afloat goes to the node whose rectangle it's in, and any other stays.
+spec fn hand_over(rectangles: [Rectangle], particle: Particle, from: Int) -> Move {
+  owner = rectangles.find_where(home => home.has(particle.at)) else from
+  Move { particle, from, to: if particle.fate == :afloat { owner } else { from } }
+}
+
+// After so many steps are completed, counting the release, and any recut that the last called for.
+pub spec fn Job.after(self, completed: Int) -> Layout {
+  opaque
+
+  decreases completed
+
+  if completed <= 0 {
+    return Layout { rectangles: bisection(@search.sea.area(), @policy.nodes, []), moves: [] }
+  }
+
+  moved = @advanced(@after(completed - 1), completed - 1)
+  if @calls_for_recut(moved) { @recut(moved) } else { moved }
+}
+
+// After a step's particles have moved, and before any recut.
+pub spec fn Job.moved(self, step: Int) -> Layout { @advanced(@after(step), step) }
+
+spec fn Job.advanced(self, before: Layout, step: Int) -> Layout {
+  opaque
+
+  rectangles = before.rectangles
+  moves = if step <= 0 {
+    range_list(0, @search.particles)
+      .map(id => hand_over(rectangles, path(@search, id, 0), id % @policy.nodes))
+  } else {
+    before.moves.map(move => hand_over(rectangles, move.particle.later(@search), move.to))
+  }
+
+  Layout { rectangles, moves }
+}
+
+pub spec fn Job.calls_for_recut(self, moved: Layout) -> Bool {
+  opaque
+
+  is_uneven(moved.loads(), @policy.threshold) and is_lighter(@recut(moved).loads(), moved.loads())
+}
+
+pub spec fn Job.recut(self, moved: Layout) -> Layout {
+  opaque
+
+  rectangles = bisection(@search.sea.area(), @policy.nodes, moved.afloat())
+  Layout {
+    rectangles,
+    moves: moved.moves.map(move => hand_over(rectangles, move.particle, move.to)),
+  }
+}
+
+pub spec fn Layout.particles(self) -> [Particle] { @moves.map(move => move.particle) }
+
+// What a node should hold once the leavers have been handed over.
+pub spec fn Layout.share(self, node: Int) -> [Particle] {
+  @moves.filter(move => move.to == node).map(move => move.particle)
+}
+
+pub spec fn Layout.afloat(self) -> [Point] {
+  @moves.filter(move => move.particle.fate == :afloat).map(move => move.particle.at)
+}
+
+pub spec fn Layout.loads(self) -> [Int] { loads_in(@rectangles, @afloat()) }
+
+pub spec fn Layout.passed(self) -> Int { @moves.count(move => move.from != move.to) }
+
+// The rectangles tile the area, and each particle that's afloat goes to the one that it's in.
+pub spec fn Job.is_sound(self, layout: Layout) -> Bool {
+  layout.rectangles.size == @policy.nodes
+    and tile(layout.rectangles, @search.sea.area())
+    and every move in layout.moves {
+      0 <= move.from < @policy.nodes
+        and 0 <= move.to < @policy.nodes
+        and if move.particle.fate == :afloat {
+          layout.rectangles[move.to].has(move.particle.at)
+        } else {
+          move.to == move.from
+        }
+    }
+}
+
+// Whether it has every particle, just where one machine would after this step.
+pub spec fn Job.is_at(self, layout: Layout, step: Int) -> Bool {
+  layout.moves.size == @search.particles
+    and every id, move in layout.moves { move.particle == path(@search, id, step) }
+}
+
+// Whatever the node count and the threshold, the model keeps every particle on its path and in the
+// hands of the right node.
+pub proof fn Job.keeps_to_paths(self, step: Int) {
+  require step >= 0
+  decreases step
+  claim @is_sound(@moved(step)) and @is_at(@moved(step), step)
+  claim @is_sound(@recut(@moved(step))) and @is_at(@recut(@moved(step)), step)
+  claim @is_sound(@after(step + 1)) and @is_at(@after(step + 1), step)
+
+  if step > 0 { @keeps_to_paths(step - 1) }
+  unfold @after(0)
+  unfold @after(step + 1)
+  advance_is_sound(self, @after(step), step)
+  recut_is_sound(self, @moved(step), step)
+}
