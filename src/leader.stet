@@ -37,6 +37,10 @@ pub type Leader {
   ticks: Int = 0,  // since the round began
   patience: Int = least_patience,
 }
+  // The ledger never loses a step, or goes back an epoch.
+  claim every pub method {
+    (old @ledger.history).is_prefix_of(@ledger.history) and @ledger.epoch >= old @ledger.epoch
+  }
 
 // What the nodes are doing in this round. A step's entry joins the history once any recut is over.
 type Phase =
@@ -53,6 +57,18 @@ pub fn Leader.new(policy: Policy, take ledger: Ledger) -> Leader { Leader { poli
 
 // Begins a new epoch from the last saved step, or from the start if there's none.
 pub fn Leader.restore(edit self, search: Search) -> List<Envelope> {
+  claim @ledger.epoch == old @ledger.epoch + 1 and @round.epoch == @ledger.epoch
+  claim @ledger.history == old @ledger.history and @history == @ledger.history
+
+  // Every node is told to go back to that step.
+  claim result.size == @policy.nodes
+  claim every node, envelope in result {
+    envelope.to == node
+      and envelope.round == @round
+      and envelope.message is :order(:restore(completed, _))
+      and completed == @ledger.history.size
+  }
+
   @ledger.epoch += 1
   @round = Round { epoch: @ledger.epoch, number: 0 }
   @history = @ledger.history
@@ -67,6 +83,19 @@ pub fn Leader.on_report(
   round: Round,
   take report: Report,
 ) -> List<Envelope> {
+  // A save counts only once every node has answered the order to make it.
+  claim if @ledger.history != old @ledger.history {
+    old @phase is :saving
+      and round == old @round
+      and report is not :crashed
+      and every node in 0..@policy.nodes { node == from or (old @reports).has(node) }
+  }
+
+  // Until then, no node is told to drop the one before.
+  claim every envelope in result {
+    if envelope.message is :order(:save(_, keep)) { keep == @ledger.history.size }
+  }
+
   if round != @round or @reports.has(from) { return [] }
   if report is :crashed { return @restore(search) }
 
@@ -151,6 +180,17 @@ fn Leader.begin(edit self, take phase: Phase, take orders: List<Order>) -> List<
 }
 
 fn Leader.unanswered(self) -> List<Envelope> {
+  claim every envelope in result {
+    envelope.from == leader_id
+      and envelope.round == @round
+      and envelope.to < @orders.size
+      and envelope.message == :order(@orders[envelope.to])
+  }
+
+  claim if @reports.is_empty() {
+    result.size == @orders.size and every node, envelope in result { envelope.to == node }
+  }
+
   var envelopes = List<Envelope>()
   for to, order in @orders {
     if @reports.has(to) { continue }

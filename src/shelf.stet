@@ -8,11 +8,23 @@ pub type Shelf {
   saves: Map<Int, List<Particle>> = Map.of_pairs([(0, List<Particle>())]),
 }
 
-pub fn Shelf.new() -> Shelf { Shelf {} }
+pub spec fn Shelf.saved(self, completed: Int) -> [Particle]? { @saves.get(completed) }
+
+pub fn Shelf.new() -> Shelf {
+  claim result.epoch == 0
+  claim every completed: Int {
+    result.saved(completed) == if completed == 0 { some([]) } else { none }
+  }
+
+  Shelf {}
+}
 
 // Returns false if the node has been in this epoch or a later one. Were it to join an epoch again
 // after a crash, a late copy of an old order could make it save over a newer step.
 pub fn Shelf.join(edit self, epoch: Int) -> Bool {
+  claim result == (epoch > old @epoch) and @epoch == max(epoch, old @epoch)
+  claim identical(@saves, old @saves)
+
   if epoch <= @epoch { return false }
   @epoch = epoch
   true
@@ -20,11 +32,20 @@ pub fn Shelf.join(edit self, epoch: Int) -> Bool {
 
 // The save to `keep` is the last that every node finished. It's needed until they all finish this.
 pub fn Shelf.save(edit self, completed: Int, particles: [Particle], keep: Int) {
+  claim @saved(completed) == some(particles) and @epoch == old @epoch
+  claim every other: Int {
+    if other != completed {
+      @saved(other) == if other == keep { (old self).saved(keep) } else { none }
+    }
+  }
+
   @saves.retain((each, _) => each == keep)
   @saves[completed] = particles
 }
 
 pub fn Shelf.load(self, completed: Int) -> List<Particle> {
+  claim @saved(completed) == some(result)
+
   @saves.get(completed) else panic("the leader only restores a step that every node has saved")
 }
 
