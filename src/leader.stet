@@ -70,7 +70,7 @@ pub fn Leader.restore(edit self, search: Search) -> List<Envelope> {
   }
 
   @ledger.epoch += 1
-  @round = Round { epoch: @ledger.epoch, number: 0 }
+  @round = Round { epoch: @ledger.epoch, resumed: @ledger.history.size, number: 0 }
   @history = @ledger.history
   territories = history.territories_after(@history, search.sea.area(), @policy.nodes)
   @tell_all(:restoring, :restore(completed: @history.size, territories))

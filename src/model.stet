@@ -78,6 +78,16 @@ pub spec fn Layout.share(self, node: Int) -> [Particle] {
   @moves.filter(move => move.to == node).map(move => move.particle)
 }
 
+// What a node has before they're handed over.
+pub spec fn Layout.brought_by(self, node: Int) -> [Particle] {
+  @moves.filter(move => move.from == node).map(move => move.particle)
+}
+
+// What one node has for another, or for itself.
+pub spec fn Layout.between(self, from: Int, to: Int) -> [Particle] {
+  @moves.filter(move => move.from == from and move.to == to).map(move => move.particle)
+}
+
 pub spec fn Layout.afloat(self) -> [Point] {
   @moves.filter(move => move.particle.fate == :afloat).map(move => move.particle.at)
 }

@@ -19,11 +19,17 @@ import ./territories { NodeId, Territories }
 
 pub const leader_id: NodeId = 0
 
-pub data Round { epoch: Int, number: Int }
+// An epoch's rounds are numbered from 1, and `resumed` is the save that it began from. Those two
+// settle what a round is for, as script.stet spells out.
+pub data Round { epoch: Int, resumed: Size = 0, number: Int }
 
 pub Round is Ordered
 
 pub fn Round.next(self) -> Round { Round { ..self, number: @number + 1 } }
+
+pub spec fn Round.follows(self, last: Round) -> Bool {
+  @epoch == last.epoch and @resumed == last.resumed and @number == last.number + 1
+}
 
 pub type Order =
   | restore(completed: Int, Territories)  // forget all else, and go back to this save

@@ -15,3 +15,61 @@ proof fn recut_is_sound(job: Job, moved: Layout, step: Int) {
 
   unfold job.recut(moved)
 }
+
+// A step begins with what each node was left with.
+pub proof fn Job.steps_from_shares(self, step: Int, node: Int) {
+  require step >= 0
+  claim @moved(step).rectangles == @after(step).rectangles
+  claim if step == 0 { @after(step).share(node) == [] }
+  claim @moved(step).brought_by(node)
+    == if step == 0 {
+      @released_by(node, @search.particles)
+    } else {
+      @after(step).share(node).map(each => each.later(@search))
+    }
+
+  before = @after(step)
+  unfold @after(0)
+  unfold @advanced(before, step)
+  if step == 0 {
+    releases_by_id(self, before.rectangles, node, @search.particles)
+  } else {
+    advances_shares(@search, before.rectangles, before.moves, node)
+  }
+}
+
+// The particles that a node releases, of those whose ids are below `end`.
+pub spec fn Job.released_by(self, node: Int, end: Int) -> [Particle] {
+  range_list(0, end).filter(id => id % @policy.nodes == node).map(id => path(@search, id, 0))
+}
+
+proof fn releases_by_id(job: Job, rectangles: [Rectangle], node: Int, end: Int) {
+  require 0 <= end <= job.search.particles
+  decreases end
+
+  spec moves = range_list(0, end)
+    .map(id => hand_over(rectangles, path(job.search, id, 0), id % job.policy.nodes))
+  claim Layout { rectangles, moves }.brought_by(node) == job.released_by(node, end)
+
+  if end > 0 { releases_by_id(job, rectangles, node, end - 1) }
+}
+
+proof fn advances_shares(search: Search, rectangles: [Rectangle], earlier: [Move], node: Int) {
+  spec moves = earlier.map(move => hand_over(rectangles, move.particle.later(search), move.to))
+  claim Layout { rectangles, moves }.brought_by(node)
+    == Layout { rectangles, moves: earlier }.share(node).map(each => each.later(search))
+}
+
+// So does a recut.
+pub proof fn Job.recuts_from_shares(self, moved: Layout, node: Int) {
+  claim @recut(moved).brought_by(node) == moved.share(node)
+
+  unfold @recut(moved)
+  recuts_shares(@recut(moved).rectangles, moved.moves, node)
+}
+
+proof fn recuts_shares(rectangles: [Rectangle], earlier: [Move], node: Int) {
+  spec moves = earlier.map(move => hand_over(rectangles, move.particle, move.to))
+  claim Layout { rectangles, moves }.brought_by(node)
+    == Layout { rectangles, moves: earlier }.share(node)
+}
