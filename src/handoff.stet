@@ -26,6 +26,12 @@ pub fn receivers(leavers: [Particle], territories: Territories) -> List<NodeId> 
 
   claim every node in result { result.count_of(node) == 1 }
 
+  // No other is.
+  claim every node in result {
+    node < territories.rectangles.size
+      and any each in leavers { territories.rectangles[node].has(each.at) }
+  }
+
   Set.of(leavers.map(each => territories.owner(each.at))).keys()
 }
 

@@ -1,6 +1,7 @@
 // One compute node. It knows nothing of the others but the messages that it's given, and returns
 // the ones that it sends.
 import ./leader { Leader, Ledger, Policy }
+import ./model { Job }
 import ./particle { Search }
 import ./protocol { Envelope, Order, leader_id }
 import ./shelf { Shelf }
@@ -8,6 +9,7 @@ import ./territories { NodeId }
 import ./worker { Worker }
 
 pub type Node {
+  job: ProofOnly<Job>,
   id: NodeId,
   shelf: Shelf,
   pub readonly worker: Worker? = none,  // none until it's told which step to restore
@@ -30,9 +32,10 @@ pub fn Node.boot(
   take disk: Disk,
 ) -> (Node, List<Envelope>) {
   Disk { shelf, ledger } = take disk
-  var leader = Leader.new(policy, ledger else return (Node { id, shelf }, []))
+  job: ProofOnly<Job> = proof_only(Job { search, policy })
+  var leader = Leader.new(policy, ledger else return (Node { job, id, shelf }, []))
   orders = leader.restore(search)
-  (Node { id, shelf, leader }, orders)
+  (Node { job, id, shelf, leader }, orders)
 }
 
 pub fn Node.disk(self) -> Disk { Disk { shelf: @shelf, ledger: @leader?.ledger } }
@@ -59,7 +62,7 @@ pub fn Node.tick(edit self, search: Search) -> List<Envelope> {
 
 fn Node.on_order(edit self, search: Search, envelope: Envelope, order: Order) -> List<Envelope> {
   if order is :restore(_, territories) and @shelf.join(envelope.round.epoch) {
-    @worker = Worker.new(@id, territories)
+    @worker = Worker.new(@job, @id, territories)
   }
 
   edit worker = @worker else return [envelope.reply(:report(:crashed))]

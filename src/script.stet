@@ -100,16 +100,20 @@ pub spec fn is_right_order(job: Job, round: Round, node: Int, order: Order) -> B
 
 // Whether they include every other node that has a particle for this one.
 pub spec fn are_senders(layout: Layout, node: Int, senders: [Int]) -> Bool {
-  not senders.has(node) and every move in layout.moves {
-    if move.to == node and move.from != node { senders.has(move.from) }
+  not names(senders, node) and every move in layout.moves {
+    if move.to == node and move.from != node { names(senders, move.from) }
   }
+}
+
+pub spec fn names(nodes: [Int], node: Int) -> Bool {
+  any each in nodes { each == node }
 }
 
 pub spec fn is_right_report(layout: Layout, node: Int, report: Report) -> Bool {
   match report {
     :done | :crashed => true
-    :set_aside(receivers) => not receivers.has(node) and every move in layout.moves {
-      if move.from == node and move.to != node { receivers.has(move.to) }
+    :set_aside(receivers) => not names(receivers, node) and every move in layout.moves {
+      if move.from == node and move.to != node { names(receivers, move.to) }
     }
     :gathered(census) => census.tally.is_of(layout.share(node))
       and census.arrived == layout.moves.count(move => move.to == node and move.from != node)

@@ -1,6 +1,7 @@
 // What every node keeps on its disk: the last epoch that it joined, and its particles at the saved
 // steps. A save is named by how many steps were completed, counting the release, so 0 is the empty
 // start.
+import ./model { Job }
 import ./particle { Particle }
 
 pub type Shelf {
@@ -9,6 +10,15 @@ pub type Shelf {
 }
 
 pub spec fn Shelf.saved(self, completed: Int) -> [Particle]? { @saves.get(completed) }
+
+// Whether each save holds just what this node should have had at that step.
+pub spec fn Shelf.is_right(self, job: Job, node: Int) -> Bool {
+  every completed: Int {
+    if @saved(completed) is some(particles) {
+      is_permutation(particles, job.after(completed).share(node))
+    }
+  }
+}
 
 pub fn Shelf.new() -> Shelf {
   claim result.epoch == 0

@@ -1,16 +1,24 @@
 // The rules by which every node looks after its own rectangle.
+part proofs/worker
+
 import ./handoff
-import ./particle { Particle, Search, release }
+import ./model { Job, Layout, joins, narrows }
+import ./script {
+  are_senders, is_right, is_right_order, is_right_report, keeps_to_model, layout_in, names,
+  stage_of, takes_up,
+}
+import ./particle { Particle, Search, path, release }
 import ./protocol { Census, Envelope, Order, Report, Round, leader_id }
 import ./shelf { Shelf }
 import ./tally { Tally }
 import ./territories { NodeId, Territories }
 
 pub type Worker {
-  id: NodeId,
+  pub readonly job: ProofOnly<Job>,
+  pub readonly id: NodeId,
   pub readonly territories: Territories,
   pub readonly particles: List<Particle> = [],
-  round: Round = Round { epoch: 0, number: 0 },
+  pub readonly round: Round = Round { epoch: 0, number: 0 },
   task: Task = :idle,
   outbox: Outbox? = none,
 }
@@ -21,9 +29,50 @@ type Task = idle | gathering(awaited: List<NodeId>, arrived: Int) | reported(Rep
 // The leavers, and the round in which their new owners will fetch them.
 data Outbox { round: Round, leavers: List<Particle> }
 
-pub fn Worker.new(id: NodeId, take territories: Territories) -> Worker {
-  Worker { id, territories }
+pub fn Worker.new(job: ProofOnly<Job>, id: NodeId, take territories: Territories) -> Worker {
+  Worker { job, id, territories }
 }
+
+// Whether it holds just what the model says that it should, for as far as it has got in its round.
+// Once it has gathered, that's its share: the particles afloat in its own rectangle, and those that
+// stopped in its hands.
+pub spec fn Worker.is_right(self) -> Bool {
+  opaque
+
+  layout = layout_in(@job, @round)
+  act = stage_of(@job, @round).act
+  @round.number >= 1
+    and @territories.rectangles == layout.rectangles
+    and @has_right_outbox()
+    and match @task {
+      :idle => false
+      :gathering(awaited, arrived) =>
+        act is :gathering | :regathering and is_gathering(layout, @id, @particles, awaited, arrived)
+      :reported(report) => is_right_report(layout, @id, report)
+        and is_permutation(
+          @particles,
+          if act is :moving | :adopting { layout.between(@id, @id) } else { layout.share(@id) },
+        )
+    }
+}
+
+// An order's turn has come once the round before it is finished. A restore may come at any time.
+pub spec fn Worker.can_obey(
+  self,
+  search: Search,
+  shelf: Shelf,
+  round: Round,
+  order: Order,
+) -> Bool {
+  is_in_turn = round <= @round or (round.follows(@round) and @has_reported())
+  @job.search == search
+    and @id < @job.policy.nodes
+    and shelf.is_right(@job, @id)
+    and is_right_order(@job, round, @id, order)
+    and ((@is_right() and is_in_turn) or (order is :restore(_, _) and round > @round))
+}
+
+pub spec fn Worker.has_reported(self) -> Bool { @task is :reported(_) }
 
 pub fn Worker.on_order(
   edit self,
@@ -35,8 +84,17 @@ pub fn Worker.on_order(
   // An order that's repeated or out of date changes nothing, in memory or on disk.
   claim if round <= old @round { identical(self, old self) and identical(shelf, old shelf) }
 
+  // A new one is always taken up. If it's right and comes in its turn, the worker stays right.
+  spec is_sound = (old self).can_obey(search, old shelf, round, order)
+  claim @round == max(round, old @round) and shelf.epoch == old shelf.epoch
+  claim if is_sound { @is_right() and shelf.is_right(@job, @id) }
+  claim if is_sound {
+    every envelope in result { is_right(@job, envelope) }
+  }
+
   if round < @round { return [] }
   if round > @round {
+    proof if is_sound { starts_round(self, round, order) }
     @round = round
     @task = @carry_out(search, edit shelf, order)
   }
@@ -47,8 +105,13 @@ pub fn Worker.on_order(
 // A fetch can get here before this node's own order to gather, so it's matched with the outbox's
 // round and not the node's.
 pub fn Worker.on_fetch(self, fetch: Envelope) -> List<Envelope> {
+  claim if @is_right() and fetch.to == @id and fetch.from != @id {
+    every envelope in result { is_right(@job, envelope) }
+  }
+
   outbox = @outbox else return []
   if outbox.round != fetch.round { return [] }
+  proof if @is_right() { picks_parcel(self, outbox, fetch.from) }
   [fetch.reply(:parcel(handoff.parcel_for(outbox.leavers, @territories.rectangles[fetch.from])))]
 }
 
@@ -68,8 +131,19 @@ pub fn Worker.on_parcel(
 
   claim not @awaits(from, round)
 
+  spec is_sound = (old self).is_right()
+    and is_permutation(parcel, layout_in(old @job, round).between(from, old @id))
+  claim if is_sound { @is_right() }
+  claim if is_sound {
+    every envelope in result { is_right(@job, envelope) }
+  }
+
   :gathering(awaited, arrived) = @task else return []
   if round != @round or not awaited.has(from) { return [] }
+
+  proof if is_sound {
+    adds_parcel(layout_in(@job, round), @id, @particles, awaited, arrived, from, parcel)
+  }
 
   @particles.extend(parcel)
   @task = @gather(awaited.filter(sender => sender != from), arrived + parcel.size)
@@ -95,8 +169,18 @@ fn Worker.carry_out(edit self, search: Search, edit shelf: Shelf, order: Order) 
     @outbox is some(outbox) and is_permutation(@particles + outbox.leavers, old @particles)
   }
 
+  spec is_sound = (old @job).search == search
+    and (old self).can_begin(order)
+    and (old shelf).is_right(old @job, old @id)
+  claim if is_sound {
+    Worker { ..self, task: result }.is_right() and shelf.is_right(@job, @id)
+  }
+
+  proof if is_sound { prepares(self, order) }
   match order {
-    :restore(completed, _) => {
+    :restore(completed, territories) => {
+      @territories = territories
+      @outbox = none
       @particles = shelf.load(completed)
       :reported(:done)
     }
@@ -105,14 +189,11 @@ fn Worker.carry_out(edit self, search: Search, edit shelf: Shelf, order: Order) 
       :reported(:done)
     }
     :release => {
-      for id in @id..search.particles by @territories.rectangles.size {
-        @particles.push(release(search, id))
-      }
-
+      @release_share(search)
       @set_aside_leavers()
     }
     :advance => {
-      for edit each in @particles { each = each.drifted(search) }
+      drift_all(search, edit @particles)
       @set_aside_leavers()
     }
     :gather(senders) => @gather(senders, arrived: 0)
@@ -126,21 +207,63 @@ fn Worker.carry_out(edit self, search: Search, edit shelf: Shelf, order: Order) 
   }
 }
 
+fn Worker.release_share(edit self, search: Search) {
+  spec is_sound = (old @job).search == search
+    and old @id < (old @job).policy.nodes
+    and old @territories.rectangles.size == (old @job).policy.nodes
+    and old @particles.size == 0
+  claim if is_sound { @particles == @job.released_by(@id, search.particles) }
+
+  for id in @id..search.particles by @territories.rectangles.size {
+    invariant if is_sound {
+      id % @job.policy.nodes == @id and @particles == @job.released_by(@id, id)
+    }
+
+    proof if is_sound { releases_next(@job, @id, id) }
+    @particles.push(release(search, id))
+  }
+}
+
+fn drift_all(search: Search, edit particles: List<Particle>) {
+  claim particles == (old particles).map(each => each.drifted(search))
+  claim particles == (old particles).map(each => each.later(search))
+
+  for edit each in particles { each = each.drifted(search) }
+  prove every at, each in old particles { particles[at] == each.later(search) } by {
+    unfold each.later(search)
+  }
+}
+
 // The last outbox can go, since the leader only begins such a round after everyone has gathered.
 fn Worker.set_aside_leavers(edit self) -> Task {
+  spec is_sound = (old self).has_moved()
+  claim if is_sound { Worker { ..self, task: result }.is_right() }
+
+  spec layout = layout_in(@job, @round)
+  proof keeps_to_model(@job, @round)
+  proof if is_sound { sorts_out(@job, layout, @id, @particles) }
   leavers = handoff.take_leavers(edit @particles, @territories.rectangles[@id])
   receivers = handoff.receivers(leavers, @territories)
+  proof if is_sound { names_receivers(@job, layout, @id, leavers, receivers) }
   @outbox = Outbox { round: @round.next(), leavers }
+  proof if is_sound { takes_up(@job, @round, @round.next()) }
   :reported(:set_aside(receivers))
 }
 
 fn Worker.gather(self, take awaited: List<NodeId>, arrived: Int) -> Task {
+  claim if @can_gather(awaited, arrived) { Worker { ..self, task: result }.is_right() }
+
+  proof ends_gathering(layout_in(@job, @round), @id, @particles, arrived)
   if not awaited.is_empty() { return :gathering(awaited, arrived) }
   :reported(:gathered(Census { tally: Tally.of(@particles), arrived }))
 }
 
 // The messages that take this round forward.
 fn Worker.progress(self) -> List<Envelope> {
+  claim if @is_right() {
+    every envelope in result { is_right(@job, envelope) }
+  }
+
   match @task {
     :idle => []
     :gathering(awaited, _) =>

@@ -1,3 +1,5 @@
+import ./geometry { Point }
+import ./leader { Policy }
 import ./protocol { Message }
 import ./samples { charted }
 
@@ -6,7 +8,11 @@ fn channel() -> Search {
   Search { sea: charted([">."]), particles: 3, steps: 1, seed: 1 }
 }
 
-fn joined(id: NodeId) -> Worker { Worker.new(id, Territories.cut(channel().sea.area(), 2, [])) }
+fn joined(id: NodeId) -> Worker {
+  job: ProofOnly<Job> =
+    proof_only(Job { search: channel(), policy: Policy { nodes: 2, threshold: 0 } })
+  Worker.new(job, id, Territories.cut(channel().sea.area(), 2, []))
+}
 
 fn nth(number: Int) -> Round { Round { epoch: 1, number } }
 
@@ -86,4 +92,15 @@ test "a restore brings back the particles as they were saved" {
   var again = joined(0)
   _ = again.on_order(channel(), edit shelf, nth(1), :restore(completed: 1, again.territories))
   expect again.particles == saved and saved.size == 2
+}
+
+test "a restore forgets the leavers, and takes the territories that it's given" {
+  var west = joined(0)
+  _ = west.obey(channel(), 1, :release)
+  _ = west.obey(channel(), 2, :advance)
+  others = Territories.cut(channel().sea.area(), 2, [Point { x: 10, y: 10 }])
+  _ = west.obey(channel(), 3, :restore(completed: 0, others))
+  expect west.on_fetch(fetch_by(1, round: 3)).is_empty()
+  expect west.territories.rectangles == others.rectangles
+  expect others.rectangles != joined(0).territories.rectangles
 }

@@ -73,3 +73,68 @@ proof fn recuts_shares(rectangles: [Rectangle], earlier: [Move], node: Int) {
   claim Layout { rectangles, moves }.brought_by(node)
     == Layout { rectangles, moves: earlier }.share(node)
 }
+
+// A particle that's afloat goes to a node just when it's in that node's rectangle.
+pub proof fn Job.has_one_home(self, layout: Layout, node: Int) {
+  require @is_sound(layout), 0 <= node < @policy.nodes
+  claim every move in layout.moves {
+    if move.particle.fate == :afloat {
+      layout.rectangles[node].has(move.particle.at) == (move.to == node)
+    }
+  }
+}
+
+// Filtering some of the particles again is the same as choosing fewer.
+pub proof fn narrows(
+  layout: Layout,
+  particles: [Particle],
+  had: fn(Move) -> Bool,
+  keeps: fn(Particle) -> Bool,
+  has: fn(Move) -> Bool,
+) {
+  require is_permutation(particles, layout.moves.filter(had).map(move => move.particle))
+  require every move in layout.moves { has(move) == (had(move) and keeps(move.particle)) }
+  claim is_permutation(particles.filter(keeps), layout.moves.filter(has).map(move => move.particle))
+
+  permutation_filter(particles, layout.moves.filter(had).map(move => move.particle), keeps)
+  filters_twice(layout.moves, had, keeps, has)
+}
+
+proof fn filters_twice(
+  moves: [Move],
+  had: fn(Move) -> Bool,
+  keeps: fn(Particle) -> Bool,
+  has: fn(Move) -> Bool,
+) {
+  require every move in moves { has(move) == (had(move) and keeps(move.particle)) }
+  claim moves.filter(had).map(move => move.particle).filter(keeps)
+    == moves.filter(has).map(move => move.particle)
+}
+
+// Two choices that don't overlap add up to the choice of both.
+pub proof fn joins(
+  moves: [Move],
+  one: fn(Move) -> Bool,
+  other: fn(Move) -> Bool,
+  both: fn(Move) -> Bool,
+) {
+  require every move in moves { Int(both(move)) == Int(one(move)) + Int(other(move)) }
+  claim moves.count(both) == moves.count(one) + moves.count(other)
+  claim is_permutation(
+    moves.filter(one).map(move => move.particle) + moves.filter(other).map(move => move.particle),
+    moves.filter(both).map(move => move.particle),
+  )
+
+  if moves.last() is some(last) {
+    rest = moves[..moves.size - 1]
+    joins(rest, one, other, both)
+    prove moves.filter(one).map(move => move.particle)
+      == rest.filter(one).map(move => move.particle) + if one(last) { [last.particle] } else { [] }
+    prove moves.filter(other).map(move => move.particle)
+      == rest.filter(other).map(move => move.particle)
+        + if other(last) { [last.particle] } else { [] }
+    prove moves.filter(both).map(move => move.particle)
+      == rest.filter(both).map(move => move.particle)
+        + if both(last) { [last.particle] } else { [] }
+  }
+}
