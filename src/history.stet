@@ -4,7 +4,7 @@ import ./particle { Count }
 import ./geometry { Rectangle }
 import ./protocol { Census }
 import ./tally { Tally }
-import ./territories { Territories }
+import ./territories { Territories, bisection }
 
 pub data Entry {
   tally: Tally,
@@ -30,9 +30,19 @@ pub fn Entry.of(censuses: [Census]) -> Entry {
 
 // The territories after these steps. Until the first recut, they're even shares of the area.
 pub fn territories_after(entries: [Entry], area: Rectangle, nodes: Count) -> Territories {
-  for entry in reverse entries {
+  claim result.rectangles == last_cut(entries, area, nodes)
+
+  for at, entry in reverse entries {
+    invariant last_cut(entries, area, nodes) == last_cut(entries[..at], area, nodes)
+
     if entry.recut is some(recut) { return recut.territories }
   }
 
   Territories.cut(area, nodes, [])
+}
+
+pub spec fn last_cut(entries: [Entry], area: Rectangle, nodes: Int) -> [Rectangle] {
+  last = entries.last() else return bisection(area, nodes, [])
+  if last.recut is some(recut) { return recut.territories.rectangles }
+  last_cut(entries[..entries.size - 1], area, nodes)
 }

@@ -1,10 +1,14 @@
 // The rules by which node 0 leads the others through the search, one round at a time.
-import ./balance { Recut, Threshold }
+part proofs/leader
+
+import ./balance { Recut, Threshold, loads_in }
 import ./geometry { Point }
-import ./history { Entry }
+import ./history { Entry, last_cut }
+import ./model { Job, Layout, Move, adds_up, pools }
 import ./particle { Count, Particle, Search }
 import ./protocol { Census, Envelope, Order, Report, Round, leader_id }
-import ./territories { NodeId }
+import ./script { is_right_report, are_senders, names }
+import ./territories { NodeId, order_is_ignored }
 
 // How the work is shared. None of it changes the map.
 pub data Policy { nodes: Count, threshold: Threshold, save_every: Count = 10 }
@@ -202,16 +206,47 @@ fn Leader.unanswered(self) -> List<Envelope> {
 
 // Turns each node's list of receivers into each node's list of senders.
 fn gather_orders(reports: [Report]) -> List<Order> {
+  claim result.size == reports.size and every report in reports { report is :set_aside(_) }
+  claim every node, order in result {
+    order is :gather(from)
+      and every sender in 0..reports.size { names(from, sender) == sends_to(reports[sender], node) }
+  }
+
   var senders = List.filled(reports.size, List<NodeId>())
   for sender, report in reports {
+    invariant senders.size == reports.size
+      and every earlier in reports[..sender] { earlier is :set_aside(_) }
+    invariant every node, from in senders {
+      every each in 0..reports.size {
+        names(from, each) == (each < sender and sends_to(reports[each], node))
+      }
+    }
+
     :set_aside(receivers) = report else panic("a move is answered with its receivers")
-    for receiver in receivers { senders[receiver].push(sender) }
+    for at, receiver in receivers {
+      invariant senders.size == reports.size
+      invariant every node, from in senders {
+        every each in 0..reports.size {
+          names(from, each)
+            == if each == sender {
+              names(receivers[..at], node)
+            } else {
+              each < sender and sends_to(reports[each], node)
+            }
+        }
+      }
+
+      senders[receiver].push(sender)
+    }
   }
 
   senders.map(each => Order.gather(each))
 }
 
 fn censuses(reports: [Report]) -> List<Census> {
+  claim result.size == reports.size
+    and every node, census in result { reports[node] == :gathered(census) }
+
   reports.map(report => {
     :gathered(census) = report else panic("a gather is answered with a census")
     census
@@ -219,6 +254,9 @@ fn censuses(reports: [Report]) -> List<Census> {
 }
 
 fn positions(reports: [Report]) -> List<Point> {
+  claim every report in reports { report is :positions(_) }
+  claim result == reports.flat_map(report => points_in(report))
+
   reports.flat_map(report => {
     :positions(points) = report else panic("a survey is answered with positions")
     points
@@ -232,6 +270,9 @@ fn whole_cloud(search: Search, reports: [Report]) -> List<Particle> {
   claim every id, each in result {
     each.id == id and (each.fate != :afloat or each.age == search.steps)
   }
+
+  claim every report in reports { report is :particles(_) }
+  claim is_permutation(result, reports.flat_map(report => particles_in(report)))
 
   var cloud = List<Particle>()
   for report in reports {

@@ -1,7 +1,7 @@
 // What a search should come to, worked out with no messages, timers or disks. Only claims use it.
 part proofs/model
 
-import ./balance { is_lighter, is_uneven, loads_in }
+import ./balance { Recut, is_lighter, is_uneven, loads_in }
 import ./geometry { Point, Rectangle }
 import ./history { Entry }
 import ./leader { Policy }
@@ -95,6 +95,36 @@ pub spec fn Layout.afloat(self) -> [Point] {
 pub spec fn Layout.loads(self) -> [Int] { loads_in(@rectangles, @afloat()) }
 
 pub spec fn Layout.passed(self) -> Int { @moves.count(move => move.from != move.to) }
+
+// Whether these are the history's first entries.
+pub spec fn Job.has_history(self, entries: [Entry]) -> Bool {
+  entries.size <= @search.steps + 1 and every step, entry in entries { @has_entry(step, entry) }
+}
+
+pub spec fn Job.has_entry(self, step: Int, entry: Entry) -> Bool {
+  opaque
+
+  moved = @moved(step)
+  moved.is_counted_by(entry)
+    and if @calls_for_recut(moved) {
+      entry.recut is some(recut)
+        and @has_recut(step, recut)
+        and entry.moved == @recut(moved).passed()
+    } else {
+      entry.recut is none and entry.moved == 0
+    }
+}
+
+pub spec fn Layout.is_counted_by(self, entry: Entry) -> Bool {
+  entry.tally.is_of(@particles()) and entry.loads == @loads() and entry.passed == @passed()
+}
+
+pub spec fn Job.has_recut(self, step: Int, recut: Recut) -> Bool {
+  layout = @recut(@moved(step))
+  recut.territories.area == @search.sea.area()
+    and recut.territories.rectangles == layout.rectangles
+    and recut.loads == layout.loads()
+}
 
 // The rectangles tile the area, and each particle that's afloat goes to the one that it's in.
 pub spec fn Job.is_sound(self, layout: Layout) -> Bool {

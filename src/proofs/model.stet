@@ -112,8 +112,9 @@ proof fn filters_twice(
 }
 
 // Two choices that don't overlap add up to the choice of both.
-pub proof fn joins(
+pub proof fn joins<T: Exact>(
   moves: [Move],
+  of: fn(Move) -> T,
   one: fn(Move) -> Bool,
   other: fn(Move) -> Bool,
   both: fn(Move) -> Bool,
@@ -121,20 +122,81 @@ pub proof fn joins(
   require every move in moves { Int(both(move)) == Int(one(move)) + Int(other(move)) }
   claim moves.count(both) == moves.count(one) + moves.count(other)
   claim is_permutation(
-    moves.filter(one).map(move => move.particle) + moves.filter(other).map(move => move.particle),
-    moves.filter(both).map(move => move.particle),
+    moves.filter(one).map(of) + moves.filter(other).map(of),
+    moves.filter(both).map(of),
   )
 
   if moves.last() is some(last) {
     rest = moves[..moves.size - 1]
-    joins(rest, one, other, both)
-    prove moves.filter(one).map(move => move.particle)
-      == rest.filter(one).map(move => move.particle) + if one(last) { [last.particle] } else { [] }
-    prove moves.filter(other).map(move => move.particle)
-      == rest.filter(other).map(move => move.particle)
-        + if other(last) { [last.particle] } else { [] }
-    prove moves.filter(both).map(move => move.particle)
-      == rest.filter(both).map(move => move.particle)
-        + if both(last) { [last.particle] } else { [] }
+    joins(rest, of, one, other, both)
+    prove moves.filter(one).map(of)
+      == rest.filter(one).map(of) + if one(last) { [of(last)] } else { [] }
+    prove moves.filter(other).map(of)
+      == rest.filter(other).map(of) + if other(last) { [of(last)] } else { [] }
+    prove moves.filter(both).map(of)
+      == rest.filter(both).map(of) + if both(last) { [of(last)] } else { [] }
   }
+}
+
+// The nodes' counts add up to the whole.
+pub proof fn adds_up(moves: [Move], counts: [Int], is_chosen: fn(Move) -> Bool) {
+  require every node, count in counts {
+    count == moves.count(move => move.to == node and is_chosen(move))
+  }
+
+  decreases counts.size
+  claim counts.sum() == moves.count(move => 0 <= move.to < counts.size and is_chosen(move))
+
+  if counts.size == 0 { return }
+  last = counts.size - 1
+  adds_up(moves, counts[..last], is_chosen)
+  joins(
+    moves,
+    move => move.to,
+    move => 0 <= move.to < last and is_chosen(move),
+    move => move.to == last and is_chosen(move),
+    move => 0 <= move.to < counts.size and is_chosen(move),
+  )
+}
+
+// So do their lists.
+pub proof fn pools<T: Exact>(
+  moves: [Move],
+  parts: [List<T>],
+  is_chosen: fn(Move) -> Bool,
+  of: fn(Move) -> T,
+) {
+  require every node, list in parts {
+    is_permutation(list, moves.filter(move => move.to == node and is_chosen(move)).map(of))
+  }
+
+  decreases parts.size
+  claim is_permutation(
+    parts.flat_map(list => list),
+    moves.filter(move => 0 <= move.to < parts.size and is_chosen(move)).map(of),
+  )
+
+  if parts.size == 0 { return }
+  last = parts.size - 1
+  pools(moves, parts[..last], is_chosen, of)
+  joins(
+    moves,
+    of,
+    move => 0 <= move.to < last and is_chosen(move),
+    move => move.to == last and is_chosen(move),
+    move => 0 <= move.to < parts.size and is_chosen(move),
+  )
+}
+
+pub proof fn Job.recuts_in_place(self, moved: Layout) {
+  claim @recut(moved).afloat() == moved.afloat()
+  claim @recut(moved).rectangles == bisection(@search.sea.area(), @policy.nodes, moved.afloat())
+
+  unfold @recut(moved)
+  keeps_afloat(@recut(moved).rectangles, moved.moves)
+}
+
+proof fn keeps_afloat(rectangles: [Rectangle], earlier: [Move]) {
+  spec moves = earlier.map(move => hand_over(rectangles, move.particle, move.to))
+  claim Layout { rectangles, moves }.afloat() == Layout { rectangles, moves: earlier }.afloat()
 }

@@ -168,12 +168,14 @@ proof fn adds_parcel(
 
   joins(
     layout.moves,
+    move => move.particle,
     move => move.to == node and not names(awaited, move.from),
     move => move.from == from and move.to == node,
     move => move.to == node and not names(rest, move.from),
   )
   joins(
     layout.moves,
+    move => move.particle,
     move => move.to == node and move.from != node and not names(awaited, move.from),
     move => move.from == from and move.to == node,
     move => move.to == node and move.from != node and not names(rest, move.from),
