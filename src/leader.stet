@@ -7,7 +7,10 @@ import ./history { Entry, last_cut }
 import ./model { Job, Layout, Move, adds_up, pools }
 import ./particle { Count, Particle, Search }
 import ./protocol { Census, Envelope, Order, Report, Round, leader_id }
-import ./script { is_right_report, are_senders, names }
+import ./script {
+  Stage, are_senders, is_order_for, is_right, is_right_order, is_right_report, keeps_to_model,
+  layout_at, layout_in, names, next_stage, nth_stage, once_completed, stage_of,
+}
 import ./territories { NodeId, order_is_ignored }
 
 // How the work is shared. None of it changes the map.
@@ -27,14 +30,17 @@ pub data GaveUp {}
 // What the leader keeps on its disk. A save counts once its step is in this history.
 pub type Ledger { pub readonly epoch: Int = 0, history: List<Entry> = [] }
 
+pub spec fn Ledger.is_right(self, job: Job) -> Bool { job.has_history(@history) }
+
 pub fn Ledger.new() -> Ledger { Ledger {} }
 
 pub type Leader {
+  pub readonly job: ProofOnly<Job>,
   policy: Policy,
   pub readonly ledger: Ledger,
   pub readonly history: List<Entry> = [],
   pub readonly cloud: List<Particle>? = none,  // the result, in order of id
-  round: Round = Round { epoch: 0, number: 0 },
+  pub readonly round: Round = Round { epoch: 0, number: 0 },
   phase: Phase = :restoring,
   orders: List<Order> = [],
   reports: Map<NodeId, Report> = Map(),
@@ -57,7 +63,32 @@ type Phase =
   | saving
   | collecting
 
-pub fn Leader.new(policy: Policy, take ledger: Ledger) -> Leader { Leader { policy, ledger } }
+pub fn Leader.new(job: ProofOnly<Job>, policy: Policy, take ledger: Ledger) -> Leader {
+  Leader { job, policy, ledger }
+}
+
+// Whether its history, its orders and the reports that it has so far are all as the model says,
+// and its result too if it has one.
+pub spec fn Leader.is_right(self) -> Bool {
+  opaque
+
+  @has_right_records()
+    and @round.number >= 1
+    and is_in_phase(@job, stage_of(@job, @round), @phase, @history.size)
+    and @orders.size == @policy.nodes
+    and (every node, order in @orders { is_right_order(@job, @round, node, order) })
+    and (every node, report in @reports { is_right_report(layout_in(@job, @round), node, report) })
+    and if @cloud is some(cloud) { @job.ends_with(cloud, @history) }
+}
+
+pub spec fn Leader.is_leading(self, search: Search) -> Bool {
+  @job.search == search and @is_right() and @cloud is none
+}
+
+// Whether it's right, and so is all that it sends.
+pub spec fn Leader.rightly_sends(self, envelopes: [Envelope]) -> Bool {
+  @is_right() and every envelope in envelopes { is_right(@job, envelope) }
+}
 
 // Begins a new epoch from the last saved step, or from the start if there's none.
 pub fn Leader.restore(edit self, search: Search) -> List<Envelope> {
@@ -73,10 +104,21 @@ pub fn Leader.restore(edit self, search: Search) -> List<Envelope> {
       and completed == @ledger.history.size
   }
 
+  // A right ledger is all that it needs.
+  spec is_sound = old @job == Job { search, policy: old @policy }
+    and (old @ledger).is_right(old @job)
+    and old @cloud is none
+  claim if is_sound { @rightly_sends(result) }
+
   @ledger.epoch += 1
   @round = Round { epoch: @ledger.epoch, resumed: @ledger.history.size, number: 0 }
   @history = @ledger.history
   territories = history.territories_after(@history, search.sea.area(), @policy.nodes)
+  proof if is_sound {
+    finds_territories(@job, @history)
+    unfold nth_stage(@job, @history.size, 1)
+  }
+
   @tell_all(:restoring, :restore(completed: @history.size, territories))
 }
 
@@ -100,6 +142,10 @@ pub fn Leader.on_report(
     if envelope.message is :order(:save(_, keep)) { keep == @ledger.history.size }
   }
 
+  spec is_sound =
+    (old self).is_leading(search) and is_right_report(layout_in(old @job, round), from, old report)
+  claim if is_sound { @rightly_sends(result) }
+
   if round != @round or @reports.has(from) { return [] }
   if report is :crashed { return @restore(search) }
 
@@ -107,10 +153,13 @@ pub fn Leader.on_report(
   if @reports.size < @policy.nodes { return [] }
 
   reports = List.filled_by(@policy.nodes, id => @reports.get(id) else panic("all have reported"))
+  proof keeps_to_model(@job, @round)
   @finish_round(search, reports)
 }
 
 pub fn Leader.on_tick(edit self, search: Search) -> List<Envelope> {
+  claim if (old self).is_leading(search) and succeeds { @rightly_sends(result) }
+
   @ticks += 1
   if @ticks > ticks_before_giving_up { fail GaveUp {} }
 
@@ -125,22 +174,53 @@ pub fn Leader.on_tick(edit self, search: Search) -> List<Envelope> {
 }
 
 fn Leader.finish_round(edit self, search: Search, reports: [Report]) -> List<Envelope> {
+  spec is_sound =
+    (old self).is_leading(search) and are_right(old @job, layout_in(old @job, old @round), reports)
+  claim if is_sound { @rightly_sends(result) }
+
+  proof if is_sound { draws_conclusions(self, reports) }
+  spec layout = layout_in(@job, @round)
   match @phase {
     :restoring => @next_step(search)
-    :moving => @begin(:gathering, gather_orders(reports))
+    :moving => {
+      proof if is_sound { orders_gather(@job, layout, reports) }
+      @begin(:gathering, gather_orders(reports))
+    }
     :gathering => {
       entry = Entry.of(censuses(reports))
+      proof if is_sound {
+        counts_all(@job, layout, reports, censuses(reports))
+        unfold @job.has_entry(@history.size, entry)
+        unfold @job.calls_for_recut(layout)
+      }
+
       if not balance.exceeds(entry.loads, @policy.threshold) { return @complete(search, entry) }
       @tell_all(:surveying(entry), :survey)
     }
     :surveying(entry) => {
-      recut = Recut.plan(search.sea.area(), entry.loads, positions(reports), @policy.threshold)
+      afloat = positions(reports)
+      proof if is_sound {
+        surveys_all(@job, layout, reports)
+        plans_as_model(@job, layout, afloat)
+        unfold @job.has_entry(@history.size, entry)
+        unfold @job.calls_for_recut(layout)
+      }
+
+      recut = Recut.plan(search.sea.area(), entry.loads, afloat, @policy.threshold)
         else return @complete(search, entry)
       @tell_all(:adopting(Entry { ..entry, recut }), :adopt(recut))
     }
-    :adopting(entry) => @begin(:regathering(entry), gather_orders(reports))
+    :adopting(entry) => {
+      proof if is_sound { orders_gather(@job, layout, reports) }
+      @begin(:regathering(entry), gather_orders(reports))
+    }
     :regathering(entry) => {
       after = Entry.of(censuses(reports))
+      proof if is_sound {
+        counts_all(@job, layout, reports, censuses(reports))
+        unfold @job.has_entry(@history.size, Entry { ..entry, moved: after.passed })
+      }
+
       if after.tally != entry.tally { panic("a recut lost or gained particles") }
       @complete(search, Entry { ..entry, moved: after.passed })
     }
@@ -150,6 +230,7 @@ fn Leader.finish_round(edit self, search: Search, reports: [Report]) -> List<Env
       @next_step(search)
     }
     :collecting => {
+      proof if is_sound { ends_rightly(@job, @history, reports) }
       @cloud = whole_cloud(search, reports)
       []
     }
@@ -157,6 +238,8 @@ fn Leader.finish_round(edit self, search: Search, reports: [Report]) -> List<Env
 }
 
 fn Leader.complete(edit self, search: Search, take entry: Entry) -> List<Envelope> {
+  claim if (old self).can_complete(search, entry) { @rightly_sends(result) }
+
   if entry.tally.total() != search.particles { panic("a step lost or gained particles") }
   step = @history.size
   @history.push(entry)
@@ -165,17 +248,24 @@ fn Leader.complete(edit self, search: Search, take entry: Entry) -> List<Envelop
 }
 
 fn Leader.next_step(edit self, search: Search) -> List<Envelope> {
+  claim if (old self).can_go_on(search) { @rightly_sends(result) }
+
   if @history.size > search.steps { return @tell_all(:collecting, :collect) }
   @tell_all(:moving, if @history.is_empty() { :release } else { :advance })
 }
 
 fn Leader.tell_all(edit self, take phase: Phase, order: Order) -> List<Envelope> {
+  claim if (old self).can_tell_all(phase, order) { @rightly_sends(result) }
+
   @begin(phase, List.filled(@policy.nodes, order))
 }
 
 // Begins a round, with an order for each node.
 fn Leader.begin(edit self, take phase: Phase, take orders: List<Order>) -> List<Envelope> {
+  claim if (old self).can_begin(phase, orders) { @rightly_sends(result) }
+
   @round = @round.next()
+  proof unfold layout_in(@job, @round)
   @phase = phase
   @orders = orders
   @reports.clear()

@@ -96,6 +96,16 @@ pub spec fn Layout.loads(self) -> [Int] { loads_in(@rectangles, @afloat()) }
 
 pub spec fn Layout.passed(self) -> Int { @moves.count(move => move.from != move.to) }
 
+// Whether a search may end with this cloud and this history.
+pub spec fn Job.ends_with(self, cloud: [Particle], entries: [Entry]) -> Bool {
+  opaque
+
+  cloud.size == @search.particles
+    and (every id, each in cloud { each == path(@search, id, @search.steps) })
+    and entries.size == @search.steps + 1
+    and @has_history(entries)
+}
+
 // Whether these are the history's first entries.
 pub spec fn Job.has_history(self, entries: [Entry]) -> Bool {
   entries.size <= @search.steps + 1 and every step, entry in entries { @has_entry(step, entry) }

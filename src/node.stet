@@ -33,7 +33,7 @@ pub fn Node.boot(
 ) -> (Node, List<Envelope>) {
   Disk { shelf, ledger } = take disk
   job: ProofOnly<Job> = proof_only(Job { search, policy })
-  var leader = Leader.new(policy, ledger else return (Node { job, id, shelf }, []))
+  var leader = Leader.new(job, policy, ledger else return (Node { job, id, shelf }, []))
   orders = leader.restore(search)
   (Node { job, id, shelf, leader }, orders)
 }

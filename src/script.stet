@@ -26,7 +26,7 @@ pub spec fn stage_of(job: Job, round: Round) -> Stage {
   nth_stage(job, round.resumed, round.number)
 }
 
-spec fn nth_stage(job: Job, resumed: Int, number: Int) -> Stage {
+pub spec fn nth_stage(job: Job, resumed: Int, number: Int) -> Stage {
   opaque
 
   decreases number
@@ -64,7 +64,11 @@ pub spec fn next_step(job: Job, completed: Int) -> Stage {
 pub spec fn layout_in(job: Job, round: Round) -> Layout {
   opaque
 
-  Stage { completed, act } = stage_of(job, round)
+  layout_at(job, stage_of(job, round))
+}
+
+pub spec fn layout_at(job: Job, stage: Stage) -> Layout {
+  Stage { completed, act } = stage
   match act {
     :restoring | :saving | :collecting => job.after(completed)
     :moving | :gathering | :surveying => job.moved(completed)
@@ -83,9 +87,12 @@ pub spec fn is_right(job: Job, envelope: Envelope) -> Bool {
 }
 
 pub spec fn is_right_order(job: Job, round: Round, node: Int, order: Order) -> Bool {
-  Stage { completed, act } = stage_of(job, round)
-  layout = layout_in(job, round)
-  round.number >= 1 and match order {
+  round.number >= 1 and is_order_for(stage_of(job, round), layout_in(job, round), node, order)
+}
+
+pub spec fn is_order_for(stage: Stage, layout: Layout, node: Int, order: Order) -> Bool {
+  Stage { completed, act } = stage
+  match order {
     :restore(save, territories) =>
       act is :restoring and save == completed and territories.rectangles == layout.rectangles
     :save(save, _) => act is :saving and save == completed

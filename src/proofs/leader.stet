@@ -1,6 +1,93 @@
 // Why the leader, given the right reports, keeps to the model.
 part of leader
 
+spec fn Leader.has_right_records(self) -> Bool {
+  @job.policy == @policy
+    and @ledger.is_right(@job)
+    and @job.has_history(@history)
+    and @ledger.history.size <= @history.size
+}
+
+// Whether a phase is the one for this stage, and has as much of the step's entry as it should.
+spec fn is_in_phase(job: Job, stage: Stage, phase: Phase, completed: Int) -> Bool {
+  is_in_step = completed <= job.search.steps
+  stage.completed == completed and match phase {
+    :restoring => stage.act is :restoring
+    :moving => stage.act is :moving and is_in_step
+    :gathering => stage.act is :gathering and is_in_step
+    :surveying(entry) => stage.act is :surveying
+      and is_in_step
+      and job.moved(completed).is_counted_by(entry)
+      and entry.recut is none
+      and entry.moved == 0
+    :adopting(entry) => stage.act is :adopting and is_in_step and has_plan(job, completed, entry)
+    :regathering(entry) =>
+      stage.act is :regathering and is_in_step and has_plan(job, completed, entry)
+    :saving => stage.act is :saving
+    :collecting => stage.act is :collecting and not is_in_step
+  }
+}
+
+spec fn has_plan(job: Job, step: Int, entry: Entry) -> Bool {
+  job.moved(step).is_counted_by(entry) and entry.recut is some(recut) and job.has_recut(step, recut)
+}
+
+spec fn Leader.upcoming(self) -> Stage { nth_stage(@job, @round.resumed, @round.number + 1) }
+
+spec fn Leader.is_between_rounds(self) -> Bool {
+  @has_right_records() and @round.number >= 0 and @cloud is none
+}
+
+spec fn Leader.can_begin(self, phase: Phase, orders: [Order]) -> Bool {
+  @is_between_rounds()
+    and is_in_phase(@job, @upcoming(), phase, @history.size)
+    and orders.size == @policy.nodes
+    and every node, order in orders {
+      is_order_for(@upcoming(), layout_at(@job, @upcoming()), node, order)
+    }
+}
+
+spec fn Leader.can_tell_all(self, phase: Phase, order: Order) -> Bool {
+  @is_between_rounds()
+    and is_in_phase(@job, @upcoming(), phase, @history.size)
+    and order is not :gather(_)
+    and is_order_for(@upcoming(), layout_at(@job, @upcoming()), 0, order)
+}
+
+spec fn Leader.can_go_on(self, search: Search) -> Bool {
+  @job.search == search
+    and @is_between_rounds()
+    and @upcoming() == script.next_step(@job, @history.size)
+}
+
+spec fn Leader.can_complete(self, search: Search, entry: Entry) -> Bool {
+  step = @history.size
+  @job.search == search
+    and @is_between_rounds()
+    and step <= search.steps
+    and @job.has_entry(step, entry)
+    and @upcoming() == once_completed(@job, step)
+}
+
+// What a round's reports show, in each phase.
+proof fn draws_conclusions(head: Leader, reports: [Report]) {
+  spec job = head.job
+  spec layout = layout_in(job, head.round)
+
+  require head.is_right(), are_right(job, layout, reports)
+
+  claim head.upcoming() == next_stage(job, stage_of(job, head.round))
+  claim layout == layout_at(job, stage_of(job, head.round))
+  claim if head.phase is :adopting(_) | :regathering(_) {
+    job.calls_for_recut(job.moved(head.history.size))
+  }
+
+  unfold head.is_right()
+  unfold nth_stage(job, head.round.resumed, head.round.number + 1)
+  unfold layout_in(job, head.round)
+  keeps_to_model(job, head.round)
+}
+
 spec fn are_right(job: Job, layout: Layout, reports: [Report]) -> Bool {
   job.is_sound(layout)
     and reports.size == job.policy.nodes
@@ -19,7 +106,7 @@ spec fn particles_in(report: Report) -> [Particle] {
   if report is :particles(particles) { particles } else { [] }
 }
 
-pub proof fn counts_all(job: Job, layout: Layout, reports: [Report], censuses: [Census]) {
+proof fn counts_all(job: Job, layout: Layout, reports: [Report], censuses: [Census]) {
   require are_right(job, layout, reports), censuses.size == reports.size
   require every node, census in censuses { reports[node] == :gathered(census) }
   claim if Entry.of(censuses) returns entry { layout.is_counted_by(entry) }
@@ -58,7 +145,7 @@ proof fn is_load(job: Job, layout: Layout, node: Int) {
   job.has_one_home(layout, node)
 }
 
-pub proof fn surveys_all(job: Job, layout: Layout, reports: [Report]) {
+proof fn surveys_all(job: Job, layout: Layout, reports: [Report]) {
   require are_right(job, layout, reports), every report in reports { report is :positions(_) }
   claim is_permutation(reports.flat_map(report => points_in(report)), layout.afloat())
 
@@ -101,7 +188,7 @@ proof fn locates_share(moves: [Move], node: Int) {
       .map(move => move.particle.at)
 }
 
-pub proof fn collects_all(job: Job, layout: Layout, reports: [Report]) {
+proof fn collects_all(job: Job, layout: Layout, reports: [Report]) {
   require are_right(job, layout, reports), every report in reports { report is :particles(_) }
   claim is_permutation(reports.flat_map(report => particles_in(report)), layout.particles())
 
@@ -116,7 +203,7 @@ pub proof fn collects_all(job: Job, layout: Layout, reports: [Report]) {
 }
 
 // A recut leaves each particle where it is, so the loads after it are the planned ones.
-pub proof fn plans_as_model(job: Job, moved: Layout, afloat: [Point]) {
+proof fn plans_as_model(job: Job, moved: Layout, afloat: [Point]) {
   require is_permutation(afloat, moved.afloat())
 
   spec cut = territories.bisection(job.search.sea.area(), job.policy.nodes, afloat)
@@ -126,7 +213,7 @@ pub proof fn plans_as_model(job: Job, moved: Layout, afloat: [Point]) {
   job.recuts_in_place(moved)
 }
 
-pub proof fn finds_territories(job: Job, entries: [Entry]) {
+proof fn finds_territories(job: Job, entries: [Entry]) {
   require job.has_history(entries)
   decreases entries.size
   claim last_cut(entries, job.search.sea.area(), job.policy.nodes)
@@ -138,4 +225,27 @@ pub proof fn finds_territories(job: Job, entries: [Entry]) {
   finds_territories(job, entries[..step])
   unfold job.has_entry(step, entries[step])
   job.steps_from_shares(step, 0)
+}
+
+proof fn orders_gather(job: Job, layout: Layout, reports: [Report]) {
+  require are_right(job, layout, reports)
+  claim if gather_orders(reports) returns orders {
+    orders.size == job.policy.nodes and every node, order in orders {
+      order is :gather(senders) and are_senders(layout, node, senders)
+    }
+  }
+}
+
+proof fn ends_rightly(job: Job, entries: [Entry], reports: [Report]) {
+  require job.has_history(entries),
+    entries.size > job.search.steps,
+    are_right(job, job.after(entries.size), reports)
+  claim if whole_cloud(job.search, reports) returns cloud { job.ends_with(cloud, entries) }
+
+  if whole_cloud(job.search, reports) returns cloud {
+    collects_all(job, job.after(entries.size), reports)
+    job.keeps_to_paths(job.search.steps)
+    prove every each in cloud { job.after(entries.size).particles().has(each) }
+    unfold job.ends_with(cloud, entries)
+  }
 }
