@@ -11,6 +11,10 @@ pub type Shelf {
 
 pub spec fn Shelf.saved(self, completed: Int) -> [Particle]? { @saves.get(completed) }
 
+pub spec fn Shelf.has(self, completed: Int) -> Bool { @saves.has(completed) }
+
+pub spec fn Shelf.has_saves_of(self, other: Shelf) -> Bool { identical(@saves, other.saves) }
+
 // Whether each save holds just what this node should have had at that step.
 pub spec fn Shelf.is_right(self, job: Job, node: Int) -> Bool {
   every completed: Int {
@@ -33,7 +37,7 @@ pub fn Shelf.new() -> Shelf {
 // after a crash, a late copy of an old order could make it save over a newer step.
 pub fn Shelf.join(edit self, epoch: Int) -> Bool {
   claim result == (epoch > old @epoch) and @epoch == max(epoch, old @epoch)
-  claim identical(@saves, old @saves)
+  claim @has_saves_of(old self)
 
   if epoch <= @epoch { return false }
   @epoch = epoch
