@@ -4,6 +4,7 @@ part proofs/leader
 import ./balance { Recut, Threshold, loads_in }
 import ./geometry { Point }
 import ./history { Entry, last_cut }
+import ./lockstep { Lead, relies_on }
 import ./model { Job, Layout, Move, adds_up, pools }
 import ./particle { Count, Particle, Search }
 import ./protocol { Census, Envelope, Order, Report, Round, leader_id }
@@ -31,6 +32,10 @@ pub data GaveUp {}
 pub type Ledger { pub readonly epoch: Int = 0, history: List<Entry> = [] }
 
 pub spec fn Ledger.is_right(self, job: Job) -> Bool { job.has_history(@history) }
+
+pub spec fn Ledger.lead(self) -> Lead {
+  Lead { epoch: @epoch, saved: @history.size, round: none, reports: Map() }
+}
 
 pub fn Ledger.new() -> Ledger { Ledger {} }
 
@@ -76,7 +81,9 @@ pub spec fn Leader.is_right(self) -> Bool {
     and @round.number >= 1
     and is_in_phase(@job, stage_of(@job, @round), @phase, @history.size)
     and @orders.size == @policy.nodes
-    and (every node, order in @orders { is_right_order(@job, @round, node, order) })
+    and (every node, order in @orders {
+      is_right_order(@job, @round, node, order) and relies_on(order, @ledger.history.size)
+    })
     and (every node, report in @reports { is_right_report(layout_in(@job, @round), node, report) })
     and if @cloud is some(cloud) { @job.ends_with(cloud, @history) }
 }
@@ -85,9 +92,15 @@ pub spec fn Leader.is_leading(self, search: Search) -> Bool {
   @job.search == search and @is_right() and @cloud is none
 }
 
+pub spec fn Leader.lead(self) -> Lead {
+  Lead { ..@ledger.lead(), round: @round, reports: @reports }
+}
+
 // Whether it's right, and so is all that it sends.
 pub spec fn Leader.rightly_sends(self, envelopes: [Envelope]) -> Bool {
-  @is_right() and every envelope in envelopes { is_right(@job, envelope) }
+  @is_right() and every envelope in envelopes {
+    is_right(@job, envelope) and @lead().may_send(@job, envelope)
+  }
 }
 
 // Begins a new epoch from the last saved step, or from the start if there's none.
@@ -109,6 +122,7 @@ pub fn Leader.restore(edit self, search: Search) -> List<Envelope> {
     and (old @ledger).is_right(old @job)
     and old @cloud is none
   claim if is_sound { @rightly_sends(result) }
+  claim @round.number == 1 and @reports.size == 0 and @keeps_last_save(result)
 
   @ledger.epoch += 1
   @round = Round { epoch: @ledger.epoch, resumed: @ledger.history.size, number: 0 }
@@ -138,13 +152,14 @@ pub fn Leader.on_report(
   }
 
   // Until then, no node is told to drop the one before.
-  claim every envelope in result {
-    if envelope.message is :order(:save(_, keep)) { keep == @ledger.history.size }
-  }
+  claim @keeps_last_save(result)
 
   spec is_sound =
     (old self).is_leading(search) and is_right_report(layout_in(old @job, round), from, old report)
-  claim if is_sound { @rightly_sends(result) }
+  spec heard = if round == old @round and old report is not :crashed { some(from) } else { none }
+  claim if is_sound {
+    @rightly_sends(result) and (old self).lead().may_become(@lead(), @job, heard)
+  }
 
   if round != @round or @reports.has(from) { return [] }
   if report is :crashed { return @restore(search) }
@@ -157,8 +172,16 @@ pub fn Leader.on_report(
   @finish_round(search, reports)
 }
 
+spec fn Leader.keeps_last_save(self, envelopes: [Envelope]) -> Bool {
+  every envelope in envelopes {
+    if envelope.message is :order(:save(_, keep)) { keep == @ledger.history.size }
+  }
+}
+
 pub fn Leader.on_tick(edit self, search: Search) -> List<Envelope> {
-  claim if (old self).is_leading(search) and succeeds { @rightly_sends(result) }
+  claim if (old self).is_leading(search) and succeeds {
+    @rightly_sends(result) and (old self).lead().may_become(@lead(), @job, none)
+  }
 
   @ticks += 1
   if @ticks > ticks_before_giving_up { fail GaveUp {} }
@@ -176,7 +199,8 @@ pub fn Leader.on_tick(edit self, search: Search) -> List<Envelope> {
 fn Leader.finish_round(edit self, search: Search, reports: [Report]) -> List<Envelope> {
   spec is_sound =
     (old self).is_leading(search) and are_right(old @job, layout_in(old @job, old @round), reports)
-  claim if is_sound { @rightly_sends(result) }
+  claim if is_sound { @rightly_sends(result) and @has_gone_on_from(old self) }
+  claim @keeps_last_save(result)
 
   proof if is_sound { draws_conclusions(self, reports) }
   spec layout = layout_in(@job, @round)
@@ -239,6 +263,7 @@ fn Leader.finish_round(edit self, search: Search, reports: [Report]) -> List<Env
 
 fn Leader.complete(edit self, search: Search, take entry: Entry) -> List<Envelope> {
   claim if (old self).can_complete(search, entry) { @rightly_sends(result) }
+  claim @keeps_last_save(result) and @round.follows(old @round) and @reports.size == 0
 
   if entry.tally.total() != search.particles { panic("a step lost or gained particles") }
   step = @history.size
@@ -249,6 +274,7 @@ fn Leader.complete(edit self, search: Search, take entry: Entry) -> List<Envelop
 
 fn Leader.next_step(edit self, search: Search) -> List<Envelope> {
   claim if (old self).can_go_on(search) { @rightly_sends(result) }
+  claim @keeps_last_save(result) and @round.follows(old @round) and @reports.size == 0
 
   if @history.size > search.steps { return @tell_all(:collecting, :collect) }
   @tell_all(:moving, if @history.is_empty() { :release } else { :advance })
@@ -263,6 +289,7 @@ fn Leader.tell_all(edit self, take phase: Phase, order: Order) -> List<Envelope>
 // Begins a round, with an order for each node.
 fn Leader.begin(edit self, take phase: Phase, take orders: List<Order>) -> List<Envelope> {
   claim if (old self).can_begin(phase, orders) { @rightly_sends(result) }
+  claim @round.follows(old @round) and @reports.size == 0
 
   @round = @round.next()
   proof unfold layout_in(@job, @round)

@@ -1,7 +1,9 @@
 // One compute node. It knows nothing of the others but the messages that it's given, and returns
 // the ones that it sends.
 import ./leader { Leader, Ledger, Policy }
+import ./lockstep { Lead, Standing }
 import ./model { Job }
+import ./script { is_right, keeps_to_model }
 import ./particle { Search }
 import ./protocol { Envelope, Order, leader_id }
 import ./shelf { Shelf }
@@ -9,8 +11,8 @@ import ./territories { NodeId }
 import ./worker { Worker }
 
 pub type Node {
-  job: ProofOnly<Job>,
-  id: NodeId,
+  pub readonly job: ProofOnly<Job>,
+  pub readonly id: NodeId,
   shelf: Shelf,
   pub readonly worker: Worker? = none,  // none until it's told which step to restore
   pub readonly leader: Leader? = none,
@@ -20,7 +22,78 @@ pub type Node {
 // is sent.
 pub type Disk { shelf: Shelf, ledger: Ledger? }
 
+pub spec fn Disk.is_right(self, job: Job, id: Int) -> Bool {
+  @shelf.epoch >= 0
+    and @shelf.is_right(job, id)
+    and (@ledger is not none) == (id == leader_id)
+    and if @ledger is some(ledger) { ledger.is_right(job) }
+}
+
+pub spec fn Disk.standing(self) -> Standing {
+  Standing { shelf: @shelf, round: none, has_reported: false }
+}
+
+pub spec fn Disk.lead(self) -> Lead? {
+  if @ledger is some(ledger) { some(ledger.lead()) } else { none }
+}
+
+pub spec fn Node.is_right(self, job: Job, id: Int) -> Bool {
+  @job == job
+    and @id == id
+    and id < job.policy.nodes
+    and @shelf.epoch >= 0
+    and @shelf.is_right(job, id)
+    and (if @worker is some(worker) { worker.job == job and worker.id == id and worker.is_right() })
+    and (@leader is not none) == (id == leader_id)
+    and (if @leader is some(leader) { leader.job == job and leader.is_right() })
+}
+
+pub spec fn Node.is_at_work(self, search: Search) -> Bool {
+  @is_right(@job, @id)
+    and @job.search == search
+    and if @leader is some(leader) { leader.cloud is none }
+}
+
+pub spec fn Node.standing(self) -> Standing {
+  worker = @worker else return Standing { shelf: @shelf, round: none, has_reported: false }
+  worker.standing(@shelf)
+}
+
+pub spec fn Node.lead(self) -> Lead? {
+  if @leader is some(leader) { some(leader.lead()) } else { none }
+}
+
+// Whether a message is right, and is for this node, and comes in its turn if it's an order.
+pub spec fn Node.expects(self, envelope: Envelope) -> Bool {
+  envelope.to == @id
+    and is_right(@job, envelope)
+    and @standing().is_sound(@job)
+    and if envelope.message is :order(_) {
+      envelope.round.number <= 1 or @standing().is_ready_for(envelope.round)
+    }
+}
+
+// Whether it has only done what a worker may with this message.
+pub spec fn Node.has_worked(self, before: Node, envelope: Envelope, sent: [Envelope]) -> Bool {
+  @is_right(before.job, before.id)
+    and identical(@leader, before.leader)
+    and before.standing().may_become(@standing(), envelope)
+    and @standing().is_sound(@job)
+    and every each in sent { is_right(@job, each) and @standing().may_send(@id, each) }
+}
+
+// Whether it has only done what the leader may, from where that had got to.
+pub spec fn Node.has_led(self, before: Lead?, heard: NodeId?, sent: [Envelope]) -> Bool {
+  was = before else return @leader is none and sent.size == 0
+  @leader is some(leader)
+    and leader.rightly_sends(sent)
+    and was.may_become(leader.lead(), @job, heard)
+}
+
 pub fn Disk.new(id: NodeId) -> Disk {
+  claim every job: Job { result.is_right(job, id) } by { unfold job.after(0) }
+  claim result.standing().shelf.has(0) and if result.lead() is some(lead) { lead.saved == 0 }
+
   Disk { shelf: Shelf.new(), ledger: if id == leader_id { Ledger.new() } else { none } }
 }
 
@@ -31,6 +104,15 @@ pub fn Node.boot(
   id: NodeId,
   take disk: Disk,
 ) -> (Node, List<Envelope>) {
+  // It starts right from a disk that's right, and node 0 goes back to the last save.
+  claim if id < policy.nodes and disk.is_right(Job { search, policy }, id) {
+    result.0.is_right(Job { search, policy }, id)
+      and result.0.is_at_work(search)
+      and result.0.has_led(disk.lead(), none, result.1)
+  }
+
+  claim identical(result.0.standing(), disk.standing())
+
   Disk { shelf, ledger } = take disk
   job: ProofOnly<Job> = proof_only(Job { search, policy })
   var leader = Leader.new(job, policy, ledger else return (Node { job, id, shelf }, []))
@@ -38,9 +120,34 @@ pub fn Node.boot(
   (Node { job, id, shelf, leader }, orders)
 }
 
-pub fn Node.disk(self) -> Disk { Disk { shelf: @shelf, ledger: @leader?.ledger } }
+pub fn Node.disk(self) -> Disk {
+  // A crash loses nothing that was saved.
+  claim if @is_right(@job, @id) { result.is_right(@job, @id) }
+  claim identical(result.standing().shelf, @standing().shelf)
+  claim if @lead() is some(lead) {
+    result.lead() is some(kept) and kept.epoch == lead.epoch and kept.saved == lead.saved
+  }
+
+  Disk { shelf: @shelf, ledger: @leader?.ledger }
+}
 
 pub fn Node.receive(edit self, search: Search, envelope: Envelope) -> List<Envelope> {
+  claim if (old self).is_at_work(search) and (old self).expects(envelope) {
+    if envelope.message is :report(report) {
+      has_finished =
+        (old self).lead() is some(lead) and lead.round == envelope.round and report is not :crashed
+      @is_right(old @job, old @id)
+        and identical(@standing(), (old self).standing())
+        and @has_led(
+          (old self).lead(),
+          if has_finished { some(envelope.from) } else { none },
+          result,
+        )
+    } else {
+      @has_worked(old self, envelope, result)
+    }
+  }
+
   match envelope.message {
     :order(order) => @on_order(search, envelope, order)
     :fetch => @worker?.on_fetch(envelope) else []
@@ -56,11 +163,24 @@ pub fn Node.receive(edit self, search: Search, envelope: Envelope) -> List<Envel
 }
 
 pub fn Node.tick(edit self, search: Search) -> List<Envelope> {
+  claim if (old self).is_at_work(search) and succeeds {
+    @is_right(old @job, old @id)
+      and identical(@standing(), (old self).standing())
+      and @has_led((old self).lead(), none, result)
+  }
+
   edit leader = @leader else return []
   leader.on_tick(search)
 }
 
 fn Node.on_order(edit self, search: Search, envelope: Envelope, order: Order) -> List<Envelope> {
+  claim if (old self).is_at_work(search)
+      and (old self).expects(envelope)
+      and envelope.message == :order(order) {
+    @has_worked(old self, envelope, result)
+  }
+
+  proof keeps_to_model(@job, envelope.round)
   if order is :restore(_, territories) and @shelf.join(envelope.round.epoch) {
     @worker = Worker.new(@job, @id, territories)
   }

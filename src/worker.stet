@@ -2,6 +2,7 @@
 part proofs/worker
 
 import ./handoff
+import ./lockstep { Standing }
 import ./model { Job, Layout, joins, narrows }
 import ./script {
   are_senders, is_right, is_right_order, is_right_report, keeps_to_model, layout_in, names,
@@ -72,7 +73,20 @@ pub spec fn Worker.can_obey(
     and ((@is_right() and is_in_turn) or (order is :restore(_, _) and round > @round))
 }
 
-pub spec fn Worker.has_reported(self) -> Bool { @task is :reported(_) }
+pub spec fn Worker.standing(self, shelf: Shelf) -> Standing {
+  Standing { shelf, round: @round, has_reported: @has_reported() }
+}
+
+// Whether these are fetches, or its report on this round.
+pub spec fn Worker.may_send(self, envelopes: [Envelope]) -> Bool {
+  every envelope in envelopes {
+    envelope.from == @id
+      and envelope.round == @round
+      and (envelope.message is :fetch or (envelope.message is :report(_) and @has_reported()))
+  }
+}
+
+spec fn Worker.has_reported(self) -> Bool { @task is :reported(_) }
 
 pub fn Worker.on_order(
   edit self,
@@ -90,6 +104,15 @@ pub fn Worker.on_order(
   claim if is_sound { @is_right() and shelf.is_right(@job, @id) }
   claim if is_sound {
     every envelope in result { is_right(@job, envelope) }
+  }
+
+  claim @may_send(result)
+
+  // Only an order to save changes the shelf.
+  claim if round > old @round and order is :save(completed, keep) {
+    shelf.has(completed) and if (old shelf).has(keep) { shelf.has(keep) }
+  } else {
+    identical(shelf, old shelf)
   }
 
   if round < @round { return [] }
@@ -129,7 +152,8 @@ pub fn Worker.on_parcel(
     identical(self, old self)
   }
 
-  claim not @awaits(from, round)
+  claim not @awaits(from, round) and @may_send(result)
+  claim if (old self).has_reported() { @has_reported() }
 
   spec is_sound = (old self).is_right()
     and is_permutation(parcel, layout_in(old @job, round).between(from, old @id))

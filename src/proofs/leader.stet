@@ -42,6 +42,7 @@ spec fn Leader.can_begin(self, phase: Phase, orders: [Order]) -> Bool {
   @is_between_rounds()
     and is_in_phase(@job, @upcoming(), phase, @history.size)
     and orders.size == @policy.nodes
+    and (every order in orders { relies_on(order, @ledger.history.size) })
     and every node, order in orders {
       is_order_for(@upcoming(), layout_at(@job, @upcoming()), node, order)
     }
@@ -51,6 +52,7 @@ spec fn Leader.can_tell_all(self, phase: Phase, order: Order) -> Bool {
   @is_between_rounds()
     and is_in_phase(@job, @upcoming(), phase, @history.size)
     and order is not :gather(_)
+    and relies_on(order, @ledger.history.size)
     and is_order_for(@upcoming(), layout_at(@job, @upcoming()), 0, order)
 }
 
@@ -67,6 +69,19 @@ spec fn Leader.can_complete(self, search: Search, entry: Entry) -> Bool {
     and step <= search.steps
     and @job.has_entry(step, entry)
     and @upcoming() == once_completed(@job, step)
+}
+
+// Whether it has its result, or has begun the next round. A save counts as its round ends.
+spec fn Leader.has_gone_on_from(self, before: Leader) -> Bool {
+  stage = stage_of(before.job, before.round)
+  saved = if stage.act is :saving { stage.completed } else { before.ledger.history.size }
+  @ledger.epoch == before.ledger.epoch
+    and @ledger.history.size == saved
+    and if stage.act is :collecting {
+      @round == before.round and identical(@reports, before.reports)
+    } else {
+      @round.follows(before.round) and @reports.size == 0
+    }
 }
 
 // What a round's reports show, in each phase.
