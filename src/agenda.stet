@@ -9,15 +9,21 @@ pub type Agenda<T> {
 // `serial` breaks ties, so that a run can be repeated exactly.
 data Appointment<T> { due: Duration, serial: Int, event: T }
 
+pub spec fn Agenda.events(self) -> [T] { @waiting.items().map(each => each.event) }
+
 pub fn Agenda.new<T>() -> Agenda<T> { Agenda {} }
 
 pub fn Agenda.add(edit self, delay: Duration, take event: T) {
+  claim is_permutation(@events(), (old self).events() + [event])
+
   @waiting.push(Appointment { due: @now + delay, serial: @added, event }, is_sooner)
   @added += 1
 }
 
 // Moves the clock on to the next event, and returns that.
 pub fn Agenda.next(edit self) -> T? {
+  claim if result is some(event) { is_permutation(@events() + [event], (old self).events()) }
+
   Appointment { due, event, .. } = try @waiting.pop(is_sooner)
   @now = due
   event

@@ -1,13 +1,18 @@
 // Runs the nodes on the simulated network, one event at a time, and crashes them as planned.
+part proofs/cluster
+
 import random
 import ./agenda { Agenda }
 import ./crashes { Crash, CrashCount, Schedule }
 import ./history { Entry }
 import ./leader { Leader, Policy }
+import ./lockstep { Lead, Standing, World }
+import ./model { Job }
 import ./network { Flaws, Network, Traffic }
 import ./node { Disk, Node }
 import ./particle { Particle, Search }
 import ./protocol { Envelope, leader_id }
+import ./script { is_right }
 import ./territories { NodeId }
 
 // What goes wrong in a run. The same seed gives the same run.
@@ -39,14 +44,26 @@ type Event = arrival(Envelope) | tick | boot(NodeId)
 
 // Fails if the leader gives up.
 pub fn run(search: Search, policy: Policy, faults: Faults) -> Outcome {
+  // Whatever the faults, every particle ends where it would on one machine, and the history is the
+  // model's.
+  claim if succeeds {
+    Job { search, policy }.ends_with(result.cloud, result.history)
+  }
+
   var cluster = Cluster.new(search, policy, faults)
   loop {
+    invariant cluster.job() == Job { search, policy }
+      and cluster.is_sound()
+      and cluster.is_running()
+
     cluster.next_event()
     if cluster.outcome() is some(outcome) { return outcome }
   }
 }
 
 fn Cluster.new(search: Search, policy: Policy, faults: Faults) -> Cluster {
+  claim result.job() == Job { search, policy } and result.is_sound() and result.is_running()
+
   var schedule = Schedule.new(faults.crashes, policy.nodes, random.stream(faults.seed, 1))
   schedule.add_random(faults.random_crashes, search.steps)
   var cluster = Cluster {
@@ -57,48 +74,112 @@ fn Cluster.new(search: Search, policy: Policy, faults: Faults) -> Cluster {
     schedule,
   }
 
-  for id in 0..policy.nodes { cluster.boot(id) }
-  cluster.agenda.add(leader.tick, :tick)
+  proof unfold cluster.is_sound()
+  for id in 0..policy.nodes {
+    invariant cluster.job() == Job { search, policy }
+      and cluster.is_sound()
+      and cluster.is_running()
+
+    cluster.boot(id)
+  }
+
+  cluster.plan(leader.tick, :tick)
   cluster
 }
 
 fn Cluster.next_event(edit self) {
-  for id in @schedule.due(@completed()) { @crash(id, @schedule.downtime()) }
+  proved require @is_sound(), @is_running()
+  claim if succeeds { @is_sound() }
+
+  for id in @schedule.due(@completed()) {
+    invariant @is_sound() and @is_running()
+
+    @crash(id, @schedule.downtime())
+  }
+
   @handle(@agenda.next() else panic("there's always another tick"))
 }
 
 fn Cluster.handle(edit self, event: Event) {
+  proved require @is_sound(), @is_running(), @expects(event)
+  claim if succeeds { @is_sound() }
+
   match event {
-    :arrival(envelope) => if edit @machines[envelope.to] is :up(receiver) {
-      @send(receiver.receive(@search, envelope))
-    }
+    :arrival(envelope) => @deliver(envelope)
     :tick => {
-      if edit @machines[leader_id] is :up(head) { @send(head.tick(@search)) }
-      @agenda.add(leader.tick, :tick)
+      @tick_leader()
+      @plan(leader.tick, :tick)
     }
     :boot(id) => @boot(id)
   }
 }
 
+fn Cluster.deliver(edit self, envelope: Envelope) {
+  proved require @is_sound(), @is_running(), @allows(envelope)
+  claim @is_sound()
+
+  if edit @machines[envelope.to] is :up(receiver) {
+    replies = receiver.receive(@search, envelope)
+    proof survives_arrival(old self, self, envelope, replies)
+    @send(replies)
+  }
+}
+
+fn Cluster.tick_leader(edit self) {
+  proved require @is_sound(), @is_running()
+  claim if succeeds { @is_sound() }
+
+  if edit @machines[leader_id] is :up(head) {
+    orders = head.tick(@search)
+    proof survives_leading(old self, self, leader_id, none, orders)
+    @send(orders)
+  }
+}
+
 // Its messages that are already on their way still arrive.
 fn Cluster.crash(edit self, id: NodeId, downtime: Duration) {
+  proved require @is_sound(), @is_running()
+  claim @is_sound() and @is_running()
+
   :up(victim) = @machines[id] else return
   @machines[id] = :down(victim.disk())
+  proof survives_crash(old self, self, id)
   @crashes += 1
-  @agenda.add(downtime, :boot(id))
+  @plan(downtime, :boot(id))
 }
 
 fn Cluster.boot(edit self, id: NodeId) {
+  proved require @is_sound(), @is_running()
+  claim @is_sound() and @is_running()
+
   :down(disk) = @machines[id] else panic("only a machine that's down is booted")
   (booted, envelopes) = Node.boot(@search, @policy, id, disk)
   @machines[id] = :up(booted)
+  proof survives_leading(old self, self, id, none, envelopes)
   @send(envelopes)
 }
 
+// Nothing is assumed of the network but that it makes up no message.
 fn Cluster.send(edit self, envelopes: [Envelope]) {
+  proved require @is_sound(), every envelope in envelopes { @allows(envelope) }
+  claim @is_sound()
+
   for envelope in envelopes {
-    for delay in @network.transmit(envelope) { @agenda.add(delay, :arrival(envelope)) }
+    invariant @is_sound()
+
+    for delay in @network.transmit(envelope) {
+      invariant @is_sound()
+
+      @plan(delay, :arrival(envelope))
+    }
   }
+}
+
+fn Cluster.plan(edit self, delay: Duration, take event: Event) {
+  proved require @is_sound(), @expects(event)
+  claim @is_sound()
+
+  @agenda.add(delay, event)
 }
 
 // None while its machine is down.
@@ -111,6 +192,12 @@ fn Cluster.leader(self) -> read Leader? {
 fn Cluster.completed(self) -> Int { @leader()?.history.size else 0 }
 
 fn Cluster.outcome(self) -> Outcome? {
+  claim if @is_sound() and result is some(outcome) {
+    @job().ends_with(outcome.cloud, outcome.history)
+  }
+
+  claim if @is_sound() and result is none { @is_running() }
+
   head = try @leader()
   cloud = try head.cloud
   effort = Effort {

@@ -138,6 +138,13 @@ pub spec fn World.allows(self, envelope: Envelope) -> Bool {
   }
 }
 
+// Whether this node, if there is one, really has finished the leader's round.
+pub spec fn World.has_heard(self, heard: NodeId?) -> Bool {
+  if heard is some(node) and @lead.round is some(round) {
+    node < @standings.size and @has_done(@standings[node], round)
+  }
+}
+
 pub spec fn World.leads_to(self, later: World) -> Bool {
   later.is_in_step() and every envelope: Envelope {
     if @allows(envelope) { later.allows(envelope) }
@@ -164,10 +171,7 @@ pub proof fn World.survives_node(self, envelope: Envelope, later: Standing) {
 
 pub proof fn World.survives_leader(self, later: Lead, heard: NodeId?) {
   require @is_in_step(), @lead.may_become(later, @job, heard)
-  require if heard is some(node) and @lead.round is some(round) {
-    node < @standings.size and @has_done(@standings[node], round)
-  }
-
+  require @has_heard(heard)
   claim @leads_to(World { ..self, lead: later })
   claim every sent: Envelope {
     if later.may_send(@job, sent) { World { ..self, lead: later }.allows(sent) }

@@ -73,6 +73,16 @@ pub spec fn Node.expects(self, envelope: Envelope) -> Bool {
     }
 }
 
+// A report is for the leader, and any other message for the worker.
+pub spec fn Node.has_received(self, before: Node, envelope: Envelope, sent: [Envelope]) -> Bool {
+  :report(report) = envelope.message else return @has_worked(before, envelope, sent)
+  has_finished =
+    before.lead() is some(lead) and lead.round == envelope.round and report is not :crashed
+  @is_right(before.job, before.id)
+    and identical(@standing(), before.standing())
+    and @has_led(before.lead(), if has_finished { some(envelope.from) } else { none }, sent)
+}
+
 // Whether it has only done what a worker may with this message.
 pub spec fn Node.has_worked(self, before: Node, envelope: Envelope, sent: [Envelope]) -> Bool {
   @is_right(before.job, before.id)
@@ -88,6 +98,13 @@ pub spec fn Node.has_led(self, before: Lead?, heard: NodeId?, sent: [Envelope]) 
   @leader is some(leader)
     and leader.rightly_sends(sent)
     and was.may_become(leader.lead(), @job, heard)
+}
+
+// Whether it has all that the node had saved.
+pub spec fn Disk.is_left_by(self, node: Node) -> Bool {
+  identical(@shelf, node.shelf)
+    and identical(@ledger, node.leader?.ledger)
+    and if node.is_right(node.job, node.id) { @is_right(node.job, node.id) }
 }
 
 pub fn Disk.new(id: NodeId) -> Disk {
@@ -121,31 +138,14 @@ pub fn Node.boot(
 }
 
 pub fn Node.disk(self) -> Disk {
-  // A crash loses nothing that was saved.
-  claim if @is_right(@job, @id) { result.is_right(@job, @id) }
-  claim identical(result.standing().shelf, @standing().shelf)
-  claim if @lead() is some(lead) {
-    result.lead() is some(kept) and kept.epoch == lead.epoch and kept.saved == lead.saved
-  }
+  claim result.is_left_by(self)
 
   Disk { shelf: @shelf, ledger: @leader?.ledger }
 }
 
 pub fn Node.receive(edit self, search: Search, envelope: Envelope) -> List<Envelope> {
   claim if (old self).is_at_work(search) and (old self).expects(envelope) {
-    if envelope.message is :report(report) {
-      has_finished =
-        (old self).lead() is some(lead) and lead.round == envelope.round and report is not :crashed
-      @is_right(old @job, old @id)
-        and identical(@standing(), (old self).standing())
-        and @has_led(
-          (old self).lead(),
-          if has_finished { some(envelope.from) } else { none },
-          result,
-        )
-    } else {
-      @has_worked(old self, envelope, result)
-    }
+    @has_received(old self, envelope, result)
   }
 
   match envelope.message {
