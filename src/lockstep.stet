@@ -31,6 +31,12 @@ pub spec fn Standing.is_ready_for(self, round: Round) -> Bool {
       and @has_reported)
 }
 
+pub spec fn Standing.has_save_needed_by(self, envelope: Envelope) -> Bool {
+  if envelope.message is :order(:restore(completed, _)) and not @has_passed(envelope.round) {
+    @shelf.has(completed)
+  }
+}
+
 // Whether it has made the save that this round is for, if there is one.
 spec fn Standing.has_save_for(self, job: Job, round: Round) -> Bool {
   stage = stage_of(job, round)

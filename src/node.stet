@@ -144,6 +144,7 @@ pub fn Node.disk(self) -> Disk {
 }
 
 pub fn Node.receive(edit self, search: Search, envelope: Envelope) -> List<Envelope> {
+  proved require @standing().has_save_needed_by(envelope)
   claim if (old self).is_at_work(search) and (old self).expects(envelope) {
     @has_received(old self, envelope, result)
   }
@@ -174,9 +175,8 @@ pub fn Node.tick(edit self, search: Search) -> List<Envelope> {
 }
 
 fn Node.on_order(edit self, search: Search, envelope: Envelope, order: Order) -> List<Envelope> {
-  claim if (old self).is_at_work(search)
-      and (old self).expects(envelope)
-      and envelope.message == :order(order) {
+  proved require envelope.message == :order(order), @standing().has_save_needed_by(envelope)
+  claim if (old self).is_at_work(search) and (old self).expects(envelope) {
     @has_worked(old self, envelope, result)
   }
 

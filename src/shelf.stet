@@ -58,6 +58,7 @@ pub fn Shelf.save(edit self, completed: Int, particles: [Particle], keep: Int) {
 }
 
 pub fn Shelf.load(self, completed: Int) -> List<Particle> {
+  proved require @has(completed)
   claim @saved(completed) == some(result)
 
   @saves.get(completed) else panic("the leader only restores a step that every node has saved")

@@ -95,6 +95,8 @@ pub fn Worker.on_order(
   round: Round,
   order: Order,
 ) -> List<Envelope> {
+  proved require if round > @round and order is :restore(completed, _) { shelf.has(completed) }
+
   // An order that's repeated or out of date changes nothing, in memory or on disk.
   claim if round <= old @round { identical(self, old self) and identical(shelf, old shelf) }
 
@@ -179,6 +181,8 @@ spec fn Worker.awaits(self, sender: NodeId, round: Round) -> Bool {
 }
 
 fn Worker.carry_out(edit self, search: Search, edit shelf: Shelf, order: Order) -> Task {
+  proved require if order is :restore(completed, _) { shelf.has(completed) }
+
   // After a step, each particle has drifted once, and is either kept or in the outbox.
   claim if order is :advance {
     @outbox is some(outbox)
