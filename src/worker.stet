@@ -1,6 +1,7 @@
 // The rules by which every node looks after its own rectangle.
 part proofs/worker
 
+import ./geometry { Rectangle }
 import ./handoff
 import ./lockstep { Standing }
 import ./model { Job, Layout, joins, narrows }
@@ -55,6 +56,33 @@ pub spec fn Worker.is_right(self) -> Bool {
           if act is :moving | :adopting { layout.between(@id, @id) } else { layout.share(@id) },
         )
     }
+}
+
+// Once a worker that's right has gathered, the particles that it has afloat are just those that one
+// machine would have in its rectangle, each once.
+pub proof fn Worker.holds_its_own(self) {
+  require @is_right(), @id < @job.policy.nodes, @has_reported()
+  require stage_of(@job, @round).act is :gathering | :regathering
+
+  spec step = stage_of(@job, @round).completed
+  spec cloud = range_list(0, @job.search.particles).map(id => path(@job.search, id, step))
+  claim @id < @territories.rectangles.size
+    and is_permutation(
+      @particles.filter(each => each.fate == :afloat),
+      afloat_in(@territories.rectangles[@id], cloud),
+    )
+
+  layout = layout_in(@job, @round)
+  unfold @is_right()
+  unfold layout_in(@job, @round)
+  keeps_to_model(@job, @round)
+  @job.keeps_to_paths(step)
+  prove layout.particles() == cloud
+  has_afloat(@job, layout, @id, @particles)
+}
+
+spec fn afloat_in(home: Rectangle, particles: [Particle]) -> [Particle] {
+  particles.filter(each => each.fate == :afloat and home.has(each.at))
 }
 
 // An order's turn has come once the round before it is finished. A restore may come at any time.
@@ -132,6 +160,11 @@ pub fn Worker.on_order(
 pub fn Worker.on_fetch(self, fetch: Envelope) -> List<Envelope> {
   claim if @is_right() and fetch.to == @id and fetch.from != @id {
     every envelope in result { is_right(@job, envelope) }
+  }
+
+  // One that's for the outbox's round is always answered.
+  claim if @outbox is some(held) and held.round == fetch.round {
+    result is [reply] and reply.to == fetch.from and reply.round == fetch.round
   }
 
   outbox = @outbox else return []

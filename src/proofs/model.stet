@@ -200,3 +200,16 @@ proof fn keeps_afloat(rectangles: [Rectangle], earlier: [Move]) {
   spec moves = earlier.map(move => hand_over(rectangles, move.particle, move.to))
   claim Layout { rectangles, moves }.afloat() == Layout { rectangles, moves: earlier }.afloat()
 }
+
+pub proof fn Job.loads_add_up(self, layout: Layout) {
+  require @is_sound(layout)
+  claim layout.loads().sum() == layout.particles().count(each => each.fate is :afloat)
+
+  prove every node, load in layout.loads() {
+    load == layout.moves.count(move => move.to == node and move.particle.fate == :afloat)
+  } by {
+    @has_one_home(layout, node)
+  }
+
+  adds_up(layout.moves, layout.loads(), move => move.particle.fate == :afloat)
+}

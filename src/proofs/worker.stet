@@ -272,3 +272,31 @@ proof fn surveys(particles: [Particle], share: [Particle]) {
     each => each.at,
   )
 }
+
+proof fn has_afloat(job: Job, layout: Layout, node: Int, particles: [Particle]) {
+  require job.is_sound(layout),
+    0 <= node < job.policy.nodes,
+    is_permutation(particles, layout.share(node))
+  claim is_permutation(
+    particles.filter(each => each.fate == :afloat),
+    afloat_in(layout.rectangles[node], layout.particles()),
+  )
+
+  home = layout.rectangles[node]
+  job.has_one_home(layout, node)
+  filter_all(layout.moves, _ => true)
+  narrows(
+    layout,
+    particles,
+    move => move.to == node,
+    each => each.fate == :afloat,
+    move => move.to == node and move.particle.fate == :afloat,
+  )
+  narrows(
+    layout,
+    layout.particles(),
+    _ => true,
+    each => each.fate == :afloat and home.has(each.at),
+    move => move.to == node and move.particle.fate == :afloat,
+  )
+}

@@ -1,0 +1,112 @@
+// The rules of NOTES.md, stated of whole runs. They follow from the claim
+// of `cluster.run`, but are worded without the model, so a slip in that can't hide here.
+import ./cluster { Faults, run }
+import ./geometry { Rectangle }
+import ./history { Entry }
+import ./leader { Policy }
+import ./model { Job, Layout, Move }
+import ./particle { Particle, Search, path }
+
+// Where the particles are after a step, when they're followed one at a time.
+spec fn one_machines(search: Search, step: Int) -> [Particle] {
+  range_list(0, search.particles).map(id => path(search, id, step))
+}
+
+pub proof fn the_cloud_is_one_machines(search: Search, policy: Policy, faults: Faults) {
+  claim if run(search, policy, faults) returns outcome {
+    outcome.cloud == one_machines(search, search.steps)
+  }
+}
+
+pub proof fn faults_change_no_history(
+  search: Search,
+  policy: Policy,
+  faults: Faults,
+  others: Faults,
+) {
+  claim if run(search, policy, faults) returns one and run(search, policy, others) returns other {
+    one.history == other.history
+  }
+
+  if run(search, policy, faults) returns one and run(search, policy, others) returns other {
+    job = Job { search, policy }
+    unfold job.ends_with(one.cloud, one.history)
+    unfold job.ends_with(other.cloud, other.history)
+    prove every step, entry in one.history { entry == other.history[step] } by {
+      unfold job.has_entry(step, entry)
+      unfold job.has_entry(step, other.history[step])
+    }
+  }
+}
+
+pub proof fn every_step_is_sound(search: Search, policy: Policy, faults: Faults, step: Int) {
+  require 0 <= step <= search.steps
+  claim if run(search, policy, faults) returns outcome {
+    outcome.history.size == search.steps + 1
+      and counts_each_once(outcome.history[step], one_machines(search, step), search.particles)
+      and recuts_with_cause(outcome.history[step], one_machines(search, step), policy)
+  }
+
+  if run(search, policy, faults) returns outcome {
+    job = Job { search, policy }
+    unfold job.ends_with(outcome.cloud, outcome.history)
+    entry_is_sound(job, step, outcome.history[step])
+  }
+}
+
+// The fates are one machine's, and they add up to the number released. The loads add up to the
+// number afloat.
+spec fn counts_each_once(entry: Entry, particles: [Particle], released: Int) -> Bool {
+  entry.tally.is_of(particles)
+    and entry.tally.afloat + entry.tally.beached + entry.tally.out_of_area == released
+    and entry.loads.sum() == entry.tally.afloat
+}
+
+// There's a recut only if some node is more than the threshold above an even share. Each new
+// rectangle has as many afloat as the recut says, which is fewer than the busiest node had.
+spec fn recuts_with_cause(entry: Entry, particles: [Particle], policy: Policy) -> Bool {
+  recut = entry.recut else return entry.moved == 0
+  (any load in entry.loads {
+    100 * load * policy.nodes > (100 + policy.threshold) * entry.tally.afloat
+  })
+    and recut.loads.size == policy.nodes
+    and recut.territories.rectangles.size == policy.nodes
+    and every node, home in recut.territories.rectangles {
+      recut.loads[node] == particles.count(each => each.fate == :afloat and home.has(each.at))
+        and any load in entry.loads { recut.loads[node] < load }
+    }
+}
+
+proof fn entry_is_sound(job: Job, step: Int, entry: Entry) {
+  require step >= 0, job.has_entry(step, entry)
+  claim counts_each_once(entry, one_machines(job.search, step), job.search.particles)
+  claim recuts_with_cause(entry, one_machines(job.search, step), job.policy)
+
+  moved = job.moved(step)
+  job.keeps_to_paths(step)
+  job.loads_add_up(moved)
+  fates_add_up(moved.particles())
+  job.recuts_in_place(moved)
+  unfold job.has_entry(step, entry)
+  unfold job.calls_for_recut(moved)
+  prove moved.particles() == one_machines(job.search, step)
+  prove every node, home in job.recut(moved).rectangles {
+    job.recut(moved).loads()[node]
+      == one_machines(job.search, step).count(each => each.fate == :afloat and home.has(each.at))
+  } by {
+    counts_within(moved.moves, home)
+  }
+}
+
+proof fn counts_within(moves: [Move], home: Rectangle) {
+  spec layout = Layout { rectangles: [], moves }
+  claim layout.afloat().count(point => home.has(point))
+    == layout.particles().count(each => each.fate == :afloat and home.has(each.at))
+}
+
+proof fn fates_add_up(particles: [Particle]) {
+  claim particles.count(each => each.fate is :afloat)
+      + particles.count(each => each.fate is :beached)
+      + particles.count(each => each.fate is :out_of_area)
+    == particles.size
+}
