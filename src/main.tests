@@ -1,7 +1,8 @@
 // These tests run the real main on a simulated machine.
 import json
 import server/scenarios { CommandResult, read_file, run_command }
-import ./samples { charted, flowing, whirlpool }
+import ./balance
+import ./samples { charted, flowing, on_one_machine, whirlpool }
 import ./sea { Sighting, Wind }
 
 fn with_tool(scene: fn()) {
@@ -106,6 +107,42 @@ test "--out saves the map and the workloads as CSV" with scenarios {
       1,7,0,0,0,100,0,0,7,0
 
       """
+  })
+}
+
+// No two options have the same value, and none has its default.
+test "every option reaches the search, and every number reaches its own column" with scenarios {
+  search = Search { sea: whirlpool(), particles: 60, steps: 14, seed: 7 }
+  faults = Faults {
+    flaws: Flaws { loss: 5, repeats: 30, late: 8 },
+    crashes: [Crash { node: 1, step: 9 }],
+    random_crashes: 2,
+    seed: 11,
+  }
+
+  outcome = cluster.run(search, Policy { nodes: 3, threshold: 20, save_every: 4 }, faults)
+  expect outcome.history.any(entry => entry.moved > 0 and entry.moved != entry.passed)
+  expect outcome.history.any(entry => entry.tally.beached != entry.tally.out_of_area)
+
+  with_tool(() => {
+    paths = "--particles 60 --steps 14 --seed 7"
+    sharing = "--nodes 3 --threshold 20 --save-every 4"
+    troubles = "--loss 5 --repeats 30 --late 8 --crash 1@9 --crashes 2 --fault-seed 11"
+    expect run_command("whirlpool.json {paths} {sharing} {troubles} --out saved") == CommandResult {
+      stdout: printout.results(outcome.history, Density.of(search.sea, on_one_machine(search, 14))),
+      stderr: "{printout.effort(outcome.effort)}\n",
+    }
+
+    saved = read_file("saved/workloads.csv") else panic("it was saved")
+    rows = saved.lines()
+    expect rows.size == 16
+    for step, entry in outcome.history {
+      fates = "{entry.tally.afloat},{entry.tally.beached},{entry.tally.out_of_area}"
+      work = "{entry.passed},{balance.imbalance(entry.loads)}"
+      recut = if entry.recut is none { "0,0" } else { "1,{entry.moved}" }
+      loads = "{entry.loads[0]},{entry.loads[1]},{entry.loads[2]}"
+      expect rows[step + 1] == "{step},{fates},{work},{recut},{loads}"
+    }
   })
 }
 
