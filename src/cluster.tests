@@ -180,6 +180,15 @@ test "a crash costs only the steps since the last save" {
   expect cluster.completed() == 9  // the release, and steps 1 to 8
 }
 
+test "a crash of a node that's already down does nothing" {
+  search = whirlpool_search(5, seed: 1)
+  var cluster = Cluster.new(search, Policy { nodes: 2, threshold: 20 }, Faults {})
+  cluster.crash(1, downtime: 50ms)
+  cluster.crash(1, downtime: 1ms)
+  while cluster.machines[1] is :down(_) { cluster.next_event() }
+  expect cluster.agenda.now == 50ms and cluster.crashes == 1
+}
+
 // The network holds a message up for seconds at most. This one never forgets any, and is keenest to
 // replay them to a node that has just lost its memory.
 test "any old message may come again at any time, even just after a crash" (seed: Int) {

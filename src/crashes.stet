@@ -79,3 +79,8 @@ test "each crash comes once, in its step or as that ends" (seed: Int) {
 
   expect seen is [(1, 20..=30), (0, 50..=60)]
 }
+
+test "a crashed node is back within a second" (seed: Int) {
+  var schedule = Schedule.new([], nodes: 2, random.new(seed))
+  expect 0s < schedule.downtime() <= 1s
+}
