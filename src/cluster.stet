@@ -52,9 +52,8 @@ pub fn run(search: Search, policy: Policy, faults: Faults) -> Outcome {
 
   var cluster = Cluster.new(search, policy, faults)
   loop {
-    invariant cluster.job() == Job { search, policy }
-      and cluster.is_sound()
-      and cluster.is_running()
+    // Between any two events, every node and every message is as the model says.
+    invariant cluster.is_sound() and cluster.is_running()
 
     cluster.next_event()
     if cluster.outcome() is some(outcome) { return outcome }
@@ -74,7 +73,6 @@ fn Cluster.new(search: Search, policy: Policy, faults: Faults) -> Cluster {
     schedule,
   }
 
-  proof unfold cluster.is_sound()
   for id in 0..policy.nodes {
     invariant cluster.job() == Job { search, policy }
       and cluster.is_sound()
@@ -167,11 +165,7 @@ fn Cluster.send(edit self, envelopes: [Envelope]) {
   for envelope in envelopes {
     invariant @is_sound()
 
-    for delay in @network.transmit(envelope) {
-      invariant @is_sound()
-
-      @plan(delay, :arrival(envelope))
-    }
+    for delay in @network.transmit(envelope) { @plan(delay, :arrival(envelope)) }
   }
 }
 

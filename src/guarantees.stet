@@ -27,16 +27,6 @@ pub proof fn faults_change_no_history(
   claim if run(search, policy, faults) returns one and run(search, policy, others) returns other {
     one.history == other.history
   }
-
-  if run(search, policy, faults) returns one and run(search, policy, others) returns other {
-    job = Job { search, policy }
-    unfold job.ends_with(one.cloud, one.history)
-    unfold job.ends_with(other.cloud, other.history)
-    prove every step, entry in one.history { entry == other.history[step] } by {
-      unfold job.has_entry(step, entry)
-      unfold job.has_entry(step, other.history[step])
-    }
-  }
 }
 
 pub proof fn every_step_is_sound(search: Search, policy: Policy, faults: Faults, step: Int) {
@@ -49,7 +39,6 @@ pub proof fn every_step_is_sound(search: Search, policy: Policy, faults: Faults,
 
   if run(search, policy, faults) returns outcome {
     job = Job { search, policy }
-    unfold job.ends_with(outcome.cloud, outcome.history)
     entry_is_sound(job, step, outcome.history[step])
   }
 }
@@ -87,7 +76,6 @@ proof fn entry_is_sound(job: Job, step: Int, entry: Entry) {
   job.loads_add_up(moved)
   fates_add_up(moved.particles())
   job.recuts_in_place(moved)
-  unfold job.has_entry(step, entry)
   unfold job.calls_for_recut(moved)
   prove moved.particles() == one_machines(job.search, step)
   prove every node, home in job.recut(moved).rectangles {

@@ -32,9 +32,7 @@ pub fn Entry.of(censuses: [Census]) -> Entry {
 pub fn territories_after(entries: [Entry], area: Rectangle, nodes: Count) -> Territories {
   claim result.rectangles == last_cut(entries, area, nodes)
 
-  for at, entry in reverse entries {
-    invariant last_cut(entries, area, nodes) == last_cut(entries[..at], area, nodes)
-
+  for entry in reverse entries {
     if entry.recut is some(recut) { return recut.territories }
   }
 

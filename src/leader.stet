@@ -128,11 +128,7 @@ pub fn Leader.restore(edit self, search: Search) -> List<Envelope> {
   @round = Round { epoch: @ledger.epoch, resumed: @ledger.history.size, number: 0 }
   @history = @ledger.history
   territories = history.territories_after(@history, search.sea.area(), @policy.nodes)
-  proof if is_sound {
-    finds_territories(@job, @history)
-    unfold nth_stage(@job, @history.size, 1)
-  }
-
+  proof if is_sound { finds_territories(@job, @history) }
   @tell_all(:restoring, :restore(completed: @history.size, territories))
 }
 
@@ -206,16 +202,12 @@ fn Leader.finish_round(edit self, search: Search, reports: [Report]) -> List<Env
   spec layout = layout_in(@job, @round)
   match @phase {
     :restoring => @next_step(search)
-    :moving => {
-      proof if is_sound { orders_gather(@job, layout, reports) }
-      @begin(:gathering, gather_orders(reports))
-    }
+    :moving => @begin(:gathering, gather_orders(reports))
     :gathering => {
       entry = Entry.of(censuses(reports))
       proof if is_sound {
         counts_all(@job, layout, reports, censuses(reports))
         unfold @job.has_entry(@history.size, entry)
-        unfold @job.calls_for_recut(layout)
       }
 
       if not balance.exceeds(entry.loads, @policy.threshold) { return @complete(search, entry) }
@@ -331,17 +323,8 @@ fn gather_orders(reports: [Report]) -> List<Order> {
 
   var senders = List.filled(reports.size, List<NodeId>())
   for sender, report in reports {
-    invariant senders.size == reports.size
-      and every earlier in reports[..sender] { earlier is :set_aside(_) }
-    invariant every node, from in senders {
-      every each in 0..reports.size {
-        names(from, each) == (each < sender and sends_to(reports[each], node))
-      }
-    }
-
     :set_aside(receivers) = report else panic("a move is answered with its receivers")
     for at, receiver in receivers {
-      invariant senders.size == reports.size
       invariant every node, from in senders {
         every each in 0..reports.size {
           names(from, each)

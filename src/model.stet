@@ -167,8 +167,6 @@ pub proof fn Job.keeps_to_paths(self, step: Int) {
   claim @is_sound(@after(step + 1)) and @is_at(@after(step + 1), step)
 
   if step > 0 { @keeps_to_paths(step - 1) }
-  unfold @after(0)
-  unfold @after(step + 1)
   advance_is_sound(self, @after(step), step)
   recut_is_sound(self, @moved(step), step)
 }

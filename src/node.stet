@@ -108,7 +108,7 @@ pub spec fn Disk.is_left_by(self, node: Node) -> Bool {
 }
 
 pub fn Disk.new(id: NodeId) -> Disk {
-  claim every job: Job { result.is_right(job, id) } by { unfold job.after(0) }
+  claim every job: Job { result.is_right(job, id) }
   claim result.standing().shelf.has(0) and if result.lead() is some(lead) { lead.saved == 0 }
 
   Disk { shelf: Shelf.new(), ledger: if id == leader_id { Ledger.new() } else { none } }

@@ -73,8 +73,6 @@ pub proof fn Worker.holds_its_own(self) {
     )
 
   layout = layout_in(@job, @round)
-  unfold @is_right()
-  unfold layout_in(@job, @round)
   keeps_to_model(@job, @round)
   @job.keeps_to_paths(step)
   prove layout.particles() == cloud
@@ -290,9 +288,7 @@ fn drift_all(search: Search, edit particles: List<Particle>) {
   claim particles == (old particles).map(each => each.later(search))
 
   for edit each in particles { each = each.drifted(search) }
-  prove every at, each in old particles { particles[at] == each.later(search) } by {
-    unfold each.later(search)
-  }
+  prove every at, each in old particles { particles[at] == each.later(search) }
 }
 
 // The last outbox can go, since the leader only begins such a round after everyone has gathered.

@@ -84,13 +84,8 @@ proof fn stays_sound(before: Cluster, after: Cluster, id: Int) {
   require before.world().leads_to(after.world())
   claim after.is_sound()
 
-  unfold are_sound(before.job(), before.machines)
-  unfold are_sound(after.job(), after.machines)
   prove every event in after.agenda.events() { after.expects(event) } by {
-    if event is :arrival(envelope) {
-      unfold is_allowed(before.job(), before.machines, envelope)
-      unfold is_allowed(after.job(), after.machines, envelope)
-    }
+    if event is :arrival(envelope) { unfold is_allowed(before.job(), before.machines, envelope) }
   }
 }
 
@@ -133,7 +128,6 @@ proof fn survives_leading(
   require before.world().has_heard(heard)
   claim after.can_send(sent)
 
-  unfold are_sound(before.job(), before.machines)
   if id == leader_id { before.world().survives_leader(after.world().lead, heard) }
   prove identical(after.world(), World { ..before.world(), lead: after.world().lead })
   stays_sound(before, after, id)

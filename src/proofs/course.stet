@@ -70,7 +70,6 @@ proof fn finds_way_out(course: Course, sea: Sea, cell: Cell, east: Int, north: I
   scales(x, y, square.north)
   scales(x, y, square.south)
   scales(y, x, square.east)
-  scales(y, x, square.west)
 }
 
 // Once a course leaves square a's column or row, it goes through no square b that's further along
@@ -115,18 +114,7 @@ pub proof fn Course.goes_on(self, sea: Sea, cell: Cell, east: Int, north: Int, n
   finds_way_out(self, sea, cell, east, north)
   meets_next(self, side, square, borders(self, sea, next), east, north)
   enters_next(self, side, square, borders(self, sea, next), east, north)
-  if is_closed {
-    enters_next(
-      self,
-      side,
-      square,
-      borders(self, sea, Cell { ..next, row: cell.row - north }),
-      east,
-      north,
-    )
-  }
 
-  prove not @squeezes_into(sea, next)
   prove every other: Cell {
     if (@enters_land(sea, other) or @squeezes_into(sea, other)) and is_before(self, other, next) {
       other == cell or is_before(self, other, cell)
@@ -165,23 +153,11 @@ proof fn enters_next(course: Course, side: Int, a: Borders, b: Borders, east: In
   claim passes_near_corner(course, b) == (b.west != a.west and b.south != a.south)
   claim if north == 0 or b.south != a.south { cuts(course, b) or has(b, x, y) }
 
-  scales(x, a.south, a.north)
   scales(y, a.west, a.east)
   scales(x, y, a.north)
   scales(x, y, a.south)
   scales(y, x, a.east)
   scales(y, x, a.west)
-  prove if passes_near_corner(course, b) { b.west != a.west } by {
-    cases x > 0, y > 0, has(a, 0, 0)
-  }
-
-  prove if passes_near_corner(course, b) { b.south != a.south } by {
-    cases x > 0, y > 0, has(a, 0, 0)
-  }
-
-  prove if north == 0 or b.south != a.south { cuts(course, b) or has(b, x, y) } by {
-    cases x > 0, y > 0, east == 0, north == 0
-  }
 }
 
 proof fn meets_next(course: Course, side: Int, a: Borders, b: Borders, east: Int, north: Int) {

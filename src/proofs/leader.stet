@@ -97,9 +97,6 @@ proof fn draws_conclusions(head: Leader, reports: [Report]) {
     job.calls_for_recut(job.moved(head.history.size))
   }
 
-  unfold head.is_right()
-  unfold nth_stage(job, head.round.resumed, head.round.number + 1)
-  unfold layout_in(job, head.round)
   keeps_to_model(job, head.round)
 }
 
@@ -187,11 +184,6 @@ proof fn surveys_all(job: Job, layout: Layout, reports: [Report]) {
     reports.map(report => points_in(report)),
     list => list,
   )
-  filter_same(
-    layout.moves,
-    move => 0 <= move.to < reports.size and move.particle.fate == :afloat,
-    move => move.particle.fate == :afloat,
-  )
 }
 
 proof fn locates_share(moves: [Move], node: Int) {
@@ -234,12 +226,10 @@ proof fn finds_territories(job: Job, entries: [Entry]) {
   claim last_cut(entries, job.search.sea.area(), job.policy.nodes)
     == job.after(entries.size).rectangles
 
-  unfold job.after(entries.size)
   if entries.size == 0 { return }
   step = entries.size - 1
   finds_territories(job, entries[..step])
   unfold job.has_entry(step, entries[step])
-  job.steps_from_shares(step, 0)
 }
 
 proof fn orders_gather(job: Job, layout: Layout, reports: [Report]) {
@@ -260,7 +250,6 @@ proof fn ends_rightly(job: Job, entries: [Entry], reports: [Report]) {
   if whole_cloud(job.search, reports) returns cloud {
     collects_all(job, job.after(entries.size), reports)
     job.keeps_to_paths(job.search.steps)
-    prove every each in cloud { job.after(entries.size).particles().has(each) }
     unfold job.ends_with(cloud, entries)
   }
 }

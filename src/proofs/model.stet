@@ -4,9 +4,6 @@ part of model
 proof fn advance_is_sound(job: Job, before: Layout, step: Int) {
   require step >= 0, job.is_sound(before), step == 0 or job.is_at(before, step - 1)
   claim job.is_sound(job.advanced(before, step)) and job.is_at(job.advanced(before, step), step)
-
-  unfold job.advanced(before, step)
-  prove job.is_at(job.advanced(before, step), step)
 }
 
 proof fn recut_is_sound(job: Job, moved: Layout, step: Int) {
@@ -29,8 +26,6 @@ pub proof fn Job.steps_from_shares(self, step: Int, node: Int) {
     }
 
   before = @after(step)
-  unfold @after(0)
-  unfold @advanced(before, step)
   if step == 0 {
     releases_by_id(self, before.rectangles, node, @search.particles)
   } else {
@@ -64,7 +59,6 @@ proof fn advances_shares(search: Search, rectangles: [Rectangle], earlier: [Move
 pub proof fn Job.recuts_from_shares(self, moved: Layout, node: Int) {
   claim @recut(moved).brought_by(node) == moved.share(node)
 
-  unfold @recut(moved)
   recuts_shares(@recut(moved).rectangles, moved.moves, node)
 }
 
@@ -96,7 +90,6 @@ pub proof fn narrows(
   require every move in layout.moves { has(move) == (had(move) and keeps(move.particle)) }
   claim is_permutation(particles.filter(keeps), layout.moves.filter(has).map(move => move.particle))
 
-  permutation_filter(particles, layout.moves.filter(had).map(move => move.particle), keeps)
   filters_twice(layout.moves, had, keeps, has)
 }
 
@@ -150,13 +143,6 @@ pub proof fn adds_up(moves: [Move], counts: [Int], is_chosen: fn(Move) -> Bool) 
   if counts.size == 0 { return }
   last = counts.size - 1
   adds_up(moves, counts[..last], is_chosen)
-  joins(
-    moves,
-    move => move.to,
-    move => 0 <= move.to < last and is_chosen(move),
-    move => move.to == last and is_chosen(move),
-    move => 0 <= move.to < counts.size and is_chosen(move),
-  )
 }
 
 // So do their lists.
@@ -192,7 +178,6 @@ pub proof fn Job.recuts_in_place(self, moved: Layout) {
   claim @recut(moved).afloat() == moved.afloat()
   claim @recut(moved).rectangles == bisection(@search.sea.area(), @policy.nodes, moved.afloat())
 
-  unfold @recut(moved)
   keeps_afloat(@recut(moved).rectangles, moved.moves)
 }
 

@@ -22,7 +22,6 @@ proof fn stages_are_called_for(job: Job, resumed: Int, number: Int) {
   claim stage.completed >= resumed and (stage.act is :restoring) == (number <= 1)
   claim if stage.act is :adopting | :regathering { job.calls_for_recut(job.moved(stage.completed)) }
 
-  unfold nth_stage(job, resumed, number)
   if number > 1 { stages_are_called_for(job, resumed, number - 1) }
 }
 
@@ -39,11 +38,5 @@ pub proof fn takes_up(job: Job, last: Round, round: Round) {
     else => layout_in(job, round) == layout_in(job, last)
   }
 
-  step = stage_of(job, last).completed
   keeps_to_model(job, last)
-  unfold nth_stage(job, round.resumed, round.number)
-  unfold layout_in(job, last)
-  unfold layout_in(job, round)
-  unfold job.after(step + 1)
-  unfold job.calls_for_recut(job.moved(step))
 }

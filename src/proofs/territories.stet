@@ -16,8 +16,6 @@ pub proof fn order_is_ignored(area: Rectangle, nodes: Int, a: [Point], b: [Point
   (start, end) = area.span(axis)
   at = max(start, min(line_among(coordinates(a, axis), start, end, nodes), end))
   (low, high) = if start <= end { area.split(axis, at) } else { (area, area) }
-  permutation_filter(a, b, point => point.along(axis) < at)
-  permutation_filter(a, b, point => point.along(axis) >= at)
   order_is_ignored(
     low,
     nodes / 2,
@@ -36,8 +34,6 @@ proof fn same_coordinates(a: [Point], b: [Point], axis: Axis) {
   require is_permutation(a, b)
   claim coordinates(a, axis) == coordinates(b, axis)
 
-  unfold coordinates(a, axis)
-  unfold coordinates(b, axis)
   permutation_map(a, b, point => point.along(axis))
   permutation_sorted(coordinates(a, axis), coordinates(b, axis), (x, y) => x < y)
 }
@@ -57,7 +53,6 @@ proof fn are_in_order(sorted: [Point], points: [Point], axis: Axis) {
   claim coordinates(points, axis) == sorted.map(point => point.along(axis))
 
   same_coordinates(sorted, points, axis)
-  unfold coordinates(sorted, axis)
   permutation_sorted(
     coordinates(sorted, axis),
     sorted.map(point => point.along(axis)),
@@ -70,7 +65,4 @@ proof fn are_divided(sorted: [Point], points: [Point], axis: Axis, at: Int, low_
   require every i, point in sorted { (point.along(axis) < at) == (i < low_points) }
   claim is_permutation(sorted[..low_points], points.filter(point => point.along(axis) < at))
   claim is_permutation(sorted[low_points..], points.filter(point => point.along(axis) >= at))
-
-  permutation_filter(sorted, points, point => point.along(axis) < at)
-  permutation_filter(sorted, points, point => point.along(axis) >= at)
 }

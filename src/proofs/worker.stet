@@ -84,12 +84,6 @@ proof fn prepares(worker: Worker, order: Order) {
   }
 
   keeps_to_model(worker.job, worker.round)
-  unfold layout_in(worker.job, worker.round)
-  if order is :gather(senders) {
-    starts_gathering(layout, worker.id, worker.particles, senders)
-  }
-
-  if order is :survey { surveys(worker.particles, layout.share(worker.id)) }
 }
 
 proof fn starts_round(worker: Worker, round: Round, order: Order) {
@@ -106,11 +100,6 @@ proof fn starts_round(worker: Worker, round: Round, order: Order) {
   keeps_to_model(job, round)
   job.steps_from_shares(step, worker.id)
   job.recuts_from_shares(layout_in(job, worker.round), worker.id)
-  permutation_map(
-    worker.particles,
-    layout_in(job, worker.round).share(worker.id),
-    each => each.later(job.search),
-  )
 }
 
 proof fn picks_parcel(worker: Worker, outbox: Outbox, to: Int) {
@@ -128,11 +117,9 @@ proof fn picks_parcel(worker: Worker, outbox: Outbox, to: Int) {
     )
   }
 
-  unfold worker.is_right()
   keeps_to_model(job, outbox.round)
   if from == to or not (0 <= to < layout.rectangles.size) { return }
   home = layout.rectangles[to]
-  job.has_one_home(layout, to)
   narrows(
     layout,
     leavers,
@@ -173,18 +160,6 @@ proof fn adds_parcel(
     move => move.from == from and move.to == node,
     move => move.to == node and not names(rest, move.from),
   )
-  joins(
-    layout.moves,
-    move => move.particle,
-    move => move.to == node and move.from != node and not names(awaited, move.from),
-    move => move.from == from and move.to == node,
-    move => move.to == node and move.from != node and not names(rest, move.from),
-  )
-}
-
-proof fn starts_gathering(layout: Layout, node: Int, particles: [Particle], senders: [Int]) {
-  require is_permutation(particles, layout.between(node, node)), are_senders(layout, node, senders)
-  claim is_gathering(layout, node, particles, senders, 0)
 }
 
 proof fn ends_gathering(layout: Layout, node: Int, particles: [Particle], arrived: Int) {
@@ -211,7 +186,6 @@ proof fn sorts_out(job: Job, layout: Layout, node: Int, particles: [Particle]) {
   )
 
   own = layout.rectangles[node]
-  job.has_one_home(layout, node)
   narrows(
     layout,
     particles,
@@ -257,22 +231,6 @@ proof fn releases_next(job: Job, node: Int, id: Int) {
   }
 }
 
-proof fn surveys(particles: [Particle], share: [Particle]) {
-  require is_permutation(particles, share)
-  claim is_permutation(
-    particles.filter(each => each.is_afloat()).map(each => each.at),
-    share.filter(each => each.fate == :afloat).map(each => each.at),
-  )
-
-  permutation_filter(particles, share, each => each.is_afloat())
-  filter_same(share, each => each.is_afloat(), each => each.fate == :afloat)
-  permutation_map(
-    particles.filter(each => each.is_afloat()),
-    share.filter(each => each.is_afloat()),
-    each => each.at,
-  )
-}
-
 proof fn has_afloat(job: Job, layout: Layout, node: Int, particles: [Particle]) {
   require job.is_sound(layout),
     0 <= node < job.policy.nodes,
@@ -283,7 +241,6 @@ proof fn has_afloat(job: Job, layout: Layout, node: Int, particles: [Particle]) 
   )
 
   home = layout.rectangles[node]
-  job.has_one_home(layout, node)
   filter_all(layout.moves, _ => true)
   narrows(
     layout,
