@@ -5,12 +5,12 @@ import ./geometry { Rectangle }
 import ./handoff
 import ./lockstep { Standing }
 import ./model { Job, Layout, joins, narrows }
+import ./particle { Particle, Search, path, release }
+import ./protocol { Census, Envelope, Order, Report, Round, leader_id }
 import ./script {
   are_senders, is_right, is_right_order, is_right_report, keeps_to_model, layout_in, names,
   stage_of, takes_up,
 }
-import ./particle { Particle, Search, path, release }
-import ./protocol { Census, Envelope, Order, Report, Round, leader_id }
 import ./shelf { Shelf }
 import ./tally { Tally }
 import ./territories { NodeId, Territories }
