@@ -39,6 +39,7 @@
   particles that were made on one node for another.
 - A particle is carried from the last sighting to where it's released, so it may beach or leave the
   area in step 0. A sighting that's on land or off the grid is refused.
+- A grid is refused if its width or height in centimeters wouldn't fit in 63 bits.
 - Beached and out-of-area particles stay with the node that moved them last. The map shows a beached
   one in the land cell that it struck.
 - It's calm before the first wind, and a step uses the wind that blows as it begins.

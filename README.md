@@ -51,37 +51,55 @@ src/protocol.stet describes the rounds. A node's rules are in node.stet, worker.
 0, leader.stet. cluster.stet runs them on the simulated network, with the crashes of crashes.stet.
 particle.stet moves one particle, along a straight line from course.stet.
 
+Four files are only for proofs. model.stet says what a search should come to, with no messages or
+disks. script.stet says what each round's messages should hold, and lockstep.stet why they come in
+their turn. guarantees.stet has the results, and is the one to read first. Lemmas are in src/proofs.
+
 ## What's proved, and what isn't
 
-Proved, for any input on which the code doesn't panic:
+**Proved of every run that finishes,** for any sea, node count and threshold, whatever messages are
+lost, repeated or delayed, and whichever nodes crash when:
 
-- Every cut gives each spot of the area to exactly one rectangle.
-- A recut is planned only if the loads that it's given exceed the threshold, and it leaves every
-  rectangle with fewer of the surveyed particles than the busiest had. That the leader gives it the
-  true loads, and does recut when that would help, is only tested.
-- In a step a node drifts each of its particles once, and in a step or a recut it keeps each or sets
-  it aside, never both. Each one that's set aside in the area falls in exactly one node's parcel.
-- A repeated or outdated order changes nothing in a running worker. An awaited parcel is added
-  whole, and is then no longer awaited. Any other changes nothing.
-- A tally counts each particle under one fate. After a step, a particle is afloat only on water,
-  beached only on land and out of area only off the grid. Drifting never moves the last two again.
-  Finding the cell under a point is only tested.
-- A particle that's carried from water along a straight course crosses no land. If it beaches, that's
-  in a land cell that the course meets, and it has entered no other before. It's out of area only if
-  the course ends off the grid, and if it stays afloat it goes all the way. What happens where a
-  course only touches land at a corner is only tested.
+- Every particle ends just where it would if it were followed by itself on one machine.
+- Faults don't change the history. At each step its fates are one machine's and add up to the number
+  released, and its loads are the numbers afloat in the nodes' rectangles. *Passed* and *moved*
+  count the particles that changed nodes.
+- There's a recut just when the true loads exceed the threshold and the new cut would leave every
+  node with fewer than the busiest had. The loads after it are the planned ones.
+- Every cut gives each spot of the area to exactly one rectangle. Once a node has gathered its
+  newcomers, it has afloat just the particles that are in its own rectangle, each once.
+- Every save holds just the node's share at that step. The leader counts one only when all nodes
+  have made it, and a restore never finds it missing.
 
-Checked on every run, which panics sooner than print a wrong map:
+**Proved of each call that returns:**
 
-- At each completed step, afloat, beached and out-of-area add up to the number released.
-- The final cloud has each particle exactly once, and those afloat have drifted every step.
+- At the release and in each step, a particle's straight course crosses no land, and doesn't get
+  between two land cells that meet at a corner. If the particle stays afloat, it's on water at the
+  course's end. It's out of area only if the course ends off the grid. It beaches only in the first
+  land cell that the course enters or ends in, or in the east or west one of two that close a
+  corner. Once it has beached or left the area, it never moves again.
+- A release's course starts at the sighting and stays within its radius. A step's starts where the
+  particle is, and is within the turbulence of its cell's current plus its leeway in the latest wind
+  to have begun. How a leeway turns a wind into a push is only tested.
+- The density map counts, in each cell, just the particles that it's given which lie there.
 
-Only tested:
+**Checked on every run,** which panics sooner than print a wrong map:
 
-- That the cluster as a whole matches one machine, particle by particle at each step, and that faults
-  change neither the map nor the history. The tests mix loss, repeats, delays and crashes at random,
-  crash nodes before every event of a small run, and replay old messages.
-- That a course gets past one land cell at a corner, and never between two. The tests compare every
-  short course, among every pattern of land, with a plain model of the line.
-- Which course the release, currents, wind and eddies give a particle, how even a cut is, and the
-  input and output.
+- The final cloud has each id once and in order, and those afloat have drifted every step. The proof
+  that it's one machine's relies on this check for the order and number of the ids.
+- The fates add up at each step and are the same after a recut. No proof relies on these two.
+
+**Only tested:**
+
+- That a run finishes: it doesn't panic, loop or give up without cause, and the leader repeats and
+  restores when it should. The tests mix loss, repeats, delays and crashes at random, crash nodes
+  before every event of a small run, and replay old messages.
+- How even a cut is. The proofs only show that it's the bisection that territories.stet describes,
+  whatever the order of the points.
+- That the random draws are spread as they should be, and that the network and the crashes are as
+  bad as was asked.
+- All that comes before the run and after it: reading the sea and the options, passing the cloud to
+  the map, and the text, CSV and SVG.
+
+The proofs take a simulated disk never to fail, and the network never to alter or invent a message.
+They share with the code the few lines that say what a rectangle, the area and a cell's ground are.
