@@ -1,6 +1,7 @@
 import ./balance
 import ./network { Percent }
 import ./samples { on_one_machine, whirlpool }
+import ./sea { Sea }
 import ./tally { Tally }
 import ./worker { Worker }
 
@@ -170,6 +171,16 @@ test "any nodes may crash at any moment, briefly or for long" {
     expect outcome.cloud == expected.cloud and outcome.history == expected.history
     undisturbed.next_event()
   }
+}
+
+test "a crash in every step, on a lossy network, costs only time" {
+  pond = Sea { ..samples.charted(["."]), step_s: 1, turbulence: 5 }
+  search = Search { sea: pond, particles: 30, steps: 300, seed: 1 }
+  policy = Policy { nodes: 3, threshold: 50, save_every: 1000 }
+  crashes = List.filled_by(search.steps, step => Crash { node: 1 + step % 2, step })
+  outcome = run(search, policy, Faults { flaws: Flaws { loss: 30 }, crashes })
+  expect outcome.cloud == on_one_machine(search, search.steps)
+  expect outcome.history == run(search, policy, Faults {}).history
 }
 
 test "a crash costs only the steps since the last save" {
