@@ -154,15 +154,11 @@ test "heavy loss sends the nodes back to saved steps, and they still finish" {
   expect watched_run(whirlpool_search(25, seed: 1), policy, faults).effort.restores > 0
 }
 
-test "any nodes may crash at any moment, briefly or for long" {
-  victims: List<NodeId> = each([0], [1], [2], [1, 2], [0, 1, 2])
-  downtime = each(1ms, 900ms)
-  search = Search { ..whirlpool_search(20, seed: 1), steps: 4 }
-  policy = Policy { nodes: 3, threshold: 10, save_every: 2 }
-  expected = watched_run(search, policy)
+// Crashes the victims before each of the events that are left, in a copy of the run for each.
+fn expect_survives(take undisturbed: Cluster, victims: [NodeId], downtime: Duration) {
+  expected = watched_run(undisturbed.search, undisturbed.policy)
   expect expected.history[1..].any(entry => entry.recut is not none)
 
-  var undisturbed = Cluster.new(search, policy, Faults {})
   while undisturbed.outcome() is none {
     var cluster = copy undisturbed
     for id in victims { cluster.crash(id, downtime) }
@@ -171,6 +167,32 @@ test "any nodes may crash at any moment, briefly or for long" {
     expect outcome.cloud == expected.cloud and outcome.history == expected.history
     undisturbed.next_event()
   }
+}
+
+test "any nodes may crash at any moment, briefly or for long" {
+  victims: List<NodeId> = each([0], [1], [2], [1, 2], [0, 1, 2])
+  search = Search { ..whirlpool_search(20, seed: 1), steps: 4 }
+  policy = Policy { nodes: 3, threshold: 10, save_every: 2 }
+  expect_survives(Cluster.new(search, policy, Faults {}), victims, downtime: each(1ms, 900ms))
+}
+
+// Lets the leader's wait run out, which doubles it. All that it sends meanwhile is lost.
+fn Cluster.time_out(edit self) {
+  while @leader()?.round.number == 1 { @next_event() }
+  epoch = @leader()?.ledger.epoch
+  while @leader()?.ledger.epoch == epoch {
+    if edit @machines[leader_id] is :up(head) { _ = head.tick(@search) }
+  }
+}
+
+test "no crash is left to the leader's wait, which may be longer than the hour that it allows" {
+  victims: List<NodeId> = each([1], [2], [1, 2])
+  search = Search { ..whirlpool_search(20, seed: 1), steps: 4 }
+  policy = Policy { nodes: 3, threshold: 10, save_every: 100 }
+  var cluster = Cluster.new(search, policy, Faults {})
+  while cluster.completed() < 2 { cluster.next_event() }  // The last save is behind it.
+  for _ in 0..14 { cluster.time_out() }  // 400 ms, doubled 14 times, is 109 minutes.
+  expect_survives(cluster, victims, downtime: each(1ms, 900ms))
 }
 
 test "a crash in every step, on a lossy network, costs only time" {
