@@ -47,7 +47,8 @@
 - Node 0 always leads. While it's down the others wait, and a crashed node is back within a
   simulated second. A crash of a node that's already down does nothing, and isn't counted.
 - The leader repeats an order every 100 ms. It restores the last save if a node says that it has
-  crashed, or after about half a second of waiting. That wait doubles each time that it runs out,
-  and halves at each save. It gives up if one round takes a simulated hour, as with `--loss 97`.
+  crashed, which one does whenever it's sent an order or asked for its leavers, or after about half
+  a second of waiting. That wait doubles each time that it runs out, and halves at each save. It
+  gives up if one round takes a simulated hour, as with `--loss 95`.
 - What a node sends to itself is never lost, and isn't counted as a message.
 - `--out` replaces its three files one at a time, each of them whole.

@@ -157,8 +157,11 @@ pub fn Leader.on_report(
     @rightly_sends(result) and (old self).lead().may_become(@lead(), @job, heard)
   }
 
-  if round != @round or @reports.has(from) { return [] }
+  if round != @round { return [] }
+
+  // Even a node that has reported may have lost what others still have to fetch.
   if report is :crashed { return @restore(search) }
+  if @reports.has(from) { return [] }
 
   @reports[from] = report
   if @reports.size < @policy.nodes { return [] }

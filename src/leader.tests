@@ -52,6 +52,12 @@ test "word of a crash brings a restore at once, unless it's about an earlier rou
   expect head.ledger.epoch == 2
 }
 
+test "word of a crash counts even from a node that has reported" {
+  var head = started()
+  _ = head.hear(1, :done)
+  expect head.hear(1, :crashed).size == 2 and head.ledger.epoch == 2
+}
+
 test "the wait before a restore doubles each time that it runs out, and halves at a save" {
   var head = started()
   expect [head.time_out(), head.time_out(), head.time_out()] == [4, 8, 16]

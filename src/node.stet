@@ -6,7 +6,7 @@ import ./leader { Leader, Ledger, Policy }
 import ./lockstep { Lead, Standing }
 import ./model { Job }
 import ./particle { Search }
-import ./protocol { Envelope, Order, leader_id }
+import ./protocol { Envelope, Order, Round, leader_id }
 import ./script { is_right, keeps_to_model }
 import ./shelf { Shelf }
 import ./territories { NodeId }
@@ -68,7 +68,7 @@ pub fn Node.receive(edit self, search: Search, envelope: Envelope) -> List<Envel
 
   match envelope.message {
     :order(order) => @on_order(search, envelope, order)
-    :fetch => @worker?.on_fetch(envelope) else []
+    :fetch => @worker?.on_fetch(envelope) else @report_crash(envelope.round)
     :parcel(parcel) => {
       edit worker = @worker else return []
       worker.on_parcel(envelope.from, envelope.round, parcel)
@@ -102,6 +102,11 @@ fn Node.on_order(edit self, search: Search, envelope: Envelope, order: Order) ->
     @worker = Worker.new(@job, @id, territories)
   }
 
-  edit worker = @worker else return [envelope.reply(:report(:crashed))]
+  edit worker = @worker else return @report_crash(envelope.round)
   worker.on_order(search, edit @shelf, envelope.round, order)
+}
+
+// What it says when it's asked for anything that it lost in a crash, whoever asks.
+fn Node.report_crash(self, round: Round) -> List<Envelope> {
+  [Envelope { from: @id, to: leader_id, round, message: :report(:crashed) }]
 }

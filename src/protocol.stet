@@ -10,7 +10,9 @@
 // repeat by sending its own messages again, without doing the work again.
 //
 // Every so often all nodes save their particles. If a node crashes or a round can't be finished,
-// the leader begins a new epoch, in which they all restore the last step that they all saved.
+// the leader begins a new epoch, in which they all restore the last step that they all saved. A
+// node that has crashed tells the leader as soon as it gets an order or a fetch, so no crash is
+// left for the timer to find.
 import ./balance { Recut }
 import ./geometry { Point }
 import ./particle { Particle }
