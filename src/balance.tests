@@ -29,3 +29,8 @@ test "there's no recut where none would help" {
   expect recut_loads([1, 2, 60], threshold: 0) is none
   expect recut_loads([7, 7, 7, 7], threshold: 0) is none
 }
+
+test "a pile of particles on one spot doesn't prevent a recut, whichever side it's on" {
+  expect recut_loads([7, 7, 9, 9, 9], threshold: 50) == [2, 3]
+  expect recut_loads([7, 7, 7, 9, 9], threshold: 50) == [3, 2]
+}

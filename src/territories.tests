@@ -49,3 +49,8 @@ test "a line of points is cut across" {
   points = List.filled_by(8, y => Point { x: 3, y })
   expect Territories.cut(square, 4, points).loads(points) == [2, 2, 2, 2]
 }
+
+test "a column of points is cut across, even if two strays make the cloud wider than it's tall" {
+  points = [(0, 3), (7, 4), (3, 2), (3, 3), (3, 4), (3, 5)].map(((x, y)) => Point { x, y })
+  expect Territories.cut(square, 2, points).loads(points) == [3, 3]
+}
