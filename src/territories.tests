@@ -39,6 +39,28 @@ test "without ties, no node gets more than its share, rounded up" (
   expect loads.max() == Int(count).ceil_div(nodes)
 }
 
+// What the busiest node would have if each side of a line were shared evenly by its half of them.
+fn busiest_at_best(nodes: Nodes, low: Int, high: Int) -> Int {
+  max(low.ceil_div(nodes / 2), high.ceil_div(nodes - nodes / 2))
+}
+
+// Each half is cut in the same way, so what holds of the first line holds of them all.
+test "however the points are piled, no line would share them better than the one that's cut" (
+  nodes: Nodes,
+  piles: List<(Small, Small, Small)>,
+) {
+  if nodes == 1 { return }
+  points = piles.flat_map(((x, y, height)) => List.filled(height, Point { x, y }))
+  loads = Territories.cut(square, nodes, points).loads(points)
+  chosen = busiest_at_best(nodes, loads[..nodes / 2].sum(), loads[nodes / 2..].sum())
+  for axis in Axis.all {
+    for line in 0..=8 {
+      low = points.count(point => point.along(axis) < line)
+      expect chosen <= busiest_at_best(nodes, low, points.size - low)
+    }
+  }
+}
+
 test "the order of the points doesn't matter" (nodes: Nodes, spots: List<(Small, Small)>) {
   points = spots.map(((x, y)) => Point { x, y })
   expect Territories.cut(square, nodes, points).rectangles
