@@ -34,6 +34,9 @@
 - Imbalance is how far the busiest node is above an even share of the particles that are afloat, in
   percent. Beached and out-of-area particles take no work, so they don't count.
 - A recut is skipped if it wouldn't lighten the busiest node, as with 3 particles on 4 nodes.
+- A cut halves the nodes again and again, each time by the line that shares the particles best.
+  Particles on one spot can't be parted, and lines are chosen one at a time, so a cloud that's
+  piled on a few spots may be left uneven.
 - A lost message is first sent again, and the nodes restore a saved step only if that keeps failing.
 - Step 0 is the release. Nodes start with even shares of the area, and its `passed` counts the
   particles that were made on one node for another.

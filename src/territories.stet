@@ -21,14 +21,14 @@ pub spec fn tile(rectangles: [Rectangle], area: Rectangle) -> Bool {
   }
 }
 
-// Gives each node an even share of the points, as far as ties allow, or of the area if there are
-// none. The order of the points doesn't matter.
-pub fn Territories.cut(area: Rectangle, nodes: Count, take points: List<Point>) -> Territories {
+// Gives each node an even share of the points, or of the area if there are none. Where points tie,
+// each line comes as near to that as one can. The order of the points doesn't matter.
+pub fn Territories.cut(area: Rectangle, nodes: Count, points: [Point]) -> Territories {
   require points.all(point => area.has(point))
   claim result.area == area and result.rectangles.size == nodes
   claim result.rectangles == bisection(area, nodes, points)
 
-  Territories { area, rectangles: Frozen.of(bisect(area, nodes, edit points)) }
+  Territories { area, rectangles: Frozen.of(bisect(area, nodes, points)) }
 }
 
 // The same cut, worked out from nothing but the points' coordinates in order.
@@ -40,7 +40,7 @@ pub spec fn bisection(area: Rectangle, nodes: Int, points: [Point]) -> [Rectangl
 
   if nodes <= 1 { return [area] }
 
-  axis = if extent(area, points, :x) >= extent(area, points, :y) { Axis.x } else { Axis.y }
+  axis = axis_among(area, nodes, points)
   (start, end) = area.span(axis)
   at = max(start, min(line_among(coordinates(points, axis), start, end, nodes), end))
   (low, high) = if start <= end { area.split(axis, at) } else { (area, area) }
@@ -76,12 +76,42 @@ spec fn extent(area: Rectangle, points: [Point], axis: Axis) -> Int {
   coordinates(points, axis)[points.size - 1] + 1 - coordinates(points, axis)[0]
 }
 
+spec fn axis_among(area: Rectangle, nodes: Int, points: [Point]) -> Axis {
+  require nodes >= 2
+
+  by_x = load_at(gap_among(coordinates(points, :x), nodes), points.size, nodes)
+  by_y = load_at(gap_among(coordinates(points, :y), nodes), points.size, nodes)
+  is_wide = extent(area, points, :x) >= extent(area, points, :y)
+  if by_x < by_y or (by_x == by_y and is_wide) { :x } else { :y }
+}
+
 spec fn line_among(places: [Int], start: Int, end: Int, nodes: Int) -> Int {
   require nodes >= 2
 
   if places.size == 0 { return start + (end - start) / nodes * (nodes / 2) }
-  before = places.size * (nodes / 2) / nodes
-  ((if before == 0 { start } else { places[before - 1] }) + places[before]).ceil_div(2)
+  before = gap_among(places, nodes)
+  ((places.get(before - 1) else start) + (places.get(before) else end)).ceil_div(2)
+}
+
+spec fn gap_among(places: [Int], nodes: Int) -> Int {
+  require nodes >= 2
+
+  if places.size == 0 { return 0 }
+  pivot = places[places.size * (nodes / 2) / nodes]
+  (below, through) = (places.count(place => place < pivot), places.count(place => place <= pivot))
+  if load_at(through, places.size, nodes) < load_at(below, places.size, nodes) {
+    through
+  } else {
+    below
+  }
+}
+
+spec fn load_at(before: Int, total: Int, nodes: Int) -> Int {
+  opaque
+
+  require nodes >= 2
+
+  max(before.ceil_div(nodes / 2), (total - before).ceil_div(nodes - nodes / 2))
 }
 
 pub fn Territories.owner(self, point: Point) -> NodeId {
@@ -93,83 +123,80 @@ pub fn Territories.loads(self, points: [Point]) -> List<Int> {
   @rectangles.map(each => points.count(point => each.has(point)))
 }
 
-fn bisect(area: Rectangle, nodes: Count, edit points: [Point]) -> List<Rectangle> {
+fn bisect(area: Rectangle, nodes: Count, points: [Point]) -> List<Rectangle> {
   claim result.size == nodes and tile(result, area)
-  claim result == bisection(area, nodes, old points)
+  claim result == bisection(area, nodes, points)
 
   if nodes == 1 { return [area] }
 
-  low_nodes = nodes / 2
-  axis = longer_axis(bounds(points) else area)
-  proof if points.size > 0 {
-    has_ends(points, :x)
-    has_ends(points, :y)
-  }
-
-  prove (axis == :x) == (extent(area, points, :x) >= extent(area, points, :y))
-  points.sort_by_int(point => point.along(axis))
-  proof are_in_order(points, old points, axis)
-  at = dividing_line(area, axis, points, low_nodes, nodes)
-  prove at == line_among(coordinates(old points, axis), area.span(axis).0, area.span(axis).1, nodes)
+  // Of two lines that share the points as well, the one across the longer side is shorter, so fewer
+  // particles cross it.
+  (x, y) = (best_line(area, :x, nodes, points), best_line(area, :y, nodes, points))
+  Line { axis, at, .. } = if (x.busiest, -x.spread) <= (y.busiest, -y.spread) { x } else { y }
   (low, high) = area.split(axis, at)
-  low_points = points.partition_point(point => point.along(axis) < at)
-  proof {
-    are_divided(points, old points, axis, at, low_points)
-    order_is_ignored(
-      low,
-      low_nodes,
-      points[..low_points],
-      (old points).filter(point => point.along(axis) < at),
-    )
-    order_is_ignored(
-      high,
-      nodes - low_nodes,
-      points[low_points..],
-      (old points).filter(point => point.along(axis) >= at),
-    )
-    unfold bisection(area, nodes, old points)
-  }
-
-  bisect(low, low_nodes, edit points[..low_points])
-    + bisect(high, nodes - low_nodes, edit points[low_points..])
+  proof unfold bisection(area, nodes, points)
+  bisect(low, nodes / 2, points.filter(point => point.along(axis) < at))
+    + bisect(high, nodes - nodes / 2, points.filter(point => point.along(axis) >= at))
 }
 
-// Where to cut so that `part` in every `whole` of the sorted points come before the line. It runs
-// midway between two of them, which leaves both some room to drift.
-fn dividing_line(area: Rectangle, axis: Axis, points: [Point], part: Count, whole: Count) -> Int {
+// A line across an axis, with half of the nodes before it, rounded down.
+data Line {
+  axis: Axis,
+  at: Int,
+  busiest: Int,  // the least that it leaves the busiest node
+  spread: Int,   // how far the points reach along the axis, or the area if there are none
+}
+
+// It runs midway between two of the points, which leaves both some room to drift.
+fn best_line(area: Rectangle, axis: Axis, nodes: Count, points: [Point]) -> Line {
+  require nodes >= 2
+  spec sorted = coordinates(points, axis)
+  claim result == Line {
+    axis,
+    at: line_among(sorted, area.span(axis).0, area.span(axis).1, nodes),
+    busiest: load_at(gap_among(sorted, nodes), points.size, nodes),
+    spread: extent(area, points, axis),
+  }
+
   (start, end) = area.span(axis)
-  if points.is_empty() { return start + (end - start) / whole * part }
-
-  before = points.size * part / whole
-  last_low = if before == 0 { start } else { points[before - 1].along(axis) }
-  (last_low + points[before].along(axis)).ceil_div(2)
-}
-
-// Cutting across the longer side keeps borders short, so that few particles cross them.
-fn longer_axis(box: Rectangle) -> Axis {
-  if box.east - box.west >= box.north - box.south { :x } else { :y }
-}
-
-fn bounds(points: [Point]) -> Rectangle? {
-  claim (result is none) == points.is_empty()
-  claim if result is some(box) {
-    (every point in points { box.has(point) })
-      and (any point in points { point.x == box.west })
-      and (any point in points { point.x == box.east - 1 })
-      and (any point in points { point.y == box.south })
-      and (any point in points { point.y == box.north - 1 })
+  if points.is_empty() {
+    at = start + (end - start) / nodes * (nodes / 2)
+    proof unfold load_at(0, 0, nodes)
+    return Line { axis, at, busiest: 0, spread: end - start }
   }
 
-  first = try points.first()
-  var box = Rectangle { west: first.x, south: first.y, east: first.x + 1, north: first.y + 1 }
-  for point in points {
-    box = Rectangle {
-      west: min(box.west, point.x),
-      south: min(box.south, point.y),
-      east: max(box.east, point.x + 1),
-      north: max(box.north, point.y + 1),
-    }
+  var places = points.map(point => point.along(axis))
+  places.sort_by_int(place => place)
+  proof permutation_sorted(sorted, places, (a, b) => a < b)
+  before = best_gap(places, nodes)
+  last_low = if before == 0 { start } else { places[before - 1] }
+  Line {
+    axis,
+    at: (last_low + places[before]).ceil_div(2),
+    busiest: least_busiest(before, places.size, nodes),
+    spread: places[places.size - 1] + 1 - places[0],
   }
+}
 
-  box
+// How many of the sorted places go before the line. It can't part those that tie, so it passes on
+// the better side of the ones at an even share.
+fn best_gap(places: [Int], nodes: Count) -> Int {
+  require nodes >= 2, not places.is_empty()
+  claim result == gap_among(places, nodes)
+
+  total = places.size
+  pivot = places[total * (nodes / 2) / nodes]
+  (below, through) = (places.count(place => place < pivot), places.count(place => place <= pivot))
+  if least_busiest(through, total, nodes) < least_busiest(below, total, nodes) {
+    through
+  } else {
+    below
+  }
+}
+
+fn least_busiest(before: Int, total: Int, nodes: Count) -> Int {
+  require nodes >= 2
+  claim result == load_at(before, total, nodes) by { unfold load_at(before, total, nodes) }
+
+  max(before.ceil_div(nodes / 2), (total - before).ceil_div(nodes - nodes / 2))
 }
