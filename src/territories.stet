@@ -161,7 +161,6 @@ fn best_line(area: Rectangle, axis: Axis, nodes: Count, points: [Point]) -> Line
   (start, end) = area.span(axis)
   if points.is_empty() {
     at = start + (end - start) / nodes * (nodes / 2)
-    proof unfold load_at(0, 0, nodes)
     return Line { axis, at, busiest: 0, spread: end - start }
   }
 
@@ -196,7 +195,7 @@ fn best_gap(places: [Int], nodes: Count) -> Int {
 
 fn least_busiest(before: Int, total: Int, nodes: Count) -> Int {
   require nodes >= 2
-  claim result == load_at(before, total, nodes) by { unfold load_at(before, total, nodes) }
+  claim result == load_at(before, total, nodes)
 
   max(before.ceil_div(nodes / 2), (total - before).ceil_div(nodes - nodes / 2))
 }
