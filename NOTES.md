@@ -2,6 +2,13 @@
 
 ## Open questions about the spec
 
+- **May the wind's push be made exact, though that moves every particle in a wind?** Today it's
+  rounded toward zero to whole cm/s along each axis, so rafts sail too slowly, and at only a few
+  speeds. A wind of 24 cm/s moves none. In 48 hours, one of 99 cm/s should carry them 3.4 to 6.8 km,
+  but leaves them at just 1.7, 3.5 and 5.2 km. With no turbulence, even 300 cm/s leaves empty
+  stripes in the map. On the example strait, about 2% too many beach. Multiplying by `step_s` before
+  rounding would mend it, and is recommended. It's left because the owner asked that a particle
+  which nothing stops end where it does today, and the eighth case in examples.jsonl would change.
 - **Does a course that ends exactly on a corner pass through it?** Here it goes as far as the cell
   that the corner belongs to, the one to its north-east, and beaches there if that's land. Only a
   course that comes from the south-west has to get between two cells to do so, and two of land stop

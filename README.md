@@ -43,7 +43,8 @@ Numbers are whole. Speeds are in cm/s, as `[east, north]`. The rows of `currents
 south, `null` is land, and `last_seen` is measured from the south-west corner. Each wind blows until
 the next. In each step a particle moves with its cell's current, its own 2 to 4% of the wind (and up
 to 1% across it), and a random eddy of up to `turbulence` along each axis. It goes there in a
-straight line, and beaches in the first land cell that the line enters.
+straight line, and beaches in the first land cell that the line enters. The wind's push is rounded
+toward zero to whole cm/s, so a light wind counts for less than it should: see NOTES.md.
 
 ## The code
 
@@ -93,13 +94,15 @@ lost, repeated or delayed, and whichever nodes crash when:
 
 - That a run finishes: it doesn't panic, loop or give up without cause, and the leader repeats and
   restores when it should. The tests mix loss, repeats, delays and crashes at random, crash nodes
-  before every event of a small run, and replay old messages.
-- How even a cut is. The proofs only show that it's the bisection that territories.stet describes,
-  whatever the order of the points.
+  before every event of a small run, even after a long outage, and replay old messages.
+- How even a cut is, and so whether a skipped recut could have helped. The proofs only show that
+  it's the bisection that territories.stet describes, whatever the order of the points. The tests
+  compare its line with every other that could be drawn.
 - That the random draws are spread as they should be, and that the network and the crashes are as
   bad as was asked.
 - All that comes before the run and after it: reading the sea and the options, passing the cloud to
   the map, and the text, CSV and SVG.
 
 The proofs take a simulated disk never to fail, and the network never to alter or invent a message.
-They share with the code the few lines that say what a rectangle, the area and a cell's ground are.
+They share with the code the few lines that say what a rectangle, the area and a cell's ground are,
+where the sighting is, and where a course ends.
