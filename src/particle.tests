@@ -1,5 +1,5 @@
 import ./samples { charted, flowing, on_one_machine, whirlpool }
-import ./sea { Ground, Wind }
+import ./sea { Ground, StepSeconds, Velocity, Wind }
 
 fn cloud(sea: Sea, steps: Steps, particles: Count = 1, seed: Int = 1) -> List<Particle> {
   on_one_machine(Search { sea, particles, steps, seed }, steps)
@@ -43,6 +43,33 @@ test "a raft sails at 2 to 4% of the wind, and up to 1% across it" {
   across = moves.map(((x, y)) => (y * east - x * north) / 1000)
   expect (along.min(), along.max()) == (2000, 4000)
   expect (across.min(), across.max()) == (-1000, 1000)
+}
+
+// How far a steady wind carries each raft, over still water that has no shore within reach.
+fn sailed(toward: Velocity, step_s: StepSeconds, steps: Steps) -> List<Point> {
+  sea = Sea {
+    ..charted(["."]),
+    cell_m: 100_000_000,
+    step_s,
+    last_seen: Sighting { east_m: 50_000_000, north_m: 50_000_000, radius_m: 0 },
+    winds: [Wind { from_hour: 0, toward }],
+  }
+
+  start = sea.last_seen.center()
+  cloud(sea, steps, particles: 300).map(p => Point { x: p.at.x - start.x, y: p.at.y - start.y })
+}
+
+test "in 48 hours, even a light wind carries rafts its full distance, and leaves no km empty" {
+  (wind, nearest, farthest) =
+    each((24, 82_944, 165_888), (99, 342_144, 684_288), (300, 1_036_800, 2_073_600))
+  distances = sailed((wind, 0), step_s: 1200, steps: 144).map(move => move.x)
+
+  // Each step may lose less than 1 cm.
+  expect distances.min() is some(least) and nearest - 144 < least <= nearest
+  expect distances.max() is some(most) and farthest - 144 < most <= farthest
+  for km in nearest / 100_000..=farthest / 100_000 {
+    expect distances.any(cm => cm / 100_000 == km)
+  }
 }
 
 test "particles are released evenly over the circle of the sighting" {
