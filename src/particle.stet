@@ -3,7 +3,7 @@
 import random
 import ./course { Course, lies_in }
 import ./geometry { Point, cm_per_meter }
-import ./sea { Cell, Sea, Sighting }
+import ./sea { Cell, Sea, Sighting, Velocity }
 
 pub type Count = Int where 1 <= it <= 1_000_000_000
 pub type Steps = Int where 0 <= it <= 1_000_000_000
@@ -109,21 +109,45 @@ fn launch(search: Search, id: Int) -> (Leeway, Course) {
 
 // Where its cell's current, the wind and a random eddy carry it in a step.
 fn Particle.next_course(self, search: Search) -> Course {
-  spec by_wind = @leeway.push(search.sea.wind_after(@age))
   spec step_s = search.sea.step_s
-  spec widest_eddy = search.sea.turbulence * step_s
+  spec wind = search.sea.wind_after(@age)
+  spec swirl = @next_eddy(search)
   claim result.from == @at
   claim search.sea.ground_at(@at) is :water(flow)
-    and (result.offset.x - (flow.0 + by_wind.0) * step_s).abs() <= widest_eddy
-    and (result.offset.y - (flow.1 + by_wind.1) * step_s).abs() <= widest_eddy
+    and @leeway.is_share_of(
+      wind,
+      step_s,
+      result.offset.x - (flow.0 + swirl.0) * step_s,
+      result.offset.y - (flow.1 + swirl.1) * step_s,
+    )
 
   sea = search.sea
   :water(current) = sea.ground_at(@at) else panic("a particle that's afloat is on water")
   push = @leeway.push(sea.wind_after(@age))
-  var dice = dice_for(search, @id, @age + 1)
-  east = current.0 + push.0 + dice.between(-sea.turbulence, sea.turbulence)
-  north = current.1 + push.1 + dice.between(-sea.turbulence, sea.turbulence)
+  eddy = @next_eddy(search)
+  east = current.0 + push.0 + eddy.0
+  north = current.1 + push.1 + eddy.1
   Course { from: @at, offset: Point { x: east * sea.step_s, y: north * sea.step_s } }
+}
+
+fn Particle.next_eddy(self, search: Search) -> Velocity {
+  claim result.0.abs() <= search.sea.turbulence and result.1.abs() <= search.sea.turbulence
+
+  turbulence = search.sea.turbulence
+  var dice = dice_for(search, @id, @age + 1)
+  (dice.between(-turbulence, turbulence), dice.between(-turbulence, turbulence))
+}
+
+// Whether a move of x cm east and y cm north is this leeway's share of the wind over a whole step.
+spec fn Leeway.is_share_of(self, wind: Velocity, step_s: Int, x: Int, y: Int) -> Bool {
+  (east, north) = wind
+  is_whole_part(x, (east * @downwind - north * @crosswind) * step_s)
+    and is_whole_part(y, (north * @downwind + east * @crosswind) * step_s)
+}
+
+// Whether `cm` is within 1 cm of an exact distance, and no farther from zero.
+spec fn is_whole_part(cm: Int, thousandths: Int) -> Bool {
+  (cm * 1000 - thousandths).abs() < 1000 and (cm * 1000).abs() <= thousandths.abs()
 }
 
 // Each particle has a generator of its own for each step. A shared one would make its path depend

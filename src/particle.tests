@@ -1,5 +1,5 @@
 import ./samples { charted, flowing, on_one_machine, whirlpool }
-import ./sea { Ground, StepSeconds, Velocity, Wind }
+import ./sea { Ground, StepSeconds, Turbulence, Wind }
 
 fn cloud(sea: Sea, steps: Steps, particles: Count = 1, seed: Int = 1) -> List<Particle> {
   on_one_machine(Search { sea, particles, steps, seed }, steps)
@@ -69,6 +69,31 @@ test "in 48 hours, even a light wind carries rafts its full distance, and leaves
   expect distances.max() is some(most) and farthest - 144 < most <= farthest
   for km in nearest / 100_000..=farthest / 100_000 {
     expect distances.any(cm => cm / 100_000 == km)
+  }
+}
+
+test "a wind adds each raft's own share of it to what the current and the eddy do" (
+  toward: Velocity,
+  current: Velocity,
+  turbulence: Turbulence,
+  step_s: StepSeconds,
+  seed: Int,
+) {
+  sea = Sea { ..flowing(["."], current), step_s, turbulence }
+  calm = Search { sea, particles: 20, steps: 1, seed }
+  windy = Search { ..calm, sea: Sea { ..sea, winds: [Wind { from_hour: 0, toward }] } }
+  for id in 0..calm.particles {
+    raft = release(calm, id)
+    expect release(windy, id) == raft
+
+    (pushed, unpushed) = (raft.next_course(windy).offset, raft.next_course(calm).offset)
+    (east, north) = toward
+    Leeway { downwind, crosswind } = raft.leeway
+
+    // These are in thousandths of a cm.
+    x_error = (pushed.x - unpushed.x) * 1000 - (east * downwind - north * crosswind) * step_s
+    y_error = (pushed.y - unpushed.y) * 1000 - (north * downwind + east * crosswind) * step_s
+    expect x_error.abs() < 1000 and y_error.abs() < 1000
   }
 }
 
@@ -235,6 +260,17 @@ test "a seed's particles end at the same spots from one version to the next" {
 
   expect cloud(sea, steps: 4, particles: 3).map(p => (p.at.x, p.at.y))
     == [(25_143, 29_160), (27_317, 22_519), (23_282, 28_483)]
+}
+
+test "with no wind, they end at the same spots from one version to the next too" {
+  sea = Sea {
+    ..flowing(["....", "....", "....", "...."], current: (30, 40)),
+    turbulence: 20,
+    last_seen: Sighting { east_m: 90, north_m: 90, radius_m: 60 },
+  }
+
+  expect cloud(sea, steps: 4, particles: 3).map(p => (p.at.x, p.at.y))
+    == [(20_743, 29_560), (23_317, 24_119), (21_282, 29_283)]
 }
 
 // The two times that are compared at this corner are far too large for an Int.
