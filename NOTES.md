@@ -2,13 +2,6 @@
 
 ## Open questions about the spec
 
-- **May the wind's push be made exact, though that moves every particle in a wind?** Today it's
-  rounded toward zero to whole cm/s along each axis, so rafts sail too slowly, and at only a few
-  speeds. A wind of 24 cm/s moves none. In 48 hours, one of 99 cm/s should carry them 3.4 to 6.8 km,
-  but leaves them at just 1.7, 3.5 and 5.2 km. With no turbulence, even 300 cm/s leaves empty
-  stripes in the map. On the example strait, about 2% too many beach. Multiplying by `step_s` before
-  rounding would mend it, and is recommended. It's left because the owner asked that a particle
-  which nothing stops end where it does today, and the eighth case in examples.jsonl would change.
 - **Does a course that ends exactly on a corner pass through it?** Here it goes as far as the cell
   that the corner belongs to, the one to its north-east, and beaches there if that's land. Only a
   course that comes from the south-west has to get between two cells to do so, and two of land stop
@@ -28,6 +21,8 @@
    particles that are afloat there.
 6. No particle's straight course crosses land, and none beaches on land that its course doesn't
    meet. One that has beached or left the area stays where it is.
+7. In each step, the wind moves a particle by its own share of it, to within 1 cm along each axis,
+   however light the wind and whichever way it blows.
 
 ## Other rules that a user would notice
 
@@ -52,6 +47,9 @@
 - A grid is refused if its width or height in centimeters wouldn't fit in 63 bits.
 - Beached and out-of-area particles stay with the node that moved them last. The map shows a beached
   one in the land cell that it struck.
+- In a step, a wind of `[e, n]` moves a particle `(e × d − n × c) × step_s / 1000` cm east and
+  `(n × d + e × c) × step_s / 1000` cm north, where its leeway is `d` thousandths along the wind and
+  `c` to its left. Each is rounded once, toward zero, and added to what the current and the eddy do.
 - It's calm before the first wind, and a step uses the wind that blows as it begins.
 - Step 0 and every `--save-every`th step are saved, on simulated disks, which never fail.
 - Node 0 always leads. While it's down the others wait, and a crashed node is back within a

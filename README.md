@@ -43,8 +43,11 @@ Numbers are whole. Speeds are in cm/s, as `[east, north]`. The rows of `currents
 south, `null` is land, and `last_seen` is measured from the south-west corner. Each wind blows until
 the next. In each step a particle moves with its cell's current, its own 2 to 4% of the wind (and up
 to 1% across it), and a random eddy of up to `turbulence` along each axis. It goes there in a
-straight line, and beaches in the first land cell that the line enters. The wind's push is rounded
-toward zero to whole cm/s, so a light wind counts for less than it should: see NOTES.md.
+straight line, and beaches in the first land cell that the line enters.
+
+The wind's push has two limits. It's rounded toward zero, so less than 1 cm is lost along each axis
+in a step, which matters only with steps of a few seconds. And leeways, the particles' shares of the
+wind, are whole thousandths, so a strong wind with no turbulence can still leave stripes in the map.
 
 ## The code
 
@@ -80,8 +83,8 @@ lost, repeated or delayed, and whichever nodes crash when:
   land cell that the course enters or ends in, or in the east or west one of two that close a
   corner. Once it has beached or left the area, it never moves again.
 - A release's course starts at the sighting and stays within its radius. A step's starts where the
-  particle is, and is within the turbulence of its cell's current plus its leeway in the latest wind
-  to have begun. How a leeway turns a wind into a push is only tested.
+  particle is, and adds up its cell's current, an eddy within the turbulence, and its own share of
+  the latest wind to have begun. That share is exact but for rounding toward zero to whole cm.
 - The density map counts, in each cell, just the particles that it's given which lie there.
 
 **Checked on every run,** which panics sooner than print a wrong map:

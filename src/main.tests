@@ -331,22 +331,22 @@ test "a troubled cluster follows straight courses too" with scenarios {
   expect printed(sea, "{options} --loss 20 --repeats 10 --crash 0@3 --crash 2@5") == """
     step  afloat  beached  out  passed  imbalance  loads
        0     263       18   19     213       400%  263 0 0 0 0   recut to 1%, moving 211
-       1     120      161   19      78       155%  0 21 6 32 61  recut to 0%, moving 80
-       2      68      213   19      39       180%  5 14 4 7 38   recut to 3%, moving 49
-       3      40      241   19      26       150%  1 4 2 20 13   recut to 0%, moving 26
-       4      18      260   22       7        67%  0 6 3 4 5     recut to 12%, moving 9
-       5      14      263   23       5        79%  0 4 1 4 5     recut to 8%, moving 12
-       6       9      266   25       4       123%  1 1 0 3 4     recut to 12%, moving 3
+       1     117      164   19      75       148%  0 24 6 29 58  recut to 3%, moving 67
+       2      66      215   19      35       166%  5 13 3 10 35  recut to 7%, moving 56
+       3      40      241   19      23       188%  1 4 2 10 23   recut to 0%, moving 26
+       4      17      261   22       8        77%  0 6 4 1 6     recut to 18%, moving 12
+       5      11      265   24       4       128%  0 2 1 3 5     recut to 37%, moving 5
+       6       8      267   25       3       150%  0 1 2 1 4     recut to 25%, moving 6
 
-    .5.955x.
+    .5.955#.
     .5x5....
     .....x..
-    ...x.9..
+    ...x.5..
     .x....x.
     ........
     1-9 afloat, in ninths of the fullest cell's 2   x beached   # land
 
-    After 6 steps and 7 recuts: 9 afloat, 266 beached, 25 out of area
+    After 6 steps and 7 recuts: 8 afloat, 267 beached, 25 out of area
 
     """
 }

@@ -3,7 +3,7 @@
 import random
 import ./course { Course, lies_in }
 import ./geometry { Point, cm_per_meter }
-import ./sea { Cell, Sea, Sighting, Velocity }
+import ./sea { Cell, Sea, Sighting, StepSeconds, Velocity }
 
 pub type Count = Int where 1 <= it <= 1_000_000_000
 pub type Steps = Int where 0 <= it <= 1_000_000_000
@@ -123,11 +123,11 @@ fn Particle.next_course(self, search: Search) -> Course {
 
   sea = search.sea
   :water(current) = sea.ground_at(@at) else panic("a particle that's afloat is on water")
-  push = @leeway.push(sea.wind_after(@age))
   eddy = @next_eddy(search)
-  east = current.0 + push.0 + eddy.0
-  north = current.1 + push.1 + eddy.1
-  Course { from: @at, offset: Point { x: east * sea.step_s, y: north * sea.step_s } }
+  push = @leeway.push(sea.wind_after(@age), sea.step_s)
+  x = (current.0 + eddy.0) * sea.step_s + push.x
+  y = (current.1 + eddy.1) * sea.step_s + push.y
+  Course { from: @at, offset: Point { x, y } }
 }
 
 fn Particle.next_eddy(self, search: Search) -> Velocity {
@@ -165,9 +165,13 @@ fn offset_within(sighting: Sighting, edit dice: random.Rng) -> Point {
   }
 }
 
-fn Leeway.push(self, wind: (Int, Int)) -> (Int, Int) {
+// How far the wind moves it in a step. Dividing comes last, so that less than 1 cm is lost.
+fn Leeway.push(self, wind: Velocity, step_s: StepSeconds) -> Point {
   (east, north) = wind
-  ((east * @downwind - north * @crosswind) / 1000, (north * @downwind + east * @crosswind) / 1000)
+  Point {
+    x: (east * @downwind - north * @crosswind) * step_s / 1000,
+    y: (north * @downwind + east * @crosswind) * step_s / 1000,
+  }
 }
 
 // Follows a course to its end, a cell at a time. A particle that's stopped on the way is put in the

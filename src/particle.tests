@@ -1,5 +1,5 @@
 import ./samples { charted, flowing, on_one_machine, whirlpool }
-import ./sea { Ground, StepSeconds, Turbulence, Wind }
+import ./sea { Ground, Turbulence, Wind }
 
 fn cloud(sea: Sea, steps: Steps, particles: Count = 1, seed: Int = 1) -> List<Particle> {
   on_one_machine(Search { sea, particles, steps, seed }, steps)
@@ -259,7 +259,7 @@ test "a seed's particles end at the same spots from one version to the next" {
   }
 
   expect cloud(sea, steps: 4, particles: 3).map(p => (p.at.x, p.at.y))
-    == [(25_143, 29_160), (27_317, 22_519), (23_282, 28_483)]
+    == [(25_263, 29_120), (27_677, 22_399), (23_602, 28_243)]
 }
 
 test "with no wind, they end at the same spots from one version to the next too" {
