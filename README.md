@@ -85,6 +85,8 @@ lost, repeated or delayed, and whichever nodes crash when:
 - A release's course starts at the sighting and stays within its radius. A step's starts where the
   particle is, and adds up its cell's current, an eddy within the turbulence, and its own share of
   the latest wind to have begun. That share is exact but for rounding toward zero to whole cm.
+- Whichever way the wind blows, it moves a particle by 2 to 4% of it, and up to 1% across it, to
+  within 1 cm along each axis in a step.
 - The density map counts, in each cell, just the particles that it's given which lie there.
 
 **Checked on every run,** which panics sooner than print a wrong map:
@@ -101,8 +103,8 @@ lost, repeated or delayed, and whichever nodes crash when:
 - How even a cut is, and so whether a skipped recut could have helped. The proofs only show that
   it's the bisection that territories.stet describes, whatever the order of the points. The tests
   compare its line with every other that could be drawn.
-- That the random draws are spread as they should be, and that the network and the crashes are as
-  bad as was asked.
+- That the random draws are spread as they should be and are the same in any wind, and that the
+  network and the crashes are as bad as was asked.
 - All that comes before the run and after it: reading the sea and the options, passing the cloud to
   the map, and the text, CSV and SVG.
 

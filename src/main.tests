@@ -440,6 +440,40 @@ test "the wind's push is rounded just once, toward zero" with scenarios {
     """
 }
 
+test "a wind between the axes spreads the cloud sideways too" with scenarios {
+  sea = Sea {
+    ..windy(rows: 11, columns: 11, toward: (700, 700)),
+    cell_m: 500,
+    step_s: 3600,
+    last_seen: Sighting { east_m: 0, north_m: 0, radius_m: 0 },
+  }
+
+  expect printed(sea, "--particles 1000 --steps 4 --nodes 1") == """
+    step  afloat  beached  out  passed  imbalance  loads
+       0    1000        0    0       0         0%  1000
+       1    1000        0    0       0         0%  1000
+       2    1000        0    0       0         0%  1000
+       3    1000        0    0       0         0%  1000
+       4    1000        0    0       0         0%  1000
+
+    ......1....
+    .....651...
+    ....4684...
+    ...7697741.
+    ..577786651
+    ..46666764.
+    ...477875..
+    ....4953...
+    .....44....
+    ...........
+    ...........
+    1-9 afloat, in ninths of the fullest cell's 41   x beached   # land
+
+    After 4 steps and 0 recuts: 1000 afloat, 0 beached, 0 out of area
+
+    """
+}
+
 test "shifting winds add to the current and the eddies, on one node or a troubled five"
     with scenarios {
   sea = Sea {

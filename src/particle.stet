@@ -1,5 +1,7 @@
 // How one imaginary raft drifts. Its path depends only on the search and its own id, so it doesn't
 // matter which node works it out, in what order, or how many times.
+part proofs/particle
+
 import random
 import ./course { Course, lies_in }
 import ./geometry { Point, cm_per_meter }
@@ -24,7 +26,10 @@ pub type Particle {
 }
 
 // How a raft sails, in thousandths of the wind's speed: along the wind, and to the left of it.
-data Leeway { downwind: Int, crosswind: Int }
+data Leeway { downwind: Downwind, crosswind: Crosswind }
+
+type Downwind = Int where 20 <= it <= 40
+type Crosswind = Int where -10 <= it <= 10
 
 pub fn Particle.is_afloat(self) -> Bool { @fate == :afloat }
 
@@ -66,7 +71,7 @@ pub spec fn path(search: Search, id: Int, steps: Int) -> Particle {
     age: 0,
     at: Point { x: -1, y: -1 },
     fate: :out_of_area,
-    leeway: Leeway { downwind: 0, crosswind: 0 },
+    leeway: Leeway { downwind: 20, crosswind: 0 },
   }
 }
 
@@ -96,7 +101,6 @@ spec fn is_end_of(sea: Sea, course: Course, at: Point, fate: Fate) -> Bool {
 // A new particle's leeway, and its course from the last sighting.
 fn launch(search: Search, id: Int) -> (Leeway, Course) {
   spec radius = search.sea.last_seen.radius_m * 100
-  claim 20 <= result.0.downwind <= 40 and -10 <= result.0.crosswind <= 10
   claim result.1.from == search.sea.last_seen.center()
   claim result.1.offset.x * result.1.offset.x + result.1.offset.y * result.1.offset.y
     <= radius * radius
@@ -113,13 +117,12 @@ fn Particle.next_course(self, search: Search) -> Course {
   spec wind = search.sea.wind_after(@age)
   spec swirl = @next_eddy(search)
   claim result.from == @at
-  claim search.sea.ground_at(@at) is :water(flow)
-    and @leeway.is_share_of(
-      wind,
-      step_s,
-      result.offset.x - (flow.0 + swirl.0) * step_s,
-      result.offset.y - (flow.1 + swirl.1) * step_s,
-    )
+  claim search.sea.ground_at(@at) is :water(flow) and {
+    // This is what's left for the wind to have done.
+    x = result.offset.x - (flow.0 + swirl.0) * step_s
+    y = result.offset.y - (flow.1 + swirl.1) * step_s
+    @leeway.is_share_of(wind, step_s, x, y) and is_how_a_raft_sails(wind, step_s, x, y)
+  }
 
   sea = search.sea
   :water(current) = sea.ground_at(@at) else panic("a particle that's afloat is on water")
@@ -127,6 +130,7 @@ fn Particle.next_course(self, search: Search) -> Course {
   push = @leeway.push(sea.wind_after(@age), sea.step_s)
   x = (current.0 + eddy.0) * sea.step_s + push.x
   y = (current.1 + eddy.1) * sea.step_s + push.y
+  proof @leeway.sails_like_a_raft(wind, step_s, push.x, push.y)
   Course { from: @at, offset: Point { x, y } }
 }
 
@@ -143,6 +147,20 @@ spec fn Leeway.is_share_of(self, wind: Velocity, step_s: Int, x: Int, y: Int) ->
   (east, north) = wind
   is_whole_part(x, (east * @downwind - north * @crosswind) * step_s)
     and is_whole_part(y, (north * @downwind + east * @crosswind) * step_s)
+}
+
+// Whether a move is 2 to 4% of the wind, and up to 1% across it, give or take 1 cm along each axis.
+spec fn is_how_a_raft_sails(wind: Velocity, step_s: Int, x: Int, y: Int) -> Bool {
+  (east, north) = wind
+
+  // All of these are distances times the wind's speed.
+  along = x * east + y * north
+  across = y * east - x * north
+  blown = (east * east + north * north) * step_s
+  rounding = east.abs() + north.abs()
+  100 * (along + rounding) >= 2 * blown
+    and 100 * (along - rounding) <= 4 * blown
+    and 100 * (across.abs() - rounding) <= blown
 }
 
 // Whether `cm` is within 1 cm of an exact distance, and no farther from zero.

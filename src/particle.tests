@@ -36,7 +36,7 @@ test "nothing gets through a diagonal wall" (seed: Int, step_s: u8) {
 }
 
 test "a raft sails at 2 to 4% of the wind, and up to 1% across it" {
-  (east, north) = each((1000, 0), (0, -1000))
+  (east, north) = each((1000, 0), (0, -1000), (600, 800), (-800, 600), (-280, -960), (960, -280))
   sea = Sea { ..charted(["."]), winds: [Wind { from_hour: 0, toward: (east, north) }] }
   moves = cloud(sea, steps: 1, particles: 500).map(p => (p.at.x - 5000, p.at.y - 5000))
   along = moves.map(((x, y)) => (x * east + y * north) / 1000)
@@ -57,6 +57,26 @@ fn sailed(toward: Velocity, step_s: StepSeconds, steps: Steps) -> List<Point> {
 
   start = sea.last_seen.center()
   cloud(sea, steps, particles: 300).map(p => Point { x: p.at.x - start.x, y: p.at.y - start.y })
+}
+
+// The cloud has to reach each edge of that range, so one that isn't spread at all fails too.
+test "rafts spread over 2 to 4% of any wind, and 1% to each side of it" (
+  toward: Velocity,
+  seconds: u16,
+) {
+  (east, north) = toward
+  step_s = 1 + Int(seconds)
+  moves = sailed(toward, step_s, steps: 1)
+
+  // All of these are distances times the wind's speed.
+  along = moves.map(move => move.x * east + move.y * north).sorted()
+  across = moves.map(move => move.y * east - move.x * north).sorted()
+  blown = (east * east + north * north) * step_s
+  rounding = east.abs() + north.abs()
+  last = moves.size - 1
+  for (edge, percent) in [(along[0], 2), (along[last], 4), (across[0], -1), (across[last], 1)] {
+    expect (100 * edge - percent * blown).abs() <= 100 * rounding
+  }
 }
 
 test "in 48 hours, even a light wind carries rafts its full distance, and leaves no km empty" {

@@ -1,0 +1,27 @@
+// Why a leeway's share of any wind, worked out east and north, is how a raft sails.
+part of particle
+
+proof fn Leeway.sails_like_a_raft(self, wind: Velocity, step_s: StepSeconds, x: Int, y: Int) {
+  require @is_share_of(wind, step_s, x, y)
+  claim is_how_a_raft_sails(wind, step_s, x, y)
+
+  (east, north) = wind
+  blown = (east * east + north * north) * step_s
+  x_error = x * 1000 - (east * @downwind - north * @crosswind) * step_s
+  y_error = y * 1000 - (north * @downwind + east * @crosswind) * step_s
+  prove 1000 * (x * east + y * north) == @downwind * blown + x_error * east + y_error * north
+  prove 1000 * (y * east - x * north) == @crosswind * blown + y_error * east - x_error * north
+  scales(x_error, -1000, 1000, east)
+  scales(y_error, -1000, 1000, east)
+  scales(x_error, -1000, 1000, north)
+  scales(y_error, -1000, 1000, north)
+  prove blown >= 0
+  scales(@downwind, 20, 40, blown)
+  scales(@crosswind, -10, 10, blown)
+}
+
+proof fn scales(value: Int, low: Int, high: Int, factor: Int) {
+  require low <= value <= high
+  claim if factor >= 0 { low * factor <= value * factor <= high * factor }
+  claim if factor <= 0 { high * factor <= value * factor <= low * factor }
+}
