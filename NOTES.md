@@ -2,10 +2,7 @@
 
 ## Open questions about the spec
 
-- **Does a course that ends exactly on a corner pass through it?** Here it goes as far as the cell
-  that the corner belongs to, the one to its north-east, and beaches there if that's land. Only a
-  course that comes from the south-west has to get between two cells to do so, and two of land stop
-  it as usual.
+None.
 
 ## Rules that must always hold
 
@@ -33,6 +30,9 @@
 - A line that passes exactly through a corner isn't stopped by a single land cell that it only
   touches there. It never gets between two land cells that meet at that corner: it beaches in the
   one to its east or west.
+- A course that ends exactly on a corner goes as far as the cell to the corner's north-east, and
+  beaches there if that's land. Only one that comes from the south-west has to get between two cells
+  to do so, and two of land stop it as usual.
 - Imbalance is how far the busiest node is above an even share of the particles that are afloat, in
   percent. Beached and out-of-area particles take no work, so they don't count.
 - A recut is skipped if it wouldn't lighten the busiest node, as with 3 particles on 4 nodes.
@@ -59,4 +59,5 @@
   a second of waiting. That wait doubles each time that it runs out, and halves at each save. It
   gives up if one round takes a simulated hour, as with `--loss 95`.
 - What a node sends to itself is never lost, and isn't counted as a message.
-- `--out` replaces its three files one at a time, each of them whole.
+- `--out` replaces its three files one at a time, each of them whole, whatever they held before.
+- search.svg needn't show cells that are far smaller than a pixel.

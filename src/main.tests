@@ -272,6 +272,48 @@ test "a course doesn't get between two land cells that meet at a corner" with sc
     """
 }
 
+test "a course that ends on a corner beaches on land to its north-east" with scenarios {
+  sea = Sea {
+    ..flowing([".#", ".."], current: (100, -100)),
+    step_s: 50,
+    last_seen: Sighting { east_m: 50, north_m: 150, radius_m: 0 },
+  }
+
+  expect printed(sea, "--particles 1 --steps 1 --nodes 1") == """
+    step  afloat  beached  out  passed  imbalance  loads
+       0       1        0    0       0         0%  1
+       1       0        1    0       0         0%  0
+
+    .x
+    ..
+    1-9 afloat, in ninths of the fullest cell's 0   x beached   # land
+
+    After 1 step and 0 recuts: 0 afloat, 1 beached, 0 out of area
+
+    """
+}
+
+test "a course that ends on a corner stays afloat on water to its north-east" with scenarios {
+  sea = Sea {
+    ..flowing(["..", "##"], current: (100, -100)),
+    step_s: 50,
+    last_seen: Sighting { east_m: 50, north_m: 150, radius_m: 0 },
+  }
+
+  expect printed(sea, "--particles 1 --steps 1 --nodes 1") == """
+    step  afloat  beached  out  passed  imbalance  loads
+       0       1        0    0       0         0%  1
+       1       1        0    0       0         0%  1
+
+    .9
+    ##
+    1-9 afloat, in ninths of the fullest cell's 1   x beached   # land
+
+    After 1 step and 0 recuts: 1 afloat, 0 beached, 0 out of area
+
+    """
+}
+
 test "a raft beaches on land that it meets before it leaves the grid" with scenarios {
   sea = Sea {
     ..flowing(["#", "."], current: (100, 100)),
