@@ -9,13 +9,16 @@ proof fn Leeway.sails_like_a_raft(self, wind: Velocity, step_s: StepSeconds, x: 
   blown = (east * east + north * north) * step_s
   x_error = x * 1000 - (east * @downwind - north * @crosswind) * step_s
   y_error = y * 1000 - (north * @downwind + east * @crosswind) * step_s
+
+  // Along the wind only `downwind` is left, and across it only `crosswind`, but for the rounding.
   prove 1000 * (x * east + y * north) == @downwind * blown + x_error * east + y_error * north
   prove 1000 * (y * east - x * north) == @crosswind * blown + y_error * east - x_error * north
+
+  // Each of those products is bounded, since one of its factors is.
   scales(x_error, -1000, 1000, east)
   scales(y_error, -1000, 1000, east)
   scales(x_error, -1000, 1000, north)
   scales(y_error, -1000, 1000, north)
-  prove blown >= 0
   scales(@downwind, 20, 40, blown)
   scales(@crosswind, -10, 10, blown)
 }
