@@ -20,6 +20,10 @@ None.
    meet. One that has beached or left the area stays where it is.
 7. In each step, the wind moves a particle by its own share of it, to within 1 cm along each axis,
    however light the wind and whichever way it blows.
+8. The weight that the searches took and the weight left add up to the weight released.
+9. Each search counts once for each particle in its box, whatever the node count, the crashes or
+   the lost messages.
+10. Searches and boxes change no particle's path or fate, and no workload.
 
 ## Other rules that a user would notice
 
@@ -51,6 +55,19 @@ None.
   `(n × d + e × c) × step_s / 1000` cm north, where its leeway is `d` thousandths along the wind and
   `c` to its left. Each is rounded once, toward zero, and added to what the current and the eddy do.
 - It's calm before the first wind, and a step uses the wind that blows as it begins.
+- A search is made at the end of the first step that ends at or after its hour, so hour 0 is the
+  release. Those of one step go in the list's order, and one after the last step isn't made.
+- A search's box includes its west and south edges only. A beached particle counts as lying in the
+  middle of its land cell, however long ago it beached, and one that's out of area is never seen.
+- A particle with no weight left still drifts, and still counts in the workloads, the summary and
+  density.csv's `particles`. Only the map and search.svg show its cell as empty.
+- Of boxes that hold the same weight, the northernmost is proposed, and then the westernmost. A box
+  is proposed even if it holds nothing, unless no weight is left anywhere.
+- A search's figure is the weight that it took, over all that was released. Every other figure is
+  over all the weight left, including what's out of area, and a box's leaves out the cells of
+  earlier boxes. Each is rounded by itself to a tenth, halves up, so they needn't add up to 100%.
+- search.svg cuts a search's outline off at the grid's edge, and leaves out one that's wholly off
+  the grid.
 - Step 0 and every `--save-every`th step are saved, on simulated disks, which never fail.
 - Node 0 always leads. While it's down the others wait, and a crashed node is back within a
   simulated second. A crash of a node that's already down does nothing, and isn't counted.
