@@ -1,5 +1,5 @@
-// The sea that's searched, as an analyst's JSON file gives it: currents, land, wind and the place
-// where the raft was last seen.
+// The sea that's searched, as an analyst's JSON file gives it: currents, land, wind, the place
+// where the raft was last seen and the places where it wasn't found.
 import json { Json }
 import ./geometry { Point, Rectangle, cm_per_meter }
 
@@ -27,12 +27,29 @@ pub type Currents = List<List<Velocity?>>
 
 pub data Sighting { east_m: Meters, north_m: Meters, radius_m: Meters }
 
+// The chance of seeing a raft that's in the box, in percent.
+pub type Detection = Int where 1 <= it <= 100
+
+// One of the file's "searches": a look in a box that found nothing. The code calls it a sweep,
+// since a `Search` is the whole job.
+pub data Sweep {
+  hour: Hour,
+  west_m: Meters,
+  south_m: Meters,
+  east_m: Meters,
+  north_m: Meters,
+  detection: Detection,
+}
+  where west_m < east_m, "west_m must be less than east_m",
+    south_m < north_m, "south_m must be less than north_m"
+
 pub data Sea {
   cell_m: CellMeters,
   step_s: StepSeconds,
   turbulence: Turbulence,
   last_seen: Sighting,
   winds: Winds = [],
+  searches: List<Sweep> = [],
   currents: Currents,
 }
   where currents.size * (cell_m * cm_per_meter) <= Int.max_value(), "is too tall to measure",
@@ -66,6 +83,15 @@ pub fn Sea.parse(source: [u8]) -> Sea {
 
 pub fn Sighting.center(self) -> Point {
   Point { x: @east_m * cm_per_meter, y: @north_m * cm_per_meter }
+}
+
+pub fn Sweep.area(self) -> Rectangle {
+  Rectangle {
+    west: @west_m * cm_per_meter,
+    south: @south_m * cm_per_meter,
+    east: @east_m * cm_per_meter,
+    north: @north_m * cm_per_meter,
+  }
 }
 
 pub fn Sea.rows(self) -> Size { @currents.size }
@@ -130,4 +156,17 @@ pub fn Sea.wind_after(self, steps: Int) -> Velocity {
   hour = steps * @step_s / 3600
   begun = @winds.partition_point(wind => wind.from_hour <= hour)
   if begun == 0 { (0, 0) } else { @winds[begun - 1].toward }
+}
+
+// The step at whose end a sweep is made. Step 0 is the release.
+pub fn Sea.step_of(self, sweep: Sweep) -> Int {
+  // It's the first that ends at or after the sweep's hour.
+  claim result >= 0 and (result - 1) * @step_s < sweep.hour * 3600 <= result * @step_s
+
+  (sweep.hour * 3600).ceil_div(@step_s)
+}
+
+// The sweeps that end a step, in the order in which they're made.
+pub fn Sea.sweeps_in(self, step: Int) -> List<Sweep> {
+  @searches.filter(sweep => @step_of(sweep) == step)
 }

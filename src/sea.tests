@@ -3,6 +3,9 @@ const cove = """
     "cell_m": 10, "step_s": 1800, "turbulence": 0,
     "last_seen": \{ "east_m": 5, "north_m": 5, "radius_m": 0 },
     "winds": [\{ "from_hour": 1, "toward": [7, 8] }, \{ "from_hour": 3, "toward": [-9, 0] }],
+    "searches": [
+      \{ "hour": 2, "west_m": 1, "south_m": 2, "east_m": 30, "north_m": 40, "detection": 80 }
+    ],
     "currents": [[[1, 2], null], [[3, 4], [5, 6]]]
   }
   """
@@ -47,4 +50,49 @@ test "a file that makes no sense is refused, with the reason" {
   expect complaint(`"cell_m": 10`, `"cell_m": 0`).contains("cell_m")
   expect complaint("[5, 6]", "[5, 100001]").contains("currents[1][1]")
   expect complaint("winds", "wind").contains("wind")
+}
+
+test "a search's box may reach past the grid" {
+  expect Sea.parse(cove).searches.map(sweep => sweep.area())
+    == [Rectangle { west: 100, south: 200, east: 3000, north: 4000 }]
+}
+
+test "a search that makes no sense is refused, with the reason" {
+  (from, to, reason) = each(
+    (`"hour": 2`, `"hour": -1`, "hour"),
+    (`"hour": 2`, `"hour": 1000000001`, "hour"),
+    (`"hour": 2`, `"hour": 2.5`, "hour"),
+    (`"hour": 2, `, "", "hour"),
+    (`"hour": 2`, `"hour": 2, "plane": 1`, "isn't allowed"),
+    (`"west_m": 1`, `"west_m": -1`, "west_m"),
+    (`"west_m": 1`, `"west_m": 30`, "west_m must be less than east_m"),
+    (`"south_m": 2`, `"south_m": 40`, "south_m must be less than north_m"),
+    (`"north_m": 40`, `"north_m": 100000001`, "north_m"),
+    (`"detection": 80`, `"detection": 0`, "detection"),
+    (`"detection": 80`, `"detection": 101`, "detection"),
+  )
+
+  expect complaint(from, to).contains("searches[0]") and complaint(from, to).contains(reason)
+}
+
+test "a search ends the first step that ends at or after its hour" {
+  (step_s, hour, step) = each(
+    (1800, 0, 0),
+    (1800, 1, 2),
+    (3599, 1, 2),
+    (3600, 1, 1),
+    (86_400, 1, 1),
+    (1, 1_000_000_000, 3_600_000_000_000),
+  )
+
+  sea = Sea { ..Sea.parse(cove), step_s }
+  expect sea.step_of(Sweep { ..sea.searches[0], hour }) == step
+}
+
+test "the searches of one step go in the list's order, whatever their hours" {
+  first = Sea.parse(cove).searches[0]
+  searches = [3, 2, 0, 1].map(hour => Sweep { ..first, hour })
+  sea = Sea { ..Sea.parse(cove), step_s: 7200, searches }
+  (step, hours): (Int, List<Hour>) = each((0, [0]), (1, [2, 1]), (2, [3]), (3, []))
+  expect sea.sweeps_in(step).map(sweep => sweep.hour) == hours
 }
