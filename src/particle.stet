@@ -5,7 +5,7 @@ part proofs/particle
 import random
 import ./course { Course, lies_in }
 import ./geometry { Point, cm_per_meter }
-import ./sea { Cell, Sea, Sighting, StepSeconds, Velocity }
+import ./sea { Cell, Sea, Sighting, StepSeconds, Sweep, Velocity }
 
 pub type Count = Int where 1 <= it <= 1_000_000_000
 pub type Steps = Int where 0 <= it <= 1_000_000_000
@@ -16,12 +16,20 @@ pub data Search { sea: Sea, particles: Count, steps: Steps, seed: Int }
 
 pub type Fate = afloat | beached | out_of_area
 
-// Only `release` and `drifted` make one of these, so no other code can put it off its path.
+// How likely a particle still is to be the raft, given the sweeps that didn't find it. As a u32 it
+// fits beside the fate, and makes a particle no larger.
+pub type Weight = u32 where it <= full_weight
+
+pub const full_weight = 1_000_000
+
+// Only `release`, `drifted` and `swept` make one of these, so no other code can put it off its
+// path.
 pub type Particle {
   pub readonly id: Int,
   pub readonly age: Int,  // the steps that it has drifted
   pub readonly at: Point,
   pub readonly fate: Fate,
+  pub readonly weight: Weight = full_weight,
   leeway: Leeway,
 }
 
@@ -35,7 +43,7 @@ pub fn Particle.is_afloat(self) -> Bool { @fate == :afloat }
 
 // Puts a particle somewhere within the radius of the last sighting, with a leeway of its own.
 pub fn release(search: Search, id: Int) -> Particle {
-  claim result.id == id and result.age == 0
+  claim result.id == id and result.age == 0 and result.weight == 1_000_000
   claim is_end_of(search.sea, launch(search, id).1, result.at, result.fate)
 
   (leeway, course) = launch(search, id)
@@ -45,7 +53,7 @@ pub fn release(search: Search, id: Int) -> Particle {
 
 // The particle one step later.
 pub fn Particle.drifted(self, search: Search) -> Particle {
-  claim result.id == @id and result.leeway == @leeway
+  claim result.id == @id and result.leeway == @leeway and result.weight == @weight
   claim if @fate == :afloat { result.age == @age + 1 } else { result == self }
   claim if @fate == :afloat {
     is_end_of(search.sea, @next_course(search), result.at, result.fate)
@@ -55,6 +63,20 @@ pub fn Particle.drifted(self, search: Search) -> Particle {
 
   (at, fate) = carry(search.sea, @next_course(search))
   Particle { ..self, age: @age + 1, at, fate }
+}
+
+// The particle once a sweep has failed to find it.
+pub fn Particle.swept(self, sweep: Sweep) -> Particle {
+  // Only its weight changes, and only if it's in the box. That's rounded down.
+  spec is_seen = @fate != :out_of_area
+    and sweep.west_m * 100 <= @at.x < sweep.east_m * 100
+    and sweep.south_m * 100 <= @at.y < sweep.north_m * 100
+  spec hundredths = Int(@weight) * (100 - if is_seen { sweep.detection } else { 0 })
+  claim result == Particle { ..self, weight: result.weight }
+  claim 100 * Int(result.weight) <= hundredths < 100 * (Int(result.weight) + 1)
+
+  if @fate == :out_of_area or not sweep.area().has(@at) { return self }
+  Particle { ..self, weight: u32(Int(@weight) * (100 - sweep.detection) / 100) }
 }
 
 // Where a particle is after so many steps, when it's followed by itself. If that would panic,
@@ -90,6 +112,7 @@ spec fn is_end_of(sea: Sea, course: Course, at: Point, fate: Fate) -> Bool {
     :afloat => sea.ground_at(at) is :water(_) and course.is_clear(sea) and at == course.end()
     :beached => sea.ground_at(at) is :land
       and sea.cell_at(at) is some(shore)
+      and at == sea.bounds(shore).middle()
       and course.meets(sea, shore)
       and course.strikes(sea, shore)
       and course.is_clear_before(sea, shore)

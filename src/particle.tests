@@ -1,4 +1,4 @@
-import ./samples { charted, flowing, on_one_machine, whirlpool }
+import ./samples { charted, flowing, on_one_machine, sweep_of, whirlpool }
 import ./sea { Ground, Turbulence, Wind }
 
 fn cloud(sea: Sea, steps: Steps, particles: Count = 1, seed: Int = 1) -> List<Particle> {
@@ -303,4 +303,39 @@ test "the longest course on the largest cells tells a corner from the shore besi
   }
 
   expect cloud(sea, steps: 1)[0].fate == fate
+}
+
+test "a sweep sees a particle on its box's west and south edges, but not on the others" {
+  (edges, weight) = each(
+    ((50, 50, 51, 51), 200_000),
+    ((0, 0, 50, 100), 1_000_000),
+    ((0, 0, 100, 50), 1_000_000),
+    ((51, 0, 100, 100), 1_000_000),
+    ((0, 51, 100, 100), 1_000_000),
+  )
+
+  drifter = cloud(charted(["."]), steps: 0)[0]
+  expect drifter.swept(sweep_of(edges, detection: 80))
+    == Particle { ..drifter, weight: u32(weight) }
+}
+
+test "each sweep rounds the weight down" {
+  var drifter = cloud(charted(["."]), steps: 0)[0]
+  for (detection, weight) in [(99, 10_000), (99, 100), (67, 33), (1, 32), (97, 0), (1, 0)] {
+    drifter = drifter.swept(sweep_of((0, 0, 100, 100), detection))
+    expect drifter.weight == weight
+  }
+}
+
+test "a beached particle is seen in the middle of its cell, even between two whole meters" {
+  sea = Sea { ..charted([">#"]), cell_m: 101 }
+  drifter = cloud(sea, steps: 5)[0]
+  expect drifter.swept(sweep_of((151, 50, 152, 51), detection: 100)).weight == 0
+  expect drifter.swept(sweep_of(each((0, 0, 151, 101), (152, 0, 202, 101)), detection: 100))
+    == drifter
+}
+
+test "a particle that's out of area is never seen" {
+  drifter = cloud(charted([">"]), steps: 1)[0]
+  expect drifter.swept(sweep_of((0, 0, 9000, 9000), detection: 100)) == drifter
 }

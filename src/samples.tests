@@ -1,6 +1,6 @@
 // Small seas for tests, and what one machine would make of them.
 import ./particle { Particle, Search, release }
-import ./sea { Sea, Sighting, Velocity }
+import ./sea { Sea, Sighting, Sweep, Velocity }
 
 // A calm sea drawn as a chart, with cells of 100 m and steps of 100 s. An arrow is a current of a
 // cell a step, a dot is still water and # is land. The raft was seen in the middle of the
@@ -47,6 +47,12 @@ pub fn whirlpool() -> Sea {
     last_seen: Sighting { east_m: 250, north_m: 200, radius_m: 80 },
     winds: [sea.Wind { from_hour: 0, toward: (300, -100) }],
   }
+}
+
+// A sweep of the box with these west, south, east and north edges, in meters.
+pub fn sweep_of(edges: (Int, Int, Int, Int), detection: Int, hour: Int = 0) -> Sweep {
+  (west_m, south_m, east_m, north_m) = edges
+  Sweep { hour, west_m, south_m, east_m, north_m, detection }
 }
 
 // Where each particle is after so many steps, when they're followed one at a time.
