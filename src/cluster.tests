@@ -1,6 +1,6 @@
 import ./balance
 import ./network { Percent }
-import ./samples { on_one_machine, whirlpool }
+import ./samples { on_one_machine, searched_whirlpool, sweep_of, whirlpool }
 import ./sea { Sea }
 import ./tally { Tally }
 import ./worker { Worker }
@@ -250,4 +250,77 @@ test "any old message may come again at any time, even just after a crash" (seed
   outcome = cluster.outcome() else panic("it has finished")
   expect outcome.cloud == on_one_machine(search, search.steps)
   expect outcome.history == run(search, policy, Faults {}).history
+}
+
+// Works out the weights from the paths on a sea with no searches, and shares no rule with the code.
+// Returns each particle's last weight, and what each search of each step took.
+fn weigh_by_hand(search: Search) -> (List<Int>, List<List<Int>>) {
+  sea = search.sea
+  unsearched = Search { ..search, sea: Sea { ..sea, searches: [] } }
+  var weights = List.filled(search.particles, 1_000_000), taken = List<List<Int>>()
+  var is_made = sea.searches.map(_ => false)
+  for step in 0..=search.steps {
+    taken.push([])
+    for number, sweep in sea.searches {
+      if is_made[number] or step * sea.step_s < sweep.hour * 3600 { continue }
+      is_made[number] = true
+      before = weights.sum()
+      for drifter in on_one_machine(unsearched, step) {
+        is_seen = drifter.fate != :out_of_area
+          and sweep.west_m * 100 <= drifter.at.x < sweep.east_m * 100
+          and sweep.south_m * 100 <= drifter.at.y < sweep.north_m * 100
+        if is_seen {
+          weights[drifter.id] = weights[drifter.id] * (100 - sweep.detection) / 100
+        }
+      }
+
+      taken[step].push(before - weights.sum())
+    }
+  }
+
+  (weights, taken)
+}
+
+fn expect_weights(search: Search, outcome: Outcome) {
+  weights = outcome.cloud.map(drifter => Int(drifter.weight))
+  taken = outcome.history.map(entry => entry.taken)
+  expect (weights, taken) == weigh_by_hand(search)
+  expect weights.sum() + taken.sum(each => each.sum()) == search.particles * 1_000_000
+}
+
+test "each search counts once, whatever the nodes and the faults, and changes only weights" (
+  nodes: Nodes,
+  loss: Loss,
+  repeats: Percent,
+  late: Percent,
+  random_crashes: Crashes,
+  save_every: Interval,
+  seed: Int,
+) {
+  search = Search { ..whirlpool_search(25, seed), sea: searched_whirlpool() }
+  policy = Policy { nodes, threshold: 40, save_every }
+  faults = Faults { flaws: Flaws { loss, repeats, late }, random_crashes, seed }
+  outcome = watched_run(search, policy, faults)
+  expect_weights(search, outcome)
+
+  plain = run(Search { ..search, sea: Sea { ..search.sea, searches: [] } }, policy, Faults {})
+  expect outcome.history.map(entry => Entry { ..entry, taken: [] }) == plain.history
+  expect outcome.cloud.map(drifter => (drifter.at, drifter.fate))
+    == plain.cloud.map(drifter => (drifter.at, drifter.fate))
+}
+
+test "the sample's searches all take some weight, and the last finds particles of every fate" {
+  search = Search { ..whirlpool_search(60, seed: 1), sea: searched_whirlpool() }
+  history = run(search, Policy { nodes: 4, threshold: 20 }, Faults {}).history
+  expect history.flat_map(entry => entry.taken).map(weight => weight > 0) == [true; 5]
+  tally = history[13].tally
+  expect tally.afloat > 0 and tally.beached > 0 and tally.out_of_area > 0
+}
+
+test "a crash at any moment neither repeats a search nor skips one" {
+  victims: List<NodeId> = each([0], [1], [0, 1, 2])
+  search = Search { sea: searched_whirlpool(), particles: 20, steps: 4, seed: 1 }
+  policy = Policy { nodes: 3, threshold: 10, save_every: 3 }
+  expect_weights(search, run(search, policy, Faults {}))
+  expect_survives(Cluster.new(search, policy, Faults {}), victims, downtime: 1ms)
 }

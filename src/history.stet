@@ -10,11 +10,12 @@ pub data Entry {
   tally: Tally,
   loads: List<Int>,      // how many particles are afloat on each node
   passed: Int,           // how many changed nodes in this step
+  taken: List<Int>,      // the weight that each of this step's sweeps took
   recut: Recut? = none,  // the new territories, if those loads led to any
   moved: Int = 0,        // how many particles the recut gave to other nodes
 }
 
-pub fn Entry.of(censuses: [Census]) -> Entry {
+pub fn Entry.of(censuses: [Census], take taken: List<Int>) -> Entry {
   tally = Tally {
     afloat: censuses.sum(each => each.tally.afloat),
     beached: censuses.sum(each => each.tally.beached),
@@ -25,6 +26,7 @@ pub fn Entry.of(censuses: [Census]) -> Entry {
     tally,
     loads: censuses.map(each => Int(each.tally.afloat)),
     passed: censuses.sum(each => each.arrived),
+    taken,
   }
 }
 

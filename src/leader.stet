@@ -61,7 +61,7 @@ pub type Leader {
 type Phase =
   | restoring
   | moving
-  | gathering
+  | gathering(taken: List<Int>)
   | surveying(Entry)
   | adopting(Entry)
   | regathering(Entry)
@@ -205,11 +205,11 @@ fn Leader.finish_round(edit self, search: Search, reports: [Report]) -> List<Env
   spec layout = layout_in(@job, @round)
   match @phase {
     :restoring => @next_step(search)
-    :moving => @begin(:gathering, gather_orders(reports))
-    :gathering => {
-      entry = Entry.of(censuses(reports))
+    :moving => @begin(:gathering(total_taken(reports)), gather_orders(reports))
+    :gathering(taken) => {
+      entry = Entry.of(censuses(reports), taken)
       proof if is_sound {
-        counts_all(@job, layout, reports, censuses(reports))
+        counts_all(@job, layout, reports, censuses(reports), taken)
         unfold @job.has_entry(@history.size, entry)
       }
 
@@ -234,9 +234,9 @@ fn Leader.finish_round(edit self, search: Search, reports: [Report]) -> List<Env
       @begin(:regathering(entry), gather_orders(reports))
     }
     :regathering(entry) => {
-      after = Entry.of(censuses(reports))
+      after = Entry.of(censuses(reports), taken: [])
       proof if is_sound {
-        counts_all(@job, layout, reports, censuses(reports))
+        counts_all(@job, layout, reports, censuses(reports), [])
         unfold @job.has_entry(@history.size, Entry { ..entry, moved: after.passed })
       }
 
@@ -272,7 +272,8 @@ fn Leader.next_step(edit self, search: Search) -> List<Envelope> {
   claim @keeps_last_save(result) and @round.follows(old @round) and @reports.size == 0
 
   if @history.size > search.steps { return @tell_all(:collecting, :collect) }
-  @tell_all(:moving, if @history.is_empty() { :release } else { :advance })
+  sweeps = search.sea.sweeps_in(@history.size)
+  @tell_all(:moving, if @history.is_empty() { :release(sweeps) } else { :advance(sweeps) })
 }
 
 fn Leader.tell_all(edit self, take phase: Phase, order: Order) -> List<Envelope> {
@@ -318,7 +319,7 @@ fn Leader.unanswered(self) -> List<Envelope> {
 
 // Turns each node's list of receivers into each node's list of senders.
 fn gather_orders(reports: [Report]) -> List<Order> {
-  claim result.size == reports.size and every report in reports { report is :set_aside(_) }
+  claim result.size == reports.size and every report in reports { report is :set_aside(_, _) }
   claim every node, order in result {
     order is :gather(from)
       and every sender in 0..reports.size { names(from, sender) == sends_to(reports[sender], node) }
@@ -326,7 +327,7 @@ fn gather_orders(reports: [Report]) -> List<Order> {
 
   var senders = List.filled(reports.size, List<NodeId>())
   for sender, report in reports {
-    :set_aside(receivers) = report else panic("a move is answered with its receivers")
+    :set_aside(receivers, _) = report else panic("a move is answered with its receivers")
     for at, receiver in receivers {
       invariant every node, from in senders {
         every each in 0..reports.size {
@@ -344,6 +345,16 @@ fn gather_orders(reports: [Report]) -> List<Order> {
   }
 
   senders.map(each => Order.gather(each))
+}
+
+// The weight that each of the step's sweeps took, on all the nodes together.
+fn total_taken(reports: [Report]) -> List<Int> {
+  shares = reports.map(report => {
+    :set_aside(_, taken) = report else panic("a move is answered with what its sweeps took")
+    taken
+  })
+
+  List.filled_by(shares[0].size, turn => shares.sum(taken => taken[turn]))
 }
 
 fn censuses(reports: [Report]) -> List<Census> {

@@ -63,7 +63,10 @@ test "the wait before a restore doubles each time that it runs out, and halves a
   expect [head.time_out(), head.time_out(), head.time_out()] == [4, 8, 16]
 
   census = Census { tally: Tally { afloat: 1 }, arrived: 0 }
-  for report in [Report.done, :set_aside([]), :gathered(census), :done] { head.hear_both(report) }
+  for report in [Report.done, :set_aside([], []), :gathered(census), :done] {
+    head.hear_both(report)
+  }
+
   expect head.ledger.history.size == 1
   expect head.time_out() == 16
 }

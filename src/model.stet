@@ -5,23 +5,27 @@ import ./balance { Recut, is_lighter, is_uneven, loads_in }
 import ./geometry { Point, Rectangle }
 import ./history { Entry }
 import ./leader { Policy }
-import ./particle { Particle, Search, path }
+import ./particle { Particle, Search, path, start }
+import ./sea { Sweep }
+import ./sweeping { takings }
 import ./tally { Tally }
 import ./territories { bisection, tile }
 
 // All that decides the map and the history. Faults are no part of it.
 pub spec data Job { search: Search, policy: Policy }
 
-// The territories, and every particle in order of id, after a step or a recut.
-pub spec data Layout { rectangles: List<Rectangle>, moves: List<Move> }
+// The territories, and every particle in order of id, after a step and its sweeps or a recut.
+pub spec data Layout { rectangles: List<Rectangle>, moves: List<Move>, sweeps: List<Sweep> = [] }
 
-// A particle, the node that had it, and the node that should have it now.
-pub spec data Move { particle: Particle, from: Int, to: Int }
+// A particle, how it was before the sweeps, the node that had it, and the node that should have it
+// now.
+pub spec data Move { particle: Particle, unswept: Particle, from: Int, to: Int }
 
 // One that's afloat goes to the node whose rectangle it's in, and any other stays.
-spec fn hand_over(rectangles: [Rectangle], particle: Particle, from: Int) -> Move {
+spec fn hand_over(rectangles: [Rectangle], unswept: Particle, sweeps: [Sweep], from: Int) -> Move {
+  particle = unswept.swept_by(sweeps)
   owner = rectangles.find_where(home => home.has(particle.at)) else from
-  Move { particle, from, to: if particle.fate == :afloat { owner } else { from } }
+  Move { particle, unswept, from, to: if particle.fate == :afloat { owner } else { from } }
 }
 
 // After so many steps are completed, counting the release, and any recut that the last called for.
@@ -45,14 +49,15 @@ spec fn Job.advanced(self, before: Layout, step: Int) -> Layout {
   opaque
 
   rectangles = before.rectangles
+  sweeps = @search.sea.sweeps_in(step)
   moves = if step <= 0 {
     range_list(0, @search.particles)
-      .map(id => hand_over(rectangles, path(@search, id, 0), id % @policy.nodes))
+      .map(id => hand_over(rectangles, start(@search, id), sweeps, id % @policy.nodes))
   } else {
-    before.moves.map(move => hand_over(rectangles, move.particle.later(@search), move.to))
+    before.moves.map(move => hand_over(rectangles, move.particle.later(@search), sweeps, move.to))
   }
 
-  Layout { rectangles, moves }
+  Layout { rectangles, moves, sweeps }
 }
 
 pub spec fn Job.calls_for_recut(self, moved: Layout) -> Bool {
@@ -67,7 +72,7 @@ pub spec fn Job.recut(self, moved: Layout) -> Layout {
   rectangles = bisection(@search.sea.area(), @policy.nodes, moved.afloat())
   Layout {
     rectangles,
-    moves: moved.moves.map(move => hand_over(rectangles, move.particle, move.to)),
+    moves: moved.moves.map(move => hand_over(rectangles, move.particle, [], move.to)),
   }
 }
 
@@ -82,6 +87,16 @@ pub spec fn Layout.share(self, node: Int) -> [Particle] {
 pub spec fn Layout.brought_by(self, node: Int) -> [Particle] {
   @moves.filter(move => move.from == node).map(move => move.particle)
 }
+
+// The same particles, before the sweeps.
+pub spec fn Layout.unswept(self, node: Int) -> [Particle] {
+  @moves.filter(move => move.from == node).map(move => move.unswept)
+}
+
+// The weight that each sweep takes on one node, and from the whole cloud.
+pub spec fn Layout.taken_by(self, node: Int) -> [Int] { takings(@unswept(node), @sweeps) }
+
+pub spec fn Layout.taken(self) -> [Int] { takings(@moves.map(move => move.unswept), @sweeps) }
 
 // What one node has for another, or for itself.
 pub spec fn Layout.between(self, from: Int, to: Int) -> [Particle] {
@@ -126,7 +141,10 @@ pub spec fn Job.has_entry(self, step: Int, entry: Entry) -> Bool {
 }
 
 pub spec fn Layout.is_counted_by(self, entry: Entry) -> Bool {
-  entry.tally.is_of(@particles()) and entry.loads == @loads() and entry.passed == @passed()
+  entry.tally.is_of(@particles())
+    and entry.loads == @loads()
+    and entry.passed == @passed()
+    and entry.taken == @taken()
 }
 
 pub spec fn Job.has_recut(self, step: Int, recut: Recut) -> Bool {
@@ -143,6 +161,7 @@ pub spec fn Job.is_sound(self, layout: Layout) -> Bool {
     and every move in layout.moves {
       0 <= move.from < @policy.nodes
         and 0 <= move.to < @policy.nodes
+        and move.particle == move.unswept.swept_by(layout.sweeps)
         and if move.particle.fate == :afloat {
           layout.rectangles[move.to].has(move.particle.at)
         } else {

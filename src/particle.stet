@@ -79,14 +79,32 @@ pub fn Particle.swept(self, sweep: Sweep) -> Particle {
   Particle { ..self, weight: u32(Int(@weight) * (100 - sweep.detection) / 100) }
 }
 
-// Where a particle is after so many steps, when it's followed by itself. If that would panic,
-// there's no run to compare it with, so any answer will do.
+// The particle after each of these sweeps in turn.
+pub spec fn Particle.swept_by(self, sweeps: [Sweep]) -> Particle {
+  decreases sweeps.size
+  claim result == Particle { ..self, weight: result.weight }
+
+  last = sweeps.last() else return self
+  @swept_by(sweeps[..sweeps.size - 1]).swept(last)
+}
+
+// Where a particle is and what it weighs after so many steps, when it's followed by itself.
 pub spec fn path(search: Search, id: Int, steps: Int) -> Particle {
   decreases steps
   claim if Int.min_value() <= id <= Int.max_value() { result.id == id }
   claim if result.fate == :afloat { search.sea.area().has(result.at) }
 
-  if steps > 0 { return path(search, id, steps - 1).later(search) }
+  moved = if steps > 0 { path(search, id, steps - 1).later(search) } else { start(search, id) }
+  moved.swept_by(search.sea.sweeps_in(steps))
+}
+
+// A particle as it's released. If that would panic, there's no run to compare it with, so any
+// answer will do.
+pub spec fn start(search: Search, id: Int) -> Particle {
+  claim if Int.min_value() <= id <= Int.max_value() { result.id == id }
+  claim if result.fate == :afloat { search.sea.area().has(result.at) }
+  claim result.weight == full_weight
+
   if release(search, id) returns _ { return release(search, id) }
   Particle {
     id,
@@ -100,7 +118,7 @@ pub spec fn path(search: Search, id: Int, steps: Int) -> Particle {
 pub spec fn Particle.later(self, search: Search) -> Particle {
   opaque
 
-  claim result.id == @id
+  claim result.id == @id and result.weight == @weight
   claim if result.fate == :afloat { result == self or search.sea.area().has(result.at) }
 
   if @drifted(search) returns _ { @drifted(search) } else { self }

@@ -2,9 +2,9 @@
 //
 // Node 0 leads, as well as doing its share. It runs the search in rounds: it gives every node an
 // order, and begins the next round once all have reported. A step takes two. In the first, nodes
-// move their particles and set aside those that have left. In the second, each fetches its
-// newcomers straight from the nodes that have them. If that leaves the loads too uneven, the
-// leader surveys the cloud, and the nodes adopt new territories and gather again.
+// move their particles, make the step's sweeps and set aside those that have left. In the second,
+// each fetches its newcomers straight from the nodes that have them. If that leaves the loads too
+// uneven, the leader surveys the cloud, and the nodes adopt new territories and gather again.
 //
 // Only the leader has a timer. It repeats an order until it has the report, and a node answers a
 // repeat by sending its own messages again, without doing the work again.
@@ -16,6 +16,7 @@
 import ./balance { Recut }
 import ./geometry { Point }
 import ./particle { Particle }
+import ./sea { Sweep }
 import ./tally { Tally }
 import ./territories { NodeId, Territories }
 
@@ -36,8 +37,8 @@ pub spec fn Round.follows(self, last: Round) -> Bool {
 pub type Order =
   | restore(completed: Int, Territories)  // forget all else, and go back to this save
   | save(completed: Int, keep: Int)  // save your particles, and drop all other saves but one
-  | release  // make your share of the particles, and set aside the leavers
-  | advance  // move your particles a step, and set aside the leavers
+  | release(List<Sweep>)  // make your share of the particles, sweep them, and set aside the leavers
+  | advance(List<Sweep>)  // move your particles a step, sweep them, and set aside the leavers
   | gather(senders: List<NodeId>)  // fetch what these nodes set aside for you
   | survey  // say where your particles are afloat
   | adopt(Recut)  // take your new territory, and set aside the leavers
@@ -45,7 +46,7 @@ pub type Order =
 
 pub type Report =
   | done
-  | set_aside(receivers: List<NodeId>)
+  | set_aside(receivers: List<NodeId>, taken: List<Int>)  // the weight that each sweep took
   | gathered(Census)
   | positions(List<Point>)
   | particles(List<Particle>)

@@ -55,11 +55,34 @@ pub fn sweep_of(edges: (Int, Int, Int, Int), detection: Int, hour: Int = 0) -> S
   Sweep { hour, west_m, south_m, east_m, north_m, detection }
 }
 
+// The whirlpool with steps of half an hour, and its paths much the same. Its sweeps are out of
+// order, overlap, reach past the grid, come several to a step, and come too late.
+pub fn searched_whirlpool() -> Sea {
+  Sea {
+    ..whirlpool(),
+    cell_m: 3000,
+    step_s: 1800,
+    last_seen: Sighting { east_m: 7500, north_m: 6000, radius_m: 2400 },
+    searches: [
+      sweep_of((0, 0, 90_000, 90_000), detection: 33, hour: 7),
+      sweep_of((0, 0, 7500, 21_000), detection: 80, hour: 0),
+      sweep_of((9000, 0, 27_000, 12_000), detection: 45, hour: 2),
+      sweep_of((12_000, 6000, 18_000, 12_000), detection: 100, hour: 2),
+      sweep_of((0, 0, 90_000, 90_000), detection: 100, hour: 8),
+      sweep_of((0, 0, 16_000, 30_000), detection: 7, hour: 4),
+    ],
+  }
+}
+
 // Where each particle is after so many steps, when they're followed one at a time.
 pub fn on_one_machine(search: Search, steps: Int) -> List<Particle> {
   List.filled_by(search.particles, id => {
     var drifter = release(search, id)
-    for _ in 0..steps { drifter = drifter.drifted(search) }
+    for step in 0..=steps {
+      if step > 0 { drifter = drifter.drifted(search) }
+      for sweep in search.sea.sweeps_in(step) { drifter = drifter.swept(sweep) }
+    }
+
     drifter
   })
 }

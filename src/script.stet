@@ -96,8 +96,8 @@ pub spec fn is_order_for(stage: Stage, layout: Layout, node: Int, order: Order) 
     :restore(save, territories) =>
       act is :restoring and save == completed and territories.rectangles == layout.rectangles
     :save(save, _) => act is :saving and save == completed
-    :release => act is :moving and completed == 0
-    :advance => act is :moving and completed > 0
+    :release(sweeps) => act is :moving and completed == 0 and sweeps == layout.sweeps
+    :advance(sweeps) => act is :moving and completed > 0 and sweeps == layout.sweeps
     :gather(senders) => act is :gathering | :regathering and are_senders(layout, node, senders)
     :survey => act is :surveying
     :adopt(recut) => act is :adopting and recut.territories.rectangles == layout.rectangles
@@ -119,9 +119,11 @@ pub spec fn names(nodes: [Int], node: Int) -> Bool {
 pub spec fn is_right_report(layout: Layout, node: Int, report: Report) -> Bool {
   match report {
     :done | :crashed => true
-    :set_aside(receivers) => not names(receivers, node) and every move in layout.moves {
-      if move.from == node and move.to != node { names(receivers, move.to) }
-    }
+    :set_aside(receivers, taken) => taken == layout.taken_by(node)
+      and not names(receivers, node)
+      and every move in layout.moves {
+        if move.from == node and move.to != node { names(receivers, move.to) }
+      }
     :gathered(census) => census.tally.is_of(layout.share(node))
       and census.arrived == layout.moves.count(move => move.to == node and move.from != node)
     :positions(points) => is_permutation(

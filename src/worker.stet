@@ -5,13 +5,15 @@ import ./geometry { Rectangle }
 import ./handoff
 import ./lockstep { Standing }
 import ./model { Job, Layout, joins, narrows }
-import ./particle { Particle, Search, path, release }
+import ./particle { Particle, Search, path, release, start }
 import ./protocol { Census, Envelope, Order, Report, Round, leader_id }
 import ./script {
   are_senders, is_right, is_right_order, is_right_report, keeps_to_model, layout_in, names,
   stage_of, takes_up,
 }
+import ./sea { Sweep }
 import ./shelf { Shelf }
+import ./sweeping
 import ./tally { Tally }
 import ./territories { NodeId, Territories }
 
@@ -214,12 +216,12 @@ spec fn Worker.awaits(self, sender: NodeId, round: Round) -> Bool {
 fn Worker.carry_out(edit self, search: Search, edit shelf: Shelf, order: Order) -> Task {
   proved require if order is :restore(completed, _) { shelf.has(completed) }
 
-  // After a step, each particle has drifted once, and is either kept or in the outbox.
-  claim if order is :advance {
+  // After a step, each particle has drifted and been swept once, and is kept or in the outbox.
+  claim if order is :advance(sweeps) {
     @outbox is some(outbox)
       and is_permutation(
         @particles + outbox.leavers,
-        (old @particles).map(each => each.drifted(search)),
+        (old @particles).map(each => each.drifted(search).swept_by(sweeps)),
       )
   }
 
@@ -247,20 +249,20 @@ fn Worker.carry_out(edit self, search: Search, edit shelf: Shelf, order: Order) 
       shelf.save(completed, @particles, keep)
       :reported(:done)
     }
-    :release => {
+    :release(sweeps) => {
       @release_share(search)
-      @set_aside_leavers()
+      @end_step(sweeps)
     }
-    :advance => {
+    :advance(sweeps) => {
       drift_all(search, edit @particles)
-      @set_aside_leavers()
+      @end_step(sweeps)
     }
     :gather(senders) => @gather(senders, arrived: 0)
     :survey =>
       :reported(:positions(@particles.filter(each => each.is_afloat()).map(each => each.at)))
     :adopt(recut) => {
       @territories = recut.territories
-      @set_aside_leavers()
+      @set_aside_leavers(taken: [])
     }
     :collect => :reported(:particles(@particles))
   }
@@ -291,9 +293,15 @@ fn drift_all(search: Search, edit particles: List<Particle>) {
   prove every at, each in old particles { particles[at] == each.later(search) }
 }
 
+// The sweeps come before the leavers are set aside, while each particle is on exactly one node.
+fn Worker.end_step(edit self, sweeps: [Sweep]) -> Task {
+  taken = sweeping.sweep_all(sweeps, edit @particles)
+  @set_aside_leavers(taken)
+}
+
 // The last outbox can go, since the leader only begins such a round after everyone has gathered.
-fn Worker.set_aside_leavers(edit self) -> Task {
-  spec is_sound = (old self).has_moved()
+fn Worker.set_aside_leavers(edit self, take taken: List<Int>) -> Task {
+  spec is_sound = (old self).has_moved(old taken)
   claim if is_sound { Worker { ..self, task: result }.is_right() }
 
   spec layout = layout_in(@job, @round)
@@ -301,10 +309,13 @@ fn Worker.set_aside_leavers(edit self) -> Task {
   proof if is_sound { sorts_out(@job, layout, @id, @particles) }
   leavers = handoff.take_leavers(edit @particles, @territories.rectangles[@id])
   receivers = handoff.receivers(leavers, @territories)
-  proof if is_sound { names_receivers(@job, layout, @id, leavers, receivers) }
+  proof if is_sound {
+    names_receivers(@job, layout, @id, leavers, receivers, taken)
+  }
+
   @outbox = Outbox { round: @round.next(), leavers }
   proof if is_sound { takes_up(@job, @round, @round.next()) }
-  :reported(:set_aside(receivers))
+  :reported(:set_aside(receivers, taken))
 }
 
 fn Worker.gather(self, take awaited: List<NodeId>, arrived: Int) -> Task {

@@ -14,7 +14,8 @@ spec fn is_in_phase(job: Job, stage: Stage, phase: Phase, completed: Int) -> Boo
   stage.completed == completed and match phase {
     :restoring => stage.act is :restoring
     :moving => stage.act is :moving and is_in_step
-    :gathering => stage.act is :gathering and is_in_step
+    :gathering(taken) =>
+      stage.act is :gathering and is_in_step and taken == job.moved(completed).taken()
     :surveying(entry) => stage.act is :surveying
       and is_in_step
       and job.moved(completed).is_counted_by(entry)
@@ -107,7 +108,7 @@ spec fn are_right(job: Job, layout: Layout, reports: [Report]) -> Bool {
 }
 
 spec fn sends_to(report: Report, node: Int) -> Bool {
-  report is :set_aside(receivers) and names(receivers, node)
+  report is :set_aside(receivers, _) and names(receivers, node)
 }
 
 spec fn points_in(report: Report) -> [Point] {
@@ -118,10 +119,17 @@ spec fn particles_in(report: Report) -> [Particle] {
   if report is :particles(particles) { particles } else { [] }
 }
 
-proof fn counts_all(job: Job, layout: Layout, reports: [Report], censuses: [Census]) {
+proof fn counts_all(
+  job: Job,
+  layout: Layout,
+  reports: [Report],
+  censuses: [Census],
+  taken: List<Int>,
+) {
+  require taken == layout.taken()
   require are_right(job, layout, reports), censuses.size == reports.size
   require every node, census in censuses { reports[node] == :gathered(census) }
-  claim if Entry.of(censuses) returns entry { layout.is_counted_by(entry) }
+  claim if Entry.of(censuses, taken) returns entry { layout.is_counted_by(entry) }
 
   counts_fate(job, layout, censuses.map(census => Int(census.tally.afloat)), :afloat)
   counts_fate(job, layout, censuses.map(census => Int(census.tally.beached)), :beached)

@@ -17,8 +17,9 @@ proof fn recut_is_sound(job: Job, moved: Layout, step: Int) {
 pub proof fn Job.steps_from_shares(self, step: Int, node: Int) {
   require step >= 0
   claim @moved(step).rectangles == @after(step).rectangles
+  claim @moved(step).sweeps == @search.sea.sweeps_in(step)
   claim if step == 0 { @after(step).share(node) == [] }
-  claim @moved(step).brought_by(node)
+  claim @moved(step).unswept(node)
     == if step == 0 {
       @released_by(node, @search.particles)
     } else {
@@ -26,44 +27,52 @@ pub proof fn Job.steps_from_shares(self, step: Int, node: Int) {
     }
 
   before = @after(step)
+  sweeps = @search.sea.sweeps_in(step)
   if step == 0 {
-    releases_by_id(self, before.rectangles, node, @search.particles)
+    releases_by_id(self, before.rectangles, sweeps, node, @search.particles)
   } else {
-    advances_shares(@search, before.rectangles, before.moves, node)
+    advances_shares(@search, before.rectangles, sweeps, before.moves, node)
   }
 }
 
 // The particles that a node releases, of those whose ids are below `end`.
 pub spec fn Job.released_by(self, node: Int, end: Int) -> [Particle] {
-  range_list(0, end).filter(id => id % @policy.nodes == node).map(id => path(@search, id, 0))
+  range_list(0, end).filter(id => id % @policy.nodes == node).map(id => start(@search, id))
 }
 
-proof fn releases_by_id(job: Job, rectangles: [Rectangle], node: Int, end: Int) {
+proof fn releases_by_id(job: Job, rectangles: [Rectangle], sweeps: [Sweep], node: Int, end: Int) {
   require 0 <= end <= job.search.particles
   decreases end
 
   spec moves = range_list(0, end)
-    .map(id => hand_over(rectangles, path(job.search, id, 0), id % job.policy.nodes))
-  claim Layout { rectangles, moves }.brought_by(node) == job.released_by(node, end)
+    .map(id => hand_over(rectangles, start(job.search, id), sweeps, id % job.policy.nodes))
+  claim Layout { rectangles, moves }.unswept(node) == job.released_by(node, end)
 
-  if end > 0 { releases_by_id(job, rectangles, node, end - 1) }
+  if end > 0 { releases_by_id(job, rectangles, sweeps, node, end - 1) }
 }
 
-proof fn advances_shares(search: Search, rectangles: [Rectangle], earlier: [Move], node: Int) {
-  spec moves = earlier.map(move => hand_over(rectangles, move.particle.later(search), move.to))
-  claim Layout { rectangles, moves }.brought_by(node)
+proof fn advances_shares(
+  search: Search,
+  rectangles: [Rectangle],
+  sweeps: [Sweep],
+  earlier: [Move],
+  node: Int,
+) {
+  spec moves =
+    earlier.map(move => hand_over(rectangles, move.particle.later(search), sweeps, move.to))
+  claim Layout { rectangles, moves }.unswept(node)
     == Layout { rectangles, moves: earlier }.share(node).map(each => each.later(search))
 }
 
 // So does a recut.
 pub proof fn Job.recuts_from_shares(self, moved: Layout, node: Int) {
-  claim @recut(moved).brought_by(node) == moved.share(node)
+  claim @recut(moved).brought_by(node) == moved.share(node) and @recut(moved).sweeps == []
 
   recuts_shares(@recut(moved).rectangles, moved.moves, node)
 }
 
 proof fn recuts_shares(rectangles: [Rectangle], earlier: [Move], node: Int) {
-  spec moves = earlier.map(move => hand_over(rectangles, move.particle, move.to))
+  spec moves = earlier.map(move => hand_over(rectangles, move.particle, [], move.to))
   claim Layout { rectangles, moves }.brought_by(node)
     == Layout { rectangles, moves: earlier }.share(node)
 }
@@ -182,7 +191,7 @@ pub proof fn Job.recuts_in_place(self, moved: Layout) {
 }
 
 proof fn keeps_afloat(rectangles: [Rectangle], earlier: [Move]) {
-  spec moves = earlier.map(move => hand_over(rectangles, move.particle, move.to))
+  spec moves = earlier.map(move => hand_over(rectangles, move.particle, [], move.to))
   claim Layout { rectangles, moves }.afloat() == Layout { rectangles, moves: earlier }.afloat()
 }
 

@@ -39,12 +39,12 @@ spec fn Worker.can_begin(self, order: Order) -> Bool {
   is_as_before = @territories.rectangles == layout.rectangles and @has_right_outbox()
   @id < @job.policy.nodes and is_right_order(@job, @round, @id, order) and match order {
     :restore(_, _) => true
-    :release => is_as_before
+    :release(_) => is_as_before
       and @particles == []
-      and layout.brought_by(@id) == @job.released_by(@id, @job.search.particles)
-    :advance => is_as_before
-      and is_permutation(@particles.map(each => each.later(@job.search)), layout.brought_by(@id))
-    :adopt(_) => is_permutation(@particles, layout.brought_by(@id))
+      and layout.unswept(@id) == @job.released_by(@id, @job.search.particles)
+    :advance(_) => is_as_before
+      and is_permutation(@particles.map(each => each.later(@job.search)), layout.unswept(@id))
+    :adopt(_) => is_permutation(@particles, layout.brought_by(@id)) and layout.sweeps == []
     :gather(_) => is_as_before and is_permutation(@particles, layout.between(@id, @id))
     :save(_, _) | :survey | :collect =>
       is_as_before and is_permutation(@particles, layout.share(@id))
@@ -52,12 +52,13 @@ spec fn Worker.can_begin(self, order: Order) -> Bool {
 }
 
 // Whether its particles have moved, or its rectangle has, and none has been set aside yet.
-spec fn Worker.has_moved(self) -> Bool {
+spec fn Worker.has_moved(self, taken: [Int]) -> Bool {
   @id < @job.policy.nodes
     and @round.number >= 1
     and stage_of(@job, @round).act is :moving | :adopting
     and @territories.rectangles == layout_in(@job, @round).rectangles
     and is_permutation(@particles, layout_in(@job, @round).brought_by(@id))
+    and taken == layout_in(@job, @round).taken_by(@id)
 }
 
 spec fn Worker.can_gather(self, awaited: [Int], arrived: Int) -> Bool {
@@ -208,8 +209,10 @@ proof fn names_receivers(
   node: Int,
   leavers: [Particle],
   receivers: List<NodeId>,
+  taken: List<Int>,
 ) {
   require job.is_sound(layout), is_permutation(leavers, leaving(layout, node))
+  require taken == layout.taken_by(node)
   require every each in leavers {
     any owner in receivers {
       owner < layout.rectangles.size and layout.rectangles[owner].has(each.at)
@@ -220,14 +223,14 @@ proof fn names_receivers(
     owner < layout.rectangles.size and any each in leavers { layout.rectangles[owner].has(each.at) }
   }
 
-  claim is_right_report(layout, node, :set_aside(receivers))
+  claim is_right_report(layout, node, :set_aside(receivers, taken))
 }
 
 // A node's ids are as far apart as there are nodes.
 proof fn releases_next(job: Job, node: Int, id: Int) {
   require 0 <= id < job.search.particles, id % job.policy.nodes == node
   claim every end in id + 1..=id + job.policy.nodes {
-    job.released_by(node, end) == job.released_by(node, id) + [path(job.search, id, 0)]
+    job.released_by(node, end) == job.released_by(node, id) + [start(job.search, id)]
   }
 }
 
