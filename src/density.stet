@@ -1,49 +1,58 @@
-// The search map: how many particles lie in each cell of the grid. Those on water are afloat, and
-// those on land have beached.
-import ./particle { Particle }
+// The search map: how many particles lie in each cell of the grid, and what they weigh. Those on
+// water are afloat, and those on land have beached.
+import ./chances { Chances, percent }
+import ./particle { Particle, full_weight }
 import ./sea { Cell, Sea }
 
-pub data Patch { cell: Cell, is_land: Bool, particles: Int }
+pub data Patch { cell: Cell, is_land: Bool, particles: Int = 0, weight: Int = 0 }
 
 // The rows run from north to south, as the sea's do.
 pub type Density { pub readonly rows: List<List<Patch>> }
 
 pub fn Density.of(sea: Sea, particles: [Particle]) -> Density {
-  // It has a patch for each cell, which counts just the particles that lie there.
+  // It has a patch for each cell, which counts and weighs just the particles that lie there.
   claim result.rows.size == sea.rows()
   claim every row, patches in result.rows {
     patches.size == sea.columns() and every column, patch in patches {
       patch.cell == Cell { row, column }
         and patch.is_land == (sea.ground_in(patch.cell) is :land)
         and patch.particles == particles.count(each => sea.covers(patch.cell, each.at))
+        and patch.weight == particles.sum(each => if sea.covers(patch.cell, each.at) {
+          Int(each.weight)
+        } else {
+          0
+        })
     }
   }
 
   var rows = List.filled_by(sea.rows(), row => List.filled_by(sea.columns(), column => {
-    Patch { cell: Cell { row, column }, is_land: sea.currents[row][column] is none, particles: 0 }
+    Patch { cell: Cell { row, column }, is_land: sea.currents[row][column] is none }
   }))
 
   for each in particles {
-    if sea.cell_at(each.at) is some(cell) { rows[cell.row][cell.column].particles += 1 }
+    cell = sea.cell_at(each.at) else continue
+    rows[cell.row][cell.column].particles += 1
+    rows[cell.row][cell.column].weight += each.weight
   }
 
   Density { rows }
 }
 
-// The most particles that are afloat in one cell.
+// The most weight that's afloat in one cell.
 pub fn Density.peak(self) -> Int {
   var peak = 0
   for row in @rows {
     for patch in row {
-      if not patch.is_land { peak = max(peak, patch.particles) }
+      if not patch.is_land { peak = max(peak, patch.weight) }
     }
   }
 
   peak
 }
 
-// A character for each cell, and then a key.
-pub fn Density.chart(self) -> Text {
+// A character for each cell, and then a key. If there are no chances, nothing was searched, so
+// every particle has its full weight and the key counts them.
+pub fn Density.chart(self, odds: Chances? = none) -> Text {
   peak = @peak()
   var chart = ""
   for row in @rows {
@@ -51,14 +60,19 @@ pub fn Density.chart(self) -> Text {
     chart.add("\n")
   }
 
-  chart + "1-9 afloat, in ninths of the fullest cell's {peak}   x beached   # land\n"
+  scale = match odds {
+    some(known) => "likeliest cell's {percent(peak, known.left())}"
+    none => "fullest cell's {peak / full_weight}"
+  }
+
+  chart + "1-9 afloat, in ninths of the {scale}   x beached   # land\n"
 }
 
-// How full it is beside the fullest cell. It's rounded up, so that a lone particle shows.
-pub fn Patch.ninths(self, peak: Int) -> Int { (@particles * 9).ceil_div(peak) }
+// How heavy it is beside the heaviest cell. It's rounded up, so that a lone particle shows.
+pub fn Patch.ninths(self, peak: Int) -> Int { (@weight * 9).ceil_div(peak) }
 
 fn Patch.symbol(self, peak: Int) -> Text {
-  match (@is_land, @particles) {
+  match (@is_land, @weight) {
     (true, 0) => "#"
     (true, _) => "x"
     (false, 0) => "."

@@ -3,6 +3,7 @@ import cli
 import io
 import json
 import ./balance { Threshold }
+import ./chances { Chances }
 import ./cluster { Faults, Outcome }
 import ./crashes { Crash, CrashCount }
 import ./density { Density }
@@ -55,16 +56,19 @@ fn Options.faults(self) -> Faults {
   Faults { flaws, crashes: @crash, random_crashes: @crashes, seed: @fault_seed }
 }
 
-fn write_results(sea: Sea, outcome: Outcome, out: cli.File?) {
+fn write_results(search: Search, outcome: Outcome, out: cli.File?) {
+  sea = search.sea
   density = Density.of(sea, outcome.cloud)
+  is_weighed = not sea.searches.is_empty()
+  odds = if is_weighed { some(Chances.of(search, outcome.cloud, outcome.history)) } else { none }
   if out is some(folder) {
     io.make_folders(folder.path())
-    io.save("{folder.path()}/density.csv", tables.density_csv(sea, density))
+    io.save("{folder.path()}/density.csv", tables.density_csv(sea, density, is_weighed))
     io.save("{folder.path()}/workloads.csv", tables.workloads_csv(outcome.history))
     io.save("{folder.path()}/search.svg", picture.svg(sea, density, outcome.history))
   }
 
-  io.write_stdout(printout.results(outcome.history, density))
+  io.write_stdout(printout.results(outcome.history, density, odds))
 }
 
 fn main() -> u8 {
@@ -77,14 +81,18 @@ fn main() -> u8 {
     }
   }
 
-  outcome = cluster.run(options.search(sea), options.policy(), options.faults()) catch _ {
+  search = options.search(sea)
+  outcome = cluster.run(search, options.policy(), options.faults()) catch _ {
     return io.report(
       gave_up,
       "drift: gave up, after a simulated hour in which a node didn't answer",
     )
   }
 
-  write_results(sea, outcome, options.out) catch e { return io.report(lost_output, "drift: {e}") }
+  write_results(search, outcome, options.out) catch e {
+    return io.report(lost_output, "drift: {e}")
+  }
+
   io.print_error(printout.effort(outcome.effort))
   0
 }

@@ -2,12 +2,17 @@
 import json
 import server/scenarios { CommandResult, read_file, run_command }
 import ./balance
-import ./samples { charted, flowing, on_one_machine, whirlpool }
+import ./samples { charted, flowing, on_one_machine, sweep_of, whirlpool }
 import ./sea { Sighting, Velocity, Wind }
+
+fn searched_creek() -> Sea {
+  Sea { ..charted([">>>#", "^..#"]), searches: [sweep_of((0, 0, 100, 100), detection: 80)] }
+}
 
 fn with_tool(scene: fn()) {
   files = [
     ("creek.json", json.encode(charted([">>>#", "^..#"]))),
+    ("searched.json", json.encode(searched_creek())),
     ("whirlpool.json", json.encode(whirlpool())),
     ("dry.json", json.encode(charted(["#."]))),
     ("empty.json", "\{}"),
@@ -580,4 +585,35 @@ test "shifting winds add to the current and the eddies, on one node or a trouble
     After 6 steps and 6 recuts: 106 afloat, 129 beached, 65 out of area
 
     """
+}
+
+test "with a search, the results give chances and density.csv gives weights" with scenarios {
+  with_tool(() => {
+    expect run_command("searched.json --particles 7 --steps 1 --nodes 2 --out saved").stdout == """
+      step  afloat  beached  out  passed  imbalance  loads
+         0       7        0    0       3       100%  7 0
+         1       7        0    0       0       100%  7 0
+
+      9..#
+      ...#
+      1-9 afloat, in ninths of the likeliest cell's 100.0%   x beached   # land
+
+      After 1 step and 0 recuts: 7 afloat, 0 beached, 0 out of area
+      Search 1 at step 0: 80.0% chance of success
+      Chances now: 100.0% afloat, 0.0% beached, 0.0% out of area
+
+      """
+    expect read_file("saved/density.csv") == """
+      east_m,north_m,ground,particles,weight
+      0,100,water,7,1400000
+      100,100,water,0,0
+      200,100,water,0,0
+      300,100,land,0,0
+      0,0,water,0,0
+      100,0,water,0,0
+      200,0,water,0,0
+      300,0,land,0,0
+
+      """
+  })
 }

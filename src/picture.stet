@@ -4,6 +4,7 @@ import ./balance
 import ./density { Density, Patch }
 import ./geometry { Point }
 import ./history { Entry }
+import ./particle { full_weight }
 import ./printout
 import ./sea { Sea }
 import ./territories { NodeId, Territories }
@@ -65,7 +66,7 @@ fn color_of(node: NodeId) -> Str { node_colors[node % node_colors.size] }
 
 // Empty water is left to the background.
 fn square(patch: Patch, side: F64, peak: Int) -> Html? {
-  color: Str = match (patch.is_land, patch.particles) {
+  color: Str = match (patch.is_land, patch.weight) {
     (true, 0) => "#cfc9b4"
     (true, _) => "#7a6248"
     (false, 0) => return none
@@ -138,7 +139,7 @@ fn key(peak: Int, cell_m: Int) -> Html {
   })
 
   """
-    {swatches}<text x="152" y="12">up to {peak} afloat in a cell of {cell_m} m</text>
+    {swatches}<text x="152" y="12">up to {peak / full_weight} afloat in a cell of {cell_m} m</text>
     <rect x="440" width="16" height="14" fill="#7a6248"/><text x="464" y="12">beached</text>
     <rect x="550" width="16" height="14" fill="#cfc9b4"/><text x="574" y="12">land</text>
     """

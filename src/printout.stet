@@ -1,13 +1,16 @@
 // The results as text for a terminal.
+import arrays
 import unicode
 import ./balance
+import ./chances { Chances, percent }
 import ./cluster { Effort }
 import ./density { Density }
 import ./history { Entry }
 
 // The map comes after the history, which may be long, so that it's still on the screen.
-pub fn results(entries: [Entry], density: Density) -> Text {
-  "{workloads(entries)}\n{density.chart()}\n{summary(entries)}\n"
+pub fn results(entries: [Entry], density: Density, odds: Chances? = none) -> Text {
+  advice = odds.map(known => chance_lines(known)) else ""
+  "{workloads(entries)}\n{density.chart(odds)}\n{summary(entries)}\n{advice}"
 }
 
 pub fn summary(entries: [Entry]) -> Text {
@@ -23,6 +26,26 @@ pub fn effort(spent: Effort) -> Text {
   crashes = spent.crashes.with_noun("crash", "crashes")
   restores = spent.restores.with_noun("restore", "restores")
   "Simulated {spent.elapsed}: {messages}, {crashes}, {restores}"
+}
+
+fn chance_lines(odds: Chances) -> Text {
+  var lines = ""
+  for index, attempt in odds.attempts {
+    lines.add(match attempt {
+      some(made) => {
+        chance = percent(made.taken, odds.released)
+        "Search {index + 1} at step {made.step}: {chance} chance of success\n"
+      }
+      none => "Search {index + 1} comes after the last step\n"
+    })
+  }
+
+  left = odds.left()
+  if left == 0 { return lines + "The searches rule out every particle\n" }
+
+  [afloat, beached, out] =
+    arrays.map([odds.afloat, odds.beached, odds.out_of_area], weight => percent(weight, left))
+  lines + "Chances now: {afloat} afloat, {beached} beached, {out} out of area\n"
 }
 
 fn workloads(entries: [Entry]) -> Text {

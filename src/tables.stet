@@ -6,15 +6,19 @@ import ./history { Entry }
 import ./sea { Sea }
 
 // A row for each cell, which is named by its south-west corner.
-pub fn density_csv(sea: Sea, density: Density) -> Text {
+pub fn density_csv(sea: Sea, density: Density, has_weights: Bool) -> Text {
   var out = csv.Writer.for_programs(',', line_ending: :lf)
-  out.write_row(["east_m", "north_m", "ground", "particles"])
+  var names: List<Text> = ["east_m", "north_m", "ground", "particles"]
+  if has_weights { names.push("weight") }
+  out.write_row(names)
   for row in density.rows {
     for patch in row {
       east = patch.cell.column * sea.cell_m
       north = (sea.rows() - 1 - patch.cell.row) * sea.cell_m
       ground = if patch.is_land { "land" } else { "water" }
-      out.write_row(["{east}", "{north}", ground, "{patch.particles}"])
+      var fields: List<Text> = ["{east}", "{north}", ground, "{patch.particles}"]
+      if has_weights { fields.push("{patch.weight}") }
+      out.write_row(fields)
     }
   }
 
