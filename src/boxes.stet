@@ -35,14 +35,14 @@ pub fn Proposal.area(self, sea: Sea) -> Rectangle {
 }
 
 // Each cell's weight. The rows run from north to south.
-pub type Grid = List<List<Int>> where it.size > 0 and it.all(row => row.size == it[0].size)
+pub type Grid = List<List<Int>>
 
 // Proposes a box of each shape in turn. All of them must fit in the grid.
-pub fn propose(weights: Grid, shapes: [Shape]) -> List<Proposal> {
+pub fn propose(take weights: Grid, shapes: [Shape]) -> List<Proposal> {
   var open = weights, proposals = List<Proposal>()
   for shape in shapes {
     best = heaviest(open, shape)
-    open = without(open, best)
+    cover(edit open, best)
     proposals.push(best)
   }
 
@@ -53,6 +53,7 @@ pub fn propose(weights: Grid, shapes: [Shape]) -> List<Proposal> {
 // small one.
 fn heaviest(weights: Grid, shape: Shape) -> Proposal {
   require shape.height <= weights.size, shape.width <= weights[0].size
+  require weights.all(row => row.size == weights[0].size)
 
   strips = weights.map(row => run_sums(row, shape.width))
   by_column = List.filled_by(weights[0].size - shape.width + 1, column => {
@@ -85,11 +86,13 @@ fn run_sums(numbers: [Int], length: Side) -> List<Int> {
   sums
 }
 
-// The weights that are left to count once a box is covered.
-fn without(weights: Grid, box: Proposal) -> Grid {
-  List.filled_by(weights.size, row => List.filled_by(weights[0].size, column => {
-    if box.covers(row, column) { 0 } else { weights[row][column] }
-  }))
+// Leaves a box's cells with no weight for later boxes to count.
+fn cover(edit weights: Grid, box: Proposal) {
+  for row, edit cells in weights {
+    for column, edit weight in cells {
+      if box.covers(row, column) { weight = 0 }
+    }
+  }
 }
 
 fn Proposal.covers(self, row: Int, column: Int) -> Bool {

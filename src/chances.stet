@@ -1,33 +1,47 @@
-// What the weights tell an analyst: how likely each search was to succeed, and what may have become
-// of the raft.
+// What the weights tell an analyst: how likely each search was to succeed, what may have become of
+// the raft, and where to look next.
+import ./boxes { Proposal }
+import ./geometry { Rectangle }
 import ./history { Entry }
 import ./particle { Fate, Particle, Search, full_weight }
 import ./sea { Sea }
 
-// All of these are weights.
+// The numbers are weights.
 pub data Chances {
   released: Int,
   attempts: List<Attempt?>,  // in the order of the sea's list, with none for a search not yet made
   afloat: Int,
   beached: Int,
   out_of_area: Int,
+  prospects: List<Prospect>,
 }
 
 // When a search was made, and the weight that it took.
 pub data Attempt { step: Int, taken: Int }
 
-pub fn Chances.of(search: Search, cloud: [Particle], entries: [Entry]) -> Chances {
+// A box that's proposed, and the weight in it that no earlier one covers.
+pub data Prospect { area: Rectangle, weight: Int }
+
+pub fn Chances.of(
+  search: Search,
+  cloud: [Particle],
+  entries: [Entry],
+  proposals: [Proposal] = [],
+) -> Chances {
   // Each particle's weight is counted under its own fate, and none is left out.
   claim result.afloat == cloud.filter(each => each.fate is :afloat).sum(each => each.weight)
   claim result.beached == cloud.filter(each => each.fate is :beached).sum(each => each.weight)
   claim result.afloat + result.beached + result.out_of_area == cloud.sum(each => each.weight)
 
+  is_ruled_out = cloud.all(each => each.weight == 0)
+  prospects = proposals.map(box => Prospect { area: box.area(search.sea), weight: box.weight })
   Chances {
     released: search.particles * full_weight,
     attempts: attempts(search.sea, entries),
     afloat: weight_of(cloud, :afloat),
     beached: weight_of(cloud, :beached),
     out_of_area: weight_of(cloud, :out_of_area),
+    prospects: if is_ruled_out { [] } else { prospects },
   }
 }
 

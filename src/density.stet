@@ -38,6 +38,8 @@ pub fn Density.of(sea: Sea, particles: [Particle]) -> Density {
   Density { rows }
 }
 
+pub fn Density.weights(self) -> List<List<Int>> { @rows.map(row => row.map(patch => patch.weight)) }
+
 // The most weight that's afloat in one cell.
 pub fn Density.peak(self) -> Int {
   var peak = 0

@@ -3,6 +3,7 @@ import cli
 import io
 import json
 import ./balance { Threshold }
+import ./boxes { Shape }
 import ./chances { Chances }
 import ./cluster { Faults, Outcome }
 import ./crashes { Crash, CrashCount }
@@ -19,6 +20,7 @@ import ./tables
 data Options {
   sea: cli.File,
   out: cli.File?,             // also save the results in this folder
+  box: List<Shape>,           // propose the box of so many cells that's best to search next
   particles: Count = 5000,    // release N particles
   steps: Steps = 144,         // follow them for N steps
   seed: Int = 1,              // the seed of their paths
@@ -36,7 +38,7 @@ data Options {
     crash.all(each => each.step <= steps), "--crash names no such step"
 
 Options is cli.Cli {
-  sea as "SEA", out as "--out FOLDER", crash as "--crash NODE@STEP"
+  sea as "SEA", out as "--out FOLDER", box as "--box WIDTHxHEIGHT", crash as "--crash NODE@STEP"
 }
 
 const gave_up: u8 = 1
@@ -56,11 +58,16 @@ fn Options.faults(self) -> Faults {
   Faults { flaws, crashes: @crash, random_crashes: @crashes, seed: @fault_seed }
 }
 
-fn write_results(search: Search, outcome: Outcome, out: cli.File?) {
+fn write_results(search: Search, outcome: Outcome, shapes: [Shape], out: cli.File?) {
   sea = search.sea
   density = Density.of(sea, outcome.cloud)
-  is_weighed = not sea.searches.is_empty()
-  odds = if is_weighed { some(Chances.of(search, outcome.cloud, outcome.history)) } else { none }
+  is_weighed = not sea.searches.is_empty() or not shapes.is_empty()
+  odds: Chances? = if is_weighed {
+    Chances.of(search, outcome.cloud, outcome.history, boxes.propose(density.weights(), shapes))
+  } else {
+    none
+  }
+
   if out is some(folder) {
     io.make_folders(folder.path())
     io.save("{folder.path()}/density.csv", tables.density_csv(sea, density, is_weighed))
@@ -81,6 +88,11 @@ fn main() -> u8 {
     }
   }
 
+  if options.box.first_where(shape => not shape.fits(sea)) is some(shape) {
+    grid = Shape { width: sea.columns(), height: sea.rows() }
+    return io.report(bad_input, "drift: --box {shape} doesn't fit in the grid, which is {grid}")
+  }
+
   search = options.search(sea)
   outcome = cluster.run(search, options.policy(), options.faults()) catch _ {
     return io.report(
@@ -89,7 +101,7 @@ fn main() -> u8 {
     )
   }
 
-  write_results(search, outcome, options.out) catch e {
+  write_results(search, outcome, options.box, options.out) catch e {
     return io.report(lost_output, "drift: {e}")
   }
 

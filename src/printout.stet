@@ -5,6 +5,7 @@ import ./balance
 import ./chances { Chances, percent }
 import ./cluster { Effort }
 import ./density { Density }
+import ./geometry { cm_per_meter }
 import ./history { Entry }
 
 // The map comes after the history, which may be long, so that it's still on the screen.
@@ -45,7 +46,17 @@ fn chance_lines(odds: Chances) -> Text {
 
   [afloat, beached, out] =
     arrays.map([odds.afloat, odds.beached, odds.out_of_area], weight => percent(weight, left))
-  lines + "Chances now: {afloat} afloat, {beached} beached, {out} out of area\n"
+  lines.add("Chances now: {afloat} afloat, {beached} beached, {out} out of area\n")
+  for index, box in odds.prospects {
+    [west, south, east, north] = arrays.map(
+      [box.area.west, box.area.south, box.area.east, box.area.north],
+      cm => cm / cm_per_meter,
+    )
+    edges = "west {west}, south {south}, east {east}, north {north}"
+    lines.add("Box {index + 1}: {edges}: {percent(box.weight, left)}\n")
+  }
+
+  lines
 }
 
 fn workloads(entries: [Entry]) -> Text {
