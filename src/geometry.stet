@@ -25,6 +25,13 @@ pub fn Rectangle.middle(self) -> Point {
   Point { x: (@west + @east) / 2, y: (@south + @north) / 2 }
 }
 
+// The part that's in both, if there's any.
+pub fn Rectangle.overlap(self, other: Rectangle) -> Rectangle? {
+  (west, east) = (max(@west, other.west), min(@east, other.east))
+  (south, north) = (max(@south, other.south), min(@north, other.north))
+  if west < east and south < north { Rectangle { west, south, east, north } } else { none }
+}
+
 // Where it starts and ends along an axis.
 pub fn Rectangle.span(self, axis: Axis) -> (Int, Int) {
   match axis {

@@ -72,7 +72,7 @@ fn write_results(search: Search, outcome: Outcome, shapes: [Shape], out: cli.Fil
     io.make_folders(folder.path())
     io.save("{folder.path()}/density.csv", tables.density_csv(sea, density, is_weighed))
     io.save("{folder.path()}/workloads.csv", tables.workloads_csv(outcome.history))
-    io.save("{folder.path()}/search.svg", picture.svg(sea, density, outcome.history))
+    io.save("{folder.path()}/search.svg", picture.svg(sea, density, outcome.history, odds))
   }
 
   io.write_stdout(printout.results(outcome.history, density, odds))

@@ -622,6 +622,7 @@ test "with a search, the results give chances and density.csv gives weights" wit
       300,0,land,0,0
 
       """
+    expect (read_file("saved/search.svg") else "").contains("likeliest cell's 100.0%")
   })
 }
 

@@ -1,8 +1,9 @@
 // The results as an SVG picture: the search map with the last territories, above the workloads.
 import markup
 import ./balance
+import ./chances { Chances, percent }
 import ./density { Density, Patch }
-import ./geometry { Point }
+import ./geometry { Point, Rectangle }
 import ./history { Entry }
 import ./particle { full_weight }
 import ./printout
@@ -23,6 +24,13 @@ const node_colors: List<Text> = [
   "#1f5fa8", "#0b8a6a", "#8a3fb0", "#a86400", "#c2256e", "#4a5560", "#0a97b8", "#64820f",
 ]
 
+// How a box is drawn. A search's number goes in its top corner and a proposal's in its bottom one,
+// so that both show when they're in the same place.
+table Outline | meaning: Str   | color: Str | dashes: Str {
+  searched    | "search made"  | "#5b2a9d"  | "6 4"
+  proposed    | "box proposed" | "#00753a"  | "none"
+}
+
 // Where the sea is drawn, at `scale` pixels to a centimeter.
 data Frame { scale: F64, height: F64 }
 
@@ -30,7 +38,7 @@ fn Frame.x(self, cm: Int) -> F64 { F64(cm) * @scale }
 
 fn Frame.y(self, cm: Int) -> F64 { @height - F64(cm) * @scale }
 
-pub fn svg(sea: Sea, density: Density, entries: [Entry]) -> Text {
+pub fn svg(sea: Sea, density: Density, entries: [Entry], odds: Chances? = none) -> Text {
   area = sea.area()
   scale = min(width / F64(area.east), tallest_map / F64(area.north))
   frame = Frame { scale, height: F64(area.north) * scale }
@@ -38,6 +46,7 @@ pub fn svg(sea: Sea, density: Density, entries: [Entry]) -> Text {
   cells = density.rows.flat_map(row => row)
   peak = density.peak()
   side = frame.x(sea.cell_cm())
+  boxes = odds.map(known => searches_and_proposals(sea, known, frame)) else []
   chart_top = frame.height + 85.0
   (full_width, full_height) =
     (px(width + 2.0 * margin), px(chart_top + chart_height + 2.0 * margin))
@@ -50,8 +59,8 @@ pub fn svg(sea: Sea, density: Density, entries: [Entry]) -> Text {
     <g shape-rendering="crispEdges">{cells.filter_map(patch => square(patch, side, peak))}</g>
     <g stroke="#6f9bb8" stroke-width="0.8" fill="#6f9bb8">{currents(sea, side)}</g>
     {borders(owned, frame)}
-    {sighting(sea, frame)}
-    <g transform="translate(0 {px(frame.height + 14.0)})">{key(peak, sea.cell_m)}</g>
+    {sighting(sea, frame)}{boxes}
+    <g transform="translate(0 {px(frame.height + 14.0)})">{key(peak, sea.cell_m, odds)}</g>
     <g transform="translate(0 {px(chart_top)})">{workloads(entries)}</g>
     </g>
     </svg>
@@ -132,14 +141,67 @@ fn sighting(sea: Sea, frame: Frame) -> Html {
     """
 }
 
-fn key(peak: Int, cell_m: Int) -> Html {
+fn searches_and_proposals(sea: Sea, odds: Chances, frame: Frame) -> List<Html> {
+  var made = List<(Int, Rectangle)>(), proposed = List<(Int, Rectangle)>()
+  for index, sweep in sea.searches {
+    if odds.attempts[index] is none { continue }
+    made.push((index + 1, sweep.area().overlap(sea.area()) else continue))
+  }
+
+  for index, box in odds.prospects { proposed.push((index + 1, box.area)) }
+  Outline.searched.numbered(made, frame) + Outline.proposed.numbered(proposed, frame)
+}
+
+// Boxes with the same corner share a label, so that no number hides another.
+fn Outline.numbered(self, boxes: [(Int, Rectangle)], frame: Frame) -> List<Html> {
+  var shapes = List<Html>(), labels = Map<(Text, Text), List<Text>>()
+  for (number, box) in boxes {
+    (x, y) = (frame.x(box.west), frame.y(box.north))
+    (across, down) = (frame.x(box.east - box.west), frame.x(box.north - box.south))
+    shapes.push(@rectangle(x, y, across, down))
+    baseline = match self {
+      :searched => y + 14.0
+      :proposed => y + down - 4.0
+    }
+
+    labels.get_or_insert((px(x + 4.0), px(baseline)), []).push("{number}")
+  }
+
+  for (x, y), numbers in labels {
+    shapes.push("""
+      <text x="{x}" y="{y}" fill="{@color}" font-weight="bold" stroke="white" stroke-width="3" paint-order="stroke">{numbers.join(", ")}</text>
+      """)
+  }
+
+  shapes
+}
+
+fn Outline.rectangle(self, x: F64, y: F64, across: F64, down: F64) -> Html {
+  """
+    <rect x="{px(x)}" y="{px(y)}" width="{px(across)}" height="{px(down)}" fill="none" stroke="{@color}" stroke-width="2" stroke-dasharray="{@dashes}"/>
+    """
+}
+
+// Its entry in the key's second row.
+fn Outline.sample(self) -> Html {
+  x = F64(Int(self)) * 152.0
+  "{@rectangle(x, 23.0, 28.0, 12.0)}<text x='{px(x + 36.0)}' y='34'>{@meaning}</text>"
+}
+
+fn key(peak: Int, cell_m: Int, odds: Chances?) -> Html {
   swatches: List<Html> = List.filled_by(heat.size, i => {
     swatch: Html = "<rect x='{i * 16}' width='16' height='14' fill='{heat[i]}'/>"
     swatch
   })
 
+  scale: Html = match odds {
+    some(known) => "up to the likeliest cell's {percent(peak, known.left())} ({cell_m} m cells)"
+    none => "up to {peak / full_weight} afloat in a cell of {cell_m} m"
+  }
+
+  styles = if odds is none { List<Html>() } else { Outline.all.map(style => style.sample()) }
   """
-    {swatches}<text x="152" y="12">up to {peak / full_weight} afloat in a cell of {cell_m} m</text>
+    {swatches}<text x="152" y="12">{scale}</text>{styles}
     <rect x="440" width="16" height="14" fill="#7a6248"/><text x="464" y="12">beached</text>
     <rect x="550" width="16" height="14" fill="#cfc9b4"/><text x="574" y="12">land</text>
     """

@@ -1,7 +1,9 @@
+import ./boxes { Shape }
 import ./cluster { Faults }
 import ./leader { Policy }
 import ./particle { Search }
-import ./samples { charted, whirlpool }
+import ./samples { charted, sweep_of, whirlpool }
+import ./sea { Sweep }
 
 fn drawn(sea: Sea, nodes: Int, steps: Int) -> Text {
   search = Search { sea, particles: 40, steps, seed: 1 }
@@ -23,4 +25,52 @@ test "there's a border and a line for each node, even with no steps or nothing a
   expect picture.count("<polyline") == nodes
   expect picture.count(`fill="none" stroke="#223"`) == nodes
   expect not picture.lower_ascii().contains("nan") and not picture.contains("inf")
+}
+
+// The cloud ends in the north-west cell, and a cell is 300 pixels wide.
+fn drawn_with(searches: [Sweep], shapes: [Shape]) -> Text {
+  search = Search {
+    sea: Sea { ..charted(["...", "^.#"]), searches },
+    particles: 4,
+    steps: 1,
+    seed: 1,
+  }
+
+  outcome = cluster.run(search, Policy { nodes: 1, threshold: 20 }, Faults {})
+  density = Density.of(search.sea, outcome.cloud)
+  odds =
+    Chances.of(search, outcome.cloud, outcome.history, boxes.propose(density.weights(), shapes))
+  svg(search.sea, density, outcome.history, odds)
+}
+
+const dashed = `fill="none" stroke="#5b2a9d" stroke-width="2" stroke-dasharray="6 4"/>`
+const solid = `fill="none" stroke="#00753a" stroke-width="2" stroke-dasharray="none"/>`
+const halo = `font-weight="bold" stroke="white" stroke-width="3" paint-order="stroke"`
+
+test "searches and boxes are outlined and numbered, in two styles that the key explains" {
+  picture =
+    drawn_with([sweep_of((100, 50, 250, 100), detection: 50)], [Shape { width: 2, height: 1 }])
+  expect picture.contains(`<rect x="300.0" y="300.0" width="450.0" height="150.0" ` + dashed)
+  expect picture.contains(`<text x="304.0" y="314.0" fill="#5b2a9d" ` + halo + ">1</text>")
+  expect picture.contains(`<rect x="0.0" y="0.0" width="600.0" height="300.0" ` + solid)
+  expect picture.contains(`<text x="4.0" y="296.0" fill="#00753a" ` + halo + ">1</text>")
+  expect picture.contains(dashed + "<text x='36.0' y='34'>search made</text>")
+  expect picture.contains(solid + "<text x='188.0' y='34'>box proposed</text>")
+  expect picture.contains("likeliest cell's 100.0%")
+}
+
+test "only searches made on the grid are drawn, up to its edge, and they keep their numbers" {
+  wide = sweep_of((200, 100, 9000, 9000), detection: 50)
+  beyond = sweep_of((300, 0, 400, 100), detection: 50)
+  picture = drawn_with([Sweep { ..wide, hour: 1 }, wide, beyond, wide], [])
+  expect picture.count(`<rect x="600.0" y="0.0" width="300.0" height="300.0" ` + dashed) == 2
+  expect picture.count(dashed) == 3  // One is in the key.
+  expect picture.count(halo) == 1 and picture.contains(halo + ">2, 4</text>")
+}
+
+test "with no weight left, the cloud's cell is empty and no box is drawn" {
+  picture =
+    drawn_with([sweep_of((0, 0, 100, 100), detection: 100)], [Shape { width: 1, height: 1 }])
+  expect not picture.contains(`<rect x='0.0' y='0.0'`)
+  expect picture.count(solid) == 1 and picture.contains("likeliest cell's 0.0%")
 }
