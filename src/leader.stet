@@ -5,13 +5,14 @@ import ./balance { Recut, Threshold, loads_in }
 import ./geometry { Point }
 import ./history { Entry, last_cut }
 import ./lockstep { Lead, relies_on }
-import ./model { Job, Layout, Move, adds_up, pools }
+import ./model { Job, Layout, Move, adds_up, pools, totals_up }
 import ./particle { Count, Particle, Search }
 import ./protocol { Census, Envelope, Order, Report, Round, leader_id }
 import ./script {
   Stage, are_senders, is_order_for, is_right, is_right_order, is_right_report, keeps_to_model,
   layout_at, layout_in, names, next_stage, nth_stage, once_completed, stage_of,
 }
+import ./sweeping { loss }
 import ./territories { NodeId, order_is_ignored }
 
 // How the work is shared. None of it changes the map.
@@ -205,7 +206,10 @@ fn Leader.finish_round(edit self, search: Search, reports: [Report]) -> List<Env
   spec layout = layout_in(@job, @round)
   match @phase {
     :restoring => @next_step(search)
-    :moving => @begin(:gathering(total_taken(reports)), gather_orders(reports))
+    :moving => {
+      proof if is_sound { weighs_all(@job, layout, reports) }
+      @begin(:gathering(total_taken(reports)), gather_orders(reports))
+    }
     :gathering(taken) => {
       entry = Entry.of(censuses(reports), taken)
       proof if is_sound {
@@ -349,6 +353,12 @@ fn gather_orders(reports: [Report]) -> List<Order> {
 
 // The weight that each of the step's sweeps took, on all the nodes together.
 fn total_taken(reports: [Report]) -> List<Int> {
+  claim every report in reports { report is :set_aside(_, _) }
+  claim reports.size > 0 and result.size == taken_in(reports[0]).size
+  claim every turn, weight in result {
+    weight == reports.sum(report => taken_in(report).get(turn) else 0)
+  }
+
   shares = reports.map(report => {
     :set_aside(_, taken) = report else panic("a move is answered with what its sweeps took")
     taken

@@ -48,8 +48,10 @@ pub spec fn Job.moved(self, step: Int) -> Layout { @advanced(@after(step), step)
 spec fn Job.advanced(self, before: Layout, step: Int) -> Layout {
   opaque
 
+  claim result.sweeps == @search.sea.due_in(step)
+
   rectangles = before.rectangles
-  sweeps = @search.sea.sweeps_in(step)
+  sweeps = @search.sea.due_in(step)
   moves = if step <= 0 {
     range_list(0, @search.particles)
       .map(id => hand_over(rectangles, start(@search, id), sweeps, id % @policy.nodes))
@@ -68,6 +70,8 @@ pub spec fn Job.calls_for_recut(self, moved: Layout) -> Bool {
 
 pub spec fn Job.recut(self, moved: Layout) -> Layout {
   opaque
+
+  claim result.sweeps == []
 
   rectangles = bisection(@search.sea.area(), @policy.nodes, moved.afloat())
   Layout {

@@ -95,7 +95,7 @@ pub spec fn path(search: Search, id: Int, steps: Int) -> Particle {
   claim if result.fate == :afloat { search.sea.area().has(result.at) }
 
   moved = if steps > 0 { path(search, id, steps - 1).later(search) } else { start(search, id) }
-  moved.swept_by(search.sea.sweeps_in(steps))
+  moved.swept_by(search.sea.due_in(steps))
 }
 
 // A particle as it's released. If that would panic, there's no run to compare it with, so any

@@ -168,5 +168,14 @@ pub fn Sea.step_of(self, sweep: Sweep) -> Int {
 
 // The sweeps that end a step, in the order in which they're made.
 pub fn Sea.sweeps_in(self, step: Int) -> List<Sweep> {
+  claim result == @due_in(step)
+
   @searches.filter(sweep => @step_of(sweep) == step)
+}
+
+// Those whose hour comes after the step before has ended, and no later than this one does.
+pub spec fn Sea.due_in(self, step: Int) -> [Sweep] {
+  opaque
+
+  @searches.filter(sweep => (step - 1) * @step_s < sweep.hour * 3600 <= step * @step_s)
 }

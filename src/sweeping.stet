@@ -8,7 +8,15 @@ pub fn sweep_all(sweeps: [Sweep], edit particles: List<Particle>) -> List<Int> {
   claim result == takings(old particles, sweeps)
 
   var taken = List<Int>()
-  for sweep in sweeps { taken.push(sweep_once(sweep, edit particles)) }
+  for turn, sweep in sweeps {
+    invariant particles == (old particles).map(each => each.swept_by(sweeps[..turn]))
+    invariant taken.size == turn and every earlier, weight in taken {
+      weight == (old particles).sum(each => loss(each, sweeps, earlier))
+    }
+
+    taken.push(sweep_once(sweep, edit particles))
+  }
+
   taken
 }
 

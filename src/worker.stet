@@ -13,7 +13,7 @@ import ./script {
 }
 import ./sea { Sweep }
 import ./shelf { Shelf }
-import ./sweeping
+import ./sweeping { takings }
 import ./tally { Tally }
 import ./territories { NodeId, Territories }
 
@@ -221,7 +221,7 @@ fn Worker.carry_out(edit self, search: Search, edit shelf: Shelf, order: Order) 
     @outbox is some(outbox)
       and is_permutation(
         @particles + outbox.leavers,
-        (old @particles).map(each => each.drifted(search).swept_by(sweeps)),
+        (old @particles).map(each => each.drifted(search)).map(each => each.swept_by(sweeps)),
       )
   }
 
@@ -295,6 +295,19 @@ fn drift_all(search: Search, edit particles: List<Particle>) {
 
 // The sweeps come before the leavers are set aside, while each particle is on exactly one node.
 fn Worker.end_step(edit self, sweeps: [Sweep]) -> Task {
+  spec is_sound = (old self).can_sweep(sweeps)
+  claim if is_sound { Worker { ..self, task: result }.is_right() }
+  claim @outbox is some(outbox)
+    and is_permutation(
+      @particles + outbox.leavers,
+      (old @particles).map(each => each.swept_by(sweeps)),
+    )
+
+  proof keeps_to_model(@job, @round)
+  proof if is_sound {
+    sweeps_its_own(@job, layout_in(@job, @round), @id, @particles)
+  }
+
   taken = sweeping.sweep_all(sweeps, edit @particles)
   @set_aside_leavers(taken)
 }

@@ -111,6 +111,10 @@ spec fn sends_to(report: Report, node: Int) -> Bool {
   report is :set_aside(receivers, _) and names(receivers, node)
 }
 
+spec fn taken_in(report: Report) -> [Int] {
+  if report is :set_aside(_, taken) { taken } else { [] }
+}
+
 spec fn points_in(report: Report) -> [Point] {
   if report is :positions(points) { points } else { [] }
 }
@@ -163,6 +167,30 @@ proof fn is_load(job: Job, layout: Layout, node: Int) {
   claim layout.share(node).count(each => each.fate is :afloat) == layout.loads()[node]
 
   job.has_one_home(layout, node)
+}
+
+// Each particle is swept on just one node, so the nodes' takings add up to the whole cloud's.
+proof fn weighs_all(job: Job, layout: Layout, reports: [Report]) {
+  require are_right(job, layout, reports)
+  claim if total_taken(reports) returns taken { taken == layout.taken() }
+
+  if total_taken(reports) returns taken {
+    prove every turn, weight in taken { weight == layout.taken()[turn] } by {
+      weighs_one(job, layout, reports, turn)
+    }
+  }
+}
+
+proof fn weighs_one(job: Job, layout: Layout, reports: [Report], turn: Int) {
+  require are_right(job, layout, reports), 0 <= turn < layout.sweeps.size
+  require every report in reports { report is :set_aside(_, _) }
+  claim reports.sum(report => taken_in(report).get(turn) else 0) == layout.taken()[turn]
+
+  totals_up(
+    layout,
+    reports.map(report => taken_in(report).get(turn) else 0),
+    each => loss(each, layout.sweeps, turn),
+  )
 }
 
 proof fn surveys_all(job: Job, layout: Layout, reports: [Report]) {

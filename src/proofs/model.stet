@@ -17,7 +17,6 @@ proof fn recut_is_sound(job: Job, moved: Layout, step: Int) {
 pub proof fn Job.steps_from_shares(self, step: Int, node: Int) {
   require step >= 0
   claim @moved(step).rectangles == @after(step).rectangles
-  claim @moved(step).sweeps == @search.sea.sweeps_in(step)
   claim if step == 0 { @after(step).share(node) == [] }
   claim @moved(step).unswept(node)
     == if step == 0 {
@@ -27,7 +26,7 @@ pub proof fn Job.steps_from_shares(self, step: Int, node: Int) {
     }
 
   before = @after(step)
-  sweeps = @search.sea.sweeps_in(step)
+  sweeps = @search.sea.due_in(step)
   if step == 0 {
     releases_by_id(self, before.rectangles, sweeps, node, @search.particles)
   } else {
@@ -66,7 +65,7 @@ proof fn advances_shares(
 
 // So does a recut.
 pub proof fn Job.recuts_from_shares(self, moved: Layout, node: Int) {
-  claim @recut(moved).brought_by(node) == moved.share(node) and @recut(moved).sweeps == []
+  claim @recut(moved).brought_by(node) == moved.share(node)
 
   recuts_shares(@recut(moved).rectangles, moved.moves, node)
 }
@@ -206,4 +205,15 @@ pub proof fn Job.loads_add_up(self, layout: Layout) {
   }
 
   adds_up(layout.moves, layout.loads(), move => move.particle.fate == :afloat)
+}
+
+// So do the sums over the particles that they had before the sweeps.
+pub proof fn totals_up(layout: Layout, sums: [Int], of: fn(Particle) -> Int) {
+  require every node, sum in sums { sum == layout.unswept(node).sum(of) }
+  decreases sums.size
+  claim sums.sum()
+    == layout.moves.sum(move => if 0 <= move.from < sums.size { of(move.unswept) } else { 0 })
+
+  if sums.size == 0 { return }
+  totals_up(layout, sums[..sums.size - 1], of)
 }

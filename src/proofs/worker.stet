@@ -51,6 +51,17 @@ spec fn Worker.can_begin(self, order: Order) -> Bool {
   }
 }
 
+// Whether its particles have moved, and these are the sweeps that are left to make.
+spec fn Worker.can_sweep(self, sweeps: [Sweep]) -> Bool {
+  layout = layout_in(@job, @round)
+  @id < @job.policy.nodes
+    and @round.number >= 1
+    and stage_of(@job, @round).act is :moving
+    and @territories.rectangles == layout.rectangles
+    and sweeps == layout.sweeps
+    and is_permutation(@particles, layout.unswept(@id))
+}
+
 // Whether its particles have moved, or its rectangle has, and none has been set aside yet.
 spec fn Worker.has_moved(self, taken: [Int]) -> Bool {
   @id < @job.policy.nodes
@@ -170,6 +181,25 @@ proof fn ends_gathering(layout: Layout, node: Int, particles: [Particle], arrive
   }
 }
 
+// The order in which a node holds its particles doesn't change what the sweeps do.
+proof fn sweeps_its_own(job: Job, layout: Layout, node: Int, particles: [Particle]) {
+  require job.is_sound(layout), is_permutation(particles, layout.unswept(node))
+  claim is_permutation(particles.map(each => each.swept_by(layout.sweeps)), layout.brought_by(node))
+  claim takings(particles, layout.sweeps) == layout.taken_by(node)
+
+  prove layout.unswept(node).map(each => each.swept_by(layout.sweeps)) == layout.brought_by(node)
+  prove every turn in 0..layout.sweeps.size {
+    particles.sum(each => sweeping.loss(each, layout.sweeps, turn))
+      == layout.unswept(node).sum(each => sweeping.loss(each, layout.sweeps, turn))
+  } by {
+    permutation_sum(
+      particles,
+      layout.unswept(node),
+      each => sweeping.loss(each, layout.sweeps, turn),
+    )
+  }
+}
+
 // Those that are afloat outside a node's rectangle are just the ones that the model hands over.
 proof fn sorts_out(job: Job, layout: Layout, node: Int, particles: [Particle]) {
   require job.is_sound(layout),
@@ -231,6 +261,11 @@ proof fn releases_next(job: Job, node: Int, id: Int) {
   require 0 <= id < job.search.particles, id % job.policy.nodes == node
   claim every end in id + 1..=id + job.policy.nodes {
     job.released_by(node, end) == job.released_by(node, id) + [start(job.search, id)]
+  }
+
+  prove every end in id + 1..=id + job.policy.nodes {
+    range_list(0, end).filter(each => each % job.policy.nodes == node)
+      == range_list(0, id).filter(each => each % job.policy.nodes == node) + [id]
   }
 }
 
