@@ -5,7 +5,8 @@ import ./geometry { Rectangle }
 import ./history { Entry }
 import ./leader { Policy }
 import ./model { Job, Layout, Move }
-import ./particle { Particle, Search, path }
+import ./particle { Particle, Search, path, start }
+import ./sweeping { takes_what_is_lost, takings }
 
 // Where the particles are after a step, when they're followed one at a time.
 spec fn one_machines(search: Search, step: Int) -> [Particle] {
@@ -41,6 +42,57 @@ pub proof fn every_step_is_sound(search: Search, policy: Policy, faults: Faults,
     job = Job { search, policy }
     entry_is_sound(job, step, outcome.history[step])
   }
+}
+
+// At each step, every sweep that's due takes its share of each of one machine's particles, once.
+pub proof fn each_sweep_counts_once(search: Search, policy: Policy, faults: Faults, step: Int) {
+  require 0 <= step <= search.steps
+  claim if run(search, policy, faults) returns outcome {
+    outcome.history[step].taken == takings(before_sweeps(search, step), search.sea.due_in(step))
+  }
+
+  if run(search, policy, faults) returns outcome {
+    job = Job { search, policy }
+    unfold job.ends_with(outcome.cloud, outcome.history)
+    takes_as_one_machine(job, step, outcome.history[step])
+  }
+}
+
+pub proof fn no_weight_is_lost(search: Search, policy: Policy, faults: Faults) {
+  claim if run(search, policy, faults) returns outcome {
+    outcome.history.sum(entry => entry.taken.sum()) + outcome.cloud.sum(each => each.weight)
+      == search.particles * 1_000_000
+  }
+
+  if run(search, policy, faults) returns outcome {
+    job = Job { search, policy }
+    unfold job.ends_with(outcome.cloud, outcome.history)
+    the_cloud_is_one_machines(search, policy, faults)
+    weights_add_up(job, outcome.history)
+  }
+}
+
+// But for its weight, a particle is always just as it would be if no sweep were ever made.
+pub proof fn sweeps_move_nothing(search: Search, id: Int, step: Int) {
+  decreases step
+  claim path(search, id, step).is_like(never_swept(search, id, step))
+
+  if step <= 0 { return }
+  sweeps_move_nothing(search, id, step - 1)
+  path(search, id, step - 1).drifts_like(never_swept(search, id, step - 1), search)
+}
+
+spec fn never_swept(search: Search, id: Int, steps: Int) -> Particle {
+  decreases steps
+
+  if steps > 0 { never_swept(search, id, steps - 1).later(search) } else { start(search, id) }
+}
+
+// One machine's particles, once they've moved in a step.
+spec fn before_sweeps(search: Search, step: Int) -> [Particle] {
+  range_list(0, search.particles).map(id => {
+    if step > 0 { path(search, id, step - 1).later(search) } else { start(search, id) }
+  })
 }
 
 // The fates are one machine's, and they add up to the number released. The loads add up to the
@@ -97,4 +149,35 @@ proof fn fates_add_up(particles: [Particle]) {
       + particles.count(each => each.fate is :beached)
       + particles.count(each => each.fate is :out_of_area)
     == particles.size
+}
+
+proof fn takes_as_one_machine(job: Job, step: Int, entry: Entry) {
+  require step >= 0, job.has_entry(step, entry)
+  claim entry.taken == takings(before_sweeps(job.search, step), job.search.sea.due_in(step))
+
+  unfold job.has_entry(step, entry)
+  if step > 0 { job.keeps_to_paths(step - 1) }
+  prove job.moved(step).moves.map(move => move.unswept) == before_sweeps(job.search, step)
+}
+
+proof fn weights_add_up(job: Job, entries: [Entry]) {
+  require job.has_history(entries), entries.size > 0
+  decreases entries.size
+  claim entries.sum(entry => entry.taken.sum())
+      + one_machines(job.search, entries.size - 1).sum(each => each.weight)
+    == job.search.particles * 1_000_000
+
+  step = entries.size - 1
+  moved = before_sweeps(job.search, step)
+  sweeps = job.search.sea.due_in(step)
+  takes_as_one_machine(job, step, entries[step])
+  takes_what_is_lost(moved, sweeps)
+  prove one_machines(job.search, step) == moved.map(each => each.swept_by(sweeps))
+  if step > 0 {
+    weights_add_up(job, entries[..step])
+    prove moved.sum(each => each.weight)
+      == one_machines(job.search, step - 1).sum(each => each.weight)
+  } else {
+    prove moved.sum(each => each.weight) == job.search.particles * 1_000_000
+  }
 }

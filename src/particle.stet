@@ -124,6 +124,20 @@ pub spec fn Particle.later(self, search: Search) -> Particle {
   if @drifted(search) returns _ { @drifted(search) } else { self }
 }
 
+// Whether the two differ in nothing but weight.
+pub spec fn Particle.is_like(self, other: Particle) -> Bool {
+  self == Particle { ..other, weight: @weight }
+}
+
+// A particle's weight has no say in where it goes.
+pub proof fn Particle.drifts_like(self, other: Particle, search: Search) {
+  require @is_like(other)
+  claim @later(search).is_like(other.later(search))
+
+  unfold @later(search)
+  unfold other.later(search)
+}
+
 // Whether a particle that's carried along a course should end at this spot, with this fate.
 spec fn is_end_of(sea: Sea, course: Course, at: Point, fate: Fate) -> Bool {
   match fate {

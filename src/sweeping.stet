@@ -45,3 +45,19 @@ pub spec fn loss(drifter: Particle, sweeps: [Sweep], turn: Int) -> Int {
   before = drifter.swept_by(sweeps[..turn])
   Int(before.weight) - before.swept(sweeps[turn]).weight
 }
+
+// Between them, a step's sweeps take just what the particles lose.
+pub proof fn takes_what_is_lost(particles: [Particle], sweeps: [Sweep]) {
+  decreases sweeps.size
+  claim takings(particles, sweeps).sum() + particles.sum(each => each.swept_by(sweeps).weight)
+    == particles.sum(each => each.weight)
+
+  if sweeps.size == 0 { return }
+  last = sweeps.size - 1
+  takes_what_is_lost(particles, sweeps[..last])
+  prove every turn in 0..last {
+    takings(particles, sweeps)[turn] == takings(particles, sweeps[..last])[turn]
+  }
+
+  prove takings(particles, sweeps)[..last] == takings(particles, sweeps[..last])
+}
