@@ -195,13 +195,17 @@ fn key(peak: Int, cell_m: Int, odds: Chances?) -> Html {
   })
 
   scale: Html = match odds {
-    some(known) => "up to the likeliest cell's {percent(peak, known.left())} ({cell_m} m cells)"
-    none => "up to {peak / full_weight} afloat in a cell of {cell_m} m"
+    none => """
+      <text x="152" y="12">up to {peak / full_weight} afloat in a cell of {cell_m} m</text>
+      """
+    some(known) => """
+      <text x="152" y="12">up to the likeliest cell's {percent(peak, known.left())}</text>
+      {Outline.all.map(style => style.sample())}<text x="440" y="34">cells of {cell_m} m</text>
+      """
   }
 
-  styles = if odds is none { List<Html>() } else { Outline.all.map(style => style.sample()) }
   """
-    {swatches}<text x="152" y="12">{scale}</text>{styles}
+    {swatches}{scale}
     <rect x="440" width="16" height="14" fill="#7a6248"/><text x="464" y="12">beached</text>
     <rect x="550" width="16" height="14" fill="#cfc9b4"/><text x="574" y="12">land</text>
     """

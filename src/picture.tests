@@ -16,6 +16,7 @@ test "the cloud is drawn in its cell, with north up" {
   expect picture.contains(`<rect x='0.0' y='0.0' width='300.0' height='300.0' fill='#8f0026'/>`)
   expect picture.contains(`<rect x='600.0' y='300.0' width='300.0' height='300.0' fill='#cfc9b4'/>`)
   expect picture.contains(`<circle cx="150.0" cy="450.0" r="4"`)
+  expect picture.contains("up to 40 afloat in a cell of 100 m") and not picture.contains("proposed")
 }
 
 test "there's a border and a line for each node, even with no steps or nothing afloat" {
