@@ -594,6 +594,16 @@ test "shifting winds add to the current and the eddies, on one node or a trouble
     """
 }
 
+test "an empty list of searches changes nothing, and a box changes no workload" with scenarios {
+  expect json.encode(whirlpool()).contains(`"searches":[]`)
+  with_tool(() => {
+    command = "whirlpool.json --particles 50 --steps 12 --nodes 3"
+    expect not run_command("{command} --out plain").stdout.contains("Chances")
+    expect run_command("{command} --box 2x2 --out boxed").stdout.contains("Box 1")
+    expect read_file("boxed/workloads.csv") == (read_file("plain/workloads.csv") else "none saved")
+  })
+}
+
 test "with a search, the results give chances and density.csv gives weights" with scenarios {
   with_tool(() => {
     expect run_command("searched.json --particles 7 --steps 1 --nodes 2 --out saved").stdout == """
