@@ -3,7 +3,8 @@
 `drift` estimates where a raft may be, by following thousands of particles through currents and
 wind. Simulated nodes each advance the particles in one rectangle and pass on those that leave. They
 recut the rectangles as the cloud moves, and restore saved steps after crashes or message loss. The
-search map is the same as one machine's.
+search map is the same as one machine's. It also takes in searches that found nothing, and says
+where to look next.
 
 ## Running it
 
@@ -49,11 +50,51 @@ The wind's push has two limits. It's rounded toward zero, so less than 1 cm is l
 in a step, which matters only with steps of a few seconds. And leeways, the particles' shares of the
 wind, are whole thousandths, so a strong wind with no turbulence can still leave stripes in the map.
 
+## Searches and boxes
+
+`--box 10x6` proposes the box of whole cells, 10 wide and 6 tall, that's likeliest to hold the raft
+after the last step, afloat or beached. On the example, that's after 48 hours:
+
+    $ out/drift examples/strait.json --box 10x6
+    ...
+    Chances now: 54.6% afloat, 45.4% beached, 0.0% out of area
+    Box 1: west 48000, south 16000, east 68000, north 28000: 30.9%
+
+Say that a plane looks there and finds nothing, though it had an 80% chance of seeing a raft in the
+box. Copy the sea to tmp/searched.json, and add this after its first line:
+
+    "searches": [
+      { "hour": 48, "west_m": 48000, "south_m": 16000, "east_m": 68000, "north_m": 28000, "detection": 80 }
+    ],
+
+Then ask again:
+
+    $ out/drift tmp/searched.json --box 10x6
+    ...
+    Search 1 at step 144: 24.7% chance of success
+    Chances now: 72.1% afloat, 27.9% beached, 0.0% out of area
+    Box 1: west 76000, south 18000, east 96000, north 30000: 34.3%
+
+Raise `--steps` to ask about a later hour. Repeat `--box` for several planes, and each box counts
+only the cells that no earlier one covers. Each takes about a tenth of a second on a million cells.
+
+Every particle is released with a weight of 1,000,000. A search is made at the end of the first step
+that ends at or after its hour, and multiplies the weight of each particle in its box by
+`(100 − detection) / 100`, rounding down. Searches may be listed in any order of time, and their
+boxes may reach past the grid. A search's figure is the weight that it took, over all that was
+released, and the other figures are over the weight that's left.
+
+With searches or `--box`, the map and search.svg shade by weight, density.csv gains a `weight`
+column, and search.svg outlines and numbers the searches (dashed) and the boxes (solid).
+
 ## The code
 
 src/protocol.stet describes the rounds. A node's rules are in node.stet, worker.stet and, for node
 0, leader.stet. cluster.stet runs them on the simulated network, with the crashes of crashes.stet.
 particle.stet moves one particle, along a straight line from course.stet.
+
+The code calls each of a sea's searches a *sweep*, since a `Search` is the whole job. Nodes make them
+with sweeping.stet. After the run, boxes.stet picks the boxes and chances.stet has the figures.
 
 Four files are only for proofs. model.stet says what a search should come to, with no messages or
 disks. script.stet says what each round's messages should hold, and lockstep.stet why they come in
@@ -68,6 +109,10 @@ lost, repeated or delayed, and whichever nodes crash when:
 - Faults don't change the history. At each step its fates are one machine's and add up to the number
   released, and its loads are the numbers afloat in the nodes' rectangles. *Passed* and *moved*
   count the particles that changed nodes.
+- Each search counts once for each particle in its box, in its own step and in the list's order. So
+  every particle's weight, and the weight that each search took, are one machine's.
+- The weight that the searches took and the weight left add up to the weight released.
+- Making a search changes no particle's path or fate.
 - There's a recut just when the true loads exceed the threshold and the new cut would leave every
   node with fewer than the busiest had. The loads after it are the planned ones.
 - Every cut gives each spot of the area to exactly one rectangle. Once a node has gathered its
@@ -81,13 +126,19 @@ lost, repeated or delayed, and whichever nodes crash when:
   between two land cells that meet at a corner. If the particle stays afloat, it's on water at the
   course's end. It's out of area only if the course ends off the grid. It beaches only in the first
   land cell that the course enters or ends in, or in the east or west one of two that close a
-  corner. Once it has beached or left the area, it never moves again.
+  corner, and then it lies in the middle of that cell. Once it has beached or left the area, it
+  never moves again.
 - A release's course starts at the sighting and stays within its radius. A step's starts where the
   particle is, and adds up its cell's current, an eddy within the turbulence, and its own share of
   the latest wind to have begun. That share is exact but for rounding toward zero to whole cm.
 - Whichever way the wind blows, it moves a particle by 2 to 4% of it, and up to 1% across it, to
   within 1 cm along each axis in a step.
-- The density map counts, in each cell, just the particles that it's given which lie there.
+- A search changes only the weight of a particle, and only if it's in the box and not out of area.
+  It multiplies that by `(100 − detection) / 100`, rounding down.
+- The density map counts and weighs, in each cell, just the particles that it's given which lie
+  there. The chances add up each particle's weight under its own fate.
+- Each box is within the grid of weights that it's given, and no other of its size holds more in
+  cells that no earlier box covers. Ties go to the northernmost, and then the westernmost.
 
 **Checked on every run,** which panics sooner than print a wrong map:
 
@@ -103,10 +154,12 @@ lost, repeated or delayed, and whichever nodes crash when:
 - How even a cut is, and so whether a skipped recut could have helped. The proofs only show that
   it's the bisection that territories.stet describes, whatever the order of the points. The tests
   compare its line with every other that could be drawn.
+- That a run has the same workloads with searches and boxes as without them.
 - That the random draws are spread as they should be and are the same in any wind, and that the
   network and the crashes are as bad as was asked.
 - All that comes before the run and after it: reading the sea and the options, passing the cloud to
-  the map, and the text, CSV and SVG.
+  the map and the map to the boxes, giving each search's figure its number in the list, turning a
+  box into meters, and the text, CSV and SVG.
 
 The proofs take a simulated disk never to fail, and the network never to alter or invent a message.
 They share with the code the few lines that say what a rectangle, the area and a cell's ground are,
