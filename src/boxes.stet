@@ -50,9 +50,6 @@ pub fn propose(take weights: Grid, shapes: [Shape]) -> List<Proposal> {
   var open = weights, proposals = List<Proposal>()
   for at, shape in shapes {
     invariant proposals.size == at and open == uncovered(old weights, proposals)
-    invariant every turn, box in proposals {
-      box.shape == shapes[turn] and box.is_best_in(uncovered(old weights, proposals[..turn]))
-    }
 
     best = heaviest(open, shape)
     cover(edit open, best)
@@ -123,8 +120,6 @@ fn heaviest(weights: Grid, shape: Shape) -> Proposal {
 
   var best = Proposal { corner: Cell { row: 0, column: 0 }, shape, weight: by_column[0][0] }
   for row in 0..weights.size - shape.height + 1 {
-    invariant best.leads(shape, by_column, row, 0)
-
     for column, totals in by_column {
       invariant best.leads(shape, by_column, row, column)
 
@@ -147,7 +142,6 @@ fn run_sums(numbers: [Int], length: Side) -> List<Int> {
   var sums: List<Int> = [sum]
   for end in length..numbers.size {
     invariant sums.size == end - length + 1 and sum == numbers[end - length..end].sum()
-    invariant every from, total in sums { total == sum_of_run(numbers, from, length) }
 
     sum += numbers[end] - numbers[end - length]
     sums.push(sum)
@@ -164,8 +158,6 @@ fn cover(edit weights: Grid, box: Proposal) {
     invariant box.is_covered_until(row, box.corner.column, old weights, weights)
 
     for column in box.corner.column..box.corner.column + box.shape.width {
-      invariant box.is_covered_until(row, column, old weights, weights)
-
       weights[row][column] = 0
     }
   }

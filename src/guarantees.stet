@@ -53,7 +53,6 @@ pub proof fn each_sweep_counts_once(search: Search, policy: Policy, faults: Faul
 
   if run(search, policy, faults) returns outcome {
     job = Job { search, policy }
-    unfold job.ends_with(outcome.cloud, outcome.history)
     takes_as_one_machine(job, step, outcome.history[step])
   }
 }
@@ -66,8 +65,6 @@ pub proof fn no_weight_is_lost(search: Search, policy: Policy, faults: Faults) {
 
   if run(search, policy, faults) returns outcome {
     job = Job { search, policy }
-    unfold job.ends_with(outcome.cloud, outcome.history)
-    the_cloud_is_one_machines(search, policy, faults)
     weights_add_up(job, outcome.history)
   }
 }

@@ -133,9 +133,6 @@ pub spec fn Particle.is_like(self, other: Particle) -> Bool {
 pub proof fn Particle.drifts_like(self, other: Particle, search: Search) {
   require @is_like(other)
   claim @later(search).is_like(other.later(search))
-
-  unfold @later(search)
-  unfold other.later(search)
 }
 
 // Whether a particle that's carried along a course should end at this spot, with this fate.

@@ -55,9 +55,6 @@ pub proof fn takes_what_is_lost(particles: [Particle], sweeps: [Sweep]) {
   if sweeps.size == 0 { return }
   last = sweeps.size - 1
   takes_what_is_lost(particles, sweeps[..last])
-  prove every turn in 0..last {
-    takings(particles, sweeps)[turn] == takings(particles, sweeps[..last])[turn]
-  }
 
   prove takings(particles, sweeps)[..last] == takings(particles, sweeps[..last])
 }

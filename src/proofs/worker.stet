@@ -188,16 +188,6 @@ proof fn sweeps_its_own(job: Job, layout: Layout, node: Int, particles: [Particl
   claim takings(particles, layout.sweeps) == layout.taken_by(node)
 
   prove layout.unswept(node).map(each => each.swept_by(layout.sweeps)) == layout.brought_by(node)
-  prove every turn in 0..layout.sweeps.size {
-    particles.sum(each => sweeping.loss(each, layout.sweeps, turn))
-      == layout.unswept(node).sum(each => sweeping.loss(each, layout.sweeps, turn))
-  } by {
-    permutation_sum(
-      particles,
-      layout.unswept(node),
-      each => sweeping.loss(each, layout.sweeps, turn),
-    )
-  }
 }
 
 // Those that are afloat outside a node's rectangle are just the ones that the model hands over.
