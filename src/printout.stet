@@ -1,11 +1,10 @@
 // The results as text for a terminal.
-import arrays
 import unicode
 import ./balance
 import ./chances { Chances, percent }
 import ./cluster { Effort }
 import ./density { Density }
-import ./geometry { cm_per_meter }
+import ./geometry { Rectangle, cm_per_meter }
 import ./history { Entry }
 
 // The map comes after the history, which may be long, so that it's still on the screen.
@@ -44,19 +43,19 @@ fn chance_lines(odds: Chances) -> Text {
   left = odds.left()
   if left == 0 { return lines + "The searches rule out every particle\n" }
 
-  [afloat, beached, out] =
-    arrays.map([odds.afloat, odds.beached, odds.out_of_area], weight => percent(weight, left))
-  lines.add("Chances now: {afloat} afloat, {beached} beached, {out} out of area\n")
+  (afloat, beached) = (percent(odds.afloat, left), percent(odds.beached, left))
+  out_of_area = percent(odds.out_of_area, left)
+  lines.add("Chances now: {afloat} afloat, {beached} beached, {out_of_area} out of area\n")
   for index, box in odds.prospects {
-    [west, south, east, north] = arrays.map(
-      [box.area.west, box.area.south, box.area.east, box.area.north],
-      cm => cm / cm_per_meter,
-    )
-    edges = "west {west}, south {south}, east {east}, north {north}"
-    lines.add("Box {index + 1}: {edges}: {percent(box.weight, left)}\n")
+    lines.add("Box {index + 1}: {edges_in_meters(box.area)}: {percent(box.weight, left)}\n")
   }
 
   lines
+}
+
+fn edges_in_meters(box: Rectangle) -> Text {
+  edges = [("west", box.west), ("south", box.south), ("east", box.east), ("north", box.north)]
+  edges.map(((name, cm)) => "{name} {cm / cm_per_meter}").join(", ")
 }
 
 fn workloads(entries: [Entry]) -> Text {
