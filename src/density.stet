@@ -17,11 +17,7 @@ pub fn Density.of(sea: Sea, particles: [Particle]) -> Density {
       patch.cell == Cell { row, column }
         and patch.is_land == (sea.ground_in(patch.cell) is :land)
         and patch.particles == particles.count(each => sea.covers(patch.cell, each.at))
-        and patch.weight == particles.sum(each => if sea.covers(patch.cell, each.at) {
-          Int(each.weight)
-        } else {
-          0
-        })
+        and patch.weight == particles.sum(each => weight_in(sea, patch.cell, each))
     }
   }
 
@@ -29,13 +25,25 @@ pub fn Density.of(sea: Sea, particles: [Particle]) -> Density {
     Patch { cell: Cell { row, column }, is_land: sea.currents[row][column] is none }
   }))
 
-  for each in particles {
+  for at, each in particles {
+    invariant every row, patches in rows {
+      every column, patch in patches {
+        patch.particles == particles[..at].count(done => sea.covers(Cell { row, column }, done.at))
+          and patch.weight
+            == particles[..at].sum(done => weight_in(sea, Cell { row, column }, done))
+      }
+    }
+
     cell = sea.cell_at(each.at) else continue
     rows[cell.row][cell.column].particles += 1
     rows[cell.row][cell.column].weight += each.weight
   }
 
   Density { rows }
+}
+
+spec fn weight_in(sea: Sea, cell: Cell, drifter: Particle) -> Int {
+  if sea.covers(cell, drifter.at) { Int(drifter.weight) } else { 0 }
 }
 
 pub fn Density.weights(self) -> List<List<Int>> { @rows.map(row => row.map(patch => patch.weight)) }
