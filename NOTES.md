@@ -2,7 +2,11 @@
 
 ## Open questions about the spec
 
-None.
+- Should a recut that was put off be made even if it's no longer needed when the rest ends? The
+  ticket for `--rest` says that it's made in the first step after the rest. But the loads may have
+  evened out by then, and SPEC.md allows a recut only when imbalance exceeds the threshold (rule 4).
+  The rule is kept: that step's own loads decide, so the recut is dropped if they're within the
+  threshold. Like any other, it's also skipped if it wouldn't lighten the busiest node.
 
 ## Rules that must always hold
 
@@ -24,6 +28,8 @@ None.
 9. Each search counts once for each particle in its box, whatever the node count, the crashes or
    the lost messages.
 10. Searches and boxes change no particle's path or fate, and no workload.
+11. With `--rest N`, there are at least N steps with no recut between one recut and the next.
+12. The search map, the chances and the proposed boxes are the same with any rest.
 
 ## Other rules that a user would notice
 
@@ -40,6 +46,7 @@ None.
 - Imbalance is how far the busiest node is above an even share of the particles that are afloat, in
   percent. Beached and out-of-area particles take no work, so they don't count.
 - A recut is skipped if it wouldn't lighten the busiest node, as with 3 particles on 4 nodes.
+- A recut that's skipped or dropped begins no rest, so the next may come in any later step.
 - A cut halves the nodes again and again, each time by the line that shares the particles best.
   Particles on one spot can't be parted, and lines are chosen one at a time, so a cloud that's
   piled on a few spots may be left uneven.
