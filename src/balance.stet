@@ -5,6 +5,9 @@ import ./territories { Territories, bisection }
 // How far above an even share the busiest node may be, in percent.
 pub type Threshold = Int where 0 <= it <= 1_000_000_000
 
+// A number of steps after a recut, in which the territories stay as they are.
+pub type Rest = Int where 0 <= it <= 1_000_000_000
+
 // Nodes take new territories only from one of these, and only `Recut.plan` makes one.
 pub type Recut { pub readonly territories: Territories, pub readonly loads: Frozen<List<Int>> }
 

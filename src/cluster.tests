@@ -9,6 +9,7 @@ type Nodes = Int where 1 <= it <= 9
 type Loss = Int where 0 <= it <= 60
 type Interval = Int where 1 <= it <= 20
 type Crashes = Int where 0 <= it <= 12
+type ShortRest = Int where 0 <= it <= 15
 type Few = Int where 1 <= it <= 60
 
 fn whirlpool_search(particles: Few, seed: Int) -> Search {
@@ -63,6 +64,18 @@ fn expect_history(search: Search, policy: Policy, entries: [Entry]) {
   }
 }
 
+// Works out which steps rest, and checks that each of the others has a recut just if one is due.
+fn expect_rests(search: Search, policy: Policy, entries: [Entry]) {
+  var rests_through = -1
+  for step, entry in entries {
+    afloat = on_one_machine(search, step).filter(each => each.is_afloat()).map(each => each.at)
+    due = balance.Recut.plan(search.sea.area(), entry.loads, afloat, policy.threshold)
+    expect entry.is_resting() == (step <= rests_through)
+    expect entry.recut == if step <= rests_through { none } else { due }
+    if entry.recut is not none { rests_through = step + policy.rest }
+  }
+}
+
 // Runs a search, and checks it each time that a step is completed.
 fn watched_run(search: Search, policy: Policy, faults: Faults = Faults {}) -> Outcome {
   var cluster = Cluster.new(search, policy, faults)
@@ -74,6 +87,7 @@ fn watched_run(search: Search, policy: Policy, faults: Faults = Faults {}) -> Ou
       expect outcome.cloud == on_one_machine(search, search.steps)
       expect outcome.history.size == search.steps + 1
       expect_history(search, policy, outcome.history)
+      expect_rests(search, policy, outcome.history)
       return outcome
     }
   }
@@ -322,5 +336,32 @@ test "a crash at any moment neither repeats a search nor skips one" {
   search = Search { sea: searched_whirlpool(), particles: 20, steps: 4, seed: 1 }
   policy = Policy { nodes: 3, threshold: 10, save_every: 3 }
   expect_weights(search, run(search, policy, Faults {}))
+  expect_survives(Cluster.new(search, policy, Faults {}), victims, downtime: 1ms)
+}
+
+test "rests keep recuts apart, whatever the nodes and the faults, and change no path or weight" (
+  nodes: Nodes,
+  threshold: u8,
+  rest: ShortRest,
+  loss: Loss,
+  repeats: Percent,
+  late: Percent,
+  random_crashes: Crashes,
+  save_every: Interval,
+  seed: Int,
+) {
+  search = Search { ..whirlpool_search(25, seed), sea: searched_whirlpool() }
+  policy = Policy { nodes, threshold, rest, save_every }
+  faults = Faults { flaws: Flaws { loss, repeats, late }, random_crashes, seed }
+  outcome = watched_run(search, policy, faults)
+  expect_weights(search, outcome)
+  expect outcome.history == run(search, policy, Faults {}).history
+}
+
+// Saves come at a recut, within a rest and at its end.
+test "a crash at any moment neither shortens a rest nor lengthens it" {
+  victims: List<NodeId> = each([0], [1], [0, 1, 2])
+  search = Search { ..whirlpool_search(20, seed: 1), steps: 5 }
+  policy = Policy { nodes: 3, threshold: 10, rest: 3, save_every: each(2, 3) }
   expect_survives(Cluster.new(search, policy, Faults {}), victims, downtime: 1ms)
 }

@@ -1,5 +1,5 @@
 // The history of workloads, which has an entry for each completed step. Step 0 is the release.
-import ./balance { Recut }
+import ./balance { Recut, Rest }
 import ./particle { Count }
 import ./geometry { Rectangle }
 import ./protocol { Census }
@@ -13,7 +13,10 @@ pub data Entry {
   taken: List<Int>,      // the weight that each of this step's sweeps took
   recut: Recut? = none,  // the new territories, if those loads led to any
   moved: Int = 0,        // how many particles the recut gave to other nodes
+  rest_left: Rest = 0,   // how many steps of a rest were left, counting this one
 }
+
+pub fn Entry.is_resting(self) -> Bool { @rest_left > 0 }
 
 pub fn Entry.of(censuses: [Census], take taken: List<Int>) -> Entry {
   tally = Tally {
@@ -28,6 +31,13 @@ pub fn Entry.of(censuses: [Census], take taken: List<Int>) -> Entry {
     passed: censuses.sum(each => each.arrived),
     taken,
   }
+}
+
+// How much of a rest is left after these steps. Since the history says, a restore brings it back.
+pub fn rest_after(entries: [Entry], rest: Rest) -> Rest {
+  last = entries.last() else return 0
+  if last.recut is not none { return rest }
+  if last.is_resting() { last.rest_left - 1 } else { 0 }
 }
 
 // The territories after these steps. Until the first recut, they're even shares of the area.

@@ -1,7 +1,7 @@
 // The rules by which node 0 leads the others through the search, one round at a time.
 part proofs/leader
 
-import ./balance { Recut, Threshold, loads_in }
+import ./balance { Recut, Rest, Threshold, loads_in }
 import ./geometry { Point }
 import ./history { Entry, last_cut }
 import ./lockstep { Lead, relies_on }
@@ -16,7 +16,7 @@ import ./sweeping { loss }
 import ./territories { NodeId, order_is_ignored }
 
 // How the work is shared. None of it changes the map.
-pub data Policy { nodes: Count, threshold: Threshold, save_every: Count = 10 }
+pub data Policy { nodes: Count, threshold: Threshold, rest: Rest = 0, save_every: Count = 10 }
 
 // How often the leader's timer fires. On a sound network, any round takes less than this.
 pub const tick = 100ms
@@ -211,12 +211,16 @@ fn Leader.finish_round(edit self, search: Search, reports: [Report]) -> List<Env
       @begin(:gathering(total_taken(reports)), gather_orders(reports))
     }
     :gathering(taken) => {
-      entry = Entry.of(censuses(reports), taken)
+      rest_left = history.rest_after(@history, @policy.rest)
+      entry = Entry { ..Entry.of(censuses(reports), taken), rest_left }
       proof if is_sound {
         counts_all(@job, layout, reports, censuses(reports), taken)
         unfold @job.has_entry(@history.size, entry)
       }
 
+      // A recut that's put off needs no record. If the loads still call for it after the rest, it's
+      // made then like any other, and if they don't, it mustn't be.
+      if entry.is_resting() { return @complete(search, entry) }
       if not balance.exceeds(entry.loads, @policy.threshold) { return @complete(search, entry) }
       @tell_all(:surveying(entry), :survey)
     }

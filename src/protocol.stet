@@ -4,7 +4,8 @@
 // order, and begins the next round once all have reported. A step takes two. In the first, nodes
 // move their particles, make the step's sweeps and set aside those that have left. In the second,
 // each fetches its newcomers straight from the nodes that have them. If that leaves the loads too
-// uneven, the leader surveys the cloud, and the nodes adopt new territories and gather again.
+// uneven, the leader surveys the cloud, and the nodes adopt new territories and gather again. For
+// some steps after that they may rest, and then there's no survey, however uneven the loads are.
 //
 // Only the leader has a timer. It repeats an order until it has the report, and a node answers a
 // repeat by sending its own messages again, without doing the work again.
