@@ -2,7 +2,7 @@
 import cli
 import io
 import json
-import ./balance { Threshold }
+import ./balance { Rest, Threshold }
 import ./boxes { Shape }
 import ./chances { Chances }
 import ./cluster { Faults, Outcome }
@@ -26,6 +26,7 @@ data Options {
   seed: Int = 1,              // the seed of their paths
   nodes: Count = 6,           // share them among N nodes
   threshold: Threshold = 50,  // recut when the busiest node is over N% above an even share
+  rest: Rest = 0,             // after a recut, keep the territories as they are for N steps
   save_every: Count = 10,     // save every Nth step
   loss: Percent = 0,          // lose N% of messages
   repeats: Percent = 0,       // deliver N% of messages twice
@@ -50,7 +51,7 @@ fn Options.search(self, take sea: Sea) -> Search {
 }
 
 fn Options.policy(self) -> Policy {
-  Policy { nodes: @nodes, threshold: @threshold, save_every: @save_every }
+  Policy { nodes: @nodes, threshold: @threshold, rest: @rest, save_every: @save_every }
 }
 
 fn Options.faults(self) -> Faults {

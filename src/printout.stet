@@ -69,6 +69,8 @@ fn workloads(entries: [Entry]) -> Text {
     row.push(entry.loads.map(load => "{load}").join(" "))
     if entry.recut is some(recut) {
       row.push("recut to {balance.imbalance(recut.loads)}%, moving {entry.moved}")
+    } else if entry.is_resting() {
+      row.push("resting")
     }
 
     rows.push(row)
