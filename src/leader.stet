@@ -215,6 +215,7 @@ fn Leader.finish_round(edit self, search: Search, reports: [Report]) -> List<Env
       entry = Entry { ..Entry.of(censuses(reports), taken), rest_left }
       proof if is_sound {
         counts_all(@job, layout, reports, censuses(reports), taken)
+        finds_rest(@job, @history)
         unfold @job.has_entry(@history.size, entry)
       }
 

@@ -15,7 +15,12 @@ import ./territories { bisection, tile }
 pub spec data Job { search: Search, policy: Policy }
 
 // The territories, and every particle in order of id, after a step and its sweeps or a recut.
-pub spec data Layout { rectangles: List<Rectangle>, moves: List<Move>, sweeps: List<Sweep> = [] }
+pub spec data Layout {
+  rectangles: List<Rectangle>,
+  moves: List<Move>,
+  sweeps: List<Sweep> = [],
+  since_recut: Int? = none,  // how many steps ago the last recut was, if there's been one
+}
 
 // A particle, how it was before the sweeps, the node that had it, and the node that should have it
 // now.
@@ -59,13 +64,24 @@ spec fn Job.advanced(self, before: Layout, step: Int) -> Layout {
     before.moves.map(move => hand_over(rectangles, move.particle.later(@search), sweeps, move.to))
   }
 
-  Layout { rectangles, moves, sweeps }
+  since_recut = if before.since_recut is some(steps) { some(steps + 1) } else { none }
+  Layout { rectangles, moves, sweeps, since_recut }
+}
+
+// How many steps of a rest are left, counting the one in which these particles moved.
+pub spec fn Job.rest_left(self, moved: Layout) -> Int {
+  steps = moved.since_recut else return 0
+  max(@policy.rest + 1 - steps, 0)
+}
+
+pub spec fn Job.calls_for_survey(self, moved: Layout) -> Bool {
+  @rest_left(moved) == 0 and is_uneven(moved.loads(), @policy.threshold)
 }
 
 pub spec fn Job.calls_for_recut(self, moved: Layout) -> Bool {
   opaque
 
-  is_uneven(moved.loads(), @policy.threshold) and is_lighter(@recut(moved).loads(), moved.loads())
+  @calls_for_survey(moved) and is_lighter(@recut(moved).loads(), moved.loads())
 }
 
 pub spec fn Job.recut(self, moved: Layout) -> Layout {
@@ -77,6 +93,7 @@ pub spec fn Job.recut(self, moved: Layout) -> Layout {
   Layout {
     rectangles,
     moves: moved.moves.map(move => hand_over(rectangles, move.particle, [], move.to)),
+    since_recut: 0,
   }
 }
 
@@ -135,6 +152,7 @@ pub spec fn Job.has_entry(self, step: Int, entry: Entry) -> Bool {
 
   moved = @moved(step)
   moved.is_counted_by(entry)
+    and entry.rest_left == @rest_left(moved)
     and if @calls_for_recut(moved) {
       entry.recut is some(recut)
         and @has_recut(step, recut)

@@ -4,7 +4,6 @@
 // part of the search it's about.
 part proofs/script
 
-import ./balance { is_uneven }
 import ./model { Job, Layout }
 import ./particle { Particle }
 import ./protocol { Envelope, Order, Report, Round }
@@ -40,10 +39,7 @@ pub spec fn next_stage(job: Job, stage: Stage) -> Stage {
   match stage.act {
     :restoring | :saving => next_step(job, step)
     :moving => Stage { ..stage, act: :gathering }
-    :gathering if is_uneven(job.moved(step).loads(), job.policy.threshold) => Stage {
-      ..stage,
-      act: :surveying,
-    }
+    :gathering if job.calls_for_survey(job.moved(step)) => Stage { ..stage, act: :surveying }
     :surveying if job.calls_for_recut(job.moved(step)) => Stage { ..stage, act: :adopting }
     :adopting => Stage { ..stage, act: :regathering }
     :gathering | :surveying | :regathering => once_completed(job, step)

@@ -21,6 +21,7 @@ spec fn is_in_phase(job: Job, stage: Stage, phase: Phase, completed: Int) -> Boo
       and job.moved(completed).is_counted_by(entry)
       and entry.recut is none
       and entry.moved == 0
+      and is_out_of_rest(job, completed, entry)
     :adopting(entry) => stage.act is :adopting and is_in_step and has_plan(job, completed, entry)
     :regathering(entry) =>
       stage.act is :regathering and is_in_step and has_plan(job, completed, entry)
@@ -30,7 +31,14 @@ spec fn is_in_phase(job: Job, stage: Stage, phase: Phase, completed: Int) -> Boo
 }
 
 spec fn has_plan(job: Job, step: Int, entry: Entry) -> Bool {
-  job.moved(step).is_counted_by(entry) and entry.recut is some(recut) and job.has_recut(step, recut)
+  job.moved(step).is_counted_by(entry)
+    and is_out_of_rest(job, step, entry)
+    and entry.recut is some(recut)
+    and job.has_recut(step, recut)
+}
+
+spec fn is_out_of_rest(job: Job, step: Int, entry: Entry) -> Bool {
+  entry.rest_left == 0 and job.rest_left(job.moved(step)) == 0
 }
 
 spec fn Leader.upcoming(self) -> Stage { nth_stage(@job, @round.resumed, @round.number + 1) }
@@ -265,6 +273,16 @@ proof fn finds_territories(job: Job, entries: [Entry]) {
   if entries.size == 0 { return }
   step = entries.size - 1
   finds_territories(job, entries[..step])
+  unfold job.has_entry(step, entries[step])
+}
+
+proof fn finds_rest(job: Job, entries: [Entry]) {
+  require job.has_history(entries)
+  claim history.rest_after(entries, job.policy.rest) == job.rest_left(job.moved(entries.size))
+
+  job.counts_since_recut(entries.size)
+  if entries.size == 0 { return }
+  step = entries.size - 1
   unfold job.has_entry(step, entries[step])
 }
 
