@@ -1,5 +1,6 @@
 // The rules of NOTES.md, stated of whole runs. They follow from the claim
 // of `cluster.run`, but are worded without the model, so a slip in that can't hide here.
+import ./balance { Rest, is_lighter, is_uneven, loads_in }
 import ./cluster { Faults, run }
 import ./geometry { Rectangle }
 import ./history { Entry }
@@ -7,6 +8,7 @@ import ./leader { Policy }
 import ./model { Job, Layout, Move }
 import ./particle { Particle, Search, path, start }
 import ./sweeping { takes_what_is_lost, takings }
+import ./territories { bisection }
 
 // Where the particles are after a step, when they're followed one at a time.
 spec fn one_machines(search: Search, step: Int) -> [Particle] {
@@ -69,6 +71,62 @@ pub proof fn no_weight_is_lost(search: Search, policy: Policy, faults: Faults) {
   }
 }
 
+pub proof fn recuts_are_a_rest_apart(
+  search: Search,
+  policy: Policy,
+  faults: Faults,
+  earlier: Int,
+  later: Int,
+) {
+  require 0 <= earlier < later <= search.steps
+  claim if run(search, policy, faults) returns outcome {
+    outcome.history[earlier].recut is none
+      or outcome.history[later].recut is none
+      or later - earlier - 1 >= policy.rest
+  }
+
+  rests_follow_recuts(search, policy, faults, later)
+}
+
+// A step rests just if it's among the first so many after a recut. It has a recut just if it
+// doesn't rest and its own loads call for one, so none is put off for longer than the rest.
+pub proof fn rests_follow_recuts(search: Search, policy: Policy, faults: Faults, step: Int) {
+  require 0 <= step <= search.steps
+  claim if run(search, policy, faults) returns outcome {
+    entry = outcome.history[step]
+    entry.is_resting() == is_soon_after_recut(outcome.history, step, policy.rest)
+      and (entry.recut is not none)
+        == (not entry.is_resting() and is_due(search, policy, step, entry.loads))
+  }
+
+  if run(search, policy, faults) returns outcome {
+    job = Job { search, policy }
+    unfold job.ends_with(outcome.cloud, outcome.history)
+    unfold job.has_entry(step, outcome.history[step])
+    finds_last_recut(job, outcome.history, step)
+    recuts_when_due(job, step, outcome.history[step])
+  }
+}
+
+// The cloud and what the sweeps took are all that the map, the chances and the boxes are made from.
+pub proof fn rests_change_no_result(
+  search: Search,
+  policy: Policy,
+  faults: Faults,
+  rest: Rest,
+  step: Int,
+) {
+  require 0 <= step <= search.steps
+
+  spec rested = Policy { ..policy, rest }
+  claim if run(search, policy, faults) returns one and run(search, rested, faults) returns other {
+    one.cloud == other.cloud and one.history[step].taken == other.history[step].taken
+  }
+
+  each_sweep_counts_once(search, policy, faults, step)
+  each_sweep_counts_once(search, rested, faults, step)
+}
+
 // But for its weight, a particle is always just as it would be if no sweep were ever made.
 pub proof fn sweeps_move_nothing(search: Search, id: Int, step: Int) {
   decreases step
@@ -113,6 +171,17 @@ spec fn recuts_with_cause(entry: Entry, particles: [Particle], policy: Policy) -
       recut.loads[node] == particles.count(each => each.fate == :afloat and home.has(each.at))
         and any load in entry.loads { recut.loads[node] < load }
     }
+}
+
+spec fn is_soon_after_recut(entries: [Entry], step: Int, rest: Int) -> Bool {
+  any earlier, entry in entries { entry.recut is not none and earlier < step <= earlier + rest }
+}
+
+// The loads exceed the threshold, and a cut of this step's particles would lighten the busiest.
+spec fn is_due(search: Search, policy: Policy, step: Int, loads: [Int]) -> Bool {
+  afloat = one_machines(search, step).filter(each => each.fate == :afloat).map(each => each.at)
+  cut = bisection(search.sea.area(), policy.nodes, afloat)
+  is_uneven(loads, policy.threshold) and is_lighter(loads_in(cut, afloat), loads)
 }
 
 proof fn entry_is_sound(job: Job, step: Int, entry: Entry) {
@@ -177,4 +246,43 @@ proof fn weights_add_up(job: Job, entries: [Entry]) {
   } else {
     prove moved.sum(each => each.weight) == job.search.particles * 1_000_000
   }
+}
+
+proof fn finds_last_recut(job: Job, entries: [Entry], step: Int) {
+  require job.has_history(entries), 0 <= step <= entries.size
+  decreases step
+
+  spec since = job.moved(step).since_recut
+  claim if since is some(steps) {
+    1 <= steps <= step and entries[step - steps].recut is not none
+  }
+
+  claim every earlier in 0..step {
+    if entries[earlier].recut is not none { since is some(steps) and earlier <= step - steps }
+  }
+
+  job.counts_since_recut(step)
+  if step == 0 { return }
+  finds_last_recut(job, entries, step - 1)
+  unfold job.has_entry(step - 1, entries[step - 1])
+}
+
+proof fn recuts_when_due(job: Job, step: Int, entry: Entry) {
+  require step >= 0, job.has_entry(step, entry)
+  claim (entry.recut is not none)
+    == (not entry.is_resting() and is_due(job.search, job.policy, step, entry.loads))
+
+  moved = job.moved(step)
+  job.keeps_to_paths(step)
+  job.recuts_in_place(moved)
+  locates_afloat(moved.moves)
+  unfold job.has_entry(step, entry)
+  unfold job.calls_for_recut(moved)
+  prove moved.particles() == one_machines(job.search, step)
+}
+
+proof fn locates_afloat(moves: [Move]) {
+  spec layout = Layout { rectangles: [], moves }
+  claim layout.afloat()
+    == layout.particles().filter(each => each.fate == :afloat).map(each => each.at)
 }
