@@ -26,6 +26,21 @@ In the history, *loads* are the particles afloat on each node before any recut, 
 crossed to another node in that step, and *imbalance* is how far the busiest node is above an even
 share, in percent.
 
+## Resting between recuts
+
+`--rest N` keeps the territories as they are for the N steps after each recut, and the history marks
+those steps `resting`. N is from 0, the default, to 1000000000. Particles drift, pass between nodes
+and are searched as usual, so the map, the chances and the boxes are the same with any rest.
+
+A recut that falls due in a rest is put off until the first step after it, and is drawn from where
+the particles are then. So with `--rest 3`, a recut in step 4 allows the next in step 8. It's
+dropped if by then the loads are back within the threshold, or it wouldn't lighten the busiest node,
+or the run has ended.
+
+Fewer recuts mean less even loads. On the example, `--rest 10` makes 14 recuts in place of 33, and
+they move 32,255 particles in place of 51,424. The worst imbalance after the release rises from 79%
+to 277%.
+
 ## A sea
 
     {
@@ -102,8 +117,8 @@ their turn. guarantees.stet has the results, and is the one to read first. Lemma
 
 ## What's proved, and what isn't
 
-**Proved of every run that finishes,** for any sea, node count and threshold, whatever messages are
-lost, repeated or delayed, and whichever nodes crash when:
+**Proved of every run that finishes,** for any sea, node count, threshold and rest, whatever
+messages are lost, repeated or delayed, and whichever nodes crash when:
 
 - Every particle ends just where it would if it were followed by itself on one machine.
 - Faults don't change the history. At each step its fates are one machine's and add up to the number
@@ -113,8 +128,11 @@ lost, repeated or delayed, and whichever nodes crash when:
   every particle's weight, and the weight that each search took, are one machine's.
 - The weight that the searches took and the weight left add up to the weight released.
 - Making a search changes no particle's path or fate.
-- There's a recut just when the true loads exceed the threshold and the new cut would leave every
-  node with fewer than the busiest had. The loads after it are the planned ones.
+- A step rests just when it's one of the `--rest` steps after a recut, and then it has no recut. So
+  at least that many steps lie between any two recuts.
+- In any other step, there's a recut just when the true loads exceed the threshold and the new cut
+  would leave every node with fewer than the busiest had. The loads after it are the planned ones.
+- The final cloud, its weights and the weight that each search took are the same with any rest.
 - Every cut gives each spot of the area to exactly one rectangle. Once a node has gathered its
   newcomers, it has afloat just the particles that are in its own rectangle, each once.
 - Every save holds just the node's share at that step. The leader counts one only when all nodes
