@@ -101,8 +101,6 @@ pub proof fn rests_follow_recuts(search: Search, policy: Policy, faults: Faults,
 
   if run(search, policy, faults) returns outcome {
     job = Job { search, policy }
-    unfold job.ends_with(outcome.cloud, outcome.history)
-    unfold job.has_entry(step, outcome.history[step])
     finds_last_recut(job, outcome.history, step)
     recuts_when_due(job, step, outcome.history[step])
   }
@@ -261,10 +259,8 @@ proof fn finds_last_recut(job: Job, entries: [Entry], step: Int) {
     if entries[earlier].recut is not none { since is some(steps) and earlier <= step - steps }
   }
 
-  job.counts_since_recut(step)
   if step == 0 { return }
   finds_last_recut(job, entries, step - 1)
-  unfold job.has_entry(step - 1, entries[step - 1])
 }
 
 proof fn recuts_when_due(job: Job, step: Int, entry: Entry) {
@@ -277,7 +273,6 @@ proof fn recuts_when_due(job: Job, step: Int, entry: Entry) {
   job.recuts_in_place(moved)
   locates_afloat(moved.moves)
   unfold job.has_entry(step, entry)
-  unfold job.calls_for_recut(moved)
   prove moved.particles() == one_machines(job.search, step)
 }
 

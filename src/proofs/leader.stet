@@ -279,11 +279,6 @@ proof fn finds_territories(job: Job, entries: [Entry]) {
 proof fn finds_rest(job: Job, entries: [Entry]) {
   require job.has_history(entries)
   claim history.rest_after(entries, job.policy.rest) == job.rest_left(job.moved(entries.size))
-
-  job.counts_since_recut(entries.size)
-  if entries.size == 0 { return }
-  step = entries.size - 1
-  unfold job.has_entry(step, entries[step])
 }
 
 proof fn orders_gather(job: Job, layout: Layout, reports: [Report]) {

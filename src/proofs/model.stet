@@ -76,26 +76,6 @@ proof fn recuts_shares(rectangles: [Rectangle], earlier: [Move], node: Int) {
     == Layout { rectangles, moves: earlier }.share(node)
 }
 
-// Each step is one further from the last recut.
-pub proof fn Job.counts_since_recut(self, step: Int) {
-  require step >= 0
-
-  spec since = @moved(step).since_recut
-  claim if step == 0 {
-    since is none
-  } else if @calls_for_recut(@moved(step - 1)) {
-    since == 1
-  } else if @moved(step - 1).since_recut is some(steps) {
-    since == steps + 1
-  } else {
-    since is none
-  }
-
-  unfold @after(step)
-  unfold @advanced(@after(step), step)
-  unfold @recut(@moved(step - 1))
-}
-
 // A particle that's afloat goes to a node just when it's in that node's rectangle.
 pub proof fn Job.has_one_home(self, layout: Layout, node: Int) {
   require @is_sound(layout), 0 <= node < @policy.nodes
