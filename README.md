@@ -121,48 +121,51 @@ their turn. guarantees.stet has the results, and is the one to read first. Lemma
 messages are lost, repeated or delayed, and whichever nodes crash when:
 
 - Every particle ends just where it would if it were followed by itself on one machine.
-- Faults don't change the history. At each step its fates are one machine's and add up to the number
-  released, and its loads are the numbers afloat in the nodes' rectangles. *Passed* and *moved*
-  count the particles that changed nodes.
+- At each step, the numbers afloat, beached and out of area are the same as on one machine, and add
+  up to the number released.
+- Faults don't change the history. Its loads are the numbers afloat in the nodes' rectangles, and it
+  counts just the particles that changed nodes, by drifting (*passed*) or in a recut (*moved*).
 - Each search counts once for each particle in its box, in its own step and in the list's order. So
   every particle's weight, and the weight that each search took, are one machine's.
 - The weight that the searches took and the weight left add up to the weight released.
-- Making a search changes no particle's path or fate.
-- A step rests just when it's one of the `--rest` steps after a recut, and then it has no recut. So
-  at least that many steps lie between any two recuts.
-- In any other step, there's a recut just when the true loads exceed the threshold and the new cut
-  would leave every node with fewer than the busiest had. The loads after it are the planned ones.
+- Making a search changes nothing about a particle but its weight.
+- With `--rest N`, the N steps after each recut are a rest, and no others are. There's no recut in a
+  rest, so at least N steps lie between any two recuts.
+- Any other step has a recut if, and only if, its imbalance exceeds the threshold and the new
+  rectangles would leave every node with fewer particles than the busiest had. The loads that are
+  recorded for the new rectangles are the true ones.
 - The final cloud, its weights and the weight that each search took are the same with any rest.
-- Every cut gives each spot of the area to exactly one rectangle. Once a node has gathered its
-  newcomers, it has afloat just the particles that are in its own rectangle, each once.
-- Every save holds just the node's share at that step. The leader counts one only when all nodes
-  have made it, and a restore never finds it missing.
+- Each spot of the area is in exactly one node's rectangle. Once a step's particles have been passed
+  on, each one that's afloat is held once, by the node whose rectangle it's in.
+- A node's save holds just the particles that it had at that step. The nodes go back only to a step
+  that all of them have saved, and never find that save missing.
 
-**Proved of each call that returns:**
+**Proved of each move, search, map and box that's worked out:**
 
-- At the release and in each step, a particle's straight course crosses no land, and doesn't get
-  between two land cells that meet at a corner. If the particle stays afloat, it's on water at the
-  course's end. It's out of area only if the course ends off the grid. It beaches only in the first
-  land cell that the course enters or ends in, or in the east or west one of two that close a
-  corner, and then it lies in the middle of that cell. Once it has beached or left the area, it
-  never moves again.
+- At the release and in each step, a particle follows a straight course. It never crosses land, or
+  gets between two land cells that meet at a corner. If it stays afloat, it's on water at the
+  course's end. It's out of area only if the course ends off the grid.
+- It beaches only in the first land cell that its course enters or ends in. If two that meet at a
+  corner stop it, it beaches in the one to its east or west. It then lies in the middle of that
+  cell. Once it has beached or left the area, it never moves again.
 - A release's course starts at the sighting and stays within its radius. A step's starts where the
-  particle is, and adds up its cell's current, an eddy within the turbulence, and its own share of
-  the latest wind to have begun. That share is exact but for rounding toward zero to whole cm.
+  particle is, and adds up that cell's current, an eddy within the turbulence, and its own share of
+  the wind that blows as the step begins. That share is rounded toward zero, to whole cm.
 - Whichever way the wind blows, it moves a particle by 2 to 4% of it, and up to 1% across it, to
   within 1 cm along each axis in a step.
 - A search changes only the weight of a particle, and only if it's in the box and not out of area.
   It multiplies that by `(100 − detection) / 100`, rounding down.
-- The density map counts and weighs, in each cell, just the particles that it's given which lie
-  there. The chances add up each particle's weight under its own fate.
-- Each box is within the grid of weights that it's given, and no other of its size holds more in
-  cells that no earlier box covers. Ties go to the northernmost, and then the westernmost.
+- Each cell of the map counts and weighs just the particles that lie in it. The weights behind the
+  chances count each particle once, as afloat, beached or out of area, whichever it is.
+- Each box is within the grid, and no other of its size holds more weight in cells that no earlier
+  box covers. Ties go to the northernmost, and then the westernmost.
 
 **Checked on every run,** which panics sooner than print a wrong map:
 
-- The final cloud has each id once and in order, and those afloat have drifted every step. The proof
-  that it's one machine's relies on this check for the order and number of the ids.
-- The fates add up at each step and are the same after a recut. No proof relies on these two.
+- The final cloud has each particle once and in order, and those afloat have drifted in every step.
+  The proof that it's the same as one machine's relies on this check for their number and order.
+- The numbers afloat, beached and out of area add up at each step, and a recut doesn't change them.
+  No proof relies on this check.
 
 **Only tested:**
 
@@ -172,12 +175,13 @@ messages are lost, repeated or delayed, and whichever nodes crash when:
 - How even a cut is, and so whether a skipped recut could have helped. The proofs only show that
   it's the bisection that territories.stet describes, whatever the order of the points. The tests
   compare its line with every other that could be drawn.
-- That a run has the same workloads with searches and boxes as without them.
+- That a run has the same paths and workloads as one whose sea lists no searches, or that asks for
+  no boxes.
 - That the random draws are spread as they should be and are the same in any wind, and that the
   network and the crashes are as bad as was asked.
 - All that comes before the run and after it: reading the sea and the options, passing the cloud to
-  the map and the map to the boxes, giving each search's figure its number in the list, turning a
-  box into meters, and the text, CSV and SVG.
+  the map and the map to the boxes, giving each search's figure its number in the list, turning
+  weights into percentages and a box into meters, and the text, CSV and SVG.
 
 The proofs take a simulated disk never to fail, and the network never to alter or invent a message.
 They share with the code the few lines that say what a rectangle, the area and a cell's ground are,
