@@ -350,7 +350,7 @@ test "a raft beaches on land that it meets before it leaves the grid" with scena
     """
 }
 
-test "particles are released along straight courses" with scenarios {
+test "particles are released on all the water among some islets" with scenarios {
   sea = Sea {
     ..flowing([".....", "..#..", ".#...", "...#.", "....."], current: (0, 0)),
     last_seen: Sighting { east_m: 240, north_m: 260, radius_m: 240 },
@@ -358,16 +358,78 @@ test "particles are released along straight courses" with scenarios {
 
   expect printed(sea, "--particles 400 --steps 0 --nodes 3") == """
     step  afloat  beached  out  passed  imbalance  loads
-       0     150      250    0      95        78%  7 89 54  recut to 0%, moving 50
+       0     400        0    0     257        12%  128 123 149
 
-    .....
-    ..x42
-    .x977
-    .39x1
-    .37..
-    1-9 afloat, in ninths of the fullest cell's 28   x beached   # land
+    16731
+    56#93
+    8#766
+    577#3
+    1354.
+    1-9 afloat, in ninths of the fullest cell's 39   x beached   # land
 
-    After 0 steps and 1 recut: 150 afloat, 250 beached, 0 out of area
+    After 0 steps and 0 recuts: 400 afloat, 0 beached, 0 out of area
+
+    """
+}
+
+test "an islet beside the sighting catches none of the release, and shelters no water"
+    with scenarios {
+  var sea = Sea {
+    ..charted(["............"; 12]),
+    cell_m: 1000,
+    step_s: 1200,
+    last_seen: Sighting { east_m: 6500, north_m: 6000, radius_m: 5000 },
+  }
+
+  for row in [5, 6] { sea.currents[row][7] = none }
+  expect printed(sea, "--particles 2000 --steps 0 --nodes 1 --box 1x2") == """
+    step  afloat  beached  out  passed  imbalance  loads
+       0    2000        0    0       0         0%  2000
+
+    ............
+    ....46653...
+    ..146895561.
+    .1678778787.
+    .27745788773
+    .386688#6753
+    .547757#8754
+    .26768955693
+    ..7777967761
+    ..175569972.
+    ...1485761..
+    ............
+    1-9 afloat, in ninths of the likeliest cell's 1.8%   x beached   # land
+
+    After 0 steps and 0 recuts: 2000 afloat, 0 beached, 0 out of area
+    Chances now: 100.0% afloat, 0.0% beached, 0.0% out of area
+    Box 1: west 6000, south 3000, east 7000, north 5000: 3.5%
+
+    """
+}
+
+// The pond is 0.08% of the circle, and the search sees just the particles at the sighting.
+test "a particle that draws 1,000 spots on land is released at the sighting" with scenarios {
+  var sea = Sea {
+    ..charted(["."]),
+    step_s: 1200,
+    last_seen: Sighting { east_m: 2050, north_m: 2050, radius_m: 2000 },
+    searches: [sweep_of((2050, 2050, 2051, 2051), detection: 100)],
+    currents: List.filled(41, List.filled(41, none)),
+  }
+
+  sea.currents[20][20] = (0, 0)
+  shore = "#".repeat(20)
+  inland = "{shore}#{shore}\n".repeat(20)
+  expect printed(sea, "--particles 200 --steps 0 --nodes 1") == """
+    step  afloat  beached  out  passed  imbalance  loads
+       0     200        0    0       0         0%  200
+
+    {inland}{shore}9{shore}
+    {inland}1-9 afloat, in ninths of the likeliest cell's 100.0%   x beached   # land
+
+    After 0 steps and 0 recuts: 200 afloat, 0 beached, 0 out of area
+    Search 1 at step 0: 50.5% chance of success
+    Chances now: 100.0% afloat, 0.0% beached, 0.0% out of area
 
     """
 }
@@ -387,15 +449,15 @@ test "a troubled cluster follows straight courses too" with scenarios {
   options = "--particles 300 --steps 6 --nodes 5"
   expect printed(sea, "{options} --loss 20 --repeats 10 --crash 0@3 --crash 2@5") == """
     step  afloat  beached  out  passed  imbalance  loads
-       0     263       18   19     213       400%  263 0 0 0 0   recut to 1%, moving 211
-       1     117      164   19      75       148%  0 24 6 29 58  recut to 3%, moving 67
-       2      66      215   19      35       166%  5 13 3 10 35  recut to 7%, moving 56
-       3      40      241   19      23       188%  1 4 2 10 23   recut to 0%, moving 26
-       4      17      261   22       8        77%  0 6 4 1 6     recut to 18%, moving 12
-       5      11      265   24       4       128%  0 2 1 3 5     recut to 37%, moving 5
-       6       8      267   25       3       150%  0 1 2 1 4     recut to 25%, moving 6
+       0     281        0   19     226       400%  281 0 0 0 0   recut to 2%, moving 225
+       1     124      157   19      79       150%  0 25 7 30 62  recut to 1%, moving 81
+       2      69      212   19      41       183%  5 14 3 8 39   recut to 2%, moving 50
+       3      42      239   19      26       198%  1 4 2 10 25   recut to 8%, moving 27
+       4      18      260   22      11        67%  0 5 2 5 6     recut to 12%, moving 14
+       5      12      264   24       4       109%  0 3 0 5 4     recut to 25%, moving 9
+       6       9      266   25       3       123%  1 1 2 1 4     recut to 12%, moving 5
 
-    .5.955#.
+    .55955#.
     .5x5....
     .....x..
     ...x.5..
@@ -403,7 +465,7 @@ test "a troubled cluster follows straight courses too" with scenarios {
     ........
     1-9 afloat, in ninths of the fullest cell's 2   x beached   # land
 
-    After 6 steps and 7 recuts: 8 afloat, 267 beached, 25 out of area
+    After 6 steps and 7 recuts: 9 afloat, 266 beached, 25 out of area
 
     """
 }
