@@ -46,6 +46,12 @@ pub proof fn every_step_is_sound(search: Search, policy: Policy, faults: Faults,
   }
 }
 
+pub proof fn nothing_beaches_in_the_release(search: Search, policy: Policy, faults: Faults) {
+  claim if run(search, policy, faults) returns outcome { outcome.history[0].tally.beached == 0 }
+
+  every_step_is_sound(search, policy, faults, 0)
+}
+
 // At each step, every sweep that's due takes its share of each of one machine's particles, once.
 pub proof fn each_sweep_counts_once(search: Search, policy: Policy, faults: Faults, step: Int) {
   require 0 <= step <= search.steps

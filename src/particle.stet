@@ -46,6 +46,10 @@ pub fn release(search: Search, id: Int) -> Particle {
   claim result.id == id and result.age == 0 and result.weight == 1_000_000
   claim is_end_of(search.sea, launch(search, id).1, result.at, result.fate)
 
+  // The raft was seen afloat, so no particle starts on land.
+  claim search.sea.ground_at(result.at) is not :land
+  claim result.fate == if search.sea.area().has(result.at) { Fate.afloat } else { Fate.out_of_area }
+
   (leeway, course) = launch(search, id)
   (at, fate) = carry(search.sea, course)
   Particle { id, age: 0, at, fate, leeway }
@@ -103,7 +107,7 @@ pub spec fn path(search: Search, id: Int, steps: Int) -> Particle {
 pub spec fn start(search: Search, id: Int) -> Particle {
   claim if Int.min_value() <= id <= Int.max_value() { result.id == id }
   claim if result.fate == :afloat { search.sea.area().has(result.at) }
-  claim result.weight == full_weight
+  claim result.weight == full_weight and result.fate != :beached
 
   if release(search, id) returns _ { return release(search, id) }
   Particle {

@@ -125,6 +125,41 @@ test "particles are released evenly over the circle of the sighting" {
   expect 900 < squares.count(square => square <= 2000 * 2000) < 1100
 }
 
+// Three cells by three, with water in the middle and a bit of `land` for each of the others.
+fn ringed_by(land: Int) -> Sea {
+  [a, b, c, d, e, f, g, h] =
+    List.filled_by(8, bit => if (land >> bit) % 2 == 1 { "#" } else { "." }) else panic("eight")
+  chart: List<Text> = ["{a}{b}{c}", "{d}.{e}", "{f}{g}{h}"]
+  charted(chart.map(row => row[..]))
+}
+
+test "land changes no particle's release, unless its spot is on that land" (
+  land: u8,
+  radius_m: u8,
+  seed: Int,
+) {
+  last_seen = Sighting { east_m: 120, north_m: 170, radius_m }
+  open = cloud(Sea { ..ringed_by(0), last_seen }, steps: 0, particles: 50, seed)
+  sea = Sea { ..ringed_by(land), last_seen }
+  for id, drifter in cloud(sea, steps: 0, particles: open.size, seed) {
+    expect sea.ground_at(drifter.at) is not :land and drifter.leeway == open[id].leeway
+    if sea.ground_at(open[id].at) is not :land { expect drifter == open[id] }
+  }
+}
+
+// The circle takes in the whole grid, and has the area of 15 cells.
+test "among any land, all water in the circle gets an even share of the release" (land: u8) {
+  sea = Sea { ..ringed_by(land), last_seen: Sighting { east_m: 150, north_m: 150, radius_m: 219 } }
+  land_cells = sea.currents.sum(row => row.count(current => current is none))
+  drifters = cloud(sea, steps: 0, particles: 300 * (15 - land_cells))
+  for row, currents in sea.currents {
+    for column, current in currents {
+      count = drifters.count(drifter => sea.cell_at(drifter.at) == Cell { row, column })
+      expect if current is none { count == 0 } else { 240 < count < 360 }
+    }
+  }
+}
+
 test "eddies are independent, so a cloud spreads as the root of the time" {
   sea = Sea { ..charted(["."]), step_s: 1, turbulence: 30 }
   drifters = cloud(sea, steps: 100, particles: 1000)
@@ -209,10 +244,7 @@ test "every short course, among any land, ends as its straight line does" {
   last_seen = Sighting { east_m, north_m, radius_m: 0 }
   from = last_seen.center()
   for land in 0..256 {
-    [a, b, c, d, e, f, g, h] =
-      List.filled_by(8, bit => if (land >> bit) % 2 == 1 { "#" } else { "." }) else panic("eight")
-    chart: List<Text> = ["{a}{b}{c}", "{d}.{e}", "{f}{g}{h}"]
-    var sea = Sea { ..charted(chart.map(row => row[..])), cell_m: 2, last_seen }
+    var sea = Sea { ..ringed_by(land), cell_m: 2, last_seen }
     for east in -4..=4 {
       for north in -4..=4 {
         sea.currents[1][1] = (east, north)
