@@ -30,12 +30,13 @@
 10. Searches and boxes change no particle's path or fate, and no workload.
 11. With `--rest N`, there are at least N steps with no recut between one recut and the next.
 12. The search map, the chances and the proposed boxes are the same with any rest.
+13. No particle is released on land.
 
 ## Other rules that a user would notice
 
-- At the release and in each step, a particle follows the straight line from where it is to where
-  it's carried. It beaches in the first land cell that the line enters, or is out of area if the line
-  leaves the grid first. If nothing stops it, it ends exactly where it was carried.
+- In each step, a particle follows the straight line from where it is to where it's carried. It
+  beaches in the first land cell that the line enters, or is out of area if the line leaves the grid
+  first. If nothing stops it, it ends exactly where it was carried.
 - A spot on a border belongs to the cell to its east or north.
 - A line that passes exactly through a corner isn't stopped by a single land cell that it only
   touches there. It never gets between two land cells that meet at that corner: it beaches in the
@@ -53,8 +54,9 @@
 - A lost message is first sent again, and the nodes restore a saved step only if that keeps failing.
 - Step 0 is the release. Nodes start with even shares of the area, and its `passed` counts the
   particles that were made on one node for another.
-- A particle is carried from the last sighting to where it's released, so it may beach or leave the
-  area in step 0. A sighting that's on land or off the grid is refused.
+- A particle draws its leeway and then its spots from one run of random numbers, so land changes no
+  leeway or eddy. Only spots within the radius count toward its 1,000.
+- A sighting that's on land or off the grid is refused.
 - A grid is refused if its width or height in centimeters wouldn't fit in 63 bits.
 - Beached and out-of-area particles stay with the node that moved them last. The map shows a beached
   one in the land cell that it struck.

@@ -61,6 +61,11 @@ the next. In each step a particle moves with its cell's current, its own 2 to 4%
 to 1% across it), and a random eddy of up to `turbulence` along each axis. It goes there in a
 straight line, and beaches in the first land cell that the line enters.
 
+Each particle is released directly on a random spot within `radius_m` of the sighting. All water
+within the radius counts, even if land cuts it off from the sighting. If the spot is on land, the
+particle draws another, and after 1,000 on land it's released at the sighting itself. So nothing
+beaches in step 0. A spot off the grid is out of area, and isn't drawn again.
+
 The wind's push has two limits. It's rounded toward zero, so less than 1 cm is lost along each axis
 in a step, which matters only with steps of a few seconds. And leeways, the particles' shares of the
 wind, are whole thousandths, so a strong wind with no turbulence can still leave stripes in the map.
@@ -122,7 +127,7 @@ messages are lost, repeated or delayed, and whichever nodes crash when:
 
 - Every particle ends just where it would if it were followed by itself on one machine.
 - At each step, the numbers afloat, beached and out of area are the same as on one machine, and add
-  up to the number released.
+  up to the number released. None has beached at step 0.
 - Faults don't change the history. Its loads are the numbers afloat in the nodes' rectangles, and it
   counts just the particles that changed nodes, by drifting (*passed*) or in a recut (*moved*).
 - Each search counts once for each particle in its box, in its own step and in the list's order. So
@@ -140,17 +145,19 @@ messages are lost, repeated or delayed, and whichever nodes crash when:
 - A node's save holds just the particles that it had at that step. The nodes go back only to a step
   that all of them have saved, and never find that save missing.
 
-**Proved of each move, search, map and box that's worked out:**
+**Proved of each release, move, search, map and box that's worked out:**
 
-- At the release and in each step, a particle follows a straight course. It never crosses land, or
-  gets between two land cells that meet at a corner. If it stays afloat, it's on water at the
-  course's end. It's out of area only if the course ends off the grid.
+- A particle is released within the sighting's radius, and never on land. It's afloat if it's on the
+  grid, and otherwise out of area.
+- In each step, a particle follows a straight course. It never crosses land, or gets between two
+  land cells that meet at a corner. If it stays afloat, it's on water at the course's end. It's out
+  of area only if the course ends off the grid.
 - It beaches only in the first land cell that its course enters or ends in. If two that meet at a
   corner stop it, it beaches in the one to its east or west. It then lies in the middle of that
   cell. Once it has beached or left the area, it never moves again.
-- A release's course starts at the sighting and stays within its radius. A step's starts where the
-  particle is, and adds up that cell's current, an eddy within the turbulence, and its own share of
-  the wind that blows as the step begins. That share is rounded toward zero, to whole cm.
+- A course starts where the particle is, and adds up that cell's current, an eddy within the
+  turbulence, and its own share of the wind that blows as the step begins. That share is rounded
+  toward zero, to whole cm.
 - Whichever way the wind blows, it moves a particle by 2 to 4% of it, and up to 1% across it, to
   within 1 cm along each axis in a step.
 - A search changes only the weight of a particle, and only if it's in the box and not out of area.
@@ -177,6 +184,8 @@ messages are lost, repeated or delayed, and whichever nodes crash when:
   compare its line with every other that could be drawn.
 - That a run has the same paths and workloads as one whose sea lists no searches, or that asks for
   no boxes.
+- Which spot a particle is released on: that it's the first drawn that isn't land, so that all water
+  in the circle gets an even share, and that it's the sighting after 1,000 on land.
 - That the random draws are spread as they should be and are the same in any wind, and that the
   network and the crashes are as bad as was asked.
 - All that comes before the run and after it: reading the sea and the options, passing the cloud to

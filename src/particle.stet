@@ -22,6 +22,9 @@ pub type Weight = u32 where it <= full_weight
 
 pub const full_weight = 1_000_000
 
+// How many spots a particle draws, in search of one that isn't on land.
+const most_spots_drawn = 1000
+
 // Only `release`, `drifted` and `swept` make one of these, so no other code can put it off its
 // path.
 pub type Particle {
@@ -44,14 +47,16 @@ pub fn Particle.is_afloat(self) -> Bool { @fate == :afloat }
 // Puts a particle somewhere within the radius of the last sighting, with a leeway of its own.
 pub fn release(search: Search, id: Int) -> Particle {
   claim result.id == id and result.age == 0 and result.weight == 1_000_000
-  claim is_end_of(search.sea, launch(search, id).1, result.at, result.fate)
+  claim is_within_radius(search.sea.last_seen, result.at)
 
   // The raft was seen afloat, so no particle starts on land.
   claim search.sea.ground_at(result.at) is not :land
   claim result.fate == if search.sea.area().has(result.at) { Fate.afloat } else { Fate.out_of_area }
 
-  (leeway, course) = launch(search, id)
-  (at, fate) = carry(search.sea, course)
+  var dice = dice_for(search, id, age: 0)
+  leeway = Leeway { downwind: dice.between(20, 40), crosswind: dice.between(-10, 10) }
+  at = spot_off_land(search.sea, edit dice)
+  fate: Fate = if search.sea.area().has(at) { :afloat } else { :out_of_area }
   Particle { id, age: 0, at, fate, leeway }
 }
 
@@ -154,17 +159,10 @@ spec fn is_end_of(sea: Sea, course: Course, at: Point, fate: Fate) -> Bool {
   }
 }
 
-// A new particle's leeway, and its course from the last sighting.
-fn launch(search: Search, id: Int) -> (Leeway, Course) {
-  spec radius = search.sea.last_seen.radius_m * 100
-  claim result.1.from == search.sea.last_seen.center()
-  claim result.1.offset.x * result.1.offset.x + result.1.offset.y * result.1.offset.y
-    <= radius * radius
-
-  var dice = dice_for(search, id, age: 0)
-  leeway = Leeway { downwind: dice.between(20, 40), crosswind: dice.between(-10, 10) }
-  offset = offset_within(search.sea.last_seen, edit dice)
-  (leeway, Course { from: search.sea.last_seen.center(), offset })
+spec fn is_within_radius(sighting: Sighting, spot: Point) -> Bool {
+  (x, y) = (spot.x - sighting.east_m * 100, spot.y - sighting.north_m * 100)
+  radius = sighting.radius_m * 100
+  x * x + y * y <= radius * radius
 }
 
 // Where its cell's current, the wind and a random eddy carry it in a step.
@@ -230,12 +228,25 @@ fn dice_for(search: Search, id: Int, age: Int) -> random.Rng {
   random.stream(i128(search.seed) * (1 << 32) + age, id)
 }
 
-fn offset_within(sighting: Sighting, edit dice: random.Rng) -> Point {
+// The first spot drawn that's on water or off the grid, or the sighting itself if none is.
+fn spot_off_land(sea: Sea, edit dice: random.Rng) -> Point {
+  for _ in 0..most_spots_drawn {
+    spot = spot_within(sea.last_seen, edit dice)
+    if sea.ground_at(spot) is not :land { return spot }
+  }
+
+  sea.last_seen.center()
+}
+
+fn spot_within(sighting: Sighting, edit dice: random.Rng) -> Point {
+  center = sighting.center()
   radius = sighting.radius_m * cm_per_meter
   loop {
     x = dice.between(-radius, radius)
     y = dice.between(-radius, radius)
-    if i128(x) * x + i128(y) * y <= i128(radius) * radius { return Point { x, y } }
+    if i128(x) * x + i128(y) * y <= i128(radius) * radius {
+      return Point { x: center.x + x, y: center.y + y }
+    }
   }
 }
 

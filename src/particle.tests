@@ -22,6 +22,8 @@ test "a long step doesn't jump over land" {
   expect (drifter.fate, drifter.at.x) == (:beached, 35_000)
 }
 
+fn is_below_wall(spot: Point) -> Bool { spot.x / 10_000 + spot.y / 10_000 < 3 }
+
 test "nothing gets through a diagonal wall" (seed: Int, step_s: u8) {
   sea = Sea {
     ..charted(["#...", ".#..", "..#.", "...#"]),
@@ -30,8 +32,12 @@ test "nothing gets through a diagonal wall" (seed: Int, step_s: u8) {
     last_seen: Sighting { east_m: 150, north_m: 150, radius_m: 200 },
   }
 
-  for drifter in cloud(sea, steps: 5, particles: 20, seed) {
-    if drifter.is_afloat() { expect drifter.at.x / 10_000 + drifter.at.y / 10_000 < 3 }
+  // Particles are released on both sides of it.
+  released = cloud(sea, steps: 0, particles: 20, seed)
+  for id, drifter in cloud(sea, steps: 5, particles: released.size, seed) {
+    if drifter.is_afloat() {
+      expect is_below_wall(drifter.at) == is_below_wall(released[id].at)
+    }
   }
 }
 
@@ -258,8 +264,8 @@ test "every short course, among any land, ends as its straight line does" {
 type Side = Int where 1 <= it <= 8
 type Scale = Int where 1 <= it <= 1_000_000
 
-// The same seed on a sea of one vast cell shows where each particle is being carried.
-test "at the release and in each step, a particle ends as its straight line does" (
+// The same seed on a sea of one vast cell shows how far each particle is being carried.
+test "in each step, a particle ends as its straight line does" (
   rows: Side,
   columns: Side,
   scale: Scale,
@@ -289,15 +295,14 @@ test "at the release and in each step, a particle ends as its straight line does
     currents: [[current]],
   }
 
-  var starts = List.filled(30, some(sea.last_seen.center()))
-  for steps in 0..=3 {
-    unstopped = cloud(open, steps, particles: starts.size, seed)
-    for id, drifter in cloud(sea, steps, particles: starts.size, seed) {
-      from = starts[id] else continue
-      far = unstopped[id].at
-      to = Point { x: far.x - margin_m * cm_per_meter, y: far.y - margin_m * cm_per_meter }
-      expect_carried(sea, from, to, drifter)
-      starts[id] = if drifter.is_afloat() { drifter.at } else { none }
+  for steps in 1..=3 {
+    (before, after) = (cloud(sea, steps - 1, 30, seed), cloud(sea, steps, 30, seed))
+    (open_before, open_after) = (cloud(open, steps - 1, 30, seed), cloud(open, steps, 30, seed))
+    for id, drifter in before {
+      if not drifter.is_afloat() { continue }
+      x = drifter.at.x + open_after[id].at.x - open_before[id].at.x
+      y = drifter.at.y + open_after[id].at.y - open_before[id].at.y
+      expect_carried(sea, drifter.at, Point { x, y }, after[id])
     }
   }
 }
