@@ -866,12 +866,142 @@ test "searches of the shore may rule out every particle, and the run succeeds" w
     1-9 afloat, in ninths of the likeliest cell's 0.0%   x beached   # land
 
     After 4 steps and 0 recuts: 0 afloat, 3 beached, 0 out of area
-    Search 1 at step 2: 0.0% chance of success
-    Search 2 at step 3: 99.0% chance of success
-    Search 3 at step 4: 1.0% chance of success
+    Search 1 at step 2: 100.0% chance of success
+    Search 2 at step 3: 0.0% chance of success
+    Search 3 at step 4: 0.0% chance of success
     Search 4 at step 4: 0.0% chance of success
     Search 5 at step 4: 0.0% chance of success
     The searches rule out every particle
+
+    """
+}
+
+test "a search of the shoreline finds the rafts on it" with scenarios {
+  sea = Sea {
+    ..offshore([".#"], current: (100, 0), east_m: 1000, north_m: 1000),
+    cell_m: 2000,
+    step_s: 1200,
+    searches: [sweep_of((1500, 0, 2500, 2000), detection: 100, hour: 1)],
+  }
+
+  expect printed(sea, "--particles 3 --steps 3 --nodes 1 --box 1x1") == """
+    step  afloat  beached  out  passed  imbalance  loads
+       0       3        0    0       0         0%  3
+       1       0        3    0       0         0%  0
+       2       0        3    0       0         0%  0
+       3       0        3    0       0         0%  0
+
+    .#
+    1-9 afloat, in ninths of the likeliest cell's 0.0%   x beached   # land
+
+    After 3 steps and 0 recuts: 0 afloat, 3 beached, 0 out of area
+    Search 1 at step 3: 100.0% chance of success
+    The searches rule out every particle
+
+    """
+}
+
+test "a raft that beaches from the east lies just inside the land, rounded down" with scenarios {
+  sea = Sea {
+    ..offshore([".#."], current: (0, 0), east_m: 2500, north_m: 200),
+    currents: [[(0, 0), none, (-30, 10)]],
+    searches: [
+      sweep_of((2000, 0, 3000, 1000), detection: 100, hour: 1),
+      sweep_of((1400, 400, 1600, 600), detection: 100, hour: 1),
+      sweep_of((1999, 367, 2000, 368), detection: 100, hour: 1),
+      sweep_of((1999, 366, 2000, 367), detection: 50, hour: 1),
+    ],
+  }
+
+  expect printed(sea, "--particles 1 --steps 1 --nodes 1") == """
+    step  afloat  beached  out  passed  imbalance  loads
+       0       1        0    0       0         0%  1
+       1       0        1    0       0         0%  0
+
+    .x.
+    1-9 afloat, in ninths of the likeliest cell's 0.0%   x beached   # land
+
+    After 1 step and 0 recuts: 0 afloat, 1 beached, 0 out of area
+    Search 1 at step 1: 0.0% chance of success
+    Search 2 at step 1: 0.0% chance of success
+    Search 3 at step 1: 0.0% chance of success
+    Search 4 at step 1: 50.0% chance of success
+    Chances now: 0.0% afloat, 100.0% beached, 0.0% out of area
+
+    """
+}
+
+test "a raft that's stopped at a corner lies in that corner of its land cell" with scenarios {
+  sea = Sea {
+    ..offshore(["#.", ".#"], current: (20, 20), east_m: 500, north_m: 500),
+    currents: [[none, (0, 0)], [(20, 20), none]],
+    searches: [
+      sweep_of((1000, 1000, 1001, 1001), detection: 100, hour: 1),
+      sweep_of((999, 999, 1000, 1001), detection: 100, hour: 1),
+      sweep_of((1000, 999, 1001, 1000), detection: 80, hour: 1),
+    ],
+  }
+
+  expect printed(sea, "--particles 1 --steps 1 --nodes 1 --box 1x1") == """
+    step  afloat  beached  out  passed  imbalance  loads
+       0       1        0    0       0         0%  1
+       1       0        1    0       0         0%  0
+
+    #.
+    .x
+    1-9 afloat, in ninths of the likeliest cell's 0.0%   x beached   # land
+
+    After 1 step and 0 recuts: 0 afloat, 1 beached, 0 out of area
+    Search 1 at step 1: 0.0% chance of success
+    Search 2 at step 1: 0.0% chance of success
+    Search 3 at step 1: 80.0% chance of success
+    Chances now: 0.0% afloat, 100.0% beached, 0.0% out of area
+    Box 1: west 1000, south 0, east 2000, north 1000: 100.0%
+
+    """
+}
+
+test "a troubled cluster releases among islets, and searches their shores" with scenarios {
+  chart: List<Str> = ["#....#.", ".....#.", ".#...#.", "....#..", ".#....."]
+  sea = Sea {
+    ..offshore(chart, current: (14, 4), east_m: 900, north_m: 1600),
+    turbulence: 10,
+    last_seen: Sighting { east_m: 900, north_m: 1600, radius_m: 1600 },
+    winds: [Wind { from_hour: 0, toward: (200, 0) }],
+    searches: [
+      sweep_of((900, 1900, 2100, 2100), detection: 90, hour: 3),
+      sweep_of((3800, 900, 4200, 2000), detection: 70, hour: 6),
+      sweep_of((4800, 2000, 5200, 5000), detection: 100, hour: 8),
+    ],
+  }
+
+  options = "--particles 400 --steps 8 --nodes 5 --threshold 20 --rest 1 --box 2x2"
+  troubles = "--loss 20 --repeats 20 --late 10 --save-every 3 --crash 0@2 --crash 3@6"
+  expect printed(sea, "{options} {troubles}") == """
+    step  afloat  beached  out  passed  imbalance  loads
+       0     316        0   84     256       318%  264 52 0 0 0   recut to 2%, moving 253
+       1     213      102   85     112       154%  5 52 7 41 108  resting
+       2     174      141   85      45       283%  0 37 0 4 133   recut to 1%, moving 139
+       3     141      174   85      73       110%  7 10 25 40 59  resting
+       4     104      211   85      33       199%  0 3 16 23 62   recut to 1%, moving 83
+       5      66      249   85      37        97%  1 14 8 17 26   resting
+       6      34      281   85      12       150%  0 4 2 11 17    recut to 3%, moving 24
+       7      10      304   86       3       100%  1 4 2 0 3      resting
+       8       4      309   87       1       150%  0 2 2 0 0      recut to 25%, moving 3
+
+    #....#.
+    .....#.
+    .x..9#.
+    ....x..
+    .x....9
+    1-9 afloat, in ninths of the likeliest cell's 0.4%   x beached   # land
+
+    After 8 steps and 5 recuts: 4 afloat, 309 beached, 87 out of area
+    Search 1 at step 3: 9.0% chance of success
+    Search 2 at step 6: 14.2% chance of success
+    Search 3 at step 8: 19.8% chance of success
+    Chances now: 0.9% afloat, 61.0% beached, 38.1% out of area
+    Box 1: west 0, south 0, east 2000, north 2000: 24.1%
 
     """
 }

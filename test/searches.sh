@@ -17,6 +17,12 @@ Chances now: 72.1% afloat, 27.9% beached, 0.0% out of area
 Box 1: west 76000, south 18000, east 96000, north 30000: 34.3%
 END
 
+# A search of the shoreline finds the rafts that beached on it.
+shore='"west_m": 47500, "south_m": 22000, "east_m": 48500, "north_m": 24000'
+sed "1s/{/{ \"searches\": [{ \"hour\": 48, $shore, \"detection\": 100 }],/" "$sea" > shore.json
+"$PROGRAM" shore.json | grep '^Search' > printed
+echo 'Search 1 at step 144: 10.6% chance of success' | cmp - printed
+
 # A large cloud on many nodes, with every kind of fault, has the weights that one node gives it.
 searched_at 20 > searched.json
 advice() { "$PROGRAM" searched.json --particles 50000 --box 10x6 --box 5x3 "$@" | tail -n 4; }
