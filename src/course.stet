@@ -70,6 +70,42 @@ pub spec fn Course.strikes(self, sea: Sea, shore: Cell) -> Bool {
     or @squeezes_into(sea, Cell { ..shore, row: shore.row - @offset.y.sign() })
 }
 
+// Whether a spot is where the course first reaches a cell or its border, to within 1 cm.
+pub spec fn Course.lands_at(self, sea: Sea, shore: Cell, spot: Point) -> Bool {
+  square = borders(self, sea, shore)
+  any time: Progress {
+    first_touches(self, square, time)
+      and is_rounded(spot.x - @from.x, @offset.x, time, square.east)
+      and is_rounded(spot.y - @from.y, @offset.y, time, square.north)
+  }
+}
+
+// The time at which a course has gone exactly `part / whole` of its way.
+spec data Progress { part: Int, whole: Int }
+
+spec fn first_touches(course: Course, square: Borders, time: Progress) -> Bool {
+  touches(course, square, time) and every other: Progress {
+    if touches(course, square, other) { time.part * other.whole <= other.part * time.whole }
+  }
+}
+
+// Whether the course is in the square at this time, or on any of its four borders.
+spec fn touches(course: Course, square: Borders, time: Progress) -> Bool {
+  Progress { part, whole } = time
+  whole > 0
+    and 0 <= part <= whole
+    and square.west * whole <= course.offset.x * part <= square.east * whole
+    and square.south * whole <= course.offset.y * part <= square.north * whole
+}
+
+// Whether `cm` is how much of a distance has been gone, rounded down, or 1 cm less if that's just
+// at the border.
+spec fn is_rounded(cm: Int, distance: Int, time: Progress, border: Int) -> Bool {
+  exact = distance * time.part
+  if exact == border * time.whole { return cm == border - 1 }
+  cm * time.whole <= exact < (cm + 1) * time.whole
+}
+
 // Whether `cell` is short of `other`, along either axis that the course moves on.
 spec fn is_before(course: Course, cell: Cell, other: Cell) -> Bool {
   (course.offset.x > 0 and cell.column < other.column)

@@ -150,7 +150,7 @@ spec fn is_end_of(sea: Sea, course: Course, at: Point, fate: Fate) -> Bool {
     :afloat => sea.ground_at(at) is :water(_) and course.is_clear(sea) and at == course.end()
     :beached => sea.ground_at(at) is :land
       and sea.cell_at(at) is some(shore)
-      and at == sea.bounds(shore).middle()
+      and course.lands_at(sea, shore, at)
       and course.meets(sea, shore)
       and course.strikes(sea, shore)
       and course.is_clear_before(sea, shore)

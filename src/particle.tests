@@ -206,25 +206,37 @@ fn expect_carried(sea: Sea, from: Point, to: Point, drifter: Particle) {
 
     expect drifter.fate == if ground is :land { Fate.beached } else { Fate.out_of_area }
     expect sea.cell_at(drifter.at) == sea.cell_at(corner_of(sea, (column, row)))
+    if ground is :land {
+      expect drifter.at == first_spot_in(sea, (column, row), from, to)
+    }
+
     return
   }
 
   expect (drifter.fate, drifter.at) == (:afloat, to)
 }
 
-// The cell of each end of a line, and of a spot halfway between each two borders that it comes to.
-// Cells are counted east and north. Times are fractions of `whole`, so that they're exact.
-fn cells_along(from: Point, to: Point, size: Int) -> List<(Int, Int)> {
+// The times at which a line starts, comes to a border and ends. They're fractions of the last, so
+// that they're exact.
+fn border_times(from: Point, to: Point, size: Int) -> List<i128> {
   whole = 2 * i128(max((to.x - from.x).abs(), 1)) * max((to.y - from.y).abs(), 1)
-  var borders: List<i128> = [0, whole]
+  var times: List<i128> = [0, whole]
   for (start, end) in [(from.x, to.x), (from.y, to.y)] {
     for line in min(start, end).floor_div(size) + 1..=max(start, end).floor_div(size) {
-      borders.push(whole / (end - start) * (line * size - start))
+      times.push(whole / (end - start) * (line * size - start))
     }
   }
 
-  borders.sort()
-  borders.dedup()
+  times.sort()
+  times.dedup()
+  times
+}
+
+// The cell of each end of a line, and of a spot halfway between each two borders that it comes to.
+// Cells are counted east and north.
+fn cells_along(from: Point, to: Point, size: Int) -> List<(Int, Int)> {
+  borders = border_times(from, to, size)
+  whole = borders[borders.size - 1]
   var times: List<i128> = [0]
   for i in 1..borders.size { times.push((borders[i - 1] + borders[i]) / 2) }
   times.push(whole)
@@ -236,6 +248,21 @@ fn cells_along(from: Point, to: Point, size: Int) -> List<(Int, Int)> {
 fn cell_then(start: Int, end: Int, time: i128, whole: i128, size: Int) -> Int {
   (place, width) = (whole * start + time * (end - start), whole * size)
   Int(place / width) - if place % width < 0 { 1 } else { 0 }
+}
+
+// Where a line first touches a cell, rounded down, and moved off its east and north borders.
+fn first_spot_in(sea: Sea, cell: (Int, Int), from: Point, to: Point) -> Point? {
+  (low, high) = (corner_of(sea, cell), corner_of(sea, (cell.0 + 1, cell.1 + 1)))
+  times = border_times(from, to, sea.cell_cm())
+  whole = times[times.size - 1]
+  for time in times {
+    (x, y) = (whole * from.x + time * (to.x - from.x), whole * from.y + time * (to.y - from.y))
+    if whole * low.x <= x <= whole * high.x and whole * low.y <= y <= whole * high.y {
+      return Point { x: min(Int(x / whole), high.x - 1), y: min(Int(y / whole), high.y - 1) }
+    }
+  }
+
+  none
 }
 
 fn corner_of(sea: Sea, cell: (Int, Int)) -> Point {
