@@ -31,6 +31,8 @@
 11. With `--rest N`, there are at least N steps with no recut between one recut and the next.
 12. The search map, the chances and the proposed boxes are the same with any rest.
 13. No particle is released on land.
+14. A beached particle lies in its land cell, within 1 cm on each axis of where its course reached
+    it.
 
 ## Other rules that a user would notice
 
@@ -44,6 +46,9 @@
 - A course that ends exactly on a corner goes as far as the cell to the corner's north-east, and
   beaches there if that's land. Only one that comes from the south-west has to get between two cells
   to do so, and two of land stop it as usual.
+- A beached particle lies at the exact point where its course first reached its land cell, rounded
+  down to whole cm. If that's on the cell's east or north border, it's moved 1 cm inside, along each
+  axis that needs it. The same goes for a corner.
 - Imbalance is how far the busiest node is above an even share of the particles that are afloat, in
   percent. Beached and out-of-area particles take no work, so they don't count.
 - A recut is skipped if it wouldn't lighten the busiest node, as with 3 particles on 4 nodes.
@@ -66,8 +71,8 @@
 - It's calm before the first wind, and a step uses the wind that blows as it begins.
 - A search is made at the end of the first step that ends at or after its hour, so hour 0 is the
   release. Those of one step go in the list's order, and one after the last step isn't made.
-- A search's box includes its west and south edges only. A beached particle counts as lying in the
-  middle of its land cell, however long ago it beached, and one that's out of area is never seen.
+- A search's box includes its west and south edges only. A beached particle is seen however long ago
+  it beached, and one that's out of area is never seen.
 - A particle with no weight left still drifts, and still counts in the workloads, the summary and
   density.csv's `particles`. Only the map and search.svg show its cell as empty.
 - Of boxes that hold the same weight, the northernmost is proposed, and then the westernmost. A box

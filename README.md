@@ -59,7 +59,8 @@ Numbers are whole. Speeds are in cm/s, as `[east, north]`. The rows of `currents
 south, `null` is land, and `last_seen` is measured from the south-west corner. Each wind blows until
 the next. In each step a particle moves with its cell's current, its own 2 to 4% of the wind (and up
 to 1% across it), and a random eddy of up to `turbulence` along each axis. It goes there in a
-straight line, and beaches in the first land cell that the line enters.
+straight line, and beaches in the first land cell that the line enters. It then lies where it reached
+that cell, so a search along the shore can find it.
 
 Each particle is released directly on a random spot within `radius_m` of the sighting. All water
 within the radius counts, even if land cuts it off from the sighting. If the spot is on land, the
@@ -153,8 +154,10 @@ messages are lost, repeated or delayed, and whichever nodes crash when:
   land cells that meet at a corner. If it stays afloat, it's on water at the course's end. It's out
   of area only if the course ends off the grid.
 - It beaches only in the first land cell that its course enters or ends in. If two that meet at a
-  corner stop it, it beaches in the one to its east or west. It then lies in the middle of that
-  cell. Once it has beached or left the area, it never moves again.
+  corner stop it, it beaches in the one to its east or west. Once it has beached or left the area,
+  it never moves again.
+- A beached particle lies in its land cell, at the point where its course first reached that cell,
+  rounded down to whole cm. It's 1 cm inside if that's on the east or north border.
 - A course starts where the particle is, and adds up that cell's current, an eddy within the
   turbulence, and its own share of the wind that blows as the step begins. That share is rounded
   toward zero, to whole cm.

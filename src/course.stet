@@ -24,6 +24,29 @@ pub fn Course.way_out(self, square: Rectangle) -> (Int, Int) {
   (if x_time <= y_time { east } else { 0 }, if y_time <= x_time { north } else { 0 })
 }
 
+// Where it first reaches a cell, rounded down to whole cm. A spot on the east or north border would
+// belong to the next cell, so that's moved 1 cm inside.
+pub fn Course.landing(self, sea: Sea, shore: Cell) -> Point {
+  proved require @meets(sea, shore)
+  claim @lands_at(sea, shore, result) and sea.bounds(shore).has(result)
+
+  // It's there once it has come to both the cell's column and its row.
+  square = sea.bounds(shore)
+  (x_gap, x_span) = (gap(@from.x, square.west, square.east), max(@offset.x.abs(), 1))
+  (y_gap, y_span) = (gap(@from.y, square.south, square.north), max(@offset.y.abs(), 1))
+  is_column_later = i128(x_gap) * y_span >= i128(y_gap) * x_span
+  (part, whole) = if is_column_later { (x_gap, x_span) } else { (y_gap, y_span) }
+  x = @from.x + Int((i128(@offset.x) * part).floor_div(whole))
+  y = @from.y + Int((i128(@offset.y) * part).floor_div(whole))
+  spot = Point { x: min(x, square.east - 1), y: min(y, square.north - 1) }
+  proof arrives(self, borders(self, sea, shore), Progress { part, whole })
+  proof lands(self, sea, shore, Progress { part, whole }, spot)
+  spot
+}
+
+// How far a place is outside the stretch from `low` to `high`.
+fn gap(place: Int, low: Int, high: Int) -> Int { max(max(low - place, place - high), 0) }
+
 // Whether the course comes to a cell, if only at a corner.
 pub spec fn Course.meets(self, sea: Sea, cell: Cell) -> Bool {
   square = borders(self, sea, cell)

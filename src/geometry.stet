@@ -21,10 +21,6 @@ pub fn Rectangle.has(self, point: Point) -> Bool {
   @west <= point.x < @east and @south <= point.y < @north
 }
 
-pub fn Rectangle.middle(self) -> Point {
-  Point { x: (@west + @east) / 2, y: (@south + @north) / 2 }
-}
-
 // The part that's in both, if there's any.
 pub fn Rectangle.overlap(self, other: Rectangle) -> Rectangle? {
   (west, east) = (max(@west, other.west), min(@east, other.east))

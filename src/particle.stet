@@ -259,8 +259,7 @@ fn Leeway.push(self, wind: Velocity, step_s: StepSeconds) -> Point {
   }
 }
 
-// Follows a course to its end, a cell at a time. A particle that's stopped on the way is put in the
-// middle of the cell that stopped it.
+// Follows a course a cell at a time, to its end or until it beaches.
 fn carry(sea: Sea, course: Course) -> (Point, Fate) {
   proved require sea.ground_at(course.from) is :water(_)
   claim is_end_of(sea, course, result.0, result.1)
@@ -282,23 +281,21 @@ fn carry(sea: Sea, course: Course) -> (Point, Fate) {
     next = cell.moved(east, if is_pinched { 0 } else { north })
     proof course.goes_on(sea, cell, east, north, next)
     cell = next
-    if stopped_in(sea, cell) is some(fate) {
-      middle = sea.bounds(cell).middle()
-      proof lies_in(sea, cell, middle)
-      proof course.leaves_clear(sea, cell)
-      return (middle, fate)
+    match sea.ground_in(cell) {
+      :water(_) => {}
+      :land => {
+        spot = course.landing(sea, cell)
+        proof lies_in(sea, cell, spot)
+        return (spot, :beached)
+      }
+      :outside => {
+        proof course.leaves_clear(sea, cell)
+        return (course.end(), :out_of_area)
+      }
     }
   }
 
   proof lies_in(sea, cell, course.end())
   proof course.ends_clear(sea, cell)  // No cell is left to cross.
   (course.end(), :afloat)
-}
-
-fn stopped_in(sea: Sea, cell: Cell) -> Fate? {
-  match sea.ground_in(cell) {
-    :water(_) => none
-    :land => :beached
-    :outside => :out_of_area
-  }
 }

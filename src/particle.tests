@@ -12,14 +12,14 @@ test "a particle follows the current of each cell that it comes to" {
 }
 
 test "a particle stays where it beached or left the area" {
-  (row, fate) = each((">>#>", Fate.beached), (">>", Fate.out_of_area))
+  (row, fate, x) = each((">>#>", Fate.beached, 20_000), (">>", Fate.out_of_area, 25_000))
   drifter = cloud(charted([row]), steps: each(2, 9))[0]
-  expect (drifter.fate, drifter.at.x, drifter.age) == (fate, 25_000, 2)
+  expect (drifter.fate, drifter.at.x, drifter.age) == (fate, x, 2)
 }
 
 test "a long step doesn't jump over land" {
   drifter = cloud(Sea { ..charted([">..#...."]), step_s: 600 }, steps: 1)[0]
-  expect (drifter.fate, drifter.at.x) == (:beached, 35_000)
+  expect (drifter.fate, drifter.at.x) == (:beached, 30_000)
 }
 
 fn is_below_wall(spot: Point) -> Bool { spot.x / 10_000 + spot.y / 10_000 < 3 }
@@ -369,6 +369,17 @@ test "the longest course on the largest cells tells a corner from the shore besi
   expect cloud(sea, steps: 1)[0].fate == fate
 }
 
+// Its northward distance times its gap to the shore is far too large for an Int.
+test "the longest course on the largest cells lands on the right centimeter" {
+  sea = Sea {
+    ..flowing([".#"], current: (100_000, 33_333)),
+    cell_m: 100_000_000,
+    step_s: 31_536_000,
+  }
+
+  expect cloud(sea, steps: 1)[0].at == Point { x: 10_000_000_000, y: 3_333_303_333 }
+}
+
 test "a sweep sees a particle on its box's west and south edges, but not on the others" {
   (edges, weight) = each(
     ((50, 50, 51, 51), 200_000),
@@ -391,11 +402,11 @@ test "each sweep rounds the weight down" {
   }
 }
 
-test "a beached particle is seen in the middle of its cell, even between two whole meters" {
+test "a beached particle is seen where it landed, and not inland or just offshore" {
   sea = Sea { ..charted([">#"]), cell_m: 101 }
   drifter = cloud(sea, steps: 5)[0]
-  expect drifter.swept(sweep_of((151, 50, 152, 51), detection: 100)).weight == 0
-  expect drifter.swept(sweep_of(each((0, 0, 151, 101), (152, 0, 202, 101)), detection: 100))
+  expect drifter.swept(sweep_of((101, 50, 102, 51), detection: 100)).weight == 0
+  expect drifter.swept(sweep_of(each((0, 0, 101, 101), (102, 0, 202, 101)), detection: 100))
     == drifter
 }
 

@@ -174,3 +174,41 @@ proof fn meets_next(course: Course, side: Int, a: Borders, b: Borders, east: Int
     or b.south == if north > 0 { a.north } else if north < 0 { a.south - side } else { a.south }
   claim overlaps(course, b) and rightmost(course, b) <= 0 <= leftmost(course, b)
 }
+
+// The later of the times at which a course comes to a square's column and to its row.
+spec fn arrival(course: Course, square: Borders) -> Progress {
+  (x_gap, x_span) = (max(max(square.west, -square.east), 0), max(course.offset.x.abs(), 1))
+  (y_gap, y_span) = (max(max(square.south, -square.north), 0), max(course.offset.y.abs(), 1))
+  if x_gap * y_span >= y_gap * x_span { return Progress { part: x_gap, whole: x_span } }
+  Progress { part: y_gap, whole: y_span }
+}
+
+proof fn arrives(course: Course, square: Borders, time: Progress) {
+  require square.west < square.east, square.south < square.north
+  require overlaps(course, square), rightmost(course, square) <= 0 <= leftmost(course, square)
+  require time == arrival(course, square)
+  claim first_touches(course, square, time)
+
+  prove touches(course, square, time)
+}
+
+proof fn lands(course: Course, sea: Sea, shore: Cell, time: Progress, spot: Point) {
+  spec square = borders(course, sea, shore)
+
+  require first_touches(course, square, time)
+  require spot.x - course.from.x
+    == min((course.offset.x * time.part).floor_div(time.whole), square.east - 1)
+  require spot.y - course.from.y
+    == min((course.offset.y * time.part).floor_div(time.whole), square.north - 1)
+
+  claim course.lands_at(sea, shore, spot) and sea.covers(shore, spot)
+
+  rounds(spot.x - course.from.x, course.offset.x, time, square.west, square.east)
+  rounds(spot.y - course.from.y, course.offset.y, time, square.south, square.north)
+}
+
+proof fn rounds(cm: Int, distance: Int, time: Progress, low: Int, high: Int) {
+  require time.whole > 0, low < high, low * time.whole <= distance * time.part <= high * time.whole
+  require cm == min((distance * time.part).floor_div(time.whole), high - 1)
+  claim is_rounded(cm, distance, time, high) and low <= cm < high
+}
