@@ -1,9 +1,10 @@
 import ./boxes { Shape }
 import ./cluster { Faults }
 import ./leader { Policy }
-import ./particle { Search }
-import ./samples { charted, sweep_of, whirlpool }
-import ./sea { Sweep }
+import ./particle { Particle, Search }
+import ./samples { charted, on_one_machine, sweep_of, whirlpool }
+import ./sea { Sighting, Sweep }
+import ./tally { Tally }
 
 fn drawn(sea: Sea, nodes: Int, steps: Int) -> Text {
   search = Search { sea, particles: 40, steps, seed: 1 }
@@ -74,4 +75,35 @@ test "with no weight left, the cloud's cell is empty and no box is drawn" {
     drawn_with([sweep_of((0, 0, 100, 100), detection: 100)], [Shape { width: 1, height: 1 }])
   expect not picture.contains(`<rect x='0.0' y='0.0'`)
   expect picture.count(solid) == 1 and picture.contains("likeliest cell's 0.0%")
+}
+
+// So many particles that have drifted a step from the middle of a cell in the southern row.
+fn drifted_from(sea: Sea, column: Int, particles: Int) -> List<Particle> {
+  if particles == 0 { return [] }
+  last_seen = Sighting { east_m: 50 + 100 * column, north_m: 50, radius_m: 0 }
+  on_one_machine(Search { sea: Sea { ..sea, last_seen }, particles, steps: 1, seed: 1 }, steps: 1)
+}
+
+fn drawn_cloud(sea: Sea, cloud: [Particle], is_weighed: Bool) -> Text {
+  search = Search { sea, particles: max(cloud.size, 1), steps: 0, seed: 1 }
+  entries = [Entry { tally: Tally.of(cloud), loads: [0], passed: 0, taken: [] }]
+  odds: Chances? = if is_weighed { Chances.of(search, cloud, entries) } else { none }
+  svg(sea, Density.of(sea, cloud), entries, odds)
+}
+
+// The color of a cell that's 150 pixels wide, or none if it's left to the background.
+fn fill_of(picture: Str, row: Int, column: Int) -> Text? {
+  start = "<rect x='{150 * column}.0' y='{150 * row}.0' width='150.0' height='150.0' fill='"
+  (try picture.cut_text(start).1).first_bytes(7)
+}
+
+test "a crowded beach is drawn unlike a beach with one particle, and the key gives both scales" {
+  sea = charted(["###...", "^^^..."])
+  cloud = drifted_from(sea, 0, 705) + drifted_from(sea, 1, 1) + drifted_from(sea, 3, 40)
+  (is_weighed, afloat, beached) = each((false, "40", "705"), (true, "5.4%", "94.5%"))
+  picture = drawn_cloud(sea, cloud, is_weighed)
+  expect Set.of([0, 1, 2].filter_map(column => fill_of(picture, 0, column))).size == 3
+  expect picture.contains(">afloat, up to {afloat} a cell<")
+  expect picture.contains(">beached, up to {beached} a cell<")
+  expect picture.contains(">cells of 100 m<")
 }

@@ -23,6 +23,13 @@ sed "1s/{/{ \"searches\": [{ \"hour\": 48, $shore, \"detection\": 100 }],/" "$se
 "$PROGRAM" shore.json | grep '^Search' > printed
 echo 'Search 1 at step 144: 10.6% chance of success' | cmp - printed
 
+# The picture's key gives the heaviest beach, which is the likeliest place of all.
+"$PROGRAM" "$sea" --box 1x1 --out weighed | grep -q '^Box 1: .*: 14.1%$'
+grep -q '>afloat, up to 0.8% a cell<' weighed/search.svg
+grep -q '>beached, up to 14.1% a cell<' weighed/search.svg
+"$PROGRAM" "$sea" --out counted > /dev/null
+grep -q '>beached, up to 705 a cell<' counted/search.svg
+
 # A large cloud on many nodes, with every kind of fault, has the weights that one node gives it.
 searched_at 20 > searched.json
 advice() { "$PROGRAM" searched.json --particles 50000 --box 10x6 --box 5x3 "$@" | tail -n 4; }
