@@ -3,7 +3,7 @@ import ./cluster { Faults }
 import ./leader { Policy }
 import ./particle { Particle, Search }
 import ./samples { charted, on_one_machine, sweep_of, whirlpool }
-import ./sea { Sighting, Sweep }
+import ./sea { Detection, Sighting, Sweep }
 import ./tally { Tally }
 
 fn drawn(sea: Sea, nodes: Int, steps: Int) -> Text {
@@ -106,4 +106,69 @@ test "a crowded beach is drawn unlike a beach with one particle, and the key giv
   expect picture.contains(">afloat, up to {afloat} a cell<")
   expect picture.contains(">beached, up to {beached} a cell<")
   expect picture.contains(">cells of 100 m<")
+}
+
+// The colors of the key's swatches that lead up to a label, and the rest of that label.
+fn scale_in(picture: Str, label: Str) -> (List<Text>, Text) {
+  (before, some(after)) =
+    picture.cut_text(">{label}, up to ") else panic("the key has no such scale")
+  swatches = before.split_text("</text>").last() else panic("a split has a last part")
+  colors = swatches.split_text("width='16' height='14' fill='").map(rest => "{rest.first_bytes(7)}")
+  (colors[1..], after.cut('<').0)
+}
+
+// Three beaches, each with the water south of it, and three more cells of water beside those.
+test "any cell's share can be read from the key's scale for its own ground" (
+  counts: [u8; 6],
+  detection: Detection,
+  is_weighed: Bool,
+) {
+  sea = charted(["###...", "^^^..."])
+  var cloud = List<Particle>(), weights = List<Int>()
+  for column, count in counts {
+    var group = drifted_from(sea, column, count)
+    if is_weighed and column % 2 == 0 {
+      group = group.map(drifter => drifter.swept(sweep_of((0, 0, 600, 200), detection)))
+    }
+
+    weights.push(group.sum(drifter => Int(drifter.weight)))
+    cloud.append(group)
+  }
+
+  picture = drawn_cloud(sea, cloud, is_weighed)
+  for (label, row, first, empty) in [("beached", 0, 0, some("#cfc9b4")), ("afloat", 1, 3, none)] {
+    (colors, top) = scale_in(picture, label)
+    heaviest = weights[first..first + 3].max() else panic("there are three")
+    share = if is_weighed { percent(heaviest, weights.sum()) } else { "{heaviest / 1_000_000}" }
+    expect Set.of(colors).size == 9 and top == "{share} a cell"
+    for column in first..first + 3 {
+      var ninths = 0
+      while ninths * heaviest < 9 * weights[column] { ninths += 1 }
+      expect fill_of(picture, row, column) == if ninths == 0 { empty } else { colors[ninths - 1] }
+    }
+  }
+}
+
+fn red_green_blue(color: Str) -> (Int, Int, Int) {
+  bits = Int(color.trim_prefix("#").parse_digits(16) else panic("a color is in hex"))
+  (bits >> 16, (bits >> 8) % 256, bits % 256)
+}
+
+// From 0 for black to 255 for white.
+fn brightness(color: Str) -> Int {
+  (red, green, blue) = red_green_blue(color)
+  (299 * red + 587 * green + 114 * blue) / 1000
+}
+
+test "beaches go from light brown to dark, and even the lightest is far darker than bare land" {
+  (is_weighed, nothing) = each((false, "0 a cell"), (true, "0.0% a cell"))
+  picture = drawn_cloud(charted(["###...", "^^^..."]), [], is_weighed)
+  (browns, top) = scale_in(picture, "beached")
+  expect top == nothing
+  expect fill_of(picture, 0, 0) is some(bare) and brightness(browns[0]) <= brightness(bare) - 50
+  for i in 1..9 {
+    expect brightness(browns[i]) <= brightness(browns[i - 1]) - 10
+  }
+
+  for (red, green, blue) in browns.map(color => red_green_blue(color)) { expect red > green > blue }
 }
