@@ -80,6 +80,9 @@
 - A search's figure is the weight that it took, over all that was released. Every other figure is
   over all the weight left, including what's out of area, and a box's leaves out the cells of
   earlier boxes. Each is rounded by itself to a tenth, halves up, so they needn't add up to 100%.
+- search.svg's ninths round up, and the darkest shade is the most. Its key gives each scale's
+  heaviest cell as a share of the weight left, or as a count if there are no searches or boxes. A
+  scale with nothing on it says `0` or `0.0%`. The printed map's key is about water only.
 - search.svg cuts a search's outline off at the grid's edge, and leaves out one that's wholly off
   the grid.
 - Step 0 and every `--save-every`th step are saved, on simulated disks, which never fail.

@@ -12,7 +12,11 @@ where to look next.
     out/drift examples/strait.json --out tmp/calm
 
 That prints each step's workloads and then the density map. `--out` also saves density.csv,
-workloads.csv and search.svg, a picture of both. To see that one node and a troubled cluster agree:
+workloads.csv and search.svg, a picture of both. The picture shades water from yellow to red, by
+ninths of its heaviest cell, and beaches in nine browns, by ninths of the heaviest beach. Its key
+gives both scales, since a beach may be far likelier than any water.
+
+To see that one node and a troubled cluster agree:
 
     out/drift examples/strait.json --nodes 1 --out tmp/alone
     out/drift examples/strait.json --nodes 12 --loss 20 --crash 0@40 --crashes 5 --out tmp/rough

@@ -48,12 +48,12 @@ spec fn weight_in(sea: Sea, cell: Cell, drifter: Particle) -> Int {
 
 pub fn Density.weights(self) -> List<List<Int>> { @rows.map(row => row.map(patch => patch.weight)) }
 
-// The most weight that's afloat in one cell.
-pub fn Density.peak(self) -> Int {
+// The most weight in one cell of land, or in one of water.
+pub fn Density.peak(self, on_land: Bool) -> Int {
   var peak = 0
   for row in @rows {
     for patch in row {
-      if not patch.is_land { peak = max(peak, patch.weight) }
+      if patch.is_land == on_land { peak = max(peak, patch.weight) }
     }
   }
 
@@ -63,7 +63,7 @@ pub fn Density.peak(self) -> Int {
 // A character for each cell, and then a key. If there are no chances, nothing was searched, so
 // every particle has its full weight and the key counts them.
 pub fn Density.chart(self, odds: Chances? = none) -> Text {
-  peak = @peak()
+  peak = @peak(on_land: false)
   var chart = ""
   for row in @rows {
     for patch in row { chart.add(patch.symbol(peak)) }

@@ -697,7 +697,7 @@ test "with a search, the results give chances and density.csv gives weights" wit
       300,0,land,0,0
 
       """
-    expect (read_file("saved/search.svg") else "").contains("likeliest cell's 100.0%")
+    expect (read_file("saved/search.svg") else "").contains("afloat, up to 100.0% a cell")
   })
 }
 

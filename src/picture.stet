@@ -20,6 +20,13 @@ const heat: List<Text> = [
   "#fff3b0", "#fee087", "#fec965", "#feab49", "#fd8d3c", "#fc5b2e", "#ed2e21", "#cc0a22", "#8f0026",
 ]
 
+// The same for beaches.
+const browns: List<Text> = [
+  "#b08a5c", "#a07a4e", "#8f6b42", "#7e5b36", "#6d4c2b", "#5c3e21", "#4b3018", "#3a2310", "#291708",
+]
+
+const bare_land = "#cfc9b4"
+
 const node_colors: List<Text> = [
   "#1f5fa8", "#0b8a6a", "#8a3fb0", "#a86400", "#c2256e", "#4a5560", "#0a97b8", "#64820f",
 ]
@@ -30,6 +37,9 @@ table Outline | meaning: Str   | color: Str | dashes: Str {
   searched    | "search made"  | "#5b2a9d"  | "6 4"
   proposed    | "box proposed" | "#00753a"  | "none"
 }
+
+// Cells are shaded by ninths of the heaviest of their kind, which weighs `peak`.
+data Scale { label: Str, colors: [Text], peak: Int }
 
 // Where the sea is drawn, at `scale` pixels to a centimeter.
 data Frame { scale: F64, height: F64 }
@@ -43,9 +53,12 @@ pub fn svg(sea: Sea, density: Density, entries: [Entry], odds: Chances? = none) 
   scale = min(width / F64(area.east), tallest_map / F64(area.north))
   frame = Frame { scale, height: F64(area.north) * scale }
   owned = history.territories_after(entries, area, entries[0].loads.size)
-  cells = density.rows.flat_map(row => row)
-  peak = density.peak()
+  water = Scale { label: "afloat", colors: heat, peak: density.peak(on_land: false) }
+  shore = Scale { label: "beached", colors: browns, peak: density.peak(on_land: true) }
   side = frame.x(sea.cell_cm())
+  squares = density.rows
+    .flat_map(row => row)
+    .filter_map(patch => square(patch, side, if patch.is_land { shore } else { water }))
   boxes = odds.map(known => searches_and_proposals(sea, known, frame)) else []
   chart_top = frame.height + 85.0
   (full_width, full_height) =
@@ -56,11 +69,11 @@ pub fn svg(sea: Sea, density: Density, entries: [Entry], odds: Chances? = none) 
     <g transform="translate({px(margin)} {px(margin)})">
     <text y="-16" font-size="18">{printout.summary(entries)}</text>
     <rect width="{px(frame.x(area.east))}" height="{px(frame.height)}" fill="#dcecf5"/>
-    <g shape-rendering="crispEdges">{cells.filter_map(patch => square(patch, side, peak))}</g>
+    <g shape-rendering="crispEdges">{squares}</g>
     <g stroke="#6f9bb8" stroke-width="0.8" fill="#6f9bb8">{currents(sea, side)}</g>
     {borders(owned, frame)}
     {sighting(sea, frame)}{boxes}
-    <g transform="translate(0 {px(frame.height + 14.0)})">{key(peak, sea.cell_m, odds)}</g>
+    <g transform="translate(0 {px(frame.height + 14.0)})">{key(water, shore, sea.cell_m, odds)}</g>
     <g transform="translate(0 {px(chart_top)})">{workloads(entries)}</g>
     </g>
     </svg>
@@ -74,12 +87,11 @@ fn px(pixels: F64) -> Text { pixels.to_fixed(1) }
 fn color_of(node: NodeId) -> Str { node_colors[node % node_colors.size] }
 
 // Empty water is left to the background.
-fn square(patch: Patch, side: F64, peak: Int) -> Html? {
+fn square(patch: Patch, side: F64, scale: Scale) -> Html? {
   color: Str = match (patch.is_land, patch.weight) {
-    (true, 0) => "#cfc9b4"
-    (true, _) => "#7a6248"
+    (true, 0) => bare_land
     (false, 0) => return none
-    (false, _) => heat[patch.ninths(peak) - 1]
+    else => scale.colors[patch.ninths(scale.peak) - 1]
   }
 
   (x, y) = (px(F64(patch.cell.column) * side), px(F64(patch.cell.row) * side))
@@ -188,26 +200,24 @@ fn Outline.sample(self) -> Html {
   "{@rectangle(x, 23.0, 28.0, 12.0)}<text x='{px(x + 36.0)}' y='34'>{@meaning}</text>"
 }
 
-fn key(peak: Int, cell_m: Int, odds: Chances?) -> Html {
-  swatches: List<Html> = List.filled_by(heat.size, i => {
-    swatch: Html = "<rect x='{i * 16}' width='16' height='14' fill='{heat[i]}'/>"
+// Its entry in the key's first row. If there are no chances, it counts particles.
+fn Scale.sample(self, left: Int, odds: Chances?) -> Html {
+  swatches: List<Html> = List.filled_by(@colors.size, i => {
+    swatch: Html = "<rect x='{left + i * 16}' width='16' height='14' fill='{@colors[i]}'/>"
     swatch
   })
 
-  scale: Html = match odds {
-    none => """
-      <text x="152" y="12">up to {peak / full_weight} afloat in a cell of {cell_m} m</text>
-      """
-    some(known) => """
-      <text x="152" y="12">up to the likeliest cell's {percent(peak, known.left())}</text>
-      {Outline.all.map(style => style.sample())}<text x="440" y="34">cells of {cell_m} m</text>
-      """
-  }
+  most = odds.map(known => percent(@peak, known.left())) else "{@peak / full_weight}"
+  "{swatches}<text x='{left + 152}' y='12'>{@label}, up to {most} a cell</text>"
+}
 
+fn key(water: Scale, shore: Scale, cell_m: Int, odds: Chances?) -> Html {
+  outlines: List<Html> = if odds is none { [] } else { Outline.all.map(style => style.sample()) }
   """
-    {swatches}{scale}
-    <rect x="440" width="16" height="14" fill="#7a6248"/><text x="464" y="12">beached</text>
-    <rect x="550" width="16" height="14" fill="#cfc9b4"/><text x="574" y="12">land</text>
+    {water.sample(left: 0, odds)}
+    {shore.sample(left: 400, odds)}
+    <rect x="820" width="16" height="14" fill="{bare_land}"/><text x="844" y="12">land</text>
+    {outlines}<text x="400" y="34">cells of {cell_m} m</text>
     """
 }
 

@@ -17,7 +17,8 @@ test "the cloud is drawn in its cell, with north up" {
   expect picture.contains(`<rect x='0.0' y='0.0' width='300.0' height='300.0' fill='#8f0026'/>`)
   expect picture.contains(`<rect x='600.0' y='300.0' width='300.0' height='300.0' fill='#cfc9b4'/>`)
   expect picture.contains(`<circle cx="150.0" cy="450.0" r="4"`)
-  expect picture.contains("up to 40 afloat in a cell of 100 m") and not picture.contains("proposed")
+  expect picture.contains("afloat, up to 40 a cell") and picture.contains("cells of 100 m")
+  expect not picture.contains("proposed")
 }
 
 test "there's a border and a line for each node, even with no steps or nothing afloat" {
@@ -58,7 +59,7 @@ test "searches and boxes are outlined and numbered, in two styles that the key e
   expect picture.contains(`<text x="4.0" y="296.0" fill="#00753a" ` + halo + ">1</text>")
   expect picture.contains(dashed + "<text x='36.0' y='34'>search made</text>")
   expect picture.contains(solid + "<text x='188.0' y='34'>box proposed</text>")
-  expect picture.contains("likeliest cell's 100.0%")
+  expect picture.contains("afloat, up to 100.0% a cell")
 }
 
 test "only searches made on the grid are drawn, up to its edge, and they keep their numbers" {
@@ -74,7 +75,7 @@ test "with no weight left, the cloud's cell is empty and no box is drawn" {
   picture =
     drawn_with([sweep_of((0, 0, 100, 100), detection: 100)], [Shape { width: 1, height: 1 }])
   expect not picture.contains(`<rect x='0.0' y='0.0'`)
-  expect picture.count(solid) == 1 and picture.contains("likeliest cell's 0.0%")
+  expect picture.count(solid) == 1 and picture.contains("afloat, up to 0.0% a cell")
 }
 
 // So many particles that have drifted a step from the middle of a cell in the southern row.
@@ -163,12 +164,12 @@ fn brightness(color: Str) -> Int {
 test "beaches go from light brown to dark, and even the lightest is far darker than bare land" {
   (is_weighed, nothing) = each((false, "0 a cell"), (true, "0.0% a cell"))
   picture = drawn_cloud(charted(["###...", "^^^..."]), [], is_weighed)
-  (browns, top) = scale_in(picture, "beached")
+  (shades, top) = scale_in(picture, "beached")
   expect top == nothing
-  expect fill_of(picture, 0, 0) is some(bare) and brightness(browns[0]) <= brightness(bare) - 50
+  expect fill_of(picture, 0, 0) is some(bare) and brightness(shades[0]) <= brightness(bare) - 50
   for i in 1..9 {
-    expect brightness(browns[i]) <= brightness(browns[i - 1]) - 10
+    expect brightness(shades[i]) <= brightness(shades[i - 1]) - 10
   }
 
-  for (red, green, blue) in browns.map(color => red_green_blue(color)) { expect red > green > blue }
+  for (red, green, blue) in shades.map(color => red_green_blue(color)) { expect red > green > blue }
 }
