@@ -186,6 +186,7 @@ messages are lost, repeated or delayed, and whichever nodes crash when:
 - That a run finishes: it doesn't panic, loop or give up without cause, and the leader repeats and
   restores when it should. The tests mix loss, repeats, delays and crashes at random, crash nodes
   before every event of a small run, even after a long outage, and replay old messages.
+- That a long run stays quick, whether messages are lost or late or nodes crash.
 - How even a cut is, and so whether a skipped recut could have helped. The proofs only show that
   it's the bisection that territories.stet describes, whatever the order of the points. The tests
   compare its line with every other that could be drawn.

@@ -183,7 +183,7 @@ fn Cluster.leader(self) -> read Leader? {
 }
 
 // How many steps the leader knows to be completed, counting the release.
-fn Cluster.completed(self) -> Int { @leader()?.history.size else 0 }
+fn Cluster.completed(self) -> Int { @leader()?.completed() else 0 }
 
 fn Cluster.outcome(self) -> Outcome? {
   claim if @is_sound() and result is some(outcome) {
@@ -201,5 +201,5 @@ fn Cluster.outcome(self) -> Outcome? {
     restores: head.ledger.epoch - 1,
   }
 
-  Outcome { cloud, history: head.history, effort }
+  Outcome { cloud, history: head.history(), effort }
 }

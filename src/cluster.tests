@@ -19,7 +19,7 @@ fn whirlpool_search(particles: Few, seed: Int) -> Search {
 // Looks inside the nodes, and compares what they hold with what one machine would.
 fn Cluster.expect_step(self, step: Int) {
   expected = on_one_machine(@search, step)
-  entry = (@leader() else panic("the leader has just completed a step")).history[step]
+  entry = (@leader() else panic("the leader has just completed a step")).history()[step]
   expect entry.tally == Tally.of(expected)
 
   // A node may have crashed since it reported, and then its memory is gone.

@@ -4,7 +4,7 @@ import ./particle { Count }
 import ./geometry { Rectangle }
 import ./protocol { Census }
 import ./tally { Tally }
-import ./territories { Territories, bisection }
+import ./territories { Territories }
 
 pub data Entry {
   tally: Tally,
@@ -33,26 +33,31 @@ pub fn Entry.of(censuses: [Census], take taken: List<Int>) -> Entry {
   }
 }
 
-// How much of a rest is left after these steps. Since the history says, a restore brings it back.
-pub fn rest_after(entries: [Entry], rest: Rest) -> Rest {
-  last = entries.last() else return 0
+// How much of a rest is left after a step. Since the history says, a restore brings it back.
+pub fn rest_after(entry: read Entry?, rest: Rest) -> Rest {
+  last = entry else return 0
   if last.recut is not none { return rest }
   if last.is_resting() { last.rest_left - 1 } else { 0 }
 }
 
 // The territories after these steps. Until the first recut, they're even shares of the area.
 pub fn territories_after(entries: [Entry], area: Rectangle, nodes: Count) -> Territories {
-  claim result.rectangles == last_cut(entries, area, nodes)
+  latest_territories(entries) else Territories.cut(area, nodes, [])
+}
+
+// Those of the last recut in these steps, if there was one.
+pub fn latest_territories(entries: [Entry]) -> Territories? {
+  claim result == last_cut(entries)
 
   for entry in reverse entries {
     if entry.recut is some(recut) { return recut.territories }
   }
 
-  Territories.cut(area, nodes, [])
+  none
 }
 
-pub spec fn last_cut(entries: [Entry], area: Rectangle, nodes: Int) -> [Rectangle] {
-  last = entries.last() else return bisection(area, nodes, [])
-  if last.recut is some(recut) { return recut.territories.rectangles }
-  last_cut(entries[..entries.size - 1], area, nodes)
+pub spec fn last_cut(entries: [Entry]) -> Territories? {
+  last = entries.last() else return none
+  if last.recut is some(recut) { return recut.territories }
+  last_cut(entries[..entries.size - 1])
 }

@@ -13,7 +13,7 @@ import ./script {
   layout_at, layout_in, names, next_stage, nth_stage, once_completed, stage_of,
 }
 import ./sweeping { loss }
-import ./territories { NodeId, order_is_ignored }
+import ./territories { NodeId, Territories, order_is_ignored }
 
 // How the work is shared. None of it changes the map.
 pub data Policy { nodes: Count, threshold: Threshold, rest: Rest = 0, save_every: Count = 10 }
@@ -29,10 +29,18 @@ const least_patience = 4
 
 pub data GaveUp {}
 
-// What the leader keeps on its disk. A save counts once its step is in this history.
-pub type Ledger { pub readonly epoch: Int = 0, history: List<Entry> = [] }
+// What the leader keeps on its disk. A save counts once its step is in this history. A long run may
+// have a crash or a restore every few steps, so neither may take longer as the history grows.
+// That's why it's frozen, which makes a copy free, and why its last territories are kept beside it.
+pub type Ledger {
+  pub readonly epoch: Int = 0,
+  history: Frozen<List<Entry>> = Frozen.of([]),
+  territories: Territories? = none,  // none until a recut is saved
+}
 
-pub spec fn Ledger.is_right(self, job: Job) -> Bool { job.has_history(@history) }
+pub spec fn Ledger.is_right(self, job: Job) -> Bool {
+  job.has_history(@history) and @territories == last_cut(@history)
+}
 
 pub spec fn Ledger.lead(self) -> Lead {
   Lead { epoch: @epoch, saved: @history.size, round: none, reports: Map() }
@@ -40,11 +48,20 @@ pub spec fn Ledger.lead(self) -> Lead {
 
 pub fn Ledger.new() -> Ledger { Ledger {} }
 
+fn Ledger.record(edit self, entries: [Entry]) {
+  claim @history.value == old @history.value + entries and @epoch == old @epoch
+  claim if old @territories == last_cut(old @history) { @territories == last_cut(@history) }
+
+  proof last_cut_of_both(@history, entries)
+  if history.latest_territories(entries) is some(latest) { @territories = latest }
+  @history.edit_value(saved => saved.extend(entries))
+}
+
 pub type Leader {
   pub readonly job: ProofOnly<Job>,
   policy: Policy,
   pub readonly ledger: Ledger,
-  pub readonly history: List<Entry> = [],
+  unsaved: List<Entry> = [],                   // the steps that were completed after the ledger's
   pub readonly cloud: List<Particle>? = none,  // the result, in order of id
   pub readonly round: Round = Round { epoch: 0, number: 0 },
   phase: Phase = :restoring,
@@ -73,6 +90,18 @@ pub fn Leader.new(job: ProofOnly<Job>, policy: Policy, take ledger: Ledger) -> L
   Leader { job, policy, ledger }
 }
 
+// How many steps are completed, counting the release.
+pub fn Leader.completed(self) -> Int { @ledger.history.size + @unsaved.size }
+
+// An entry for each of those steps.
+pub fn Leader.history(self) -> List<Entry> {
+  claim result == @entries()
+
+  @ledger.history.value + @unsaved
+}
+
+pub spec fn Leader.entries(self) -> [Entry] { @ledger.history.value + @unsaved }
+
 // Whether its history, its orders and the reports that it has so far are all as the model says,
 // and its result too if it has one.
 pub spec fn Leader.is_right(self) -> Bool {
@@ -80,13 +109,13 @@ pub spec fn Leader.is_right(self) -> Bool {
 
   @has_right_records()
     and @round.number >= 1
-    and is_in_phase(@job, stage_of(@job, @round), @phase, @history.size)
+    and is_in_phase(@job, stage_of(@job, @round), @phase, @completed())
     and @orders.size == @policy.nodes
     and (every node, order in @orders {
       is_right_order(@job, @round, node, order) and relies_on(order, @ledger.history.size)
     })
     and (every node, report in @reports { is_right_report(layout_in(@job, @round), node, report) })
-    and if @cloud is some(cloud) { @job.ends_with(cloud, @history) }
+    and if @cloud is some(cloud) { @job.ends_with(cloud, @entries()) }
 }
 
 pub spec fn Leader.is_leading(self, search: Search) -> Bool {
@@ -107,7 +136,7 @@ pub spec fn Leader.rightly_sends(self, envelopes: [Envelope]) -> Bool {
 // Begins a new epoch from the last saved step, or from the start if there's none.
 pub fn Leader.restore(edit self, search: Search) -> List<Envelope> {
   claim @ledger.epoch == old @ledger.epoch + 1 and @round.epoch == @ledger.epoch
-  claim @ledger.history == old @ledger.history and @history == @ledger.history
+  claim @ledger.history == old @ledger.history and @entries() == @ledger.history
 
   // Every node is told to go back to that step.
   claim result.size == @policy.nodes
@@ -127,10 +156,10 @@ pub fn Leader.restore(edit self, search: Search) -> List<Envelope> {
 
   @ledger.epoch += 1
   @round = Round { epoch: @ledger.epoch, resumed: @ledger.history.size, number: 0 }
-  @history = @ledger.history
-  territories = history.territories_after(@history, search.sea.area(), @policy.nodes)
-  proof if is_sound { finds_territories(@job, @history) }
-  @tell_all(:restoring, :restore(completed: @history.size, territories))
+  @unsaved.clear()
+  territories = @ledger.territories else Territories.cut(search.sea.area(), @policy.nodes, [])
+  proof if is_sound { finds_territories(@job, @ledger.history) }
+  @tell_all(:restoring, :restore(completed: @completed(), territories))
 }
 
 pub fn Leader.on_report(
@@ -211,12 +240,12 @@ fn Leader.finish_round(edit self, search: Search, reports: [Report]) -> List<Env
       @begin(:gathering(total_taken(reports)), gather_orders(reports))
     }
     :gathering(taken) => {
-      rest_left = history.rest_after(@history, @policy.rest)
+      rest_left = history.rest_after(@unsaved.last() else @ledger.history.last(), @policy.rest)
       entry = Entry { ..Entry.of(censuses(reports), taken), rest_left }
       proof if is_sound {
         counts_all(@job, layout, reports, censuses(reports), taken)
-        finds_rest(@job, @history)
-        unfold @job.has_entry(@history.size, entry)
+        finds_rest(@job, @entries())
+        unfold @job.has_entry(@completed(), entry)
       }
 
       // A recut that's put off needs no record. If the loads still call for it after the rest, it's
@@ -230,7 +259,7 @@ fn Leader.finish_round(edit self, search: Search, reports: [Report]) -> List<Env
       proof if is_sound {
         surveys_all(@job, layout, reports)
         plans_as_model(@job, layout, afloat)
-        unfold @job.has_entry(@history.size, entry)
+        unfold @job.has_entry(@completed(), entry)
         unfold @job.calls_for_recut(layout)
       }
 
@@ -246,19 +275,20 @@ fn Leader.finish_round(edit self, search: Search, reports: [Report]) -> List<Env
       after = Entry.of(censuses(reports), taken: [])
       proof if is_sound {
         counts_all(@job, layout, reports, censuses(reports), [])
-        unfold @job.has_entry(@history.size, Entry { ..entry, moved: after.passed })
+        unfold @job.has_entry(@completed(), Entry { ..entry, moved: after.passed })
       }
 
       if after.tally != entry.tally { panic("a recut lost or gained particles") }
       @complete(search, Entry { ..entry, moved: after.passed })
     }
     :saving => {
-      @ledger.history.extend(@history[@ledger.history.size..])
+      @ledger.record(@unsaved)
+      @unsaved.clear()
       @patience = max(@patience / 2, least_patience)
       @next_step(search)
     }
     :collecting => {
-      proof if is_sound { ends_rightly(@job, @history, reports) }
+      proof if is_sound { ends_rightly(@job, @entries(), reports) }
       @cloud = whole_cloud(search, reports)
       []
     }
@@ -270,19 +300,19 @@ fn Leader.complete(edit self, search: Search, take entry: Entry) -> List<Envelop
   claim @keeps_last_save(result) and @round.follows(old @round) and @reports.size == 0
 
   if entry.tally.total() != search.particles { panic("a step lost or gained particles") }
-  step = @history.size
-  @history.push(entry)
+  step = @completed()
+  @unsaved.push(entry)
   if step % @policy.save_every != 0 { return @next_step(search) }
-  @tell_all(:saving, :save(completed: @history.size, keep: @ledger.history.size))
+  @tell_all(:saving, :save(completed: @completed(), keep: @ledger.history.size))
 }
 
 fn Leader.next_step(edit self, search: Search) -> List<Envelope> {
   claim if (old self).can_go_on(search) { @rightly_sends(result) }
   claim @keeps_last_save(result) and @round.follows(old @round) and @reports.size == 0
 
-  if @history.size > search.steps { return @tell_all(:collecting, :collect) }
-  sweeps = search.sea.sweeps_in(@history.size)
-  @tell_all(:moving, if @history.is_empty() { :release(sweeps) } else { :advance(sweeps) })
+  if @completed() > search.steps { return @tell_all(:collecting, :collect) }
+  sweeps = search.sea.sweeps_in(@completed())
+  @tell_all(:moving, if @completed() == 0 { :release(sweeps) } else { :advance(sweeps) })
 }
 
 fn Leader.tell_all(edit self, take phase: Phase, order: Order) -> List<Envelope> {

@@ -2,10 +2,7 @@
 part of leader
 
 spec fn Leader.has_right_records(self) -> Bool {
-  @job.policy == @policy
-    and @ledger.is_right(@job)
-    and @job.has_history(@history)
-    and @ledger.history.size <= @history.size
+  @job.policy == @policy and @ledger.is_right(@job) and @job.has_history(@entries())
 }
 
 // Whether a phase is the one for this stage, and has as much of the step's entry as it should.
@@ -49,7 +46,7 @@ spec fn Leader.is_between_rounds(self) -> Bool {
 
 spec fn Leader.can_begin(self, phase: Phase, orders: [Order]) -> Bool {
   @is_between_rounds()
-    and is_in_phase(@job, @upcoming(), phase, @history.size)
+    and is_in_phase(@job, @upcoming(), phase, @completed())
     and orders.size == @policy.nodes
     and (every order in orders { relies_on(order, @ledger.history.size) })
     and every node, order in orders {
@@ -59,7 +56,7 @@ spec fn Leader.can_begin(self, phase: Phase, orders: [Order]) -> Bool {
 
 spec fn Leader.can_tell_all(self, phase: Phase, order: Order) -> Bool {
   @is_between_rounds()
-    and is_in_phase(@job, @upcoming(), phase, @history.size)
+    and is_in_phase(@job, @upcoming(), phase, @completed())
     and order is not :gather(_)
     and relies_on(order, @ledger.history.size)
     and is_order_for(@upcoming(), layout_at(@job, @upcoming()), 0, order)
@@ -68,11 +65,11 @@ spec fn Leader.can_tell_all(self, phase: Phase, order: Order) -> Bool {
 spec fn Leader.can_go_on(self, search: Search) -> Bool {
   @job.search == search
     and @is_between_rounds()
-    and @upcoming() == script.next_step(@job, @history.size)
+    and @upcoming() == script.next_step(@job, @completed())
 }
 
 spec fn Leader.can_complete(self, search: Search, entry: Entry) -> Bool {
-  step = @history.size
+  step = @completed()
   @job.search == search
     and @is_between_rounds()
     and step <= search.steps
@@ -103,7 +100,7 @@ proof fn draws_conclusions(head: Leader, reports: [Report]) {
   claim head.upcoming() == next_stage(job, stage_of(job, head.round))
   claim layout == layout_at(job, stage_of(job, head.round))
   claim if head.phase is :adopting(_) | :regathering(_) {
-    job.calls_for_recut(job.moved(head.history.size))
+    job.calls_for_recut(job.moved(head.completed()))
   }
 
   keeps_to_model(job, head.round)
@@ -267,8 +264,12 @@ proof fn plans_as_model(job: Job, moved: Layout, afloat: [Point]) {
 proof fn finds_territories(job: Job, entries: [Entry]) {
   require job.has_history(entries)
   decreases entries.size
-  claim last_cut(entries, job.search.sea.area(), job.policy.nodes)
-    == job.after(entries.size).rectangles
+  claim job.after(entries.size).rectangles
+    == if last_cut(entries) is some(cut) {
+      cut.rectangles
+    } else {
+      territories.bisection(job.search.sea.area(), job.policy.nodes, [])
+    }
 
   if entries.size == 0 { return }
   step = entries.size - 1
@@ -276,9 +277,17 @@ proof fn finds_territories(job: Job, entries: [Entry]) {
   unfold job.has_entry(step, entries[step])
 }
 
+proof fn last_cut_of_both(earlier: [Entry], later: [Entry]) {
+  decreases later.size
+  claim last_cut(earlier + later) == (last_cut(later) else last_cut(earlier))
+
+  if later.size > 0 { last_cut_of_both(earlier, later[..later.size - 1]) }
+}
+
 proof fn finds_rest(job: Job, entries: [Entry]) {
   require job.has_history(entries)
-  claim history.rest_after(entries, job.policy.rest) == job.rest_left(job.moved(entries.size))
+  claim history.rest_after(entries.last(), job.policy.rest)
+    == job.rest_left(job.moved(entries.size))
 }
 
 proof fn orders_gather(job: Job, layout: Layout, reports: [Report]) {
