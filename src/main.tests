@@ -3,7 +3,7 @@ import json
 import server/scenarios { CommandResult, read_file, run_command }
 import ./balance
 import ./samples { charted, flowing, on_one_machine, sweep_of, whirlpool }
-import ./sea { Sighting, Velocity, Wind }
+import ./sea { Sighting, Sweep, Velocity, Wind }
 
 fn searched_creek() -> Sea {
   Sea { ..charted([">>>#", "^..#"]), searches: [sweep_of((0, 0, 100, 100), detection: 80)] }
@@ -1002,6 +1002,65 @@ test "a troubled cluster releases among islets, and searches their shores" with 
     Search 3 at step 8: 19.8% chance of success
     Chances now: 0.9% afloat, 61.0% beached, 38.1% out of area
     Box 1: west 0, south 0, east 2000, north 2000: 24.1%
+
+    """
+}
+
+test "searches that can miss never rule out every particle" with scenarios {
+  sea = Sea {
+    ..offshore([".."], current: (0, 0), east_m: 500, north_m: 500),
+    searches: List.filled(5, sweep_of((0, 0, 2000, 1000), detection: 95)),
+  }
+
+  expect printed(sea, "--particles 3 --steps 0 --nodes 1 --box 1x1") == """
+    step  afloat  beached  out  passed  imbalance  loads
+       0       3        0    0       0         0%  3
+
+    9.
+    1-9 afloat, in ninths of the likeliest cell's 100.0%   x beached   # land
+
+    After 0 steps and 0 recuts: 3 afloat, 0 beached, 0 out of area
+    Search 1 at step 0: 95.0% chance of success
+    Search 2 at step 0: 4.8% chance of success
+    Search 3 at step 0: 0.2% chance of success
+    Search 4 at step 0: 0.0% chance of success
+    Search 5 at step 0: 0.0% chance of success
+    Chances now: 100.0% afloat, 0.0% beached, 0.0% out of area
+    Box 1: west 0, south 0, east 1000, north 1000: 100.0%
+
+    """
+}
+
+test "among the least weights, a sure search still rules out, and none comes back" with scenarios {
+  before: List<Sweep> = [sweep_of((0, 0, 2000, 3000), detection: 100)]
+  near_misses = List.filled(5, sweep_of((0, 0, 3000, 3000), detection: 99, hour: 1))
+  after: List<Sweep> = [sweep_of((2000, 1000, 3000, 2000), detection: 100, hour: 1)]
+  sea = Sea {
+    ..offshore(["..."; 3], current: (0, 0), east_m: 1500, north_m: 1500),
+    last_seen: Sighting { east_m: 1500, north_m: 1500, radius_m: 1500 },
+    searches: before + near_misses + after,
+  }
+
+  expect printed(sea, "--particles 40 --steps 1 --nodes 2 --box 1x1") == """
+    step  afloat  beached  out  passed  imbalance  loads
+       0      40        0    0      17        25%  25 15
+       1      40        0    0       0        25%  25 15
+
+    ..9
+    ...
+    ..3
+    1-9 afloat, in ninths of the likeliest cell's 75.0%   x beached   # land
+
+    After 1 step and 0 recuts: 40 afloat, 0 beached, 0 out of area
+    Search 1 at step 0: 82.5% chance of success
+    Search 2 at step 1: 17.3% chance of success
+    Search 3 at step 1: 0.2% chance of success
+    Search 4 at step 1: 0.0% chance of success
+    Search 5 at step 1: 0.0% chance of success
+    Search 6 at step 1: 0.0% chance of success
+    Search 7 at step 1: 0.0% chance of success
+    Chances now: 100.0% afloat, 0.0% beached, 0.0% out of area
+    Box 1: west 2000, south 2000, east 3000, north 3000: 75.0%
 
     """
 }
