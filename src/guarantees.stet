@@ -7,6 +7,7 @@ import ./history { Entry }
 import ./leader { Policy }
 import ./model { Job, Layout, Move }
 import ./particle { Particle, Search, path, start }
+import ./sea { Sweep }
 import ./sweeping { takes_what_is_lost, takings }
 import ./territories { bisection }
 
@@ -75,6 +76,15 @@ pub proof fn no_weight_is_lost(search: Search, policy: Policy, faults: Faults) {
     job = Job { search, policy }
     weights_add_up(job, outcome.history)
   }
+}
+
+// However many searches there are, if each could have missed the raft, any particle may still be
+// it.
+pub proof fn only_sure_sweeps_rule_out(search: Search, policy: Policy, faults: Faults, id: Int) {
+  require can_all_miss(search.sea.searches), 0 <= id < search.particles
+  claim if run(search, policy, faults) returns outcome { outcome.cloud[id].weight > 0 }
+
+  keeps_some_weight(search, id, search.steps)
 }
 
 pub proof fn recuts_are_a_rest_apart(
@@ -177,6 +187,10 @@ spec fn recuts_with_cause(entry: Entry, particles: [Particle], policy: Policy) -
     }
 }
 
+spec fn can_all_miss(sweeps: [Sweep]) -> Bool {
+  every sweep in sweeps { sweep.detection < 100 }
+}
+
 spec fn is_soon_after_recut(entries: [Entry], step: Int, rest: Int) -> Bool {
   any earlier, entry in entries { entry.recut is not none and earlier < step <= earlier + rest }
 }
@@ -250,6 +264,24 @@ proof fn weights_add_up(job: Job, entries: [Entry]) {
   } else {
     prove moved.sum(each => each.weight) == job.search.particles * 1_000_000
   }
+}
+
+proof fn keeps_some_weight(search: Search, id: Int, step: Int) {
+  require can_all_miss(search.sea.searches), step >= 0
+  decreases step
+  claim path(search, id, step).weight > 0
+
+  if step > 0 { keeps_some_weight(search, id, step - 1) }
+  moved = if step > 0 { path(search, id, step - 1).later(search) } else { start(search, id) }
+  outlasts(moved, search.sea.due_in(step))
+}
+
+proof fn outlasts(drifter: Particle, sweeps: [Sweep]) {
+  require drifter.weight > 0, can_all_miss(sweeps)
+  decreases sweeps.size
+  claim drifter.swept_by(sweeps).weight > 0
+
+  if sweeps.size > 0 { outlasts(drifter, sweeps[..sweeps.size - 1]) }
 }
 
 proof fn finds_last_recut(job: Job, entries: [Entry], step: Int) {

@@ -84,6 +84,9 @@ pub fn Particle.swept(self, sweep: Sweep) -> Particle {
   claim result == Particle { ..self, weight: result.weight }
   claim 100 * Int(result.weight) <= hundredths < 100 * (Int(result.weight) + 1)
 
+  // Only a sweep that couldn't have missed it rules it out, and nothing brings it back.
+  claim (result.weight == 0) == (@weight == 0 or (is_seen and sweep.detection == 100))
+
   if @fate == :out_of_area or not sweep.area().has(@at) { return self }
   Particle { ..self, weight: u32(Int(@weight) * (100 - sweep.detection) / 100) }
 }
