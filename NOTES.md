@@ -33,6 +33,7 @@
 13. No particle is released on land.
 14. A beached particle lies in its land cell, within 1 cm on each axis of where its course reached
     it.
+15. Only a search with detection 100 can rule a particle out.
 
 ## Other rules that a user would notice
 

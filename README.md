@@ -105,9 +105,14 @@ only the cells that no earlier one covers. Each takes about a tenth of a second 
 
 Every particle is released with a weight of 1,000,000. A search is made at the end of the first step
 that ends at or after its hour, and multiplies the weight of each particle in its box by
-`(100 − detection) / 100`, rounding down. Searches may be listed in any order of time, and their
-boxes may reach past the grid. A search's figure is the weight that it took, over all that was
-released, and the other figures are over the weight that's left.
+`(100 − detection) / 100`, rounding down. But a search with detection under 100 never takes a weight
+below 1, so only one with 100 can rule a particle out, and a weight of 0 stays 0. After many
+searches, such tiny weights compare only roughly: a particle that was missed five times may weigh
+the same as one that was missed ten times.
+
+Searches may be listed in any order of time, and their boxes may reach past the grid. A search's
+figure is the weight that it took, over all that was released, and the other figures are over the
+weight that's left.
 
 With searches or `--box`, the map and search.svg shade by weight, density.csv gains a `weight`
 column, and search.svg outlines and numbers the searches (dashed) and the boxes (solid).
@@ -138,6 +143,7 @@ messages are lost, repeated or delayed, and whichever nodes crash when:
 - Each search counts once for each particle in its box, in its own step and in the list's order. So
   every particle's weight, and the weight that each search took, are one machine's.
 - The weight that the searches took and the weight left add up to the weight released.
+- If no search has detection 100, every particle ends with some weight.
 - Making a search changes nothing about a particle but its weight.
 - With `--rest N`, the N steps after each recut are a rest, and no others are. There's no recut in a
   rest, so at least N steps lie between any two recuts.
@@ -168,7 +174,8 @@ messages are lost, repeated or delayed, and whichever nodes crash when:
 - Whichever way the wind blows, it moves a particle by 2 to 4% of it, and up to 1% across it, to
   within 1 cm along each axis in a step.
 - A search changes only the weight of a particle, and only if it's in the box and not out of area.
-  It multiplies that by `(100 − detection) / 100`, rounding down.
+  It multiplies that by `(100 − detection) / 100`, rounding down, but only a search with detection
+  100 takes a weight below 1. A weight of 0 stays 0.
 - Each cell of the map counts and weighs just the particles that lie in it. The weights behind the
   chances count each particle once, as afloat, beached or out of area, whichever it is.
 - Each box is within the grid, and no other of its size holds more weight in cells that no earlier

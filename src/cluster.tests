@@ -283,8 +283,9 @@ fn weigh_by_hand(search: Search) -> (List<Int>, List<List<Int>>) {
         is_seen = drifter.fate != :out_of_area
           and sweep.west_m * 100 <= drifter.at.x < sweep.east_m * 100
           and sweep.south_m * 100 <= drifter.at.y < sweep.north_m * 100
-        if is_seen {
-          weights[drifter.id] = weights[drifter.id] * (100 - sweep.detection) / 100
+        if is_seen and weights[drifter.id] > 0 {
+          least = if sweep.detection < 100 { 1 } else { 0 }
+          weights[drifter.id] = max(weights[drifter.id] * (100 - sweep.detection) / 100, least)
         }
       }
 
@@ -329,6 +330,20 @@ test "the sample's searches all take some weight, and the last finds particles o
   expect history.flat_map(entry => entry.taken).map(weight => weight > 0) == [true; 5]
   tally = history[13].tally
   expect tally.afloat > 0 and tally.beached > 0 and tally.out_of_area > 0
+}
+
+test "weights that searches have worn down to 1 are still one machine's" (nodes: Nodes, seed: Int) {
+  sea = searched_whirlpool()
+  wearing = List.filled(4, sweep_of((0, 0, 90_000, 90_000), detection: 99, hour: 0))
+  search = Search {
+    ..whirlpool_search(25, seed),
+    sea: Sea { ..sea, searches: sea.searches + wearing },
+  }
+
+  faults = Faults { flaws: Flaws { loss: 20 }, random_crashes: 2, seed }
+  outcome = run(search, Policy { nodes, threshold: 40 }, faults)
+  expect_weights(search, outcome)
+  expect outcome.cloud.all(drifter => drifter.weight <= 1)
 }
 
 test "a crash at any moment neither repeats a search nor skips one" {

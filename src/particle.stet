@@ -76,19 +76,24 @@ pub fn Particle.drifted(self, search: Search) -> Particle {
 
 // The particle once a sweep has failed to find it.
 pub fn Particle.swept(self, sweep: Sweep) -> Particle {
-  // Only its weight changes, and only if it's in the box. That's rounded down.
+  // Only its weight changes, and only if it's in the box. That's rounded down, but not to 0.
   spec is_seen = @fate != :out_of_area
     and sweep.west_m * 100 <= @at.x < sweep.east_m * 100
     and sweep.south_m * 100 <= @at.y < sweep.north_m * 100
   spec hundredths = Int(@weight) * (100 - if is_seen { sweep.detection } else { 0 })
   claim result == Particle { ..self, weight: result.weight }
-  claim 100 * Int(result.weight) <= hundredths < 100 * (Int(result.weight) + 1)
+  claim if 0 < hundredths < 100 {
+    result.weight == 1
+  } else {
+    100 * Int(result.weight) <= hundredths < 100 * (Int(result.weight) + 1)
+  }
 
   // Only a sweep that couldn't have missed it rules it out, and nothing brings it back.
   claim (result.weight == 0) == (@weight == 0 or (is_seen and sweep.detection == 100))
 
   if @fate == :out_of_area or not sweep.area().has(@at) { return self }
-  Particle { ..self, weight: u32(Int(@weight) * (100 - sweep.detection) / 100) }
+  left = Int(@weight) * (100 - sweep.detection)
+  Particle { ..self, weight: if left == 0 { 0 } else { u32(max(left / 100, 1)) } }
 }
 
 // The particle after each of these sweeps in turn.

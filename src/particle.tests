@@ -394,9 +394,10 @@ test "a sweep sees a particle on its box's west and south edges, but not on the 
     == Particle { ..drifter, weight: u32(weight) }
 }
 
-test "each sweep rounds the weight down" {
+test "each sweep rounds the weight down, but only one that can't miss takes it below 1" {
   var drifter = cloud(charted(["."]), steps: 0)[0]
-  for (detection, weight) in [(99, 10_000), (99, 100), (67, 33), (1, 32), (97, 0), (1, 0)] {
+  steps = [(99, 10_000), (99, 100), (67, 33), (1, 32), (97, 1), (1, 1), (99, 1), (100, 0), (1, 0)]
+  for (detection, weight) in steps {
     drifter = drifter.swept(sweep_of((0, 0, 100, 100), detection))
     expect drifter.weight == weight
   }
