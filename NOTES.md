@@ -2,11 +2,7 @@
 
 ## Open questions about the spec
 
-- Should a recut that was put off be made even if it's no longer needed when the rest ends? The
-  ticket for `--rest` says that it's made in the first step after the rest. But the loads may have
-  evened out by then, and SPEC.md allows a recut only when imbalance exceeds the threshold (rule 4).
-  The rule is kept: that step's own loads decide, so the recut is dropped if they're within the
-  threshold. Like any other, it's also skipped if it wouldn't lighten the busiest node.
+None.
 
 ## Rules that must always hold
 
@@ -53,6 +49,8 @@
 - Imbalance is how far the busiest node is above an even share of the particles that are afloat, in
   percent. Beached and out-of-area particles take no work, so they don't count.
 - A recut is skipped if it wouldn't lighten the busiest node, as with 3 particles on 4 nodes.
+- A recut that was put off by a rest is dropped if the loads no longer call for it. The first step
+  after the rest goes by its own loads, like any other.
 - A recut that's skipped or dropped begins no rest, so the next may come in any later step.
 - A cut halves the nodes again and again, each time by the line that shares the particles best.
   Particles on one spot can't be parted, and lines are chosen one at a time, so a cloud that's
