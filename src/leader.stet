@@ -52,7 +52,6 @@ fn Ledger.record(edit self, entries: [Entry]) {
   claim @history.value == old @history.value + entries and @epoch == old @epoch
   claim if old @territories == last_cut(old @history) { @territories == last_cut(@history) }
 
-  proof last_cut_of_both(@history, entries)
   if history.latest_territories(entries) is some(latest) { @territories = latest }
   @history.edit_value(saved => saved.extend(entries))
 }

@@ -1,4 +1,5 @@
-// Why going from cell to cell by `way_out` misses no cell that a course enters.
+// Why going from cell to cell by `way_out` misses no cell that a course enters, and why `landing`
+// is where it first reaches one.
 part of course
 
 pub proof fn lies_in(sea: Sea, cell: Cell, point: Point) {
@@ -183,13 +184,12 @@ spec fn arrival(course: Course, square: Borders) -> Progress {
   Progress { part: y_gap, whole: y_span }
 }
 
+// A course that meets a square touches it then, and no sooner.
 proof fn arrives(course: Course, square: Borders, time: Progress) {
   require square.west < square.east, square.south < square.north
   require overlaps(course, square), rightmost(course, square) <= 0 <= leftmost(course, square)
   require time == arrival(course, square)
   claim first_touches(course, square, time)
-
-  prove touches(course, square, time)
 }
 
 proof fn lands(course: Course, sea: Sea, shore: Cell, time: Progress, spot: Point) {

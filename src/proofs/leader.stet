@@ -277,13 +277,6 @@ proof fn finds_territories(job: Job, entries: [Entry]) {
   unfold job.has_entry(step, entries[step])
 }
 
-proof fn last_cut_of_both(earlier: [Entry], later: [Entry]) {
-  decreases later.size
-  claim last_cut(earlier + later) == (last_cut(later) else last_cut(earlier))
-
-  if later.size > 0 { last_cut_of_both(earlier, later[..later.size - 1]) }
-}
-
 proof fn finds_rest(job: Job, entries: [Entry]) {
   require job.has_history(entries)
   claim history.rest_after(entries.last(), job.policy.rest)
