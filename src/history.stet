@@ -4,7 +4,7 @@ import ./particle { Count }
 import ./geometry { Rectangle }
 import ./protocol { Census }
 import ./tally { Tally }
-import ./territories { Territories }
+import ./territories { Territories, bisection }
 
 pub data Entry {
   tally: Tally,
@@ -42,6 +42,8 @@ pub fn rest_after(entry: read Entry?, rest: Rest) -> Rest {
 
 // The territories after these steps. Until the first recut, they're even shares of the area.
 pub fn territories_after(entries: [Entry], area: Rectangle, nodes: Count) -> Territories {
+  claim result.rectangles == rectangles_after(entries, area, nodes)
+
   latest_territories(entries) else Territories.cut(area, nodes, [])
 }
 
@@ -54,6 +56,11 @@ pub fn latest_territories(entries: [Entry]) -> Territories? {
   }
 
   none
+}
+
+pub spec fn rectangles_after(entries: [Entry], area: Rectangle, nodes: Int) -> [Rectangle] {
+  cut = last_cut(entries) else return bisection(area, nodes, [])
+  cut.rectangles
 }
 
 pub spec fn last_cut(entries: [Entry]) -> Territories? {

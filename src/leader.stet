@@ -3,7 +3,7 @@ part proofs/leader
 
 import ./balance { Recut, Rest, Threshold, loads_in }
 import ./geometry { Point }
-import ./history { Entry, last_cut }
+import ./history { Entry, last_cut, rectangles_after }
 import ./lockstep { Lead, relies_on }
 import ./model { Job, Layout, Move, adds_up, pools, totals_up }
 import ./particle { Count, Particle, Search }

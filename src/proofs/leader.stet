@@ -264,12 +264,8 @@ proof fn plans_as_model(job: Job, moved: Layout, afloat: [Point]) {
 proof fn finds_territories(job: Job, entries: [Entry]) {
   require job.has_history(entries)
   decreases entries.size
-  claim job.after(entries.size).rectangles
-    == if last_cut(entries) is some(cut) {
-      cut.rectangles
-    } else {
-      territories.bisection(job.search.sea.area(), job.policy.nodes, [])
-    }
+  claim rectangles_after(entries, job.search.sea.area(), job.policy.nodes)
+    == job.after(entries.size).rectangles
 
   if entries.size == 0 { return }
   step = entries.size - 1
