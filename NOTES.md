@@ -91,8 +91,8 @@ None.
   crashed, which one does whenever it's sent an order or asked for its leavers, or after about half
   a second of waiting. That wait doubles each time that it runs out, and halves at each save. It
   gives up if one round takes a simulated hour, as with `--loss 95`.
-- A crash or a restore takes no longer late in a run than early on, so with any faults, twice the
-  steps take about twice as long.
+- A crash or a restore costs the steps since the last save, and nothing for those before it. So on a
+  lossy network too, twice the steps take about twice as long.
 - What a node sends to itself is never lost, and isn't counted as a message.
 - `--out` replaces its three files one at a time, each of them whole, whatever they held before.
 - search.svg needn't show cells that are far smaller than a pixel.

@@ -63,8 +63,8 @@ Numbers are whole. Speeds are in cm/s, as `[east, north]`. The rows of `currents
 south, `null` is land, and `last_seen` is measured from the south-west corner. Each wind blows until
 the next. In each step a particle moves with its cell's current, its own 2 to 4% of the wind (and up
 to 1% across it), and a random eddy of up to `turbulence` along each axis. It goes there in a
-straight line, and beaches in the first land cell that the line enters. It then lies where it reached
-that cell, so a search along the shore can find it.
+straight line, and beaches in the first land cell that the line enters. It then lies where it
+reached that cell, so a search along the shore can find it.
 
 Each particle is released directly on a random spot within `radius_m` of the sighting. All water
 within the radius counts, even if land cuts it off from the sighting. If the spot is on land, the

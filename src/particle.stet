@@ -76,7 +76,8 @@ pub fn Particle.drifted(self, search: Search) -> Particle {
 
 // The particle once a sweep has failed to find it.
 pub fn Particle.swept(self, sweep: Sweep) -> Particle {
-  // Only its weight changes, and only if it's in the box. That's rounded down, but not to 0.
+  // Only its weight changes, and only if it's in the box. That's rounded down, but a
+  // fraction of 1 is kept as 1.
   spec is_seen = @fate != :out_of_area
     and sweep.west_m * 100 <= @at.x < sweep.east_m * 100
     and sweep.south_m * 100 <= @at.y < sweep.north_m * 100
