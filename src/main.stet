@@ -79,7 +79,7 @@ fn write_results(search: Search, outcome: Outcome, shapes: [Shape], out: cli.Fil
   io.write_stdout(printout.results(outcome.history, density, odds))
 }
 
-fn main() -> u8 {
+pub fn main() -> u8 {
   options = cli.read<Options>("drift") catch e { return cli.report(e) }
   sea = Sea.parse(io.read(options.sea.path())) catch e {
     return match e {

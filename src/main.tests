@@ -1,53 +1,44 @@
 // These tests run the real main on a simulated machine.
 import json
-import server/scenarios { CommandResult, read_file, run_command }
+import server/scenarios { CommandResult }
 import ./balance
+import ./end_to_end/command { drift }
 import ./samples { charted, flowing, on_one_machine, sweep_of, whirlpool }
 import ./sea { Sighting, Sweep, Velocity, Wind }
 
+fn creek() -> Sea { charted([">>>#", "^..#"]) }
+
 fn searched_creek() -> Sea {
-  Sea { ..charted([">>>#", "^..#"]), searches: [sweep_of((0, 0, 100, 100), detection: 80)] }
+  Sea { ..creek(), searches: [sweep_of((0, 0, 100, 100), detection: 80)] }
 }
 
-fn with_tool(scene: fn()) {
-  files = [
-    ("creek.json", json.encode(charted([">>>#", "^..#"]))),
-    ("searched.json", json.encode(searched_creek())),
+fn bad_seas() -> List<(Text, Text)> {
+  [
     ("flat.json", json.encode(searched_creek()).replace(`"west_m":0`, `"west_m":100`)),
-    ("whirlpool.json", json.encode(whirlpool())),
     ("dry.json", json.encode(charted(["#."]))),
     ("empty.json", "\{}"),
   ]
-
-  scenarios.run(
-    main,
-    autostart: false,
-    files: files.map(((name, text)) => (name[..], text.bytes)),
-    scene,
-  )
 }
 
 test "it prints the workloads and the map" with scenarios {
-  with_tool(() => {
-    expect run_command("creek.json --particles 7 --steps 4 --nodes 2") == CommandResult {
-      stdout: """
-        step  afloat  beached  out  passed  imbalance  loads
-           0       7        0    0       3       100%  7 0
-           1       7        0    0       0       100%  7 0
-           2       7        0    0       0       100%  7 0
-           3       7        0    0       7       100%  0 7
-           4       0        7    0       0         0%  0 0
+  expect drift(creek(), "sea.json --particles 7 --steps 4 --nodes 2").result == CommandResult {
+    stdout: """
+      step  afloat  beached  out  passed  imbalance  loads
+         0       7        0    0       3       100%  7 0
+         1       7        0    0       0       100%  7 0
+         2       7        0    0       0       100%  7 0
+         3       7        0    0       7       100%  0 7
+         4       0        7    0       0         0%  0 0
 
-        ...x
-        ...#
-        1-9 afloat, in ninths of the fullest cell's 0   x beached   # land
+      ...x
+      ...#
+      1-9 afloat, in ninths of the fullest cell's 0   x beached   # land
 
-        After 4 steps and 0 recuts: 0 afloat, 7 beached, 0 out of area
+      After 4 steps and 0 recuts: 0 afloat, 7 beached, 0 out of area
 
-        """,
-      stderr: "Simulated 222ms: 38 messages, 0 lost, 0 crashes, 0 restores\n",
-    }
-  })
+      """,
+    stderr: "Simulated 222ms: 38 messages, 0 lost, 0 crashes, 0 restores\n",
+  }
 }
 
 test "bad input exits with 2, and says what's wrong" with scenarios {
@@ -55,74 +46,68 @@ test "bad input exits with 2, and says what's wrong" with scenarios {
     ("missing.json", "no such file"),
     ("dry.json", "dry.json: last_seen is on land"),
     ("empty.json", "cell_m"),
-    ("creek.json --particles 0", "--particles"),
-    ("creek.json --steps -1", "--steps"),
-    ("creek.json --nodes 0", "--nodes"),
-    ("creek.json --threshold -1", "--threshold"),
-    ("creek.json --rest=-1", "--rest"),
-    ("creek.json --rest=1000000001", "--rest"),
-    ("creek.json --rest 1.5", "--rest"),
-    ("creek.json --loss 101", "--loss"),
-    ("creek.json --crash 1", "NODE@STEP"),
-    ("creek.json --nodes 2 --crash 2@0", "no such node"),
-    ("creek.json --steps 4 --crash 0@5", "no such step"),
-    ("creek.json --save-every 0", "--save-every"),
+    ("sea.json --particles 0", "--particles"),
+    ("sea.json --steps -1", "--steps"),
+    ("sea.json --nodes 0", "--nodes"),
+    ("sea.json --threshold -1", "--threshold"),
+    ("sea.json --rest=-1", "--rest"),
+    ("sea.json --rest=1000000001", "--rest"),
+    ("sea.json --rest 1.5", "--rest"),
+    ("sea.json --loss 101", "--loss"),
+    ("sea.json --crash 1", "NODE@STEP"),
+    ("sea.json --nodes 2 --crash 2@0", "no such node"),
+    ("sea.json --steps 4 --crash 0@5", "no such step"),
+    ("sea.json --save-every 0", "--save-every"),
     ("flat.json", "searches"),
-    ("creek.json --box 2", "WIDTHxHEIGHT"),
-    ("creek.json --box 0x1", "--box"),
-    ("creek.json --box 1x0", "--box"),
-    ("creek.json --box 2x3", "--box 2x3 doesn't fit in the grid, which is 4x2"),
-    ("creek.json --box 4x2 --box 5x1", "--box 5x1 doesn't fit"),
+    ("sea.json --box 2", "WIDTHxHEIGHT"),
+    ("sea.json --box 0x1", "--box"),
+    ("sea.json --box 1x0", "--box"),
+    ("sea.json --box 2x3", "--box 2x3 doesn't fit in the grid, which is 4x2"),
+    ("sea.json --box 4x2 --box 5x1", "--box 5x1 doesn't fit"),
   )
 
-  with_tool(() => {
-    result = run_command(arguments)
-    expect (result.exit_code, result.stdout) == (2, "")
-    expect result.stderr.contains(message)
-  })
+  result = drift(creek(), arguments, bad_seas()).result
+  expect (result.exit_code, result.stdout) == (2, "")
+  expect result.stderr.contains(message)
 }
 
 test "a search that can't finish exits with 1, and prints no map" with scenarios {
-  with_tool(() => {
-    expect run_command("creek.json --particles 1 --nodes 2 --loss 100") == CommandResult {
-      exit_code: 1,
-      stderr: "drift: gave up, after a simulated hour in which a node didn't answer\n",
-    }
-  })
+  expect drift(creek(), "sea.json --particles 1 --nodes 2 --loss 100").result == CommandResult {
+    exit_code: 1,
+    stderr: "drift: gave up, after a simulated hour in which a node didn't answer\n",
+  }
 }
 
 test "faults change only what's said on standard error" with scenarios {
-  with_tool(() => {
-    command = "whirlpool.json --particles 50 --steps 12 --nodes 3"
-    troubled = run_command("{command} --loss 20 --repeats 9 --late 9 --crash 0@3 --crash 2@12")
-    expect troubled.stderr.contains(" 2 crashes")
-    expect CommandResult { ..troubled, stderr: "" }
-      == CommandResult { stdout: run_command(command).stdout }
-  })
+  arguments = "sea.json --particles 50 --steps 12 --nodes 3"
+  troubles = "--loss 20 --repeats 9 --late 9 --crash 0@3 --crash 2@12"
+  troubled = drift(whirlpool(), "{arguments} {troubles}").result
+  expect troubled.stderr.contains(" 2 crashes")
+  expect CommandResult { ..troubled, stderr: "" }
+    == CommandResult { stdout: drift(whirlpool(), arguments).printed() }
 }
 
 test "--out saves the map and the workloads as CSV" with scenarios {
-  with_tool(() => {
-    expect run_command("creek.json --particles 7 --steps 1 --nodes 2 --out a/b").exit_code == 0
-    expect read_file("a/b/density.csv") == """
-      east_m,north_m,ground,particles
-      0,100,water,7
-      100,100,water,0
-      200,100,water,0
-      300,100,land,0
-      0,0,water,0
-      100,0,water,0
-      200,0,water,0
-      300,0,land,0
+  finished = drift(creek(), "sea.json --particles 7 --steps 1 --nodes 2 --out a/b")
+  expect finished.result.exit_code == 0
+  expect finished.saved.get("density.csv") == """
+    east_m,north_m,ground,particles
+    0,100,water,7
+    100,100,water,0
+    200,100,water,0
+    300,100,land,0
+    0,0,water,0
+    100,0,water,0
+    200,0,water,0
+    300,0,land,0
 
-      """
-    expect read_file("a/b/workloads.csv") == """
-      step,afloat,beached,out_of_area,passed,imbalance,recut,moved,node_0,node_1
-      0,7,0,0,3,100,0,0,7,0
-      1,7,0,0,0,100,0,0,7,0
+    """
+  expect finished.saved.get("workloads.csv") == """
+    step,afloat,beached,out_of_area,passed,imbalance,recut,moved,node_0,node_1
+    0,7,0,0,3,100,0,0,7,0
+    1,7,0,0,0,100,0,0,7,0
 
-      """
-  })
+    """
 }
 
 // No two options have the same value, and none has its default.
@@ -139,46 +124,31 @@ test "every option reaches the search, and every number reaches its own column" 
   expect outcome.history.any(entry => entry.moved > 0 and entry.moved != entry.passed)
   expect outcome.history.any(entry => entry.tally.beached != entry.tally.out_of_area)
 
-  with_tool(() => {
-    paths = "--particles 60 --steps 14 --seed 7"
-    sharing = "--nodes 3 --threshold 20 --rest 1 --save-every 4"
-    troubles = "--loss 5 --repeats 30 --late 8 --crash 1@9 --crashes 2 --fault-seed 11"
-    expect run_command("whirlpool.json {paths} {sharing} {troubles} --out saved") == CommandResult {
-      stdout: printout.results(outcome.history, Density.of(search.sea, on_one_machine(search, 14))),
-      stderr: "{printout.effort(outcome.effort)}\n",
-    }
+  paths = "--particles 60 --steps 14 --seed 7"
+  sharing = "--nodes 3 --threshold 20 --rest 1 --save-every 4"
+  troubles = "--loss 5 --repeats 30 --late 8 --crash 1@9 --crashes 2 --fault-seed 11"
+  finished = drift(whirlpool(), "sea.json {paths} {sharing} {troubles} --out saved")
+  expect finished.result == CommandResult {
+    stdout: printout.results(outcome.history, Density.of(search.sea, on_one_machine(search, 14))),
+    stderr: "{printout.effort(outcome.effort)}\n",
+  }
 
-    saved = read_file("saved/workloads.csv") else panic("it was saved")
-    rows = saved.lines()
-    expect rows.size == 16
-    for step, entry in outcome.history {
-      fates = "{entry.tally.afloat},{entry.tally.beached},{entry.tally.out_of_area}"
-      work = "{entry.passed},{balance.imbalance(entry.loads)}"
-      recut = if entry.recut is none { "0,0" } else { "1,{entry.moved}" }
-      loads = "{entry.loads[0]},{entry.loads[1]},{entry.loads[2]}"
-      expect rows[step + 1] == "{step},{fates},{work},{recut},{loads}"
-    }
-  })
+  saved = finished.saved.get("workloads.csv") else panic("it was saved")
+  rows = saved.lines()
+  expect rows.size == 16
+  for step, entry in outcome.history {
+    fates = "{entry.tally.afloat},{entry.tally.beached},{entry.tally.out_of_area}"
+    work = "{entry.passed},{balance.imbalance(entry.loads)}"
+    recut = if entry.recut is none { "0,0" } else { "1,{entry.moved}" }
+    loads = "{entry.loads[0]},{entry.loads[1]},{entry.loads[2]}"
+    expect rows[step + 1] == "{step},{fates},{work},{recut},{loads}"
+  }
 }
 
 test "results that can't be saved exit with 3" with scenarios {
-  with_tool(() => {
-    result = run_command("creek.json --particles 1 --steps 1 --out dry.json")
-    expect (result.exit_code, result.stdout) == (3, "")
-    expect result.stderr.contains("dry.json")
-  })
-}
-
-// Runs the command on a sea, and returns what it prints.
-fn printed(sea: Sea, options: Str) -> Text {
-  var stdout = ""
-  scenarios.run(main, autostart: false, files: [("sea.json", json.encode(sea).bytes)], () => {
-    result = run_command("sea.json {options}")
-    expect result.exit_code == 0
-    stdout = result.stdout
-  })
-
-  stdout
+  result = drift(creek(), "sea.json --particles 1 --steps 1 --out dry.json", bad_seas()).result
+  expect (result.exit_code, result.stdout) == (3, "")
+  expect result.stderr.contains("dry.json")
 }
 
 test "a raft beaches on land that lies across its course" with scenarios {
@@ -188,7 +158,7 @@ test "a raft beaches on land that lies across its course" with scenarios {
     last_seen: Sighting { east_m: 10, north_m: 60, radius_m: 0 },
   }
 
-  expect printed(sea, "--particles 1 --steps 1 --nodes 1") == """
+  expect drift(sea, "sea.json --particles 1 --steps 1 --nodes 1").printed() == """
     step  afloat  beached  out  passed  imbalance  loads
        0       1        0    0       0         0%  1
        1       0        1    0       0         0%  0
@@ -209,7 +179,7 @@ test "a raft stays afloat when land lies beside its course" with scenarios {
     last_seen: Sighting { east_m: 10, north_m: 60, radius_m: 0 },
   }
 
-  expect printed(sea, "--particles 1 --steps 1 --nodes 1") == """
+  expect drift(sea, "sea.json --particles 1 --steps 1 --nodes 1").printed() == """
     step  afloat  beached  out  passed  imbalance  loads
        0       1        0    0       0         0%  1
        1       1        0    0       0         0%  1
@@ -230,7 +200,7 @@ test "a long course beaches on the first land that it enters" with scenarios {
     last_seen: Sighting { east_m: 490, north_m: 280, radius_m: 0 },
   }
 
-  expect printed(sea, "--particles 3 --steps 1 --nodes 2") == """
+  expect drift(sea, "sea.json --particles 3 --steps 1 --nodes 2").printed() == """
     step  afloat  beached  out  passed  imbalance  loads
        0       3        0    0       2       100%  0 3
        1       0        3    0       0         0%  0 0
@@ -252,7 +222,7 @@ test "a course isn't stopped by land that it touches only at corners" with scena
     last_seen: Sighting { east_m: 250, north_m: 50, radius_m: 0 },
   }
 
-  expect printed(sea, "--particles 1 --steps 1 --nodes 1") == """
+  expect drift(sea, "sea.json --particles 1 --steps 1 --nodes 1").printed() == """
     step  afloat  beached  out  passed  imbalance  loads
        0       1        0    0       0         0%  1
        1       1        0    0       0         0%  1
@@ -273,7 +243,7 @@ test "a course doesn't get between two land cells that meet at a corner" with sc
     last_seen: Sighting { east_m: 150, north_m: 150, radius_m: 0 },
   }
 
-  expect printed(sea, "--particles 1 --steps 1 --nodes 1") == """
+  expect drift(sea, "sea.json --particles 1 --steps 1 --nodes 1").printed() == """
     step  afloat  beached  out  passed  imbalance  loads
        0       1        0    0       0         0%  1
        1       0        1    0       0         0%  0
@@ -294,7 +264,7 @@ test "a course that ends on a corner beaches on land to its north-east" with sce
     last_seen: Sighting { east_m: 50, north_m: 150, radius_m: 0 },
   }
 
-  expect printed(sea, "--particles 1 --steps 1 --nodes 1") == """
+  expect drift(sea, "sea.json --particles 1 --steps 1 --nodes 1").printed() == """
     step  afloat  beached  out  passed  imbalance  loads
        0       1        0    0       0         0%  1
        1       0        1    0       0         0%  0
@@ -315,7 +285,7 @@ test "a course that ends on a corner stays afloat on water to its north-east" wi
     last_seen: Sighting { east_m: 50, north_m: 150, radius_m: 0 },
   }
 
-  expect printed(sea, "--particles 1 --steps 1 --nodes 1") == """
+  expect drift(sea, "sea.json --particles 1 --steps 1 --nodes 1").printed() == """
     step  afloat  beached  out  passed  imbalance  loads
        0       1        0    0       0         0%  1
        1       1        0    0       0         0%  1
@@ -336,7 +306,7 @@ test "a raft beaches on land that it meets before it leaves the grid" with scena
     last_seen: Sighting { east_m: 10, north_m: 60, radius_m: 0 },
   }
 
-  expect printed(sea, "--particles 1 --steps 1 --nodes 1") == """
+  expect drift(sea, "sea.json --particles 1 --steps 1 --nodes 1").printed() == """
     step  afloat  beached  out  passed  imbalance  loads
        0       1        0    0       0         0%  1
        1       0        1    0       0         0%  0
@@ -356,7 +326,7 @@ test "particles are released on all the water among some islets" with scenarios 
     last_seen: Sighting { east_m: 240, north_m: 260, radius_m: 240 },
   }
 
-  expect printed(sea, "--particles 400 --steps 0 --nodes 3") == """
+  expect drift(sea, "sea.json --particles 400 --steps 0 --nodes 3").printed() == """
     step  afloat  beached  out  passed  imbalance  loads
        0     400        0    0     257        12%  128 123 149
 
@@ -382,7 +352,7 @@ test "an islet beside the sighting catches none of the release, and shelters no 
   }
 
   for row in [5, 6] { sea.currents[row][7] = none }
-  expect printed(sea, "--particles 2000 --steps 0 --nodes 1 --box 1x2") == """
+  expect drift(sea, "sea.json --particles 2000 --steps 0 --nodes 1 --box 1x2").printed() == """
     step  afloat  beached  out  passed  imbalance  loads
        0    2000        0    0       0         0%  2000
 
@@ -420,7 +390,7 @@ test "a particle that draws 1,000 spots on land is released at the sighting" wit
   sea.currents[20][20] = (0, 0)
   shore = "#".repeat(20)
   inland = "{shore}#{shore}\n".repeat(20)
-  expect printed(sea, "--particles 200 --steps 0 --nodes 1") == """
+  expect drift(sea, "sea.json --particles 200 --steps 0 --nodes 1").printed() == """
     step  afloat  beached  out  passed  imbalance  loads
        0     200        0    0       0         0%  200
 
@@ -446,8 +416,8 @@ test "a troubled cluster follows straight courses too" with scenarios {
     winds: [Wind { from_hour: 0, toward: (-300, 400) }],
   }
 
-  options = "--particles 300 --steps 6 --nodes 5"
-  expect printed(sea, "{options} --loss 20 --repeats 10 --crash 0@3 --crash 2@5") == """
+  arguments = "sea.json --particles 300 --steps 6 --nodes 5"
+  expect drift(sea, "{arguments} --loss 20 --repeats 10 --crash 0@3 --crash 2@5").printed() == """
     step  afloat  beached  out  passed  imbalance  loads
        0     281        0   19     226       400%  281 0 0 0 0   recut to 2%, moving 225
        1     124      157   19      79       150%  0 25 7 30 62  recut to 1%, moving 81
@@ -487,7 +457,7 @@ test "a light wind moves every raft" with scenarios {
     last_seen: Sighting { east_m: 0, north_m: 500, radius_m: 0 },
   }
 
-  expect printed(sea, "--particles 500 --steps 2 --nodes 1") == """
+  expect drift(sea, "sea.json --particles 500 --steps 2 --nodes 1").printed() == """
     step  afloat  beached  out  passed  imbalance  loads
        0     500        0    0       0         0%  500
        1     500        0    0       0         0%  500
@@ -513,7 +483,7 @@ test "a wind spreads rafts over all of their speeds" with scenarios {
     last_seen: Sighting { east_m: 0, north_m: 2000, radius_m: 0 },
   }
 
-  expect printed(sea, "--particles 1000 --steps 4 --nodes 3") == """
+  expect drift(sea, "sea.json --particles 1000 --steps 4 --nodes 3").printed() == """
     step  afloat  beached  out  passed  imbalance  loads
        0    1000        0    0     666       200%  1000 0 0
        1    1000        0    0       0       200%  1000 0 0     recut to 5%, moving 683
@@ -544,7 +514,7 @@ test "the wind's push is rounded just once, toward zero" with scenarios {
     last_seen: Sighting { east_m: 1, north_m: 2, radius_m: 0 },
   }
 
-  expect printed(sea, "--particles 1 --steps 1 --nodes 1") == """
+  expect drift(sea, "sea.json --particles 1 --steps 1 --nodes 1").printed() == """
     step  afloat  beached  out  passed  imbalance  loads
        0       1        0    0       0         0%  1
        1       1        0    0       0         0%  1
@@ -567,7 +537,7 @@ test "a wind between the axes spreads the cloud sideways too" with scenarios {
     last_seen: Sighting { east_m: 0, north_m: 0, radius_m: 0 },
   }
 
-  expect printed(sea, "--particles 1000 --steps 4 --nodes 1") == """
+  expect drift(sea, "sea.json --particles 1000 --steps 4 --nodes 1").printed() == """
     step  afloat  beached  out  passed  imbalance  loads
        0    1000        0    0       0         0%  1000
        1    1000        0    0       0         0%  1000
@@ -611,7 +581,7 @@ test "shifting winds add to the current and the eddies, on one node or a trouble
     ],
   }
 
-  expect printed(sea, "--particles 300 --steps 6 --nodes 1") == """
+  expect drift(sea, "sea.json --particles 300 --steps 6 --nodes 1").printed() == """
     step  afloat  beached  out  passed  imbalance  loads
        0     300        0    0       0         0%  300
        1     300        0    0       0         0%  300
@@ -635,7 +605,7 @@ test "shifting winds add to the current and the eddies, on one node or a trouble
     """
 
   troubles = "--loss 20 --late 10 --save-every 2 --crash 0@3 --crash 4@5"
-  expect printed(sea, "--particles 300 --steps 6 --nodes 5 {troubles}") == """
+  expect drift(sea, "sea.json --particles 300 --steps 6 --nodes 5 {troubles}").printed() == """
     step  afloat  beached  out  passed  imbalance  loads
        0     300        0    0     240       400%  0 300 0 0 0      recut to 0%, moving 240
        1     300        0    0     200       190%  19 12 174 42 53  recut to 0%, moving 182
@@ -661,44 +631,43 @@ test "shifting winds add to the current and the eddies, on one node or a trouble
 
 test "an empty list of searches changes nothing, and a box changes no workload" with scenarios {
   expect json.encode(whirlpool()).contains(`"searches":[]`)
-  with_tool(() => {
-    command = "whirlpool.json --particles 50 --steps 12 --nodes 3"
-    expect not run_command("{command} --out plain").stdout.contains("Chances")
-    expect run_command("{command} --box 2x2 --out boxed").stdout.contains("Box 1")
-    expect read_file("boxed/workloads.csv") == (read_file("plain/workloads.csv") else "none saved")
-  })
+  arguments = "sea.json --particles 50 --steps 12 --nodes 3"
+  plain = drift(whirlpool(), "{arguments} --out plain")
+  boxed = drift(whirlpool(), "{arguments} --box 2x2 --out boxed")
+  expect not plain.printed().contains("Chances")
+  expect boxed.printed().contains("Box 1")
+  expect boxed.saved.get("workloads.csv") == (plain.saved.get("workloads.csv") else "none saved")
 }
 
 test "with a search, the results give chances and density.csv gives weights" with scenarios {
-  with_tool(() => {
-    expect run_command("searched.json --particles 7 --steps 1 --nodes 2 --out saved").stdout == """
-      step  afloat  beached  out  passed  imbalance  loads
-         0       7        0    0       3       100%  7 0
-         1       7        0    0       0       100%  7 0
+  finished = drift(searched_creek(), "sea.json --particles 7 --steps 1 --nodes 2 --out saved")
+  expect finished.printed() == """
+    step  afloat  beached  out  passed  imbalance  loads
+       0       7        0    0       3       100%  7 0
+       1       7        0    0       0       100%  7 0
 
-      9..#
-      ...#
-      1-9 afloat, in ninths of the likeliest cell's 100.0%   x beached   # land
+    9..#
+    ...#
+    1-9 afloat, in ninths of the likeliest cell's 100.0%   x beached   # land
 
-      After 1 step and 0 recuts: 7 afloat, 0 beached, 0 out of area
-      Search 1 at step 0: 80.0% chance of success
-      Chances now: 100.0% afloat, 0.0% beached, 0.0% out of area
+    After 1 step and 0 recuts: 7 afloat, 0 beached, 0 out of area
+    Search 1 at step 0: 80.0% chance of success
+    Chances now: 100.0% afloat, 0.0% beached, 0.0% out of area
 
-      """
-    expect read_file("saved/density.csv") == """
-      east_m,north_m,ground,particles,weight
-      0,100,water,7,1400000
-      100,100,water,0,0
-      200,100,water,0,0
-      300,100,land,0,0
-      0,0,water,0,0
-      100,0,water,0,0
-      200,0,water,0,0
-      300,0,land,0,0
+    """
+  expect finished.saved.get("density.csv") == """
+    east_m,north_m,ground,particles,weight
+    0,100,water,7,1400000
+    100,100,water,0,0
+    200,100,water,0,0
+    300,100,land,0,0
+    0,0,water,0,0
+    100,0,water,0,0
+    200,0,water,0,0
+    300,0,land,0,0
 
-      """
-    expect (read_file("saved/search.svg") else "").contains("afloat, up to 100.0% a cell")
-  })
+    """
+  expect (finished.saved.get("search.svg") else "").contains("afloat, up to 100.0% a cell")
 }
 
 // Cells of a kilometer and steps of an hour, with the raft seen at just this spot.
@@ -722,7 +691,7 @@ test "searches are made in their steps, and listed in the file's order" with sce
     ],
   }
 
-  expect printed(sea, "--particles 4 --steps 3 --nodes 2 --box 2x1") == """
+  expect drift(sea, "sea.json --particles 4 --steps 3 --nodes 2 --box 2x1").printed() == """
     step  afloat  beached  out  passed  imbalance  loads
        0       4        0    0       2       100%  4 0
        1       4        0    0       0       100%  4 0
@@ -748,24 +717,26 @@ test "searches are made in their steps, and listed in the file's order" with sce
 
 test "boxes are proposed without searches too, and each counts only new cells" with scenarios {
   sea = offshore(["....."; 4], current: (0, 0), east_m: 2500, north_m: 1500)
-  expect printed(sea, "--particles 10 --steps 1 --nodes 2 --box 2x2 --box 3x1 --box 5x4") == """
-    step  afloat  beached  out  passed  imbalance  loads
-       0      10        0    0       5       100%  0 10
-       1      10        0    0       0       100%  0 10
+  expect drift(sea, "sea.json --particles 10 --steps 1 --nodes 2 --box 2x2 --box 3x1 --box 5x4")
+      .printed()
+    == """
+      step  afloat  beached  out  passed  imbalance  loads
+         0      10        0    0       5       100%  0 10
+         1      10        0    0       0       100%  0 10
 
-    .....
-    .....
-    ..9..
-    .....
-    1-9 afloat, in ninths of the likeliest cell's 100.0%   x beached   # land
+      .....
+      .....
+      ..9..
+      .....
+      1-9 afloat, in ninths of the likeliest cell's 100.0%   x beached   # land
 
-    After 1 step and 0 recuts: 10 afloat, 0 beached, 0 out of area
-    Chances now: 100.0% afloat, 0.0% beached, 0.0% out of area
-    Box 1: west 1000, south 1000, east 3000, north 3000: 100.0%
-    Box 2: west 0, south 3000, east 3000, north 4000: 0.0%
-    Box 3: west 0, south 0, east 5000, north 4000: 0.0%
+      After 1 step and 0 recuts: 10 afloat, 0 beached, 0 out of area
+      Chances now: 100.0% afloat, 0.0% beached, 0.0% out of area
+      Box 1: west 1000, south 1000, east 3000, north 3000: 100.0%
+      Box 2: west 0, south 3000, east 3000, north 4000: 0.0%
+      Box 3: west 0, south 0, east 5000, north 4000: 0.0%
 
-    """
+      """
 }
 
 test "one node and a troubled five give the same chances and boxes" with scenarios {
@@ -785,8 +756,8 @@ test "one node and a troubled five give the same chances and boxes" with scenari
     ),
   }
 
-  options = "--particles 400 --steps 6 --box 2x2 --box 2x2"
-  expect printed(sea, "{options} --nodes 1") == """
+  arguments = "sea.json --particles 400 --steps 6 --box 2x2 --box 2x2"
+  expect drift(sea, "{arguments} --nodes 1").printed() == """
     step  afloat  beached  out  passed  imbalance  loads
        0     400        0    0       0         0%  400
        1     400        0    0       0         0%  400
@@ -814,7 +785,7 @@ test "one node and a troubled five give the same chances and boxes" with scenari
     """
 
   troubles = "--loss 30 --repeats 30 --late 20 --crash 0@2 --crash 3@5 --crash 1@6 --save-every 4"
-  expect printed(sea, "{options} --nodes 5 --threshold 10 {troubles}") == """
+  expect drift(sea, "{arguments} --nodes 5 --threshold 10 {troubles}").printed() == """
     step  afloat  beached  out  passed  imbalance  loads
        0     400        0    0     309       113%  170 153 7 70 0     recut to 0%, moving 201
        1     400        0    0     179        62%  14 20 123 114 129  recut to 0%, moving 323
@@ -854,7 +825,7 @@ test "searches of the shore may rule out every particle, and the run succeeds" w
     ],
   }
 
-  expect printed(sea, "--particles 3 --steps 4 --nodes 2 --box 1x1") == """
+  expect drift(sea, "sea.json --particles 3 --steps 4 --nodes 2 --box 1x1").printed() == """
     step  afloat  beached  out  passed  imbalance  loads
        0       3        0    0       1       100%  3 0
        1       0        3    0       0         0%  0 0
@@ -884,7 +855,7 @@ test "a search of the shoreline finds the rafts on it" with scenarios {
     searches: [sweep_of((1500, 0, 2500, 2000), detection: 100, hour: 1)],
   }
 
-  expect printed(sea, "--particles 3 --steps 3 --nodes 1 --box 1x1") == """
+  expect drift(sea, "sea.json --particles 3 --steps 3 --nodes 1 --box 1x1").printed() == """
     step  afloat  beached  out  passed  imbalance  loads
        0       3        0    0       0         0%  3
        1       0        3    0       0         0%  0
@@ -913,7 +884,7 @@ test "a raft that beaches from the east lies just inside the land, rounded down"
     ],
   }
 
-  expect printed(sea, "--particles 1 --steps 1 --nodes 1") == """
+  expect drift(sea, "sea.json --particles 1 --steps 1 --nodes 1").printed() == """
     step  afloat  beached  out  passed  imbalance  loads
        0       1        0    0       0         0%  1
        1       0        1    0       0         0%  0
@@ -942,7 +913,7 @@ test "a raft that's stopped at a corner lies in that corner of its land cell" wi
     ],
   }
 
-  expect printed(sea, "--particles 1 --steps 1 --nodes 1 --box 1x1") == """
+  expect drift(sea, "sea.json --particles 1 --steps 1 --nodes 1 --box 1x1").printed() == """
     step  afloat  beached  out  passed  imbalance  loads
        0       1        0    0       0         0%  1
        1       0        1    0       0         0%  0
@@ -975,9 +946,9 @@ test "a troubled cluster releases among islets, and searches their shores" with 
     ],
   }
 
-  options = "--particles 400 --steps 8 --nodes 5 --threshold 20 --rest 1 --box 2x2"
+  arguments = "sea.json --particles 400 --steps 8 --nodes 5 --threshold 20 --rest 1 --box 2x2"
   troubles = "--loss 20 --repeats 20 --late 10 --save-every 3 --crash 0@2 --crash 3@6"
-  expect printed(sea, "{options} {troubles}") == """
+  expect drift(sea, "{arguments} {troubles}").printed() == """
     step  afloat  beached  out  passed  imbalance  loads
        0     316        0   84     256       318%  264 52 0 0 0   recut to 2%, moving 253
        1     213      102   85     112       154%  5 52 7 41 108  resting
@@ -1012,7 +983,7 @@ test "searches that can miss never rule out every particle" with scenarios {
     searches: List.filled(5, sweep_of((0, 0, 2000, 1000), detection: 95)),
   }
 
-  expect printed(sea, "--particles 3 --steps 0 --nodes 1 --box 1x1") == """
+  expect drift(sea, "sea.json --particles 3 --steps 0 --nodes 1 --box 1x1").printed() == """
     step  afloat  beached  out  passed  imbalance  loads
        0       3        0    0       0         0%  3
 
@@ -1041,7 +1012,7 @@ test "among the least weights, a sure search still rules out, and none comes bac
     searches: before + near_misses + after,
   }
 
-  expect printed(sea, "--particles 40 --steps 1 --nodes 2 --box 1x1") == """
+  expect drift(sea, "sea.json --particles 40 --steps 1 --nodes 2 --box 1x1").printed() == """
     step  afloat  beached  out  passed  imbalance  loads
        0      40        0    0      17        25%  25 15
        1      40        0    0       0        25%  25 15
@@ -1074,7 +1045,7 @@ test "particles that have left the area keep their weight" with scenarios {
     ],
   }
 
-  expect printed(sea, "--particles 3 --steps 2 --nodes 2 --box 1x1") == """
+  expect drift(sea, "sea.json --particles 3 --steps 2 --nodes 2 --box 1x1").printed() == """
     step  afloat  beached  out  passed  imbalance  loads
        0       3        0    0       2       100%  0 3
        1       0        0    3       0         0%  0 0
@@ -1104,8 +1075,8 @@ fn channel(columns: Size = 10, east_m: Int = 1500) -> Sea {
 }
 
 test "with a rest of 0, recuts may come in every step" with scenarios {
-  options = "--particles 24 --steps 10 --seed 1 --nodes 3 --threshold 20 --rest 0"
-  expect printed(channel(), options) == """
+  arguments = "sea.json --particles 24 --steps 10 --seed 1 --nodes 3 --threshold 20 --rest 0"
+  expect drift(channel(), arguments).printed() == """
     step  afloat  beached  out  passed  imbalance  loads
        0      24        0    0      16       200%  24 0 0   recut to 0%, moving 16
        1      24        0    0       6        63%  7 4 13   recut to 0%, moving 6
@@ -1129,8 +1100,8 @@ test "with a rest of 0, recuts may come in every step" with scenarios {
 }
 
 test "a recut is put off until after a rest, and isn't made if the run ends first" with scenarios {
-  options = "--particles 24 --steps 10 --seed 1 --nodes 3 --threshold 20 --rest 3"
-  expect printed(channel(), options) == """
+  arguments = "sea.json --particles 24 --steps 10 --seed 1 --nodes 3 --threshold 20 --rest 3"
+  expect drift(channel(), arguments).printed() == """
     step  afloat  beached  out  passed  imbalance  loads
        0      24        0    0      16       200%  24 0 0  recut to 0%, moving 16
        1      24        0    0       6        63%  7 4 13  resting
@@ -1154,8 +1125,8 @@ test "a recut is put off until after a rest, and isn't made if the run ends firs
 }
 
 test "there's no rest before the first recut, and no recut need follow a rest" with scenarios {
-  options = "--particles 24 --steps 12 --seed 1 --nodes 2 --threshold 50 --rest 1"
-  expect printed(channel(columns: 6, east_m: 3000), options) == """
+  arguments = "sea.json --particles 24 --steps 12 --seed 1 --nodes 2 --threshold 50 --rest 1"
+  expect drift(channel(columns: 6, east_m: 3000), arguments).printed() == """
     step  afloat  beached  out  passed  imbalance  loads
        0      24        0    0      14        17%  14 10
        1      24        0    0       9        59%  5 19   recut to 0%, moving 11
@@ -1181,8 +1152,9 @@ test "there's no rest before the first recut, and no recut need follow a rest" w
 }
 
 test "the longest rest outlasts the run" with scenarios {
-  options = "--particles 24 --steps 8 --seed 1 --nodes 2 --threshold 50 --rest 1000000000"
-  expect printed(channel(columns: 6, east_m: 3000), options) == """
+  arguments =
+    "sea.json --particles 24 --steps 8 --seed 1 --nodes 2 --threshold 50 --rest 1000000000"
+  expect drift(channel(columns: 6, east_m: 3000), arguments).printed() == """
     step  afloat  beached  out  passed  imbalance  loads
        0      24        0    0      14        17%  14 10
        1      24        0    0       9        59%  5 19   recut to 0%, moving 11
@@ -1210,8 +1182,9 @@ test "particles are searched and beach during a rest" with scenarios {
     searches: [sweep_of((2000, 0, 3000, 2000), detection: 60, hour: 1)],
   }
 
-  options = "--particles 30 --steps 9 --seed 2 --nodes 4 --threshold 25 --rest 2 --box 2x1"
-  expect printed(sea, options) == """
+  arguments =
+    "sea.json --particles 30 --steps 9 --seed 2 --nodes 4 --threshold 25 --rest 2 --box 2x1"
+  expect drift(sea, arguments).printed() == """
     step  afloat  beached  out  passed  imbalance  loads
        0      30        0    0      19       167%  10 20 0 0  recut to 7%, moving 22
        1      30        0    0       5        47%  7 5 7 11   resting
@@ -1237,8 +1210,8 @@ test "particles are searched and beach during a rest" with scenarios {
 }
 
 test "one node never recuts, so it never rests" with scenarios {
-  options = "--particles 5 --steps 3 --seed 1 --nodes 1 --threshold 0 --rest 2"
-  expect printed(channel(), options) == """
+  arguments = "sea.json --particles 5 --steps 3 --seed 1 --nodes 1 --threshold 0 --rest 2"
+  expect drift(channel(), arguments).printed() == """
     step  afloat  beached  out  passed  imbalance  loads
        0       5        0    0       0         0%  5
        1       5        0    0       0         0%  5
@@ -1254,11 +1227,11 @@ test "one node never recuts, so it never rests" with scenarios {
     """
 }
 
-fn printed_history(sea: Sea, options: Str) -> Text { printed(sea, options).cut_text("\n\n").0 }
+fn history_in(printed: Str) -> Text { printed.cut_text("\n\n").0 }
 
 test "a recut that was put off is dropped if the loads have evened out" with scenarios {
-  options = "--particles 24 --steps 5 --seed 100 --nodes 3 --threshold 20 --rest 2"
-  expect printed_history(channel(), options) == """
+  arguments = "sea.json --particles 24 --steps 5 --seed 100 --nodes 3 --threshold 20 --rest 2"
+  expect history_in(drift(channel(), arguments).printed()) == """
     step  afloat  beached  out  passed  imbalance  loads
        0      24        0    0      16       200%  24 0 0  recut to 0%, moving 16
        1      24        0    0       6        25%  7 7 10  resting
@@ -1270,8 +1243,8 @@ test "a recut that was put off is dropped if the loads have evened out" with sce
 }
 
 test "a recut that was put off is skipped if it wouldn't lighten the busiest node" with scenarios {
-  options = "--particles 4 --steps 5 --seed 62 --nodes 3 --threshold 20 --rest 2"
-  expect printed_history(channel(), options) == """
+  arguments = "sea.json --particles 4 --steps 5 --seed 62 --nodes 3 --threshold 20 --rest 2"
+  expect history_in(drift(channel(), arguments).printed()) == """
     step  afloat  beached  out  passed  imbalance  loads
        0       4        0    0       2       200%  4 0 0  recut to 50%, moving 3
        1       4        0    0       1       125%  1 0 3  resting
