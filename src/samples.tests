@@ -30,6 +30,12 @@ pub fn flowing(chart: [Str], current: Velocity) -> Sea {
   Sea { ..sea, currents: sea.currents.map(row => row.map(cell => cell.map(_ => current))) }
 }
 
+// Cells of a kilometer and steps of an hour, with the raft seen at just this spot.
+pub fn offshore(chart: [Str], current: Velocity, east_m: Int, north_m: Int) -> Sea {
+  last_seen = Sighting { east_m, north_m, radius_m: 0 }
+  Sea { ..flowing(chart, current), cell_m: 1000, step_s: 3600, last_seen }
+}
+
 // A cloud circles an island, and sheds particles onto land and over the edge as it goes.
 pub fn whirlpool() -> Sea {
   Sea {
