@@ -36,6 +36,13 @@ pub fn offshore(chart: [Str], current: Velocity, east_m: Int, north_m: Int) -> S
   Sea { ..flowing(chart, current), cell_m: 1000, step_s: 3600, last_seen }
 }
 
+// A raft goes north a cell and east two, and beaches in step 4.
+pub fn creek() -> Sea { charted([">>>#", "^..#"]) }
+
+pub fn searched_creek() -> Sea {
+  Sea { ..creek(), searches: [sweep_of((0, 0, 100, 100), detection: 80)] }
+}
+
 // A cloud circles an island, and sheds particles onto land and over the edge as it goes.
 pub fn whirlpool() -> Sea {
   Sea {
