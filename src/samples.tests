@@ -43,6 +43,17 @@ pub fn searched_creek() -> Sea {
   Sea { ..creek(), searches: [sweep_of((0, 0, 100, 100), detection: 80)] }
 }
 
+// Two rows of kilometer cells that flow east, the northern one faster.
+pub fn channel(columns: Size = 10, east_m: Int = 1500) -> Sea {
+  Sea {
+    cell_m: 1000,
+    step_s: 1000,
+    turbulence: 10,
+    last_seen: Sighting { east_m, north_m: 1000, radius_m: 900 },
+    currents: [25, 15].map(speed => List.filled(columns, some((speed, 0)))),
+  }
+}
+
 // A cloud circles an island, and sheds particles onto land and over the edge as it goes.
 pub fn whirlpool() -> Sea {
   Sea {
