@@ -3,7 +3,7 @@ import json
 import server/scenarios { CommandResult }
 import ./balance
 import ./end_to_end/command { drift }
-import ./samples { charted, creek, on_one_machine, searched_creek, whirlpool }
+import ./samples { channel, charted, creek, on_one_machine, searched_creek, whirlpool }
 
 fn bad_seas() -> List<(Text, Text)> {
   [
@@ -64,8 +64,14 @@ test "bad input exits with 2, and says what's wrong" with scenarios {
   expect result.stderr.contains(message)
 }
 
+test "a sighting on the grid's east edge is outside it" with scenarios {
+  expect drift(channel(columns: 3, east_m: 3000), "sea.json").result
+    == CommandResult { exit_code: 2, stderr: "drift: sea.json: last_seen is outside the grid\n" }
+}
+
 test "a search that can't finish exits with 1, and prints no map" with scenarios {
-  expect drift(creek(), "sea.json --particles 1 --nodes 2 --loss 100").result == CommandResult {
+  (sea, size) = each((creek(), "--particles 1"), (channel(columns: 3), "--particles 3 --steps 1"))
+  expect drift(sea, "sea.json {size} --nodes 2 --loss 100").result == CommandResult {
     exit_code: 1,
     stderr: "drift: gave up, after a simulated hour in which a node didn't answer\n",
   }
@@ -142,4 +148,11 @@ test "results that can't be saved exit with 3" with scenarios {
   result = drift(creek(), "sea.json --particles 1 --steps 1 --out dry.json", bad_seas()).result
   expect (result.exit_code, result.stdout) == (3, "")
   expect result.stderr.contains("dry.json")
+}
+
+test "a file that's in the way of the --out folder is named" with scenarios {
+  arguments = "sea.json --particles 3 --steps 1 --out taken"
+  finished = drift(channel(columns: 3), arguments, [("taken", "a file, not a folder\n")])
+  expect finished.result
+    == CommandResult { exit_code: 3, stderr: "drift: \"taken\": it isn't a folder\n" }
 }

@@ -6,6 +6,59 @@ import ./command { drift }
 
 fn history_in(printed: Str) -> Text { printed.cut_text("\n\n").0 }
 
+test "an imbalance just at the default threshold brings no recut, and one above it does"
+    with scenarios {
+  arguments = "sea.json --particles 20 --steps 5 --seed 3 --nodes 2"
+  expect drift(channel(columns: 6, east_m: 3000), arguments).printed() == """
+    step  afloat  beached  out  passed  imbalance  loads
+       0      20        0    0       9        10%  9 11
+       1      20        0    0       4        50%  5 15
+       2      20        0    0       1        60%  4 16   recut to 0%, moving 12
+       3      20        0    0       0         0%  10 10
+       4      20        0    0       0         0%  10 10
+       5      20        0    0       0         0%  10 10
+
+    ...69.
+    ...67.
+    1-9 afloat, in ninths of the fullest cell's 7   x beached   # land
+
+    After 5 steps and 1 recut: 20 afloat, 0 beached, 0 out of area
+
+    """
+}
+
+test "crashes of the leader before and after a recut change no territories" with scenarios {
+  sea = Sea {
+    ..channel(east_m: 4700),
+    currents: [14, 10].map(speed => List.filled(10, some((speed, 0)))),
+  }
+
+  arguments = "sea.json --particles 24 --steps 11 --seed 7 --nodes 2 --threshold 60"
+  troubles = "--save-every 2 --crash 0@3 --crash 0@6 --crash 0@11"
+  expect drift(sea, "{arguments} {troubles}").printed() == """
+    step  afloat  beached  out  passed  imbalance  loads
+       0      24        0    0      14        17%  14 10
+       1      24        0    0       2         0%  12 12
+       2      24        0    0       2        17%  10 14
+       3      24        0    0       1        25%  9 15
+       4      24        0    0       4        59%  5 19
+       5      24        0    0       1        67%  4 20   recut to 0%, moving 12
+       6      24        0    0       3         9%  11 13
+       7      24        0    0       1         0%  12 12
+       8      24        0    0       1         9%  11 13
+       9      24        0    0       1         0%  12 12
+      10      24        0    0       0         0%  12 12
+      11      23        0    1       0         5%  12 11
+
+    .....492..
+    ....266...
+    1-9 afloat, in ninths of the fullest cell's 8   x beached   # land
+
+    After 11 steps and 1 recut: 23 afloat, 0 beached, 1 out of area
+
+    """
+}
+
 test "with a rest of 0, recuts may come in every step" with scenarios {
   arguments = "sea.json --particles 24 --steps 10 --seed 1 --nodes 3 --threshold 20 --rest 0"
   expect drift(channel(), arguments).printed() == """
@@ -169,6 +222,26 @@ test "a recut that was put off is dropped if the loads have evened out" with sce
        3      23        0    1       2        18%  9 6 8
        4      22        0    2       8       105%  7 0 15  recut to 10%, moving 11
        5      22        0    2       5        50%  2 9 11  resting
+    """
+}
+
+test "a recut that's dropped begins no rest, so the next step may have one" with scenarios {
+  arguments = "sea.json --particles 24 --steps 5 --seed 981 --nodes 3 --threshold 20 --rest 2"
+  expect drift(channel(), arguments).printed() == """
+    step  afloat  beached  out  passed  imbalance  loads
+       0      24        0    0      16       200%  24 0 0  recut to 0%, moving 16
+       1      24        0    0       4        25%  10 6 8  resting
+       2      23        0    1       4        31%  7 6 10  resting
+       3      23        0    1       3        18%  9 5 9
+       4      22        0    2       3        50%  9 2 11  recut to 10%, moving 11
+       5      22        0    2       5        37%  3 9 10  resting
+
+    .366......
+    .892......
+    1-9 afloat, in ninths of the fullest cell's 6   x beached   # land
+
+    After 5 steps and 2 recuts: 22 afloat, 0 beached, 2 out of area
+
     """
 }
 

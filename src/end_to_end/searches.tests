@@ -1,7 +1,7 @@
 // Searches that found nothing, and the chances and boxes that the command prints.
 import json
 import server/scenarios
-import /src/samples { offshore, searched_creek, sweep_of, whirlpool }
+import /src/samples { channel, offshore, searched_creek, sweep_of, whirlpool }
 import /src/sea { Sea, Sighting, Sweep, Wind }
 import ./command { drift }
 
@@ -81,6 +81,32 @@ test "searches are made in their steps, and listed in the file's order" with sce
     Search 7 comes after the last step
     Chances now: 100.0% afloat, 0.0% beached, 0.0% out of area
     Box 1: west 3000, south 0, east 5000, north 1000: 100.0%
+
+    """
+}
+
+test "a search that comes after the last step still turns the counts into chances" with scenarios {
+  var sea = Sea {
+    ..channel(columns: 5),
+    searches: [sweep_of((0, 0, 5000, 2000), detection: 100, hour: 9)],
+  }
+
+  sea.currents[0][3] = none
+  expect drift(sea, "sea.json --steps 4").printed() == """
+    step  afloat  beached  out  passed  imbalance  loads
+       0    5000        0    0    4180       180%  409 2332 2259 0 0 0         recut to 1%, moving 3966
+       1    5000        0    0    1455        50%  583 829 1093 441 811 1243
+       2    4991        0    9    1358       102%  371 771 1363 144 667 1675   recut to 1%, moving 3700
+       3    4864      111   25    1010        29%  659 646 493 1021 1000 1045
+       4    4586      376   38     870        58%  504 489 222 1206 1032 1133  recut to 1%, moving 2043
+
+    .39x.
+    1681.
+    1-9 afloat, in ninths of the likeliest cell's 32.2%   x beached   # land
+
+    After 4 steps and 3 recuts: 4586 afloat, 376 beached, 38 out of area
+    Search 1 comes after the last step
+    Chances now: 91.7% afloat, 7.5% beached, 0.8% out of area
 
     """
 }

@@ -1,6 +1,6 @@
 // How the wind moves and spreads the cloud that the command prints.
 import server/scenarios
-import /src/samples { charted, flowing }
+import /src/samples { charted, flowing, offshore }
 import /src/sea { Sea, Sighting, Velocity, Wind }
 import ./command { drift }
 
@@ -123,6 +123,29 @@ test "a wind between the axes spreads the cloud sideways too" with scenarios {
     1-9 afloat, in ninths of the fullest cell's 41   x beached   # land
 
     After 4 steps and 0 recuts: 1000 afloat, 0 beached, 0 out of area
+
+    """
+}
+
+test "a long step skips a wind that begins and ends within it" with scenarios {
+  sea = Sea {
+    ..offshore(["....."; 3], current: (0, 0), east_m: 500, north_m: 1500),
+    step_s: 7200,
+    winds: [Wind { from_hour: 1, toward: (0, 5000) }, Wind { from_hour: 2, toward: (1000, 0) }],
+  }
+
+  expect drift(sea, "sea.json --particles 100 --steps 2 --nodes 1").printed() == """
+    step  afloat  beached  out  passed  imbalance  loads
+       0     100        0    0       0         0%  100
+       1     100        0    0       0         0%  100
+       2     100        0    0       0         0%  100
+
+    .143.
+    .295.
+    ..32.
+    1-9 afloat, in ninths of the fullest cell's 35   x beached   # land
+
+    After 2 steps and 0 recuts: 100 afloat, 0 beached, 0 out of area
 
     """
 }
