@@ -12,6 +12,26 @@ type Crashes = Int where 0 <= it <= 12
 type ShortRest = Int where 0 <= it <= 15
 type Few = Int where 1 <= it <= 60
 
+// A cluster and all that goes wrong in it, for a test to draw at random.
+data Trial {
+  nodes: Nodes,
+  loss: Loss,
+  repeats: Percent,
+  late: Percent,
+  random_crashes: Crashes,
+  save_every: Interval,
+  seed: Int,
+}
+
+fn Trial.policy(self, threshold: u8, rest: ShortRest = 0) -> Policy {
+  Policy { nodes: @nodes, threshold, rest, save_every: @save_every }
+}
+
+fn Trial.faults(self) -> Faults {
+  flaws = Flaws { loss: @loss, repeats: @repeats, late: @late }
+  Faults { flaws, random_crashes: @random_crashes, seed: @seed }
+}
+
 fn whirlpool_search(particles: Few, seed: Int) -> Search {
   Search { sea: whirlpool(), particles, steps: 14, seed }
 }
@@ -129,19 +149,10 @@ test "recuts follow the cloud, and a higher threshold means fewer" {
   expect recuts[0] > recuts[1] > recuts[2] == 0
 }
 
-test "crashes and a bad network change neither the map nor the history" (
-  nodes: Nodes,
-  loss: Loss,
-  repeats: Percent,
-  late: Percent,
-  random_crashes: Crashes,
-  save_every: Interval,
-  seed: Int,
-) {
-  search = whirlpool_search(25, seed)
-  policy = Policy { nodes, threshold: 40, save_every }
-  faults = Faults { flaws: Flaws { loss, repeats, late }, random_crashes, seed }
-  outcome = watched_run(search, policy, faults)
+test "crashes and a bad network change neither the map nor the history" (trial: Trial) {
+  search = whirlpool_search(25, trial.seed)
+  policy = trial.policy(threshold: 40)
+  outcome = watched_run(search, policy, trial.faults())
   expect outcome.history == run(search, policy, Faults {}).history
 }
 
@@ -304,18 +315,11 @@ fn expect_weights(search: Search, outcome: Outcome) {
 }
 
 test "each search counts once, whatever the nodes and the faults, and changes only weights" (
-  nodes: Nodes,
-  loss: Loss,
-  repeats: Percent,
-  late: Percent,
-  random_crashes: Crashes,
-  save_every: Interval,
-  seed: Int,
+  trial: Trial,
 ) {
-  search = Search { ..whirlpool_search(25, seed), sea: searched_whirlpool() }
-  policy = Policy { nodes, threshold: 40, save_every }
-  faults = Faults { flaws: Flaws { loss, repeats, late }, random_crashes, seed }
-  outcome = watched_run(search, policy, faults)
+  search = Search { ..whirlpool_search(25, trial.seed), sea: searched_whirlpool() }
+  policy = trial.policy(threshold: 40)
+  outcome = watched_run(search, policy, trial.faults())
   expect_weights(search, outcome)
 
   plain = run(Search { ..search, sea: Sea { ..search.sea, searches: [] } }, policy, Faults {})
@@ -355,20 +359,13 @@ test "a crash at any moment neither repeats a search nor skips one" {
 }
 
 test "rests keep recuts apart, whatever the nodes and the faults, and change no path or weight" (
-  nodes: Nodes,
+  trial: Trial,
   threshold: u8,
   rest: ShortRest,
-  loss: Loss,
-  repeats: Percent,
-  late: Percent,
-  random_crashes: Crashes,
-  save_every: Interval,
-  seed: Int,
 ) {
-  search = Search { ..whirlpool_search(25, seed), sea: searched_whirlpool() }
-  policy = Policy { nodes, threshold, rest, save_every }
-  faults = Faults { flaws: Flaws { loss, repeats, late }, random_crashes, seed }
-  outcome = watched_run(search, policy, faults)
+  search = Search { ..whirlpool_search(25, trial.seed), sea: searched_whirlpool() }
+  policy = trial.policy(threshold, rest)
+  outcome = watched_run(search, policy, trial.faults())
   expect_weights(search, outcome)
   expect outcome.history == run(search, policy, Faults {}).history
 }

@@ -3,15 +3,15 @@ import ./leader { Policy }
 import ./protocol { Message }
 import ./samples { charted, sweep_of }
 
-// Three particles start in node 0's half of a channel, and cross into node 1's in one step.
-fn channel() -> Search {
+// Three particles start in node 0's half of the sea, and cross into node 1's in one step.
+fn crossing() -> Search {
   Search { sea: charted([">."]), particles: 3, steps: 1, seed: 1 }
 }
 
 fn joined(id: NodeId) -> Worker {
   job: ProofOnly<Job> =
-    proof_only(Job { search: channel(), policy: Policy { nodes: 2, threshold: 0 } })
-  Worker.new(job, id, Territories.cut(channel().sea.area(), 2, []))
+    proof_only(Job { search: crossing(), policy: Policy { nodes: 2, threshold: 0 } })
+  Worker.new(job, id, Territories.cut(crossing().sea.area(), 2, []))
 }
 
 fn nth(number: Int) -> Round { Round { epoch: 1, number } }
@@ -34,9 +34,9 @@ fn parcel_in(envelopes: [Envelope]) -> List<Particle> {
 
 test "a node releases its share, and the owner fetches it" {
   var west = joined(0), east = joined(1)
-  expect messages(west.obey(channel(), 1, :release([]))) == [:report(:set_aside([], []))]
-  expect messages(east.obey(channel(), 1, :release([]))) == [:report(:set_aside([0], []))]
-  expect west.obey(channel(), 2, :gather([1])) == [fetch_by(0, round: 2)]
+  expect messages(west.obey(crossing(), 1, :release([]))) == [:report(:set_aside([], []))]
+  expect messages(east.obey(crossing(), 1, :release([]))) == [:report(:set_aside([0], []))]
+  expect west.obey(crossing(), 2, :gather([1])) == [fetch_by(0, round: 2)]
 
   parcel = parcel_in(east.on_fetch(fetch_by(0, round: 2)))
   expect messages(west.on_parcel(1, nth(2), parcel))
@@ -47,15 +47,15 @@ test "a node releases its share, and the owner fetches it" {
 
 test "particles that cross the border are set aside for one round only" {
   var west = joined(0)
-  _ = west.obey(channel(), 1, :release([]))
-  expect messages(west.obey(channel(), 2, :advance([]))) == [:report(:set_aside([1], []))]
+  _ = west.obey(crossing(), 1, :release([]))
+  expect messages(west.obey(crossing(), 2, :advance([]))) == [:report(:set_aside([1], []))]
   expect west.particles.is_empty()
   expect parcel_in(west.on_fetch(fetch_by(1, round: 3))).map(each => each.id) == [0, 2]
   expect west.on_fetch(fetch_by(1, round: each(2, 4))).is_empty()
 }
 
 test "particles that beach over the border stay" {
-  dead_end = Search { ..channel(), sea: charted([">#"]) }
+  dead_end = Search { ..crossing(), sea: charted([">#"]) }
   var west = joined(0)
   _ = west.obey(dead_end, 1, :release([]))
   expect messages(west.obey(dead_end, 2, :advance([]))) == [:report(:set_aside([], []))]
@@ -64,8 +64,8 @@ test "particles that beach over the border stay" {
 
 test "a parcel is taken once, in its own round, from a sender that's awaited" {
   var west = joined(0)
-  parcel = [release(channel(), 1)]
-  _ = west.obey(channel(), 1, :gather([1, 2]))
+  parcel = [release(crossing(), 1)]
+  _ = west.obey(crossing(), 1, :gather([1, 2]))
   for (from, round) in [(1, 0), (1, 2), (3, 1)] { _ = west.on_parcel(from, nth(round), parcel) }
   expect west.particles.is_empty()
 
@@ -75,19 +75,19 @@ test "a parcel is taken once, in its own round, from a sender that's awaited" {
 
 test "a repeated order is answered but not carried out again, and an old one is ignored" {
   var west = joined(0)
-  first = west.obey(channel(), 1, :release([]))
-  expect west.obey(channel(), 1, :release([])) == first
-  _ = west.obey(channel(), 2, :gather([]))
-  expect west.obey(channel(), 1, :release([])).is_empty()
+  first = west.obey(crossing(), 1, :release([]))
+  expect west.obey(crossing(), 1, :release([])) == first
+  _ = west.obey(crossing(), 2, :gather([]))
+  expect west.obey(crossing(), 1, :release([])).is_empty()
   expect west.particles.size == 2
 }
 
 test "leavers are swept too, and a repeated order doesn't sweep again" {
   var west = joined(0)
-  _ = west.obey(channel(), 1, :release([]))
+  _ = west.obey(crossing(), 1, :release([]))
   sweeps = [sweep_of((100, 0, 200, 100), detection: 80), sweep_of((0, 0, 200, 100), detection: 50)]
   for _ in 0..2 {
-    expect messages(west.obey(channel(), 2, :advance(sweeps)))
+    expect messages(west.obey(crossing(), 2, :advance(sweeps)))
       == [:report(:set_aside([1], [1_600_000, 200_000]))]
   }
 
@@ -97,22 +97,22 @@ test "leavers are swept too, and a repeated order doesn't sweep again" {
 
 test "a restore brings back the particles as they were saved" {
   var west = joined(0), shelf = Shelf.new()
-  _ = west.on_order(channel(), edit shelf, nth(1), :release([]))
+  _ = west.on_order(crossing(), edit shelf, nth(1), :release([]))
   saved = west.particles
-  _ = west.on_order(channel(), edit shelf, nth(2), :save(completed: 1, keep: 0))
-  _ = west.on_order(channel(), edit shelf, nth(3), :advance([]))
+  _ = west.on_order(crossing(), edit shelf, nth(2), :save(completed: 1, keep: 0))
+  _ = west.on_order(crossing(), edit shelf, nth(3), :advance([]))
 
   var again = joined(0)
-  _ = again.on_order(channel(), edit shelf, nth(1), :restore(completed: 1, again.territories))
+  _ = again.on_order(crossing(), edit shelf, nth(1), :restore(completed: 1, again.territories))
   expect again.particles == saved and saved.size == 2
 }
 
 test "a restore forgets the leavers, and takes the territories that it's given" {
   var west = joined(0)
-  _ = west.obey(channel(), 1, :release([]))
-  _ = west.obey(channel(), 2, :advance([]))
-  others = Territories.cut(channel().sea.area(), 2, [Point { x: 10, y: 10 }])
-  _ = west.obey(channel(), 3, :restore(completed: 0, others))
+  _ = west.obey(crossing(), 1, :release([]))
+  _ = west.obey(crossing(), 2, :advance([]))
+  others = Territories.cut(crossing().sea.area(), 2, [Point { x: 10, y: 10 }])
+  _ = west.obey(crossing(), 3, :restore(completed: 0, others))
   expect west.on_fetch(fetch_by(1, round: 3)).is_empty()
   expect west.territories.rectangles == others.rectangles
   expect others.rectangles != joined(0).territories.rectangles
