@@ -113,6 +113,69 @@ fn watched_run(search: Search, policy: Policy, faults: Faults = Faults {}) -> Ou
   }
 }
 
+// Crashes the victims before each of the events that are left, in a copy of the run for each.
+fn expect_survives(take undisturbed: Cluster, victims: [NodeId], downtime: Duration) {
+  expected = watched_run(undisturbed.search, undisturbed.policy)
+  expect expected.history[1..].any(entry => entry.recut is not none)
+
+  while undisturbed.outcome() is none {
+    var cluster = copy undisturbed
+    for id in victims { cluster.crash(id, downtime) }
+    while cluster.outcome() is none { cluster.next_event() }
+    outcome = cluster.outcome() else panic("it has finished")
+    expect outcome.cloud == expected.cloud and outcome.history == expected.history
+    undisturbed.next_event()
+  }
+}
+
+// Lets the leader's wait run out, which doubles it. All that it sends meanwhile is lost.
+fn Cluster.time_out(edit self) {
+  while @leader()?.round.number == 1 { @next_event() }
+  epoch = @leader()?.ledger.epoch
+  while @leader()?.ledger.epoch == epoch {
+    if edit @machines[leader_id] is :up(head) { _ = head.tick(@search) }
+  }
+}
+
+// Works out the weights from the paths on a sea with no searches, and shares no rule with the code.
+// Returns each particle's last weight, and what each search of each step took.
+fn weigh_by_hand(search: Search) -> (List<Int>, List<List<Int>>) {
+  sea = search.sea
+  unsearched = Search { ..search, sea: Sea { ..sea, searches: [] } }
+  var weights = List.filled(search.particles, 1_000_000), taken = List<List<Int>>()
+  var is_made = sea.searches.map(_ => false)
+  for step in 0..=search.steps {
+    taken.push([])
+    for number, sweep in sea.searches {
+      if is_made[number] or step * sea.step_s < sweep.hour * 3600 { continue }
+      is_made[number] = true
+      before = weights.sum()
+      for drifter in on_one_machine(unsearched, step) {
+        is_seen = drifter.fate != :out_of_area
+          and sweep.west_m * 100 <= drifter.at.x < sweep.east_m * 100
+          and sweep.south_m * 100 <= drifter.at.y < sweep.north_m * 100
+        if is_seen and weights[drifter.id] > 0 {
+          least = if sweep.detection < 100 { 1 } else { 0 }
+          weights[drifter.id] = max(weights[drifter.id] * (100 - sweep.detection) / 100, least)
+        }
+      }
+
+      taken[step].push(before - weights.sum())
+    }
+  }
+
+  (weights, taken)
+}
+
+fn expect_weights(search: Search, outcome: Outcome) {
+  weights = outcome.cloud.map(drifter => Int(drifter.weight))
+  taken = outcome.history.map(entry => entry.taken)
+  expect (weights, taken) == weigh_by_hand(search)
+  expect weights.sum() + taken.sum(each => each.sum()) == search.particles * 1_000_000
+}
+
+// Sharing the work, with no faults.
+
 test "any number of nodes agree with one machine at every step" (
   nodes: Nodes,
   particles: Few,
@@ -149,6 +212,8 @@ test "recuts follow the cloud, and a higher threshold means fewer" {
   expect recuts[0] > recuts[1] > recuts[2] == 0
 }
 
+// Crashes and a bad network.
+
 test "crashes and a bad network change neither the map nor the history" (trial: Trial) {
   search = whirlpool_search(25, trial.seed)
   policy = trial.policy(threshold: 40)
@@ -179,35 +244,11 @@ test "heavy loss sends the nodes back to saved steps, and they still finish" {
   expect watched_run(whirlpool_search(25, seed: 1), policy, faults).effort.restores > 0
 }
 
-// Crashes the victims before each of the events that are left, in a copy of the run for each.
-fn expect_survives(take undisturbed: Cluster, victims: [NodeId], downtime: Duration) {
-  expected = watched_run(undisturbed.search, undisturbed.policy)
-  expect expected.history[1..].any(entry => entry.recut is not none)
-
-  while undisturbed.outcome() is none {
-    var cluster = copy undisturbed
-    for id in victims { cluster.crash(id, downtime) }
-    while cluster.outcome() is none { cluster.next_event() }
-    outcome = cluster.outcome() else panic("it has finished")
-    expect outcome.cloud == expected.cloud and outcome.history == expected.history
-    undisturbed.next_event()
-  }
-}
-
 test "any nodes may crash at any moment, briefly or for long" {
   victims: List<NodeId> = each([0], [1], [2], [1, 2], [0, 1, 2])
   search = Search { ..whirlpool_search(20, seed: 1), steps: 4 }
   policy = Policy { nodes: 3, threshold: 10, save_every: 2 }
   expect_survives(Cluster.new(search, policy, Faults {}), victims, downtime: each(1ms, 900ms))
-}
-
-// Lets the leader's wait run out, which doubles it. All that it sends meanwhile is lost.
-fn Cluster.time_out(edit self) {
-  while @leader()?.round.number == 1 { @next_event() }
-  epoch = @leader()?.ledger.epoch
-  while @leader()?.ledger.epoch == epoch {
-    if edit @machines[leader_id] is :up(head) { _ = head.tick(@search) }
-  }
 }
 
 test "no crash is left to the leader's wait, which may be longer than the hour that it allows" {
@@ -277,42 +318,7 @@ test "any old message may come again at any time, even just after a crash" (seed
   expect outcome.history == run(search, policy, Faults {}).history
 }
 
-// Works out the weights from the paths on a sea with no searches, and shares no rule with the code.
-// Returns each particle's last weight, and what each search of each step took.
-fn weigh_by_hand(search: Search) -> (List<Int>, List<List<Int>>) {
-  sea = search.sea
-  unsearched = Search { ..search, sea: Sea { ..sea, searches: [] } }
-  var weights = List.filled(search.particles, 1_000_000), taken = List<List<Int>>()
-  var is_made = sea.searches.map(_ => false)
-  for step in 0..=search.steps {
-    taken.push([])
-    for number, sweep in sea.searches {
-      if is_made[number] or step * sea.step_s < sweep.hour * 3600 { continue }
-      is_made[number] = true
-      before = weights.sum()
-      for drifter in on_one_machine(unsearched, step) {
-        is_seen = drifter.fate != :out_of_area
-          and sweep.west_m * 100 <= drifter.at.x < sweep.east_m * 100
-          and sweep.south_m * 100 <= drifter.at.y < sweep.north_m * 100
-        if is_seen and weights[drifter.id] > 0 {
-          least = if sweep.detection < 100 { 1 } else { 0 }
-          weights[drifter.id] = max(weights[drifter.id] * (100 - sweep.detection) / 100, least)
-        }
-      }
-
-      taken[step].push(before - weights.sum())
-    }
-  }
-
-  (weights, taken)
-}
-
-fn expect_weights(search: Search, outcome: Outcome) {
-  weights = outcome.cloud.map(drifter => Int(drifter.weight))
-  taken = outcome.history.map(entry => entry.taken)
-  expect (weights, taken) == weigh_by_hand(search)
-  expect weights.sum() + taken.sum(each => each.sum()) == search.particles * 1_000_000
-}
+// Searches and their weights.
 
 test "each search counts once, whatever the nodes and the faults, and changes only weights" (
   trial: Trial,
@@ -357,6 +363,8 @@ test "a crash at any moment neither repeats a search nor skips one" {
   expect_weights(search, run(search, policy, Faults {}))
   expect_survives(Cluster.new(search, policy, Faults {}), victims, downtime: 1ms)
 }
+
+// Rests between recuts.
 
 test "rests keep recuts apart, whatever the nodes and the faults, and change no path or weight" (
   trial: Trial,
