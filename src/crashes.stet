@@ -1,6 +1,6 @@
 // When the simulated machines crash, and for how long.
 import random
-import ./particle { Count, Steps }
+import ./quantities { Count, Steps }
 import ./territories { NodeId }
 
 pub type CrashCount = Int where 0 <= it <= 1_000_000_000

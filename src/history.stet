@@ -1,8 +1,8 @@
 // The history of workloads, which has an entry for each completed step. Step 0 is the release.
 import ./balance { Recut, Rest }
-import ./particle { Count }
 import ./geometry { Rectangle }
 import ./protocol { Census }
+import ./quantities { Count }
 import ./tally { Tally }
 import ./territories { Territories, bisection }
 

@@ -6,8 +6,9 @@ import ./geometry { Point }
 import ./history { Entry, last_cut, rectangles_after }
 import ./lockstep { Lead, relies_on }
 import ./model { Job, Layout, Move, adds_up, pools, totals_up }
-import ./particle { Count, Particle, Search }
+import ./particle { Particle, Search }
 import ./protocol { Census, Envelope, Order, Report, Round, leader_id }
+import ./quantities { Count }
 import ./script {
   Stage, are_senders, is_order_for, is_right, is_right_order, is_right_report, keeps_to_model,
   layout_at, layout_in, names, next_stage, nth_stage, once_completed, stage_of,

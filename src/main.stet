@@ -10,9 +10,10 @@ import ./crashes { Crash, CrashCount }
 import ./density { Density }
 import ./leader { Policy }
 import ./network { Flaws, Percent }
-import ./particle { Count, Search, Steps }
+import ./particle { Search }
 import ./picture
 import ./printout
+import ./quantities { Count, Steps }
 import ./sea { BadSighting, Sea }
 import ./tables
 

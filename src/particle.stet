@@ -5,10 +5,8 @@ part proofs/particle
 import random
 import ./course { Course, lies_in }
 import ./geometry { Point, cm_per_meter }
+import ./quantities { Count, Steps }
 import ./sea { Cell, Sea, Sighting, StepSeconds, Sweep, Velocity }
-
-pub type Count = Int where 1 <= it <= 1_000_000_000
-pub type Steps = Int where 0 <= it <= 1_000_000_000
 
 // All that decides the map. Every node is started with the same one.
 pub data Search { sea: Sea, particles: Count, steps: Steps, seed: Int }

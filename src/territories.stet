@@ -2,7 +2,7 @@
 part proofs/territories
 
 import ./geometry { Axis, Point, Rectangle }
-import ./particle { Count }
+import ./quantities { Count }
 
 // Nodes are numbered from 0.
 pub type NodeId = Size
