@@ -1,9 +1,10 @@
 // What the weights tell an analyst: how likely each search was to succeed, what may have become of
 // the raft, and where to look next.
 import ./boxes { Proposal }
+import ./forecast { Forecast }
 import ./geometry { Rectangle }
 import ./history { Entry }
-import ./particle { Fate, Particle, Search, full_weight }
+import ./particle { Fate, Particle, full_weight }
 import ./sea { Sea }
 
 // The numbers are weights.
@@ -23,7 +24,7 @@ pub data Attempt { step: Int, taken: Int }
 pub data Prospect { area: Rectangle, weight: Int }
 
 pub fn Chances.of(
-  search: Search,
+  forecast: Forecast,
   cloud: [Particle],
   entries: [Entry],
   proposals: [Proposal] = [],
@@ -34,10 +35,10 @@ pub fn Chances.of(
   claim result.afloat + result.beached + result.out_of_area == cloud.sum(each => each.weight)
 
   is_ruled_out = cloud.all(each => each.weight == 0)
-  prospects = proposals.map(box => Prospect { area: box.area(search.sea), weight: box.weight })
+  prospects = proposals.map(box => Prospect { area: box.area(forecast.sea), weight: box.weight })
   Chances {
-    released: search.particles * full_weight,
-    attempts: attempts(search.sea, entries),
+    released: forecast.particles * full_weight,
+    attempts: attempts(forecast.sea, entries),
     afloat: weight_of(cloud, :afloat),
     beached: weight_of(cloud, :beached),
     out_of_area: weight_of(cloud, :out_of_area),

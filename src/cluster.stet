@@ -4,13 +4,14 @@ part proofs/cluster
 import random
 import ./agenda { Agenda }
 import ./crashes { Crash, CrashCount, Schedule }
+import ./forecast { Forecast }
 import ./history { Entry }
 import ./leader { Leader, Policy }
 import ./lockstep { Lead, Standing, World }
 import ./model { Job }
 import ./network { Flaws, Network, Traffic }
 import ./node { Disk, Node }
-import ./particle { Particle, Search }
+import ./particle { Particle }
 import ./protocol { Envelope, leader_id }
 import ./script { is_right }
 import ./territories { NodeId }
@@ -29,7 +30,7 @@ pub data Outcome { cloud: List<Particle>, history: List<Entry>, effort: Effort }
 pub data Effort { elapsed: Duration, traffic: Traffic, crashes: Int, restores: Int }
 
 type Cluster {
-  search: Search,
+  forecast: Forecast,
   policy: Policy,
   machines: List<Machine>,
   network: Network,
@@ -43,14 +44,14 @@ type Machine = up(Node) | down(Disk)
 type Event = arrival(Envelope) | tick | boot(NodeId)
 
 // Fails if the leader gives up.
-pub fn run(search: Search, policy: Policy, faults: Faults) -> Outcome {
+pub fn run(forecast: Forecast, policy: Policy, faults: Faults) -> Outcome {
   // Whatever the faults, every particle ends where it would on one machine, and the history is the
   // model's.
   claim if succeeds {
-    Job { search, policy }.ends_with(result.cloud, result.history)
+    Job { forecast, policy }.ends_with(result.cloud, result.history)
   }
 
-  var cluster = Cluster.new(search, policy, faults)
+  var cluster = Cluster.new(forecast, policy, faults)
   loop {
     // Between any two events, every node and every message is as the model says.
     invariant cluster.is_sound() and cluster.is_running()
@@ -60,13 +61,13 @@ pub fn run(search: Search, policy: Policy, faults: Faults) -> Outcome {
   }
 }
 
-fn Cluster.new(search: Search, policy: Policy, faults: Faults) -> Cluster {
-  claim result.job() == Job { search, policy } and result.is_sound() and result.is_running()
+fn Cluster.new(forecast: Forecast, policy: Policy, faults: Faults) -> Cluster {
+  claim result.job() == Job { forecast, policy } and result.is_sound() and result.is_running()
 
   var schedule = Schedule.new(faults.crashes, policy.nodes, random.stream(faults.seed, 1))
-  schedule.add_random(faults.random_crashes, search.steps)
+  schedule.add_random(faults.random_crashes, forecast.steps)
   var cluster = Cluster {
-    search,
+    forecast,
     policy,
     machines: List.filled_by(policy.nodes, id => Machine.down(Disk.new(id))),
     network: Network.new(faults.flaws, random.new(faults.seed)),
@@ -74,7 +75,7 @@ fn Cluster.new(search: Search, policy: Policy, faults: Faults) -> Cluster {
   }
 
   for id in 0..policy.nodes {
-    invariant cluster.job() == Job { search, policy }
+    invariant cluster.job() == Job { forecast, policy }
       and cluster.is_sound()
       and cluster.is_running()
 
@@ -117,7 +118,7 @@ fn Cluster.deliver(edit self, envelope: Envelope) {
   claim @is_sound()
 
   if edit @machines[envelope.to] is :up(receiver) {
-    replies = receiver.receive(@search, envelope)
+    replies = receiver.receive(@forecast, envelope)
     proof survives_arrival(old self, self, envelope, replies)
     @send(replies)
   }
@@ -128,7 +129,7 @@ fn Cluster.tick_leader(edit self) {
   claim if succeeds { @is_sound() }
 
   if edit @machines[leader_id] is :up(head) {
-    orders = head.tick(@search)
+    orders = head.tick(@forecast)
     proof survives_leading(old self, self, leader_id, none, orders)
     @send(orders)
   }
@@ -151,7 +152,7 @@ fn Cluster.boot(edit self, id: NodeId) {
   claim @is_sound() and @is_running()
 
   :down(disk) = @machines[id] else panic("only a machine that's down is booted")
-  (booted, envelopes) = Node.boot(@search, @policy, id, disk)
+  (booted, envelopes) = Node.boot(@forecast, @policy, id, disk)
   @machines[id] = :up(booted)
   proof survives_leading(old self, self, id, none, envelopes)
   @send(envelopes)

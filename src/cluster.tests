@@ -32,13 +32,13 @@ fn Trial.faults(self) -> Faults {
   Faults { flaws, random_crashes: @random_crashes, seed: @seed }
 }
 
-fn whirlpool_search(particles: Few, seed: Int) -> Search {
-  Search { sea: whirlpool(), particles, steps: 14, seed }
+fn whirlpool_forecast(particles: Few, seed: Int) -> Forecast {
+  Forecast { sea: whirlpool(), particles, steps: 14, seed }
 }
 
 // Looks inside the nodes, and compares what they hold with what one machine would.
 fn Cluster.expect_step(self, step: Int) {
-  expected = on_one_machine(@search, step)
+  expected = on_one_machine(@forecast, step)
   entry = (@leader() else panic("the leader has just completed a step")).history()[step]
   expect entry.tally == Tally.of(expected)
 
@@ -59,13 +59,13 @@ fn Cluster.expect_step(self, step: Int) {
 }
 
 // Works out the history from one machine's particles, given only the rectangles that were cut.
-fn expect_history(search: Search, policy: Policy, entries: [Entry]) {
-  var rectangles = history.territories_after([], search.sea.area(), policy.nodes).rectangles
+fn expect_history(forecast: Forecast, policy: Policy, entries: [Entry]) {
+  var rectangles = history.territories_after([], forecast.sea.area(), policy.nodes).rectangles
   for step, entry in entries {
-    afloat = on_one_machine(search, step).filter(drifter => drifter.is_afloat())
+    afloat = on_one_machine(forecast, step).filter(drifter => drifter.is_afloat())
     expect entry.loads == rectangles.map(home => afloat.count(drifter => home.has(drifter.at)))
     if step > 0 {
-      earlier = on_one_machine(search, step - 1)
+      earlier = on_one_machine(forecast, step - 1)
       expect entry.passed == afloat.count(drifter => {
         not rectangles.any(home => home.has(drifter.at) and home.has(earlier[drifter.id].at))
       })
@@ -85,29 +85,29 @@ fn expect_history(search: Search, policy: Policy, entries: [Entry]) {
 }
 
 // Works out which steps rest, and checks that each of the others has a recut just if one is due.
-fn expect_rests(search: Search, policy: Policy, entries: [Entry]) {
+fn expect_rests(forecast: Forecast, policy: Policy, entries: [Entry]) {
   var rests_through = -1
   for step, entry in entries {
-    afloat = on_one_machine(search, step).filter(each => each.is_afloat()).map(each => each.at)
-    due = balance.Recut.plan(search.sea.area(), entry.loads, afloat, policy.threshold)
+    afloat = on_one_machine(forecast, step).filter(each => each.is_afloat()).map(each => each.at)
+    due = balance.Recut.plan(forecast.sea.area(), entry.loads, afloat, policy.threshold)
     expect entry.is_resting() == (step <= rests_through)
     expect entry.recut == if step <= rests_through { none } else { due }
     if entry.recut is not none { rests_through = step + policy.rest }
   }
 }
 
-// Runs a search, and checks it each time that a step is completed.
-fn watched_run(search: Search, policy: Policy, faults: Faults = Faults {}) -> Outcome {
-  var cluster = Cluster.new(search, policy, faults)
+// Runs a forecast, and checks it each time that a step is completed.
+fn watched_run(forecast: Forecast, policy: Policy, faults: Faults = Faults {}) -> Outcome {
+  var cluster = Cluster.new(forecast, policy, faults)
   loop {
     before = cluster.completed()
     cluster.next_event()
     if cluster.completed() == before + 1 { cluster.expect_step(before) }
     if cluster.outcome() is some(outcome) {
-      expect outcome.cloud == on_one_machine(search, search.steps)
-      expect outcome.history.size == search.steps + 1
-      expect_history(search, policy, outcome.history)
-      expect_rests(search, policy, outcome.history)
+      expect outcome.cloud == on_one_machine(forecast, forecast.steps)
+      expect outcome.history.size == forecast.steps + 1
+      expect_history(forecast, policy, outcome.history)
+      expect_rests(forecast, policy, outcome.history)
       return outcome
     }
   }
@@ -115,7 +115,7 @@ fn watched_run(search: Search, policy: Policy, faults: Faults = Faults {}) -> Ou
 
 // Crashes the victims before each of the events that are left, in a copy of the run for each.
 fn expect_survives(take undisturbed: Cluster, victims: [NodeId], downtime: Duration) {
-  expected = watched_run(undisturbed.search, undisturbed.policy)
+  expected = watched_run(undisturbed.forecast, undisturbed.policy)
   expect expected.history[1..].any(entry => entry.recut is not none)
 
   while undisturbed.outcome() is none {
@@ -133,18 +133,18 @@ fn Cluster.time_out(edit self) {
   while @leader()?.round.number == 1 { @next_event() }
   epoch = @leader()?.ledger.epoch
   while @leader()?.ledger.epoch == epoch {
-    if edit @machines[leader_id] is :up(head) { _ = head.tick(@search) }
+    if edit @machines[leader_id] is :up(head) { _ = head.tick(@forecast) }
   }
 }
 
 // Works out the weights from the paths on a sea with no searches, and shares no rule with the code.
 // Returns each particle's last weight, and what each search of each step took.
-fn weigh_by_hand(search: Search) -> (List<Int>, List<List<Int>>) {
-  sea = search.sea
-  unsearched = Search { ..search, sea: Sea { ..sea, searches: [] } }
-  var weights = List.filled(search.particles, 1_000_000), taken = List<List<Int>>()
+fn weigh_by_hand(forecast: Forecast) -> (List<Int>, List<List<Int>>) {
+  sea = forecast.sea
+  unsearched = Forecast { ..forecast, sea: Sea { ..sea, searches: [] } }
+  var weights = List.filled(forecast.particles, 1_000_000), taken = List<List<Int>>()
   var is_made = sea.searches.map(_ => false)
-  for step in 0..=search.steps {
+  for step in 0..=forecast.steps {
     taken.push([])
     for number, sweep in sea.searches {
       if is_made[number] or step * sea.step_s < sweep.hour * 3600 { continue }
@@ -167,11 +167,11 @@ fn weigh_by_hand(search: Search) -> (List<Int>, List<List<Int>>) {
   (weights, taken)
 }
 
-fn expect_weights(search: Search, outcome: Outcome) {
+fn expect_weights(forecast: Forecast, outcome: Outcome) {
   weights = outcome.cloud.map(drifter => Int(drifter.weight))
   taken = outcome.history.map(entry => entry.taken)
-  expect (weights, taken) == weigh_by_hand(search)
-  expect weights.sum() + taken.sum(each => each.sum()) == search.particles * 1_000_000
+  expect (weights, taken) == weigh_by_hand(forecast)
+  expect weights.sum() + taken.sum(each => each.sum()) == forecast.particles * 1_000_000
 }
 
 // Sharing the work, with no faults.
@@ -182,28 +182,28 @@ test "any number of nodes agree with one machine at every step" (
   threshold: u8,
   seed: Int,
 ) {
-  _ = watched_run(whirlpool_search(particles, seed), Policy { nodes, threshold }, Faults { seed })
+  _ = watched_run(whirlpool_forecast(particles, seed), Policy { nodes, threshold }, Faults { seed })
 }
 
-test "the sample search passes particles between nodes, and has all three fates" {
+test "the sample run passes particles between nodes, and has all three fates" {
   history =
-    run(whirlpool_search(60, seed: 1), Policy { nodes: 4, threshold: 20 }, Faults {}).history
+    run(whirlpool_forecast(60, seed: 1), Policy { nodes: 4, threshold: 20 }, Faults {}).history
   expect history[1..].sum(entry => entry.passed) > 60
   tally = history[14].tally
   expect tally.afloat > 0 and tally.beached > 0 and tally.out_of_area > 0
 }
 
-test "a search of no steps is just the release" {
+test "a forecast of no steps is just the release" {
   _ = watched_run(
-    Search { ..whirlpool_search(10, seed: 1), steps: 0 },
+    Forecast { ..whirlpool_forecast(10, seed: 1), steps: 0 },
     Policy { nodes: 3, threshold: 20 },
   )
 }
 
 test "recuts follow the cloud, and a higher threshold means fewer" {
-  search = Search { ..whirlpool_search(1, seed: 1), particles: 400 }
+  forecast = Forecast { ..whirlpool_forecast(1, seed: 1), particles: 400 }
   histories =
-    [10, 60, 300].map(threshold => run(search, Policy { nodes: 4, threshold }, Faults {}).history)
+    [10, 60, 300].map(threshold => run(forecast, Policy { nodes: 4, threshold }, Faults {}).history)
   for entry in histories[0] {
     expect balance.imbalance(entry.recut?.loads.value else entry.loads) <= 10
   }
@@ -215,15 +215,15 @@ test "recuts follow the cloud, and a higher threshold means fewer" {
 // Crashes and a bad network.
 
 test "crashes and a bad network change neither the map nor the history" (trial: Trial) {
-  search = whirlpool_search(25, trial.seed)
+  forecast = whirlpool_forecast(25, trial.seed)
   policy = trial.policy(threshold: 40)
-  outcome = watched_run(search, policy, trial.faults())
-  expect outcome.history == run(search, policy, Faults {}).history
+  outcome = watched_run(forecast, policy, trial.faults())
+  expect outcome.history == run(forecast, policy, Faults {}).history
 }
 
 test "a sound network carries each message once" {
-  search = Search { sea: samples.charted(["."]), particles: 1, steps: 200, seed: 1 }
-  effort = run(search, Policy { nodes: 2, threshold: 100 }, Faults {}).effort
+  forecast = Forecast { sea: samples.charted(["."]), particles: 1, steps: 200, seed: 1 }
+  effort = run(forecast, Policy { nodes: 2, threshold: 100 }, Faults {}).effort
 
   // Each step has two rounds, and there are 21 saves, a first restore and a collect. Each round
   // has an order and a report, and the one particle takes a fetch and a parcel.
@@ -233,29 +233,29 @@ test "a sound network carries each message once" {
 
 test "the leader gives up on a network that loses everything" {
   dead = Faults { flaws: Flaws { loss: 100 } }
-  search = whirlpool_search(5, seed: 1)
-  expect run(search, Policy { nodes: 2, threshold: 20 }, dead) fails leader.GaveUp {}
-  _ = watched_run(search, Policy { nodes: 1, threshold: 20 }, dead)
+  forecast = whirlpool_forecast(5, seed: 1)
+  expect run(forecast, Policy { nodes: 2, threshold: 20 }, dead) fails leader.GaveUp {}
+  _ = watched_run(forecast, Policy { nodes: 1, threshold: 20 }, dead)
 }
 
 test "heavy loss sends the nodes back to saved steps, and they still finish" {
   faults = Faults { flaws: Flaws { loss: each(30, 85) } }
   policy = Policy { nodes: 3, threshold: 20, save_every: 4 }
-  expect watched_run(whirlpool_search(25, seed: 1), policy, faults).effort.restores > 0
+  expect watched_run(whirlpool_forecast(25, seed: 1), policy, faults).effort.restores > 0
 }
 
 test "any nodes may crash at any moment, briefly or for long" {
   victims: List<NodeId> = each([0], [1], [2], [1, 2], [0, 1, 2])
-  search = Search { ..whirlpool_search(20, seed: 1), steps: 4 }
+  forecast = Forecast { ..whirlpool_forecast(20, seed: 1), steps: 4 }
   policy = Policy { nodes: 3, threshold: 10, save_every: 2 }
-  expect_survives(Cluster.new(search, policy, Faults {}), victims, downtime: each(1ms, 900ms))
+  expect_survives(Cluster.new(forecast, policy, Faults {}), victims, downtime: each(1ms, 900ms))
 }
 
 test "no crash is left to the leader's wait, which may be longer than the hour that it allows" {
   victims: List<NodeId> = each([1], [2], [1, 2])
-  search = Search { ..whirlpool_search(20, seed: 1), steps: 4 }
+  forecast = Forecast { ..whirlpool_forecast(20, seed: 1), steps: 4 }
   policy = Policy { nodes: 3, threshold: 10, save_every: 100 }
-  var cluster = Cluster.new(search, policy, Faults {})
+  var cluster = Cluster.new(forecast, policy, Faults {})
   while cluster.completed() < 2 { cluster.next_event() }  // The last save is behind it.
   for _ in 0..14 { cluster.time_out() }  // 400 ms, doubled 14 times, is 109 minutes.
   expect_survives(cluster, victims, downtime: each(1ms, 900ms))
@@ -263,25 +263,25 @@ test "no crash is left to the leader's wait, which may be longer than the hour t
 
 test "a crash in every step, on a lossy network, costs only time" {
   pond = Sea { ..samples.charted(["."]), step_s: 1, turbulence: 5 }
-  search = Search { sea: pond, particles: 30, steps: 300, seed: 1 }
+  forecast = Forecast { sea: pond, particles: 30, steps: 300, seed: 1 }
   policy = Policy { nodes: 3, threshold: 50, save_every: 1000 }
-  crashes = List.filled_by(search.steps, step => Crash { node: 1 + step % 2, step })
-  outcome = run(search, policy, Faults { flaws: Flaws { loss: 30 }, crashes })
-  expect outcome.cloud == on_one_machine(search, search.steps)
-  expect outcome.history == run(search, policy, Faults {}).history
+  crashes = List.filled_by(forecast.steps, step => Crash { node: 1 + step % 2, step })
+  outcome = run(forecast, policy, Faults { flaws: Flaws { loss: 30 }, crashes })
+  expect outcome.cloud == on_one_machine(forecast, forecast.steps)
+  expect outcome.history == run(forecast, policy, Faults {}).history
 }
 
 test "a crash costs only the steps since the last save" {
   faults = Faults { crashes: [Crash { node: each(0, 1), step: 11 }] }
   policy = Policy { nodes: 2, threshold: 20, save_every: 4 }
-  var cluster = Cluster.new(whirlpool_search(20, seed: 1), policy, faults)
+  var cluster = Cluster.new(whirlpool_forecast(20, seed: 1), policy, faults)
   while cluster.leader()?.ledger.epoch != 2 { cluster.next_event() }
   expect cluster.completed() == 9  // the release, and steps 1 to 8
 }
 
 test "a crash of a node that's already down does nothing" {
-  search = whirlpool_search(5, seed: 1)
-  var cluster = Cluster.new(search, Policy { nodes: 2, threshold: 20 }, Faults {})
+  forecast = whirlpool_forecast(5, seed: 1)
+  var cluster = Cluster.new(forecast, Policy { nodes: 2, threshold: 20 }, Faults {})
   cluster.crash(1, downtime: 50ms)
   cluster.crash(1, downtime: 1ms)
   while cluster.machines[1] is :down(_) { cluster.next_event() }
@@ -291,9 +291,9 @@ test "a crash of a node that's already down does nothing" {
 // The network holds a message up for seconds at most. This one never forgets any, and is keenest to
 // replay them to a node that has just lost its memory.
 test "any old message may come again at any time, even just after a crash" (seed: Int) {
-  search = Search { ..whirlpool_search(12, seed), steps: 6 }
+  forecast = Forecast { ..whirlpool_forecast(12, seed), steps: 6 }
   policy = Policy { nodes: 3, threshold: 20, save_every: 2 }
-  var cluster = Cluster.new(search, policy, Faults { seed })
+  var cluster = Cluster.new(forecast, policy, Faults { seed })
   var dice = random.new(seed), past = List<Envelope>(), crashes_left = 4
   while cluster.outcome() is none {
     event = cluster.agenda.next() else panic("there's always another tick")
@@ -314,8 +314,8 @@ test "any old message may come again at any time, even just after a crash" (seed
   }
 
   outcome = cluster.outcome() else panic("it has finished")
-  expect outcome.cloud == on_one_machine(search, search.steps)
-  expect outcome.history == run(search, policy, Faults {}).history
+  expect outcome.cloud == on_one_machine(forecast, forecast.steps)
+  expect outcome.history == run(forecast, policy, Faults {}).history
 }
 
 // Searches and their weights.
@@ -323,20 +323,20 @@ test "any old message may come again at any time, even just after a crash" (seed
 test "each search counts once, whatever the nodes and the faults, and changes only weights" (
   trial: Trial,
 ) {
-  search = Search { ..whirlpool_search(25, trial.seed), sea: searched_whirlpool() }
+  forecast = Forecast { ..whirlpool_forecast(25, trial.seed), sea: searched_whirlpool() }
   policy = trial.policy(threshold: 40)
-  outcome = watched_run(search, policy, trial.faults())
-  expect_weights(search, outcome)
+  outcome = watched_run(forecast, policy, trial.faults())
+  expect_weights(forecast, outcome)
 
-  plain = run(Search { ..search, sea: Sea { ..search.sea, searches: [] } }, policy, Faults {})
+  plain = run(Forecast { ..forecast, sea: Sea { ..forecast.sea, searches: [] } }, policy, Faults {})
   expect outcome.history.map(entry => Entry { ..entry, taken: [] }) == plain.history
   expect outcome.cloud.map(drifter => (drifter.at, drifter.fate))
     == plain.cloud.map(drifter => (drifter.at, drifter.fate))
 }
 
 test "the sample's searches all take some weight, and the last finds particles of every fate" {
-  search = Search { ..whirlpool_search(60, seed: 1), sea: searched_whirlpool() }
-  history = run(search, Policy { nodes: 4, threshold: 20 }, Faults {}).history
+  forecast = Forecast { ..whirlpool_forecast(60, seed: 1), sea: searched_whirlpool() }
+  history = run(forecast, Policy { nodes: 4, threshold: 20 }, Faults {}).history
   expect history.flat_map(entry => entry.taken).map(weight => weight > 0) == [true; 5]
   tally = history[13].tally
   expect tally.afloat > 0 and tally.beached > 0 and tally.out_of_area > 0
@@ -345,23 +345,23 @@ test "the sample's searches all take some weight, and the last finds particles o
 test "weights that searches have worn down to 1 are still one machine's" (nodes: Nodes, seed: Int) {
   sea = searched_whirlpool()
   wearing = List.filled(4, sweep_of((0, 0, 90_000, 90_000), detection: 99, hour: 0))
-  search = Search {
-    ..whirlpool_search(25, seed),
+  forecast = Forecast {
+    ..whirlpool_forecast(25, seed),
     sea: Sea { ..sea, searches: sea.searches + wearing },
   }
 
   faults = Faults { flaws: Flaws { loss: 20 }, random_crashes: 2, seed }
-  outcome = run(search, Policy { nodes, threshold: 40 }, faults)
-  expect_weights(search, outcome)
+  outcome = run(forecast, Policy { nodes, threshold: 40 }, faults)
+  expect_weights(forecast, outcome)
   expect outcome.cloud.all(drifter => drifter.weight <= 1)
 }
 
 test "a crash at any moment neither repeats a search nor skips one" {
   victims: List<NodeId> = each([0], [1], [0, 1, 2])
-  search = Search { sea: searched_whirlpool(), particles: 20, steps: 4, seed: 1 }
+  forecast = Forecast { sea: searched_whirlpool(), particles: 20, steps: 4, seed: 1 }
   policy = Policy { nodes: 3, threshold: 10, save_every: 3 }
-  expect_weights(search, run(search, policy, Faults {}))
-  expect_survives(Cluster.new(search, policy, Faults {}), victims, downtime: 1ms)
+  expect_weights(forecast, run(forecast, policy, Faults {}))
+  expect_survives(Cluster.new(forecast, policy, Faults {}), victims, downtime: 1ms)
 }
 
 // Rests between recuts.
@@ -371,17 +371,17 @@ test "rests keep recuts apart, whatever the nodes and the faults, and change no 
   threshold: u8,
   rest: ShortRest,
 ) {
-  search = Search { ..whirlpool_search(25, trial.seed), sea: searched_whirlpool() }
+  forecast = Forecast { ..whirlpool_forecast(25, trial.seed), sea: searched_whirlpool() }
   policy = trial.policy(threshold, rest)
-  outcome = watched_run(search, policy, trial.faults())
-  expect_weights(search, outcome)
-  expect outcome.history == run(search, policy, Faults {}).history
+  outcome = watched_run(forecast, policy, trial.faults())
+  expect_weights(forecast, outcome)
+  expect outcome.history == run(forecast, policy, Faults {}).history
 }
 
 // Saves come at a recut, within a rest and at its end.
 test "a crash at any moment neither shortens a rest nor lengthens it" {
   victims: List<NodeId> = each([0], [1], [0, 1, 2])
-  search = Search { ..whirlpool_search(20, seed: 1), steps: 5 }
+  forecast = Forecast { ..whirlpool_forecast(20, seed: 1), steps: 5 }
   policy = Policy { nodes: 3, threshold: 10, rest: 3, save_every: each(2, 3) }
-  expect_survives(Cluster.new(search, policy, Faults {}), victims, downtime: 1ms)
+  expect_survives(Cluster.new(forecast, policy, Faults {}), victims, downtime: 1ms)
 }

@@ -1,5 +1,5 @@
-// The search map: how many particles lie in each cell of the grid, and what they weigh. Those on
-// water are afloat, and those on land have beached.
+// The map: how many particles lie in each cell of the grid, and what they weigh. Those on water are
+// afloat, and those on land have beached.
 import ./chances { Chances, percent }
 import ./particle { Particle, full_weight }
 import ./sea { Cell, Sea }

@@ -1,4 +1,4 @@
-// Places are whole centimeters east and north of the search area's south-west corner. Nothing is
+// Places are whole centimeters east and north of the area's south-west corner. Nothing is
 // rounded differently from one node to the next, since there are no floats.
 
 pub const cm_per_meter = 100

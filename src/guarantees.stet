@@ -2,121 +2,128 @@
 // of `cluster.run`, but are worded without the model, so a slip in that can't hide here.
 import ./balance { Rest, is_lighter, is_uneven, loads_in }
 import ./cluster { Faults, run }
+import ./forecast { Forecast }
 import ./geometry { Rectangle }
 import ./history { Entry }
 import ./leader { Policy }
 import ./model { Job, Layout, Move }
-import ./particle { Particle, Search, path, start }
+import ./particle { Particle, path, start }
 import ./sea { Sweep }
 import ./sweeping { takes_what_is_lost, takings }
 import ./territories { bisection }
 
 // Where the particles are after a step, when they're followed one at a time.
-spec fn one_machines(search: Search, step: Int) -> [Particle] {
-  range_list(0, search.particles).map(id => path(search, id, step))
+spec fn one_machines(forecast: Forecast, step: Int) -> [Particle] {
+  range_list(0, forecast.particles).map(id => path(forecast, id, step))
 }
 
-pub proof fn the_cloud_is_one_machines(search: Search, policy: Policy, faults: Faults) {
-  claim if run(search, policy, faults) returns outcome {
-    outcome.cloud == one_machines(search, search.steps)
+pub proof fn the_cloud_is_one_machines(forecast: Forecast, policy: Policy, faults: Faults) {
+  claim if run(forecast, policy, faults) returns outcome {
+    outcome.cloud == one_machines(forecast, forecast.steps)
   }
 }
 
 pub proof fn faults_change_no_history(
-  search: Search,
+  forecast: Forecast,
   policy: Policy,
   faults: Faults,
   others: Faults,
 ) {
-  claim if run(search, policy, faults) returns one and run(search, policy, others) returns other {
+  claim if run(forecast, policy, faults) returns one
+      and run(forecast, policy, others) returns other {
     one.history == other.history
   }
 }
 
-pub proof fn every_step_is_sound(search: Search, policy: Policy, faults: Faults, step: Int) {
-  require 0 <= step <= search.steps
-  claim if run(search, policy, faults) returns outcome {
-    outcome.history.size == search.steps + 1
-      and counts_each_once(outcome.history[step], one_machines(search, step), search.particles)
-      and recuts_with_cause(outcome.history[step], one_machines(search, step), policy)
+pub proof fn every_step_is_sound(forecast: Forecast, policy: Policy, faults: Faults, step: Int) {
+  require 0 <= step <= forecast.steps
+  claim if run(forecast, policy, faults) returns outcome {
+    outcome.history.size == forecast.steps + 1
+      and counts_each_once(outcome.history[step], one_machines(forecast, step), forecast.particles)
+      and recuts_with_cause(outcome.history[step], one_machines(forecast, step), policy)
   }
 
-  if run(search, policy, faults) returns outcome {
-    job = Job { search, policy }
+  if run(forecast, policy, faults) returns outcome {
+    job = Job { forecast, policy }
     entry_is_sound(job, step, outcome.history[step])
   }
 }
 
-pub proof fn nothing_beaches_in_the_release(search: Search, policy: Policy, faults: Faults) {
-  claim if run(search, policy, faults) returns outcome { outcome.history[0].tally.beached == 0 }
+pub proof fn nothing_beaches_in_the_release(forecast: Forecast, policy: Policy, faults: Faults) {
+  claim if run(forecast, policy, faults) returns outcome { outcome.history[0].tally.beached == 0 }
 
-  every_step_is_sound(search, policy, faults, 0)
+  every_step_is_sound(forecast, policy, faults, 0)
 }
 
 // At each step, every sweep that's due takes its share of each of one machine's particles, once.
-pub proof fn each_sweep_counts_once(search: Search, policy: Policy, faults: Faults, step: Int) {
-  require 0 <= step <= search.steps
-  claim if run(search, policy, faults) returns outcome {
-    outcome.history[step].taken == takings(before_sweeps(search, step), search.sea.due_in(step))
+pub proof fn each_sweep_counts_once(forecast: Forecast, policy: Policy, faults: Faults, step: Int) {
+  require 0 <= step <= forecast.steps
+  claim if run(forecast, policy, faults) returns outcome {
+    outcome.history[step].taken == takings(before_sweeps(forecast, step), forecast.sea.due_in(step))
   }
 
-  if run(search, policy, faults) returns outcome {
-    job = Job { search, policy }
+  if run(forecast, policy, faults) returns outcome {
+    job = Job { forecast, policy }
     takes_as_one_machine(job, step, outcome.history[step])
   }
 }
 
-pub proof fn no_weight_is_lost(search: Search, policy: Policy, faults: Faults) {
-  claim if run(search, policy, faults) returns outcome {
+pub proof fn no_weight_is_lost(forecast: Forecast, policy: Policy, faults: Faults) {
+  claim if run(forecast, policy, faults) returns outcome {
     outcome.history.sum(entry => entry.taken.sum()) + outcome.cloud.sum(each => each.weight)
-      == search.particles * 1_000_000
+      == forecast.particles * 1_000_000
   }
 
-  if run(search, policy, faults) returns outcome {
-    job = Job { search, policy }
+  if run(forecast, policy, faults) returns outcome {
+    job = Job { forecast, policy }
     weights_add_up(job, outcome.history)
   }
 }
 
 // However many searches there are, if each could have missed the raft, any particle may still be
 // it.
-pub proof fn only_sure_sweeps_rule_out(search: Search, policy: Policy, faults: Faults, id: Int) {
-  require can_all_miss(search.sea.searches), 0 <= id < search.particles
-  claim if run(search, policy, faults) returns outcome { outcome.cloud[id].weight > 0 }
+pub proof fn only_sure_sweeps_rule_out(
+  forecast: Forecast,
+  policy: Policy,
+  faults: Faults,
+  id: Int,
+) {
+  require can_all_miss(forecast.sea.searches), 0 <= id < forecast.particles
+  claim if run(forecast, policy, faults) returns outcome { outcome.cloud[id].weight > 0 }
 
-  keeps_some_weight(search, id, search.steps)
+  keeps_some_weight(forecast, id, forecast.steps)
 }
 
 pub proof fn recuts_are_a_rest_apart(
-  search: Search,
+  forecast: Forecast,
   policy: Policy,
   faults: Faults,
   earlier: Int,
   later: Int,
 ) {
-  require 0 <= earlier < later <= search.steps
-  claim if run(search, policy, faults) returns outcome {
+  require 0 <= earlier < later <= forecast.steps
+  claim if run(forecast, policy, faults) returns outcome {
     outcome.history[earlier].recut is none
       or outcome.history[later].recut is none
       or later - earlier - 1 >= policy.rest
   }
 
-  rests_follow_recuts(search, policy, faults, later)
+  rests_follow_recuts(forecast, policy, faults, later)
 }
 
 // A step rests just if it's among the first so many after a recut. It has a recut just if it
 // doesn't rest and its own loads call for one, so none is put off for longer than the rest.
-pub proof fn rests_follow_recuts(search: Search, policy: Policy, faults: Faults, step: Int) {
-  require 0 <= step <= search.steps
-  claim if run(search, policy, faults) returns outcome {
+pub proof fn rests_follow_recuts(forecast: Forecast, policy: Policy, faults: Faults, step: Int) {
+  require 0 <= step <= forecast.steps
+  claim if run(forecast, policy, faults) returns outcome {
     entry = outcome.history[step]
     entry.is_resting() == is_soon_after_recut(outcome.history, step, policy.rest)
       and (entry.recut is not none)
-        == (not entry.is_resting() and is_due(search, policy, step, entry.loads))
+        == (not entry.is_resting() and is_due(forecast, policy, step, entry.loads))
   }
 
-  if run(search, policy, faults) returns outcome {
-    job = Job { search, policy }
+  if run(forecast, policy, faults) returns outcome {
+    job = Job { forecast, policy }
     finds_last_recut(job, outcome.history, step)
     recuts_when_due(job, step, outcome.history[step])
   }
@@ -124,43 +131,44 @@ pub proof fn rests_follow_recuts(search: Search, policy: Policy, faults: Faults,
 
 // The cloud and what the sweeps took are all that the map, the chances and the boxes are made from.
 pub proof fn rests_change_no_result(
-  search: Search,
+  forecast: Forecast,
   policy: Policy,
   faults: Faults,
   rest: Rest,
   step: Int,
 ) {
-  require 0 <= step <= search.steps
+  require 0 <= step <= forecast.steps
 
   spec rested = Policy { ..policy, rest }
-  claim if run(search, policy, faults) returns one and run(search, rested, faults) returns other {
+  claim if run(forecast, policy, faults) returns one
+      and run(forecast, rested, faults) returns other {
     one.cloud == other.cloud and one.history[step].taken == other.history[step].taken
   }
 
-  each_sweep_counts_once(search, policy, faults, step)
-  each_sweep_counts_once(search, rested, faults, step)
+  each_sweep_counts_once(forecast, policy, faults, step)
+  each_sweep_counts_once(forecast, rested, faults, step)
 }
 
 // But for its weight, a particle is always just as it would be if no sweep were ever made.
-pub proof fn sweeps_move_nothing(search: Search, id: Int, step: Int) {
+pub proof fn sweeps_move_nothing(forecast: Forecast, id: Int, step: Int) {
   decreases step
-  claim path(search, id, step).is_like(never_swept(search, id, step))
+  claim path(forecast, id, step).is_like(never_swept(forecast, id, step))
 
   if step <= 0 { return }
-  sweeps_move_nothing(search, id, step - 1)
-  path(search, id, step - 1).drifts_like(never_swept(search, id, step - 1), search)
+  sweeps_move_nothing(forecast, id, step - 1)
+  path(forecast, id, step - 1).drifts_like(never_swept(forecast, id, step - 1), forecast)
 }
 
-spec fn never_swept(search: Search, id: Int, steps: Int) -> Particle {
+spec fn never_swept(forecast: Forecast, id: Int, steps: Int) -> Particle {
   decreases steps
 
-  if steps > 0 { never_swept(search, id, steps - 1).later(search) } else { start(search, id) }
+  if steps > 0 { never_swept(forecast, id, steps - 1).later(forecast) } else { start(forecast, id) }
 }
 
 // One machine's particles, once they've moved in a step.
-spec fn before_sweeps(search: Search, step: Int) -> [Particle] {
-  range_list(0, search.particles).map(id => {
-    if step > 0 { path(search, id, step - 1).later(search) } else { start(search, id) }
+spec fn before_sweeps(forecast: Forecast, step: Int) -> [Particle] {
+  range_list(0, forecast.particles).map(id => {
+    if step > 0 { path(forecast, id, step - 1).later(forecast) } else { start(forecast, id) }
   })
 }
 
@@ -196,16 +204,16 @@ spec fn is_soon_after_recut(entries: [Entry], step: Int, rest: Int) -> Bool {
 }
 
 // The loads exceed the threshold, and a cut of this step's particles would lighten the busiest.
-spec fn is_due(search: Search, policy: Policy, step: Int, loads: [Int]) -> Bool {
-  afloat = one_machines(search, step).filter(each => each.fate == :afloat).map(each => each.at)
-  cut = bisection(search.sea.area(), policy.nodes, afloat)
+spec fn is_due(forecast: Forecast, policy: Policy, step: Int, loads: [Int]) -> Bool {
+  afloat = one_machines(forecast, step).filter(each => each.fate == :afloat).map(each => each.at)
+  cut = bisection(forecast.sea.area(), policy.nodes, afloat)
   is_uneven(loads, policy.threshold) and is_lighter(loads_in(cut, afloat), loads)
 }
 
 proof fn entry_is_sound(job: Job, step: Int, entry: Entry) {
   require step >= 0, job.has_entry(step, entry)
-  claim counts_each_once(entry, one_machines(job.search, step), job.search.particles)
-  claim recuts_with_cause(entry, one_machines(job.search, step), job.policy)
+  claim counts_each_once(entry, one_machines(job.forecast, step), job.forecast.particles)
+  claim recuts_with_cause(entry, one_machines(job.forecast, step), job.policy)
 
   moved = job.moved(step)
   job.keeps_to_paths(step)
@@ -213,10 +221,10 @@ proof fn entry_is_sound(job: Job, step: Int, entry: Entry) {
   fates_add_up(moved.particles())
   job.recuts_in_place(moved)
   unfold job.calls_for_recut(moved)
-  prove moved.particles() == one_machines(job.search, step)
+  prove moved.particles() == one_machines(job.forecast, step)
   prove every node, home in job.recut(moved).rectangles {
     job.recut(moved).loads()[node]
-      == one_machines(job.search, step).count(each => each.fate == :afloat and home.has(each.at))
+      == one_machines(job.forecast, step).count(each => each.fate == :afloat and home.has(each.at))
   } by {
     counts_within(moved.moves, home)
   }
@@ -237,43 +245,43 @@ proof fn fates_add_up(particles: [Particle]) {
 
 proof fn takes_as_one_machine(job: Job, step: Int, entry: Entry) {
   require step >= 0, job.has_entry(step, entry)
-  claim entry.taken == takings(before_sweeps(job.search, step), job.search.sea.due_in(step))
+  claim entry.taken == takings(before_sweeps(job.forecast, step), job.forecast.sea.due_in(step))
 
   unfold job.has_entry(step, entry)
   if step > 0 { job.keeps_to_paths(step - 1) }
-  prove job.moved(step).moves.map(move => move.unswept) == before_sweeps(job.search, step)
+  prove job.moved(step).moves.map(move => move.unswept) == before_sweeps(job.forecast, step)
 }
 
 proof fn weights_add_up(job: Job, entries: [Entry]) {
   require job.has_history(entries), entries.size > 0
   decreases entries.size
   claim entries.sum(entry => entry.taken.sum())
-      + one_machines(job.search, entries.size - 1).sum(each => each.weight)
-    == job.search.particles * 1_000_000
+      + one_machines(job.forecast, entries.size - 1).sum(each => each.weight)
+    == job.forecast.particles * 1_000_000
 
   step = entries.size - 1
-  moved = before_sweeps(job.search, step)
-  sweeps = job.search.sea.due_in(step)
+  moved = before_sweeps(job.forecast, step)
+  sweeps = job.forecast.sea.due_in(step)
   takes_as_one_machine(job, step, entries[step])
   takes_what_is_lost(moved, sweeps)
-  prove one_machines(job.search, step) == moved.map(each => each.swept_by(sweeps))
+  prove one_machines(job.forecast, step) == moved.map(each => each.swept_by(sweeps))
   if step > 0 {
     weights_add_up(job, entries[..step])
     prove moved.sum(each => each.weight)
-      == one_machines(job.search, step - 1).sum(each => each.weight)
+      == one_machines(job.forecast, step - 1).sum(each => each.weight)
   } else {
-    prove moved.sum(each => each.weight) == job.search.particles * 1_000_000
+    prove moved.sum(each => each.weight) == job.forecast.particles * 1_000_000
   }
 }
 
-proof fn keeps_some_weight(search: Search, id: Int, step: Int) {
-  require can_all_miss(search.sea.searches), step >= 0
+proof fn keeps_some_weight(forecast: Forecast, id: Int, step: Int) {
+  require can_all_miss(forecast.sea.searches), step >= 0
   decreases step
-  claim path(search, id, step).weight > 0
+  claim path(forecast, id, step).weight > 0
 
-  if step > 0 { keeps_some_weight(search, id, step - 1) }
-  moved = if step > 0 { path(search, id, step - 1).later(search) } else { start(search, id) }
-  outlasts(moved, search.sea.due_in(step))
+  if step > 0 { keeps_some_weight(forecast, id, step - 1) }
+  moved = if step > 0 { path(forecast, id, step - 1).later(forecast) } else { start(forecast, id) }
+  outlasts(moved, forecast.sea.due_in(step))
 }
 
 proof fn outlasts(drifter: Particle, sweeps: [Sweep]) {
@@ -304,14 +312,14 @@ proof fn finds_last_recut(job: Job, entries: [Entry], step: Int) {
 proof fn recuts_when_due(job: Job, step: Int, entry: Entry) {
   require step >= 0, job.has_entry(step, entry)
   claim (entry.recut is not none)
-    == (not entry.is_resting() and is_due(job.search, job.policy, step, entry.loads))
+    == (not entry.is_resting() and is_due(job.forecast, job.policy, step, entry.loads))
 
   moved = job.moved(step)
   job.keeps_to_paths(step)
   job.recuts_in_place(moved)
   locates_afloat(moved.moves)
   unfold job.has_entry(step, entry)
-  prove moved.particles() == one_machines(job.search, step)
+  prove moved.particles() == one_machines(job.forecast, step)
 }
 
 proof fn locates_afloat(moves: [Move]) {

@@ -1,12 +1,13 @@
-// The rules by which node 0 leads the others through the search, one round at a time.
+// The rules by which node 0 leads the others through the forecast, one round at a time.
 part proofs/leader
 
 import ./balance { Recut, Rest, Threshold, loads_in }
+import ./forecast { Forecast }
 import ./geometry { Point }
 import ./history { Entry, last_cut, rectangles_after }
 import ./lockstep { Lead, relies_on }
 import ./model { Job, Layout, Move, adds_up, pools, totals_up }
-import ./particle { Particle, Search }
+import ./particle { Particle }
 import ./protocol { Census, Envelope, Order, Report, Round, leader_id }
 import ./quantities { Count }
 import ./script {
@@ -118,8 +119,8 @@ pub spec fn Leader.is_right(self) -> Bool {
     and if @cloud is some(cloud) { @job.ends_with(cloud, @entries()) }
 }
 
-pub spec fn Leader.is_leading(self, search: Search) -> Bool {
-  @job.search == search and @is_right() and @cloud is none
+pub spec fn Leader.is_leading(self, forecast: Forecast) -> Bool {
+  @job.forecast == forecast and @is_right() and @cloud is none
 }
 
 pub spec fn Leader.lead(self) -> Lead {
@@ -134,7 +135,7 @@ pub spec fn Leader.rightly_sends(self, envelopes: [Envelope]) -> Bool {
 }
 
 // Begins a new epoch from the last saved step, or from the start if there's none.
-pub fn Leader.restore(edit self, search: Search) -> List<Envelope> {
+pub fn Leader.restore(edit self, forecast: Forecast) -> List<Envelope> {
   claim @ledger.epoch == old @ledger.epoch + 1 and @round.epoch == @ledger.epoch
   claim @ledger.history == old @ledger.history and @entries() == @ledger.history
 
@@ -148,7 +149,7 @@ pub fn Leader.restore(edit self, search: Search) -> List<Envelope> {
   }
 
   // A right ledger is all that it needs.
-  spec is_sound = old @job == Job { search, policy: old @policy }
+  spec is_sound = old @job == Job { forecast, policy: old @policy }
     and (old @ledger).is_right(old @job)
     and old @cloud is none
   claim if is_sound { @rightly_sends(result) }
@@ -157,14 +158,14 @@ pub fn Leader.restore(edit self, search: Search) -> List<Envelope> {
   @ledger.epoch += 1
   @round = Round { epoch: @ledger.epoch, resumed: @ledger.history.size, number: 0 }
   @unsaved.clear()
-  territories = @ledger.territories else Territories.cut(search.sea.area(), @policy.nodes, [])
+  territories = @ledger.territories else Territories.cut(forecast.sea.area(), @policy.nodes, [])
   proof if is_sound { finds_territories(@job, @ledger.history) }
   @tell_all(:restoring, :restore(completed: @completed(), territories))
 }
 
 pub fn Leader.on_report(
   edit self,
-  search: Search,
+  forecast: Forecast,
   from: NodeId,
   round: Round,
   take report: Report,
@@ -180,8 +181,8 @@ pub fn Leader.on_report(
   // Until then, no node is told to drop the one before.
   claim @keeps_last_save(result)
 
-  spec is_sound =
-    (old self).is_leading(search) and is_right_report(layout_in(old @job, round), from, old report)
+  spec is_sound = (old self).is_leading(forecast)
+    and is_right_report(layout_in(old @job, round), from, old report)
   spec heard = if round == old @round and old report is not :crashed { some(from) } else { none }
   claim if is_sound {
     @rightly_sends(result) and (old self).lead().may_become(@lead(), @job, heard)
@@ -190,7 +191,7 @@ pub fn Leader.on_report(
   if round != @round { return [] }
 
   // Even a node that has reported may have lost what others still have to fetch.
-  if report is :crashed { return @restore(search) }
+  if report is :crashed { return @restore(forecast) }
   if @reports.has(from) { return [] }
 
   @reports[from] = report
@@ -198,7 +199,7 @@ pub fn Leader.on_report(
 
   reports = List.filled_by(@policy.nodes, id => @reports.get(id) else panic("all have reported"))
   proof keeps_to_model(@job, @round)
-  @finish_round(search, reports)
+  @finish_round(forecast, reports)
 }
 
 spec fn Leader.keeps_last_save(self, envelopes: [Envelope]) -> Bool {
@@ -207,8 +208,8 @@ spec fn Leader.keeps_last_save(self, envelopes: [Envelope]) -> Bool {
   }
 }
 
-pub fn Leader.on_tick(edit self, search: Search) -> List<Envelope> {
-  claim if (old self).is_leading(search) and succeeds {
+pub fn Leader.on_tick(edit self, forecast: Forecast) -> List<Envelope> {
+  claim if (old self).is_leading(forecast) and succeeds {
     @rightly_sends(result) and (old self).lead().may_become(@lead(), @job, none)
   }
 
@@ -218,23 +219,23 @@ pub fn Leader.on_tick(edit self, search: Search) -> List<Envelope> {
   // It waits longer each time, or a bad network could keep it from ever reaching the next save.
   if @ticks > @patience and @phase is not :restoring {
     @patience *= 2
-    return @restore(search)
+    return @restore(forecast)
   }
 
   // The first tick may come just after the round began.
   if @ticks == 1 { [] } else { @unanswered() }
 }
 
-fn Leader.finish_round(edit self, search: Search, reports: [Report]) -> List<Envelope> {
-  spec is_sound =
-    (old self).is_leading(search) and are_right(old @job, layout_in(old @job, old @round), reports)
+fn Leader.finish_round(edit self, forecast: Forecast, reports: [Report]) -> List<Envelope> {
+  spec is_sound = (old self).is_leading(forecast)
+    and are_right(old @job, layout_in(old @job, old @round), reports)
   claim if is_sound { @rightly_sends(result) and @has_gone_on_from(old self) }
   claim @keeps_last_save(result)
 
   proof if is_sound { draws_conclusions(self, reports) }
   spec layout = layout_in(@job, @round)
   match @phase {
-    :restoring => @next_step(search)
+    :restoring => @next_step(forecast)
     :moving => {
       proof if is_sound { weighs_all(@job, layout, reports) }
       @begin(:gathering(total_taken(reports)), gather_orders(reports))
@@ -250,8 +251,8 @@ fn Leader.finish_round(edit self, search: Search, reports: [Report]) -> List<Env
 
       // A recut that's put off needs no record. If the loads still call for it after the rest, it's
       // made then like any other, and if they don't, it mustn't be.
-      if entry.is_resting() { return @complete(search, entry) }
-      if not balance.exceeds(entry.loads, @policy.threshold) { return @complete(search, entry) }
+      if entry.is_resting() { return @complete(forecast, entry) }
+      if not balance.exceeds(entry.loads, @policy.threshold) { return @complete(forecast, entry) }
       @tell_all(:surveying(entry), :survey)
     }
     :surveying(entry) => {
@@ -263,8 +264,8 @@ fn Leader.finish_round(edit self, search: Search, reports: [Report]) -> List<Env
         unfold @job.calls_for_recut(layout)
       }
 
-      recut = Recut.plan(search.sea.area(), entry.loads, afloat, @policy.threshold)
-        else return @complete(search, entry)
+      recut = Recut.plan(forecast.sea.area(), entry.loads, afloat, @policy.threshold)
+        else return @complete(forecast, entry)
       @tell_all(:adopting(Entry { ..entry, recut }), :adopt(recut))
     }
     :adopting(entry) => {
@@ -279,39 +280,39 @@ fn Leader.finish_round(edit self, search: Search, reports: [Report]) -> List<Env
       }
 
       if after.tally != entry.tally { panic("a recut lost or gained particles") }
-      @complete(search, Entry { ..entry, moved: after.passed })
+      @complete(forecast, Entry { ..entry, moved: after.passed })
     }
     :saving => {
       @ledger.record(@unsaved)
       @unsaved.clear()
       @patience = max(@patience / 2, least_patience)
-      @next_step(search)
+      @next_step(forecast)
     }
     :collecting => {
       proof if is_sound { ends_rightly(@job, @entries(), reports) }
-      @cloud = whole_cloud(search, reports)
+      @cloud = whole_cloud(forecast, reports)
       []
     }
   }
 }
 
-fn Leader.complete(edit self, search: Search, take entry: Entry) -> List<Envelope> {
-  claim if (old self).can_complete(search, entry) { @rightly_sends(result) }
+fn Leader.complete(edit self, forecast: Forecast, take entry: Entry) -> List<Envelope> {
+  claim if (old self).can_complete(forecast, entry) { @rightly_sends(result) }
   claim @keeps_last_save(result) and @round.follows(old @round) and @reports.size == 0
 
-  if entry.tally.total() != search.particles { panic("a step lost or gained particles") }
+  if entry.tally.total() != forecast.particles { panic("a step lost or gained particles") }
   step = @completed()
   @unsaved.push(entry)
-  if step % @policy.save_every != 0 { return @next_step(search) }
+  if step % @policy.save_every != 0 { return @next_step(forecast) }
   @tell_all(:saving, :save(completed: @completed(), keep: @ledger.history.size))
 }
 
-fn Leader.next_step(edit self, search: Search) -> List<Envelope> {
-  claim if (old self).can_go_on(search) { @rightly_sends(result) }
+fn Leader.next_step(edit self, forecast: Forecast) -> List<Envelope> {
+  claim if (old self).can_go_on(forecast) { @rightly_sends(result) }
   claim @keeps_last_save(result) and @round.follows(old @round) and @reports.size == 0
 
-  if @completed() > search.steps { return @tell_all(:collecting, :collect) }
-  sweeps = search.sea.sweeps_in(@completed())
+  if @completed() > forecast.steps { return @tell_all(:collecting, :collect) }
+  sweeps = forecast.sea.sweeps_in(@completed())
   @tell_all(:moving, if @completed() == 0 { :release(sweeps) } else { :advance(sweeps) })
 }
 
@@ -424,10 +425,10 @@ fn positions(reports: [Report]) -> List<Point> {
 
 // Since no code can put a particle off its path, a cloud that passes the test here is the one that
 // a single machine would have.
-fn whole_cloud(search: Search, reports: [Report]) -> List<Particle> {
-  claim result.size == search.particles
+fn whole_cloud(forecast: Forecast, reports: [Report]) -> List<Particle> {
+  claim result.size == forecast.particles
   claim every id, each in result {
-    each.id == id and (each.fate != :afloat or each.age == search.steps)
+    each.id == id and (each.fate != :afloat or each.age == forecast.steps)
   }
 
   claim every report in reports { report is :particles(_) }
@@ -440,20 +441,20 @@ fn whole_cloud(search: Search, reports: [Report]) -> List<Particle> {
   }
 
   cloud.sort_by_int(each => each.id)
-  if not is_whole(search, cloud) { panic("a particle was lost, repeated or left behind") }
+  if not is_whole(forecast, cloud) { panic("a particle was lost, repeated or left behind") }
   cloud
 }
 
-fn is_whole(search: Search, cloud: [Particle]) -> Bool {
+fn is_whole(forecast: Forecast, cloud: [Particle]) -> Bool {
   for id, each in cloud {
     is_up_to_date = if each.is_afloat() {
-      each.age == search.steps
+      each.age == forecast.steps
     } else {
-      each.age <= search.steps
+      each.age <= forecast.steps
     }
 
     if each.id != id or not is_up_to_date { return false }
   }
 
-  cloud.size == search.particles
+  cloud.size == forecast.particles
 }

@@ -2,14 +2,14 @@
 import ./samples { charted }
 import ./tally { Tally }
 
-fn pond() -> Search {
-  Search { sea: charted(["."]), particles: 2, steps: 9, seed: 1 }
+fn pond() -> Forecast {
+  Forecast { sea: charted(["."]), particles: 2, steps: 9, seed: 1 }
 }
 
 // A leader of two nodes that has just started, and told them to restore.
 fn started() -> Leader {
   policy = Policy { nodes: 2, threshold: 100 }
-  var head = Leader.new(proof_only(Job { search: pond(), policy }), policy, Ledger.new())
+  var head = Leader.new(proof_only(Job { forecast: pond(), policy }), policy, Ledger.new())
   _ = head.restore(pond())
   head
 }

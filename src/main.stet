@@ -1,4 +1,4 @@
-// The command: it reads a sea, runs the search and writes the results.
+// The command: it reads a sea, runs the forecast and writes the results.
 import cli
 import io
 import json
@@ -8,9 +8,9 @@ import ./chances { Chances }
 import ./cluster { Faults, Outcome }
 import ./crashes { Crash, CrashCount }
 import ./density { Density }
+import ./forecast { Forecast }
 import ./leader { Policy }
 import ./network { Flaws, Percent }
-import ./particle { Search }
 import ./picture
 import ./printout
 import ./quantities { Count, Steps }
@@ -47,8 +47,8 @@ const gave_up: u8 = 1
 const bad_input: u8 = 2
 const lost_output: u8 = 3
 
-fn Options.search(self, take sea: Sea) -> Search {
-  Search { sea, particles: @particles, steps: @steps, seed: @seed }
+fn Options.forecast(self, take sea: Sea) -> Forecast {
+  Forecast { sea, particles: @particles, steps: @steps, seed: @seed }
 }
 
 fn Options.policy(self) -> Policy {
@@ -60,12 +60,12 @@ fn Options.faults(self) -> Faults {
   Faults { flaws, crashes: @crash, random_crashes: @crashes, seed: @fault_seed }
 }
 
-fn write_results(search: Search, outcome: Outcome, shapes: [Shape], out: cli.File?) {
-  sea = search.sea
+fn write_results(forecast: Forecast, outcome: Outcome, shapes: [Shape], out: cli.File?) {
+  sea = forecast.sea
   density = Density.of(sea, outcome.cloud)
   is_weighed = not sea.searches.is_empty() or not shapes.is_empty()
   odds: Chances? = if is_weighed {
-    Chances.of(search, outcome.cloud, outcome.history, boxes.propose(density.weights(), shapes))
+    Chances.of(forecast, outcome.cloud, outcome.history, boxes.propose(density.weights(), shapes))
   } else {
     none
   }
@@ -95,15 +95,15 @@ pub fn main() -> u8 {
     return io.report(bad_input, "drift: --box {shape} doesn't fit in the grid, which is {grid}")
   }
 
-  search = options.search(sea)
-  outcome = cluster.run(search, options.policy(), options.faults()) catch _ {
+  forecast = options.forecast(sea)
+  outcome = cluster.run(forecast, options.policy(), options.faults()) catch _ {
     return io.report(
       gave_up,
       "drift: gave up, after a simulated hour in which a node didn't answer",
     )
   }
 
-  write_results(search, outcome, options.box, options.out) catch e {
+  write_results(forecast, outcome, options.box, options.out) catch e {
     return io.report(lost_output, "drift: {e}")
   }
 

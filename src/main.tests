@@ -69,7 +69,7 @@ test "a sighting on the grid's east edge is outside it" with scenarios {
     == CommandResult { exit_code: 2, stderr: "drift: sea.json: last_seen is outside the grid\n" }
 }
 
-test "a search that can't finish exits with 1, and prints no map" with scenarios {
+test "a run that can't finish exits with 1, and prints no map" with scenarios {
   (sea, size) = each((creek(), "--particles 1"), (channel(columns: 3), "--particles 3 --steps 1"))
   expect drift(sea, "sea.json {size} --nodes 2 --loss 100").result == CommandResult {
     exit_code: 1,
@@ -110,8 +110,8 @@ test "--out saves the map and the workloads as CSV" with scenarios {
 }
 
 // No two options have the same value, and none has its default.
-test "every option reaches the search, and every number reaches its own column" with scenarios {
-  search = Search { sea: whirlpool(), particles: 60, steps: 14, seed: 7 }
+test "every option reaches the run, and every number reaches its own column" with scenarios {
+  forecast = Forecast { sea: whirlpool(), particles: 60, steps: 14, seed: 7 }
   faults = Faults {
     flaws: Flaws { loss: 5, repeats: 30, late: 8 },
     crashes: [Crash { node: 1, step: 9 }],
@@ -119,7 +119,8 @@ test "every option reaches the search, and every number reaches its own column" 
     seed: 11,
   }
 
-  outcome = cluster.run(search, Policy { nodes: 3, threshold: 20, rest: 1, save_every: 4 }, faults)
+  outcome =
+    cluster.run(forecast, Policy { nodes: 3, threshold: 20, rest: 1, save_every: 4 }, faults)
   expect outcome.history.any(entry => entry.moved > 0 and entry.moved != entry.passed)
   expect outcome.history.any(entry => entry.tally.beached != entry.tally.out_of_area)
 
@@ -128,7 +129,10 @@ test "every option reaches the search, and every number reaches its own column" 
   troubles = "--loss 5 --repeats 30 --late 8 --crash 1@9 --crashes 2 --fault-seed 11"
   finished = drift(whirlpool(), "sea.json {paths} {sharing} {troubles} --out saved")
   expect finished.result == CommandResult {
-    stdout: printout.results(outcome.history, Density.of(search.sea, on_one_machine(search, 14))),
+    stdout: printout.results(
+      outcome.history,
+      Density.of(forecast.sea, on_one_machine(forecast, 14)),
+    ),
     stderr: "{printout.effort(outcome.effort)}\n",
   }
 

@@ -1,18 +1,19 @@
-// What a search should come to, worked out with no messages, timers or disks. Only claims use it.
+// What a forecast should come to, worked out with no messages, timers or disks. Only claims use it.
 part proofs/model
 
 import ./balance { Recut, is_lighter, is_uneven, loads_in }
+import ./forecast { Forecast }
 import ./geometry { Point, Rectangle }
 import ./history { Entry }
 import ./leader { Policy }
-import ./particle { Particle, Search, path, start }
+import ./particle { Particle, path, start }
 import ./sea { Sweep }
 import ./sweeping { takings }
 import ./tally { Tally }
 import ./territories { bisection, tile }
 
 // All that decides the map and the history. Faults are no part of it.
-pub spec data Job { search: Search, policy: Policy }
+pub spec data Job { forecast: Forecast, policy: Policy }
 
 // The territories, and every particle in order of id, after a step and its sweeps or a recut.
 pub spec data Layout {
@@ -40,7 +41,7 @@ pub spec fn Job.after(self, completed: Int) -> Layout {
   decreases completed
 
   if completed <= 0 {
-    return Layout { rectangles: bisection(@search.sea.area(), @policy.nodes, []), moves: [] }
+    return Layout { rectangles: bisection(@forecast.sea.area(), @policy.nodes, []), moves: [] }
   }
 
   moved = @advanced(@after(completed - 1), completed - 1)
@@ -53,15 +54,15 @@ pub spec fn Job.moved(self, step: Int) -> Layout { @advanced(@after(step), step)
 spec fn Job.advanced(self, before: Layout, step: Int) -> Layout {
   opaque
 
-  claim result.sweeps == @search.sea.due_in(step)
+  claim result.sweeps == @forecast.sea.due_in(step)
 
   rectangles = before.rectangles
-  sweeps = @search.sea.due_in(step)
+  sweeps = @forecast.sea.due_in(step)
   moves = if step <= 0 {
-    range_list(0, @search.particles)
-      .map(id => hand_over(rectangles, start(@search, id), sweeps, id % @policy.nodes))
+    range_list(0, @forecast.particles)
+      .map(id => hand_over(rectangles, start(@forecast, id), sweeps, id % @policy.nodes))
   } else {
-    before.moves.map(move => hand_over(rectangles, move.particle.later(@search), sweeps, move.to))
+    before.moves.map(move => hand_over(rectangles, move.particle.later(@forecast), sweeps, move.to))
   }
 
   since_recut = if before.since_recut is some(steps) { some(steps + 1) } else { none }
@@ -89,7 +90,7 @@ pub spec fn Job.recut(self, moved: Layout) -> Layout {
 
   claim result.sweeps == []
 
-  rectangles = bisection(@search.sea.area(), @policy.nodes, moved.afloat())
+  rectangles = bisection(@forecast.sea.area(), @policy.nodes, moved.afloat())
   Layout {
     rectangles,
     moves: moved.moves.map(move => hand_over(rectangles, move.particle, [], move.to)),
@@ -132,19 +133,19 @@ pub spec fn Layout.loads(self) -> [Int] { loads_in(@rectangles, @afloat()) }
 
 pub spec fn Layout.passed(self) -> Int { @moves.count(move => move.from != move.to) }
 
-// Whether a search may end with this cloud and this history.
+// Whether a run may end with this cloud and this history.
 pub spec fn Job.ends_with(self, cloud: [Particle], entries: [Entry]) -> Bool {
   opaque
 
-  cloud.size == @search.particles
-    and (every id, each in cloud { each == path(@search, id, @search.steps) })
-    and entries.size == @search.steps + 1
+  cloud.size == @forecast.particles
+    and (every id, each in cloud { each == path(@forecast, id, @forecast.steps) })
+    and entries.size == @forecast.steps + 1
     and @has_history(entries)
 }
 
 // Whether these are the history's first entries.
 pub spec fn Job.has_history(self, entries: [Entry]) -> Bool {
-  entries.size <= @search.steps + 1 and every step, entry in entries { @has_entry(step, entry) }
+  entries.size <= @forecast.steps + 1 and every step, entry in entries { @has_entry(step, entry) }
 }
 
 pub spec fn Job.has_entry(self, step: Int, entry: Entry) -> Bool {
@@ -171,7 +172,7 @@ pub spec fn Layout.is_counted_by(self, entry: Entry) -> Bool {
 
 pub spec fn Job.has_recut(self, step: Int, recut: Recut) -> Bool {
   layout = @recut(@moved(step))
-  recut.territories.area == @search.sea.area()
+  recut.territories.area == @forecast.sea.area()
     and recut.territories.rectangles == layout.rectangles
     and recut.loads == layout.loads()
 }
@@ -179,7 +180,7 @@ pub spec fn Job.has_recut(self, step: Int, recut: Recut) -> Bool {
 // The rectangles tile the area, and each particle that's afloat goes to the one that it's in.
 pub spec fn Job.is_sound(self, layout: Layout) -> Bool {
   layout.rectangles.size == @policy.nodes
-    and tile(layout.rectangles, @search.sea.area())
+    and tile(layout.rectangles, @forecast.sea.area())
     and every move in layout.moves {
       0 <= move.from < @policy.nodes
         and 0 <= move.to < @policy.nodes
@@ -194,8 +195,8 @@ pub spec fn Job.is_sound(self, layout: Layout) -> Bool {
 
 // Whether it has every particle, just where one machine would after this step.
 pub spec fn Job.is_at(self, layout: Layout, step: Int) -> Bool {
-  layout.moves.size == @search.particles
-    and every id, move in layout.moves { move.particle == path(@search, id, step) }
+  layout.moves.size == @forecast.particles
+    and every id, move in layout.moves { move.particle == path(@forecast, id, step) }
 }
 
 // Whatever the node count and the threshold, the model keeps every particle on its path and in the

@@ -2,10 +2,10 @@
 // the ones that it sends.
 part proofs/node
 
+import ./forecast { Forecast }
 import ./leader { Leader, Ledger, Policy }
 import ./lockstep { Lead, Standing }
 import ./model { Job }
-import ./particle { Search }
 import ./protocol { Envelope, Order, Round, leader_id }
 import ./script { is_right, keeps_to_model }
 import ./shelf { Shelf }
@@ -33,24 +33,24 @@ pub fn Disk.new(id: NodeId) -> Disk {
 
 // Returns the node, and what it sends as it starts.
 pub fn Node.boot(
-  search: Search,
+  forecast: Forecast,
   policy: Policy,
   id: NodeId,
   take disk: Disk,
 ) -> (Node, List<Envelope>) {
   // It starts right from a disk that's right, and node 0 goes back to the last save.
-  claim if id < policy.nodes and disk.is_right(Job { search, policy }, id) {
-    result.0.is_right(Job { search, policy }, id)
-      and result.0.is_at_work(search)
+  claim if id < policy.nodes and disk.is_right(Job { forecast, policy }, id) {
+    result.0.is_right(Job { forecast, policy }, id)
+      and result.0.is_at_work(forecast)
       and result.0.has_led(disk.lead(), none, result.1)
   }
 
   claim identical(result.0.standing(), disk.standing())
 
   Disk { shelf, ledger } = take disk
-  job: ProofOnly<Job> = proof_only(Job { search, policy })
+  job: ProofOnly<Job> = proof_only(Job { forecast, policy })
   var leader = Leader.new(job, policy, ledger else return (Node { job, id, shelf }, []))
-  orders = leader.restore(search)
+  orders = leader.restore(forecast)
   (Node { job, id, shelf, leader }, orders)
 }
 
@@ -60,14 +60,14 @@ pub fn Node.disk(self) -> Disk {
   Disk { shelf: @shelf, ledger: @leader?.ledger }
 }
 
-pub fn Node.receive(edit self, search: Search, envelope: Envelope) -> List<Envelope> {
+pub fn Node.receive(edit self, forecast: Forecast, envelope: Envelope) -> List<Envelope> {
   proved require @standing().has_save_needed_by(envelope)
-  claim if (old self).is_at_work(search) and (old self).expects(envelope) {
+  claim if (old self).is_at_work(forecast) and (old self).expects(envelope) {
     @has_received(old self, envelope, result)
   }
 
   match envelope.message {
-    :order(order) => @on_order(search, envelope, order)
+    :order(order) => @on_order(forecast, envelope, order)
     :fetch => @worker?.on_fetch(envelope) else @report_crash(envelope.round)
     :parcel(parcel) => {
       edit worker = @worker else return []
@@ -75,25 +75,30 @@ pub fn Node.receive(edit self, search: Search, envelope: Envelope) -> List<Envel
     }
     :report(report) => {
       edit leader = @leader else panic("reports are sent to the leader")
-      leader.on_report(search, envelope.from, envelope.round, report)
+      leader.on_report(forecast, envelope.from, envelope.round, report)
     }
   }
 }
 
-pub fn Node.tick(edit self, search: Search) -> List<Envelope> {
-  claim if (old self).is_at_work(search) and succeeds {
+pub fn Node.tick(edit self, forecast: Forecast) -> List<Envelope> {
+  claim if (old self).is_at_work(forecast) and succeeds {
     @is_right(old @job, old @id)
       and identical(@standing(), (old self).standing())
       and @has_led((old self).lead(), none, result)
   }
 
   edit leader = @leader else return []
-  leader.on_tick(search)
+  leader.on_tick(forecast)
 }
 
-fn Node.on_order(edit self, search: Search, envelope: Envelope, order: Order) -> List<Envelope> {
+fn Node.on_order(
+  edit self,
+  forecast: Forecast,
+  envelope: Envelope,
+  order: Order,
+) -> List<Envelope> {
   proved require envelope.message == :order(order), @standing().has_save_needed_by(envelope)
-  claim if (old self).is_at_work(search) and (old self).expects(envelope) {
+  claim if (old self).is_at_work(forecast) and (old self).expects(envelope) {
     @has_worked(old self, envelope, result)
   }
 
@@ -103,7 +108,7 @@ fn Node.on_order(edit self, search: Search, envelope: Envelope, order: Order) ->
   }
 
   edit worker = @worker else return @report_crash(envelope.round)
-  worker.on_order(search, edit @shelf, envelope.round, order)
+  worker.on_order(forecast, edit @shelf, envelope.round, order)
 }
 
 // What it says when it's asked for anything that it lost in a crash, whoever asks.

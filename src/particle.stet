@@ -1,16 +1,12 @@
-// How one imaginary raft drifts. Its path depends only on the search and its own id, so it doesn't
-// matter which node works it out, in what order, or how many times.
+// How one imaginary raft drifts. Its path depends only on the forecast and its own id, so it
+// doesn't matter which node works it out, in what order, or how many times.
 part proofs/particle
 
 import random
 import ./course { Course, lies_in }
+import ./forecast { Forecast }
 import ./geometry { Point, cm_per_meter }
-import ./quantities { Count, Steps }
 import ./sea { Cell, Sea, Sighting, StepSeconds, Sweep, Velocity }
-
-// All that decides the map. Every node is started with the same one.
-pub data Search { sea: Sea, particles: Count, steps: Steps, seed: Int }
-  where sea.ground_at(sea.last_seen.center()) is :water(_)
 
 pub type Fate = afloat | beached | out_of_area
 
@@ -20,7 +16,7 @@ pub type Weight = u32 where it <= full_weight
 
 pub const full_weight = 1_000_000
 
-// How many spots a particle draws, in search of one that isn't on land.
+// How many spots a particle may draw, to find one that isn't on land.
 const most_spots_drawn = 1000
 
 // Only `release`, `drifted` and `swept` make one of these, so no other code can put it off its
@@ -43,32 +39,33 @@ type Crosswind = Int where -10 <= it <= 10
 pub fn Particle.is_afloat(self) -> Bool { @fate == :afloat }
 
 // Puts a particle somewhere within the radius of the last sighting, with a leeway of its own.
-pub fn release(search: Search, id: Int) -> Particle {
+pub fn release(forecast: Forecast, id: Int) -> Particle {
   claim result.id == id and result.age == 0 and result.weight == 1_000_000
-  claim is_within_radius(search.sea.last_seen, result.at)
+  claim is_within_radius(forecast.sea.last_seen, result.at)
 
   // The raft was seen afloat, so no particle starts on land.
-  claim search.sea.ground_at(result.at) is not :land
-  claim result.fate == if search.sea.area().has(result.at) { Fate.afloat } else { Fate.out_of_area }
+  claim forecast.sea.ground_at(result.at) is not :land
+  claim result.fate
+    == if forecast.sea.area().has(result.at) { Fate.afloat } else { Fate.out_of_area }
 
-  var dice = dice_for(search, id, age: 0)
+  var dice = dice_for(forecast, id, age: 0)
   leeway = Leeway { downwind: dice.between(20, 40), crosswind: dice.between(-10, 10) }
-  at = spot_off_land(search.sea, edit dice)
-  fate: Fate = if search.sea.area().has(at) { :afloat } else { :out_of_area }
+  at = spot_off_land(forecast.sea, edit dice)
+  fate: Fate = if forecast.sea.area().has(at) { :afloat } else { :out_of_area }
   Particle { id, age: 0, at, fate, leeway }
 }
 
 // The particle one step later.
-pub fn Particle.drifted(self, search: Search) -> Particle {
+pub fn Particle.drifted(self, forecast: Forecast) -> Particle {
   claim result.id == @id and result.leeway == @leeway and result.weight == @weight
   claim if @fate == :afloat { result.age == @age + 1 } else { result == self }
   claim if @fate == :afloat {
-    is_end_of(search.sea, @next_course(search), result.at, result.fate)
+    is_end_of(forecast.sea, @next_course(forecast), result.at, result.fate)
   }
 
   if not @is_afloat() { return self }
 
-  (at, fate) = carry(search.sea, @next_course(search))
+  (at, fate) = carry(forecast.sea, @next_course(forecast))
   Particle { ..self, age: @age + 1, at, fate }
 }
 
@@ -105,23 +102,28 @@ pub spec fn Particle.swept_by(self, sweeps: [Sweep]) -> Particle {
 }
 
 // Where a particle is and what it weighs after so many steps, when it's followed by itself.
-pub spec fn path(search: Search, id: Int, steps: Int) -> Particle {
+pub spec fn path(forecast: Forecast, id: Int, steps: Int) -> Particle {
   decreases steps
   claim if Int.min_value() <= id <= Int.max_value() { result.id == id }
-  claim if result.fate == :afloat { search.sea.area().has(result.at) }
+  claim if result.fate == :afloat { forecast.sea.area().has(result.at) }
 
-  moved = if steps > 0 { path(search, id, steps - 1).later(search) } else { start(search, id) }
-  moved.swept_by(search.sea.due_in(steps))
+  moved = if steps > 0 {
+    path(forecast, id, steps - 1).later(forecast)
+  } else {
+    start(forecast, id)
+  }
+
+  moved.swept_by(forecast.sea.due_in(steps))
 }
 
 // A particle as it's released. If that would panic, there's no run to compare it with, so any
 // answer will do.
-pub spec fn start(search: Search, id: Int) -> Particle {
+pub spec fn start(forecast: Forecast, id: Int) -> Particle {
   claim if Int.min_value() <= id <= Int.max_value() { result.id == id }
-  claim if result.fate == :afloat { search.sea.area().has(result.at) }
+  claim if result.fate == :afloat { forecast.sea.area().has(result.at) }
   claim result.weight == full_weight and result.fate != :beached
 
-  if release(search, id) returns _ { return release(search, id) }
+  if release(forecast, id) returns _ { return release(forecast, id) }
   Particle {
     id,
     age: 0,
@@ -131,13 +133,13 @@ pub spec fn start(search: Search, id: Int) -> Particle {
   }
 }
 
-pub spec fn Particle.later(self, search: Search) -> Particle {
+pub spec fn Particle.later(self, forecast: Forecast) -> Particle {
   opaque
 
   claim result.id == @id and result.weight == @weight
-  claim if result.fate == :afloat { result == self or search.sea.area().has(result.at) }
+  claim if result.fate == :afloat { result == self or forecast.sea.area().has(result.at) }
 
-  if @drifted(search) returns _ { @drifted(search) } else { self }
+  if @drifted(forecast) returns _ { @drifted(forecast) } else { self }
 }
 
 // Whether the two differ in nothing but weight.
@@ -146,9 +148,9 @@ pub spec fn Particle.is_like(self, other: Particle) -> Bool {
 }
 
 // A particle's weight has no say in where it goes.
-pub proof fn Particle.drifts_like(self, other: Particle, search: Search) {
+pub proof fn Particle.drifts_like(self, other: Particle, forecast: Forecast) {
   require @is_like(other)
-  claim @later(search).is_like(other.later(search))
+  claim @later(forecast).is_like(other.later(forecast))
 }
 
 // Whether a particle that's carried along a course should end at this spot, with this fate.
@@ -173,21 +175,21 @@ spec fn is_within_radius(sighting: Sighting, spot: Point) -> Bool {
 }
 
 // Where its cell's current, the wind and a random eddy carry it in a step.
-fn Particle.next_course(self, search: Search) -> Course {
-  spec step_s = search.sea.step_s
-  spec wind = search.sea.wind_after(@age)
-  spec swirl = @next_eddy(search)
+fn Particle.next_course(self, forecast: Forecast) -> Course {
+  spec step_s = forecast.sea.step_s
+  spec wind = forecast.sea.wind_after(@age)
+  spec swirl = @next_eddy(forecast)
   claim result.from == @at
-  claim search.sea.ground_at(@at) is :water(flow) and {
+  claim forecast.sea.ground_at(@at) is :water(flow) and {
     // This is what's left for the wind to have done.
     x = result.offset.x - (flow.0 + swirl.0) * step_s
     y = result.offset.y - (flow.1 + swirl.1) * step_s
     @leeway.is_share_of(wind, step_s, x, y) and is_how_a_raft_sails(wind, step_s, x, y)
   }
 
-  sea = search.sea
+  sea = forecast.sea
   :water(current) = sea.ground_at(@at) else panic("a particle that's afloat is on water")
-  eddy = @next_eddy(search)
+  eddy = @next_eddy(forecast)
   push = @leeway.push(sea.wind_after(@age), sea.step_s)
   x = (current.0 + eddy.0) * sea.step_s + push.x
   y = (current.1 + eddy.1) * sea.step_s + push.y
@@ -195,11 +197,11 @@ fn Particle.next_course(self, search: Search) -> Course {
   Course { from: @at, offset: Point { x, y } }
 }
 
-fn Particle.next_eddy(self, search: Search) -> Velocity {
-  claim result.0.abs() <= search.sea.turbulence and result.1.abs() <= search.sea.turbulence
+fn Particle.next_eddy(self, forecast: Forecast) -> Velocity {
+  claim result.0.abs() <= forecast.sea.turbulence and result.1.abs() <= forecast.sea.turbulence
 
-  turbulence = search.sea.turbulence
-  var dice = dice_for(search, @id, @age + 1)
+  turbulence = forecast.sea.turbulence
+  var dice = dice_for(forecast, @id, @age + 1)
   (dice.between(-turbulence, turbulence), dice.between(-turbulence, turbulence))
 }
 
@@ -231,8 +233,8 @@ spec fn is_whole_part(cm: Int, thousandths: Int) -> Bool {
 
 // Each particle has a generator of its own for each step. A shared one would make its path depend
 // on which other particles its node holds.
-fn dice_for(search: Search, id: Int, age: Int) -> random.Rng {
-  random.stream(i128(search.seed) * (1 << 32) + age, id)
+fn dice_for(forecast: Forecast, id: Int, age: Int) -> random.Rng {
+  random.stream(i128(forecast.seed) * (1 << 32) + age, id)
 }
 
 // The first spot drawn that's on water or off the grid, or the sighting itself if none is.

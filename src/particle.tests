@@ -1,8 +1,9 @@
+import ./quantities { Count, Steps }
 import ./samples { charted, flowing, on_one_machine, sweep_of, whirlpool }
 import ./sea { Ground, Turbulence, Wind }
 
 fn cloud(sea: Sea, steps: Steps, particles: Count = 1, seed: Int = 1) -> List<Particle> {
-  on_one_machine(Search { sea, particles, steps, seed }, steps)
+  on_one_machine(Forecast { sea, particles, steps, seed }, steps)
 }
 
 test "a particle follows the current of each cell that it comes to" {
@@ -106,8 +107,8 @@ test "a wind adds each raft's own share of it to what the current and the eddy d
   seed: Int,
 ) {
   sea = Sea { ..flowing(["."], current), step_s, turbulence }
-  calm = Search { sea, particles: 20, steps: 1, seed }
-  windy = Search { ..calm, sea: Sea { ..sea, winds: [Wind { from_hour: 0, toward }] } }
+  calm = Forecast { sea, particles: 20, steps: 1, seed }
+  windy = Forecast { ..calm, sea: Sea { ..sea, winds: [Wind { from_hour: 0, toward }] } }
   for id in 0..calm.particles {
     raft = release(calm, id)
     expect release(windy, id) == raft

@@ -1,14 +1,15 @@
 import ./boxes { Shape }
 import ./cluster { Faults }
+import ./forecast { Forecast }
 import ./leader { Policy }
-import ./particle { Particle, Search }
+import ./particle { Particle }
 import ./samples { charted, on_one_machine, sweep_of, whirlpool }
 import ./sea { Detection, Sighting, Sweep }
 import ./tally { Tally }
 
 fn drawn(sea: Sea, nodes: Int, steps: Int) -> Text {
-  search = Search { sea, particles: 40, steps, seed: 1 }
-  outcome = cluster.run(search, Policy { nodes, threshold: 20 }, Faults {})
+  forecast = Forecast { sea, particles: 40, steps, seed: 1 }
+  outcome = cluster.run(forecast, Policy { nodes, threshold: 20 }, Faults {})
   svg(sea, Density.of(sea, outcome.cloud), outcome.history)
 }
 
@@ -32,18 +33,18 @@ test "there's a border and a line for each node, even with no steps or nothing a
 
 // The cloud ends in the north-west cell, and a cell is 300 pixels wide.
 fn drawn_with(searches: [Sweep], shapes: [Shape]) -> Text {
-  search = Search {
+  forecast = Forecast {
     sea: Sea { ..charted(["...", "^.#"]), searches },
     particles: 4,
     steps: 1,
     seed: 1,
   }
 
-  outcome = cluster.run(search, Policy { nodes: 1, threshold: 20 }, Faults {})
-  density = Density.of(search.sea, outcome.cloud)
+  outcome = cluster.run(forecast, Policy { nodes: 1, threshold: 20 }, Faults {})
+  density = Density.of(forecast.sea, outcome.cloud)
   odds =
-    Chances.of(search, outcome.cloud, outcome.history, boxes.propose(density.weights(), shapes))
-  svg(search.sea, density, outcome.history, odds)
+    Chances.of(forecast, outcome.cloud, outcome.history, boxes.propose(density.weights(), shapes))
+  svg(forecast.sea, density, outcome.history, odds)
 }
 
 const dashed = `fill="none" stroke="#5b2a9d" stroke-width="2" stroke-dasharray="6 4"/>`
@@ -82,13 +83,13 @@ test "with no weight left, the cloud's cell is empty and no box is drawn" {
 fn drifted_from(sea: Sea, column: Int, particles: Int) -> List<Particle> {
   if particles == 0 { return [] }
   last_seen = Sighting { east_m: 50 + 100 * column, north_m: 50, radius_m: 0 }
-  on_one_machine(Search { sea: Sea { ..sea, last_seen }, particles, steps: 1, seed: 1 }, steps: 1)
+  on_one_machine(Forecast { sea: Sea { ..sea, last_seen }, particles, steps: 1, seed: 1 }, steps: 1)
 }
 
 fn drawn_cloud(sea: Sea, cloud: [Particle], is_weighed: Bool) -> Text {
-  search = Search { sea, particles: max(cloud.size, 1), steps: 0, seed: 1 }
+  forecast = Forecast { sea, particles: max(cloud.size, 1), steps: 0, seed: 1 }
   entries = [Entry { tally: Tally.of(cloud), loads: [0], passed: 0, taken: [] }]
-  odds: Chances? = if is_weighed { Chances.of(search, cloud, entries) } else { none }
+  odds: Chances? = if is_weighed { Chances.of(forecast, cloud, entries) } else { none }
   svg(sea, Density.of(sea, cloud), entries, odds)
 }
 

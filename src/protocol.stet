@@ -1,6 +1,6 @@
 // What the nodes say to each other.
 //
-// Node 0 leads, as well as doing its share. It runs the search in rounds: it gives every node an
+// Node 0 leads, as well as doing its share. It runs the forecast in rounds: it gives every node an
 // order, and begins the next round once all have reported. A step takes two. In the first, nodes
 // move their particles, make the step's sweeps and set aside those that have left. In the second,
 // each fetches its newcomers straight from the nodes that have them. If that leaves the loads too

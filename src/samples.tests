@@ -1,5 +1,6 @@
 // Small seas for tests, and what one machine would make of them.
-import ./particle { Particle, Search, release }
+import ./forecast { Forecast }
+import ./particle { Particle, release }
 import ./sea { Sea, Sighting, Sweep, Velocity }
 
 // A calm sea drawn as a chart, with cells of 100 m and steps of 100 s. An arrow is a current of a
@@ -99,12 +100,12 @@ pub fn searched_whirlpool() -> Sea {
 }
 
 // Where each particle is after so many steps, when they're followed one at a time.
-pub fn on_one_machine(search: Search, steps: Int) -> List<Particle> {
-  List.filled_by(search.particles, id => {
-    var drifter = release(search, id)
+pub fn on_one_machine(forecast: Forecast, steps: Int) -> List<Particle> {
+  List.filled_by(forecast.particles, id => {
+    var drifter = release(forecast, id)
     for step in 0..=steps {
-      if step > 0 { drifter = drifter.drifted(search) }
-      for sweep in search.sea.sweeps_in(step) { drifter = drifter.swept(sweep) }
+      if step > 0 { drifter = drifter.drifted(forecast) }
+      for sweep in forecast.sea.sweeps_in(step) { drifter = drifter.swept(sweep) }
     }
 
     drifter

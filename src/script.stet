@@ -1,7 +1,7 @@
 // What each round is for, and what its messages should say, given the model. Only claims use it.
 //
 // A message that's right stays right, however late or often it comes, since its round says which
-// part of the search it's about.
+// part of the run it's about.
 part proofs/script
 
 import ./model { Job, Layout }
@@ -53,7 +53,7 @@ pub spec fn once_completed(job: Job, step: Int) -> Stage {
 }
 
 pub spec fn next_step(job: Job, completed: Int) -> Stage {
-  Stage { completed, act: if completed > job.search.steps { :collecting } else { :moving } }
+  Stage { completed, act: if completed > job.forecast.steps { :collecting } else { :moving } }
 }
 
 // The part of the model that a round is about.

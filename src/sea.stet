@@ -30,8 +30,7 @@ pub data Sighting { east_m: Meters, north_m: Meters, radius_m: Meters }
 // The chance of seeing a raft that's in the box, in percent.
 pub type Detection = Int where 1 <= it <= 100
 
-// One of the file's "searches": a look in a box that found nothing. The code calls it a sweep,
-// since a `Search` is the whole job.
+// One of the file's "searches": a look in a box that found nothing.
 pub data Sweep {
   hour: Hour,
   west_m: Meters,

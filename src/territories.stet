@@ -1,4 +1,4 @@
-// Divides the search area into a rectangle for each node, by recursive bisection.
+// Divides the area into a rectangle for each node, by recursive bisection.
 part proofs/territories
 
 import ./geometry { Axis, Point, Rectangle }

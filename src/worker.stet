@@ -1,11 +1,12 @@
 // The rules by which every node looks after its own rectangle.
 part proofs/worker
 
+import ./forecast { Forecast }
 import ./geometry { Rectangle }
 import ./handoff
 import ./lockstep { Standing }
 import ./model { Job, Layout, joins, narrows }
-import ./particle { Particle, Search, path, release, start }
+import ./particle { Particle, path, release, start }
 import ./protocol { Census, Envelope, Order, Report, Round, leader_id }
 import ./script {
   are_senders, is_right, is_right_order, is_right_report, keeps_to_model, layout_in, names,
@@ -67,7 +68,7 @@ pub proof fn Worker.holds_its_own(self) {
   require stage_of(@job, @round).act is :gathering | :regathering
 
   spec step = stage_of(@job, @round).completed
-  spec cloud = range_list(0, @job.search.particles).map(id => path(@job.search, id, step))
+  spec cloud = range_list(0, @job.forecast.particles).map(id => path(@job.forecast, id, step))
   claim @id < @territories.rectangles.size
     and is_permutation(
       @particles.filter(each => each.fate == :afloat),
@@ -88,13 +89,13 @@ spec fn afloat_in(home: Rectangle, particles: [Particle]) -> [Particle] {
 // An order's turn has come once the round before it is finished. A restore may come at any time.
 pub spec fn Worker.can_obey(
   self,
-  search: Search,
+  forecast: Forecast,
   shelf: Shelf,
   round: Round,
   order: Order,
 ) -> Bool {
   is_in_turn = round <= @round or (round.follows(@round) and @has_reported())
-  @job.search == search
+  @job.forecast == forecast
     and @id < @job.policy.nodes
     and shelf.is_right(@job, @id)
     and is_right_order(@job, round, @id, order)
@@ -118,7 +119,7 @@ spec fn Worker.has_reported(self) -> Bool { @task is :reported(_) }
 
 pub fn Worker.on_order(
   edit self,
-  search: Search,
+  forecast: Forecast,
   edit shelf: Shelf,
   round: Round,
   order: Order,
@@ -129,7 +130,7 @@ pub fn Worker.on_order(
   claim if round <= old @round { identical(self, old self) and identical(shelf, old shelf) }
 
   // A new one is always taken up. If it's right and comes in its turn, the worker stays right.
-  spec is_sound = (old self).can_obey(search, old shelf, round, order)
+  spec is_sound = (old self).can_obey(forecast, old shelf, round, order)
   claim @round == max(round, old @round) and shelf.epoch == old shelf.epoch
   claim if is_sound { @is_right() and shelf.is_right(@job, @id) }
   claim if is_sound {
@@ -149,7 +150,7 @@ pub fn Worker.on_order(
   if round > @round {
     proof if is_sound { starts_round(self, round, order) }
     @round = round
-    @task = @carry_out(search, edit shelf, order)
+    @task = @carry_out(forecast, edit shelf, order)
   }
 
   @progress()
@@ -213,7 +214,7 @@ spec fn Worker.awaits(self, sender: NodeId, round: Round) -> Bool {
   round == @round and @task is :gathering(awaited, _) and awaited.has(sender)
 }
 
-fn Worker.carry_out(edit self, search: Search, edit shelf: Shelf, order: Order) -> Task {
+fn Worker.carry_out(edit self, forecast: Forecast, edit shelf: Shelf, order: Order) -> Task {
   proved require if order is :restore(completed, _) { shelf.has(completed) }
 
   // After a step, each particle has drifted and been swept once, and is kept or in the outbox.
@@ -221,7 +222,7 @@ fn Worker.carry_out(edit self, search: Search, edit shelf: Shelf, order: Order) 
     @outbox is some(outbox)
       and is_permutation(
         @particles + outbox.leavers,
-        (old @particles).map(each => each.drifted(search)).map(each => each.swept_by(sweeps)),
+        (old @particles).map(each => each.drifted(forecast)).map(each => each.swept_by(sweeps)),
       )
   }
 
@@ -230,7 +231,7 @@ fn Worker.carry_out(edit self, search: Search, edit shelf: Shelf, order: Order) 
     @outbox is some(outbox) and is_permutation(@particles + outbox.leavers, old @particles)
   }
 
-  spec is_sound = (old @job).search == search
+  spec is_sound = (old @job).forecast == forecast
     and (old self).can_begin(order)
     and (old shelf).is_right(old @job, old @id)
   claim if is_sound {
@@ -250,11 +251,11 @@ fn Worker.carry_out(edit self, search: Search, edit shelf: Shelf, order: Order) 
       :reported(:done)
     }
     :release(sweeps) => {
-      @release_share(search)
+      @release_share(forecast)
       @end_step(sweeps)
     }
     :advance(sweeps) => {
-      drift_all(search, edit @particles)
+      drift_all(forecast, edit @particles)
       @end_step(sweeps)
     }
     :gather(senders) => @gather(senders, arrived: 0)
@@ -268,29 +269,29 @@ fn Worker.carry_out(edit self, search: Search, edit shelf: Shelf, order: Order) 
   }
 }
 
-fn Worker.release_share(edit self, search: Search) {
-  spec is_sound = (old @job).search == search
+fn Worker.release_share(edit self, forecast: Forecast) {
+  spec is_sound = (old @job).forecast == forecast
     and old @id < (old @job).policy.nodes
     and old @territories.rectangles.size == (old @job).policy.nodes
     and old @particles.size == 0
-  claim if is_sound { @particles == @job.released_by(@id, search.particles) }
+  claim if is_sound { @particles == @job.released_by(@id, forecast.particles) }
 
-  for id in @id..search.particles by @territories.rectangles.size {
+  for id in @id..forecast.particles by @territories.rectangles.size {
     invariant if is_sound {
       id % @job.policy.nodes == @id and @particles == @job.released_by(@id, id)
     }
 
     proof if is_sound { releases_next(@job, @id, id) }
-    @particles.push(release(search, id))
+    @particles.push(release(forecast, id))
   }
 }
 
-fn drift_all(search: Search, edit particles: List<Particle>) {
-  claim particles == (old particles).map(each => each.drifted(search))
-  claim particles == (old particles).map(each => each.later(search))
+fn drift_all(forecast: Forecast, edit particles: List<Particle>) {
+  claim particles == (old particles).map(each => each.drifted(forecast))
+  claim particles == (old particles).map(each => each.later(forecast))
 
-  for edit each in particles { each = each.drifted(search) }
-  prove every at, each in old particles { particles[at] == each.later(search) }
+  for edit each in particles { each = each.drifted(forecast) }
+  prove every at, each in old particles { particles[at] == each.later(forecast) }
 }
 
 // The sweeps come before the leavers are set aside, while each particle is on exactly one node.

@@ -4,21 +4,21 @@ import ./protocol { Message }
 import ./samples { charted, sweep_of }
 
 // Three particles start in node 0's half of the sea, and cross into node 1's in one step.
-fn crossing() -> Search {
-  Search { sea: charted([">."]), particles: 3, steps: 1, seed: 1 }
+fn crossing() -> Forecast {
+  Forecast { sea: charted([">."]), particles: 3, steps: 1, seed: 1 }
 }
 
 fn joined(id: NodeId) -> Worker {
   job: ProofOnly<Job> =
-    proof_only(Job { search: crossing(), policy: Policy { nodes: 2, threshold: 0 } })
+    proof_only(Job { forecast: crossing(), policy: Policy { nodes: 2, threshold: 0 } })
   Worker.new(job, id, Territories.cut(crossing().sea.area(), 2, []))
 }
 
 fn nth(number: Int) -> Round { Round { epoch: 1, number } }
 
-fn Worker.obey(edit self, search: Search, round: Int, order: Order) -> List<Envelope> {
+fn Worker.obey(edit self, forecast: Forecast, round: Int, order: Order) -> List<Envelope> {
   var shelf = Shelf.new()
-  @on_order(search, edit shelf, nth(round), order)
+  @on_order(forecast, edit shelf, nth(round), order)
 }
 
 fn fetch_by(from: NodeId, round: Int) -> Envelope {
@@ -55,7 +55,7 @@ test "particles that cross the border are set aside for one round only" {
 }
 
 test "particles that beach over the border stay" {
-  dead_end = Search { ..crossing(), sea: charted([">#"]) }
+  dead_end = Forecast { ..crossing(), sea: charted([">#"]) }
   var west = joined(0)
   _ = west.obey(dead_end, 1, :release([]))
   expect messages(west.obey(dead_end, 2, :advance([]))) == [:report(:set_aside([], []))]

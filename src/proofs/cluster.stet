@@ -1,7 +1,7 @@
 // Why every event leaves the cluster sound.
 part of cluster
 
-spec fn Cluster.job(self) -> Job { Job { search: @search, policy: @policy } }
+spec fn Cluster.job(self) -> Job { Job { forecast: @forecast, policy: @policy } }
 
 // Every machine is right, they're in step, and every message that's on its way is right too.
 spec fn Cluster.is_sound(self) -> Bool {

@@ -7,7 +7,7 @@ spec fn Leader.has_right_records(self) -> Bool {
 
 // Whether a phase is the one for this stage, and has as much of the step's entry as it should.
 spec fn is_in_phase(job: Job, stage: Stage, phase: Phase, completed: Int) -> Bool {
-  is_in_step = completed <= job.search.steps
+  is_in_step = completed <= job.forecast.steps
   stage.completed == completed and match phase {
     :restoring => stage.act is :restoring
     :moving => stage.act is :moving and is_in_step
@@ -62,17 +62,17 @@ spec fn Leader.can_tell_all(self, phase: Phase, order: Order) -> Bool {
     and is_order_for(@upcoming(), layout_at(@job, @upcoming()), 0, order)
 }
 
-spec fn Leader.can_go_on(self, search: Search) -> Bool {
-  @job.search == search
+spec fn Leader.can_go_on(self, forecast: Forecast) -> Bool {
+  @job.forecast == forecast
     and @is_between_rounds()
     and @upcoming() == script.next_step(@job, @completed())
 }
 
-spec fn Leader.can_complete(self, search: Search, entry: Entry) -> Bool {
+spec fn Leader.can_complete(self, forecast: Forecast, entry: Entry) -> Bool {
   step = @completed()
-  @job.search == search
+  @job.forecast == forecast
     and @is_between_rounds()
-    and step <= search.steps
+    and step <= forecast.steps
     and @job.has_entry(step, entry)
     and @upcoming() == once_completed(@job, step)
 }
@@ -254,17 +254,17 @@ proof fn collects_all(job: Job, layout: Layout, reports: [Report]) {
 proof fn plans_as_model(job: Job, moved: Layout, afloat: [Point]) {
   require is_permutation(afloat, moved.afloat())
 
-  spec cut = territories.bisection(job.search.sea.area(), job.policy.nodes, afloat)
+  spec cut = territories.bisection(job.forecast.sea.area(), job.policy.nodes, afloat)
   claim job.recut(moved).rectangles == cut and job.recut(moved).loads() == loads_in(cut, afloat)
 
-  order_is_ignored(job.search.sea.area(), job.policy.nodes, afloat, moved.afloat())
+  order_is_ignored(job.forecast.sea.area(), job.policy.nodes, afloat, moved.afloat())
   job.recuts_in_place(moved)
 }
 
 proof fn finds_territories(job: Job, entries: [Entry]) {
   require job.has_history(entries)
   decreases entries.size
-  claim rectangles_after(entries, job.search.sea.area(), job.policy.nodes)
+  claim rectangles_after(entries, job.forecast.sea.area(), job.policy.nodes)
     == job.after(entries.size).rectangles
 
   if entries.size == 0 { return }
@@ -290,13 +290,13 @@ proof fn orders_gather(job: Job, layout: Layout, reports: [Report]) {
 
 proof fn ends_rightly(job: Job, entries: [Entry], reports: [Report]) {
   require job.has_history(entries),
-    entries.size > job.search.steps,
+    entries.size > job.forecast.steps,
     are_right(job, job.after(entries.size), reports)
-  claim if whole_cloud(job.search, reports) returns cloud { job.ends_with(cloud, entries) }
+  claim if whole_cloud(job.forecast, reports) returns cloud { job.ends_with(cloud, entries) }
 
-  if whole_cloud(job.search, reports) returns cloud {
+  if whole_cloud(job.forecast, reports) returns cloud {
     collects_all(job, job.after(entries.size), reports)
-    job.keeps_to_paths(job.search.steps)
+    job.keeps_to_paths(job.forecast.steps)
     unfold job.ends_with(cloud, entries)
   }
 }

@@ -20,47 +20,47 @@ pub proof fn Job.steps_from_shares(self, step: Int, node: Int) {
   claim if step == 0 { @after(step).share(node) == [] }
   claim @moved(step).unswept(node)
     == if step == 0 {
-      @released_by(node, @search.particles)
+      @released_by(node, @forecast.particles)
     } else {
-      @after(step).share(node).map(each => each.later(@search))
+      @after(step).share(node).map(each => each.later(@forecast))
     }
 
   before = @after(step)
-  sweeps = @search.sea.due_in(step)
+  sweeps = @forecast.sea.due_in(step)
   if step == 0 {
-    releases_by_id(self, before.rectangles, sweeps, node, @search.particles)
+    releases_by_id(self, before.rectangles, sweeps, node, @forecast.particles)
   } else {
-    advances_shares(@search, before.rectangles, sweeps, before.moves, node)
+    advances_shares(@forecast, before.rectangles, sweeps, before.moves, node)
   }
 }
 
 // The particles that a node releases, of those whose ids are below `end`.
 pub spec fn Job.released_by(self, node: Int, end: Int) -> [Particle] {
-  range_list(0, end).filter(id => id % @policy.nodes == node).map(id => start(@search, id))
+  range_list(0, end).filter(id => id % @policy.nodes == node).map(id => start(@forecast, id))
 }
 
 proof fn releases_by_id(job: Job, rectangles: [Rectangle], sweeps: [Sweep], node: Int, end: Int) {
-  require 0 <= end <= job.search.particles
+  require 0 <= end <= job.forecast.particles
   decreases end
 
   spec moves = range_list(0, end)
-    .map(id => hand_over(rectangles, start(job.search, id), sweeps, id % job.policy.nodes))
+    .map(id => hand_over(rectangles, start(job.forecast, id), sweeps, id % job.policy.nodes))
   claim Layout { rectangles, moves }.unswept(node) == job.released_by(node, end)
 
   if end > 0 { releases_by_id(job, rectangles, sweeps, node, end - 1) }
 }
 
 proof fn advances_shares(
-  search: Search,
+  forecast: Forecast,
   rectangles: [Rectangle],
   sweeps: [Sweep],
   earlier: [Move],
   node: Int,
 ) {
   spec moves =
-    earlier.map(move => hand_over(rectangles, move.particle.later(search), sweeps, move.to))
+    earlier.map(move => hand_over(rectangles, move.particle.later(forecast), sweeps, move.to))
   claim Layout { rectangles, moves }.unswept(node)
-    == Layout { rectangles, moves: earlier }.share(node).map(each => each.later(search))
+    == Layout { rectangles, moves: earlier }.share(node).map(each => each.later(forecast))
 }
 
 // So does a recut.
@@ -184,7 +184,7 @@ pub proof fn pools<T: Exact>(
 
 pub proof fn Job.recuts_in_place(self, moved: Layout) {
   claim @recut(moved).afloat() == moved.afloat()
-  claim @recut(moved).rectangles == bisection(@search.sea.area(), @policy.nodes, moved.afloat())
+  claim @recut(moved).rectangles == bisection(@forecast.sea.area(), @policy.nodes, moved.afloat())
 
   keeps_afloat(@recut(moved).rectangles, moved.moves)
 }

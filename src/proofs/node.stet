@@ -27,9 +27,9 @@ pub spec fn Node.is_right(self, job: Job, id: Int) -> Bool {
     and (if @leader is some(leader) { leader.job == job and leader.is_right() })
 }
 
-pub spec fn Node.is_at_work(self, search: Search) -> Bool {
+pub spec fn Node.is_at_work(self, forecast: Forecast) -> Bool {
   @is_right(@job, @id)
-    and @job.search == search
+    and @job.forecast == forecast
     and if @leader is some(leader) { leader.cloud is none }
 }
 

@@ -41,9 +41,9 @@ spec fn Worker.can_begin(self, order: Order) -> Bool {
     :restore(_, _) => true
     :release(_) => is_as_before
       and @particles == []
-      and layout.unswept(@id) == @job.released_by(@id, @job.search.particles)
+      and layout.unswept(@id) == @job.released_by(@id, @job.forecast.particles)
     :advance(_) => is_as_before
-      and is_permutation(@particles.map(each => each.later(@job.search)), layout.unswept(@id))
+      and is_permutation(@particles.map(each => each.later(@job.forecast)), layout.unswept(@id))
     :adopt(_) => is_permutation(@particles, layout.brought_by(@id)) and layout.sweeps == []
     :gather(_) => is_as_before and is_permutation(@particles, layout.between(@id, @id))
     :save(_, _) | :survey | :collect =>
@@ -248,9 +248,9 @@ proof fn names_receivers(
 
 // A node's ids are as far apart as there are nodes.
 proof fn releases_next(job: Job, node: Int, id: Int) {
-  require 0 <= id < job.search.particles, id % job.policy.nodes == node
+  require 0 <= id < job.forecast.particles, id % job.policy.nodes == node
   claim every end in id + 1..=id + job.policy.nodes {
-    job.released_by(node, end) == job.released_by(node, id) + [start(job.search, id)]
+    job.released_by(node, end) == job.released_by(node, id) + [start(job.forecast, id)]
   }
 
   prove every end in id + 1..=id + job.policy.nodes {
