@@ -123,8 +123,8 @@ src/protocol.stet describes the rounds. A node's rules are in node.stet, worker.
 0, leader.stet. cluster.stet runs them on the simulated network, with the crashes of crashes.stet.
 particle.stet moves one particle, along a straight line from course.stet.
 
-The code calls each of a sea's searches a *sweep*, since a `Search` is the whole job. Nodes make them
-with sweeping.stet. After the run, boxes.stet picks the boxes and chances.stet has the figures.
+A `Forecast` is what a run works out. Nodes make its sea's searches with searching.stet.
+After the run, boxes.stet picks the boxes and chances.stet has the figures.
 
 Four files are only for proofs. model.stet says what a search should come to, with no messages or
 disks. script.stet says what each round's messages should hold, and lockstep.stet why they come in

@@ -56,8 +56,8 @@ fn weight_of(cloud: [Particle], fate: Fate) -> Int {
 // in its step's entry.
 fn attempts(sea: Sea, entries: [Entry]) -> List<Attempt?> {
   var turns = List.filled(entries.size, 0), found = List<Attempt?>()
-  for sweep in sea.searches {
-    step = sea.step_of(sweep)
+  for search in sea.searches {
+    step = sea.step_of(search)
     if step < entries.size {
       found.push(Attempt { step, taken: entries[step].taken[turns[step]] })
       turns[step] += 1

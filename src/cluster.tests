@@ -1,6 +1,6 @@
 import ./balance
 import ./network { Percent }
-import ./samples { on_one_machine, searched_whirlpool, sweep_of, whirlpool }
+import ./samples { on_one_machine, search_of, searched_whirlpool, whirlpool }
 import ./sea { Sea }
 import ./tally { Tally }
 import ./worker { Worker }
@@ -146,17 +146,17 @@ fn weigh_by_hand(forecast: Forecast) -> (List<Int>, List<List<Int>>) {
   var is_made = sea.searches.map(_ => false)
   for step in 0..=forecast.steps {
     taken.push([])
-    for number, sweep in sea.searches {
-      if is_made[number] or step * sea.step_s < sweep.hour * 3600 { continue }
+    for number, search in sea.searches {
+      if is_made[number] or step * sea.step_s < search.hour * 3600 { continue }
       is_made[number] = true
       before = weights.sum()
       for drifter in on_one_machine(unsearched, step) {
         is_seen = drifter.fate != :out_of_area
-          and sweep.west_m * 100 <= drifter.at.x < sweep.east_m * 100
-          and sweep.south_m * 100 <= drifter.at.y < sweep.north_m * 100
+          and search.west_m * 100 <= drifter.at.x < search.east_m * 100
+          and search.south_m * 100 <= drifter.at.y < search.north_m * 100
         if is_seen and weights[drifter.id] > 0 {
-          least = if sweep.detection < 100 { 1 } else { 0 }
-          weights[drifter.id] = max(weights[drifter.id] * (100 - sweep.detection) / 100, least)
+          least = if search.detection < 100 { 1 } else { 0 }
+          weights[drifter.id] = max(weights[drifter.id] * (100 - search.detection) / 100, least)
         }
       }
 
@@ -344,7 +344,7 @@ test "the sample's searches all take some weight, and the last finds particles o
 
 test "weights that searches have worn down to 1 are still one machine's" (nodes: Nodes, seed: Int) {
   sea = searched_whirlpool()
-  wearing = List.filled(4, sweep_of((0, 0, 90_000, 90_000), detection: 99, hour: 0))
+  wearing = List.filled(4, search_of((0, 0, 90_000, 90_000), detection: 99, hour: 0))
   forecast = Forecast {
     ..whirlpool_forecast(25, seed),
     sea: Sea { ..sea, searches: sea.searches + wearing },

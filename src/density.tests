@@ -1,5 +1,5 @@
 import ./forecast { Forecast }
-import ./samples { charted, on_one_machine, searched_whirlpool, sweep_of, whirlpool }
+import ./samples { charted, on_one_machine, search_of, searched_whirlpool, whirlpool }
 import ./tally { Tally }
 
 test "the map shows every particle that's afloat or beached" (seed: Int, steps: u8) {
@@ -35,7 +35,7 @@ test "a chart is shaded by weight, and a cell with none looks empty" {
   forecast = Forecast { sea: charted([">>>#", "^.##"]), particles: 1, steps: 0, seed: 1 }
   cloud = [(20, 0), (10, 1), (1, 2), (99, 4)].flat_map(((particles, steps)) => {
     on_one_machine(Forecast { ..forecast, particles, steps }, steps).map(drifter => {
-      drifter.swept(sweep_of((0, 0, 100, 100), 75)).swept(sweep_of((100, 0, 400, 200), 100))
+      drifter.searched(search_of((0, 0, 100, 100), 75)).searched(search_of((100, 0, 400, 200), 100))
     })
   })
 

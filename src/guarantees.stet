@@ -8,8 +8,8 @@ import ./history { Entry }
 import ./leader { Policy }
 import ./model { Job, Layout, Move }
 import ./particle { Particle, path, start }
-import ./sea { Sweep }
-import ./sweeping { takes_what_is_lost, takings }
+import ./sea { Search }
+import ./searching { takes_what_is_lost, takings }
 import ./territories { bisection }
 
 // Where the particles are after a step, when they're followed one at a time.
@@ -55,11 +55,17 @@ pub proof fn nothing_beaches_in_the_release(forecast: Forecast, policy: Policy, 
   every_step_is_sound(forecast, policy, faults, 0)
 }
 
-// At each step, every sweep that's due takes its share of each of one machine's particles, once.
-pub proof fn each_sweep_counts_once(forecast: Forecast, policy: Policy, faults: Faults, step: Int) {
+// At each step, every search that's due takes its share of each of one machine's particles, once.
+pub proof fn each_search_counts_once(
+  forecast: Forecast,
+  policy: Policy,
+  faults: Faults,
+  step: Int,
+) {
   require 0 <= step <= forecast.steps
   claim if run(forecast, policy, faults) returns outcome {
-    outcome.history[step].taken == takings(before_sweeps(forecast, step), forecast.sea.due_in(step))
+    outcome.history[step].taken
+      == takings(before_searches(forecast, step), forecast.sea.due_in(step))
   }
 
   if run(forecast, policy, faults) returns outcome {
@@ -82,7 +88,7 @@ pub proof fn no_weight_is_lost(forecast: Forecast, policy: Policy, faults: Fault
 
 // However many searches there are, if each could have missed the raft, any particle may still be
 // it.
-pub proof fn only_sure_sweeps_rule_out(
+pub proof fn only_sure_searches_rule_out(
   forecast: Forecast,
   policy: Policy,
   faults: Faults,
@@ -129,7 +135,8 @@ pub proof fn rests_follow_recuts(forecast: Forecast, policy: Policy, faults: Fau
   }
 }
 
-// The cloud and what the sweeps took are all that the map, the chances and the boxes are made from.
+// The cloud and what the searches took are all that the map, the chances and the boxes are made
+// from.
 pub proof fn rests_change_no_result(
   forecast: Forecast,
   policy: Policy,
@@ -145,28 +152,32 @@ pub proof fn rests_change_no_result(
     one.cloud == other.cloud and one.history[step].taken == other.history[step].taken
   }
 
-  each_sweep_counts_once(forecast, policy, faults, step)
-  each_sweep_counts_once(forecast, rested, faults, step)
+  each_search_counts_once(forecast, policy, faults, step)
+  each_search_counts_once(forecast, rested, faults, step)
 }
 
-// But for its weight, a particle is always just as it would be if no sweep were ever made.
-pub proof fn sweeps_move_nothing(forecast: Forecast, id: Int, step: Int) {
+// But for its weight, a particle is always just as it would be if no search were ever made.
+pub proof fn searches_move_nothing(forecast: Forecast, id: Int, step: Int) {
   decreases step
-  claim path(forecast, id, step).is_like(never_swept(forecast, id, step))
+  claim path(forecast, id, step).is_like(never_searched(forecast, id, step))
 
   if step <= 0 { return }
-  sweeps_move_nothing(forecast, id, step - 1)
-  path(forecast, id, step - 1).drifts_like(never_swept(forecast, id, step - 1), forecast)
+  searches_move_nothing(forecast, id, step - 1)
+  path(forecast, id, step - 1).drifts_like(never_searched(forecast, id, step - 1), forecast)
 }
 
-spec fn never_swept(forecast: Forecast, id: Int, steps: Int) -> Particle {
+spec fn never_searched(forecast: Forecast, id: Int, steps: Int) -> Particle {
   decreases steps
 
-  if steps > 0 { never_swept(forecast, id, steps - 1).later(forecast) } else { start(forecast, id) }
+  if steps > 0 {
+    never_searched(forecast, id, steps - 1).later(forecast)
+  } else {
+    start(forecast, id)
+  }
 }
 
 // One machine's particles, once they've moved in a step.
-spec fn before_sweeps(forecast: Forecast, step: Int) -> [Particle] {
+spec fn before_searches(forecast: Forecast, step: Int) -> [Particle] {
   range_list(0, forecast.particles).map(id => {
     if step > 0 { path(forecast, id, step - 1).later(forecast) } else { start(forecast, id) }
   })
@@ -195,8 +206,8 @@ spec fn recuts_with_cause(entry: Entry, particles: [Particle], policy: Policy) -
     }
 }
 
-spec fn can_all_miss(sweeps: [Sweep]) -> Bool {
-  every sweep in sweeps { sweep.detection < 100 }
+spec fn can_all_miss(searches: [Search]) -> Bool {
+  every search in searches { search.detection < 100 }
 }
 
 spec fn is_soon_after_recut(entries: [Entry], step: Int, rest: Int) -> Bool {
@@ -245,11 +256,11 @@ proof fn fates_add_up(particles: [Particle]) {
 
 proof fn takes_as_one_machine(job: Job, step: Int, entry: Entry) {
   require step >= 0, job.has_entry(step, entry)
-  claim entry.taken == takings(before_sweeps(job.forecast, step), job.forecast.sea.due_in(step))
+  claim entry.taken == takings(before_searches(job.forecast, step), job.forecast.sea.due_in(step))
 
   unfold job.has_entry(step, entry)
   if step > 0 { job.keeps_to_paths(step - 1) }
-  prove job.moved(step).moves.map(move => move.unswept) == before_sweeps(job.forecast, step)
+  prove job.moved(step).moves.map(move => move.unsearched) == before_searches(job.forecast, step)
 }
 
 proof fn weights_add_up(job: Job, entries: [Entry]) {
@@ -260,11 +271,11 @@ proof fn weights_add_up(job: Job, entries: [Entry]) {
     == job.forecast.particles * 1_000_000
 
   step = entries.size - 1
-  moved = before_sweeps(job.forecast, step)
-  sweeps = job.forecast.sea.due_in(step)
+  moved = before_searches(job.forecast, step)
+  searches = job.forecast.sea.due_in(step)
   takes_as_one_machine(job, step, entries[step])
-  takes_what_is_lost(moved, sweeps)
-  prove one_machines(job.forecast, step) == moved.map(each => each.swept_by(sweeps))
+  takes_what_is_lost(moved, searches)
+  prove one_machines(job.forecast, step) == moved.map(each => each.searched_by(searches))
   if step > 0 {
     weights_add_up(job, entries[..step])
     prove moved.sum(each => each.weight)
@@ -284,12 +295,12 @@ proof fn keeps_some_weight(forecast: Forecast, id: Int, step: Int) {
   outlasts(moved, forecast.sea.due_in(step))
 }
 
-proof fn outlasts(drifter: Particle, sweeps: [Sweep]) {
-  require drifter.weight > 0, can_all_miss(sweeps)
-  decreases sweeps.size
-  claim drifter.swept_by(sweeps).weight > 0
+proof fn outlasts(drifter: Particle, searches: [Search]) {
+  require drifter.weight > 0, can_all_miss(searches)
+  decreases searches.size
+  claim drifter.searched_by(searches).weight > 0
 
-  if sweeps.size > 0 { outlasts(drifter, sweeps[..sweeps.size - 1]) }
+  if searches.size > 0 { outlasts(drifter, searches[..searches.size - 1]) }
 }
 
 proof fn finds_last_recut(job: Job, entries: [Entry], step: Int) {

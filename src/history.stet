@@ -10,7 +10,7 @@ pub data Entry {
   tally: Tally,
   loads: List<Int>,      // how many particles are afloat on each node
   passed: Int,           // how many changed nodes in this step
-  taken: List<Int>,      // the weight that each of this step's sweeps took
+  taken: List<Int>,      // the weight that each of this step's searches took
   recut: Recut? = none,  // the new territories, if those loads led to any
   moved: Int = 0,        // how many particles the recut gave to other nodes
   rest_left: Rest = 0,   // how many steps of a rest were left, counting this one

@@ -14,7 +14,7 @@ import ./script {
   Stage, are_senders, is_order_for, is_right, is_right_order, is_right_report, keeps_to_model,
   layout_at, layout_in, names, next_stage, nth_stage, once_completed, stage_of,
 }
-import ./sweeping { loss }
+import ./searching { loss }
 import ./territories { NodeId, Territories, order_is_ignored }
 
 // How the work is shared. None of it changes the map.
@@ -312,8 +312,8 @@ fn Leader.next_step(edit self, forecast: Forecast) -> List<Envelope> {
   claim @keeps_last_save(result) and @round.follows(old @round) and @reports.size == 0
 
   if @completed() > forecast.steps { return @tell_all(:collecting, :collect) }
-  sweeps = forecast.sea.sweeps_in(@completed())
-  @tell_all(:moving, if @completed() == 0 { :release(sweeps) } else { :advance(sweeps) })
+  searches = forecast.sea.searches_in(@completed())
+  @tell_all(:moving, if @completed() == 0 { :release(searches) } else { :advance(searches) })
 }
 
 fn Leader.tell_all(edit self, take phase: Phase, order: Order) -> List<Envelope> {
@@ -387,7 +387,7 @@ fn gather_orders(reports: [Report]) -> List<Order> {
   senders.map(each => Order.gather(each))
 }
 
-// The weight that each of the step's sweeps took, on all the nodes together.
+// The weight that each of the step's searches took, on all the nodes together.
 fn total_taken(reports: [Report]) -> List<Int> {
   claim every report in reports { report is :set_aside(_, _) }
   claim reports.size > 0 and result.size == taken_in(reports[0]).size
@@ -396,7 +396,7 @@ fn total_taken(reports: [Report]) -> List<Int> {
   }
 
   shares = reports.map(report => {
-    :set_aside(_, taken) = report else panic("a move is answered with what its sweeps took")
+    :set_aside(_, taken) = report else panic("a move is answered with what its searches took")
     taken
   })
 

@@ -7,31 +7,36 @@ import ./geometry { Point, Rectangle }
 import ./history { Entry }
 import ./leader { Policy }
 import ./particle { Particle, path, start }
-import ./sea { Sweep }
-import ./sweeping { takings }
+import ./sea { Search }
+import ./searching { takings }
 import ./tally { Tally }
 import ./territories { bisection, tile }
 
 // All that decides the map and the history. Faults are no part of it.
 pub spec data Job { forecast: Forecast, policy: Policy }
 
-// The territories, and every particle in order of id, after a step and its sweeps or a recut.
+// The territories, and every particle in order of id, after a step and its searches or a recut.
 pub spec data Layout {
   rectangles: List<Rectangle>,
   moves: List<Move>,
-  sweeps: List<Sweep> = [],
+  searches: List<Search> = [],
   since_recut: Int? = none,  // how many steps ago the last recut was, if there's been one
 }
 
-// A particle, how it was before the sweeps, the node that had it, and the node that should have it
-// now.
-pub spec data Move { particle: Particle, unswept: Particle, from: Int, to: Int }
+// A particle, how it was before the searches, the node that had it, and the node that should have
+// it now.
+pub spec data Move { particle: Particle, unsearched: Particle, from: Int, to: Int }
 
 // One that's afloat goes to the node whose rectangle it's in, and any other stays.
-spec fn hand_over(rectangles: [Rectangle], unswept: Particle, sweeps: [Sweep], from: Int) -> Move {
-  particle = unswept.swept_by(sweeps)
+spec fn hand_over(
+  rectangles: [Rectangle],
+  unsearched: Particle,
+  searches: [Search],
+  from: Int,
+) -> Move {
+  particle = unsearched.searched_by(searches)
   owner = rectangles.find_where(home => home.has(particle.at)) else from
-  Move { particle, unswept, from, to: if particle.fate == :afloat { owner } else { from } }
+  Move { particle, unsearched, from, to: if particle.fate == :afloat { owner } else { from } }
 }
 
 // After so many steps are completed, counting the release, and any recut that the last called for.
@@ -54,19 +59,21 @@ pub spec fn Job.moved(self, step: Int) -> Layout { @advanced(@after(step), step)
 spec fn Job.advanced(self, before: Layout, step: Int) -> Layout {
   opaque
 
-  claim result.sweeps == @forecast.sea.due_in(step)
+  claim result.searches == @forecast.sea.due_in(step)
 
   rectangles = before.rectangles
-  sweeps = @forecast.sea.due_in(step)
+  searches = @forecast.sea.due_in(step)
   moves = if step <= 0 {
     range_list(0, @forecast.particles)
-      .map(id => hand_over(rectangles, start(@forecast, id), sweeps, id % @policy.nodes))
+      .map(id => hand_over(rectangles, start(@forecast, id), searches, id % @policy.nodes))
   } else {
-    before.moves.map(move => hand_over(rectangles, move.particle.later(@forecast), sweeps, move.to))
+    before.moves.map(
+      move => hand_over(rectangles, move.particle.later(@forecast), searches, move.to)
+    )
   }
 
   since_recut = if before.since_recut is some(steps) { some(steps + 1) } else { none }
-  Layout { rectangles, moves, sweeps, since_recut }
+  Layout { rectangles, moves, searches, since_recut }
 }
 
 // How many steps of a rest are left, counting the one in which these particles moved.
@@ -88,7 +95,7 @@ pub spec fn Job.calls_for_recut(self, moved: Layout) -> Bool {
 pub spec fn Job.recut(self, moved: Layout) -> Layout {
   opaque
 
-  claim result.sweeps == []
+  claim result.searches == []
 
   rectangles = bisection(@forecast.sea.area(), @policy.nodes, moved.afloat())
   Layout {
@@ -110,15 +117,15 @@ pub spec fn Layout.brought_by(self, node: Int) -> [Particle] {
   @moves.filter(move => move.from == node).map(move => move.particle)
 }
 
-// The same particles, before the sweeps.
-pub spec fn Layout.unswept(self, node: Int) -> [Particle] {
-  @moves.filter(move => move.from == node).map(move => move.unswept)
+// The same particles, before the searches.
+pub spec fn Layout.unsearched(self, node: Int) -> [Particle] {
+  @moves.filter(move => move.from == node).map(move => move.unsearched)
 }
 
-// The weight that each sweep takes on one node, and from the whole cloud.
-pub spec fn Layout.taken_by(self, node: Int) -> [Int] { takings(@unswept(node), @sweeps) }
+// The weight that each search takes on one node, and from the whole cloud.
+pub spec fn Layout.taken_by(self, node: Int) -> [Int] { takings(@unsearched(node), @searches) }
 
-pub spec fn Layout.taken(self) -> [Int] { takings(@moves.map(move => move.unswept), @sweeps) }
+pub spec fn Layout.taken(self) -> [Int] { takings(@moves.map(move => move.unsearched), @searches) }
 
 // What one node has for another, or for itself.
 pub spec fn Layout.between(self, from: Int, to: Int) -> [Particle] {
@@ -184,7 +191,7 @@ pub spec fn Job.is_sound(self, layout: Layout) -> Bool {
     and every move in layout.moves {
       0 <= move.from < @policy.nodes
         and 0 <= move.to < @policy.nodes
-        and move.particle == move.unswept.swept_by(layout.sweeps)
+        and move.particle == move.unsearched.searched_by(layout.searches)
         and if move.particle.fate == :afloat {
           layout.rectangles[move.to].has(move.particle.at)
         } else {

@@ -6,12 +6,12 @@ import random
 import ./course { Course, lies_in }
 import ./forecast { Forecast }
 import ./geometry { Point, cm_per_meter }
-import ./sea { Cell, Sea, Sighting, StepSeconds, Sweep, Velocity }
+import ./sea { Cell, Sea, Search, Sighting, StepSeconds, Velocity }
 
 pub type Fate = afloat | beached | out_of_area
 
-// How likely a particle still is to be the raft, given the sweeps that didn't find it. As a u32 it
-// fits beside the fate, and makes a particle no larger.
+// How likely a particle still is to be the raft, given the searches that didn't find it. As a u32
+// it fits beside the fate, and makes a particle no larger.
 pub type Weight = u32 where it <= full_weight
 
 pub const full_weight = 1_000_000
@@ -19,7 +19,7 @@ pub const full_weight = 1_000_000
 // How many spots a particle may draw, to find one that isn't on land.
 const most_spots_drawn = 1000
 
-// Only `release`, `drifted` and `swept` make one of these, so no other code can put it off its
+// Only `release`, `drifted` and `searched` make one of these, so no other code can put it off its
 // path.
 pub type Particle {
   pub readonly id: Int,
@@ -69,14 +69,14 @@ pub fn Particle.drifted(self, forecast: Forecast) -> Particle {
   Particle { ..self, age: @age + 1, at, fate }
 }
 
-// The particle once a sweep has failed to find it.
-pub fn Particle.swept(self, sweep: Sweep) -> Particle {
+// The particle once a search has failed to find it.
+pub fn Particle.searched(self, search: Search) -> Particle {
   // Only its weight changes, and only if it's in the box. That's rounded down, but a
   // fraction of 1 is kept as 1.
   spec is_seen = @fate != :out_of_area
-    and sweep.west_m * 100 <= @at.x < sweep.east_m * 100
-    and sweep.south_m * 100 <= @at.y < sweep.north_m * 100
-  spec hundredths = Int(@weight) * (100 - if is_seen { sweep.detection } else { 0 })
+    and search.west_m * 100 <= @at.x < search.east_m * 100
+    and search.south_m * 100 <= @at.y < search.north_m * 100
+  spec hundredths = Int(@weight) * (100 - if is_seen { search.detection } else { 0 })
   claim result == Particle { ..self, weight: result.weight }
   claim if 0 < hundredths < 100 {
     result.weight == 1
@@ -84,21 +84,21 @@ pub fn Particle.swept(self, sweep: Sweep) -> Particle {
     100 * Int(result.weight) <= hundredths < 100 * (Int(result.weight) + 1)
   }
 
-  // Only a sweep that couldn't have missed it rules it out, and nothing brings it back.
-  claim (result.weight == 0) == (@weight == 0 or (is_seen and sweep.detection == 100))
+  // Only a search that couldn't have missed it rules it out, and nothing brings it back.
+  claim (result.weight == 0) == (@weight == 0 or (is_seen and search.detection == 100))
 
-  if @fate == :out_of_area or not sweep.area().has(@at) { return self }
-  left = Int(@weight) * (100 - sweep.detection)
+  if @fate == :out_of_area or not search.area().has(@at) { return self }
+  left = Int(@weight) * (100 - search.detection)
   Particle { ..self, weight: if left == 0 { 0 } else { u32(max(left / 100, 1)) } }
 }
 
-// The particle after each of these sweeps in turn.
-pub spec fn Particle.swept_by(self, sweeps: [Sweep]) -> Particle {
-  decreases sweeps.size
+// The particle after each of these searches in turn.
+pub spec fn Particle.searched_by(self, searches: [Search]) -> Particle {
+  decreases searches.size
   claim result == Particle { ..self, weight: result.weight }
 
-  last = sweeps.last() else return self
-  @swept_by(sweeps[..sweeps.size - 1]).swept(last)
+  last = searches.last() else return self
+  @searched_by(searches[..searches.size - 1]).searched(last)
 }
 
 // Where a particle is and what it weighs after so many steps, when it's followed by itself.
@@ -113,7 +113,7 @@ pub spec fn path(forecast: Forecast, id: Int, steps: Int) -> Particle {
     start(forecast, id)
   }
 
-  moved.swept_by(forecast.sea.due_in(steps))
+  moved.searched_by(forecast.sea.due_in(steps))
 }
 
 // A particle as it's released. If that would panic, there's no run to compare it with, so any

@@ -1,5 +1,5 @@
 import ./quantities { Count, Steps }
-import ./samples { charted, flowing, on_one_machine, sweep_of, whirlpool }
+import ./samples { charted, flowing, on_one_machine, search_of, whirlpool }
 import ./sea { Ground, Turbulence, Wind }
 
 fn cloud(sea: Sea, steps: Steps, particles: Count = 1, seed: Int = 1) -> List<Particle> {
@@ -381,7 +381,7 @@ test "the longest course on the largest cells lands on the right centimeter" {
   expect cloud(sea, steps: 1)[0].at == Point { x: 10_000_000_000, y: 3_333_303_333 }
 }
 
-test "a sweep sees a particle on its box's west and south edges, but not on the others" {
+test "a search sees a particle on its box's west and south edges, but not on the others" {
   (edges, weight) = each(
     ((50, 50, 51, 51), 200_000),
     ((0, 0, 50, 100), 1_000_000),
@@ -391,15 +391,15 @@ test "a sweep sees a particle on its box's west and south edges, but not on the 
   )
 
   drifter = cloud(charted(["."]), steps: 0)[0]
-  expect drifter.swept(sweep_of(edges, detection: 80))
+  expect drifter.searched(search_of(edges, detection: 80))
     == Particle { ..drifter, weight: u32(weight) }
 }
 
-test "each sweep rounds the weight down, but only one that can't miss takes it below 1" {
+test "each search rounds the weight down, but only one that can't miss takes it below 1" {
   var drifter = cloud(charted(["."]), steps: 0)[0]
   steps = [(99, 10_000), (99, 100), (67, 33), (1, 32), (97, 1), (1, 1), (99, 1), (100, 0), (1, 0)]
   for (detection, weight) in steps {
-    drifter = drifter.swept(sweep_of((0, 0, 100, 100), detection))
+    drifter = drifter.searched(search_of((0, 0, 100, 100), detection))
     expect drifter.weight == weight
   }
 }
@@ -407,12 +407,12 @@ test "each sweep rounds the weight down, but only one that can't miss takes it b
 test "a beached particle is seen where it landed, and not inland or just offshore" {
   sea = Sea { ..charted([">#"]), cell_m: 101 }
   drifter = cloud(sea, steps: 5)[0]
-  expect drifter.swept(sweep_of((101, 50, 102, 51), detection: 100)).weight == 0
-  expect drifter.swept(sweep_of(each((0, 0, 101, 101), (102, 0, 202, 101)), detection: 100))
+  expect drifter.searched(search_of((101, 50, 102, 51), detection: 100)).weight == 0
+  expect drifter.searched(search_of(each((0, 0, 101, 101), (102, 0, 202, 101)), detection: 100))
     == drifter
 }
 
 test "a particle that's out of area is never seen" {
   drifter = cloud(charted([">"]), steps: 1)[0]
-  expect drifter.swept(sweep_of((0, 0, 9000, 9000), detection: 100)) == drifter
+  expect drifter.searched(search_of((0, 0, 9000, 9000), detection: 100)) == drifter
 }

@@ -155,9 +155,9 @@ fn sighting(sea: Sea, frame: Frame) -> Html {
 
 fn searches_and_proposals(sea: Sea, odds: Chances, frame: Frame) -> List<Html> {
   var made = List<(Int, Rectangle)>(), proposed = List<(Int, Rectangle)>()
-  for index, sweep in sea.searches {
+  for index, search in sea.searches {
     if odds.attempts[index] is none { continue }
-    made.push((index + 1, sweep.area().overlap(sea.area()) else continue))
+    made.push((index + 1, search.area().overlap(sea.area()) else continue))
   }
 
   for index, box in odds.prospects { proposed.push((index + 1, box.area)) }

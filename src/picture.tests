@@ -3,8 +3,8 @@ import ./cluster { Faults }
 import ./forecast { Forecast }
 import ./leader { Policy }
 import ./particle { Particle }
-import ./samples { charted, on_one_machine, sweep_of, whirlpool }
-import ./sea { Detection, Sighting, Sweep }
+import ./samples { charted, on_one_machine, search_of, whirlpool }
+import ./sea { Detection, Search, Sighting }
 import ./tally { Tally }
 
 fn drawn(sea: Sea, nodes: Int, steps: Int) -> Text {
@@ -32,7 +32,7 @@ test "there's a border and a line for each node, even with no steps or nothing a
 }
 
 // The cloud ends in the north-west cell, and a cell is 300 pixels wide.
-fn drawn_with(searches: [Sweep], shapes: [Shape]) -> Text {
+fn drawn_with(searches: [Search], shapes: [Shape]) -> Text {
   forecast = Forecast {
     sea: Sea { ..charted(["...", "^.#"]), searches },
     particles: 4,
@@ -53,7 +53,7 @@ const halo = `font-weight="bold" stroke="white" stroke-width="3" paint-order="st
 
 test "searches and boxes are outlined and numbered, in two styles that the key explains" {
   picture =
-    drawn_with([sweep_of((100, 50, 250, 100), detection: 50)], [Shape { width: 2, height: 1 }])
+    drawn_with([search_of((100, 50, 250, 100), detection: 50)], [Shape { width: 2, height: 1 }])
   expect picture.contains(`<rect x="300.0" y="300.0" width="450.0" height="150.0" ` + dashed)
   expect picture.contains(`<text x="304.0" y="314.0" fill="#5b2a9d" ` + halo + ">1</text>")
   expect picture.contains(`<rect x="0.0" y="0.0" width="600.0" height="300.0" ` + solid)
@@ -64,9 +64,9 @@ test "searches and boxes are outlined and numbered, in two styles that the key e
 }
 
 test "only searches made on the grid are drawn, up to its edge, and they keep their numbers" {
-  wide = sweep_of((200, 100, 9000, 9000), detection: 50)
-  beyond = sweep_of((300, 0, 400, 100), detection: 50)
-  picture = drawn_with([Sweep { ..wide, hour: 1 }, wide, beyond, wide], [])
+  wide = search_of((200, 100, 9000, 9000), detection: 50)
+  beyond = search_of((300, 0, 400, 100), detection: 50)
+  picture = drawn_with([Search { ..wide, hour: 1 }, wide, beyond, wide], [])
   expect picture.count(`<rect x="600.0" y="0.0" width="300.0" height="300.0" ` + dashed) == 2
   expect picture.count(dashed) == 3  // One is in the key.
   expect picture.count(halo) == 1 and picture.contains(halo + ">2, 4</text>")
@@ -74,7 +74,7 @@ test "only searches made on the grid are drawn, up to its edge, and they keep th
 
 test "with no weight left, the cloud's cell is empty and no box is drawn" {
   picture =
-    drawn_with([sweep_of((0, 0, 100, 100), detection: 100)], [Shape { width: 1, height: 1 }])
+    drawn_with([search_of((0, 0, 100, 100), detection: 100)], [Shape { width: 1, height: 1 }])
   expect not picture.contains(`<rect x='0.0' y='0.0'`)
   expect picture.count(solid) == 1 and picture.contains("afloat, up to 0.0% a cell")
 }
@@ -130,7 +130,7 @@ test "any cell's share can be read from the key's scale for its own ground" (
   for column, count in counts {
     var group = drifted_from(sea, column, count)
     if is_weighed and column % 2 == 0 {
-      group = group.map(drifter => drifter.swept(sweep_of((0, 0, 600, 200), detection)))
+      group = group.map(drifter => drifter.searched(search_of((0, 0, 600, 200), detection)))
     }
 
     weights.push(group.sum(drifter => Int(drifter.weight)))

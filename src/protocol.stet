@@ -2,7 +2,7 @@
 //
 // Node 0 leads, as well as doing its share. It runs the forecast in rounds: it gives every node an
 // order, and begins the next round once all have reported. A step takes two. In the first, nodes
-// move their particles, make the step's sweeps and set aside those that have left. In the second,
+// move their particles, make the step's searches and set aside those that have left. In the second,
 // each fetches its newcomers straight from the nodes that have them. If that leaves the loads too
 // uneven, the leader surveys the cloud, and the nodes adopt new territories and gather again. For
 // some steps after that they may rest, and then there's no survey, however uneven the loads are.
@@ -17,7 +17,7 @@
 import ./balance { Recut }
 import ./geometry { Point }
 import ./particle { Particle }
-import ./sea { Sweep }
+import ./sea { Search }
 import ./tally { Tally }
 import ./territories { NodeId, Territories }
 
@@ -35,19 +35,20 @@ pub spec fn Round.follows(self, last: Round) -> Bool {
   @epoch == last.epoch and @resumed == last.resumed and @number == last.number + 1
 }
 
+// A node sets its leavers aside once it has released, advanced or adopted.
 pub type Order =
   | restore(completed: Int, Territories)  // forget all else, and go back to this save
-  | save(completed: Int, keep: Int)  // save your particles, and drop all other saves but one
-  | release(List<Sweep>)  // make your share of the particles, sweep them, and set aside the leavers
-  | advance(List<Sweep>)  // move your particles a step, sweep them, and set aside the leavers
-  | gather(senders: List<NodeId>)  // fetch what these nodes set aside for you
-  | survey  // say where your particles are afloat
-  | adopt(Recut)  // take your new territory, and set aside the leavers
-  | collect  // send your particles for the map
+  | save(completed: Int, keep: Int)       // save your particles, and drop all other saves but one
+  | release(List<Search>)                 // make your share of the particles, and these searches
+  | advance(List<Search>)                 // move your particles a step, and make these searches
+  | gather(senders: List<NodeId>)         // fetch what these nodes set aside for you
+  | survey                                // say where your particles are afloat
+  | adopt(Recut)                          // take your new territory
+  | collect                               // send your particles for the map
 
 pub type Report =
   | done
-  | set_aside(receivers: List<NodeId>, taken: List<Int>)  // the weight that each sweep took
+  | set_aside(receivers: List<NodeId>, taken: List<Int>)  // the weight that each search took
   | gathered(Census)
   | positions(List<Point>)
   | particles(List<Particle>)

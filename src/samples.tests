@@ -1,7 +1,7 @@
 // Small seas for tests, and what one machine would make of them.
 import ./forecast { Forecast }
 import ./particle { Particle, release }
-import ./sea { Sea, Sighting, Sweep, Velocity }
+import ./sea { Sea, Search, Sighting, Velocity }
 
 // A calm sea drawn as a chart, with cells of 100 m and steps of 100 s. An arrow is a current of a
 // cell a step, a dot is still water and # is land. The raft was seen in the middle of the
@@ -41,7 +41,7 @@ pub fn offshore(chart: [Str], current: Velocity, east_m: Int, north_m: Int) -> S
 pub fn creek() -> Sea { charted([">>>#", "^..#"]) }
 
 pub fn searched_creek() -> Sea {
-  Sea { ..creek(), searches: [sweep_of((0, 0, 100, 100), detection: 80)] }
+  Sea { ..creek(), searches: [search_of((0, 0, 100, 100), detection: 80)] }
 }
 
 // Two rows of kilometer cells that flow east, the northern one faster.
@@ -74,13 +74,13 @@ pub fn whirlpool() -> Sea {
   }
 }
 
-// A sweep of the box with these west, south, east and north edges, in meters.
-pub fn sweep_of(edges: (Int, Int, Int, Int), detection: Int, hour: Int = 0) -> Sweep {
+// A search of the box with these west, south, east and north edges, in meters.
+pub fn search_of(edges: (Int, Int, Int, Int), detection: Int, hour: Int = 0) -> Search {
   (west_m, south_m, east_m, north_m) = edges
-  Sweep { hour, west_m, south_m, east_m, north_m, detection }
+  Search { hour, west_m, south_m, east_m, north_m, detection }
 }
 
-// The whirlpool with steps of half an hour, and its paths much the same. Its sweeps are out of
+// The whirlpool with steps of half an hour, and its paths much the same. Its searches are out of
 // order, overlap, reach past the grid, come several to a step, and come too late.
 pub fn searched_whirlpool() -> Sea {
   Sea {
@@ -89,12 +89,12 @@ pub fn searched_whirlpool() -> Sea {
     step_s: 1800,
     last_seen: Sighting { east_m: 7500, north_m: 6000, radius_m: 2400 },
     searches: [
-      sweep_of((0, 0, 90_000, 90_000), detection: 33, hour: 7),
-      sweep_of((0, 0, 7500, 21_000), detection: 80, hour: 0),
-      sweep_of((9000, 0, 27_000, 12_000), detection: 45, hour: 2),
-      sweep_of((12_000, 6000, 18_000, 12_000), detection: 100, hour: 2),
-      sweep_of((0, 0, 90_000, 90_000), detection: 100, hour: 8),
-      sweep_of((0, 0, 16_000, 30_000), detection: 7, hour: 4),
+      search_of((0, 0, 90_000, 90_000), detection: 33, hour: 7),
+      search_of((0, 0, 7500, 21_000), detection: 80, hour: 0),
+      search_of((9000, 0, 27_000, 12_000), detection: 45, hour: 2),
+      search_of((12_000, 6000, 18_000, 12_000), detection: 100, hour: 2),
+      search_of((0, 0, 90_000, 90_000), detection: 100, hour: 8),
+      search_of((0, 0, 16_000, 30_000), detection: 7, hour: 4),
     ],
   }
 }
@@ -105,7 +105,7 @@ pub fn on_one_machine(forecast: Forecast, steps: Int) -> List<Particle> {
     var drifter = release(forecast, id)
     for step in 0..=steps {
       if step > 0 { drifter = drifter.drifted(forecast) }
-      for sweep in forecast.sea.sweeps_in(step) { drifter = drifter.swept(sweep) }
+      for search in forecast.sea.searches_in(step) { drifter = drifter.searched(search) }
     }
 
     drifter

@@ -92,8 +92,8 @@ pub spec fn is_order_for(stage: Stage, layout: Layout, node: Int, order: Order) 
     :restore(save, territories) =>
       act is :restoring and save == completed and territories.rectangles == layout.rectangles
     :save(save, _) => act is :saving and save == completed
-    :release(sweeps) => act is :moving and completed == 0 and sweeps == layout.sweeps
-    :advance(sweeps) => act is :moving and completed > 0 and sweeps == layout.sweeps
+    :release(searches) => act is :moving and completed == 0 and searches == layout.searches
+    :advance(searches) => act is :moving and completed > 0 and searches == layout.searches
     :gather(senders) => act is :gathering | :regathering and are_senders(layout, node, senders)
     :survey => act is :surveying
     :adopt(recut) => act is :adopting and recut.territories.rectangles == layout.rectangles

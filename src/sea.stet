@@ -31,7 +31,7 @@ pub data Sighting { east_m: Meters, north_m: Meters, radius_m: Meters }
 pub type Detection = Int where 1 <= it <= 100
 
 // One of the file's "searches": a look in a box that found nothing.
-pub data Sweep {
+pub data Search {
   hour: Hour,
   west_m: Meters,
   south_m: Meters,
@@ -48,7 +48,7 @@ pub data Sea {
   turbulence: Turbulence,
   last_seen: Sighting,
   winds: Winds = [],
-  searches: List<Sweep> = [],
+  searches: List<Search> = [],
   currents: Currents,
 }
   where currents.size * (cell_m * cm_per_meter) <= Int.max_value(), "is too tall to measure",
@@ -84,7 +84,7 @@ pub fn Sighting.center(self) -> Point {
   Point { x: @east_m * cm_per_meter, y: @north_m * cm_per_meter }
 }
 
-pub fn Sweep.area(self) -> Rectangle {
+pub fn Search.area(self) -> Rectangle {
   Rectangle {
     west: @west_m * cm_per_meter,
     south: @south_m * cm_per_meter,
@@ -157,24 +157,24 @@ pub fn Sea.wind_after(self, steps: Int) -> Velocity {
   if begun == 0 { (0, 0) } else { @winds[begun - 1].toward }
 }
 
-// The step at whose end a sweep is made. Step 0 is the release.
-pub fn Sea.step_of(self, sweep: Sweep) -> Int {
-  // It's the first that ends at or after the sweep's hour.
-  claim result >= 0 and (result - 1) * @step_s < sweep.hour * 3600 <= result * @step_s
+// The step at whose end a search is made. Step 0 is the release.
+pub fn Sea.step_of(self, search: Search) -> Int {
+  // It's the first that ends at or after the search's hour.
+  claim result >= 0 and (result - 1) * @step_s < search.hour * 3600 <= result * @step_s
 
-  (sweep.hour * 3600).ceil_div(@step_s)
+  (search.hour * 3600).ceil_div(@step_s)
 }
 
-// The sweeps that end a step, in the order in which they're made.
-pub fn Sea.sweeps_in(self, step: Int) -> List<Sweep> {
+// The searches that end a step, in the order in which they're made.
+pub fn Sea.searches_in(self, step: Int) -> List<Search> {
   claim result == @due_in(step)
 
-  @searches.filter(sweep => @step_of(sweep) == step)
+  @searches.filter(search => @step_of(search) == step)
 }
 
 // Those whose hour comes after the step before has ended, and no later than this one does.
-pub spec fn Sea.due_in(self, step: Int) -> [Sweep] {
+pub spec fn Sea.due_in(self, step: Int) -> [Search] {
   opaque
 
-  @searches.filter(sweep => (step - 1) * @step_s < sweep.hour * 3600 <= step * @step_s)
+  @searches.filter(search => (step - 1) * @step_s < search.hour * 3600 <= step * @step_s)
 }

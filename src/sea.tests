@@ -53,7 +53,7 @@ test "a file that makes no sense is refused, with the reason" {
 }
 
 test "a search's box may reach past the grid" {
-  expect Sea.parse(cove).searches.map(sweep => sweep.area())
+  expect Sea.parse(cove).searches.map(search => search.area())
     == [Rectangle { west: 100, south: 200, east: 3000, north: 4000 }]
 }
 
@@ -86,13 +86,13 @@ test "a search ends the first step that ends at or after its hour" {
   )
 
   sea = Sea { ..Sea.parse(cove), step_s }
-  expect sea.step_of(Sweep { ..sea.searches[0], hour }) == step
+  expect sea.step_of(Search { ..sea.searches[0], hour }) == step
 }
 
 test "the searches of one step go in the list's order, whatever their hours" {
   first = Sea.parse(cove).searches[0]
-  searches = [3, 2, 0, 1].map(hour => Sweep { ..first, hour })
+  searches = [3, 2, 0, 1].map(hour => Search { ..first, hour })
   sea = Sea { ..Sea.parse(cove), step_s: 7200, searches }
   (step, hours): (Int, List<Hour>) = each((0, [0]), (1, [2, 1]), (2, [3]), (3, []))
-  expect sea.sweeps_in(step).map(sweep => sweep.hour) == hours
+  expect sea.searches_in(step).map(search => search.hour) == hours
 }

@@ -12,9 +12,9 @@ import ./script {
   are_senders, is_right, is_right_order, is_right_report, keeps_to_model, layout_in, names,
   stage_of, takes_up,
 }
-import ./sea { Sweep }
+import ./sea { Search }
+import ./searching { takings }
 import ./shelf { Shelf }
-import ./sweeping { takings }
 import ./tally { Tally }
 import ./territories { NodeId, Territories }
 
@@ -217,12 +217,14 @@ spec fn Worker.awaits(self, sender: NodeId, round: Round) -> Bool {
 fn Worker.carry_out(edit self, forecast: Forecast, edit shelf: Shelf, order: Order) -> Task {
   proved require if order is :restore(completed, _) { shelf.has(completed) }
 
-  // After a step, each particle has drifted and been swept once, and is kept or in the outbox.
-  claim if order is :advance(sweeps) {
+  // After a step, each particle has drifted and been searched once, and is kept or in the outbox.
+  claim if order is :advance(searches) {
     @outbox is some(outbox)
       and is_permutation(
         @particles + outbox.leavers,
-        (old @particles).map(each => each.drifted(forecast)).map(each => each.swept_by(sweeps)),
+        (old @particles)
+          .map(each => each.drifted(forecast))
+          .map(each => each.searched_by(searches)),
       )
   }
 
@@ -250,13 +252,13 @@ fn Worker.carry_out(edit self, forecast: Forecast, edit shelf: Shelf, order: Ord
       shelf.save(completed, @particles, keep)
       :reported(:done)
     }
-    :release(sweeps) => {
+    :release(searches) => {
       @release_share(forecast)
-      @end_step(sweeps)
+      @end_step(searches)
     }
-    :advance(sweeps) => {
+    :advance(searches) => {
       drift_all(forecast, edit @particles)
-      @end_step(sweeps)
+      @end_step(searches)
     }
     :gather(senders) => @gather(senders, arrived: 0)
     :survey =>
@@ -294,22 +296,22 @@ fn drift_all(forecast: Forecast, edit particles: List<Particle>) {
   prove every at, each in old particles { particles[at] == each.later(forecast) }
 }
 
-// The sweeps come before the leavers are set aside, while each particle is on exactly one node.
-fn Worker.end_step(edit self, sweeps: [Sweep]) -> Task {
-  spec is_sound = (old self).can_sweep(sweeps)
+// The searches come before the leavers are set aside, while each particle is on exactly one node.
+fn Worker.end_step(edit self, searches: [Search]) -> Task {
+  spec is_sound = (old self).can_search(searches)
   claim if is_sound { Worker { ..self, task: result }.is_right() }
   claim @outbox is some(outbox)
     and is_permutation(
       @particles + outbox.leavers,
-      (old @particles).map(each => each.swept_by(sweeps)),
+      (old @particles).map(each => each.searched_by(searches)),
     )
 
   proof keeps_to_model(@job, @round)
   proof if is_sound {
-    sweeps_its_own(@job, layout_in(@job, @round), @id, @particles)
+    searches_its_own(@job, layout_in(@job, @round), @id, @particles)
   }
 
-  taken = sweeping.sweep_all(sweeps, edit @particles)
+  taken = searching.search_all(searches, edit @particles)
   @set_aside_leavers(taken)
 }
 

@@ -1,7 +1,7 @@
 import ./geometry { Point }
 import ./leader { Policy }
 import ./protocol { Message }
-import ./samples { charted, sweep_of }
+import ./samples { charted, search_of }
 
 // Three particles start in node 0's half of the sea, and cross into node 1's in one step.
 fn crossing() -> Forecast {
@@ -82,12 +82,15 @@ test "a repeated order is answered but not carried out again, and an old one is 
   expect west.particles.size == 2
 }
 
-test "leavers are swept too, and a repeated order doesn't sweep again" {
+test "leavers are searched too, and a repeated order doesn't search again" {
   var west = joined(0)
   _ = west.obey(crossing(), 1, :release([]))
-  sweeps = [sweep_of((100, 0, 200, 100), detection: 80), sweep_of((0, 0, 200, 100), detection: 50)]
+  searches = [
+    search_of((100, 0, 200, 100), detection: 80),
+    search_of((0, 0, 200, 100), detection: 50),
+  ]
   for _ in 0..2 {
-    expect messages(west.obey(crossing(), 2, :advance(sweeps)))
+    expect messages(west.obey(crossing(), 2, :advance(searches)))
       == [:report(:set_aside([1], [1_600_000, 200_000]))]
   }
 

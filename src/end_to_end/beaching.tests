@@ -1,6 +1,6 @@
 // Which land stops a course, at corners too, and where a raft lies once it has beached.
 import server/scenarios
-import /src/samples { flowing, offshore, sweep_of }
+import /src/samples { flowing, offshore, search_of }
 import /src/sea { Sea, Sighting, Wind }
 import ./command { drift }
 
@@ -214,10 +214,10 @@ test "a raft that beaches from the east lies just inside the land, rounded down"
     ..offshore([".#."], current: (0, 0), east_m: 2500, north_m: 200),
     currents: [[(0, 0), none, (-30, 10)]],
     searches: [
-      sweep_of((2000, 0, 3000, 1000), detection: 100, hour: 1),
-      sweep_of((1400, 400, 1600, 600), detection: 100, hour: 1),
-      sweep_of((1999, 367, 2000, 368), detection: 100, hour: 1),
-      sweep_of((1999, 366, 2000, 367), detection: 50, hour: 1),
+      search_of((2000, 0, 3000, 1000), detection: 100, hour: 1),
+      search_of((1400, 400, 1600, 600), detection: 100, hour: 1),
+      search_of((1999, 367, 2000, 368), detection: 100, hour: 1),
+      search_of((1999, 366, 2000, 367), detection: 50, hour: 1),
     ],
   }
 
@@ -244,9 +244,9 @@ test "a raft that's stopped at a corner lies in that corner of its land cell" wi
     ..offshore(["#.", ".#"], current: (20, 20), east_m: 500, north_m: 500),
     currents: [[none, (0, 0)], [(20, 20), none]],
     searches: [
-      sweep_of((1000, 1000, 1001, 1001), detection: 100, hour: 1),
-      sweep_of((999, 999, 1000, 1001), detection: 100, hour: 1),
-      sweep_of((1000, 999, 1001, 1000), detection: 80, hour: 1),
+      search_of((1000, 1000, 1001, 1001), detection: 100, hour: 1),
+      search_of((999, 999, 1000, 1001), detection: 100, hour: 1),
+      search_of((1000, 999, 1001, 1000), detection: 80, hour: 1),
     ],
   }
 
@@ -277,9 +277,9 @@ test "a troubled cluster releases among islets, and searches their shores" with 
     last_seen: Sighting { east_m: 900, north_m: 1600, radius_m: 1600 },
     winds: [Wind { from_hour: 0, toward: (200, 0) }],
     searches: [
-      sweep_of((900, 1900, 2100, 2100), detection: 90, hour: 3),
-      sweep_of((3800, 900, 4200, 2000), detection: 70, hour: 6),
-      sweep_of((4800, 2000, 5200, 5000), detection: 100, hour: 8),
+      search_of((900, 1900, 2100, 2100), detection: 90, hour: 3),
+      search_of((3800, 900, 4200, 2000), detection: 70, hour: 6),
+      search_of((4800, 2000, 5200, 5000), detection: 100, hour: 8),
     ],
   }
 

@@ -1,6 +1,6 @@
 // When the command recuts the territories, and when it rests.
 import server/scenarios
-import /src/samples { channel, sweep_of }
+import /src/samples { channel, search_of }
 import /src/sea { Sea }
 import ./command { drift }
 
@@ -164,7 +164,7 @@ test "particles are searched and beach during a rest" with scenarios {
   sea = Sea {
     ..channel(),
     currents: [[(35, 0), (35, 0), (35, 0), (35, 0), none], List.filled(5, some((25, 0)))],
-    searches: [sweep_of((2000, 0, 3000, 2000), detection: 60, hour: 1)],
+    searches: [search_of((2000, 0, 3000, 2000), detection: 60, hour: 1)],
   }
 
   arguments =

@@ -1,6 +1,6 @@
 // Where the command releases particles when there's land near the sighting.
 import server/scenarios
-import /src/samples { charted, flowing, sweep_of }
+import /src/samples { charted, flowing, search_of }
 import /src/sea { Sea, Sighting }
 import ./command { drift }
 
@@ -67,7 +67,7 @@ test "a particle that draws 1,000 spots on land is released at the sighting" wit
     ..charted(["."]),
     step_s: 1200,
     last_seen: Sighting { east_m: 2050, north_m: 2050, radius_m: 2000 },
-    searches: [sweep_of((2050, 2050, 2051, 2051), detection: 100)],
+    searches: [search_of((2050, 2050, 2051, 2051), detection: 100)],
     currents: List.filled(41, List.filled(41, none)),
   }
 

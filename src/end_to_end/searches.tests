@@ -1,8 +1,8 @@
 // Searches that found nothing, and the chances and boxes that the command prints.
 import json
 import server/scenarios
-import /src/samples { channel, offshore, searched_creek, sweep_of, whirlpool }
-import /src/sea { Sea, Sighting, Sweep, Wind }
+import /src/samples { channel, offshore, search_of, searched_creek, whirlpool }
+import /src/sea { Sea, Search, Sighting, Wind }
 import ./command { drift }
 
 test "an empty list of searches changes nothing, and a box changes no workload" with scenarios {
@@ -51,13 +51,13 @@ test "searches are made in their steps, and listed in the file's order" with sce
     ..offshore(["......"], current: (40, 0), east_m: 1000, north_m: 500),
     step_s: 2500,
     searches: [
-      sweep_of((4000, 0, 5000, 1000), detection: 50, hour: 2),
-      sweep_of((1000, 500, 1001, 501), detection: 20, hour: 0),
-      sweep_of((0, 0, 3000, 1000), detection: 100, hour: 1),
-      sweep_of((3000, 0, 4000, 500), detection: 100, hour: 1),
-      sweep_of((3000, 0, 4000, 1000), detection: 25, hour: 1),
-      sweep_of((0, 0, 9000, 9000), detection: 10, hour: 1),
-      sweep_of((0, 0, 6000, 1000), detection: 100, hour: 3),
+      search_of((4000, 0, 5000, 1000), detection: 50, hour: 2),
+      search_of((1000, 500, 1001, 501), detection: 20, hour: 0),
+      search_of((0, 0, 3000, 1000), detection: 100, hour: 1),
+      search_of((3000, 0, 4000, 500), detection: 100, hour: 1),
+      search_of((3000, 0, 4000, 1000), detection: 25, hour: 1),
+      search_of((0, 0, 9000, 9000), detection: 10, hour: 1),
+      search_of((0, 0, 6000, 1000), detection: 100, hour: 3),
     ],
   }
 
@@ -88,7 +88,7 @@ test "searches are made in their steps, and listed in the file's order" with sce
 test "a search that comes after the last step still turns the counts into chances" with scenarios {
   var sea = Sea {
     ..channel(columns: 5),
-    searches: [sweep_of((0, 0, 5000, 2000), detection: 100, hour: 9)],
+    searches: [search_of((0, 0, 5000, 2000), detection: 100, hour: 9)],
   }
 
   sea.currents[0][3] = none
@@ -143,9 +143,9 @@ test "one node and a troubled five give the same chances and boxes" with scenari
     last_seen: Sighting { east_m: 2500, north_m: 2500, radius_m: 1500 },
     winds: [Wind { from_hour: 0, toward: (100, 50) }],
     searches: [
-      sweep_of((3000, 2000, 6000, 4000), detection: 80, hour: 2),
-      sweep_of((6000, 3000, 7000, 5000), detection: 60, hour: 6),
-      sweep_of((6500, 0, 12_000, 2000), detection: 70, hour: 5),
+      search_of((3000, 2000, 6000, 4000), detection: 80, hour: 2),
+      search_of((6000, 3000, 7000, 5000), detection: 60, hour: 6),
+      search_of((6500, 0, 12_000, 2000), detection: 70, hour: 5),
     ],
     currents: [(6, (20, 4)), (6, (22, 2)), (7, (25, 0)), (8, (25, -2)), (8, (25, -4))].map(
       ((water, flow)) => List.filled_by(8, column => if column < water { some(flow) } else { none })
@@ -213,11 +213,11 @@ test "searches of the shore may rule out every particle, and the run succeeds" w
   sea = Sea {
     ..offshore([".#."], current: (30, 0), east_m: 500, north_m: 200),
     searches: [
-      sweep_of((0, 0, 1500, 1000), detection: 100, hour: 2),
-      sweep_of((1500, 500, 1501, 501), detection: 99, hour: 3),
-      sweep_of((0, 0, 3000, 1000), detection: 99, hour: 4),
-      sweep_of((0, 0, 3000, 1000), detection: 99, hour: 4),
-      sweep_of((0, 0, 3000, 1000), detection: 1, hour: 4),
+      search_of((0, 0, 1500, 1000), detection: 100, hour: 2),
+      search_of((1500, 500, 1501, 501), detection: 99, hour: 3),
+      search_of((0, 0, 3000, 1000), detection: 99, hour: 4),
+      search_of((0, 0, 3000, 1000), detection: 99, hour: 4),
+      search_of((0, 0, 3000, 1000), detection: 1, hour: 4),
     ],
   }
 
@@ -248,7 +248,7 @@ test "a search of the shoreline finds the rafts on it" with scenarios {
     ..offshore([".#"], current: (100, 0), east_m: 1000, north_m: 1000),
     cell_m: 2000,
     step_s: 1200,
-    searches: [sweep_of((1500, 0, 2500, 2000), detection: 100, hour: 1)],
+    searches: [search_of((1500, 0, 2500, 2000), detection: 100, hour: 1)],
   }
 
   expect drift(sea, "sea.json --particles 3 --steps 3 --nodes 1 --box 1x1").printed() == """
@@ -271,7 +271,7 @@ test "a search of the shoreline finds the rafts on it" with scenarios {
 test "searches that can miss never rule out every particle" with scenarios {
   sea = Sea {
     ..offshore([".."], current: (0, 0), east_m: 500, north_m: 500),
-    searches: List.filled(5, sweep_of((0, 0, 2000, 1000), detection: 95)),
+    searches: List.filled(5, search_of((0, 0, 2000, 1000), detection: 95)),
   }
 
   expect drift(sea, "sea.json --particles 3 --steps 0 --nodes 1 --box 1x1").printed() == """
@@ -294,9 +294,9 @@ test "searches that can miss never rule out every particle" with scenarios {
 }
 
 test "among the least weights, a sure search still rules out, and none comes back" with scenarios {
-  before: List<Sweep> = [sweep_of((0, 0, 2000, 3000), detection: 100)]
-  near_misses = List.filled(5, sweep_of((0, 0, 3000, 3000), detection: 99, hour: 1))
-  after: List<Sweep> = [sweep_of((2000, 1000, 3000, 2000), detection: 100, hour: 1)]
+  before: List<Search> = [search_of((0, 0, 2000, 3000), detection: 100)]
+  near_misses = List.filled(5, search_of((0, 0, 3000, 3000), detection: 99, hour: 1))
+  after: List<Search> = [search_of((2000, 1000, 3000, 2000), detection: 100, hour: 1)]
   sea = Sea {
     ..offshore(["..."; 3], current: (0, 0), east_m: 1500, north_m: 1500),
     last_seen: Sighting { east_m: 1500, north_m: 1500, radius_m: 1500 },
@@ -331,8 +331,8 @@ test "particles that have left the area keep their weight" with scenarios {
   sea = Sea {
     ..offshore([".."], current: (30, 0), east_m: 1500, north_m: 500),
     searches: [
-      sweep_of((0, 0, 2000, 1000), detection: 50, hour: 0),
-      sweep_of((0, 0, 50_000, 50_000), detection: 100, hour: 1),
+      search_of((0, 0, 2000, 1000), detection: 50, hour: 0),
+      search_of((0, 0, 50_000, 50_000), detection: 100, hour: 1),
     ],
   }
 

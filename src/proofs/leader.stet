@@ -174,7 +174,7 @@ proof fn is_load(job: Job, layout: Layout, node: Int) {
   job.has_one_home(layout, node)
 }
 
-// Each particle is swept on just one node, so the nodes' takings add up to the whole cloud's.
+// Each particle is searched on just one node, so the nodes' takings add up to the whole cloud's.
 proof fn weighs_all(job: Job, layout: Layout, reports: [Report]) {
   require are_right(job, layout, reports)
   claim if total_taken(reports) returns taken { taken == layout.taken() }
@@ -187,14 +187,14 @@ proof fn weighs_all(job: Job, layout: Layout, reports: [Report]) {
 }
 
 proof fn weighs_one(job: Job, layout: Layout, reports: [Report], turn: Int) {
-  require are_right(job, layout, reports), 0 <= turn < layout.sweeps.size
+  require are_right(job, layout, reports), 0 <= turn < layout.searches.size
   require every report in reports { report is :set_aside(_, _) }
   claim reports.sum(report => taken_in(report).get(turn) else 0) == layout.taken()[turn]
 
   totals_up(
     layout,
     reports.map(report => taken_in(report).get(turn) else 0),
-    each => loss(each, layout.sweeps, turn),
+    each => loss(each, layout.searches, turn),
   )
 }
 

@@ -18,7 +18,7 @@ pub proof fn Job.steps_from_shares(self, step: Int, node: Int) {
   require step >= 0
   claim @moved(step).rectangles == @after(step).rectangles
   claim if step == 0 { @after(step).share(node) == [] }
-  claim @moved(step).unswept(node)
+  claim @moved(step).unsearched(node)
     == if step == 0 {
       @released_by(node, @forecast.particles)
     } else {
@@ -26,11 +26,11 @@ pub proof fn Job.steps_from_shares(self, step: Int, node: Int) {
     }
 
   before = @after(step)
-  sweeps = @forecast.sea.due_in(step)
+  searches = @forecast.sea.due_in(step)
   if step == 0 {
-    releases_by_id(self, before.rectangles, sweeps, node, @forecast.particles)
+    releases_by_id(self, before.rectangles, searches, node, @forecast.particles)
   } else {
-    advances_shares(@forecast, before.rectangles, sweeps, before.moves, node)
+    advances_shares(@forecast, before.rectangles, searches, before.moves, node)
   }
 }
 
@@ -39,27 +39,33 @@ pub spec fn Job.released_by(self, node: Int, end: Int) -> [Particle] {
   range_list(0, end).filter(id => id % @policy.nodes == node).map(id => start(@forecast, id))
 }
 
-proof fn releases_by_id(job: Job, rectangles: [Rectangle], sweeps: [Sweep], node: Int, end: Int) {
+proof fn releases_by_id(
+  job: Job,
+  rectangles: [Rectangle],
+  searches: [Search],
+  node: Int,
+  end: Int,
+) {
   require 0 <= end <= job.forecast.particles
   decreases end
 
   spec moves = range_list(0, end)
-    .map(id => hand_over(rectangles, start(job.forecast, id), sweeps, id % job.policy.nodes))
-  claim Layout { rectangles, moves }.unswept(node) == job.released_by(node, end)
+    .map(id => hand_over(rectangles, start(job.forecast, id), searches, id % job.policy.nodes))
+  claim Layout { rectangles, moves }.unsearched(node) == job.released_by(node, end)
 
-  if end > 0 { releases_by_id(job, rectangles, sweeps, node, end - 1) }
+  if end > 0 { releases_by_id(job, rectangles, searches, node, end - 1) }
 }
 
 proof fn advances_shares(
   forecast: Forecast,
   rectangles: [Rectangle],
-  sweeps: [Sweep],
+  searches: [Search],
   earlier: [Move],
   node: Int,
 ) {
   spec moves =
-    earlier.map(move => hand_over(rectangles, move.particle.later(forecast), sweeps, move.to))
-  claim Layout { rectangles, moves }.unswept(node)
+    earlier.map(move => hand_over(rectangles, move.particle.later(forecast), searches, move.to))
+  claim Layout { rectangles, moves }.unsearched(node)
     == Layout { rectangles, moves: earlier }.share(node).map(each => each.later(forecast))
 }
 
@@ -207,12 +213,12 @@ pub proof fn Job.loads_add_up(self, layout: Layout) {
   adds_up(layout.moves, layout.loads(), move => move.particle.fate == :afloat)
 }
 
-// So do the sums over the particles that they had before the sweeps.
+// So do the sums over the particles that they had before the searches.
 pub proof fn totals_up(layout: Layout, sums: [Int], of: fn(Particle) -> Int) {
-  require every node, sum in sums { sum == layout.unswept(node).sum(of) }
+  require every node, sum in sums { sum == layout.unsearched(node).sum(of) }
   decreases sums.size
   claim sums.sum()
-    == layout.moves.sum(move => if 0 <= move.from < sums.size { of(move.unswept) } else { 0 })
+    == layout.moves.sum(move => if 0 <= move.from < sums.size { of(move.unsearched) } else { 0 })
 
   if sums.size == 0 { return }
   totals_up(layout, sums[..sums.size - 1], of)

@@ -41,25 +41,25 @@ spec fn Worker.can_begin(self, order: Order) -> Bool {
     :restore(_, _) => true
     :release(_) => is_as_before
       and @particles == []
-      and layout.unswept(@id) == @job.released_by(@id, @job.forecast.particles)
+      and layout.unsearched(@id) == @job.released_by(@id, @job.forecast.particles)
     :advance(_) => is_as_before
-      and is_permutation(@particles.map(each => each.later(@job.forecast)), layout.unswept(@id))
-    :adopt(_) => is_permutation(@particles, layout.brought_by(@id)) and layout.sweeps == []
+      and is_permutation(@particles.map(each => each.later(@job.forecast)), layout.unsearched(@id))
+    :adopt(_) => is_permutation(@particles, layout.brought_by(@id)) and layout.searches == []
     :gather(_) => is_as_before and is_permutation(@particles, layout.between(@id, @id))
     :save(_, _) | :survey | :collect =>
       is_as_before and is_permutation(@particles, layout.share(@id))
   }
 }
 
-// Whether its particles have moved, and these are the sweeps that are left to make.
-spec fn Worker.can_sweep(self, sweeps: [Sweep]) -> Bool {
+// Whether its particles have moved, and these are the searches that are left to make.
+spec fn Worker.can_search(self, searches: [Search]) -> Bool {
   layout = layout_in(@job, @round)
   @id < @job.policy.nodes
     and @round.number >= 1
     and stage_of(@job, @round).act is :moving
     and @territories.rectangles == layout.rectangles
-    and sweeps == layout.sweeps
-    and is_permutation(@particles, layout.unswept(@id))
+    and searches == layout.searches
+    and is_permutation(@particles, layout.unsearched(@id))
 }
 
 // Whether its particles have moved, or its rectangle has, and none has been set aside yet.
@@ -181,13 +181,17 @@ proof fn ends_gathering(layout: Layout, node: Int, particles: [Particle], arrive
   }
 }
 
-// The order in which a node holds its particles doesn't change what the sweeps do.
-proof fn sweeps_its_own(job: Job, layout: Layout, node: Int, particles: [Particle]) {
-  require job.is_sound(layout), is_permutation(particles, layout.unswept(node))
-  claim is_permutation(particles.map(each => each.swept_by(layout.sweeps)), layout.brought_by(node))
-  claim takings(particles, layout.sweeps) == layout.taken_by(node)
+// The order in which a node holds its particles doesn't change what the searches do.
+proof fn searches_its_own(job: Job, layout: Layout, node: Int, particles: [Particle]) {
+  require job.is_sound(layout), is_permutation(particles, layout.unsearched(node))
+  claim is_permutation(
+    particles.map(each => each.searched_by(layout.searches)),
+    layout.brought_by(node),
+  )
+  claim takings(particles, layout.searches) == layout.taken_by(node)
 
-  prove layout.unswept(node).map(each => each.swept_by(layout.sweeps)) == layout.brought_by(node)
+  prove layout.unsearched(node).map(each => each.searched_by(layout.searches))
+    == layout.brought_by(node)
 }
 
 // Those that are afloat outside a node's rectangle are just the ones that the model hands over.
