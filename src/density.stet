@@ -1,10 +1,12 @@
 // The map: how many particles lie in each cell of the grid, and what they weigh. Those on water are
 // afloat, and those on land have beached.
-import ./chances { Chances, percent }
-import ./particle { Particle, full_weight }
+import ./particle { Particle }
 import ./sea { Cell, Sea }
 
 pub data Patch { cell: Cell, is_land: Bool, particles: Int = 0, weight: Int = 0 }
+
+// What the heaviest cell holds.
+pub data Peak { particles: Int = 0, weight: Int = 0 }
 
 // The rows run from north to south, as the sea's do.
 pub type Density { pub readonly rows: List<List<Patch>> }
@@ -48,44 +50,19 @@ spec fn weight_in(sea: Sea, cell: Cell, drifter: Particle) -> Int {
 
 pub fn Density.weights(self) -> List<List<Int>> { @rows.map(row => row.map(patch => patch.weight)) }
 
-// The most weight in one cell of land, or in one of water.
-pub fn Density.peak(self, on_land: Bool) -> Int {
-  var peak = 0
+// Among the cells of land, or among those of water.
+pub fn Density.peak(self, on_land: Bool) -> Peak {
+  var peak = Peak {}
   for row in @rows {
     for patch in row {
-      if patch.is_land == on_land { peak = max(peak, patch.weight) }
+      if patch.is_land == on_land and patch.weight > peak.weight {
+        peak = Peak { particles: patch.particles, weight: patch.weight }
+      }
     }
   }
 
   peak
 }
 
-// A character for each cell, and then a key. If there are no chances, nothing was searched, so
-// every particle has its full weight and the key counts them.
-pub fn Density.chart(self, odds: Chances? = none) -> Text {
-  peak = @peak(on_land: false)
-  var chart = ""
-  for row in @rows {
-    for patch in row { chart.add(patch.symbol(peak)) }
-    chart.add("\n")
-  }
-
-  scale = match odds {
-    some(known) => "likeliest cell's {percent(peak, known.left())}"
-    none => "fullest cell's {peak / full_weight}"
-  }
-
-  chart + "1-9 afloat, in ninths of the {scale}   x beached   # land\n"
-}
-
 // How heavy it is beside the heaviest cell. It's rounded up, so that a lone particle shows.
-pub fn Patch.ninths(self, peak: Int) -> Int { (@weight * 9).ceil_div(peak) }
-
-fn Patch.symbol(self, peak: Int) -> Text {
-  match (@is_land, @weight) {
-    (true, 0) => "#"
-    (true, _) => "x"
-    (false, 0) => "."
-    (false, _) => "{@ninths(peak)}"
-  }
-}
+pub fn Patch.ninths(self, peak: Peak) -> Int { (@weight * 9).ceil_div(peak.weight) }

@@ -4,16 +4,15 @@ import io
 import json
 import ./balance { Rest, Threshold }
 import ./boxes { Shape }
-import ./chances { Chances }
-import ./cluster { Faults, Outcome }
+import ./cluster { Faults }
 import ./crashes { Crash, CrashCount }
-import ./density { Density }
 import ./forecast { Forecast }
 import ./leader { Policy }
 import ./network { Flaws, Percent }
 import ./picture
 import ./printout
 import ./quantities { Count, Steps }
+import ./results { Results }
 import ./sea { BadSighting, Sea }
 import ./tables
 
@@ -60,24 +59,15 @@ fn Options.faults(self) -> Faults {
   Faults { flaws, crashes: @crash, random_crashes: @crashes, seed: @fault_seed }
 }
 
-fn write_results(forecast: Forecast, outcome: Outcome, shapes: [Shape], out: cli.File?) {
-  sea = forecast.sea
-  density = Density.of(sea, outcome.cloud)
-  is_weighed = not sea.searches.is_empty() or not shapes.is_empty()
-  odds: Chances? = if is_weighed {
-    Chances.of(forecast, outcome.cloud, outcome.history, boxes.propose(density.weights(), shapes))
-  } else {
-    none
-  }
-
+fn write_results(results: Results, out: cli.File?) {
   if out is some(folder) {
     io.make_folders(folder.path())
-    io.save("{folder.path()}/density.csv", tables.density_csv(sea, density, is_weighed))
-    io.save("{folder.path()}/workloads.csv", tables.workloads_csv(outcome.history))
-    io.save("{folder.path()}/search.svg", picture.svg(sea, density, outcome.history, odds))
+    io.save("{folder.path()}/density.csv", tables.density_csv(results))
+    io.save("{folder.path()}/workloads.csv", tables.workloads_csv(results.entries))
+    io.save("{folder.path()}/search.svg", picture.svg(results))
   }
 
-  io.write_stdout(printout.results(outcome.history, density, odds))
+  io.write_stdout(printout.text(results))
 }
 
 pub fn main() -> u8 {
@@ -103,9 +93,8 @@ pub fn main() -> u8 {
     )
   }
 
-  write_results(forecast, outcome, options.box, options.out) catch e {
-    return io.report(lost_output, "drift: {e}")
-  }
+  results = Results.of(forecast, outcome.cloud, outcome.history, options.box)
+  write_results(results, options.out) catch e { return io.report(lost_output, "drift: {e}") }
 
   io.print_error(printout.effort(outcome.effort))
   0

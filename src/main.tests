@@ -129,10 +129,7 @@ test "every option reaches the run, and every number reaches its own column" wit
   troubles = "--loss 5 --repeats 30 --late 8 --crash 1@9 --crashes 2 --fault-seed 11"
   finished = drift(whirlpool(), "sea.json {paths} {sharing} {troubles} --out saved")
   expect finished.result == CommandResult {
-    stdout: printout.results(
-      outcome.history,
-      Density.of(forecast.sea, on_one_machine(forecast, 14)),
-    ),
+    stdout: printout.text(Results.of(forecast, on_one_machine(forecast, 14), outcome.history)),
     stderr: "{printout.effort(outcome.effort)}\n",
   }
 

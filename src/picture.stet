@@ -1,12 +1,12 @@
 // The results as an SVG picture: the search map with the last territories, above the workloads.
 import markup
 import ./balance
-import ./chances { Chances, percent }
-import ./density { Density, Patch }
+import ./chances { Chances }
+import ./density { Patch, Peak }
 import ./geometry { Point, Rectangle }
 import ./history { Entry }
-import ./particle { full_weight }
 import ./printout
+import ./results { Measure, Results }
 import ./sea { Sea }
 import ./territories { NodeId, Territories }
 
@@ -38,8 +38,8 @@ table Outline | meaning: Str   | color: Str | dashes: Str {
   proposed    | "box proposed" | "#00753a"  | "none"
 }
 
-// Cells are shaded by ninths of the heaviest of their kind, which weighs `peak`.
-data Scale { label: Str, colors: [Text], peak: Int }
+// Cells are shaded by ninths of the heaviest of their kind.
+data Scale { label: Str, colors: [Text], peak: Peak }
 
 // Where the sea is drawn, at `scale` pixels to a centimeter.
 data Frame { scale: F64, height: F64 }
@@ -48,7 +48,8 @@ fn Frame.x(self, cm: Int) -> F64 { F64(cm) * @scale }
 
 fn Frame.y(self, cm: Int) -> F64 { @height - F64(cm) * @scale }
 
-pub fn svg(sea: Sea, density: Density, entries: [Entry], odds: Chances? = none) -> Text {
+pub fn svg(results: Results) -> Text {
+  Results { sea, entries, density, measure } = results
   area = sea.area()
   scale = min(width / F64(area.east), tallest_map / F64(area.north))
   frame = Frame { scale, height: F64(area.north) * scale }
@@ -59,7 +60,7 @@ pub fn svg(sea: Sea, density: Density, entries: [Entry], odds: Chances? = none) 
   squares = density.rows
     .flat_map(row => row)
     .filter_map(patch => square(patch, side, if patch.is_land { shore } else { water }))
-  boxes = odds.map(known => searches_and_proposals(sea, known, frame)) else []
+  boxes = if measure is :weights(odds) { searches_and_proposals(sea, odds, frame) } else { [] }
   chart_top = frame.height + 85.0
   (full_width, full_height) =
     (px(width + 2.0 * margin), px(chart_top + chart_height + 2.0 * margin))
@@ -73,7 +74,7 @@ pub fn svg(sea: Sea, density: Density, entries: [Entry], odds: Chances? = none) 
     <g stroke="#6f9bb8" stroke-width="0.8" fill="#6f9bb8">{currents(sea, side)}</g>
     {borders(owned, frame)}
     {sighting(sea, frame)}{boxes}
-    <g transform="translate(0 {px(frame.height + 14.0)})">{key(water, shore, sea.cell_m, odds)}</g>
+    <g transform="translate(0 {px(frame.height + 14.0)})">{key(water, shore, sea.cell_m, measure)}</g>
     <g transform="translate(0 {px(chart_top)})">{workloads(entries)}</g>
     </g>
     </svg>
@@ -200,22 +201,26 @@ fn Outline.sample(self) -> Html {
   "{@rectangle(x, 23.0, 28.0, 12.0)}<text x='{px(x + 36.0)}' y='34'>{@meaning}</text>"
 }
 
-// Its entry in the key's first row. If there are no chances, it counts particles.
-fn Scale.sample(self, left: Int, odds: Chances?) -> Html {
+// Its entry in the key's first row.
+fn Scale.sample(self, left: Int, measure: Measure) -> Html {
   swatches: List<Html> = List.filled_by(@colors.size, i => {
     swatch: Html = "<rect x='{left + i * 16}' width='16' height='14' fill='{@colors[i]}'/>"
     swatch
   })
 
-  most = odds.map(known => percent(@peak, known.left())) else "{@peak / full_weight}"
-  "{swatches}<text x='{left + 152}' y='12'>{@label}, up to {most} a cell</text>"
+  "{swatches}<text x='{left + 152}' y='12'>{@label}, up to {measure.figure(@peak)} a cell</text>"
 }
 
-fn key(water: Scale, shore: Scale, cell_m: Int, odds: Chances?) -> Html {
-  outlines: List<Html> = if odds is none { [] } else { Outline.all.map(style => style.sample()) }
+fn key(water: Scale, shore: Scale, cell_m: Int, measure: Measure) -> Html {
+  outlines: List<Html> = if measure is :counts {
+    []
+  } else {
+    Outline.all.map(style => style.sample())
+  }
+
   """
-    {water.sample(left: 0, odds)}
-    {shore.sample(left: 400, odds)}
+    {water.sample(left: 0, measure)}
+    {shore.sample(left: 400, measure)}
     <rect x="820" width="16" height="14" fill="{bare_land}"/><text x="844" y="12">land</text>
     {outlines}<text x="400" y="34">cells of {cell_m} m</text>
     """

@@ -3,14 +3,16 @@ import unicode
 import ./balance
 import ./chances { Chances, percent }
 import ./cluster { Effort }
-import ./density { Density }
+import ./density { Density, Patch, Peak }
 import ./geometry { Rectangle, cm_per_meter }
 import ./history { Entry }
+import ./results { Measure, Results }
 
 // The map comes after the history, which may be long, so that it's still on the screen.
-pub fn results(entries: [Entry], density: Density, odds: Chances? = none) -> Text {
-  advice = odds.map(known => chance_lines(known)) else ""
-  "{workloads(entries)}\n{density.chart(odds)}\n{summary(entries)}\n{advice}"
+pub fn text(results: Results) -> Text {
+  Results { entries, density, measure, .. } = results
+  advice = if measure is :weights(odds) { chance_lines(odds) } else { "" }
+  "{workloads(entries)}\n{chart(density, measure)}\n{summary(entries)}\n{advice}"
 }
 
 pub fn summary(entries: [Entry]) -> Text {
@@ -26,6 +28,33 @@ pub fn effort(spent: Effort) -> Text {
   crashes = spent.crashes.with_noun("crash", "crashes")
   restores = spent.restores.with_noun("restore", "restores")
   "Simulated {spent.elapsed}: {messages}, {crashes}, {restores}"
+}
+
+// The map, with a character for each cell, and then its key.
+fn chart(density: Density, measure: Measure) -> Text {
+  peak = density.peak(on_land: false)
+  var lines = ""
+  for row in density.rows {
+    for patch in row { lines.add(symbol(patch, peak)) }
+    lines.add("\n")
+  }
+
+  heaviest = match measure {
+    :counts => "fullest"
+    :weights(_) => "likeliest"
+  }
+
+  scale = "{heaviest} cell's {measure.figure(peak)}"
+  lines + "1-9 afloat, in ninths of the {scale}   x beached   # land\n"
+}
+
+fn symbol(patch: Patch, peak: Peak) -> Text {
+  match (patch.is_land, patch.weight) {
+    (true, 0) => "#"
+    (true, _) => "x"
+    (false, 0) => "."
+    (false, _) => "{patch.ninths(peak)}"
+  }
 }
 
 fn chance_lines(odds: Chances) -> Text {

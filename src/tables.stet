@@ -1,15 +1,15 @@
 // The results as CSV, for other programs.
 import csv
 import ./balance
-import ./density { Density }
 import ./history { Entry }
-import ./sea { Sea }
+import ./results { Results }
 
 // A row for each cell, which is named by its south-west corner.
-pub fn density_csv(sea: Sea, density: Density, has_weights: Bool) -> Text {
+pub fn density_csv(results: Results) -> Text {
+  Results { sea, density, measure, .. } = results
   var out = csv.Writer.for_programs(',', line_ending: :lf)
   var names: List<Text> = ["east_m", "north_m", "ground", "particles"]
-  if has_weights { names.push("weight") }
+  if measure is :weights(_) { names.push("weight") }
   out.write_row(names)
   for row in density.rows {
     for patch in row {
@@ -17,7 +17,7 @@ pub fn density_csv(sea: Sea, density: Density, has_weights: Bool) -> Text {
       north = (sea.rows() - 1 - patch.cell.row) * sea.cell_m
       ground = if patch.is_land { "land" } else { "water" }
       var fields: List<Text> = ["{east}", "{north}", ground, "{patch.particles}"]
-      if has_weights { fields.push("{patch.weight}") }
+      if measure is :weights(_) { fields.push("{patch.weight}") }
       out.write_row(fields)
     }
   }
