@@ -2,7 +2,6 @@
 // the raft, and where to look next.
 import ./boxes { Proposal }
 import ./forecast { Forecast }
-import ./geometry { Rectangle }
 import ./history { Entry }
 import ./particle { Fate, Particle, full_weight }
 import ./sea { Sea }
@@ -14,14 +13,11 @@ pub data Chances {
   afloat: Int,
   beached: Int,
   out_of_area: Int,
-  prospects: List<Prospect>,
+  proposals: List<Proposal>,  // empty if every particle is ruled out
 }
 
 // When a search was made, and the weight that it took.
 pub data Attempt { step: Int, taken: Int }
-
-// A box that's proposed, and the weight in it that no earlier one covers.
-pub data Prospect { area: Rectangle, weight: Int }
 
 pub fn Chances.of(
   forecast: Forecast,
@@ -34,19 +30,23 @@ pub fn Chances.of(
   claim result.beached == cloud.filter(each => each.fate is :beached).sum(each => each.weight)
   claim result.afloat + result.beached + result.out_of_area == cloud.sum(each => each.weight)
 
-  is_ruled_out = cloud.all(each => each.weight == 0)
-  prospects = proposals.map(box => Prospect { area: box.area(forecast.sea), weight: box.weight })
-  Chances {
+  var odds = Chances {
     released: forecast.particles * full_weight,
     attempts: attempts(forecast.sea, entries),
     afloat: weight_of(cloud, :afloat),
     beached: weight_of(cloud, :beached),
     out_of_area: weight_of(cloud, :out_of_area),
-    prospects: if is_ruled_out { [] } else { prospects },
+    proposals,
   }
+
+  if odds.is_ruled_out() { odds.proposals.clear() }
+  odds
 }
 
 pub fn Chances.left(self) -> Int { @afloat + @beached + @out_of_area }
+
+// Whether the searches have left nowhere for the raft to be.
+pub fn Chances.is_ruled_out(self) -> Bool { @left() == 0 }
 
 fn weight_of(cloud: [Particle], fate: Fate) -> Int {
   cloud.sum(each => if each.fate == fate { Int(each.weight) } else { 0 })

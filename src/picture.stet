@@ -161,7 +161,7 @@ fn searches_and_proposals(sea: Sea, odds: Chances, frame: Frame) -> List<Html> {
     made.push((index + 1, search.area().overlap(sea.area()) else continue))
   }
 
-  for index, box in odds.prospects { proposed.push((index + 1, box.area)) }
+  for index, box in odds.proposals { proposed.push((index + 1, box.area(sea))) }
   Outline.searched.numbered(made, frame) + Outline.proposed.numbered(proposed, frame)
 }
 

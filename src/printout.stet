@@ -7,11 +7,12 @@ import ./density { Density, Patch, Peak }
 import ./geometry { Rectangle, cm_per_meter }
 import ./history { Entry }
 import ./results { Measure, Results }
+import ./sea { Sea }
 
 // The map comes after the history, which may be long, so that it's still on the screen.
 pub fn text(results: Results) -> Text {
-  Results { entries, density, measure, .. } = results
-  advice = if measure is :weights(odds) { chance_lines(odds) } else { "" }
+  Results { sea, entries, density, measure } = results
+  advice = if measure is :weights(odds) { chance_lines(sea, odds) } else { "" }
   "{workloads(entries)}\n{chart(density, measure)}\n{summary(entries)}\n{advice}"
 }
 
@@ -57,7 +58,7 @@ fn symbol(patch: Patch, peak: Peak) -> Text {
   }
 }
 
-fn chance_lines(odds: Chances) -> Text {
+fn chance_lines(sea: Sea, odds: Chances) -> Text {
   var lines = ""
   for index, attempt in odds.attempts {
     lines.add(match attempt {
@@ -69,14 +70,14 @@ fn chance_lines(odds: Chances) -> Text {
     })
   }
 
-  left = odds.left()
-  if left == 0 { return lines + "The searches rule out every particle\n" }
+  if odds.is_ruled_out() { return lines + "The searches rule out every particle\n" }
 
+  left = odds.left()
   (afloat, beached) = (percent(odds.afloat, left), percent(odds.beached, left))
   out_of_area = percent(odds.out_of_area, left)
   lines.add("Chances now: {afloat} afloat, {beached} beached, {out_of_area} out of area\n")
-  for index, box in odds.prospects {
-    lines.add("Box {index + 1}: {edges_in_meters(box.area)}: {percent(box.weight, left)}\n")
+  for index, box in odds.proposals {
+    lines.add("Box {index + 1}: {edges_in_meters(box.area(sea))}: {percent(box.weight, left)}\n")
   }
 
   lines
