@@ -6,12 +6,14 @@ import ./agenda { Agenda }
 import ./crashes { Crash, CrashCount, Schedule }
 import ./forecast { Forecast }
 import ./history { Entry }
-import ./leader { Leader, Policy }
+import ./leader { Leader }
+import ./ledger { Ledger }
 import ./lockstep { Lead, Standing, World }
 import ./model { Job }
 import ./network { Flaws, Network, Traffic }
 import ./node { Disk, Node }
 import ./particle { Particle }
+import ./policy { Policy }
 import ./protocol { Envelope, leader_id }
 import ./script { is_right }
 import ./territories { NodeId }

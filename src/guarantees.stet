@@ -5,9 +5,9 @@ import ./cluster { Faults, run }
 import ./forecast { Forecast }
 import ./geometry { Rectangle }
 import ./history { Entry }
-import ./leader { Policy }
 import ./model { Job, Layout, Move }
 import ./particle { Particle, path, start }
+import ./policy { Policy }
 import ./sea { Search }
 import ./searching { takes_what_is_lost, takings }
 import ./territories { bisection }

@@ -1,24 +1,22 @@
 // The rules by which node 0 leads the others through the forecast, one round at a time.
 part proofs/leader
 
-import ./balance { Recut, Rest, Threshold, loads_in }
+import ./balance { Recut, loads_in }
 import ./forecast { Forecast }
 import ./geometry { Point }
-import ./history { Entry, last_cut, rectangles_after }
+import ./history { Entry, last_cut, rectangles_after, rest_after }
+import ./ledger { Ledger }
 import ./lockstep { Lead, relies_on }
 import ./model { Job, Layout, Move, adds_up, pools, totals_up }
 import ./particle { Particle }
+import ./policy { Policy }
 import ./protocol { Census, Envelope, Order, Report, Round, leader_id }
-import ./quantities { Count }
 import ./script {
   Stage, are_senders, is_order_for, is_right, is_right_order, is_right_report, keeps_to_model,
   layout_at, layout_in, names, next_stage, nth_stage, once_completed, stage_of,
 }
 import ./searching { loss }
 import ./territories { NodeId, Territories, order_is_ignored }
-
-// How the work is shared. None of it changes the map.
-pub data Policy { nodes: Count, threshold: Threshold, rest: Rest = 0, save_every: Count = 10 }
 
 // How often the leader's timer fires. On a sound network, any round takes less than this.
 pub const tick = 100ms
@@ -30,33 +28,6 @@ const ticks_before_giving_up = 36_000
 const least_patience = 4
 
 pub data GaveUp {}
-
-// What the leader keeps on its disk. A save counts once its step is in this history. A long run may
-// have a crash or a restore every few steps, so neither may take longer as the history grows.
-// That's why it's frozen, which makes a copy free, and why its last territories are kept beside it.
-pub type Ledger {
-  pub readonly epoch: Int = 0,
-  history: Frozen<List<Entry>> = Frozen.of([]),
-  territories: Territories? = none,  // none until a recut is saved
-}
-
-pub spec fn Ledger.is_right(self, job: Job) -> Bool {
-  job.has_history(@history) and @territories == last_cut(@history)
-}
-
-pub spec fn Ledger.lead(self) -> Lead {
-  Lead { epoch: @epoch, saved: @history.size, round: none, reports: Map() }
-}
-
-pub fn Ledger.new() -> Ledger { Ledger {} }
-
-fn Ledger.record(edit self, entries: [Entry]) {
-  claim @history.value == old @history.value + entries and @epoch == old @epoch
-  claim if old @territories == last_cut(old @history) { @territories == last_cut(@history) }
-
-  if history.latest_territories(entries) is some(latest) { @territories = latest }
-  @history.edit_value(saved => saved.extend(entries))
-}
 
 pub type Leader {
   pub readonly job: ProofOnly<Job>,
@@ -73,7 +44,7 @@ pub type Leader {
 }
   // The ledger never loses a step, or goes back an epoch.
   claim every pub method {
-    (old @ledger.history).is_prefix_of(@ledger.history) and @ledger.epoch >= old @ledger.epoch
+    (old @ledger.saved).is_prefix_of(@ledger.saved) and @ledger.epoch >= old @ledger.epoch
   }
 
 // What the nodes are doing in this round. A step's entry joins the history once any recut is over.
@@ -92,16 +63,16 @@ pub fn Leader.new(job: ProofOnly<Job>, policy: Policy, take ledger: Ledger) -> L
 }
 
 // How many steps are completed, counting the release.
-pub fn Leader.completed(self) -> Int { @ledger.history.size + @unsaved.size }
+pub fn Leader.completed(self) -> Int { @ledger.saved.size + @unsaved.size }
 
 // An entry for each of those steps.
 pub fn Leader.history(self) -> List<Entry> {
   claim result == @entries()
 
-  @ledger.history.value + @unsaved
+  @ledger.saved.value + @unsaved
 }
 
-pub spec fn Leader.entries(self) -> [Entry] { @ledger.history.value + @unsaved }
+pub spec fn Leader.entries(self) -> [Entry] { @ledger.saved.value + @unsaved }
 
 // Whether its history, its orders and the reports that it has so far are all as the model says,
 // and its result too if it has one.
@@ -113,7 +84,7 @@ pub spec fn Leader.is_right(self) -> Bool {
     and is_in_phase(@job, stage_of(@job, @round), @phase, @completed())
     and @orders.size == @policy.nodes
     and (every node, order in @orders {
-      is_right_order(@job, @round, node, order) and relies_on(order, @ledger.history.size)
+      is_right_order(@job, @round, node, order) and relies_on(order, @ledger.saved.size)
     })
     and (every node, report in @reports { is_right_report(layout_in(@job, @round), node, report) })
     and if @cloud is some(cloud) { @job.ends_with(cloud, @entries()) }
@@ -137,7 +108,7 @@ pub spec fn Leader.rightly_sends(self, envelopes: [Envelope]) -> Bool {
 // Begins a new epoch from the last saved step, or from the start if there's none.
 pub fn Leader.restore(edit self, forecast: Forecast) -> List<Envelope> {
   claim @ledger.epoch == old @ledger.epoch + 1 and @round.epoch == @ledger.epoch
-  claim @ledger.history == old @ledger.history and @entries() == @ledger.history
+  claim @ledger.saved == old @ledger.saved and @entries() == @ledger.saved
 
   // Every node is told to go back to that step.
   claim result.size == @policy.nodes
@@ -145,7 +116,7 @@ pub fn Leader.restore(edit self, forecast: Forecast) -> List<Envelope> {
     envelope.to == node
       and envelope.round == @round
       and envelope.message is :order(:restore(completed, _))
-      and completed == @ledger.history.size
+      and completed == @ledger.saved.size
   }
 
   // A right ledger is all that it needs.
@@ -155,11 +126,11 @@ pub fn Leader.restore(edit self, forecast: Forecast) -> List<Envelope> {
   claim if is_sound { @rightly_sends(result) }
   claim @round.number == 1 and @reports.size == 0 and @keeps_last_save(result)
 
-  @ledger.epoch += 1
-  @round = Round { epoch: @ledger.epoch, resumed: @ledger.history.size, number: 0 }
+  @ledger.begin_epoch()
+  @round = Round { epoch: @ledger.epoch, resumed: @ledger.saved.size, number: 0 }
   @unsaved.clear()
   territories = @ledger.territories else Territories.cut(forecast.sea.area(), @policy.nodes, [])
-  proof if is_sound { finds_territories(@job, @ledger.history) }
+  proof if is_sound { finds_territories(@job, @ledger.saved) }
   @tell_all(:restoring, :restore(completed: @completed(), territories))
 }
 
@@ -171,7 +142,7 @@ pub fn Leader.on_report(
   take report: Report,
 ) -> List<Envelope> {
   // A save counts only once every node has answered the order to make it.
-  claim if @ledger.history != old @ledger.history {
+  claim if @ledger.saved != old @ledger.saved {
     old @phase is :saving
       and round == old @round
       and report is not :crashed
@@ -204,7 +175,7 @@ pub fn Leader.on_report(
 
 spec fn Leader.keeps_last_save(self, envelopes: [Envelope]) -> Bool {
   every envelope in envelopes {
-    if envelope.message is :order(:save(_, keep)) { keep == @ledger.history.size }
+    if envelope.message is :order(:save(_, keep)) { keep == @ledger.saved.size }
   }
 }
 
@@ -241,7 +212,7 @@ fn Leader.finish_round(edit self, forecast: Forecast, reports: [Report]) -> List
       @begin(:gathering(total_taken(reports)), gather_orders(reports))
     }
     :gathering(taken) => {
-      rest_left = history.rest_after(@unsaved.last() else @ledger.history.last(), @policy.rest)
+      rest_left = rest_after(@unsaved.last() else @ledger.saved.last(), @policy.rest)
       entry = Entry { ..Entry.of(censuses(reports), taken), rest_left }
       proof if is_sound {
         counts_all(@job, layout, reports, censuses(reports), taken)
@@ -304,7 +275,7 @@ fn Leader.complete(edit self, forecast: Forecast, take entry: Entry) -> List<Env
   step = @completed()
   @unsaved.push(entry)
   if step % @policy.save_every != 0 { return @next_step(forecast) }
-  @tell_all(:saving, :save(completed: @completed(), keep: @ledger.history.size))
+  @tell_all(:saving, :save(completed: @completed(), keep: @ledger.saved.size))
 }
 
 fn Leader.next_step(edit self, forecast: Forecast) -> List<Envelope> {

@@ -67,7 +67,7 @@ test "the wait before a restore doubles each time that it runs out, and halves a
     head.hear_both(report)
   }
 
-  expect head.ledger.history.size == 1
+  expect head.ledger.saved.size == 1
   expect head.time_out() == 16
 }
 

@@ -7,9 +7,9 @@ import ./boxes { Shape }
 import ./cluster { Faults }
 import ./crashes { Crash, CrashCount }
 import ./forecast { Forecast }
-import ./leader { Policy }
 import ./network { Flaws, Percent }
 import ./picture
+import ./policy { Policy }
 import ./printout
 import ./quantities { Count, Steps }
 import ./results { Results }

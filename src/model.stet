@@ -5,8 +5,8 @@ import ./balance { Recut, is_lighter, is_uneven, loads_in }
 import ./forecast { Forecast }
 import ./geometry { Point, Rectangle }
 import ./history { Entry }
-import ./leader { Policy }
 import ./particle { Particle, path, start }
+import ./policy { Policy }
 import ./sea { Search }
 import ./searching { takings }
 import ./tally { Tally }

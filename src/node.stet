@@ -3,9 +3,11 @@
 part proofs/node
 
 import ./forecast { Forecast }
-import ./leader { Leader, Ledger, Policy }
+import ./leader { Leader }
+import ./ledger { Ledger }
 import ./lockstep { Lead, Standing }
 import ./model { Job }
+import ./policy { Policy }
 import ./protocol { Envelope, Order, Round, leader_id }
 import ./script { is_right, keeps_to_model }
 import ./shelf { Shelf }

@@ -2,8 +2,8 @@ import ./boxes { Shape }
 import ./chances { percent }
 import ./cluster { Faults }
 import ./forecast { Forecast }
-import ./leader { Policy }
 import ./particle { Particle }
+import ./policy { Policy }
 import ./samples { charted, on_one_machine, search_of, whirlpool }
 import ./sea { Detection, Search, Sighting }
 

@@ -1,5 +1,5 @@
 import ./geometry { Point }
-import ./leader { Policy }
+import ./policy { Policy }
 import ./protocol { Message }
 import ./samples { charted, search_of }
 

@@ -37,7 +37,7 @@ spec fn world_of(job: Job, machines: [Machine]) -> World {
   lead = if machines.size > 0 and machines[0].lead() is some(own) {
     own
   } else {
-    leader.Ledger.new().lead()
+    Ledger.new().lead()
   }
 
   World { job, standings: machines.map(machine => machine.standing()), lead }

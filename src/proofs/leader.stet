@@ -48,7 +48,7 @@ spec fn Leader.can_begin(self, phase: Phase, orders: [Order]) -> Bool {
   @is_between_rounds()
     and is_in_phase(@job, @upcoming(), phase, @completed())
     and orders.size == @policy.nodes
-    and (every order in orders { relies_on(order, @ledger.history.size) })
+    and (every order in orders { relies_on(order, @ledger.saved.size) })
     and every node, order in orders {
       is_order_for(@upcoming(), layout_at(@job, @upcoming()), node, order)
     }
@@ -58,7 +58,7 @@ spec fn Leader.can_tell_all(self, phase: Phase, order: Order) -> Bool {
   @is_between_rounds()
     and is_in_phase(@job, @upcoming(), phase, @completed())
     and order is not :gather(_)
-    and relies_on(order, @ledger.history.size)
+    and relies_on(order, @ledger.saved.size)
     and is_order_for(@upcoming(), layout_at(@job, @upcoming()), 0, order)
 }
 
@@ -80,9 +80,9 @@ spec fn Leader.can_complete(self, forecast: Forecast, entry: Entry) -> Bool {
 // Whether it has its result, or has begun the next round. A save counts as its round ends.
 spec fn Leader.has_gone_on_from(self, before: Leader) -> Bool {
   stage = stage_of(before.job, before.round)
-  saved = if stage.act is :saving { stage.completed } else { before.ledger.history.size }
+  saved = if stage.act is :saving { stage.completed } else { before.ledger.saved.size }
   @ledger.epoch == before.ledger.epoch
-    and @ledger.history.size == saved
+    and @ledger.saved.size == saved
     and if stage.act is :collecting {
       @round == before.round and identical(@reports, before.reports)
     } else {
@@ -275,8 +275,7 @@ proof fn finds_territories(job: Job, entries: [Entry]) {
 
 proof fn finds_rest(job: Job, entries: [Entry]) {
   require job.has_history(entries)
-  claim history.rest_after(entries.last(), job.policy.rest)
-    == job.rest_left(job.moved(entries.size))
+  claim rest_after(entries.last(), job.policy.rest) == job.rest_left(job.moved(entries.size))
 }
 
 proof fn orders_gather(job: Job, layout: Layout, reports: [Report]) {
