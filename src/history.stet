@@ -40,16 +40,26 @@ pub fn rest_after(entry: read Entry?, rest: Rest) -> Rest {
   if last.is_resting() { last.rest_left - 1 } else { 0 }
 }
 
-// The territories after these steps. Until the first recut, they're even shares of the area.
+// The territories that the nodes have after these steps.
 pub fn territories_after(entries: [Entry], area: Rectangle, nodes: Count) -> Territories {
-  claim result.rectangles == rectangles_after(entries, area, nodes)
+  claim result.rectangles == territories_after_spec(entries, area, nodes)
 
-  latest_territories(entries) else Territories.cut(area, nodes, [])
+  cut_or_even_shares(latest_cut(entries), area, nodes)
 }
 
-// Those of the last recut in these steps, if there was one.
-pub fn latest_territories(entries: [Entry]) -> Territories? {
-  claim result == last_cut(entries)
+pub spec fn territories_after_spec(entries: [Entry], area: Rectangle, nodes: Int) -> [Rectangle] {
+  cut = latest_cut_spec(entries) else return bisection(area, nodes, [])
+  cut.rectangles
+}
+
+// Until the first recut, the territories are even shares of the area.
+pub fn cut_or_even_shares(take cut: Territories?, area: Rectangle, nodes: Count) -> Territories {
+  cut else Territories.cut(area, nodes, [])
+}
+
+// The territories of the last recut in these steps, if there was one.
+pub fn latest_cut(entries: [Entry]) -> Territories? {
+  claim result == latest_cut_spec(entries)
 
   for entry in reverse entries {
     if entry.recut is some(recut) { return recut.territories }
@@ -58,13 +68,8 @@ pub fn latest_territories(entries: [Entry]) -> Territories? {
   none
 }
 
-pub spec fn rectangles_after(entries: [Entry], area: Rectangle, nodes: Int) -> [Rectangle] {
-  cut = last_cut(entries) else return bisection(area, nodes, [])
-  cut.rectangles
-}
-
-pub spec fn last_cut(entries: [Entry]) -> Territories? {
+pub spec fn latest_cut_spec(entries: [Entry]) -> Territories? {
   last = entries.last() else return none
   if last.recut is some(recut) { return recut.territories }
-  last_cut(entries[..entries.size - 1])
+  latest_cut_spec(entries[..entries.size - 1])
 }

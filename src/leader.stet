@@ -4,7 +4,7 @@ part proofs/leader
 import ./balance { Recut, loads_in }
 import ./forecast { Forecast }
 import ./geometry { Point }
-import ./history { Entry, last_cut, rectangles_after, rest_after }
+import ./history { Entry, latest_cut_spec, territories_after_spec, rest_after }
 import ./ledger { Ledger }
 import ./lockstep { Lead, relies_on }
 import ./model { Job, Layout, Move, adds_up, pools, totals_up }
@@ -67,12 +67,12 @@ pub fn Leader.completed(self) -> Int { @ledger.saved.size + @unsaved.size }
 
 // An entry for each of those steps.
 pub fn Leader.history(self) -> List<Entry> {
-  claim result == @entries()
+  claim result == @history_spec()
 
   @ledger.saved.value + @unsaved
 }
 
-pub spec fn Leader.entries(self) -> [Entry] { @ledger.saved.value + @unsaved }
+pub spec fn Leader.history_spec(self) -> [Entry] { @ledger.saved.value + @unsaved }
 
 // Whether its history, its orders and the reports that it has so far are all as the model says,
 // and its result too if it has one.
@@ -87,7 +87,7 @@ pub spec fn Leader.is_right(self) -> Bool {
       is_right_order(@job, @round, node, order) and relies_on(order, @ledger.saved.size)
     })
     and (every node, report in @reports { is_right_report(layout_in(@job, @round), node, report) })
-    and if @cloud is some(cloud) { @job.ends_with(cloud, @entries()) }
+    and if @cloud is some(cloud) { @job.ends_with(cloud, @history_spec()) }
 }
 
 pub spec fn Leader.is_leading(self, forecast: Forecast) -> Bool {
@@ -108,7 +108,7 @@ pub spec fn Leader.rightly_sends(self, envelopes: [Envelope]) -> Bool {
 // Begins a new epoch from the last saved step, or from the start if there's none.
 pub fn Leader.restore(edit self, forecast: Forecast) -> List<Envelope> {
   claim @ledger.epoch == old @ledger.epoch + 1 and @round.epoch == @ledger.epoch
-  claim @ledger.saved == old @ledger.saved and @entries() == @ledger.saved
+  claim @ledger.saved == old @ledger.saved and @history_spec() == @ledger.saved
 
   // Every node is told to go back to that step.
   claim result.size == @policy.nodes
@@ -129,7 +129,7 @@ pub fn Leader.restore(edit self, forecast: Forecast) -> List<Envelope> {
   @ledger.begin_epoch()
   @round = Round { epoch: @ledger.epoch, resumed: @ledger.saved.size, number: 0 }
   @unsaved.clear()
-  territories = @ledger.territories else Territories.cut(forecast.sea.area(), @policy.nodes, [])
+  territories = @ledger.territories(forecast.sea.area(), @policy.nodes)
   proof if is_sound { finds_territories(@job, @ledger.saved) }
   @tell_all(:restoring, :restore(completed: @completed(), territories))
 }
@@ -216,7 +216,7 @@ fn Leader.finish_round(edit self, forecast: Forecast, reports: [Report]) -> List
       entry = Entry { ..Entry.of(censuses(reports), taken), rest_left }
       proof if is_sound {
         counts_all(@job, layout, reports, censuses(reports), taken)
-        finds_rest(@job, @entries())
+        finds_rest(@job, @history_spec())
         unfold @job.has_entry(@completed(), entry)
       }
 
@@ -260,7 +260,7 @@ fn Leader.finish_round(edit self, forecast: Forecast, reports: [Report]) -> List
       @next_step(forecast)
     }
     :collecting => {
-      proof if is_sound { ends_rightly(@job, @entries(), reports) }
+      proof if is_sound { ends_rightly(@job, @history_spec(), reports) }
       @cloud = whole_cloud(forecast, reports)
       []
     }

@@ -2,7 +2,7 @@
 part of leader
 
 spec fn Leader.has_right_records(self) -> Bool {
-  @job.policy == @policy and @ledger.is_right(@job) and @job.has_history(@entries())
+  @job.policy == @policy and @ledger.is_right(@job) and @job.has_history(@history_spec())
 }
 
 // Whether a phase is the one for this stage, and has as much of the step's entry as it should.
@@ -264,7 +264,7 @@ proof fn plans_as_model(job: Job, moved: Layout, afloat: [Point]) {
 proof fn finds_territories(job: Job, entries: [Entry]) {
   require job.has_history(entries)
   decreases entries.size
-  claim rectangles_after(entries, job.forecast.sea.area(), job.policy.nodes)
+  claim territories_after_spec(entries, job.forecast.sea.area(), job.policy.nodes)
     == job.after(entries.size).rectangles
 
   if entries.size == 0 { return }
