@@ -1,4 +1,5 @@
 // When the leader repeats itself, restores and gives up. The proofs allow it to do so at any time.
+import ./protocol { Census }
 import ./samples { charted }
 import ./tally { Tally }
 
