@@ -200,74 +200,131 @@ pub fn Leader.on_tick(edit self, forecast: Forecast) -> List<Envelope> {
   if @ticks == 1 { [] } else { @unanswered() }
 }
 
+// Acts on a round's reports, and begins the next round unless this was the last.
 fn Leader.finish_round(edit self, forecast: Forecast, reports: [Report]) -> List<Envelope> {
-  spec is_sound = (old self).is_leading(forecast)
-    and are_right(old @job, layout_in(old @job, old @round), reports)
+  spec is_sound = (old self).can_finish(forecast, old @phase, reports)
   claim if is_sound { @rightly_sends(result) and @has_gone_on_from(old self) }
   claim @keeps_last_save(result)
 
   proof if is_sound { draws_conclusions(self, reports) }
-  spec layout = layout_in(@job, @round)
   match @phase {
     :restoring => @next_step(forecast)
-    :moving => {
-      proof if is_sound { weighs_all(@job, layout, reports) }
-      @begin(:gathering(total_taken(reports)), gather_orders(reports))
-    }
-    :gathering(taken) => {
-      rest_left = rest_after(@unsaved.last() else @ledger.saved.last(), @policy.rest)
-      entry = Entry { ..Entry.of(censuses(reports), taken), rest_left }
-      proof if is_sound {
-        counts_all(@job, layout, reports, censuses(reports), taken)
-        finds_rest(@job, @history_spec())
-        unfold @job.has_entry(@completed(), entry)
-      }
-
-      // A recut that's put off needs no record. If the loads still call for it after the rest, it's
-      // made then like any other, and if they don't, it mustn't be.
-      if entry.is_resting() { return @complete(forecast, entry) }
-      if not balance.exceeds(entry.loads, @policy.threshold) { return @complete(forecast, entry) }
-      @tell_all(:surveying(entry), :survey)
-    }
-    :surveying(entry) => {
-      afloat = positions(reports)
-      proof if is_sound {
-        surveys_all(@job, layout, reports)
-        plans_as_model(@job, layout, afloat)
-        unfold @job.has_entry(@completed(), entry)
-        unfold @job.calls_for_recut(layout)
-      }
-
-      recut = Recut.plan(forecast.sea.area(), entry.loads, afloat, @policy.threshold)
-        else return @complete(forecast, entry)
-      @tell_all(:adopting(Entry { ..entry, recut }), :adopt(recut))
-    }
-    :adopting(entry) => {
-      proof if is_sound { orders_gather(@job, layout, reports) }
-      @begin(:regathering(entry), gather_orders(reports))
-    }
-    :regathering(entry) => {
-      after = Entry.of(censuses(reports), taken: [])
-      proof if is_sound {
-        counts_all(@job, layout, reports, censuses(reports), [])
-        unfold @job.has_entry(@completed(), Entry { ..entry, moved: after.passed })
-      }
-
-      if after.tally != entry.tally { panic("a recut lost or gained particles") }
-      @complete(forecast, Entry { ..entry, moved: after.passed })
-    }
-    :saving => {
-      @ledger.record(@unsaved)
-      @unsaved.clear()
-      @patience = max(@patience / 2, least_patience)
-      @next_step(forecast)
-    }
+    :moving => @finish_move(reports)
+    :gathering(taken) => @finish_gather(forecast, taken, reports)
+    :surveying(entry) => @finish_survey(forecast, entry, reports)
+    :adopting(entry) => @finish_adoption(entry, reports)
+    :regathering(entry) => @finish_regather(forecast, entry, reports)
+    :saving => @finish_save(forecast)
     :collecting => {
       proof if is_sound { ends_rightly(@job, @history_spec(), reports) }
       @cloud = whole_cloud(forecast, reports)
       []
     }
   }
+}
+
+// Has each node fetch the particles that drifted into its rectangle.
+fn Leader.finish_move(edit self, reports: [Report]) -> List<Envelope> {
+  spec is_sound = (old self).can_finish((old @job).forecast, :moving, reports)
+  claim if is_sound { @rightly_sends(result) and @has_gone_on_from(old self) }
+  claim @keeps_last_save(result)
+
+  proof if is_sound { draws_conclusions(self, reports) }
+  proof if is_sound { weighs_all(@job, @layout(), reports) }
+  @begin(:gathering(total_taken(reports)), gather_orders(reports))
+}
+
+// Completes the step, unless its loads call for a survey.
+fn Leader.finish_gather(
+  edit self,
+  forecast: Forecast,
+  take taken: List<Int>,
+  reports: [Report],
+) -> List<Envelope> {
+  spec is_sound = (old self).can_finish(forecast, :gathering(old taken), reports)
+  claim if is_sound { @rightly_sends(result) and @has_gone_on_from(old self) }
+  claim @keeps_last_save(result)
+
+  proof if is_sound { draws_conclusions(self, reports) }
+  rest_left = rest_after(@unsaved.last() else @ledger.saved.last(), @policy.rest)
+  entry = Entry { ..Entry.of(censuses(reports), taken), rest_left }
+  proof if is_sound {
+    counts_all(@job, @layout(), reports, censuses(reports), entry.taken)
+    finds_rest(@job, @history_spec())
+    unfold @job.has_entry(@completed(), entry)
+  }
+
+  // A recut that's put off needs no record. If the loads still call for it after the rest, it's
+  // made then like any other, and if they don't, it mustn't be.
+  if entry.is_resting() { return @complete(forecast, entry) }
+  if not balance.exceeds(entry.loads, @policy.threshold) { return @complete(forecast, entry) }
+  @tell_all(:surveying(entry), :survey)
+}
+
+// Orders a recut if one would help, and otherwise completes the step.
+fn Leader.finish_survey(
+  edit self,
+  forecast: Forecast,
+  take entry: Entry,
+  reports: [Report],
+) -> List<Envelope> {
+  spec is_sound = (old self).can_finish(forecast, :surveying(old entry), reports)
+  claim if is_sound { @rightly_sends(result) and @has_gone_on_from(old self) }
+  claim @keeps_last_save(result)
+
+  proof if is_sound { draws_conclusions(self, reports) }
+  afloat = positions(reports)
+  proof if is_sound {
+    surveys_all(@job, @layout(), reports)
+    plans_as_model(@job, @layout(), afloat)
+    unfold @job.has_entry(@completed(), entry)
+    unfold @job.calls_for_recut(@layout())
+  }
+
+  recut = Recut.plan(forecast.sea.area(), entry.loads, afloat, @policy.threshold)
+    else return @complete(forecast, entry)
+  @tell_all(:adopting(Entry { ..entry, recut }), :adopt(recut))
+}
+
+// Has each node fetch the particles that the recut gave it.
+fn Leader.finish_adoption(edit self, take entry: Entry, reports: [Report]) -> List<Envelope> {
+  spec is_sound = (old self).can_finish((old @job).forecast, :adopting(old entry), reports)
+  claim if is_sound { @rightly_sends(result) and @has_gone_on_from(old self) }
+  claim @keeps_last_save(result)
+
+  proof if is_sound { draws_conclusions(self, reports) }
+  proof if is_sound { orders_gather(@job, @layout(), reports) }
+  @begin(:regathering(entry), gather_orders(reports))
+}
+
+// Completes a step that had a recut.
+fn Leader.finish_regather(
+  edit self,
+  forecast: Forecast,
+  take entry: Entry,
+  reports: [Report],
+) -> List<Envelope> {
+  spec is_sound = (old self).can_finish(forecast, :regathering(old entry), reports)
+  claim if is_sound { @rightly_sends(result) and @has_gone_on_from(old self) }
+  claim @keeps_last_save(result)
+
+  proof if is_sound { draws_conclusions(self, reports) }
+  after = Entry.of(censuses(reports), taken: [])
+  proof if is_sound {
+    counts_all(@job, @layout(), reports, censuses(reports), [])
+    unfold @job.has_entry(@completed(), Entry { ..entry, moved: after.passed })
+  }
+
+  if after.tally != entry.tally { panic("a recut lost or gained particles") }
+  @complete(forecast, Entry { ..entry, moved: after.passed })
+}
+
+// Every node has made the save, so now it counts.
+fn Leader.finish_save(edit self, forecast: Forecast) -> List<Envelope> {
+  @ledger.record(@unsaved)
+  @unsaved.clear()
+  @patience = max(@patience / 2, least_patience)
+  @next_step(forecast)
 }
 
 fn Leader.complete(edit self, forecast: Forecast, take entry: Entry) -> List<Envelope> {

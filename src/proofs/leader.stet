@@ -38,6 +38,8 @@ spec fn is_out_of_rest(job: Job, step: Int, entry: Entry) -> Bool {
   entry.rest_left == 0 and job.rest_left(job.moved(step)) == 0
 }
 
+spec fn Leader.layout(self) -> Layout { layout_in(@job, @round) }
+
 spec fn Leader.upcoming(self) -> Stage { nth_stage(@job, @round.resumed, @round.number + 1) }
 
 spec fn Leader.is_between_rounds(self) -> Bool {
@@ -75,6 +77,11 @@ spec fn Leader.can_complete(self, forecast: Forecast, entry: Entry) -> Bool {
     and step <= forecast.steps
     and @job.has_entry(step, entry)
     and @upcoming() == once_completed(@job, step)
+}
+
+// Whether it's in this phase, and has the right report from every node.
+spec fn Leader.can_finish(self, forecast: Forecast, phase: Phase, reports: [Report]) -> Bool {
+  @is_leading(forecast) and @phase == phase and are_right(@job, @layout(), reports)
 }
 
 // Whether it has its result, or has begun the next round. A save counts as its round ends.
