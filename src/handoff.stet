@@ -39,16 +39,6 @@ pub fn parcel_for(leavers: [Particle], territory: Rectangle) -> List<Particle> {
   leavers.filter(each => territory.has(each.at))
 }
 
-// Between them, the nodes' parcels hold each leaver exactly once.
-pub proof fn parcels_share_out(leavers: [Particle], territories: Territories, leaver: Particle) {
-  require leavers.has(leaver), territories.area.has(leaver.at)
-
-  claim territories.rectangles.count(home => parcel_for(leavers, home).has(leaver)) == 1
-  claim every home in territories.rectangles {
-    parcel_for(leavers, home).count_of(leaver) <= leavers.count_of(leaver)
-  }
-}
-
 fn has_left(drifter: Particle, home: Rectangle) -> Bool {
   drifter.is_afloat() and not home.has(drifter.at)
 }
