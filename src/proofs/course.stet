@@ -54,7 +54,7 @@ spec fn is_way_out(course: Course, square: Borders, east: Int, north: Int) -> Bo
     and (if north == 0 { square.south <= y < square.north or lead(course, square) > 0 })
 }
 
-proof fn scales(factor: Int, a: Int, b: Int) {
+proof fn scaling_keeps_order(factor: Int, a: Int, b: Int) {
   claim if factor >= 0 and a <= b { factor * a <= factor * b }
   claim if factor >= 0 and a >= b { factor * a >= factor * b }
   claim if factor <= 0 and a <= b { factor * a >= factor * b }
@@ -68,9 +68,9 @@ proof fn finds_way_out(course: Course, sea: Sea, cell: Cell, east: Int, north: I
 
   square = borders(course, sea, cell)
   Point { x, y } = course.offset
-  scales(x, y, square.north)
-  scales(x, y, square.south)
-  scales(y, x, square.east)
+  scaling_keeps_order(x, y, square.north)
+  scaling_keeps_order(x, y, square.south)
+  scaling_keeps_order(y, x, square.east)
 }
 
 // Once a course leaves square a's column or row, it goes through no square b that's further along
@@ -154,11 +154,11 @@ proof fn enters_next(course: Course, side: Int, a: Borders, b: Borders, east: In
   claim passes_near_corner(course, b) == (b.west != a.west and b.south != a.south)
   claim if north == 0 or b.south != a.south { cuts(course, b) or has(b, x, y) }
 
-  scales(y, a.west, a.east)
-  scales(x, y, a.north)
-  scales(x, y, a.south)
-  scales(y, x, a.east)
-  scales(y, x, a.west)
+  scaling_keeps_order(y, a.west, a.east)
+  scaling_keeps_order(x, y, a.north)
+  scaling_keeps_order(x, y, a.south)
+  scaling_keeps_order(y, x, a.east)
+  scaling_keeps_order(y, x, a.west)
 }
 
 proof fn meets_next(course: Course, side: Int, a: Borders, b: Borders, east: Int, north: Int) {

@@ -69,7 +69,7 @@ proof fn advances_shares(
     == Layout { rectangles, moves: earlier }.share(node).map(each => each.later(forecast))
 }
 
-// So does a recut.
+// A recut begins with the share that each node had after the step's move.
 pub proof fn Job.recuts_from_shares(self, moved: Layout, node: Int) {
   claim @recut(moved).brought_by(node) == moved.share(node)
 
@@ -159,7 +159,7 @@ pub proof fn adds_up(moves: [Move], counts: [Int], is_chosen: fn(Move) -> Bool) 
   adds_up(moves, counts[..last], is_chosen)
 }
 
-// So do their lists.
+// The nodes' lists, put together, are the whole list in some order.
 pub proof fn pools<T: Exact>(
   moves: [Move],
   parts: [List<T>],
@@ -188,6 +188,17 @@ pub proof fn pools<T: Exact>(
   )
 }
 
+// The nodes' sums over the particles that they had before the searches add up to the whole sum.
+pub proof fn totals_up(layout: Layout, sums: [Int], of: fn(Particle) -> Int) {
+  require every node, sum in sums { sum == layout.unsearched(node).sum(of) }
+  decreases sums.size
+  claim sums.sum()
+    == layout.moves.sum(move => if 0 <= move.from < sums.size { of(move.unsearched) } else { 0 })
+
+  if sums.size == 0 { return }
+  totals_up(layout, sums[..sums.size - 1], of)
+}
+
 pub proof fn Job.recuts_in_place(self, moved: Layout) {
   claim @recut(moved).afloat() == moved.afloat()
   claim @recut(moved).rectangles == bisection(@forecast.sea.area(), @policy.nodes, moved.afloat())
@@ -211,15 +222,4 @@ pub proof fn Job.loads_add_up(self, layout: Layout) {
   }
 
   adds_up(layout.moves, layout.loads(), move => move.particle.fate == :afloat)
-}
-
-// So do the sums over the particles that they had before the searches.
-pub proof fn totals_up(layout: Layout, sums: [Int], of: fn(Particle) -> Int) {
-  require every node, sum in sums { sum == layout.unsearched(node).sum(of) }
-  decreases sums.size
-  claim sums.sum()
-    == layout.moves.sum(move => if 0 <= move.from < sums.size { of(move.unsearched) } else { 0 })
-
-  if sums.size == 0 { return }
-  totals_up(layout, sums[..sums.size - 1], of)
 }

@@ -15,15 +15,15 @@ proof fn Leeway.sails_like_a_raft(self, wind: Velocity, step_s: StepSeconds, x: 
   prove 1000 * (y * east - x * north) == @crosswind * blown + y_error * east - x_error * north
 
   // Each of those products is bounded, since one of its factors is.
-  scales(x_error, -1000, 1000, east)
-  scales(y_error, -1000, 1000, east)
-  scales(x_error, -1000, 1000, north)
-  scales(y_error, -1000, 1000, north)
-  scales(@downwind, 20, 40, blown)
-  scales(@crosswind, -10, 10, blown)
+  scaling_keeps_bounds(x_error, -1000, 1000, east)
+  scaling_keeps_bounds(y_error, -1000, 1000, east)
+  scaling_keeps_bounds(x_error, -1000, 1000, north)
+  scaling_keeps_bounds(y_error, -1000, 1000, north)
+  scaling_keeps_bounds(@downwind, 20, 40, blown)
+  scaling_keeps_bounds(@crosswind, -10, 10, blown)
 }
 
-proof fn scales(value: Int, low: Int, high: Int, factor: Int) {
+proof fn scaling_keeps_bounds(value: Int, low: Int, high: Int, factor: Int) {
   require low <= value <= high
   claim if factor >= 0 { low * factor <= value * factor <= high * factor }
   claim if factor <= 0 { high * factor <= value * factor <= low * factor }
