@@ -201,7 +201,7 @@ fn Cluster.outcome(self) -> Outcome? {
     elapsed: @agenda.now,
     traffic: @network.traffic,
     crashes: @crashes,
-    restores: head.ledger.epoch - 1,
+    restores: head.ledger.restores(),
   }
 
   Outcome { cloud, history: head.history(), effort }

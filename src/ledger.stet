@@ -27,6 +27,10 @@ pub fn Ledger.new() -> Ledger { Ledger {} }
 
 pub fn Ledger.begin_epoch(edit self) { @epoch += 1 }
 
+// How often the nodes have gone back to a save. Each time begins an epoch, and so does the start of
+// the run, which doesn't count. A counter in the leader's memory would be lost when it crashed.
+pub fn Ledger.restores(self) -> Int { @epoch - 1 }
+
 pub fn Ledger.record(edit self, entries: [Entry]) {
   claim @saved.value == old @saved.value + entries and @epoch == old @epoch
   claim if old @latest_cut == latest_cut_spec(old @saved) { @latest_cut == latest_cut_spec(@saved) }

@@ -234,6 +234,9 @@ spec fn is_whole_part(cm: Int, thousandths: Int) -> Bool {
 // Each particle has a generator of its own for each step. A shared one would make its path depend
 // on which other particles its node holds.
 fn dice_for(forecast: Forecast, id: Int, age: Int) -> random.Rng {
+  // The seed and the age share one number. An age fits in its low 32 bits, so the seed goes above
+  // those. If they were just added, seed 2's first step would draw what seed 1's second does. The
+  // generator ignores all but the low 64 bits, so seeds that are 2^32 apart give the same run.
   random.stream(i128(forecast.seed) * (1 << 32) + age, id)
 }
 
