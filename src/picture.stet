@@ -15,6 +15,24 @@ const width = 900.0
 const tallest_map = 600.0
 const chart_height = 170.0
 
+// The key has two rows. Each entry is a sample, then a gap, and then its label.
+const label_gap = 8
+const swatch_width = 16
+const swatch_height = 14
+const outline_width = 28.0
+const outline_height = 12.0
+const first_baseline = 12
+const second_row_top = 23.0
+const second_baseline = 34
+
+// Where each entry begins, which leaves room for the longest label before it. The first row has the
+// two scales and the land. The second has the outlines, and the cell size under the shore's scale.
+const water_key_left = 0
+const shore_key_left = 400
+const land_key_left = 820
+const searched_key_left = 0.0
+const proposed_key_left = 152.0
+
 // From the emptiest ninth to the fullest.
 const heat: List<Text> = [
   "#fff3b0", "#fee087", "#fec965", "#feab49", "#fd8d3c", "#fc5b2e", "#ed2e21", "#cc0a22", "#8f0026",
@@ -196,33 +214,38 @@ fn Outline.rectangle(self, x: F64, y: F64, across: F64, down: F64) -> Html {
 }
 
 // Its entry in the key's second row.
-fn Outline.sample(self) -> Html {
-  x = F64(Int(self)) * 152.0
-  "{@rectangle(x, 23.0, 28.0, 12.0)}<text x='{px(x + 36.0)}' y='34'>{@meaning}</text>"
+fn Outline.sample(self, left: F64) -> Html {
+  outline = @rectangle(left, second_row_top, outline_width, outline_height)
+  label_left = px(left + outline_width + F64(label_gap))
+  "{outline}<text x='{label_left}' y='{second_baseline}'>{@meaning}</text>"
 }
 
 // Its entry in the key's first row.
 fn Scale.sample(self, left: Int, measure: Measure) -> Html {
-  swatches: List<Html> = List.filled_by(@colors.size, i => {
-    swatch: Html = "<rect x='{left + i * 16}' width='16' height='14' fill='{@colors[i]}'/>"
-    swatch
-  })
+  var swatches = List<Html>()
+  for index, color in @colors {
+    x = left + index * swatch_width
+    swatches.push("<rect x='{x}' width='{swatch_width}' height='{swatch_height}' fill='{color}'/>")
+  }
 
-  "{swatches}<text x='{left + 152}' y='12'>{@label}, up to {measure.figure(@peak)} a cell</text>"
+  label_left = left + @colors.size * swatch_width + label_gap
+  most = measure.figure(@peak)
+  "{swatches}<text x='{label_left}' y='{first_baseline}'>{@label}, up to {most} a cell</text>"
 }
 
 fn key(water: Scale, shore: Scale, cell_m: Int, measure: Measure) -> Html {
-  outlines: List<Html> = if measure is :counts {
-    []
-  } else {
-    Outline.all.map(style => style.sample())
+  var outlines = List<Html>()
+  if measure is :weights(_) {
+    outlines.push(Outline.searched.sample(searched_key_left))
+    outlines.push(Outline.proposed.sample(proposed_key_left))
   }
 
+  land_label_left = land_key_left + swatch_width + label_gap
   """
-    {water.sample(left: 0, measure)}
-    {shore.sample(left: 400, measure)}
-    <rect x="820" width="16" height="14" fill="{bare_land}"/><text x="844" y="12">land</text>
-    {outlines}<text x="400" y="34">cells of {cell_m} m</text>
+    {water.sample(water_key_left, measure)}
+    {shore.sample(shore_key_left, measure)}
+    <rect x="{land_key_left}" width="{swatch_width}" height="{swatch_height}" fill="{bare_land}"/><text x="{land_label_left}" y="{first_baseline}">land</text>
+    {outlines}<text x="{shore_key_left}" y="{second_baseline}">cells of {cell_m} m</text>
     """
 }
 
