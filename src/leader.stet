@@ -4,7 +4,7 @@ part proofs/leader
 import ./balance { Recut, loads_in }
 import ./forecast { Forecast }
 import ./geometry { Point }
-import ./history { Entry, latest_cut_spec, rest_after, territories_after_spec }
+import ./history { Entry, rest_after, territories_after_spec }
 import ./ledger { Ledger }
 import ./lockstep { Lead, relies_on }
 import ./model { Job, Layout }
@@ -19,7 +19,7 @@ import ./script {
   Stage, is_order_for, is_right, is_right_order, is_right_report, keeps_to_model, layout_at,
   layout_in, next_stage, nth_stage, once_completed, stage_of,
 }
-import ./territories { NodeId, Territories, order_is_ignored }
+import ./territories { NodeId, order_is_ignored }
 
 // How often the leader's timer fires. On a sound network, any round takes less than this.
 pub const tick = 100ms
