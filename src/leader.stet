@@ -293,6 +293,8 @@ fn Leader.finish_adoption(edit self, take entry: Entry, reports: [Report]) -> Li
   claim @keeps_last_save(result)
 
   proof if is_sound { draws_conclusions(self, reports) }
+
+  // Each node is told of every other that has particles for it.
   proof if is_sound { orders_gather(@job, @layout(), reports) }
   @begin(:regathering(entry), gather_orders(reports))
 }

@@ -307,7 +307,7 @@ fn carry(sea: Sea, course: Course) -> (Point, Fate) {
     }
   }
 
-  proof lies_in(sea, cell, course.end())
-  proof course.ends_clear(sea, cell)  // No cell is left to cross.
+  proof lies_in(sea, cell, course.end())  // It ends on this cell's water.
+  proof course.ends_clear(sea, cell)      // No cell is left to cross.
   (course.end(), :afloat)
 }

@@ -109,7 +109,6 @@ proof fn recuts_when_due(job: Job, step: Int, entry: Entry) {
   job.keeps_to_paths(step)
   job.recuts_in_place(moved)
   locates_afloat(moved.moves)
-  unfold job.has_entry(step, entry)
   prove moved.particles() == one_machines(job.forecast, step)
 }
 

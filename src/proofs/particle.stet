@@ -19,7 +19,11 @@ proof fn Leeway.sails_like_a_raft(self, wind: Velocity, step_s: StepSeconds, x: 
   scaling_keeps_bounds(y_error, -1000, 1000, east)
   scaling_keeps_bounds(x_error, -1000, 1000, north)
   scaling_keeps_bounds(y_error, -1000, 1000, north)
+
+  // The share along the wind is 2 to 4% of it.
   scaling_keeps_bounds(@downwind, 20, 40, blown)
+
+  // The share across the wind is at most 1% of it.
   scaling_keeps_bounds(@crosswind, -10, 10, blown)
 }
 

@@ -9,10 +9,10 @@ pub proof fn keeps_to_model(job: Job, round: Round) {
   claim if stage.act is :adopting | :regathering { job.calls_for_recut(job.moved(stage.completed)) }
 
   stages_are_called_for(job, round.resumed, round.number)
+
+  // A round is about the step that's under way, or the one before it.
   job.keeps_to_paths(stage.completed)
   if stage.completed > 0 { job.keeps_to_paths(stage.completed - 1) }
-  unfold job.after(0)
-  unfold layout_in(job, round)
 }
 
 proof fn stages_are_called_for(job: Job, resumed: Int, number: Int) {

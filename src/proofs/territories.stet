@@ -34,6 +34,7 @@ proof fn same_coordinates(a: [Point], b: [Point], axis: Axis) {
   require is_permutation(a, b)
   claim coordinates(a, axis) == coordinates(b, axis)
 
+  // The two have the same coordinates, which can be sorted in only one way.
   permutation_map(a, b, point => point.along(axis))
   permutation_sorted(coordinates(a, axis), coordinates(b, axis), (x, y) => x < y)
 }
